@@ -1,56 +1,50 @@
 import server/access_test { Customer }
 import server/scenarios { anonymous }
 import server/two_worlds
-import ./account { joined, signed_in }
 import ./main { play }
-import ./people { invited }
+import ./people { engineer, invited, lead, operator }
 
-// This fails if a user can see or change what's another's, or use what's only for staff. It finds
-// each export by itself, so keep it when you replace the example. If the app is meant to share
-// something, list that here.
-test "each route keeps users apart" with scenarios {
+// This finds each export by itself, and fails if one works for a role that it isn't listed for.
+// The whole crew works on one log, so everything is shared.
+test "each role can use only its own routes" with scenarios {
   set_time_limit(5m)
-  access_test.run(play, set_up_users, [
-    :shared("/_calls/account/join"),
-    :shared("/_calls/reset/*"),
-    :shared("/_calls/loads/*"),
-  ])
+  access_test.run(play, set_up_crew, [:shared("/*")])
 }
 
-// The test above lets a `:shared` route send anything. This one plays a scene twice, changing only
-// a secret, and fails if any route then sends an outsider something different. Copy it for each
-// thing that your app hides, such as a private title or a bid.
-test "only staff can tell what a member's email address is" with scenarios {
+// This plays a scene twice, changing only an address, and fails if any route then sends an outsider
+// something different.
+test "only a lead can tell what someone's email address is" with scenarios {
   set_time_limit(5m)
   two_worlds.run(play, worlds => {
-    (admin, (bo, _)) = (signed_in("admin"), invited("bo"))
+    lena = lead()
     _ = worlds.secretly_either(
-      owner: admin,
-      outsiders: [bo, anonymous()],
-      () => admin.post_call(Server.people.invite("Ann", "ann@example.com", :member)),
-      () => admin.post_call(Server.people.invite("Ann", "amy@example.com", :member)),
+      owner: lena,
+      outsiders: [operator("bo"), engineer("ed"), anonymous()],
+      () => lena.post_call(Server.people.invite("Ann", "ann@example.com", :operator)),
+      () => lena.post_call(Server.people.invite("Ann", "amy@example.com", :operator)),
     )
   })
 }
 
-// List what a lower role may use after `except`, so that a route that's added later is refused too.
-const only_for_admins = """
-  /_calls/people/* except /_calls/people/list /_calls/people/invite /_calls/people/withdraw
-  /_calls/people/set_disabled
-  """
+// Each role is refused all but these and its own, so a route that's added later is tested too.
+const for_visitors = "/_calls/account/sign_in /_calls/reset/* /_calls/session /_calls/sign_out"
+const for_everyone = "{for_visitors} /_calls/account/* /_calls/loads/list"
 
-// This is called for each of two users, on one server. If the test can't make an export work, it
-// prints a line to add here, and a release waits for that.
-fn set_up_users(name: Str) -> Customer {
-  (user, signed_out, admin) = (joined(name), joined("old-{name}"), signed_in("admin"))
+fn set_up_crew(name: Str) -> Customer {
+  (lena, ann, ed) = (lead(), operator(name), engineer("engineer-{name}"))
+  signed_out = operator("old-{name}")
   expect signed_out.post("/_calls/sign_out", "").status() == 204
-  ((clerk, _), (leaver, leaver_id)) =
-    (invited("clerk-{name}", :staff), invited("left-{name}", :staff))
+  (leaver, leaver_id) = invited("left-{name}", :lead)
+  lena.send(Server.people.set_disabled(leaver_id, true))
   Customer {
-    people: [user],
-    staff: [copy admin, copy clerk],  // They may see every user's data.
+    people: [copy ann, copy ed],
+    staff: [lena],
     staff_only: ["/_calls/people/*"],
-    refused: [(signed_out, "/_calls/account/my_name"), (clerk, only_for_admins)],
-    leavers: [(leaver, admin.new_call(Server.people.set_disabled(leaver_id, true)))],
+    refused: [
+      (signed_out, "/_calls/* except {for_visitors}"),
+      (leaver, "/_calls/* except {for_visitors}"),
+      (ann, "/_calls/* except {for_everyone} /_calls/loads/*"),
+      (ed, "/_calls/* except {for_everyone}"),
+    ],
   }
 }

@@ -1,7 +1,8 @@
 // Recording what goes into the tunnel.
 import server/backend { Tx }
 import ../share/linen { Linen }
-import ./records { Record, Stamp }
+import ./access
+import ./records { Record }
 import ./state { Entry, State }
 
 pub data Load { key number: Int, at: Moment, linen: Linen }
@@ -15,8 +16,8 @@ export query list(db: State) -> List<Load> {
 
 // Returns the load's number. Changes are saved one at a time, so no two loads get the same one.
 export mutation record(edit db: State, edit tx: Tx, load: Linen) -> Int {
+  recorded = access.permit(tx, :log_loads)
   number = db.loads.size() + 1
-  recorded = Stamp { by: tx.user_id, at: tx.now }
   db.loads.insert(number, Record { facts: Entry { at: tx.now, linen: load }, recorded })
   number
 }

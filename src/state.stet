@@ -4,8 +4,8 @@ import server/members
 import server/saved_state
 import server/store
 import ../share/linen { Linen }
+import ../share/roles { Role }
 import ./records { Record }
-import ./roles { Role }
 
 // A form shows the message that follows each `where`.
 pub type UserName = Text
@@ -30,27 +30,27 @@ pub const store_options: saved_state.Options = saved_state.Options {
   members: members.Options {
     token_transport: :cookie,
     names: :confirmed_emails,
-    // So that an admin who leaves can be removed by another. Any admin can then demote or disable
-    // the rest, so say that in your README.
-    top_role: Role.admin.rank(),
+    // So that a lead who leaves can be removed by another.
+    top_role: Role.lead.rank,
   },
 }
 
 pub State is saved_state.Stored {
   keeps_members = true
   keeps_jobs = true
-  staff_role = Role.staff.rank()  // The lowest rank for an export that takes `Staff`.
+  staff_role = Role.lead.rank  // The lowest rank for an export that takes `Staff`.
 
   // This runs after every change, whichever mutation, job or sign-up made it. If a rule is broken,
   // nothing is saved. state.tests breaks each one on purpose.
   fn rules(before: State, after: State, edit tx: saved_state.Tx) {
     State { names, loads } = after
+    role = roles.with_rank(tx.role)
 
-    only_own_name = names.all_changes(before.names, (member_id, _, _) => member_id == tx.user_id)
-    tx.guard_rule(
-      "only staff can set someone else's name",
-      only_own_name or tx.role >= Role.staff.rank(),
-    )
+    same_names = names.all_changes(before.names, (_, _, _) => false)
+    tx.guard_rule("only a lead names people", same_names or role == :lead)
+
+    same_loads = loads.all_changes(before.loads, (_, _, _) => false)
+    tx.guard_rule("only operators and leads log loads", same_loads or role is :operator | :lead)
 
     in_own_name =
       loads.all_new_values(before.loads, load => load.recorded.by, id => id == tx.user_id)

@@ -3,24 +3,27 @@
 
 // Returns whether the rules let `user_id` make this edit, starting from a State in which Ann has
 // recorded one load.
-fn is_allowed(user_id: Str, role: Int = 0, make_edit: fn(edit State)) -> Bool {
+fn is_allowed(user_id: Str, role: Role, make_edit: fn(edit State)) -> Bool {
   var before = State {}
   before.loads.insert(1, load_by("ann"))
-  var after = copy before, tx = saved_state.fake_tx(user_id, Moment.epoch(), role)
+  var after = copy before, tx = saved_state.fake_tx(user_id, Moment.epoch(), role.rank)
   make_edit(edit after)
   saved_state.run_rules(before, after, edit tx)
   tx.broken_rule is none  // It's an Error, whose text() is the rule's message, or else its name.
 }
 
-test "only staff can set someone else's name" {
-  expect is_allowed("ann", current => current.names.put("ann", "Ann"))
-  expect not is_allowed("bo", current => current.names.put("ann", "Ann"))
-  expect is_allowed("bo", Role.staff.rank(), current => current.names.put("ann", "Ann"))
+test "only a lead names people" {
+  role = each(Role.operator, Role.engineer, Role.lead)
+  expect is_allowed("ann", role, db => db.names.put("ann", "Ann")) == (role == :lead)
+}
+
+test "only operators and leads log loads" {
+  role = each(Role.operator, Role.engineer, Role.lead)
+  expect is_allowed("bo", role, db => db.loads.put(2, load_by("bo"))) == (role != :engineer)
 }
 
 test "nobody writes in someone else's name" {
-  expect is_allowed("ann", current => current.loads.put(2, load_by("ann")))
-  expect not is_allowed("bo", current => current.loads.put(2, load_by("ann")))
+  expect not is_allowed("bo", :lead, db => db.loads.put(2, load_by("ann")))
 }
 
 fn load_by(user_id: Str) -> Record<Entry> {

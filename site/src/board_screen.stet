@@ -1,12 +1,11 @@
 // The first screen, where loads are recorded and listed.
 import ../../share/linen { LinenKind }
 import ../../src/loads
-import ./layout { Field, Layout }
+import ./layout { Field, Shell }
 
-view BoardScreen() at "/" in Layout {
+view BoardScreen() at "/" in Shell {
   live log = await Server.loads.list()
 
-  <button on.click={Server.sign_out("/")}>"Sign out"</button>
   <form
     on.submit={
       _ = await Server.loads.record(form)

@@ -1,0 +1,25 @@
+// Who may do what. Everyone who is signed in may read the whole log, so this is all about writing.
+import calls
+import server/backend { Tx }
+import ../share/roles { Role }
+import ./records { Stamp }
+
+pub table Duty  | refusal: Str {
+  log_loads     | "Only an operator or the shift lead can record or correct a load."
+  manage_people | "Only the shift lead can manage people."
+}
+
+table may(role: Role, duty: Duty) -> Bool {
+  :lead     | _          => true
+  :operator | :log_loads => true
+  _         | _          => false
+}
+
+// The page offers just these, so it never has to test a role itself.
+pub fn duties(rank: Int) -> List<Duty> { Duty.all.filter(duty => may(roles.with_rank(rank), duty)) }
+
+// Refuses a caller whose duty this isn't. Otherwise it returns the stamp to put on what they write.
+pub fn permit(tx: Tx, duty: Duty) -> Stamp {
+  if not may(roles.with_rank(tx.role), duty) { fail calls.forbidden(duty.refusal) }
+  Stamp { by: tx.user_id, at: tx.now }
+}
