@@ -6,6 +6,15 @@
 .account { display: flex; align-items: center; gap: .5rem; color: inherit; text-decoration: none; line-height: 1.15 }
 .account small { display: block; color: var(--muted-foreground) }
 
+main.roomy { max-width: 92rem }
+
+/* The fields of a load, and then its buttons, on one line where there's room. */
+form.entry { display: flex; flex-flow: row wrap; align-items: start; gap: .75rem; max-width: none; padding: .75rem 1rem; background: var(--muted) }
+form.entry > * { flex: 1 1 8rem }
+form.entry > :first-child { flex: 3 1 14rem }
+form.entry > .row { flex: 0 1 auto; align-self: end }
+form.entry > .form-error { flex-basis: 100% }
+
 /* Signing in */
 .alone { padding-top: 12vh }
 .emblem { width: 2.5rem; height: 2.5rem; color: var(--primary-text) }

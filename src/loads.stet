@@ -1,23 +1,45 @@
 // Recording what goes into the tunnel.
+import unicode
 import server/backend { Tx }
-import ../share/linen { Linen }
+import ../share/linen { Customer, Linen }
 import ./access
-import ./records { Record }
 import ./state { Entry, State }
+import ./timeline
 
-pub data Load { key number: Int, at: Moment, linen: Linen }
+// How far back to look for customers to suggest. That's about two days' work.
+const recent_loads = 1000
 
-export query list(db: State) -> List<Load> {
-  db.loads.all().reversed().map(row => {
-    entry = row.value().facts
-    Load { number: row.key(), at: entry.at, linen: entry.linen }
-  })
+// The customers of recent loads, the latest first.
+export query customers(db: State) -> List<Text> {
+  recent_customers(db).values().map(name => Text(name))
 }
 
-// Returns the load's number. Changes are saved one at a time, so no two loads get the same one.
+// Each customer's latest spelling, by the key that all of its spellings share.
+fn recent_customers(db: State) -> Map<Text, Customer> {
+  var names = Map<Text, Customer>()
+  for row in db.loads.all_by(it => it.order).reversed().limit(recent_loads) {
+    load = row.value().facts.contents.own_linen() else continue
+    key = unicode.name_key(load.customer)
+    if not names.has(key) { names[key] = load.customer }
+  }
+
+  names
+}
+
+fn with_usual_spelling(db: State, load: Linen) -> Linen {
+  usual = recent_customers(db)
+  Linen { ..load, customer: usual.get(unicode.name_key(load.customer)) else load.customer }
+}
+
+// Returns the load's number.
 export mutation record(edit db: State, edit tx: Tx, load: Linen) -> Int {
-  recorded = access.permit(tx, :log_loads)
-  number = db.loads.size() + 1
-  db.loads.insert(number, Record { facts: Entry { at: tx.now, linen: load }, recorded })
-  number
+  stamp = access.permit(tx, :log_loads)
+  at = timeline.next_time(db, tx.now)
+  db.add_load(Entry { at, contents: :linen(with_usual_spelling(db, load)) }, stamp)
+}
+
+// An empty pocket moves the others along too. That's how the last loads of a day get out.
+export mutation record_empty(edit db: State, edit tx: Tx) -> Int {
+  stamp = access.permit(tx, :log_loads)
+  db.add_load(Entry { at: timeline.next_time(db, tx.now), contents: :empty }, stamp)
 }

@@ -1,6 +1,8 @@
+import tasks
 import test_tabs { css }
-import server/scenarios { anonymous, kill, start }
+import server/scenarios { TestClient, anonymous, becomes_true, kill, start }
 import ../share/linen { Customer, Weight }
+import ./board
 import ./main { play }
 import ./people { engineer, operator }
 
@@ -8,6 +10,37 @@ with scenarios
 
 pub fn towels(customer: Customer, weight: Weight = 50.0) -> Linen {
   Linen { customer, kind: :towels, weight }
+}
+
+// The loads in the tunnel, from the first compartment on.
+pub fn numbers_inside(viewer: TestClient) -> List<Int> {
+  viewer.send(Server.board.compartments()).filter_map(load => load?.number)
+}
+
+test "loads that are entered at the same time get one order, which everybody sees" {
+  play(() => {
+    names = ["ann", "bo", "cy", "di"]
+    crew = names.map(name => operator(name))
+    simulate(only: [], () => {
+      numbers = tasks.map_index(4, i => crew[i].send(Server.loads.record(towels(names[i]))))
+      for i, member in crew {
+        expect numbers_inside(member) == [4, 3, 2, 1]
+        inside = member.send(Server.board.compartments())
+        expect inside[4 - numbers[i]]?.linen == towels(names[i])
+      }
+    })
+  })
+}
+
+test "a customer keeps one spelling, however it's typed" {
+  play(() => {
+    ann = operator("ann")
+    for name in ["Café Élan", "Harbor Hotel", " CAFÉ élan "] {
+      _ = ann.send(Server.loads.record(towels(name)))
+    }
+
+    expect ann.send(Server.loads.customers()) == ["Café Élan", "Harbor Hotel"]
+  })
 }
 
 test "a load is recorded once, even if it's sent again after the server is killed" {
@@ -18,18 +51,43 @@ test "a load is recorded once, even if it's sent again after the server is kille
     kill()
     start([])
     expect same_call.send(Server.loads.record(towels("Harbor Hotel"))) == 1
-    expect ann.send(Server.loads.list()).size == 1
-    expect anonymous().send(Server.loads.list()) fails e and e.kind is :signed_out
+    expect numbers_inside(ann) == [1]
+    expect anonymous().send(Server.board.compartments()) fails e and e.kind is :signed_out
   })
 }
 
-test "an operator records a load, and sees it listed" with test_tabs {
+test "each load pushes the others along, on everyone's strip" with test_tabs {
   play(() => {
-    tab = operator("ann").open_tab("/")
+    (tab, watcher) = (operator("ann").open_tab("/"), engineer("ed").open_tab("/"))
+    expect watcher.texts(css(".pocket")) == ["Nothing yet"; 12]
+    expect not watcher.is_visible("Record load")
     tab.type("Customer", "Harbor Hotel")
+    tab.type("Linen", "Towels")
     tab.type("Weight (kg)", "48.5")
     tab.click("Record load")
-    expect tab.texts(css("li")) == ["1. Harbor Hotel, Sheets, 48.5 kg"]
+    tab.click("Empty pocket")
+    expect tab.value("Weight (kg)") == ""
+    tab.type("Weight (kg)", "50")
+    tab.click("Record load")
+    expect becomes_true(2s, () => watcher.count(css("a.pocket")) == 3)
+    expect watcher.texts(css(".pocket"))[..4] == [
+      "#3 Harbor Hotel Towels 50.0 kg",
+      "#2 Empty",
+      "#1 Harbor Hotel Towels 48.5 kg",
+      "Nothing yet",
+    ]
+  })
+}
+
+test "a weight that can't be right is explained, and isn't saved" with test_tabs {
+  play(() => {
+    ann = operator("ann")
+    tab = ann.open_tab("/")
+    tab.type("Customer", "Harbor Hotel")
+    tab.type("Weight (kg)", each("0", "-4", "485"))
+    tab.click("Record load")
+    expect tab.is_visible("Enter a weight from 0.1 to 100 kg.")
+    expect numbers_inside(ann).is_empty()
   })
 }
 

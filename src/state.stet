@@ -1,27 +1,53 @@
 // What the server saves, and the rules that it follows. Rows are held in memory, and each change is
 // synced to a log on disk before the reply is sent.
+import calls
 import server/members
 import server/saved_state
 import server/store
 import ../share/linen { Linen }
 import ../share/roles { Role }
-import ./records { Record }
+import ./records { Record, Stamp }
 
 // A form shows the message that follows each `where`.
 pub type UserName = Text
   where not it.is_blank() and it.char_count() <= 100, "Enter a name of up to 100 characters."
 
+pub type Contents = linen(Linen) | empty
+
+pub fn Contents.own_linen(self) -> Linen? {
+  if self is :linen(load) { load } else { none }
+}
+
 // One push of the tunnel: when it was, and what went in.
-pub data Entry { at: Moment, linen: Linen }
+pub data Entry { at: Moment, contents: Contents }
+
+// `order` is the one order that everybody sees: by time, and then by number.
+pub data LoadIndexes { order: store.Index<(Moment, Int)> }
+
+pub LoadIndexes is store.Indexes<Int, Record<Entry>> {
+  fn add_keys(edit self, number: Int, load: Record<Entry>) { @order.add((load.facts.at, number)) }
+}
 
 // Everyone who is signed in may see all of these rows, so none of them is private.
 pub type State {
   // By user id. Show these to others, and not email addresses.
   pub names: store.Table<Text, UserName> = store.Table(),
-  pub loads: store.Table<Int, Record<Entry>> = store.Table(),  // by number
+  // by number
+  pub loads: store.Table<Int, Record<Entry>, store.InMemory, LoadIndexes> = store.Table(),
 }
 
 pub State is store.Tables
+
+pub fn State.load(self, number: Int) -> Record<Entry> {
+  @loads.get(number) else fail calls.not_found("There's no load {number}.")
+}
+
+// Returns the load's number. Changes are saved one at a time, so no two loads get the same one.
+pub fn State.add_load(edit self, take entry: Entry, stamp: Stamp) -> Int {
+  number = @loads.size() + 1
+  @loads.insert(number, Record { facts: entry, recorded: stamp })
+  number
+}
 
 pub const database = saved_state.Database<State>.new()
 

@@ -29,5 +29,8 @@ test "nobody writes in someone else's name" {
 fn load_by(user_id: Str) -> Record<Entry> {
   at = Moment.epoch()
   towels = Linen { customer: "Harbor Hotel", kind: :towels, weight: 50.0 }
-  Record { facts: Entry { at, linen: towels }, recorded: records.Stamp { by: user_id, at } }
+  Record {
+    facts: Entry { at, contents: :linen(towels) },
+    recorded: records.Stamp { by: user_id, at },
+  }
 }

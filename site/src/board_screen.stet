@@ -1,32 +1,17 @@
-// The first screen, where loads are recorded and listed.
-import ../../share/linen { LinenKind }
-import ../../src/loads
-import ./layout { Field, Shell }
+// The first screen: the tunnel as it is now, above this shift's log.
+import ../../src/account
+import ../../src/board
+import ./entry_form { EntryForm }
+import ./layout { Shell }
+import ./strip { Strip }
 
 view BoardScreen() at "/" in Shell {
-  live log = await Server.loads.list()
+  live me = await Server.account.me()
+  live inside = await Server.board.compartments()
 
-  <form
-    on.submit={
-      _ = await Server.loads.record(form)
-      form.reset()
-    }
-  >
-    <Field label="Customer" name="customer" required/>
-    <label>
-      "Linen"
-      <select name="kind">
-        for kind in LinenKind.all { <option value={kind}>{kind.label}</option> }
-      </select>
-    </label>
-    <Field label="Weight (kg)" name="weight" inputmode="decimal" required/>
-    <button class="primary">"Record load"</button>
-  </form>
-  <ul class="list">
-    for load in @log {
-      <li>
-        "{load.number}. {load.linen.customer}, {load.linen.kind.label}, {load.linen.weight} kg"
-      </li>
-    }
-  </ul>
+  <main class="flow roomy">
+    <h1>"In the tunnel now"</h1>
+    <Strip loads={@inside}/>
+    if @me.duties.has(:log_loads) { <EntryForm/> }
+  </main>
 }

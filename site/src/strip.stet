@@ -1,0 +1,47 @@
+// The live strip of the tunnel, with a cell for each compartment.
+import ../../share/washer { Compartment, compartment_count, zone_of }
+import ../../src/survey { Load }
+import ./words
+
+pub view Strip(loads: List<Load?>) {
+  <ol class="strip" aria-label="The tunnel now">
+    for i, load in loads key i {
+      compartment = Compartment.of(i + 1) else continue
+      <Cell compartment={compartment} load={load}/>
+    }
+  </ol>
+}
+
+view Cell(compartment: Compartment, load: Load?) {
+  live zone = zone_of(compartment)
+  live starts_zone = compartment == 1 or zone_of(compartment - 1) != @zone
+
+  <li class="zone-{@zone.name}">
+    <span class="zone">
+      if @starts_zone { {@zone.label} }
+    </span>
+    <span class="place">
+      <b>"{compartment}"</b>
+      if compartment == 1 { "In →" }
+      if compartment == compartment_count { "Out →" }
+    </span>
+    if load is some(inside) {
+      <Pocket load={inside} key={inside.number}/>
+    } else {
+      <span class="pocket vacant">"Nothing yet"</span>
+    }
+  </li>
+}
+
+view Pocket(load: Load) {
+  <a class="pocket" class.vacant={load.linen is none}>
+    <small>"#{load.number} "</small>
+    if load.linen is some(linen) {
+      <strong>{linen.customer}</strong>
+      <small>" {linen.kind.label} "</small>
+      <span>{words.kilos(linen.weight)}</span>
+    } else {
+      "Empty"
+    }
+  </a>
+}

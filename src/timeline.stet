@@ -1,0 +1,18 @@
+// Reads stretches of the log as pushes, so that no question needs the whole history.
+import ../share/washer { compartment_count }
+import ./state { State }
+import ./tunnel { Push }
+
+fn push_of(place: (Moment, Int)) -> Push { Push { at: place.0, load: place.1 } }
+
+// The pushes of the loads that are in the tunnel now.
+pub fn inside(db: State) -> List<Push> {
+  newest = db.loads.all_by(it => it.order).reversed().limit(compartment_count)
+  newest.map(row => push_of(row.walk_key())).reversed()
+}
+
+// When a load that's recorded now goes in. It's behind all the others, even if the server's clock
+// has been set back.
+pub fn next_time(db: State, now: Moment) -> Moment {
+  if inside(db).last() is some(newest) and newest.at > now { newest.at } else { now }
+}
