@@ -1,4 +1,5 @@
 // Where each load is, and was. It all follows from a list of pushes, which is always oldest first.
+import ../share/span { Span }
 import ../share/washer { Compartment, compartment_count }
 
 // A load went in, and moved all the others one compartment along.
@@ -23,4 +24,52 @@ pub fn compartment_of(pushes: [Push], load: Int) -> Compartment? {
   }
 
   none
+}
+
+// When the load that went in at `pushes[index]` sat in a compartment, or none if it hasn't got
+// there.
+pub fn stay(pushes: [Push], index: Size, compartment: Compartment) -> Span? {
+  arrival = try pushes.get(index + compartment - 1)
+  Span { start: arrival.at, end: pushes.get(index + compartment)?.at }
+}
+
+fn sat_in(pushes: [Push], index: Size, compartment: Compartment, during: Span) -> Bool {
+  stay(pushes, index, compartment) is some(there) and there.overlaps(during)
+}
+
+// The loads that sat in a compartment at any time in a span, in the order that they went in.
+pub fn touched(pushes: [Push], compartment: Compartment, during: Span) -> List<Int> {
+  claim every i in 0..pushes.size {
+    if sat_in(pushes, i, compartment, during) { result.has(pushes[i].load) }
+  }
+
+  claim every load in result {
+    any i in 0..pushes.size {
+      pushes[i].load == load and sat_in(pushes, i, compartment, during)
+    }
+  }
+
+  var loads = List<Int>()
+  for i, push in pushes {
+    if sat_in(pushes, i, compartment, during) { loads.push(push.load) }
+  }
+
+  loads
+}
+
+// Stop the clock at any moment of a fault, when `done` pushes have been made. Whatever the strip
+// shows in that compartment is among the loads that the fault touched.
+pub proof fn no_load_slips_past_a_fault(
+  pushes: [Push],
+  compartment: Compartment,
+  fault: Span,
+  at: Moment,
+  done: Size,
+) {
+  require fault.has(at) and done <= pushes.size
+  require every i in 0..done { pushes[i].at <= at }
+  require every i in done..pushes.size { at <= pushes[i].at }
+  claim if occupant(pushes[..done], compartment) is some(load) {
+    touched(pushes, compartment, fault).has(load)
+  }
 }
