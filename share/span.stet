@@ -7,7 +7,7 @@ pub spec fn Span.has(self, at: Moment) -> Bool {
 
 pub fn Span.is_in_order(self) -> Bool { not @ends_before(@start) }
 
-fn Span.ends_before(self, at: Moment) -> Bool { @end is some(end) and end < at }
+pub fn Span.ends_before(self, at: Moment) -> Bool { @end is some(end) and end < at }
 
 // A single instant is enough, since it's safer to hold a load than to let it go.
 pub fn Span.overlaps(self, other: Span) -> Bool {

@@ -6,6 +6,8 @@
 .account { display: flex; align-items: center; gap: .5rem; color: inherit; text-decoration: none; line-height: 1.15 }
 .account small { display: block; color: var(--muted-foreground) }
 
+.pair { display: grid; grid-template-columns: repeat(auto-fit, minmax(13rem, 1fr)); gap: 1rem }
+dialog:has(.pair) { width: 36rem }
 main.roomy { max-width: 92rem }
 
 /* The fields of a load, and then its buttons, on one line where there's room. */

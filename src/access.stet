@@ -6,13 +6,15 @@ import ./records { Stamp }
 
 pub table Duty  | refusal: Str {
   log_loads     | "Only an operator or the shift lead can record or correct a load."
+  log_faults    | "Only an engineer or the shift lead can record or correct a fault."
   manage_people | "Only the shift lead can manage people."
 }
 
 table may(role: Role, duty: Duty) -> Bool {
-  :lead     | _          => true
-  :operator | :log_loads => true
-  _         | _          => false
+  :lead     | _           => true
+  :operator | :log_loads  => true
+  :engineer | :log_faults => true
+  _         | _           => false
 }
 
 // The page offers just these, so it never has to test a role itself.

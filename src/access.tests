@@ -28,7 +28,9 @@ test "only a lead can tell what someone's email address is" with scenarios {
 
 // Each role is refused all but these and its own, so a route that's added later is tested too.
 const for_visitors = "/_calls/account/sign_in /_calls/reset/* /_calls/session /_calls/sign_out"
-const for_everyone = "{for_visitors} /_calls/account/* /_calls/board/* /_calls/loads/customers"
+
+const for_everyone =
+  "{for_visitors} /_calls/account/* /_calls/board/* /_calls/tracing/* /_calls/loads/customers"
 
 fn set_up_crew(name: Str) -> Customer {
   (lena, ann, ed) = (lead(), operator(name), engineer("engineer-{name}"))
@@ -44,7 +46,7 @@ fn set_up_crew(name: Str) -> Customer {
       (signed_out, "/_calls/* except {for_visitors}"),
       (leaver, "/_calls/* except {for_visitors}"),
       (ann, "/_calls/* except {for_everyone} /_calls/loads/*"),
-      (ed, "/_calls/* except {for_everyone}"),
+      (ed, "/_calls/* except {for_everyone} /_calls/faults/*"),
     ],
   }
 }

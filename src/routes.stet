@@ -4,10 +4,12 @@ import server/http
 import ./account
 import ./account_mail
 import ./board
+import ./faults
 import ./loads
 import ./people
 import ./reset
 import ./state { database }
+import ./tracing
 
 pub fn config() -> http.Config {
   http.Config {
@@ -19,9 +21,11 @@ pub fn config() -> http.Config {
 pub fn add(edit router: backend.Router) {
   account.add_routes(edit router)
   board.add_routes(edit router)
+  faults.add_routes(edit router)
   loads.add_routes(edit router)
   people.add_routes(edit router)
   reset.add_routes(edit router)
+  tracing.add_routes(edit router)
   backend.add_sign_out(edit router, database)
   router.background(() => account_mail.send_links(database))
 }

@@ -4,6 +4,7 @@ import calls
 import server/members
 import server/saved_state
 import server/store
+import ../share/fault { Fault }
 import ../share/linen { Linen }
 import ../share/roles { Role }
 import ./records { Record, Stamp }
@@ -33,6 +34,7 @@ pub type State {
   // By user id. Show these to others, and not email addresses.
   pub names: store.Table<Text, UserName> = store.Table(),
   // by number
+  pub faults: store.Table<Int, Record<Fault>> = store.Table(),  // by number
   pub loads: store.Table<Int, Record<Entry>, store.InMemory, LoadIndexes> = store.Table(),
 }
 
@@ -46,6 +48,16 @@ pub fn State.load(self, number: Int) -> Record<Entry> {
 pub fn State.add_load(edit self, take entry: Entry, stamp: Stamp) -> Int {
   number = @loads.size() + 1
   @loads.insert(number, Record { facts: entry, recorded: stamp })
+  number
+}
+
+pub fn State.fault(self, number: Int) -> Record<Fault> {
+  @faults.get(number) else fail calls.not_found("There's no fault {number}.")
+}
+
+pub fn State.add_fault(edit self, take report: Fault, stamp: Stamp) -> Int {
+  number = @faults.size() + 1
+  @faults.insert(number, Record { facts: report, recorded: stamp })
   number
 }
 
@@ -69,7 +81,7 @@ pub State is saved_state.Stored {
   // This runs after every change, whichever mutation, job or sign-up made it. If a rule is broken,
   // nothing is saved. state.tests breaks each one on purpose.
   fn rules(before: State, after: State, edit tx: saved_state.Tx) {
-    State { names, loads } = after
+    State { names, loads, faults } = after
     role = roles.with_rank(tx.role)
 
     same_names = names.all_changes(before.names, (_, _, _) => false)
@@ -78,8 +90,14 @@ pub State is saved_state.Stored {
     same_loads = loads.all_changes(before.loads, (_, _, _) => false)
     tx.guard_rule("only operators and leads log loads", same_loads or role is :operator | :lead)
 
-    in_own_name =
-      loads.all_new_values(before.loads, load => load.recorded.by, id => id == tx.user_id)
+    same_faults = faults.all_changes(before.faults, (_, _, _) => false)
+    tx.guard_rule("only engineers and leads log faults", same_faults or role is :engineer | :lead)
+
+    in_own_name = loads.all_new_values(
+      before.loads,
+      load => load.recorded.by,
+      id => id == tx.user_id,
+    ) and faults.all_new_values(before.faults, report => report.recorded.by, id => id == tx.user_id)
     tx.guard_rule("nobody writes in someone else's name", in_own_name)
   }
 }

@@ -1,5 +1,6 @@
 // These tests break each rule in `State.rules` on purpose. The mutations never do, so nothing else
 // would notice if a rule were weakened or removed.
+import ../share/span { Span }
 
 // Returns whether the rules let `user_id` make this edit, starting from a State in which Ann has
 // recorded one load.
@@ -22,7 +23,13 @@ test "only operators and leads log loads" {
   expect is_allowed("bo", role, db => db.loads.put(2, load_by("bo"))) == (role != :engineer)
 }
 
+test "only engineers and leads log faults" {
+  role = each(Role.operator, Role.engineer, Role.lead)
+  expect is_allowed("bo", role, db => db.faults.put(2, fault_by("bo"))) == (role != :operator)
+}
+
 test "nobody writes in someone else's name" {
+  expect not is_allowed("bo", :lead, db => db.faults.put(2, fault_by("ann")))
   expect not is_allowed("bo", :lead, db => db.loads.put(2, load_by("ann")))
 }
 
@@ -32,5 +39,13 @@ fn load_by(user_id: Str) -> Record<Entry> {
   Record {
     facts: Entry { at, contents: :linen(towels) },
     recorded: records.Stamp { by: user_id, at },
+  }
+}
+
+fn fault_by(user_id: Str) -> Record<Fault> {
+  during = Span { start: Moment.epoch(), end: none }
+  Record {
+    facts: Fault { compartment: 1, kind: :dosing, description: "Pump dry", during },
+    recorded: Stamp { by: user_id, at: Moment.epoch() },
   }
 }

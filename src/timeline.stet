@@ -1,4 +1,5 @@
 // Reads stretches of the log as pushes, so that no question needs the whole history.
+import ../share/span { Span }
 import ../share/washer { compartment_count }
 import ./state { State }
 import ./tunnel { Push }
@@ -15,4 +16,17 @@ pub fn inside(db: State) -> List<Push> {
 // has been set back.
 pub fn next_time(db: State, now: Moment) -> Moment {
   if inside(db).last() is some(newest) and newest.at > now { newest.at } else { now }
+}
+
+// The pushes of every load that was in the tunnel at some time in a span.
+pub fn around(db: State, during: Span) -> List<Push> {
+  earlier = db.loads.all_by(it => it.order).before(during.start).reversed().limit(compartment_count)
+  var pushes = earlier.map(row => push_of(row.walk_key())).reversed()
+  for row in db.loads.all_by(it => it.order).from(during.start) {
+    push = push_of(row.walk_key())
+    if during.ends_before(push.at) { break }
+    pushes.push(push)
+  }
+
+  pushes
 }

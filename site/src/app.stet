@@ -1,9 +1,10 @@
 // The page. Each screen is a view with an address, in one of the files that are imported here.
 import calls { CallError }
 import site
-import ./layout { Layout }
 import ./account_screen
 import ./board_screen
+import ./faults_screen
+import ./layout { Layout }
 import ./people_screen
 import ./reset_screens
 import ./sign_in { SignInForm }

@@ -2,6 +2,7 @@
 import ../../src/account
 import ../../src/board
 import ./entry_form { EntryForm }
+import ./fault_form { RecordFaultButton }
 import ./layout { Shell }
 import ./strip { Strip }
 
@@ -10,7 +11,7 @@ view BoardScreen() at "/" in Shell {
   live inside = await Server.board.compartments()
 
   <main class="flow roomy">
-    <h1>"In the tunnel now"</h1>
+    <header><h1>"In the tunnel now"</h1><RecordFaultButton/></header>
     <Strip loads={@inside}/>
     if @me.duties.has(:log_loads) { <EntryForm/> }
   </main>

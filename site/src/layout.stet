@@ -30,6 +30,7 @@ pub view Shell(children: view()) in Layout {
       <a class="brand" href="/"><Icon name={icons.washing_machine}/>"Tunnel log"</a>
       <nav>
         <NavLink section="" href="/"><Icon name={icons.waves}/>"Tunnel"</NavLink>
+        <NavLink section="faults" href="/faults"><Icon name={icons.wrench}/>"Faults"</NavLink>
         if @me.duties.has(:manage_people) {
           <NavLink section="people" href="/people"><Icon name={icons.users}/>"People"</NavLink>
         }

@@ -14,6 +14,9 @@ li { display: grid; grid-template: 1.25rem auto 1fr / minmax(0, 1fr); margin: 0;
 a.pocket:hover { box-shadow: inset 0 0 0 2px var(--ring) }
 .pocket strong { display: -webkit-box; margin-bottom: auto; overflow: hidden; overflow-wrap: anywhere; -webkit-box-orient: vertical; -webkit-line-clamp: 2 }
 .pocket small { font-size: .75rem; color: var(--muted-foreground) }
+.tag { display: flex; flex-wrap: wrap; justify-content: space-between }
+.held { background: var(--destructive-soft); box-shadow: inset 0 0 0 1px var(--destructive) }
+.held b { color: var(--destructive) }
 .vacant { border: 1px dashed var(--border); border-top: 0; color: var(--muted-foreground); background: none }
 
 /* Each load slides in from the compartment that it has just left. */

@@ -34,8 +34,11 @@ view Cell(compartment: Compartment, load: Load?) {
 }
 
 view Pocket(load: Load) {
-  <a class="pocket" class.vacant={load.linen is none}>
-    <small>"#{load.number} "</small>
+  <a class="pocket" class.vacant={load.linen is none} class.held={load.status == :held}>
+    <small class="tag">
+      "#{load.number} "
+      if load.status == :held { <b>"Held "</b> }
+    </small>
     if load.linen is some(linen) {
       <strong>{linen.customer}</strong>
       <small>" {linen.kind.label} "</small>

@@ -1,0 +1,98 @@
+// Where an engineer records a fault.
+import editing { Draft }
+import icons { Icon }
+import locale
+import widgets/dialog { AlertDialog }
+import widgets/toasts
+import ../../share/fault { Fault, FaultKind }
+import ../../share/span { Span }
+import ../../share/washer { Compartment, compartment_count, zone_of }
+import ../../src/account
+import ../../src/faults
+import ../../src/tracing
+import ./layout { Field }
+import ./words
+
+// This draws nothing for someone who may not record faults.
+pub view RecordFaultButton() {
+  live me = Server.account.me()
+  var is_open = false
+
+  if @me is some(me) and me.duties.has(:log_faults) {
+    <button on.click={@is_open = true}><Icon name={icons.wrench}/>"Record a fault"</button>
+  }
+  if @is_open { <NewFaultDialog on.close={@is_open = false}/> }
+}
+
+view NewFaultDialog(on.close) {
+  var opened = Clock.now().round_down(1m)
+  var draft = Draft<Fault>.blank().preset((edit new) => new.during.start.set(@opened))
+
+  <AlertDialog aria-label="New fault" on.close={on.close()}>
+    <form
+      edits={edit @draft}
+      key={1}
+      on.submit={
+        number = await Server.faults.record(form)
+        toasts.show("Fault {number} is recorded.", kind: :success)
+        await on.close()
+      }
+    >
+      <h2>"New fault"</h2>
+      <FaultFields draft={edit @draft}/>
+      <footer>
+        <button type="button" on.click={on.close()}>"Cancel"</button>
+        <button class="primary">"Record fault"</button>
+      </footer>
+    </form>
+  </AlertDialog>
+}
+
+pub view FaultFields(edit draft: Draft<Fault>) {
+  <div class="pair">
+    <label>
+      "Compartment"
+      <select value={edit @draft.compartment} required>
+        <option value="">"Choose…"</option>
+        for compartment in 1..=compartment_count {
+          <option value="{compartment}">"{compartment} · {zone_of(compartment).label}"</option>
+        }
+      </select>
+    </label>
+    <label>
+      "Kind"
+      <select value={edit @draft.kind} required>
+        <option value="">"Choose…"</option>
+        for kind in FaultKind.all { <option value={kind}>{kind.label}</option> }
+      </select>
+    </label>
+  </div>
+  <Field label="What was wrong" value={edit @draft.description} required/>
+  <div class="pair">
+    <Field label="From" type="datetime-local" value={edit @draft.during.start} required/>
+    <Field label="Until" type="datetime-local" value={edit @draft.during.end}/>
+  </div>
+  <small class="muted">
+    "Leave “Until” blank if it's still going on. "
+    <button type="button" class="link" on.click={@draft.during.end.set(Clock.now().round_down(1m))}>
+      "Set it to now"
+    </button>
+  </small>
+  if @draft.compartment.value() is some(compartment)
+      and @draft.during.value() is some(during)
+      and during.is_in_order() {
+    <Preview compartment={compartment} during={during}/>
+  }
+}
+
+view Preview(compartment: Compartment, during: Span) {
+  live reach = Server.tracing.preview(compartment, during)
+
+  <p class="alert preview" role="status">
+    match @reach {
+      none => "Tracing…"
+      some(found) if found.loads == 0 => "No linen was in that compartment then."
+      some(found) => "This touches {words.loads(found.loads)}, for {locale.list(found.customers)}."
+    }
+  </p>
+}
