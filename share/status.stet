@@ -1,7 +1,9 @@
 // How a load stands.
-pub table Status | label: Str | tone: Literal {
-  washing        | "Washing"  | "primary"
-  washed         | "Washed"   | "success"
-  held           | "Held"     | "danger"
-  empty          | "Empty"    | "muted"
+pub table Status | label: Str  | tone: Literal {
+  washing        | "Washing"   | "primary"
+  washed         | "Washed"    | "success"
+  held           | "Held"      | "danger"
+  released       | "Released"  | "success"
+  to_rewash      | "To rewash" | "warning"
+  empty          | "Empty"     | "muted"
 }

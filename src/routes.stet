@@ -5,6 +5,7 @@ import ./account
 import ./account_mail
 import ./board
 import ./faults
+import ./holds
 import ./loads
 import ./people
 import ./reset
@@ -22,6 +23,7 @@ pub fn add(edit router: backend.Router) {
   account.add_routes(edit router)
   board.add_routes(edit router)
   faults.add_routes(edit router)
+  holds.add_routes(edit router)
   loads.add_routes(edit router)
   people.add_routes(edit router)
   reset.add_routes(edit router)

@@ -3,15 +3,43 @@ import ../share/fault { FaultKind }
 import ../share/status { Status }
 import ../share/washer { Compartment }
 
-// A fault that touched a load.
+// A fault that touched a load. If the fault turns out to have been somewhere else, or of another
+// kind, that's another cause, and an earlier release doesn't cover it.
 pub data Cause { key fault: Int, compartment: Compartment, kind: FaultKind }
 
-// All that decides how a load of linen stands.
-pub data Standing { causes: List<Cause>, is_out: Bool }
+// What the lead decided about a load. `undo` takes back the decision before it.
+pub type Verdict = release(List<Cause>) | rewash | undo
+
+// All that decides how a load of linen stands. `verdict` is the lead's latest.
+pub data Standing { causes: List<Cause>, verdict: Verdict?, is_out: Bool }
+
+spec fn is_cleared(verdict: Verdict?, cause: Cause) -> Bool {
+  verdict is some(:rewash) or (verdict is some(:release(released)) and released.has(cause))
+}
+
+// The faults that still hold the load.
+pub fn Standing.holds(self) -> List<Cause> {
+  claim every cause in @causes { is_cleared(@verdict, cause) or result.has(cause) }
+  claim every cause in result { @causes.has(cause) and not is_cleared(@verdict, cause) }
+
+  match @verdict {
+    some(:rewash) => []
+    some(:release(released)) => @causes.filter(cause => not released.has(cause))
+    some(:undo) | none => @causes
+  }
+}
 
 pub fn Standing.status(self) -> Status {
-  claim (result == :held) == (@causes.size > 0)
+  // A load is held exactly when a fault touched it that it hasn't been cleared of.
+  claim (result == :held) == any cause in @causes { not is_cleared(@verdict, cause) }
 
-  if not @causes.is_empty() { return :held }
-  if @is_out { :washed } else { :washing }
+  // Linen that a fault touched never counts as washed, unless the lead released it from that fault.
+  claim if result is :washed | :released {
+    every cause in @causes { @verdict is some(:release(released)) and released.has(cause) }
+  }
+
+  if not @holds().is_empty() { return :held }
+  if @verdict is some(:rewash) { return :to_rewash }
+  if not @is_out { return :washing }
+  if @causes.is_empty() { :washed } else { :released }
 }

@@ -8,6 +8,7 @@ import ../share/fault { Fault }
 import ../share/linen { Linen }
 import ../share/roles { Role }
 import ./records { Record, Stamp }
+import ./standing { Verdict }
 
 // A form shows the message that follows each `where`.
 pub type UserName = Text
@@ -29,6 +30,10 @@ pub LoadIndexes is store.Indexes<Int, Record<Entry>> {
   fn add_keys(edit self, number: Int, load: Record<Entry>) { @order.add((load.facts.at, number)) }
 }
 
+pub type Note = Text where it.char_count() <= 300, "Keep the note to 300 characters."
+
+pub data Decision { verdict: Verdict, note: Note, stamp: Stamp }
+
 // Everyone who is signed in may see all of these rows, so none of them is private.
 pub type State {
   // By user id. Show these to others, and not email addresses.
@@ -36,6 +41,8 @@ pub type State {
   // by number
   pub faults: store.Table<Int, Record<Fault>> = store.Table(),  // by number
   pub loads: store.Table<Int, Record<Entry>, store.InMemory, LoadIndexes> = store.Table(),
+  // By the load's number, and then by how many decisions it had before.
+  pub decisions: store.Table<(Int, Int), Decision> = store.Table(),
 }
 
 pub State is store.Tables
@@ -61,6 +68,15 @@ pub fn State.add_fault(edit self, take report: Fault, stamp: Stamp) -> Int {
   number
 }
 
+// The oldest comes first.
+pub fn State.decisions_on(self, load: Int) -> List<Decision> {
+  @decisions.all().under(load).values()
+}
+
+pub fn State.add_decision(edit self, load: Int, take decision: Decision) {
+  @decisions.insert((load, @decisions.count_under(load)), decision)
+}
+
 pub const database = saved_state.Database<State>.new()
 
 // Users sign in with an email address that they've shown is theirs. Their session is in a cookie.
@@ -81,7 +97,7 @@ pub State is saved_state.Stored {
   // This runs after every change, whichever mutation, job or sign-up made it. If a rule is broken,
   // nothing is saved. state.tests breaks each one on purpose.
   fn rules(before: State, after: State, edit tx: saved_state.Tx) {
-    State { names, loads, faults } = after
+    State { names, loads, faults, decisions } = after
     role = roles.with_rank(tx.role)
 
     same_names = names.all_changes(before.names, (_, _, _) => false)
@@ -93,11 +109,16 @@ pub State is saved_state.Stored {
     same_faults = faults.all_changes(before.faults, (_, _, _) => false)
     tx.guard_rule("only engineers and leads log faults", same_faults or role is :engineer | :lead)
 
+    same_decisions = decisions.all_changes(before.decisions, (_, _, _) => false)
+    tx.guard_rule("only a lead releases a load or orders a rewash", same_decisions or role == :lead)
+
     in_own_name = loads.all_new_values(
       before.loads,
       load => load.recorded.by,
       id => id == tx.user_id,
-    ) and faults.all_new_values(before.faults, report => report.recorded.by, id => id == tx.user_id)
+    )
+      and faults.all_new_values(before.faults, report => report.recorded.by, id => id == tx.user_id)
+      and decisions.all_new_values(before.decisions, made => made.stamp.by, id => id == tx.user_id)
     tx.guard_rule("nobody writes in someone else's name", in_own_name)
   }
 }

@@ -28,7 +28,13 @@ test "only engineers and leads log faults" {
   expect is_allowed("bo", role, db => db.faults.put(2, fault_by("bo"))) == (role != :operator)
 }
 
+test "only a lead releases a load or orders a rewash" {
+  role = each(Role.operator, Role.engineer, Role.lead)
+  expect is_allowed("bo", role, db => db.add_decision(1, rewash_by("bo"))) == (role == :lead)
+}
+
 test "nobody writes in someone else's name" {
+  expect not is_allowed("bo", :lead, db => db.add_decision(1, rewash_by("ann")))
   expect not is_allowed("bo", :lead, db => db.faults.put(2, fault_by("ann")))
   expect not is_allowed("bo", :lead, db => db.loads.put(2, load_by("ann")))
 }
@@ -48,4 +54,8 @@ fn fault_by(user_id: Str) -> Record<Fault> {
     facts: Fault { compartment: 1, kind: :dosing, description: "Pump dry", during },
     recorded: Stamp { by: user_id, at: Moment.epoch() },
   }
+}
+
+fn rewash_by(user_id: Str) -> Decision {
+  Decision { verdict: :rewash, note: "", stamp: Stamp { by: user_id, at: Moment.epoch() } }
 }

@@ -15,7 +15,9 @@ pub data Load {
   linen: Linen?,              // none for an empty pocket
   compartment: Compartment?,  // none once it's out
   status: Status,
-  causes: List<Cause>,
+  causes: List<Cause>,  // the faults that touched it
+  holds: List<Cause>,   // those that it hasn't been cleared of
+  decisions: Int,       // how many the lead has made about it
 }
 
 // What it takes to describe any load, gathered once for a whole query.
@@ -41,17 +43,33 @@ fn touched(db: State, compartment: Compartment, during: Span) -> List<Int> {
   tunnel.touched(timeline.around(db, during), compartment, during)
 }
 
+// An empty pocket has no standing, since there's nothing in it to hold.
+fn Survey.standing_of(self, db: State, number: Int) -> Standing? {
+  if db.loads.get(number)?.facts.contents is none | some(:empty) { return none }
+  Standing {
+    causes: @causes.get(number) else [],
+    verdict: db.decisions_on(number).last()?.verdict,
+    is_out: tunnel.compartment_of(@inside, number) is none,
+  }
+}
+
+// The numbers of all the loads that are held.
+pub fn Survey.held(self, db: State) -> List<Int> {
+  @causes.keys().filter(number => @standing_of(db, number)?.status() == :held)
+}
+
 pub fn Survey.load(self, db: State, number: Int) -> Load {
   entry = db.load(number).facts
-  compartment = tunnel.compartment_of(@inside, number)
-  facts = Standing { causes: @causes.get(number) else [], is_out: compartment is none }
+  stands = @standing_of(db, number)
   Load {
     number,
     at: entry.at,
     linen: entry.contents.own_linen(),
-    compartment,
-    status: if entry.contents is :empty { :empty } else { facts.status() },
-    causes: facts.causes,
+    compartment: tunnel.compartment_of(@inside, number),
+    status: stands?.status() else :empty,
+    causes: stands?.causes else [],
+    holds: stands?.holds() else [],
+    decisions: db.decisions.count_under(number),
   }
 }
 

@@ -1,0 +1,53 @@
+// The loads that are held, and the lead's decisions about them.
+import calls { Seen }
+import server/backend { Tx }
+import ../share/linen { Linen }
+import ./access
+import ./standing { Cause, Verdict }
+import ./state { Decision, State }
+import ./survey { Load, Survey }
+
+pub type Note = state.Note
+
+// What a decision about a load depends on. The page sends this back as the lead saw it, so nobody
+// releases a load from a fault that they haven't seen.
+pub data Case { number: Int, linen: Linen?, holds: List<Cause>, decisions: Int }
+
+pub type Choice = release | rewash
+
+// Every held load, from any shift, in the order that they went in.
+export query held(db: State) -> List<Load> {
+  known = Survey(db)
+  known.held(db).map(number => known.load(db, number)).sorted_by(load => (load.at, load.number))
+}
+
+fn check_unchanged(seen: Case, load: Load) {
+  current = Case {
+    number: load.number,
+    linen: load.linen,
+    holds: load.holds,
+    decisions: load.decisions,
+  }
+
+  message = "Load {load.number} has changed since you chose it, so nothing was saved. Look again."
+  Seen.of(seen).check_unchanged(current, message: message)
+}
+
+// Decides on all of these loads, or on none of them.
+export mutation decide(
+  edit db: State,
+  edit tx: Tx,
+  seen: Seen<List<Case>>,
+  choice: Choice,
+  note: Note,
+) {
+  stamp = access.permit(tx, :decide)
+  known = Survey(db)
+  for case in seen.value {
+    load = known.load(db, case.number)
+    check_unchanged(case, load)
+    if load.status != :held { fail calls.invalid("Load {load.number} isn't held.") }
+    verdict: Verdict = if choice == :release { :release(load.causes) } else { :rewash }
+    db.add_decision(load.number, Decision { verdict, note, stamp })
+  }
+}

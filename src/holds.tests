@@ -1,0 +1,91 @@
+import tasks
+import server/scenarios { TestClient, kill, start }
+import ./faults { dry_pump, run_morning }
+import ./main { play }
+import ./people { engineer, invited, lead, operator }
+
+with scenarios
+
+// Runs 14 loads, and records a fault that holds 1 and 2, which are out, and 3, which is in the last
+// compartment. Returns the lead.
+pub fn hold_three() -> TestClient {
+  lena = lead()
+  run_morning(lena, 14)
+  _ = lena.send(Server.faults.record(dry_pump(3, "10:05", "10:09")))
+  lena
+}
+
+pub fn held_numbers(viewer: TestClient) -> List<Int> {
+  viewer.send(Server.holds.held()).map(load => load.number)
+}
+
+pub fn case_of(load: Load) -> Case {
+  Case { number: load.number, linen: load.linen, holds: load.holds, decisions: load.decisions }
+}
+
+fn look_at(viewer: TestClient, numbers: [Int]) -> Seen<List<Case>> {
+  Seen.of(viewer.send(Server.holds.held()).filter(load => numbers.has(load.number)).map(case_of))
+}
+
+pub fn decide_on(lena: TestClient, numbers: [Int], choice: Choice) {
+  lena.send(Server.holds.decide(look_at(lena, numbers), choice, ""))
+}
+
+test "a release or an order to rewash ends a hold, and outlasts a restart" {
+  play(() => {
+    lena = hold_three()
+    expect held_numbers(lena) == [1, 2, 3]
+    decide_on(lena, [1], :release)
+    decide_on(lena, [3], :rewash)
+    kill()
+    start([])
+    expect held_numbers(lena) == [2]
+  })
+}
+
+test "only the lead may release a load or order a rewash" {
+  play(() => {
+    _ = hold_three()
+    for member in [operator("ann"), engineer("ed")] {
+      for choice in Choice.all {
+        expect member.send(Server.holds.decide(look_at(member, [1]), choice, "")) fails e
+          and e.message == "Only the shift lead can release a load or order a rewash."
+      }
+    }
+  })
+}
+
+test "a fault that's found later holds a released load again" {
+  play(() => {
+    lena = hold_three()
+    decide_on(lena, [1, 2, 3], :release)
+    _ = lena.send(Server.faults.record(dry_pump(1, "10:01", "10:02")))
+    expect held_numbers(lena) == [1]
+    expect lena.send(Server.holds.held())[0].holds.map(cause => cause.fault) == [2]
+    decide_on(lena, [1], :release)
+    expect held_numbers(lena).is_empty()
+  })
+}
+
+test "nothing is released from a screen that's missing a new fault" {
+  play(() => {
+    lena = hold_three()
+    seen = look_at(lena, [1, 2])
+    _ = lena.send(Server.faults.record(dry_pump(1, "10:03", "10:04")))
+    expect lena.send(Server.holds.decide(seen, :release, "")) fails e
+      and e.message.starts_with("Load 2 has changed")
+    expect held_numbers(lena) == [1, 2, 3]
+  })
+}
+
+test "when two leads decide on a load at once, just one decision stands" {
+  play(() => {
+    leads = [hold_three(), invited("max", :lead).0]
+    seen = look_at(leads[0], [1])
+    simulate(only: [], () => {
+      replies =
+        tasks.map_index(2, i => leads[i].post_call(Server.holds.decide(seen, Choice.all[i], "")))
+      expect replies.count(reply => reply.status() == 200) == 1
+    })
+  })
+}
