@@ -1,8 +1,10 @@
 import tasks
-import server/scenarios { TestClient, kill, start }
+import test_tabs { css }
+import server/scenarios { TestClient, becomes_true, kill, start, wait }
 import ./faults { dry_pump, run_morning }
 import ./main { play }
 import ./people { engineer, invited, lead, operator }
+import ./screens { rows }
 
 with scenarios
 
@@ -87,5 +89,47 @@ test "when two leads decide on a load at once, just one decision stands" {
         tasks.map_index(2, i => leads[i].post_call(Server.holds.decide(seen, Choice.all[i], "")))
       expect replies.count(reply => reply.status() == 200) == 1
     })
+  })
+}
+
+// ## Through the page
+
+test "everyone sees what's held, and the lead releases several loads at once" with test_tabs {
+  play(() => {
+    (office, floor) = (hold_three().open_tab("/faults/1"), operator("ann").open_tab("/holds"))
+    expect rows(floor, ".loads", 8) == [
+      "#1 | Mar 1, 10:00 AM | Alder | Towels | 41.0 | Out | Held | Fault 1",
+      "#2 | Mar 1, 10:02 AM | Birch | Towels | 42.0 | Out | Held | Fault 1",
+      "#3 | Mar 1, 10:04 AM | Cedar | Towels | 43.0 | Compartment 12 | Held | Fault 1",
+    ]
+    expect floor.texts(css("nav .count")) == ["3"] and not floor.is_visible("Release")
+
+    expect office.is_disabled("Release")
+    office.click("Select 1")
+    office.click("Select 3")
+    office.click("Release")
+    expect office.is_visible("84.0 kg in #1 and #3, held by:")
+    expect office.texts(css("dialog li")) == ["Fault 1: Dosing, compartment 3"]
+    office.click("Release 2 loads")
+    expect office.texts(css(".loads .badge")) == ["Released", "Held", "Washing"]
+    expect becomes_true(2s, () => floor.texts(css("nav .count")) == ["1"])
+  })
+}
+
+test "a lead is stopped if a new fault comes in while they're deciding" with test_tabs {
+  play(() => {
+    office = hold_three().open_tab("/holds")
+    office.click("Select 1")
+    office.click("Release")
+    _ = engineer("ed").send(Server.faults.record(dry_pump(1, "10:01", "10:02")))
+    wait(2s)
+    office.click("Release 1 load")
+    expect office.has_text(css("dialog"), "Load 1 has changed since you chose it")
+
+    office.click("Cancel")
+    office.click("Release")
+    expect office.count(css("dialog li")) == 2
+    office.click("Release 1 load")
+    expect office.texts(css("nav .count")) == ["2"]
   })
 }

@@ -41,6 +41,14 @@ export query faults(db: State, before: Text?) -> FaultPage {
   FaultPage { faults: page.items, next: page.next }
 }
 
+// All that's known about one fault.
+pub data FaultFile { report: Fault, loads: List<Load> }
+
+export query fault_file(db: State, number: Int) -> FaultFile {
+  report = db.fault(number).facts
+  FaultFile { report, loads: Survey(db).linen_in(db, report.compartment, report.during) }
+}
+
 // What a fault would touch, for an engineer who is still filling it in.
 export query preview(db: State, compartment: Compartment, during: Span) -> Reach {
   Reach.of(Survey(db).linen_in(db, compartment, during))

@@ -3,7 +3,9 @@ import calls { CallError }
 import site
 import ./account_screen
 import ./board_screen
+import ./fault_screen
 import ./faults_screen
+import ./holds_screen
 import ./layout { Layout }
 import ./people_screen
 import ./reset_screens

@@ -33,8 +33,8 @@ view FaultRow(fault: TracedFault) {
 
   <li>
     <div>
-      <a href="/faults">"Fault {fault.number}: {@report.description}"</a>
-      <small>"Compartment {@report.compartment} · {words.period(@report.during)}"</small>
+      <a href="/faults/{fault.number}">"Fault {fault.number}: {@report.description}"</a>
+      <small>{words.circumstances(@report)}</small>
       <small>
         if @reach.loads == 0 {
           "No linen touched"

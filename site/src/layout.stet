@@ -5,6 +5,7 @@ import router
 import widgets/dialog
 import widgets/toasts
 import ../../src/account
+import ../../src/holds
 import ./sign_in { SignInAgain }
 
 // Goes around every screen.
@@ -22,6 +23,7 @@ pub view Layout(children: view()) {
 // Goes around the screens that need an account.
 pub view Shell(children: view()) in Layout {
   live me = await Server.account.me()
+  live held = await Server.holds.held()
 
   task live { await Server.follow_changes() }
 
@@ -30,6 +32,11 @@ pub view Shell(children: view()) in Layout {
       <a class="brand" href="/"><Icon name={icons.washing_machine}/>"Tunnel log"</a>
       <nav>
         <NavLink section="" href="/"><Icon name={icons.waves}/>"Tunnel"</NavLink>
+        <NavLink section="holds" href="/holds">
+          <Icon name={icons.hand}/>
+          "Held"
+          if not @held.is_empty() { <span class="badge danger count">"{@held.size}"</span> }
+        </NavLink>
         <NavLink section="faults" href="/faults"><Icon name={icons.wrench}/>"Faults"</NavLink>
         if @me.duties.has(:manage_people) {
           <NavLink section="people" href="/people"><Icon name={icons.users}/>"People"</NavLink>

@@ -1,7 +1,9 @@
 // How weights, times and places are written on every screen.
 import locale
+import ../../share/fault { Fault }
 import ../../share/linen { Kilos }
 import ../../share/span { Span }
+import ../../share/washer { Compartment }
 
 pub fn figure(weight: Kilos) -> Text { locale.number(weight, decimals: 1) }
 pub fn kilos(weight: Kilos) -> Text { "{figure(weight)} kg" }
@@ -15,4 +17,12 @@ pub fn period(during: Span) -> Text {
   end = during.end else return "since {start}"
   is_same_day = locale.moment_date(end) == locale.moment_date(during.start)
   "{start} to {if is_same_day { locale.moment_time(end) } else { day_and_time(end) }}"
+}
+
+pub fn place(compartment: Compartment?) -> Text {
+  if compartment is some(number) { "Compartment {number}" } else { "Out" }
+}
+
+pub fn circumstances(report: Fault) -> Text {
+  "{report.kind.label} · Compartment {report.compartment} · {period(report.during)}"
 }

@@ -1,0 +1,84 @@
+// The lead's two buttons, and the dialog that says just what they're about to do.
+import calls { Seen }
+import icons { Icon }
+import locale
+import widgets/dialog { AlertDialog }
+import widgets/toasts
+import ../../share/linen { Kilos }
+import ../../src/holds { Case, Choice }
+import ../../src/standing { Cause }
+import ../../src/survey { Load }
+import ./layout { Field }
+import ./words
+
+// The loads as they were when a button was pressed. If one changes while the dialog is open, the
+// server refuses the decision.
+data Proposal { choice: Choice, loads: List<Load> }
+
+// These act on whichever of `loads` are held. An open dialog stays even once the buttons have gone,
+// so that a lead whom another has overtaken is told so.
+pub view DecisionButtons(loads: List<Load>, is_shown: Bool, on.decide) {
+  live held = loads.filter(load => load.status == :held)
+  var proposal: Proposal? = none
+
+  fn propose(choice: Choice) { @proposal = Proposal { choice, loads: @held } }
+
+  if is_shown {
+    <div class="row end">
+      if @held.is_empty() {
+        <small class="muted">"Tick the held loads to decide on."</small>
+      }
+      <button disabled={@held.is_empty()} on.click={propose(:release)}>
+        <Icon name={icons.check}/>"Release"
+      </button>
+      <button class="primary" disabled={@held.is_empty()} on.click={propose(:rewash)}>
+        <Icon name={icons.rotate_ccw}/>
+        "Rewash"
+      </button>
+    </div>
+  }
+  if @proposal is some(proposal) {
+    <DecisionDialog proposal={proposal} on.close={@proposal = none} on.decide={on.decide()}/>
+  }
+}
+
+pub fn case_of(load: Load) -> Case {
+  Case { number: load.number, linen: load.linen, holds: load.holds, decisions: load.decisions }
+}
+
+view DecisionDialog(proposal: Proposal, on.close, on.decide) {
+  live loads = proposal.loads
+  live verb = if proposal.choice == :release { "Release" } else { "Rewash" }
+  live question = "{@verb} {words.loads(@loads.size)}"
+  live weight = Kilos.units(@loads.sum(load => load.linen?.weight.units else 0))
+
+  <AlertDialog aria-label="Decide" on.close={on.close()}>
+    <form
+      on.submit={
+        await Server.holds.decide(Seen.of(@loads.map(case_of)), proposal.choice, form)
+        toasts.show("Your decision is recorded.", kind: :success)
+        await on.decide()
+        await on.close()
+      }
+    >
+      <h2>"{@question}?"</h2>
+      <p>
+        "{words.kilos(@weight)} in {locale.list(@loads.map(load => "#{load.number}"))}, held by:"
+      </p>
+      <ul>
+        for cause in all_holds(@loads) {
+          <li>"Fault {cause.fault}: {cause.kind.label}, compartment {cause.compartment}"</li>
+        }
+      </ul>
+      <Field label="Note (optional)" name="note" autocomplete="off"/>
+      <footer>
+        <button type="button" on.click={on.close()}>"Cancel"</button>
+        <button class="primary">{@question}</button>
+      </footer>
+    </form>
+  </AlertDialog>
+}
+
+fn all_holds(loads: [Load]) -> List<Cause> {
+  Map.of(loads.flat_map(load => load.holds), cause => (cause.fault, cause)).values()
+}

@@ -1,0 +1,81 @@
+// A table of loads, from which the lead can pick held ones to decide on.
+import fields
+import extra/data_table { column }
+import ../../share/linen { Kilos }
+import ../../share/status { Status }
+import ../../src/survey { Load }
+import ./deciding { DecisionButtons }
+import ./words
+
+data Row {
+  number: Int,
+  at: Moment,
+  customer: Text,
+  kind: Text,
+  weight: Kilos?,
+  place: Text,
+  status: Text,
+  load: Load,
+}
+
+Row is fields.Fields
+
+fn Row.of(load: Load) -> Row {
+  Row {
+    number: load.number,
+    at: load.at,
+    customer: load.linen?.customer else "",
+    kind: load.linen?.kind.label else "",
+    weight: load.linen?.weight,
+    place: words.place(load.compartment),
+    status: load.status.label,
+    load,
+  }
+}
+
+pub view LoadTable(loads: List<Load>, label: Str, empty: Str, may_decide: Bool) {
+  live columns = [
+    column("number", "Load"),
+    column("at", "Went in"),
+    column("customer", "Customer", filter: true, cell_class: "wrap"),
+    column("kind", "Linen"),
+    column("weight", "kg"),
+    column("place", "Where"),
+    column("status", "Status", cell_class: "card-top"),
+    column("holds", "Held by", cell_class: "wrap", has_data: false),
+  ]
+  live table =
+    data_table.table(loads.map(Row.of), row => "{row.number}", @columns, selectable: may_decide)
+
+  <div class="row">
+    if not loads.is_empty() { <data_table.Filter table={@table} field="customer"/> }
+    if may_decide {
+      <DecisionButtons
+        loads={@table.selected_rows().map(row => row.load)}
+        is_shown={loads.any(load => load.status == :held)}
+        on.decide={@table.clear_selection()}
+      />
+    }
+  </div>
+  <data_table.Table table={@table} label={label} empty={empty} class="loads">
+    view cell(row, field) {
+      match field {
+        "number" => "#{row.number}"
+        "at" => "{words.day_and_time(row.at)}"
+        "status" => <StatusBadge status={row.load.status}/>
+        "holds" => <Holds load={row.load}/>
+        else => "{@table.cell_text(row, field)}"
+      }
+    }
+  </data_table.Table>
+  if loads.size > 25 { <data_table.Footer table={@table}/> }
+}
+
+pub view StatusBadge(status: Status) { <span class="badge {status.tone}">{status.label}</span> }
+
+pub view Holds(load: Load) {
+  for i, cause in load.holds {
+    if i > 0 { ", " }
+    <a href="/faults/{cause.fault}">"Fault {cause.fault}"</a>
+  }
+}
