@@ -5,5 +5,6 @@ pub table Status | label: Str  | tone: Literal {
   held           | "Held"      | "danger"
   released       | "Released"  | "success"
   to_rewash      | "To rewash" | "warning"
+  rewashed       | "Rewashed"  | "muted"  // Its linen has gone in again, under a new number.
   empty          | "Empty"     | "muted"
 }

@@ -29,7 +29,10 @@ test "only a lead can tell what someone's email address is" with scenarios {
 // Each role is refused all but these and its own, so a route that's added later is tested too.
 const for_visitors = "/_calls/account/sign_in /_calls/reset/* /_calls/session /_calls/sign_out"
 
-const for_everyone = "{for_visitors} /_calls/account/* /_calls/board/* /_calls/holds/held /_calls/tracing/* /_calls/loads/customers"
+const for_everyone = """
+  {for_visitors} /_calls/account/* /_calls/board/* /_calls/tracing/* /_calls/holds/held
+  /_calls/loads/customers /_calls/rewashing/waiting
+  """
 
 fn set_up_crew(name: Str) -> Customer {
   (lena, ann, ed) = (lead(), operator(name), engineer("engineer-{name}"))
@@ -44,7 +47,7 @@ fn set_up_crew(name: Str) -> Customer {
     refused: [
       (signed_out, "/_calls/* except {for_visitors}"),
       (leaver, "/_calls/* except {for_visitors}"),
-      (ann, "/_calls/* except {for_everyone} /_calls/loads/*"),
+      (ann, "/_calls/* except {for_everyone} /_calls/loads/* /_calls/rewashing/feed"),
       (ed, "/_calls/* except {for_everyone} /_calls/faults/*"),
     ],
   }

@@ -9,6 +9,7 @@ import ./holds
 import ./loads
 import ./people
 import ./reset
+import ./rewashing
 import ./state { database }
 import ./tracing
 
@@ -27,6 +28,7 @@ pub fn add(edit router: backend.Router) {
   loads.add_routes(edit router)
   people.add_routes(edit router)
   reset.add_routes(edit router)
+  rewashing.add_routes(edit router)
   tracing.add_routes(edit router)
   backend.add_sign_out(edit router, database)
   router.background(() => account_mail.send_links(database))

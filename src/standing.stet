@@ -11,7 +11,7 @@ pub data Cause { key fault: Int, compartment: Compartment, kind: FaultKind }
 pub type Verdict = release(List<Cause>) | rewash | undo
 
 // All that decides how a load of linen stands. `verdict` is the lead's latest.
-pub data Standing { causes: List<Cause>, verdict: Verdict?, is_out: Bool }
+pub data Standing { causes: List<Cause>, verdict: Verdict?, is_out: Bool, went_in_again: Bool }
 
 spec fn is_cleared(verdict: Verdict?, cause: Cause) -> Bool {
   verdict is some(:rewash) or (verdict is some(:release(released)) and released.has(cause))
@@ -39,7 +39,10 @@ pub fn Standing.status(self) -> Status {
   }
 
   if not @holds().is_empty() { return :held }
-  if @verdict is some(:rewash) { return :to_rewash }
+  if @verdict is some(:rewash) {
+    return if @went_in_again { :rewashed } else { :to_rewash }
+  }
+
   if not @is_out { return :washing }
   if @causes.is_empty() { :washed } else { :released }
 }

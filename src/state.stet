@@ -14,20 +14,28 @@ import ./standing { Verdict }
 pub type UserName = Text
   where not it.is_blank() and it.char_count() <= 100, "Enter a name of up to 100 characters."
 
-pub type Contents = linen(Linen) | empty
+// A rewash has only the number of the load that it repeats, so there's no second weight to count.
+pub type Contents = linen(Linen) | rewash(Int) | empty
 
 pub fn Contents.own_linen(self) -> Linen? {
   if self is :linen(load) { load } else { none }
+}
+
+pub fn Contents.rewash_of(self) -> Int? {
+  if self is :rewash(number) { number } else { none }
 }
 
 // One push of the tunnel: when it was, and what went in.
 pub data Entry { at: Moment, contents: Contents }
 
 // `order` is the one order that everybody sees: by time, and then by number.
-pub data LoadIndexes { order: store.Index<(Moment, Int)> }
+pub data LoadIndexes { order: store.Index<(Moment, Int)>, rewash_of: store.Index<Int> }
 
 pub LoadIndexes is store.Indexes<Int, Record<Entry>> {
-  fn add_keys(edit self, number: Int, load: Record<Entry>) { @order.add((load.facts.at, number)) }
+  fn add_keys(edit self, number: Int, load: Record<Entry>) {
+    @order.add((load.facts.at, number))
+    if load.facts.contents is :rewash(earlier) { @rewash_of.add_unique(earlier) }
+  }
 }
 
 pub type Note = Text where it.char_count() <= 300, "Keep the note to 300 characters."
@@ -58,6 +66,16 @@ pub fn State.add_load(edit self, take entry: Entry, stamp: Stamp) -> Int {
   number
 }
 
+// What's in a load. For a rewash, that's whatever was recorded when the linen first went in.
+pub fn State.linen_of(self, number: Int) -> Linen? {
+  var contents = @load(number).facts.contents
+  while contents.rewash_of() is some(earlier) { contents = @load(earlier).facts.contents }
+  contents.own_linen()
+}
+
+// The number under which a load went in again, if it has.
+pub fn State.rewashed_as(self, number: Int) -> Int? { @loads.find(it => it.rewash_of, number)?.0 }
+
 pub fn State.fault(self, number: Int) -> Record<Fault> {
   @faults.get(number) else fail calls.not_found("There's no fault {number}.")
 }
@@ -71,6 +89,11 @@ pub fn State.add_fault(edit self, take report: Fault, stamp: Stamp) -> Int {
 // The oldest comes first.
 pub fn State.decisions_on(self, load: Int) -> List<Decision> {
   @decisions.all().under(load).values()
+}
+
+// The lead's latest word on a load, which is the only one that counts.
+pub fn State.verdict_on(self, load: Int) -> Verdict? {
+  @decisions.get((load, @decisions.count_under(load) - 1))?.verdict
 }
 
 pub fn State.add_decision(edit self, load: Int, take decision: Decision) {
@@ -111,6 +134,16 @@ pub State is saved_state.Stored {
 
     same_decisions = decisions.all_changes(before.decisions, (_, _, _) => false)
     tx.guard_rule("only a lead releases a load or orders a rewash", same_decisions or role == :lead)
+
+    is_ordered = loads.all_new_values(
+      before.loads,
+      load => load.facts.contents.rewash_of(),
+      repeated => {
+        number = repeated else return true
+        after.verdict_on(number) is some(:rewash)
+      },
+    )
+    tx.guard_rule("linen goes round again only on the lead's order", is_ordered)
 
     in_own_name = loads.all_new_values(
       before.loads,

@@ -33,6 +33,16 @@ test "only a lead releases a load or orders a rewash" {
   expect is_allowed("bo", role, db => db.add_decision(1, rewash_by("bo"))) == (role == :lead)
 }
 
+test "linen goes round again only on the lead's order" {
+  var again = load_by("bo")
+  again.facts.contents = :rewash(1)
+  expect not is_allowed("bo", :lead, db => db.loads.put(2, again))
+  expect is_allowed("bo", :lead, db => {
+    db.add_decision(1, rewash_by("bo"))
+    db.loads.put(2, again)
+  })
+}
+
 test "nobody writes in someone else's name" {
   expect not is_allowed("bo", :lead, db => db.add_decision(1, rewash_by("ann")))
   expect not is_allowed("bo", :lead, db => db.faults.put(2, fault_by("ann")))

@@ -12,7 +12,8 @@ import ./tunnel { Push }
 pub data Load {
   key number: Int,
   at: Moment,
-  linen: Linen?,              // none for an empty pocket
+  linen: Linen?,  // none for an empty pocket
+  rewash_of: Int?,
   compartment: Compartment?,  // none once it's out
   status: Status,
   causes: List<Cause>,  // the faults that touched it
@@ -48,8 +49,9 @@ fn Survey.standing_of(self, db: State, number: Int) -> Standing? {
   if db.loads.get(number)?.facts.contents is none | some(:empty) { return none }
   Standing {
     causes: @causes.get(number) else [],
-    verdict: db.decisions_on(number).last()?.verdict,
+    verdict: db.verdict_on(number),
     is_out: tunnel.compartment_of(@inside, number) is none,
+    went_in_again: db.rewashed_as(number) is not none,
   }
 }
 
@@ -64,7 +66,8 @@ pub fn Survey.load(self, db: State, number: Int) -> Load {
   Load {
     number,
     at: entry.at,
-    linen: entry.contents.own_linen(),
+    linen: db.linen_of(number),
+    rewash_of: entry.contents.rewash_of(),
     compartment: tunnel.compartment_of(@inside, number),
     status: stands?.status() else :empty,
     causes: stands?.causes else [],

@@ -17,6 +17,8 @@ a.pocket:hover { box-shadow: inset 0 0 0 2px var(--ring) }
 .tag { display: flex; flex-wrap: wrap; justify-content: space-between }
 .held { background: var(--destructive-soft); box-shadow: inset 0 0 0 1px var(--destructive) }
 .held b { color: var(--destructive) }
+.set-aside { background: var(--warning-soft); box-shadow: inset 0 0 0 1px var(--warning-mark) }
+.set-aside b { color: var(--warning) }
 .vacant { border: 1px dashed var(--border); border-top: 0; color: var(--muted-foreground); background: none }
 
 /* Each load slides in from the compartment that it has just left. */

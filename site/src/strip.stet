@@ -34,10 +34,21 @@ view Cell(compartment: Compartment, load: Load?) {
 }
 
 view Pocket(load: Load) {
-  <a class="pocket" class.vacant={load.linen is none} class.held={load.status == :held}>
+  <a
+    class="pocket"
+    class.vacant={load.linen is none}
+    class.held={load.status == :held}
+    class.set-aside={load.status == :to_rewash}
+  >
     <small class="tag">
       "#{load.number} "
-      if load.status == :held { <b>"Held "</b> }
+      if load.status == :held {
+        <b>"Held "</b>
+      } else if load.status == :to_rewash {
+        <b>"Set aside "</b>
+      } else if load.rewash_of is not none {
+        <b>"Rewash "</b>
+      }
     </small>
     if load.linen is some(linen) {
       <strong>{linen.customer}</strong>

@@ -1,0 +1,41 @@
+// The loads that have to go round again, with a button for the operator who feeds each one.
+import icons { Icon }
+import widgets/toasts
+import ../../src/rewashing
+import ../../src/survey { Load }
+import ./words
+
+pub view RewashQueue(loads: List<Load>, may_feed: Bool) {
+  <section>
+    <h2>"To rewash"</h2>
+    <ul class="list queue">
+      for load in loads { <QueuedLoad load={load} may_feed={may_feed}/> }
+    </ul>
+  </section>
+}
+
+view QueuedLoad(load: Load, may_feed: Bool) {
+  linen = load.linen else return
+
+  <li>
+    <div>
+      "#{load.number} {linen.customer}"
+      <small>" {linen.kind.label} · {words.kilos(linen.weight)}"</small>
+    </div>
+    if load.compartment is some(compartment) {
+      <small class="muted">"Still in compartment {compartment}"</small>
+    } else if may_feed {
+      <button aria-label="Feed load {load.number} back in" on.click={await feed(load.number)}>
+        <Icon name={icons.rotate_ccw}/>
+        "Feed back in"
+      </button>
+    } else {
+      <small class="muted">"Ready to go in"</small>
+    }
+  </li>
+}
+
+fn feed(number: Int) {
+  again = await Server.rewashing.feed(number)
+  toasts.show("Load {number} is back in, as load {again}.", kind: :success)
+}

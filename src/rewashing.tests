@@ -1,0 +1,62 @@
+import tasks
+import test_tabs { css }
+import server/scenarios { wait }
+import ./faults { dry_pump }
+import ./holds { decide_on, held_numbers, hold_three }
+import ./loads { numbers_inside }
+import ./main { play }
+import ./people { engineer, operator }
+
+with scenarios
+
+test "an operator feeds a rewash back in, once, whatever the network does" with test_tabs {
+  play(() => {
+    decide_on(hold_three(), [2, 3], :rewash)
+    tab = operator("ann").open_tab("/")
+    expect tab.texts(css(".queue li div"))
+      == ["#2 Birch Towels · 42.0 kg", "#3 Cedar Towels · 43.0 kg"]
+    expect tab.is_visible("Still in compartment 12")
+    tab.set_network(each(:ok, :lost_reply(1), :repeat(5s)))
+    tab.click("Feed load 2 back in")
+    wait(45s)
+    expect tab.texts(css(".pocket"))[..2]
+      == ["#15 Rewash Birch Towels 42.0 kg", "#14 Birch Towels 54.0 kg"]
+    expect tab.count(css(".queue li")) == 1 and tab.is_visible("Feed load 3 back in")
+  })
+}
+
+test "a load goes back in only on the lead's order, once it's out, and not by an engineer" {
+  play(() => {
+    (lena, ann) = (hold_three(), operator("ann"))
+    decide_on(lena, [2, 3], :rewash)
+    expect ann.send(Server.rewashing.feed(1)) fails e
+      and e.message == "The shift lead hasn't ordered a rewash of load 1."
+    expect ann.send(Server.rewashing.feed(3)) fails e
+      and e.message == "Load 3 is still in compartment 12."
+    expect engineer("ed").send(Server.rewashing.feed(2)) fails e and e.kind is :forbidden
+  })
+}
+
+test "when two operators feed the same rewash at once, it goes in once" {
+  play(() => {
+    decide_on(hold_three(), [1], :rewash)
+    crew = [operator("ann"), operator("bo")]
+    simulate(only: [], () => {
+      replies = tasks.map_index(2, i => crew[i].post_call(Server.rewashing.feed(1)))
+      expect replies.count(reply => reply.contains("already gone back in, as load 15")) == 1
+      expect numbers_inside(crew[0])[0] == 15
+    })
+  })
+}
+
+test "a rewash that meets a fault is held like any other load" {
+  play(() => {
+    lena = hold_three()
+    decide_on(lena, [1, 2, 3], :rewash)
+    wait(10m)
+    _ = lena.send(Server.rewashing.feed(1))
+    wait(10m)
+    _ = lena.send(Server.faults.record(dry_pump(1, "10:40", "10:41")))
+    expect held_numbers(lena) == [15]
+  })
+}
