@@ -1,8 +1,15 @@
+import calls { Seen }
 import server/access_test { Customer }
-import server/scenarios { anonymous }
+import server/scenarios { anonymous, wait }
 import server/two_worlds
+import ../share/span { Span }
+import ./faults { dry_pump }
+import ./holds { decide_on }
+import ./load_corrections { details_of }
+import ./loads { towels }
 import ./main { play }
 import ./people { engineer, invited, lead, operator }
+import ./rewashing
 
 // This finds each export by itself, and fails if one works for a role that it isn't listed for.
 // The whole crew works on one log, so everything is shared.
@@ -16,13 +23,17 @@ test "each role can use only its own routes" with scenarios {
 test "only a lead can tell what someone's email address is" with scenarios {
   set_time_limit(5m)
   two_worlds.run(play, worlds => {
-    lena = lead()
+    (lena, outsiders) = (lead(), [operator("bo"), engineer("ed"), anonymous()])
     _ = worlds.secretly_either(
       owner: lena,
-      outsiders: [operator("bo"), engineer("ed"), anonymous()],
+      outsiders: outsiders,
       () => lena.post_call(Server.people.invite("Ann", "ann@example.com", :operator)),
       () => lena.post_call(Server.people.invite("Ann", "amy@example.com", :operator)),
     )
+    for outsider in outsiders {
+      _ = outsider.post_call(Server.holds.decide(Seen.of([]), :release, ""))
+      _ = outsider.post_call(Server.rewashing.feed(1))
+    }
   })
 }
 
@@ -31,8 +42,10 @@ const for_visitors = "/_calls/account/sign_in /_calls/reset/* /_calls/session /_
 
 const for_everyone = """
   {for_visitors} /_calls/account/* /_calls/board/* /_calls/tracing/* /_calls/holds/held
-  /_calls/loads/customers /_calls/rewashing/waiting
+  /_calls/load_file/* /_calls/loads/customers /_calls/rewashing/waiting
   """
+
+const for_operators = "/_calls/loads/* /_calls/load_corrections/* /_calls/rewashing/feed"
 
 fn set_up_crew(name: Str) -> Customer {
   (lena, ann, ed) = (lead(), operator(name), engineer("engineer-{name}"))
@@ -40,6 +53,15 @@ fn set_up_crew(name: Str) -> Customer {
   expect signed_out.post("/_calls/sign_out", "").status() == 204
   (leaver, leaver_id) = invited("left-{name}", :lead)
   lena.send(Server.people.set_disabled(leaver_id, true))
+  number = ann.send(Server.loads.record(towels("Hotel {name}")))
+  went_in = details_of(ann, number).at
+  var blip = dry_pump(1, "08:00", none)
+  blip.during = Span { start: went_in, end: went_in }
+  _ = ed.send(Server.faults.record(blip))
+  wait(1s)
+  decide_on(lena, [number], :rewash)
+  for _ in 0..12 { _ = ann.send(Server.loads.record_empty()) }
+  _ = ann.send(Server.rewashing.feed(number))
   Customer {
     people: [copy ann, copy ed],
     staff: [lena],
@@ -47,7 +69,7 @@ fn set_up_crew(name: Str) -> Customer {
     refused: [
       (signed_out, "/_calls/* except {for_visitors}"),
       (leaver, "/_calls/* except {for_visitors}"),
-      (ann, "/_calls/* except {for_everyone} /_calls/loads/* /_calls/rewashing/feed"),
+      (ann, "/_calls/* except {for_everyone} {for_operators}"),
       (ed, "/_calls/* except {for_everyone} /_calls/faults/*"),
     ],
   }

@@ -26,7 +26,7 @@ fn recent_customers(db: State) -> Map<Text, Customer> {
   names
 }
 
-fn with_usual_spelling(db: State, load: Linen) -> Linen {
+pub fn with_usual_spelling(db: State, load: Linen) -> Linen {
   usual = recent_customers(db)
   Linen { ..load, customer: usual.get(unicode.name_key(load.customer)) else load.customer }
 }

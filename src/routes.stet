@@ -6,6 +6,8 @@ import ./account_mail
 import ./board
 import ./faults
 import ./holds
+import ./load_corrections
+import ./load_file
 import ./loads
 import ./people
 import ./reset
@@ -25,6 +27,8 @@ pub fn add(edit router: backend.Router) {
   board.add_routes(edit router)
   faults.add_routes(edit router)
   holds.add_routes(edit router)
+  load_corrections.add_routes(edit router)
+  load_file.add_routes(edit router)
   loads.add_routes(edit router)
   people.add_routes(edit router)
   reset.add_routes(edit router)

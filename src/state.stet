@@ -9,6 +9,7 @@ import ../share/linen { Linen }
 import ../share/roles { Role }
 import ./records { Record, Stamp }
 import ./standing { Verdict }
+import ./survey { Survey }
 
 // A form shows the message that follows each `where`.
 pub type UserName = Text
@@ -33,6 +34,7 @@ pub data LoadIndexes { order: store.Index<(Moment, Int)>, rewash_of: store.Index
 
 pub LoadIndexes is store.Indexes<Int, Record<Entry>> {
   fn add_keys(edit self, number: Int, load: Record<Entry>) {
+    if load.strike is not none { return }
     @order.add((load.facts.at, number))
     if load.facts.contents is :rewash(earlier) { @rewash_of.add_unique(earlier) }
   }
@@ -153,5 +155,26 @@ pub State is saved_state.Stored {
       and faults.all_new_values(before.faults, report => report.recorded.by, id => id == tx.user_id)
       and decisions.all_new_values(before.decisions, made => made.stamp.by, id => id == tx.user_id)
     tx.guard_rule("nobody writes in someone else's name", in_own_name)
+
+    is_all_kept = loads.all_changes(before.loads, (_, was, now) => is_kept(was, now, tx.user_id))
+      and faults.all_changes(before.faults, (_, was, now) => is_kept(was, now, tx.user_id))
+      and decisions.all_old_rows(before.decisions, _ => false)
+    tx.guard_rule("nothing is erased, and a correction keeps the original", is_all_kept)
+
+    tx.guard_rule(
+      "no hold ends except by a lead's hand",
+      role == :lead or (same_loads and same_faults) or keeps_holds(before, after),
+      message: "That would lift a hold, which only the shift lead can do. Ask them to make this change.",
+    )
   }
+}
+
+fn is_kept<T: Equal>(was: Record<T>?, now: Record<T>?, writer: Str) -> Bool {
+  earlier = was else return true
+  now is some(record) and record.follows(earlier, writer)
+}
+
+fn keeps_holds(before: State, after: State) -> Bool {
+  still_held = Set.of(Survey(after).held(after))
+  Survey(before).held(before).all(number => still_held.has(number))
 }

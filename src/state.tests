@@ -1,12 +1,14 @@
 // These tests break each rule in `State.rules` on purpose. The mutations never do, so nothing else
 // would notice if a rule were weakened or removed.
 import ../share/span { Span }
+import ../share/washer { Compartment }
 
 // Returns whether the rules let `user_id` make this edit, starting from a State in which Ann has
-// recorded one load.
+// recorded one load, and Ed a fault that it hasn't reached.
 fn is_allowed(user_id: Str, role: Role, make_edit: fn(edit State)) -> Bool {
   var before = State {}
   before.loads.insert(1, load_by("ann"))
+  before.faults.insert(1, fault_by("ed", compartment: 2))
   var after = copy before, tx = saved_state.fake_tx(user_id, Moment.epoch(), role.rank)
   make_edit(edit after)
   saved_state.run_rules(before, after, edit tx)
@@ -49,6 +51,41 @@ test "nobody writes in someone else's name" {
   expect not is_allowed("bo", :lead, db => db.loads.put(2, load_by("ann")))
 }
 
+test "nothing is erased, and a correction keeps the original" {
+  (stamp, emptied) =
+    (Stamp { by: "bo", at: Moment.epoch() }, Entry { at: Moment.epoch(), contents: :empty })
+  var corrected = load_by("ann"), struck = load_by("ann")
+  corrected.correct(emptied, "Wrong button", stamp)
+  struck.strike_out("Entered twice", stamp)
+  for changed in [corrected, struck] {
+    expect is_allowed("bo", :operator, db => db.loads.put(1, changed))
+    expect not is_allowed("cy", :lead, db => db.loads.put(1, changed))
+  }
+
+  expect not is_allowed("bo", :lead, db => db.loads.put(1, Record {
+    ..load_by("ann"),
+    facts: emptied,
+  }))
+
+  expect not is_allowed("bo", :lead, db => db.loads.put(1, load_by("bo")))
+  expect not is_allowed("bo", :lead, db => db.loads.remove(1))
+  expect not is_allowed("bo", :lead, db => db.faults.remove(1))
+}
+
+test "no hold ends except by a lead's hand" {
+  var before = State {}
+  before.loads.insert(1, load_by("ann"))
+  before.faults.insert(1, fault_by("ed"))
+  var after = copy before, tx = saved_state.fake_tx("ann", Moment.epoch(), Role.operator.rank)
+  _ = after.loads.update(1, load => load.strike_out("Oops", Stamp {
+    by: "ann",
+    at: Moment.epoch(),
+  }))
+
+  saved_state.run_rules(before, after, edit tx)
+  expect tx.broken_rule is some(broken) and broken.text().contains("would lift a hold")
+}
+
 fn load_by(user_id: Str) -> Record<Entry> {
   at = Moment.epoch()
   towels = Linen { customer: "Harbor Hotel", kind: :towels, weight: 50.0 }
@@ -58,10 +95,10 @@ fn load_by(user_id: Str) -> Record<Entry> {
   }
 }
 
-fn fault_by(user_id: Str) -> Record<Fault> {
+fn fault_by(user_id: Str, compartment: Compartment = 1) -> Record<Fault> {
   during = Span { start: Moment.epoch(), end: none }
   Record {
-    facts: Fault { compartment: 1, kind: :dosing, description: "Pump dry", during },
+    facts: Fault { compartment, kind: :dosing, description: "Pump dry", during },
     recorded: Stamp { by: user_id, at: Moment.epoch() },
   }
 }

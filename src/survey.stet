@@ -44,9 +44,10 @@ fn touched(db: State, compartment: Compartment, during: Span) -> List<Int> {
   tunnel.touched(timeline.around(db, during), compartment, during)
 }
 
-// An empty pocket has no standing, since there's nothing in it to hold.
+// An empty pocket or a struck entry has no standing, since there's no linen to hold.
 fn Survey.standing_of(self, db: State, number: Int) -> Standing? {
-  if db.loads.get(number)?.facts.contents is none | some(:empty) { return none }
+  record = try db.loads.get(number)
+  if record.strike is not none or record.facts.contents is :empty { return none }
   Standing {
     causes: @causes.get(number) else [],
     verdict: db.verdict_on(number),
@@ -61,7 +62,8 @@ pub fn Survey.held(self, db: State) -> List<Int> {
 }
 
 pub fn Survey.load(self, db: State, number: Int) -> Load {
-  entry = db.load(number).facts
+  record = db.load(number)
+  entry = record.facts
   stands = @standing_of(db, number)
   Load {
     number,
@@ -69,7 +71,7 @@ pub fn Survey.load(self, db: State, number: Int) -> Load {
     linen: db.linen_of(number),
     rewash_of: entry.contents.rewash_of(),
     compartment: tunnel.compartment_of(@inside, number),
-    status: stands?.status() else :empty,
+    status: stands?.status() else if record.strike is none { :empty } else { :struck },
     causes: stands?.causes else [],
     holds: stands?.holds() else [],
     decisions: db.decisions.count_under(number),

@@ -1,0 +1,88 @@
+// Putting the log of loads right: a wrong detail, a load that was missed, or one entered twice.
+// `State.rules` refuses any of these that would lift a hold, unless it's the lead's.
+import calls { Edit, Seen }
+import server/backend { Tx }
+import ../share/fault { Remark }
+import ../share/linen { Linen }
+import ./access
+import ./loads
+import ./records
+import ./state { Entry, State }
+
+// What can be corrected. A rewash or an empty pocket has no linen of its own.
+pub data Details { at: Moment, linen: Linen? }
+
+pub fn Details.of(entry: Entry) -> Details {
+  Details { at: entry.at, linen: entry.contents.own_linen() }
+}
+
+export mutation correct(
+  edit db: State,
+  edit tx: Tx,
+  number: Int,
+  change: Edit<Details>,
+  reason: Remark,
+) -> Details {
+  stamp = access.permit(tx, :log_loads)
+  var load = db.load(number)
+  details = change.over(Details.of(load.facts))
+  if details.at != load.facts.at {
+    records.check_past(details.at, tx.now, field: "at")
+    check_rewash_order(db, number, details.at)
+  }
+
+  load.correct(with_details(load.facts, details), reason, stamp)
+  db.loads.put(number, load)
+  details
+}
+
+fn with_details(entry: Entry, details: Details) -> Entry {
+  match (entry.contents, details.linen) {
+    (:linen(_), some(corrected)) => Entry { at: details.at, contents: :linen(corrected) }
+    (:rewash(_) | :empty, none) => Entry { ..entry, at: details.at }
+    else =>
+      fail calls.invalid("That's another kind of load. Strike this one out, and add the right one.")
+  }
+}
+
+fn check_rewash_order(db: State, number: Int, at: Moment) {
+  if db.load(number).facts.contents is :rewash(earlier) and at < db.load(earlier).facts.at {
+    fail calls.invalid("This is a rewash of load {earlier}, so it went in after that.", field: "at")
+  }
+
+  if db.rewashed_as(number) is some(later) and at > db.load(later).facts.at {
+    fail calls.invalid("This was rewashed as load {later}, so it went in before that.", field: "at")
+  }
+}
+
+// For an entry that never happened. It stays in the log, but no longer pushes the others along.
+export mutation strike_out(
+  edit db: State,
+  edit tx: Tx,
+  number: Int,
+  seen: Seen<Details>,
+  reason: Remark,
+) {
+  stamp = access.permit(tx, :log_loads)
+  var load = db.load(number)
+  seen.check_unchanged(Details.of(load.facts))
+  if db.verdict_on(number) is some(:rewash) {
+    fail calls.invalid("The shift lead has ordered this load rewashed, so it can't be struck out.")
+  }
+
+  load.strike_out(reason, stamp)
+  db.loads.put(number, load)
+}
+
+// A load that nobody logged at the time gets the next number, but its place in the tunnel comes
+// from its time. With no linen, it's an empty pocket.
+export mutation add_missed(edit db: State, edit tx: Tx, details: Details) -> Int {
+  stamp = access.permit(tx, :log_loads)
+  records.check_past(details.at, tx.now, field: "at")
+  var entry = Entry { at: details.at, contents: :empty }
+  if details.linen is some(missed) {
+    entry.contents = :linen(loads.with_usual_spelling(db, missed))
+  }
+
+  db.add_load(entry, stamp)
+}

@@ -1,0 +1,84 @@
+import server/scenarios { TestClient, wait }
+import ./faults { clock, run_morning }
+import ./holds { decide_on, held_numbers, hold_three }
+import ./load_file
+import ./loads { numbers_inside, towels }
+import ./main { play }
+import ./people { operator }
+import ./rewashing
+
+with scenarios
+
+pub fn details_of(viewer: TestClient, number: Int) -> Details {
+  viewer.send(Server.load_file.open(number)).history.facts
+}
+
+pub fn strike(member: TestClient, number: Int) {
+  seen = Seen.of(details_of(member, number))
+  member.send(Server.load_corrections.strike_out(number, seen, "Entered twice"))
+}
+
+fn move_to(member: TestClient, number: Int, at: Moment) {
+  was = details_of(member, number)
+  _ = member.send(
+    Server.load_corrections.correct(number, Edit.of(was, Details { ..was, at }), "Late")
+  )
+}
+
+test "a missed load, a wrong time and a double entry each put the tunnel right" {
+  play(() => {
+    ann = operator("ann")
+    run_morning(ann, 3)
+    missed = Details { at: clock("10:01"), linen: towels("Dogwood") }
+    _ = ann.send(Server.load_corrections.add_missed(missed))
+    expect numbers_inside(ann) == [3, 2, 4, 1]
+    move_to(ann, 3, clock("10:02"))
+    expect numbers_inside(ann) == [2, 3, 4, 1]
+    strike(ann, 4)
+    expect numbers_inside(ann) == [2, 3, 1]
+    expect move_to(ann, 4, clock("10:03")) fails e and e.message.contains("has been struck out")
+    expect move_to(ann, 3, clock("11:00")) fails e and e.message == "That time hasn't come yet."
+  })
+}
+
+test "a correction from a screen that's out of date doesn't undo someone else's" {
+  play(() => {
+    (ann, bo) = (operator("ann"), operator("bo"))
+    run_morning(ann, 1)
+    was = details_of(bo, 1)
+    move_to(ann, 1, clock("09:50"))
+    change = Edit.of(was, Details { ..was, linen: towels("Birch") })
+    expect bo.send(Server.load_corrections.correct(1, change, "Wrong tag")) fails e
+      and e.code == "changed_elsewhere"
+    expect bo.send(Server.load_corrections.strike_out(1, Seen.of(was), "Twice")) fails e
+      and e.code == "changed_elsewhere"
+  })
+}
+
+// Without load 1, load 2 still reaches compartment 3 at 10:06:30, and load 3 at 10:08:30.
+test "only the lead can make a correction that lifts a hold" {
+  play(() => {
+    (lena, ann) = (hold_three(), operator("ann"))
+    expect strike(ann, 1) fails e and e.message.starts_with("That would lift a hold")
+    expect move_to(ann, 3, clock("10:20")) fails e
+      and e.message.starts_with("That would lift a hold")
+    strike(ann, 14)
+    expect held_numbers(ann) == [1, 2, 3]
+    strike(lena, 1)
+    expect held_numbers(ann) == [2, 3]
+  })
+}
+
+test "a rewash stays after its load, and waits again if it's struck out" {
+  play(() => {
+    lena = hold_three()
+    decide_on(lena, [1], :rewash)
+    again = lena.send(Server.rewashing.feed(1))
+    wait(1h)
+    expect strike(lena, 1) fails e and e.message.contains("has ordered this load rewashed")
+    expect move_to(lena, again, clock("09:30")) fails e and e.message.contains("went in after that")
+    expect move_to(lena, 1, clock("11:00")) fails e and e.message.contains("went in before that")
+    strike(lena, again)
+    expect lena.send(Server.rewashing.waiting()).map(load => load.number) == [1]
+  })
+}
