@@ -17,6 +17,20 @@ form.entry > :first-child { flex: 3 1 14rem }
 form.entry > .row { flex: 0 1 auto; align-self: end }
 form.entry > .form-error { flex-basis: 100% }
 
+/* What has been written about a load or a fault, down a line. */
+.history { padding: 0; list-style: none }
+.history li { display: grid; gap: .125rem; margin: 0; padding: .375rem 0 .625rem 1rem; border-left: 2px solid var(--border); overflow-wrap: anywhere }
+.history small, del { color: var(--muted-foreground) }
+.history q { font-style: italic }
+
+/* A load's way through the tunnel. */
+.stops { display: grid; gap: 2px; padding: 0; list-style: none; font-variant-numeric: tabular-nums }
+.stops li { display: flex; flex-wrap: wrap; gap: 0 .75rem; margin: 0; padding: .375rem .75rem; border-radius: var(--radius); background: var(--muted) }
+.stops b { width: 1.25rem; text-align: right }
+.stops span { flex: 1; white-space: nowrap }
+.stops .faulty { background: var(--destructive-soft) }
+.stops a { color: var(--destructive) }
+
 /* Signing in */
 .alone { padding-top: 12vh }
 .emblem { width: 2.5rem; height: 2.5rem; color: var(--primary-text) }

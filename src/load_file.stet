@@ -1,14 +1,36 @@
 // All that's known about one load.
+import ../share/span { Span }
+import ../share/washer { Compartment, compartment_count }
 import ./history { History }
 import ./load_corrections { Details }
 import ./state { State }
 import ./survey { Load, Survey }
+import ./timeline
+import ./tunnel { Push }
 
-pub data LoadFile { load: Load, history: History<Details> }
+pub data Stop { key compartment: Compartment, during: Span }
+
+pub data LoadFile { load: Load, rewashed_as: Int?, stops: List<Stop>, history: History<Details> }
 
 export query open(db: State, number: Int) -> LoadFile {
+  load = Survey(db).load(db, number)
   LoadFile {
-    load: Survey(db).load(db, number),
+    load,
+    rewashed_as: db.rewashed_as(number),
+    stops: stops_of(db, load),
     history: history.of(db, db.load(number), Details.of),
   }
+}
+
+fn stops_of(db: State, load: Load) -> List<Stop> {
+  if load.status == :struck { return [] }
+  pushes = timeline.starting_with(db, Push { at: load.at, load: load.number })
+  var stops = List<Stop>()
+  for compartment in 1..=compartment_count {
+    if tunnel.stay(pushes, 0, compartment) is some(during) {
+      stops.push(Stop { compartment, during })
+    }
+  }
+
+  stops
 }

@@ -30,3 +30,9 @@ pub fn around(db: State, during: Span) -> List<Push> {
 
   pushes
 }
+
+// The push that took a load in, and those that have moved it since, up to the one that took it out.
+pub fn starting_with(db: State, first: Push) -> List<Push> {
+  following = db.loads.all_by(it => it.order).from((first.at, first.load))
+  following.limit(compartment_count + 1).map(row => push_of(row.walk_key()))
+}

@@ -7,6 +7,7 @@ import ./fault_screen
 import ./faults_screen
 import ./holds_screen
 import ./layout { Layout }
+import ./load_screen
 import ./people_screen
 import ./reset_screens
 import ./sign_in { SignInForm }

@@ -5,6 +5,7 @@ import ../../src/rewashing
 import ./entry_form { EntryForm }
 import ./fault_form { RecordFaultButton }
 import ./layout { Shell }
+import ./load_forms { MissedLoadButton }
 import ./rewash_queue { RewashQueue }
 import ./strip { Strip }
 
@@ -14,7 +15,11 @@ view BoardScreen() at "/" in Shell {
   live to_rewash = await Server.rewashing.waiting()
 
   <main class="flow roomy">
-    <header><h1>"In the tunnel now"</h1><RecordFaultButton/></header>
+    <header>
+      <h1>"In the tunnel now"</h1>
+      if @me.duties.has(:log_loads) { <MissedLoadButton/> }
+      <RecordFaultButton/>
+    </header>
     <Strip loads={@inside}/>
     if @me.duties.has(:log_loads) { <EntryForm/> }
     if not @to_rewash.is_empty() {

@@ -60,7 +60,7 @@ pub view LoadTable(loads: List<Load>, label: Str, empty: Str, may_decide: Bool) 
   <data_table.Table table={@table} label={label} empty={empty} class="loads">
     view cell(row, field) {
       match field {
-        "number" => "#{row.number}"
+        "number" => <a href="/loads/{row.number}">"#{row.number}"</a>
         "at" => "{words.day_and_time(row.at)}"
         "status" => <StatusBadge status={row.load.status}/>
         "holds" => <Holds load={row.load}/>

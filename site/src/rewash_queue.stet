@@ -19,7 +19,7 @@ view QueuedLoad(load: Load, may_feed: Bool) {
 
   <li>
     <div>
-      "#{load.number} {linen.customer}"
+      <a href="/loads/{load.number}">"#{load.number} {linen.customer}"</a>
       <small>" {linen.kind.label} · {words.kilos(linen.weight)}"</small>
     </div>
     if load.compartment is some(compartment) {

@@ -35,6 +35,7 @@ view Cell(compartment: Compartment, load: Load?) {
 
 view Pocket(load: Load) {
   <a
+    href="/loads/{load.number}"
     class="pocket"
     class.vacant={load.linen is none}
     class.held={load.status == :held}

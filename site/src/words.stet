@@ -1,7 +1,7 @@
 // How weights, times and places are written on every screen.
 import locale
 import ../../share/fault { Fault }
-import ../../share/linen { Kilos }
+import ../../share/linen { Kilos, Linen }
 import ../../share/span { Span }
 import ../../share/washer { Compartment }
 
@@ -15,8 +15,7 @@ pub fn day_and_time(at: Moment) -> Text { "{day(at)}, {locale.moment_time(at)}" 
 pub fn period(during: Span) -> Text {
   start = day_and_time(during.start)
   end = during.end else return "since {start}"
-  is_same_day = locale.moment_date(end) == locale.moment_date(during.start)
-  "{start} to {if is_same_day { locale.moment_time(end) } else { day_and_time(end) }}"
+  "{start} to {if is_same_day(during.start, end) { locale.moment_time(end) } else { day_and_time(end) }}"
 }
 
 pub fn place(compartment: Compartment?) -> Text {
@@ -26,3 +25,15 @@ pub fn place(compartment: Compartment?) -> Text {
 pub fn circumstances(report: Fault) -> Text {
   "{report.kind.label} · Compartment {report.compartment} · {period(report.during)}"
 }
+
+pub fn contents(load: Linen) -> Text { "{load.customer}, {load.kind.label}, {kilos(load.weight)}" }
+
+// A load spends only a minute or two in a compartment, so this has the seconds.
+pub fn stay(during: Span) -> Text {
+  start = locale.moment_time(during.start, :medium)
+  end = during.end else return "since {start}"
+  times = "{start} to {locale.moment_time(end, :medium)}"
+  if is_same_day(during.start, end) { times } else { "{times} on {day(end)}" }
+}
+
+fn is_same_day(a: Moment, b: Moment) -> Bool { locale.moment_date(a) == locale.moment_date(b) }

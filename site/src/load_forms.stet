@@ -1,0 +1,103 @@
+// The dialogs that put the log of loads right.
+import calls
+import editing { Draft }
+import icons { Icon }
+import widgets/dialog { AlertDialog }
+import widgets/toasts
+import ../../src/load_corrections { Details }
+import ./entry_form { LinenOptions }
+import ./history_list { StrikeDialog }
+import ./layout { Field }
+
+pub view LoadCorrectionButtons(number: Int, details: Details) {
+  live decision = calls.deciding_on(details)
+  var is_correcting = false
+  var is_striking = false
+
+  <button on.click={@is_correcting = true}><Icon name={icons.pencil}/>"Correct"</button>
+  <button class="ghost" on.click={@is_striking = true}>"Strike out"</button>
+  if @is_correcting {
+    <CorrectionDialog number={number} details={details} on.close={@is_correcting = false}/>
+  }
+  if @is_striking {
+    <StrikeDialog
+      title="Strike out load {number}?"
+      effect="Do this if it never went in, as when it was entered twice. Earlier loads move one compartment back."
+      on.strike={await Server.load_corrections.strike_out(number, @decision.seen, value)}
+      on.close={@is_striking = false}
+    />
+  }
+}
+
+view CorrectionDialog(number: Int, details: Details, on.close) {
+  var draft = Draft.of(details)
+
+  <AlertDialog aria-label="Correct a load" on.close={on.close()}>
+    <form
+      edits={edit @draft}
+      key={number}
+      on.submit={
+        await Server.load_corrections.correct(number, form)
+        await on.close()
+      }
+    >
+      <h2>"Correct load {number}"</h2>
+      <DetailFields draft={edit @draft}/>
+      <Field label="Reason" name="reason" required autocomplete="off"/>
+      <footer>
+        <button type="button" on.click={on.close()}>"Cancel"</button>
+        <button class="primary">"Save correction"</button>
+      </footer>
+    </form>
+  </AlertDialog>
+}
+
+pub view MissedLoadButton() {
+  var is_open = false
+
+  <button class="ghost" on.click={@is_open = true}>
+    <Icon name={icons.clock}/>"Add a missed load"
+  </button>
+  if @is_open { <MissedLoadDialog on.close={@is_open = false}/> }
+}
+
+view MissedLoadDialog(on.close) {
+  var opened = Clock.now().round_down(1m)
+  var draft = Draft<Details>.blank().preset((edit new) => {
+    new.at.set(@opened)
+    new.linen.switch(true)
+    new.linen.kind.set(:sheets)
+  })
+
+  <AlertDialog aria-label="A missed load" on.close={on.close()}>
+    <form
+      edits={edit @draft}
+      key={1}
+      on.submit={
+        number = await Server.load_corrections.add_missed(form)
+        toasts.show("Load {number} is recorded.", kind: :success)
+        await on.close()
+      }
+    >
+      <h2>"A missed load"</h2>
+      <p>"It takes its place by its time, and pushes the earlier loads along."</p>
+      <label><input type="checkbox" checked={edit @draft.linen}/> "There was linen in it"</label>
+      <DetailFields draft={edit @draft}/>
+      <footer>
+        <button type="button" on.click={on.close()}>"Cancel"</button>
+        <button class="primary">"Add to the log"</button>
+      </footer>
+    </form>
+  </AlertDialog>
+}
+
+view DetailFields(edit draft: Draft<Details>) {
+  <div class="pair">
+    <Field label="Went in at" type="datetime-local" step="1" value={edit @draft.at} required/>
+    if @draft.linen.is_on() {
+      <Field label="Whose linen" value={edit @draft.linen.customer} required/>
+      <label>"Kind of linen" <select value={edit @draft.linen.kind}><LinenOptions/></select></label>
+      <Field label="Its weight (kg)" inputmode="decimal" value={edit @draft.linen.weight} required/>
+    }
+  </div>
+}
