@@ -10,6 +10,11 @@
 dialog:has(.pair) { width: 36rem }
 main.roomy { max-width: 92rem }
 
+.alerts { display: flex; flex-wrap: wrap; gap: .5rem }
+.alerts:not(:has(*)) { display: none }
+.alerts a { flex: 1 1 20rem; text-decoration: none }
+.alerts a:hover span { text-decoration: underline }
+
 /* The fields of a load, and then its buttons, on one line where there's room. */
 form.entry { display: flex; flex-flow: row wrap; align-items: start; gap: .75rem; max-width: none; padding: .75rem 1rem; background: var(--muted) }
 form.entry > * { flex: 1 1 8rem }

@@ -1,6 +1,6 @@
 import calls { Seen }
 import server/access_test { Customer }
-import server/scenarios { anonymous, wait }
+import server/scenarios { TestClient, anonymous, wait }
 import server/two_worlds
 import ../share/span { Span }
 import ./faults { dry_pump }
@@ -24,6 +24,7 @@ test "only a lead can tell what someone's email address is" with scenarios {
   set_time_limit(5m)
   two_worlds.run(play, worlds => {
     (lena, outsiders) = (lead(), [operator("bo"), engineer("ed"), anonymous()])
+    rewash_a_load(lena, "Alder")
     _ = worlds.secretly_either(
       owner: lena,
       outsiders: outsiders,
@@ -53,15 +54,7 @@ fn set_up_crew(name: Str) -> Customer {
   expect signed_out.post("/_calls/sign_out", "").status() == 204
   (leaver, leaver_id) = invited("left-{name}", :lead)
   lena.send(Server.people.set_disabled(leaver_id, true))
-  number = ann.send(Server.loads.record(towels("Hotel {name}")))
-  went_in = details_of(ann, number).at
-  var blip = dry_pump(1, "08:00", none)
-  blip.during = Span { start: went_in, end: went_in }
-  _ = ed.send(Server.faults.record(blip))
-  wait(1s)
-  decide_on(lena, [number], :rewash)
-  for _ in 0..12 { _ = ann.send(Server.loads.record_empty()) }
-  _ = ann.send(Server.rewashing.feed(number))
+  rewash_a_load(lena, "Hotel {name}")
   Customer {
     people: [copy ann, copy ed],
     staff: [lena],
@@ -73,4 +66,17 @@ fn set_up_crew(name: Str) -> Customer {
       (ed, "/_calls/* except {for_everyone} /_calls/faults/*"),
     ],
   }
+}
+
+// The tests can't make up a decision or a rewash that works, so this shows them one.
+fn rewash_a_load(lena: TestClient, customer: Str) {
+  number = lena.send(Server.loads.record(towels(customer)))
+  went_in = details_of(lena, number).at
+  var blip = dry_pump(1, "08:00", none)
+  blip.during = Span { start: went_in, end: went_in }
+  _ = lena.send(Server.faults.record(blip))
+  wait(1s)
+  decide_on(lena, [number], :rewash)
+  for _ in 0..12 { _ = lena.send(Server.loads.record_empty()) }
+  _ = lena.send(Server.rewashing.feed(number))
 }

@@ -1,6 +1,9 @@
-// Recording faults.
+// Recording faults, and putting them right. `State.rules` refuses a correction that would lift a
+// hold, unless it's the lead's.
+import calls { Edit, Seen }
 import server/backend { Tx }
-import ../share/fault { Fault }
+import ../share/fault { Fault, Remark }
+import ../share/span { Span }
 import ./access
 import ./records
 import ./state { State }
@@ -10,6 +13,48 @@ export mutation record(edit db: State, edit tx: Tx, report: Fault) -> Int {
   stamp = access.permit(tx, :log_faults)
   check_times(report, tx.now)
   db.add_fault(report, stamp)
+}
+
+export mutation correct(
+  edit db: State,
+  edit tx: Tx,
+  number: Int,
+  change: Edit<Fault>,
+  reason: Remark,
+) -> Fault {
+  stamp = access.permit(tx, :log_faults)
+  var saved = db.fault(number)
+  report = change.over(saved.facts)
+  if report.during != saved.facts.during { check_times(report, tx.now) }
+  saved.correct(report, reason, stamp)
+  db.faults.put(number, saved)
+  report
+}
+
+export mutation mark_fixed(edit db: State, edit tx: Tx, number: Int, seen: Seen<Fault>) {
+  stamp = access.permit(tx, :log_faults)
+  var saved = db.fault(number)
+  if saved.facts.during.end is not none { fail calls.invalid("That fault has already ended.") }
+  seen.check_unchanged(saved.facts)
+  start = saved.facts.during.start
+  fixed = Fault { ..saved.facts, during: Span { start, end: max(start, tx.now) } }
+  saved.correct(fixed, "Marked as fixed", stamp)
+  db.faults.put(number, saved)
+}
+
+// For a fault that never happened. It stays in the log, but holds nothing.
+export mutation strike_out(
+  edit db: State,
+  edit tx: Tx,
+  number: Int,
+  seen: Seen<Fault>,
+  reason: Remark,
+) {
+  stamp = access.permit(tx, :log_faults)
+  var saved = db.fault(number)
+  seen.check_unchanged(saved.facts)
+  saved.strike_out(reason, stamp)
+  db.faults.put(number, saved)
 }
 
 fn check_times(report: Fault, now: Moment) {

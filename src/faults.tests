@@ -1,11 +1,11 @@
 import test_tabs { BrowserTab, css, open_blank_tab }
 import time
 import server/scenarios { TestClient, becomes_true, wait }
-import ../share/linen { Linen }
-import ../share/span { Span }
+import ../share/linen { Kilos }
 import ../share/washer { Compartment }
 import ./account { sign_in_by_form }
 import ./board
+import ./holds { decide_on, held_numbers, hold_three }
 import ./loads { towels }
 import ./main { play }
 import ./people { engineer, operator }
@@ -23,7 +23,7 @@ pub fn run_morning(feeder: TestClient, count: Int) {
   customers = ["Alder", "Birch", "Cedar"]
   for i in 0..count {
     wait_until(clock("10:00") + 30s + 2m * i)
-    _ = feeder.send(Server.loads.record(towels(customers[i % 3], linen.Kilos.units(410 + 10 * i))))
+    _ = feeder.send(Server.loads.record(towels(customers[i % 3], Kilos.units(410 + 10 * i))))
   }
 }
 
@@ -101,5 +101,80 @@ test "an operator can't record a fault" with test_tabs {
     expect not ann.open_tab("/faults").is_visible("Record a fault")
     expect ann.send(Server.faults.record(dry_pump(3, "08:00", none))) fails e
       and e.message == "Only an engineer or the shift lead can record or correct a fault."
+  })
+}
+
+// ## Corrections
+
+test "everyone is warned of a fault until it's fixed, and then later loads pass" with test_tabs {
+  play(() => {
+    (ann, ed) = (operator("ann"), engineer("ed"))
+    run_morning(ann, 3)
+    _ = ed.send(Server.faults.record(dry_pump(2, "10:04", none)))
+    floor = ann.open_tab("/")
+    expect floor.texts(css(".alert.warning")) == ["Compartment 2: Pump dry, since Mar 1, 10:04 AM"]
+    expect floor.texts(css(".place.faulty")) == ["2 Fault"]
+
+    ed.open_tab("/faults/1").click("It's fixed now")
+    expect becomes_true(2s, () => floor.count(css(".alert.warning, .place.faulty")) == 0)
+    wait(1m)
+    _ = ann.send(Server.loads.record_empty())
+    expect held_numbers(ann) == [1, 2]
+    expect ed.send(Server.faults.mark_fixed(1, Seen.of(dry_pump(2, "10:04", none)))) fails e
+      and e.message == "That fault has already ended."
+  })
+}
+
+test "an engineer lengthens a fault, which holds more, and the original stays visible"
+    with test_tabs {
+  play(() => {
+    _ = hold_three()
+    tab = engineer("ed").open_tab("/faults/1")
+    tab.click("Correct")
+    tab.type("Until", "2027-03-01T10:11")
+    tab.type("Reason", "Checked the pump's counter")
+    tab.click("Save correction")
+    expect tab.texts(css(".loads .badge")) == ["Held"; 4]
+    expect tab.texts(css(".history del"))
+      == ["Pump dry · Dosing · Compartment 3 · Mar 1, 10:05 AM to 10:09 AM"]
+    expect tab.texts(css(".history span"))
+      == ["Pump dry · Dosing · Compartment 3 · Mar 1, 10:05 AM to 10:11 AM"]
+  })
+}
+
+test "only the lead can shorten or strike out a fault that's holding loads" {
+  play(() => {
+    (lena, ed) = (hold_three(), engineer("ed"))
+    (was, shorter) = (dry_pump(3, "10:05", "10:09"), dry_pump(3, "10:07", "10:09"))
+    shorten = Server.faults.correct(1, Edit.of(was, shorter), "Checked the counter")
+    expect ed.send(shorten) fails e and e.message.starts_with("That would lift a hold")
+    expect ed.send(Server.faults.strike_out(1, Seen.of(was), "False alarm")) fails e
+      and e.message.starts_with("That would lift a hold")
+
+    _ = lena.send(shorten)
+    expect held_numbers(ed) == [2, 3]
+    expect lena.send(Server.faults.strike_out(1, Seen.of(was), "False alarm")) fails e
+      and e.code == "changed_elsewhere"
+    lena.send(Server.faults.strike_out(1, Seen.of(shorter), "False alarm"))
+    expect held_numbers(ed).is_empty()
+  })
+}
+
+test "a release outlasts a change to a fault's wording, but not to its kind" {
+  play(() => {
+    (lena, ed) = (hold_three(), engineer("ed"))
+    decide_on(lena, [1, 2, 3], :release)
+    was = dry_pump(3, "10:05", "10:09")
+    reworded = Fault { ..was, description: "Alkali pump dry" }
+    _ = ed.send(Server.faults.correct(1, Edit.of(was, reworded), "Which pump"))
+    expect held_numbers(ed).is_empty()
+    _ = ed.send(
+      Server.faults.correct(
+        1,
+        Edit.of(reworded, Fault { ..was, kind: :temperature }),
+        "It was the steam",
+      )
+    )
+    expect held_numbers(ed) == [1, 2, 3]
   })
 }

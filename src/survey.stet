@@ -30,7 +30,9 @@ pub type Survey {
 pub fn Survey.new(db: State) -> Survey {
   var causes = Map<Int, List<Cause>>()
   for row in db.faults.all() {
-    report = row.value().facts
+    record = row.value()
+    if record.strike is not none { continue }
+    report = record.facts
     cause = Cause { fault: row.key(), compartment: report.compartment, kind: report.kind }
     for number in touched(db, report.compartment, report.during) {
       causes.get_or_insert(number, []).push(cause)

@@ -2,13 +2,15 @@
 import ../share/fault { Fault }
 import ../share/span { Span }
 import ../share/washer { Compartment }
+import ./history { History }
+import ./records { Record }
 import ./state { State }
 import ./survey { Load, Survey }
 
 // How much linen a fault touched, and whose.
 pub data Reach { loads: Int, held: Int, customers: List<Text> }
 
-pub data TracedFault { key number: Int, report: Fault, reach: Reach }
+pub data TracedFault { key number: Int, report: Fault, is_struck: Bool, reach: Reach }
 
 // `next` is what to pass as `before` for the following page, if there is one.
 pub data FaultPage { faults: List<TracedFault>, next: Text? }
@@ -26,10 +28,28 @@ fn Reach.of(loads: [Load]) -> Reach {
   Reach { loads: loads.size, held: loads.count(load => load.status == :held), customers }
 }
 
+fn loads_touched(db: State, known: Survey, saved: Record<Fault>) -> List<Load> {
+  if saved.strike is not none { return [] }
+  known.linen_in(db, saved.facts.compartment, saved.facts.during)
+}
+
 fn traced(db: State, known: Survey, number: Int) -> TracedFault {
-  report = db.fault(number).facts
-  reach = Reach.of(known.linen_in(db, report.compartment, report.during))
-  TracedFault { number, report, reach }
+  saved = db.fault(number)
+  reach = Reach.of(loads_touched(db, known, saved))
+  TracedFault { number, report: saved.facts, is_struck: saved.strike is not none, reach }
+}
+
+// The faults that are still going on.
+export query ongoing(db: State) -> List<TracedFault> {
+  known = Survey(db)
+  var found = List<TracedFault>()
+  for row in db.faults.all() {
+    if row.read(saved => saved.strike is none and saved.facts.during.end is none) {
+      found.push(traced(db, known, row.key()))
+    }
+  }
+
+  found
 }
 
 // The most recently recorded come first.
@@ -42,11 +62,12 @@ export query faults(db: State, before: Text?) -> FaultPage {
 }
 
 // All that's known about one fault.
-pub data FaultFile { report: Fault, loads: List<Load> }
+pub data FaultFile { history: History<Fault>, loads: List<Load> }
 
 export query fault_file(db: State, number: Int) -> FaultFile {
-  report = db.fault(number).facts
-  FaultFile { report, loads: Survey(db).linen_in(db, report.compartment, report.during) }
+  saved = db.fault(number)
+  loads = loads_touched(db, Survey(db), saved)
+  FaultFile { history: history.of(db, saved, report => report), loads }
 }
 
 // What a fault would touch, for an engineer who is still filling it in.

@@ -43,7 +43,11 @@ view FaultRow(fault: TracedFault) {
         }
       </small>
     </div>
-    if @report.during.end is none { <span class="badge warning">"Ongoing"</span> }
+    if fault.is_struck {
+      <span class="badge">"Struck out"</span>
+    } else if @report.during.end is none {
+      <span class="badge warning">"Ongoing"</span>
+    }
     if @reach.held > 0 { <span class="badge danger">"{@reach.held} held"</span> }
   </li>
 }

@@ -8,6 +8,7 @@ li { display: grid; grid-template: 1.25rem auto 1fr / minmax(0, 1fr); margin: 0;
 .zone { font-size: .6875rem; font-weight: 600; letter-spacing: .05em; text-transform: uppercase; white-space: nowrap; color: var(--muted-foreground) }
 
 .place { display: flex; align-items: center; justify-content: space-between; padding: .125rem .5rem; border-top: 4px solid var(--zone); font-size: .75rem; color: var(--muted-foreground); background: var(--secondary) }
+.place.faulty { border-color: var(--warning-mark); font-weight: 600; color: var(--warning); background: var(--warning-soft) }
 .place b { font-size: .875rem }
 
 .pocket { display: flex; flex-direction: column; min-height: 6.25rem; padding: .375rem .5rem; border-radius: 0 0 .875rem .875rem; line-height: 1.3; color: var(--foreground); background: var(--selected); text-decoration: none }

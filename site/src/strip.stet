@@ -3,16 +3,16 @@ import ../../share/washer { Compartment, compartment_count, zone_of }
 import ../../src/survey { Load }
 import ./words
 
-pub view Strip(loads: List<Load?>) {
+pub view Strip(loads: List<Load?>, faulty: List<Compartment>) {
   <ol class="strip" aria-label="The tunnel now">
     for i, load in loads key i {
       compartment = Compartment.of(i + 1) else continue
-      <Cell compartment={compartment} load={load}/>
+      <Cell compartment={compartment} load={load} is_faulty={faulty.has(compartment)}/>
     }
   </ol>
 }
 
-view Cell(compartment: Compartment, load: Load?) {
+view Cell(compartment: Compartment, load: Load?, is_faulty: Bool) {
   live zone = zone_of(compartment)
   live starts_zone = compartment == 1 or zone_of(compartment - 1) != @zone
 
@@ -20,10 +20,15 @@ view Cell(compartment: Compartment, load: Load?) {
     <span class="zone">
       if @starts_zone { {@zone.label} }
     </span>
-    <span class="place">
+    <span class="place" class.faulty={is_faulty}>
       <b>"{compartment}"</b>
-      if compartment == 1 { "In →" }
-      if compartment == compartment_count { "Out →" }
+      if is_faulty {
+        " Fault"
+      } else if compartment == 1 {
+        " In →"
+      } else if compartment == compartment_count {
+        " Out →"
+      }
     </span>
     if load is some(inside) {
       <Pocket load={inside} key={inside.number}/>

@@ -1,0 +1,59 @@
+// What an engineer can do to a fault that's already in the log.
+import calls
+import editing { Draft }
+import icons { Icon }
+import widgets/dialog { AlertDialog }
+import ../../share/fault { Fault }
+import ../../src/faults
+import ./fault_form { FaultFields }
+import ./history_list { StrikeDialog }
+import ./layout { Field }
+
+pub view FaultCorrectionButtons(number: Int, report: Fault) {
+  live decision = calls.deciding_on(report)
+  var is_correcting = false
+  var is_striking = false
+
+  if report.during.end is none {
+    <button on.click={await Server.faults.mark_fixed(number, @decision.seen)}>
+      <Icon name={icons.check}/>
+      "It's fixed now"
+    </button>
+  }
+  <button on.click={@is_correcting = true}><Icon name={icons.pencil}/>"Correct"</button>
+  <button class="ghost" on.click={@is_striking = true}>"Strike out"</button>
+  if @is_correcting {
+    <CorrectionDialog number={number} report={report} on.close={@is_correcting = false}/>
+  }
+  if @is_striking {
+    <StrikeDialog
+      title="Strike out fault {number}?"
+      effect="Do this if it never happened. It will no longer hold any load."
+      on.strike={await Server.faults.strike_out(number, @decision.seen, value)}
+      on.close={@is_striking = false}
+    />
+  }
+}
+
+view CorrectionDialog(number: Int, report: Fault, on.close) {
+  var draft = Draft.of(report)
+
+  <AlertDialog aria-label="Correct a fault" on.close={on.close()}>
+    <form
+      edits={edit @draft}
+      key={number}
+      on.submit={
+        await Server.faults.correct(number, form)
+        await on.close()
+      }
+    >
+      <h2>"Correct fault {number}"</h2>
+      <FaultFields draft={edit @draft}/>
+      <Field label="Reason" name="reason" required autocomplete="off"/>
+      <footer>
+        <button type="button" on.click={on.close()}>"Cancel"</button>
+        <button class="primary">"Save correction"</button>
+      </footer>
+    </form>
+  </AlertDialog>
+}
