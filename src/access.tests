@@ -1,11 +1,11 @@
-import calls { Seen }
+import calls { Edit, Seen }
 import server/access_test { Customer }
 import server/scenarios { TestClient, anonymous, wait }
 import server/two_worlds
 import ../share/span { Span }
 import ./faults { dry_pump }
-import ./holds { decide_on }
-import ./load_corrections { details_of }
+import ./holds { decide_on, take_back_decision }
+import ./load_corrections { details_of, strike }
 import ./loads { towels }
 import ./main { play }
 import ./people { engineer, invited, lead, operator }
@@ -25,6 +25,7 @@ test "only a lead can tell what someone's email address is" with scenarios {
   two_worlds.run(play, worlds => {
     (lena, outsiders) = (lead(), [operator("bo"), engineer("ed"), anonymous()])
     rewash_a_load(lena, "Alder")
+    make_corrections(lena)
     _ = worlds.secretly_either(
       owner: lena,
       outsiders: outsiders,
@@ -55,10 +56,11 @@ fn set_up_crew(name: Str) -> Customer {
   (leaver, leaver_id) = invited("left-{name}", :lead)
   lena.send(Server.people.set_disabled(leaver_id, true))
   rewash_a_load(lena, "Hotel {name}")
+  make_corrections(lena)
   Customer {
     people: [copy ann, copy ed],
     staff: [lena],
-    staff_only: ["/_calls/people/*", "/_calls/holds/decide"],
+    staff_only: ["/_calls/people/*", "/_calls/holds/decide", "/_calls/holds/take_back"],
     refused: [
       (signed_out, "/_calls/* except {for_visitors}"),
       (leaver, "/_calls/* except {for_visitors}"),
@@ -68,7 +70,7 @@ fn set_up_crew(name: Str) -> Customer {
   }
 }
 
-// The tests can't make up a decision or a rewash that works, so this shows them one.
+// The tests can't make up a decision or a correction that works, so these two show them some.
 fn rewash_a_load(lena: TestClient, customer: Str) {
   number = lena.send(Server.loads.record(towels(customer)))
   went_in = details_of(lena, number).at
@@ -76,7 +78,27 @@ fn rewash_a_load(lena: TestClient, customer: Str) {
   blip.during = Span { start: went_in, end: went_in }
   _ = lena.send(Server.faults.record(blip))
   wait(1s)
+  decide_on(lena, [number], :release)
+  take_back_decision(lena, number)
   decide_on(lena, [number], :rewash)
   for _ in 0..12 { _ = lena.send(Server.loads.record_empty()) }
   _ = lena.send(Server.rewashing.feed(number))
+}
+
+fn make_corrections(lena: TestClient) {
+  report = dry_pump(12, "08:00", none)
+  for is_false_alarm in [true, false] {
+    fault = lena.send(Server.faults.record(report))
+    _ = lena.send(Server.faults.correct(fault, Edit.of(report, report), "Checked"))
+    if is_false_alarm {
+      lena.send(Server.faults.strike_out(fault, Seen.of(report), "False alarm"))
+    } else {
+      lena.send(Server.faults.mark_fixed(fault, Seen.of(report)))
+    }
+  }
+
+  load = lena.send(Server.loads.record_empty())
+  details = details_of(lena, load)
+  _ = lena.send(Server.load_corrections.correct(load, Edit.of(details, details), "Checked"))
+  strike(lena, load)
 }

@@ -51,3 +51,19 @@ export mutation decide(
     db.add_decision(load.number, Decision { verdict, note, stamp })
   }
 }
+
+// Takes back the latest decision about a load, so that the faults which touched it hold it again.
+export mutation take_back(edit db: State, edit tx: Tx, seen: Seen<Case>) {
+  stamp = access.permit(tx, :decide)
+  load = Survey(db).load(db, seen.value.number)
+  check_unchanged(seen.value, load)
+  if db.verdict_on(load.number) is none | some(:undo) {
+    fail calls.invalid("There's no decision to take back.")
+  }
+
+  if db.rewashed_as(load.number) is some(again) {
+    fail calls.invalid("Load {load.number} has already gone back in, as load {again}.")
+  }
+
+  db.add_decision(load.number, Decision { verdict: :undo, note: "", stamp })
+}

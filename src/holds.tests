@@ -2,8 +2,10 @@ import tasks
 import test_tabs { css }
 import server/scenarios { TestClient, becomes_true, kill, start, wait }
 import ./faults { dry_pump, run_morning }
+import ./load_file
 import ./main { play }
 import ./people { engineer, invited, lead, operator }
+import ./rewashing
 import ./screens { rows }
 
 with scenarios
@@ -31,6 +33,11 @@ fn look_at(viewer: TestClient, numbers: [Int]) -> Seen<List<Case>> {
 
 pub fn decide_on(lena: TestClient, numbers: [Int], choice: Choice) {
   lena.send(Server.holds.decide(look_at(lena, numbers), choice, ""))
+}
+
+pub fn take_back_decision(member: TestClient, number: Int) {
+  seen = Seen.of(case_of(member.send(Server.load_file.open(number)).load))
+  member.send(Server.holds.take_back(seen))
 }
 
 test "a release or an order to rewash ends a hold, and outlasts a restart" {
@@ -92,6 +99,17 @@ test "when two leads decide on a load at once, just one decision stands" {
   })
 }
 
+test "a decision can't be taken back by an operator, or once the rewash has gone in" {
+  play(() => {
+    (lena, ann) = (hold_three(), operator("ann"))
+    expect take_back_decision(lena, 1) fails e and e.message == "There's no decision to take back."
+    decide_on(lena, [1], :rewash)
+    expect take_back_decision(ann, 1) fails e and e.kind is :forbidden
+    _ = ann.send(Server.rewashing.feed(1))
+    expect take_back_decision(lena, 1) fails e and e.message.contains("has already gone back in")
+  })
+}
+
 // ## Through the page
 
 test "everyone sees what's held, and the lead releases several loads at once" with test_tabs {
@@ -131,5 +149,25 @@ test "a lead is stopped if a new fault comes in while they're deciding" with tes
     expect office.count(css("dialog li")) == 2
     office.click("Release 1 load")
     expect office.texts(css("nav .count")) == ["2"]
+  })
+}
+
+test "the lead takes back a release, which holds the load again and stays on record"
+    with test_tabs {
+  play(() => {
+    office = hold_three().open_tab("/loads/1")
+    office.click("Release")
+    office.type("Note (optional)", "Test strip was fine")
+    office.click("Release 1 load")
+    expect office.texts(css(".summary .badge")) == ["Released"]
+    office.click("Take back the decision")
+    office.click("Take it back")
+    expect office.texts(css(".summary .badge")) == ["Held"]
+    expect office.texts(css(".decisions li > *")) == [
+      "Released by lena, Mar 1, 10:26 AM",
+      "Cleared of fault 1",
+      "Test strip was fine",
+      "Taken back by lena, Mar 1, 10:26 AM",
+    ]
   })
 }

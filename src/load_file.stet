@@ -1,8 +1,9 @@
 // All that's known about one load.
 import ../share/span { Span }
 import ../share/washer { Compartment, compartment_count }
-import ./history { History }
+import ./history { History, Signature }
 import ./load_corrections { Details }
+import ./standing { Verdict }
 import ./state { State }
 import ./survey { Load, Survey }
 import ./timeline
@@ -10,7 +11,15 @@ import ./tunnel { Push }
 
 pub data Stop { key compartment: Compartment, during: Span }
 
-pub data LoadFile { load: Load, rewashed_as: Int?, stops: List<Stop>, history: History<Details> }
+pub data SignedDecision { verdict: Verdict, note: Text, signed: Signature }
+
+pub data LoadFile {
+  load: Load,
+  rewashed_as: Int?,
+  stops: List<Stop>,
+  decisions: List<SignedDecision>,
+  history: History<Details>,
+}
 
 export query open(db: State, number: Int) -> LoadFile {
   load = Survey(db).load(db, number)
@@ -18,6 +27,11 @@ export query open(db: State, number: Int) -> LoadFile {
     load,
     rewashed_as: db.rewashed_as(number),
     stops: stops_of(db, load),
+    decisions: db.decisions_on(number).map(made => SignedDecision {
+      verdict: made.verdict,
+      note: made.note,
+      signed: Signature.of(db, made.stamp),
+    }),
     history: history.of(db, db.load(number), Details.of),
   }
 }

@@ -4,6 +4,7 @@ import ../../src/account
 import ../../src/load_file { Stop }
 import ../../src/survey { Load }
 import ./deciding { DecisionButtons }
+import ./decision_list { DecisionList }
 import ./history_list { HistoryList }
 import ./layout { Shell }
 import ./load_forms { LoadCorrectionButtons }
@@ -45,6 +46,13 @@ view LoadScreen(number: Int) at "/loads/{number}" in Shell {
             "In on {words.day(details.at)} at {locale.moment_time(details.at, :medium)}"
           }
         </HistoryList>
+        if not @file.decisions.is_empty() {
+          <DecisionList
+            load={@load}
+            decisions={@file.decisions}
+            may_decide={@me.duties.has(:decide)}
+          />
+        }
       </section>
     </div>
   </main>
