@@ -8,7 +8,20 @@
 
 .pair { display: grid; grid-template-columns: repeat(auto-fit, minmax(13rem, 1fr)); gap: 1rem }
 dialog:has(.pair) { width: 36rem }
-main.roomy { max-width: 92rem }
+
+/* The first screen. The log has the totals beside it where there's room, and otherwise above it. */
+main.board { max-width: 96rem; --gap: .875rem; gap: .875rem }
+.ledger { display: grid; grid-template-columns: minmax(0, 1fr); align-items: start; gap: 2rem; margin-top: .5rem }
+@media (min-width: 1200px) {
+  .ledger { grid-template-columns: minmax(0, 4fr) minmax(0, 3fr) }
+  .ledger > :first-child { order: 1 }
+}
+
+.log small { display: block; color: var(--muted-foreground) }
+.log tr:has(.fault) { --row-background: var(--warning-soft) }
+.log tr:has(.struck) { color: var(--muted-foreground) }
+.struck { text-decoration: line-through }
+.badge.fault { color: var(--warning); background: none; box-shadow: inset 0 0 0 1px }
 
 .alerts { display: flex; flex-wrap: wrap; gap: .5rem }
 .alerts:not(:has(*)) { display: none }

@@ -8,6 +8,7 @@ pub table Duty  | refusal: Str {
   log_loads     | "Only an operator or the shift lead can record or correct a load."
   log_faults    | "Only an engineer or the shift lead can record or correct a fault."
   decide        | "Only the shift lead can release a load or order a rewash."
+  hand_over     | "Only the shift lead can hand over a shift."
   manage_people | "Only the shift lead can manage people."
 }
 

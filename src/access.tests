@@ -45,6 +45,7 @@ const for_visitors = "/_calls/account/sign_in /_calls/reset/* /_calls/session /_
 const for_everyone = """
   {for_visitors} /_calls/account/* /_calls/board/* /_calls/tracing/* /_calls/holds/held
   /_calls/load_file/* /_calls/loads/customers /_calls/rewashing/waiting
+  /_calls/shifts/list /_calls/shifts/current /_calls/shifts/one
   """
 
 const for_operators = "/_calls/loads/* /_calls/load_corrections/* /_calls/rewashing/feed"
@@ -60,7 +61,10 @@ fn set_up_crew(name: Str) -> Customer {
   Customer {
     people: [copy ann, copy ed],
     staff: [lena],
-    staff_only: ["/_calls/people/*", "/_calls/holds/decide", "/_calls/holds/take_back"],
+    staff_only: [
+      "/_calls/people/*", "/_calls/holds/decide", "/_calls/holds/take_back",
+      "/_calls/shifts/hand_over",
+    ],
     refused: [
       (signed_out, "/_calls/* except {for_visitors}"),
       (leaver, "/_calls/* except {for_visitors}"),
@@ -86,16 +90,12 @@ fn rewash_a_load(lena: TestClient, customer: Str) {
 }
 
 fn make_corrections(lena: TestClient) {
-  report = dry_pump(12, "08:00", none)
-  for is_false_alarm in [true, false] {
-    fault = lena.send(Server.faults.record(report))
-    _ = lena.send(Server.faults.correct(fault, Edit.of(report, report), "Checked"))
-    if is_false_alarm {
-      lena.send(Server.faults.strike_out(fault, Seen.of(report), "False alarm"))
-    } else {
-      lena.send(Server.faults.mark_fixed(fault, Seen.of(report)))
-    }
-  }
+  (ongoing, past) = (dry_pump(12, "08:00", none), dry_pump(12, "08:00", "08:10"))
+  fixed = lena.send(Server.faults.record(ongoing))
+  lena.send(Server.faults.mark_fixed(fixed, Seen.of(ongoing)))
+  false_alarm = lena.send(Server.faults.record(past))
+  _ = lena.send(Server.faults.correct(false_alarm, Edit.of(past, past), "Checked"))
+  lena.send(Server.faults.strike_out(false_alarm, Seen.of(past), "False alarm"))
 
   load = lena.send(Server.loads.record_empty())
   details = details_of(lena, load)

@@ -4,10 +4,8 @@ import server/backend { Tx }
 import ../share/linen { Linen }
 import ./access
 import ./standing { Cause, Verdict }
-import ./state { Decision, State }
+import ./state { Decision, Note, State }
 import ./survey { Load, Survey }
-
-pub type Note = state.Note
 
 // What a decision about a load depends on. The page sends this back as the lead saw it, so nobody
 // releases a load from a fault that they haven't seen.

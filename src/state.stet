@@ -29,11 +29,17 @@ pub fn Contents.rewash_of(self) -> Int? {
 // One push of the tunnel: when it was, and what went in.
 pub data Entry { at: Moment, contents: Contents }
 
-// `order` is the one order that everybody sees: by time, and then by number.
-pub data LoadIndexes { order: store.Index<(Moment, Int)>, rewash_of: store.Index<Int> }
+// `order` is the one order that everybody sees: by time, and then by number. Only `time` has the
+// loads that are struck out.
+pub data LoadIndexes {
+  order: store.Index<(Moment, Int)>,
+  rewash_of: store.Index<Int>,
+  time: store.Index<Moment>,
+}
 
 pub LoadIndexes is store.Indexes<Int, Record<Entry>> {
   fn add_keys(edit self, number: Int, load: Record<Entry>) {
+    @time.add(load.facts.at)
     if load.strike is not none { return }
     @order.add((load.facts.at, number))
     if load.facts.contents is :rewash(earlier) { @rewash_of.add_unique(earlier) }
@@ -44,6 +50,12 @@ pub type Note = Text where it.char_count() <= 300, "Keep the note to 300 charact
 
 pub data Decision { verdict: Verdict, note: Note, stamp: Stamp }
 
+// A shift lasts until the next one starts. `handover` is none if it began by itself.
+pub data Shift { started: Stamp, handover: Note? }
+
+// This keeps a shift's log to a size that a screen can show, even if nobody ever hands over.
+const longest_shift = 24h
+
 // Everyone who is signed in may see all of these rows, so none of them is private.
 pub type State {
   // By user id. Show these to others, and not email addresses.
@@ -53,6 +65,7 @@ pub type State {
   pub loads: store.Table<Int, Record<Entry>, store.InMemory, LoadIndexes> = store.Table(),
   // By the load's number, and then by how many decisions it had before.
   pub decisions: store.Table<(Int, Int), Decision> = store.Table(),
+  pub shifts: store.Table<Int, Shift> = store.Table(),  // by number
 }
 
 pub State is store.Tables
@@ -63,6 +76,7 @@ pub fn State.load(self, number: Int) -> Record<Entry> {
 
 // Returns the load's number. Changes are saved one at a time, so no two loads get the same one.
 pub fn State.add_load(edit self, take entry: Entry, stamp: Stamp) -> Int {
+  @keep_shift_going(stamp)
   number = @loads.size() + 1
   @loads.insert(number, Record { facts: entry, recorded: stamp })
   number
@@ -83,6 +97,7 @@ pub fn State.fault(self, number: Int) -> Record<Fault> {
 }
 
 pub fn State.add_fault(edit self, take report: Fault, stamp: Stamp) -> Int {
+  @keep_shift_going(stamp)
   number = @faults.size() + 1
   @faults.insert(number, Record { facts: report, recorded: stamp })
   number
@@ -100,6 +115,24 @@ pub fn State.verdict_on(self, load: Int) -> Verdict? {
 
 pub fn State.add_decision(edit self, load: Int, take decision: Decision) {
   @decisions.insert((load, @decisions.count_under(load)), decision)
+}
+
+// Shifts stay in order even if the server's clock has been set back, so no load is ever in two.
+pub fn State.start_shift(edit self, take shift: Shift) {
+  if @shifts.get(@shifts.size()) is some(last) {
+    shift.started.at = max(shift.started.at, last.started.at)
+  }
+
+  @shifts.insert(@shifts.size() + 1, shift)
+}
+
+fn State.is_shift_due(self, now: Moment) -> Bool {
+  last = @shifts.get(@shifts.size()) else return true
+  now >= last.started.at + longest_shift
+}
+
+fn State.keep_shift_going(edit self, stamp: Stamp) {
+  if @is_shift_due(stamp.at) { @start_shift(Shift { started: stamp, handover: none }) }
 }
 
 pub const database = saved_state.Database<State>.new()
@@ -122,7 +155,7 @@ pub State is saved_state.Stored {
   // This runs after every change, whichever mutation, job or sign-up made it. If a rule is broken,
   // nothing is saved. state.tests breaks each one on purpose.
   fn rules(before: State, after: State, edit tx: saved_state.Tx) {
-    State { names, loads, faults, decisions } = after
+    State { names, loads, faults, decisions, shifts } = after
     role = roles.with_rank(tx.role)
 
     same_names = names.all_changes(before.names, (_, _, _) => false)
@@ -136,6 +169,12 @@ pub State is saved_state.Stored {
 
     same_decisions = decisions.all_changes(before.decisions, (_, _, _) => false)
     tx.guard_rule("only a lead releases a load or orders a rewash", same_decisions or role == :lead)
+
+    same_shifts = shifts.all_changes(before.shifts, (_, _, _) => false)
+    tx.guard_rule(
+      "only a lead ends a shift early",
+      same_shifts or role == :lead or before.is_shift_due(tx.now),
+    )
 
     is_ordered = loads.all_new_values(
       before.loads,
@@ -154,11 +193,13 @@ pub State is saved_state.Stored {
     )
       and faults.all_new_values(before.faults, report => report.recorded.by, id => id == tx.user_id)
       and decisions.all_new_values(before.decisions, made => made.stamp.by, id => id == tx.user_id)
+      and shifts.all_new_values(before.shifts, shift => shift.started.by, id => id == tx.user_id)
     tx.guard_rule("nobody writes in someone else's name", in_own_name)
 
     is_all_kept = loads.all_changes(before.loads, (_, was, now) => is_kept(was, now, tx.user_id))
       and faults.all_changes(before.faults, (_, was, now) => is_kept(was, now, tx.user_id))
       and decisions.all_old_rows(before.decisions, _ => false)
+      and shifts.all_old_rows(before.shifts, _ => false)
     tx.guard_rule("nothing is erased, and a correction keeps the original", is_all_kept)
 
     tx.guard_rule(

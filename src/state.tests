@@ -9,6 +9,7 @@ fn is_allowed(user_id: Str, role: Role, make_edit: fn(edit State)) -> Bool {
   var before = State {}
   before.loads.insert(1, load_by("ann"))
   before.faults.insert(1, fault_by("ed", compartment: 2))
+  before.start_shift(shift_by("ann"))
   var after = copy before, tx = saved_state.fake_tx(user_id, Moment.epoch(), role.rank)
   make_edit(edit after)
   saved_state.run_rules(before, after, edit tx)
@@ -33,6 +34,11 @@ test "only engineers and leads log faults" {
 test "only a lead releases a load or orders a rewash" {
   role = each(Role.operator, Role.engineer, Role.lead)
   expect is_allowed("bo", role, db => db.add_decision(1, rewash_by("bo"))) == (role == :lead)
+}
+
+test "only a lead ends a shift early" {
+  role = each(Role.operator, Role.engineer, Role.lead)
+  expect is_allowed("bo", role, db => db.start_shift(shift_by("bo"))) == (role == :lead)
 }
 
 test "linen goes round again only on the lead's order" {
@@ -105,4 +111,8 @@ fn fault_by(user_id: Str, compartment: Compartment = 1) -> Record<Fault> {
 
 fn rewash_by(user_id: Str) -> Decision {
   Decision { verdict: :rewash, note: "", stamp: Stamp { by: user_id, at: Moment.epoch() } }
+}
+
+fn shift_by(user_id: Str) -> Shift {
+  Shift { started: Stamp { by: user_id, at: Moment.epoch() }, handover: none }
 }

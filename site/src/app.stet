@@ -10,6 +10,7 @@ import ./layout { Layout }
 import ./load_screen
 import ./people_screen
 import ./reset_screens
+import ./shift_screens
 import ./sign_in { SignInForm }
 
 // The page's settings, which an ordinary app leaves as they are.

@@ -2,13 +2,19 @@
 import icons { Icon }
 import ../../src/account
 import ../../src/board
+import ../../src/holds
 import ../../src/rewashing
+import ../../src/shifts
+import ../../src/survey { Load }
 import ../../src/tracing { TracedFault }
 import ./entry_form { EntryForm }
 import ./fault_form { RecordFaultButton }
+import ./handover { HandoverButton }
 import ./layout { Shell }
 import ./load_forms { MissedLoadButton }
+import ./log_table { LogTable }
 import ./rewash_queue { RewashQueue }
+import ./shift_screens { HandoverNote }
 import ./strip { Strip }
 import ./words
 
@@ -16,23 +22,57 @@ view BoardScreen() at "/" in Shell {
   live me = await Server.account.me()
   live inside = await Server.board.compartments()
   live ongoing = await Server.tracing.ongoing()
+  live held = await Server.holds.held()
   live to_rewash = await Server.rewashing.waiting()
+  live log = await Server.shifts.current()
+  live may_feed = @me.duties.has(:log_loads)
 
-  <main class="flow roomy">
+  <main class="flow board">
     <header>
-      <h1>"In the tunnel now"</h1>
-      if @me.duties.has(:log_loads) { <MissedLoadButton/> }
-      <RecordFaultButton/>
+      <hgroup>
+        <h1>"In the tunnel now"</h1>
+        if @log is some(log) {
+          <p>"Shift {log.heading.number}, {words.period(log.heading.during)}"</p>
+        }
+      </hgroup>
+      <div class="row">
+        if @log is some(log) and @me.duties.has(:hand_over) {
+          <HandoverButton shift={log.heading.number}/>
+        }
+        if @may_feed { <MissedLoadButton/> }
+        <RecordFaultButton/>
+      </div>
     </header>
     <Strip loads={@inside} faulty={@ongoing.map(fault => fault.report.compartment)}/>
+    if @may_feed { <EntryForm/> }
     <div class="alerts">
+      if not @held.is_empty() { <HeldLoads loads={@held}/> }
       for fault in @ongoing { <OngoingFault fault={fault}/> }
+      if @log is some(log) { <HandoverNote shift={log.heading}/> }
     </div>
-    if @me.duties.has(:log_loads) { <EntryForm/> }
-    if not @to_rewash.is_empty() {
-      <RewashQueue loads={@to_rewash} may_feed={@me.duties.has(:log_loads)}/>
+    if @log is some(log) {
+      <div class="ledger">
+        <div class="stack">
+          if not @to_rewash.is_empty() { <RewashQueue loads={@to_rewash} may_feed={@may_feed}/> }
+        </div>
+        <div class="stack"><LogTable log={log}/></div>
+      </div>
+    } else {
+      <div class="empty">
+        <p>"Nothing has been logged yet. The first load starts the first shift."</p>
+      </div>
     }
   </main>
+}
+
+view HeldLoads(loads: List<Load>) {
+  <a class="alert danger" href="/holds">
+    <Icon name={icons.hand}/>
+    <span>
+      <b>"{words.loads(loads.size)} held: "</b>
+      "{words.weight_of(loads)} waiting for the shift lead"
+    </span>
+  </a>
 }
 
 view OngoingFault(fault: TracedFault) {

@@ -4,7 +4,6 @@ import icons { Icon }
 import locale
 import widgets/dialog { AlertDialog }
 import widgets/toasts
-import ../../share/linen { Kilos }
 import ../../src/holds { Case, Choice }
 import ../../src/standing { Cause }
 import ../../src/survey { Load }
@@ -50,7 +49,6 @@ view DecisionDialog(proposal: Proposal, on.close, on.decide) {
   live loads = proposal.loads
   live verb = if proposal.choice == :release { "Release" } else { "Rewash" }
   live question = "{@verb} {words.loads(@loads.size)}"
-  live weight = Kilos.units(@loads.sum(load => load.linen?.weight.units else 0))
 
   <AlertDialog aria-label="Decide" on.close={on.close()}>
     <form
@@ -63,7 +61,7 @@ view DecisionDialog(proposal: Proposal, on.close, on.decide) {
     >
       <h2>"{@question}?"</h2>
       <p>
-        "{words.kilos(@weight)} in {locale.list(@loads.map(load => "#{load.number}"))}, held by:"
+        "{words.weight_of(@loads)} in {locale.list(@loads.map(load => "#{load.number}"))}, held by:"
       </p>
       <ul>
         for cause in all_holds(@loads) {

@@ -6,12 +6,12 @@ import ../../src/survey { Load }
 import ./words
 
 pub view RewashQueue(loads: List<Load>, may_feed: Bool) {
-  <section>
+  <div>
     <h2>"To rewash"</h2>
     <ul class="list queue">
       for load in loads { <QueuedLoad load={load} may_feed={may_feed}/> }
     </ul>
-  </section>
+  </div>
 }
 
 view QueuedLoad(load: Load, may_feed: Bool) {

@@ -4,10 +4,15 @@ import ../../share/fault { Fault }
 import ../../share/linen { Kilos, Linen }
 import ../../share/span { Span }
 import ../../share/washer { Compartment }
+import ../../src/survey { Load }
 
 pub fn figure(weight: Kilos) -> Text { locale.number(weight, decimals: 1) }
 pub fn kilos(weight: Kilos) -> Text { "{figure(weight)} kg" }
 pub fn loads(count: Int) -> Text { count.with_noun("load", "loads") }
+
+pub fn weight_of(some_loads: [Load]) -> Text {
+  kilos(Kilos.units(some_loads.sum(load => load.linen?.weight.units else 0)))
+}
 
 pub fn day(at: Moment) -> Text { locale.moment_date(at, :month_and_day) }
 pub fn day_and_time(at: Moment) -> Text { "{day(at)}, {locale.moment_time(at)}" }

@@ -1,0 +1,34 @@
+// Where the lead ends one shift and starts the next.
+import calls { Seen }
+import icons { Icon }
+import widgets/dialog { AlertDialog }
+import ../../src/shifts
+import ./layout { Field }
+
+pub view HandoverButton(shift: Int) {
+  var ending: Int? = none
+
+  <button class="ghost" on.click={@ending = shift}>
+    <Icon name={icons.arrow_right_left}/>"Hand over"
+  </button>
+  if @ending is some(ending) {
+    <AlertDialog aria-label="Handover" on.close={@ending = none}>
+      <form
+        on.submit={
+          await Server.shifts.hand_over(Seen.of(ending), form)
+          @ending = none
+        }
+      >
+        <h2>"Hand over shift {ending}"</h2>
+        <p>
+          "The next shift starts with a fresh log and totals. The tunnel and its holds carry on."
+        </p>
+        <Field label="Note for the next shift (optional)" name="note" autocomplete="off"/>
+        <footer>
+          <button type="button" on.click={@ending = none}>"Cancel"</button>
+          <button class="primary">"Start the next shift"</button>
+        </footer>
+      </form>
+    </AlertDialog>
+  }
+}

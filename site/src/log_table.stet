@@ -1,0 +1,131 @@
+// A shift's loads and faults in one table, the newest first.
+import fields
+import locale
+import extra/data_table { column }
+import ../../share/linen { Kilos }
+import ../../src/shifts { LoggedFault, LoggedLoad, ShiftLog }
+import ./load_table { StatusBadge }
+import ./words
+
+type Subject = load(LoggedLoad) | fault(LoggedFault)
+
+// The table sorts, searches and filters by these fields, and draws from `subject`.
+data Row {
+  id: Text,
+  at: Moment,
+  title: Text,
+  kind: Text,
+  weight: Kilos?,
+  status: Text,
+  by: Text,
+  subject: Subject,
+}
+
+Row is fields.Fields
+
+fn load_row(logged: LoggedLoad) -> Row {
+  load = logged.load
+  Row {
+    id: "#{load.number}",
+    at: load.at,
+    title: load.linen?.customer else "Empty pocket",
+    kind: load.linen?.kind.label else "",
+    weight: load.linen?.weight,
+    status: load.status.label,
+    by: logged.history.recorded.name,
+    subject: :load(logged),
+  }
+}
+
+fn fault_row(logged: LoggedFault) -> Row {
+  report = logged.history.facts
+  Row {
+    id: "Fault {logged.number}",
+    at: report.during.start,
+    title: report.description,
+    kind: report.kind.label,
+    weight: none,
+    status: if logged.history.struck is none { "Fault" } else { "Struck out" },
+    by: logged.history.recorded.name,
+    subject: :fault(logged),
+  }
+}
+
+pub view LogTable(log: ShiftLog) {
+  // The sort is stable, so loads that went in at the same time keep the server's order.
+  live rows =
+    (log.loads.map(load_row) + log.faults.map(fault_row)).sorted_by(row => row.at).reversed()
+  live columns = [
+    column("id", "Entry", sortable: false),
+    column("at", "Time"),
+    column("title", "Customer or fault", cell_class: "wrap"),
+    column("kind", "Kind"),
+    column("weight", "kg"),
+    column("status", "Status", filter: true, cell_class: "card-top"),
+    column("by", "Logged by", cell_class: "wide-only"),
+  ]
+  live table = data_table.table(@rows, row => row.id, @columns)
+
+  <div class="row">
+    <h2>"Log"</h2>
+    <div class="row end">
+      <data_table.Search table={@table} label="Search the log"/>
+      <data_table.Filter table={@table} field="status"/>
+    </div>
+  </div>
+  <data_table.Table
+    table={@table}
+    label="Log"
+    empty="Nothing has been logged in this shift."
+    class="log"
+  >
+    view cell(row, field) {
+      match (field, row.subject) {
+        ("id", :load(logged)) => <a href="/loads/{logged.load.number}">{row.id}</a>
+        ("id", :fault(logged)) => <a href="/faults/{logged.number}">{row.id}</a>
+        ("at", _) => "{locale.moment_time(row.at)}"
+        ("title", :load(logged)) => <LoadTitle title={row.title} logged={logged}/>
+        ("title", :fault(logged)) => <FaultTitle logged={logged}/>
+        ("status", :load(logged)) => <StatusBadge status={logged.load.status}/>
+        ("status", :fault(logged)) => <span
+          class="badge"
+          class.fault={logged.history.struck is none}
+        >
+          {row.status}
+        </span>
+        else => "{@table.cell_text(row, field)}"
+      }
+    }
+  </data_table.Table>
+  <data_table.Footer table={@table}/>
+}
+
+view LoadTitle(title: Str, logged: LoggedLoad) {
+  history = logged.history
+
+  <span class.struck={history.struck is not none}>{title}</span>
+  if logged.load.rewash_of is some(earlier) { <small>" Rewash of #{earlier}"</small> }
+  if history.changes.first() is some(change) {
+    <small>
+      " Was "
+      <del>
+        if change.was.linen is some(linen) { "{words.contents(linen)}, " }
+        {locale.moment_time(change.was.at)}
+      </del>
+    </small>
+  } else if history.facts.at < history.recorded.at {
+    <small>" Added later, at {locale.moment_time(history.recorded.at)}"</small>
+  }
+  if history.struck is some(struck) { <small>" {struck.reason}"</small> }
+}
+
+view FaultTitle(logged: LoggedFault) {
+  history = logged.history
+
+  <span class.struck={history.struck is not none}>{history.facts.description}</span>
+  <small>" Compartment {history.facts.compartment} · {words.period(history.facts.during)}"</small>
+  if history.changes.first() is some(change) {
+    <small>" Was " <del>"{change.was.description} · {words.circumstances(change.was)}"</del></small>
+  }
+  if history.struck is some(struck) { <small>" {struck.reason}"</small> }
+}

@@ -1,0 +1,59 @@
+// The list of shifts, and the log of any one of them.
+import icons { Icon }
+import ../../src/shifts { Heading }
+import ./layout { Shell }
+import ./log_table { LogTable }
+import ./words
+
+view ShiftsScreen(before: Text? = none) at "/shifts" in Shell {
+  live page = await Server.shifts.list(before)
+
+  <title>"Shifts"</title>
+  <main class="flow">
+    <hgroup><h1>"Shifts"</h1><p>"Each shift's log, and the weight that it washed."</p></hgroup>
+    if @page.shifts.is_empty() {
+      <p class="empty">"The first shift starts with the first load."</p>
+    }
+    <ul class="list">
+      for shift in @page.shifts {
+        <li>
+          <div>
+            <a href="/shifts/{shift.number}">
+              "Shift {shift.number}: {words.period(shift.during)}"
+            </a>
+            if handover_of(shift) is some(handover) { <small>{handover}</small> }
+          </div>
+          if shift.during.end is none { <span class="badge primary">"Now"</span> }
+        </li>
+      }
+    </ul>
+    <nav class="row" aria-label="Pages">
+      if before is not none { <a href="/shifts">"Newest shifts"</a> }
+      if @page.next is some(next) {
+        <a href="/shifts?before={next}" class="end">"Older shifts"</a>
+      }
+    </nav>
+  </main>
+}
+
+view ShiftScreen(number: Int) at "/shifts/{number}" in Shell {
+  live log = await Server.shifts.one(number)
+
+  <title>"Shift {number}"</title>
+  <main class="flow">
+    <hgroup><h1>"Shift {number}"</h1><p>{words.period(@log.heading.during)}</p></hgroup>
+    <HandoverNote shift={@log.heading}/>
+    <section><LogTable log={@log}/></section>
+  </main>
+}
+
+fn handover_of(shift: Heading) -> Text? {
+  note = try shift.handover
+  if note.is_blank() { none } else { "Handover from {shift.started_by}: {note}" }
+}
+
+pub view HandoverNote(shift: Heading) {
+  if handover_of(shift) is some(handover) {
+    <p class="alert handover"><Icon name={icons.sticky_note}/><span>{handover}</span></p>
+  }
+}

@@ -1,0 +1,90 @@
+import calls { Edit }
+import test_tabs { css }
+import server/scenarios { wait }
+import ./faults { clock, dry_pump, run_morning, wait_until }
+import ./load_corrections { details_of, strike }
+import ./loads { towels }
+import ./main { play }
+import ./people { engineer, lead, operator }
+import ./screens { rows }
+
+with scenarios
+
+test "the log has loads and faults by time, with what was corrected still showing" with test_tabs {
+  play(() => {
+    (ann, ed) = (operator("ann"), engineer("ed"))
+    run_morning(ann, 4)
+    was = details_of(ann, 1)
+    _ = ann.send(
+      Server.load_corrections.correct(
+        1,
+        Edit.of(was, Details { ..was, linen: towels("Elm", 14.0) }),
+        "Wrong tag",
+      )
+    )
+    strike(ann, 4)
+    _ = ann.send(Server.load_corrections.add_missed(Details { at: clock("09:58"), linen: none }))
+    _ = ed.send(Server.faults.record(dry_pump(1, "10:03", "10:04")))
+    tab = ed.open_tab("/")
+    expect rows(tab, ".log", 7) == [
+      "#4 | 10:06 AM | Alder Entered twice | Towels | 44.0 | Struck out | ann",
+      "#3 | 10:04 AM | Cedar | Towels | 43.0 | Washing | ann",
+      "Fault 1 | 10:03 AM | Pump dry Compartment 1 · Mar 1, 10:03 AM to 10:04 AM | Dosing |  | Fault | ed",
+      "#2 | 10:02 AM | Birch | Towels | 42.0 | Held | ann",
+      "#1 | 10:00 AM | Elm Was Alder, Towels, 41.0 kg, 10:00 AM | Towels | 14.0 | Washing | ann",
+      "#5 | 9:58 AM | Empty pocket Added later, at 10:06 AM |  |  | Empty | ann",
+    ]
+    tab.type("Search the log", "birch")
+    wait(1s)
+    expect tab.texts(css(".log tbody a")) == ["#2"]
+  })
+}
+
+test "a handover starts a fresh log, but a fault still reaches the last shift's loads"
+    with test_tabs {
+  play(() => {
+    lena = lead()
+    run_morning(lena, 14)
+    wait_until(clock("14:00"))
+    tab = lena.open_tab("/")
+    tab.click("Hand over")
+    tab.type("Note for the next shift (optional)", "Watch the alkali")
+    tab.click("Start the next shift")
+    expect tab.is_visible("Shift 2, since Mar 1, 2:00 PM")
+      and tab.is_visible("Handover from lena: Watch the alkali")
+    expect tab.is_visible("Nothing has been logged in this shift.")
+      and tab.count(css("a.pocket")) == 12
+
+    _ = lena.send(Server.faults.record(dry_pump(3, "10:05", "10:09")))
+    wait(2s)
+    expect tab.texts(css(".alert.danger")) == ["3 loads held: 126.0 kg waiting for the shift lead"]
+    expect tab.texts(css(".log tbody a")) == ["Fault 1"]
+    tab.click("Shifts")
+    tab.click("Shift 1: Mar 1, 10:00 AM to 2:00 PM")
+    expect tab.count(css(".log tbody a")) == 15 and tab.count(css(".log .badge.danger")) == 3
+  })
+}
+
+test "only the lead hands over, and each shift only once" {
+  play(() => {
+    (lena, ann) = (lead(), operator("ann"))
+    run_morning(ann, 1)
+    handover = Server.shifts.hand_over(Seen.of(1), "")
+    expect ann.send(handover) fails e and e.message == "Only the shift lead can hand over a shift."
+    lena.send(handover)
+    expect lena.send(handover) fails e and e.message == "That shift has already been handed over."
+  })
+}
+
+test "if nobody hands over for a day, the next load starts a shift" {
+  play(() => {
+    ann = operator("ann")
+    for pause in [0s, 23h, 2h] {
+      wait(pause)
+      _ = ann.send(Server.loads.record(towels("Alder")))
+    }
+
+    expect ann.send(Server.shifts.one(1)).loads.map(logged => logged.load.number) == [1, 2]
+    expect ann.send(Server.shifts.one(2)).loads.map(logged => logged.load.number) == [3]
+  })
+}
