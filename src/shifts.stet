@@ -4,18 +4,26 @@ import calls { Seen }
 import server/backend { Tx }
 import ../share/fault { Fault }
 import ../share/span { Span }
+import ../share/tally { Tally }
 import ./access
 import ./history { History, Signature }
 import ./load_corrections { Details }
 import ./state { Note, Shift, State }
 import ./survey { Load, Survey }
+import ./totals
 
 // `handover` is none if the shift began by itself.
 pub data Heading { key number: Int, during: Span, started_by: Text, handover: Text? }
 
 pub data LoggedLoad { load: Load, history: History<Details> }
 pub data LoggedFault { number: Int, history: History<Fault> }
-pub data ShiftLog { heading: Heading, loads: List<LoggedLoad>, faults: List<LoggedFault> }
+
+pub data ShiftLog {
+  heading: Heading,
+  loads: List<LoggedLoad>,
+  faults: List<LoggedFault>,
+  tallies: List<Tally>,
+}
 
 // `next` is what to pass as `before` for the following page, if there is one.
 pub data ShiftPage { shifts: List<Heading>, next: Text? }
@@ -55,7 +63,12 @@ fn log_of(db: State, number: Int) -> ShiftLog {
     history: history.of(db, db.load(load), Details.of),
   })
 
-  ShiftLog { heading, loads, faults: faults_in(db, heading.during) }
+  ShiftLog {
+    heading,
+    loads,
+    faults: faults_in(db, heading.during),
+    tallies: totals.of(db, known, numbers),
+  }
 }
 
 // Each load is in just one shift. The first also has any that were backdated to before it began.

@@ -82,12 +82,14 @@ pub fn State.add_load(edit self, take entry: Entry, stamp: Stamp) -> Int {
   number
 }
 
-// What's in a load. For a rewash, that's whatever was recorded when the linen first went in.
-pub fn State.linen_of(self, number: Int) -> Linen? {
-  var contents = @load(number).facts.contents
-  while contents.rewash_of() is some(earlier) { contents = @load(earlier).facts.contents }
-  contents.own_linen()
+// The number under which a load's linen first went in, which is its own unless it's a rewash.
+pub fn State.first_wash_of(self, number: Int) -> Int {
+  var first = number
+  while @load(first).facts.contents is :rewash(earlier) { first = earlier }
+  first
 }
+
+pub fn State.linen_of(self, number: Int) -> Linen? { @load(@first_wash_of(number)).facts.contents.own_linen() }
 
 // The number under which a load went in again, if it has.
 pub fn State.rewashed_as(self, number: Int) -> Int? { @loads.find(it => it.rewash_of, number)?.0 }

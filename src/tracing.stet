@@ -1,11 +1,13 @@
 // Whose linen each fault touched.
 import ../share/fault { Fault }
 import ../share/span { Span }
+import ../share/tally { Tally }
 import ../share/washer { Compartment }
 import ./history { History }
 import ./records { Record }
 import ./state { State }
 import ./survey { Load, Survey }
+import ./totals
 
 // How much linen a fault touched, and whose.
 pub data Reach { loads: Int, held: Int, customers: List<Text> }
@@ -62,12 +64,15 @@ export query faults(db: State, before: Text?) -> FaultPage {
 }
 
 // All that's known about one fault.
-pub data FaultFile { history: History<Fault>, loads: List<Load> }
+pub data FaultFile { history: History<Fault>, loads: List<Load>, tallies: List<Tally> }
 
 export query fault_file(db: State, number: Int) -> FaultFile {
-  saved = db.fault(number)
-  loads = loads_touched(db, Survey(db), saved)
-  FaultFile { history: history.of(db, saved, report => report), loads }
+  (saved, known) = (db.fault(number), Survey(db))
+  loads = loads_touched(db, known, saved)
+
+  // A long fault can touch the same linen twice.
+  first_washes = Map.of(loads, load => (db.first_wash_of(load.number), ())).keys()
+  FaultFile { history: history.of(db, saved, report => report), loads, tallies: totals.of(db, known, first_washes) }
 }
 
 // What a fault would touch, for an engineer who is still filling it in.

@@ -53,6 +53,7 @@ view DecisionDialog(proposal: Proposal, on.close, on.decide) {
   <AlertDialog aria-label="Decide" on.close={on.close()}>
     <form
       on.submit={
+        // allow(unchecked-edit): A proposal is a copy of what the lead read, which no refresh changes.
         await Server.holds.decide(Seen.of(@loads.map(case_of)), proposal.choice, form)
         toasts.show("Your decision is recorded.", kind: :success)
         await on.decide()

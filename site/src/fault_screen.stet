@@ -5,6 +5,7 @@ import ./fault_corrections { FaultCorrectionButtons }
 import ./history_list { HistoryList }
 import ./layout { Shell }
 import ./load_table { LoadTable }
+import ./totals_table { TotalsTable }
 import ./words
 
 view FaultScreen(number: Int) at "/faults/{number}" in Shell {
@@ -27,6 +28,9 @@ view FaultScreen(number: Int) at "/faults/{number}" in Shell {
         }
       </div>
     </header>
+    if not @file.tallies.is_empty() {
+      <section><h2>"Whose linen it touched"</h2><TotalsTable tallies={@file.tallies}/></section>
+    }
     <section>
       <h2>"The loads it touched"</h2>
       <LoadTable

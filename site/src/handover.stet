@@ -11,24 +11,25 @@ pub view HandoverButton(shift: Int) {
   <button class="ghost" on.click={@ending = shift}>
     <Icon name={icons.arrow_right_left}/>"Hand over"
   </button>
-  if @ending is some(ending) {
-    <AlertDialog aria-label="Handover" on.close={@ending = none}>
-      <form
-        on.submit={
-          await Server.shifts.hand_over(Seen.of(ending), form)
-          @ending = none
-        }
-      >
-        <h2>"Hand over shift {ending}"</h2>
-        <p>
-          "The next shift starts with a fresh log and totals. The tunnel and its holds carry on."
-        </p>
-        <Field label="Note for the next shift (optional)" name="note" autocomplete="off"/>
-        <footer>
-          <button type="button" on.click={@ending = none}>"Cancel"</button>
-          <button class="primary">"Start the next shift"</button>
-        </footer>
-      </form>
-    </AlertDialog>
-  }
+  if @ending is some(ending) { <HandoverDialog ending={ending} on.close={@ending = none}/> }
+}
+
+view HandoverDialog(ending: Int, on.close) {
+  <AlertDialog aria-label="Handover" on.close={on.close()}>
+    <form
+      on.submit={
+        // allow(unchecked-edit): This is the shift that was showing when the dialog opened.
+        await Server.shifts.hand_over(Seen.of(ending), form)
+        await on.close()
+      }
+    >
+      <h2>"Hand over shift {ending}"</h2>
+      <p>"The next shift starts with a fresh log and totals. The tunnel and its holds carry on."</p>
+      <Field label="Note for the next shift (optional)" name="note" autocomplete="off"/>
+      <footer>
+        <button type="button" on.click={on.close()}>"Cancel"</button>
+        <button class="primary">"Start the next shift"</button>
+      </footer>
+    </form>
+  </AlertDialog>
 }

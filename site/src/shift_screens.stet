@@ -3,6 +3,7 @@ import icons { Icon }
 import ../../src/shifts { Heading }
 import ./layout { Shell }
 import ./log_table { LogTable }
+import ./totals_table { TotalsTable }
 import ./words
 
 view ShiftsScreen(before: Text? = none) at "/shifts" in Shell {
@@ -43,6 +44,7 @@ view ShiftScreen(number: Int) at "/shifts/{number}" in Shell {
   <main class="flow">
     <hgroup><h1>"Shift {number}"</h1><p>{words.period(@log.heading.during)}</p></hgroup>
     <HandoverNote shift={@log.heading}/>
+    <section><h2>"Kilos by customer"</h2><TotalsTable tallies={@log.tallies}/></section>
     <section><LogTable log={@log}/></section>
   </main>
 }

@@ -1,0 +1,83 @@
+// Adds up each customer's weight, so that linen counts once however often it goes round.
+import unicode
+import ../share/linen { Weight }
+import ../share/status { Status }
+import ../share/tally { Tally }
+import ./state { Contents, State }
+import ./survey { Survey }
+
+// A load, with the status of its linen's latest trip through the tunnel.
+data Line { contents: Contents, outcome: Status, went_in_again: Bool }
+
+// The tallies of the linen that first went in as these loads, by customer from A to Z.
+pub fn of(db: State, known: Survey, numbers: [Int]) -> List<Tally> {
+  lines = numbers
+    .filter(number => db.load(number).strike is none)
+    .map(number => line_of(db, known, number))
+  add_up(lines).values().sorted_by(sum => unicode.name_key(sum.customer))
+}
+
+fn line_of(db: State, known: Survey, number: Int) -> Line {
+  var latest = number
+  while db.rewashed_as(latest) is some(again) { latest = again }
+  Line {
+    contents: db.load(number).facts.contents,
+    outcome: known.load(db, latest).status,
+    went_in_again: latest != number,
+  }
+}
+
+// The tenths of a kilo that a line brought in for a customer. A rewash brings in nothing.
+spec fn brought_in(line: Line, customer: Str) -> Int {
+  if line.contents is :linen(load) and unicode.name_key(load.customer) == customer {
+    load.weight.units
+  } else {
+    0
+  }
+}
+
+spec fn counted(sum: Tally?) -> Int {
+  if sum is some(it) {
+    it.washing.units + it.held.units + it.to_rewash.units + it.washed.units
+  } else {
+    0
+  }
+}
+
+fn add_up(lines: [Line]) -> Map<Text, Tally> {
+  // All that a customer sent is counted, and counted once.
+  claim every customer: Text {
+    counted(result.get(customer)) == lines.sum(line => brought_in(line, customer))
+  }
+
+  // Their washed weight is just the linen that has come out fit to go.
+  claim every customer: Text {
+    (result.get(customer)?.washed.units else 0)
+      == lines.sum(line => if line.outcome is :washed | :released {
+        brought_in(line, customer)
+      } else {
+        0
+      })
+  }
+
+  var sums = Map<Text, Tally>()
+  for line in lines {
+    :linen(load) = line.contents else continue
+    edit sum =
+      sums.get_or_insert(unicode.name_key(load.customer), Tally { customer: load.customer })
+    add(edit sum, load.weight, line.outcome)
+    if line.went_in_again { sum.rewashed += load.weight }
+  }
+
+  sums
+}
+
+fn add(edit sum: Tally, weight: Weight, outcome: Status) {
+  match outcome {
+    :washing => sum.washing += weight
+    :held => sum.held += weight
+    :to_rewash => sum.to_rewash += weight
+    :washed | :released => sum.washed += weight
+    :rewashed | :empty | :struck => panic("that isn't how any linen's latest trip stands")
+  }
+}

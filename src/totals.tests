@@ -1,0 +1,77 @@
+import calls { Edit, Seen }
+import test_tabs { css }
+import server/scenarios { TestClient }
+import ./faults { clock, dry_pump, wait_until }
+import ./holds { decide_on, hold_three }
+import ./load_corrections { Details, details_of, strike }
+import ./loads { towels }
+import ./main { play }
+import ./rewashing
+import ./screens { rows }
+import ./shifts
+
+with scenarios, test_tabs
+
+fn run_out(feeder: TestClient) {
+  for _ in 0..12 { _ = feeder.send(Server.loads.record_empty()) }
+}
+
+// Alder has 41 + 44 + 47 + 50 + 53 kg, Birch 42 + 45 + 48 + 51 + 54, and Cedar 43 + 46 + 49 + 52.
+// The columns are washing, washed, held, to rewash, the total, and rewashed.
+test "each customer's weight is split by what has become of it" {
+  play(() => {
+    lena = hold_three()
+    decide_on(lena, [1], :release)
+    decide_on(lena, [2], :rewash)
+    strike(lena, lena.send(Server.loads.record(towels("Birch"))))
+    tab = lena.open_tab("/")
+    expect rows(tab, ".totals", 7) == [
+      "Alder | 194.0 | 41.0 | – | – | 235.0 | –",
+      "Birch | 198.0 | – | – | 42.0 | 240.0 | –",
+      "Cedar | 147.0 | – | 43.0 | – | 190.0 | –",
+    ]
+    expect tab.texts(css(".stats dd")) == ["41.0 kg", "43.0 kg", "0.0 kg"]
+  })
+}
+
+// Load 1 goes back in, meets a second fault, and goes back in once more.
+test "linen that's rewashed twice, by the next shift, still counts once" {
+  play(() => {
+    lena = hold_three()
+    decide_on(lena, [1], :rewash)
+    decide_on(lena, [2, 3], :release)
+    wait_until(clock("14:00"))
+    lena.send(Server.shifts.hand_over(Seen.of(1), ""))
+    again = lena.send(Server.rewashing.feed(1))
+    wait_until(clock("14:10"))
+    _ = lena.send(Server.faults.record(dry_pump(1, "14:05", "14:06")))
+    decide_on(lena, [again], :rewash)
+    run_out(lena)
+    _ = lena.send(Server.rewashing.feed(again))
+    run_out(lena)
+
+    tab = lena.open_tab("/")
+    expect tab.is_visible("There's no linen to add up.")
+    tab.visit("/shifts/1")
+    expect rows(tab, ".totals", 7)[0] == "Alder | – | 235.0 | – | – | 235.0 | 41.0"
+    expect tab.texts(css(".stats dd")) == ["665.0 kg", "0.0 kg", "41.0 kg"]
+  })
+}
+
+test "a fault that touches a load and its rewash counts that linen once, as it's been corrected" {
+  play(() => {
+    lena = hold_three()
+    decide_on(lena, [1], :rewash)
+    _ = lena.send(Server.rewashing.feed(1))
+    was = details_of(lena, 1)
+    change = Edit.of(was, Details { ..was, linen: towels("Elm", 30.0) })
+    _ = lena.send(Server.load_corrections.correct(1, change, "Wrong tag"))
+    _ = lena.send(Server.faults.record(dry_pump(1, "10:00", none)))
+    expect rows(lena.open_tab("/faults/2"), ".totals", 7) == [
+      "Alder | – | – | 194.0 | – | 194.0 | –",
+      "Birch | – | – | 240.0 | – | 240.0 | –",
+      "Cedar | – | – | 190.0 | – | 190.0 | –",
+      "Elm | – | – | 30.0 | – | 30.0 | 30.0",
+    ]
+  })
+}
