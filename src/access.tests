@@ -63,7 +63,7 @@ fn set_up_crew(name: Str) -> Customer {
     staff: [lena],
     staff_only: [
       "/_calls/people/*", "/_calls/holds/decide", "/_calls/holds/take_back",
-      "/_calls/shifts/hand_over",
+      "/_calls/shifts/hand_over", "/_calls/sample/*",
     ],
     refused: [
       (signed_out, "/_calls/* except {for_visitors}"),

@@ -12,6 +12,7 @@ import ./loads
 import ./people
 import ./reset
 import ./rewashing
+import ./sample
 import ./shifts
 import ./state { database }
 import ./tracing
@@ -34,6 +35,7 @@ pub fn add(edit router: backend.Router) {
   people.add_routes(edit router)
   reset.add_routes(edit router)
   rewashing.add_routes(edit router)
+  sample.add_routes(edit router)
   shifts.add_routes(edit router)
   tracing.add_routes(edit router)
   backend.add_sign_out(edit router, database)

@@ -89,7 +89,9 @@ pub fn State.first_wash_of(self, number: Int) -> Int {
   first
 }
 
-pub fn State.linen_of(self, number: Int) -> Linen? { @load(@first_wash_of(number)).facts.contents.own_linen() }
+pub fn State.linen_of(self, number: Int) -> Linen? {
+  @load(@first_wash_of(number)).facts.contents.own_linen()
+}
 
 // The number under which a load went in again, if it has.
 pub fn State.rewashed_as(self, number: Int) -> Int? { @loads.find(it => it.rewash_of, number)?.0 }

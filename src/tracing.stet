@@ -72,7 +72,11 @@ export query fault_file(db: State, number: Int) -> FaultFile {
 
   // A long fault can touch the same linen twice.
   first_washes = Map.of(loads, load => (db.first_wash_of(load.number), ())).keys()
-  FaultFile { history: history.of(db, saved, report => report), loads, tallies: totals.of(db, known, first_washes) }
+  FaultFile {
+    history: history.of(db, saved, report => report),
+    loads,
+    tallies: totals.of(db, known, first_washes),
+  }
 }
 
 // What a fault would touch, for an engineer who is still filling it in.

@@ -1,9 +1,11 @@
 // The first screen: the tunnel as it is now, above this shift's log.
 import icons { Icon }
+import widgets/dialog
 import ../../src/account
 import ../../src/board
 import ../../src/holds
 import ../../src/rewashing
+import ../../src/sample
 import ../../src/shifts
 import ../../src/survey { Load }
 import ../../src/tracing { TracedFault }
@@ -61,9 +63,7 @@ view BoardScreen() at "/" in Shell {
         <div class="stack"><LogTable log={log}/></div>
       </div>
     } else {
-      <div class="empty">
-        <p>"Nothing has been logged yet. The first load starts the first shift."</p>
-      </div>
+      <EmptyLog may_load_sample={@me.duties.has(:load_sample)}/>
     }
   </main>
 }
@@ -88,4 +88,21 @@ view OngoingFault(fault: TracedFault) {
       "{@report.description}, {words.period(@report.during)}"
     </span>
   </a>
+}
+
+view EmptyLog(may_load_sample: Bool) {
+  <div class="empty">
+    <p>"Nothing has been logged yet. The first load starts the first shift."</p>
+    if may_load_sample {
+      <button on.click={await load_sample()}>"Load a sample shift"</button>
+    }
+  </div>
+}
+
+fn load_sample() {
+  detail =
+    "Nothing is ever erased from the log, so do this only on a server that you're trying out."
+  if await dialog.confirm("Load a sample shift?", detail: detail, accept: "Load it") {
+    await Server.sample.load()
+  }
 }

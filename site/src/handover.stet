@@ -11,7 +11,9 @@ pub view HandoverButton(shift: Int) {
   <button class="ghost" on.click={@ending = shift}>
     <Icon name={icons.arrow_right_left}/>"Hand over"
   </button>
-  if @ending is some(ending) { <HandoverDialog ending={ending} on.close={@ending = none}/> }
+  if @ending is some(ending) {
+    <HandoverDialog ending={ending} on.close={@ending = none}/>
+  }
 }
 
 view HandoverDialog(ending: Int, on.close) {

@@ -5,7 +5,15 @@ import ../../share/linen { Kilos }
 import ../../share/tally { Tally }
 import ./words
 
-data Row { customer: Text, washing: Kilos, washed: Kilos, held: Kilos, to_rewash: Kilos, total: Kilos, rewashed: Kilos }
+data Row {
+  customer: Text,
+  washing: Kilos,
+  washed: Kilos,
+  held: Kilos,
+  to_rewash: Kilos,
+  total: Kilos,
+  rewashed: Kilos,
+}
 
 Row is fields.Fields
 
@@ -31,20 +39,36 @@ pub view TotalsTable(tallies: List<Tally>) {
     <Stat label="Held" weights={tallies.map(sum => sum.held)}/>
     <Stat label="Rewashed" weights={tallies.map(sum => sum.rewashed)}/>
   </dl>
-  <data_table.Table table={@table} label="Kilos by customer" empty="There's no linen to add up." cards={false} class="totals pin-first">
+  <data_table.Table
+    table={@table}
+    label="Kilos by customer"
+    empty="There's no linen to add up."
+    cards={false}
+    class="totals pin-first"
+  >
     view cell(row, field) {
       text = @table.cell_text(row, field)
       if field != "customer" and text == words.figure(0.0) {
         <span class="muted">"–"</span>
       } else {
-        <span class.danger={field == "held"} class.warning={field == "to_rewash"} class.total={field == "total"}>{text}</span>
+        <span
+          class.danger={field == "held"}
+          class.warning={field == "to_rewash"}
+          class.total={field == "total"}
+        >
+          {text}
+        </span>
       }
     }
   </data_table.Table>
-  if @table.page_count > 1 { <data_table.Footer table={@table} label="Pages of customers"/> }
+  if @table.page_count > 1 {
+    <data_table.Footer table={@table} label="Pages of customers"/>
+  }
   <small class="muted">"Rewashed linen is part of the total, where it counts only once."</small>
 }
 
 view Stat(label: Str, weights: List<Kilos>) {
-  <div><dt>{label}</dt><dd>{words.kilos(Kilos.units(weights.sum(weight => weight.units)))}</dd></div>
+  <div>
+    <dt>{label}</dt><dd>{words.kilos(Kilos.units(weights.sum(weight => weight.units)))}</dd>
+  </div>
 }

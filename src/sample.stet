@@ -1,0 +1,109 @@
+// A made-up shift that ends just now, for trying the app. A drop in temperature has been dealt
+// with, and a dry dosing pump has left most of its loads waiting for the lead.
+import calls
+import server/backend { Tx }
+import ../share/fault { Fault }
+import ../share/linen { Customer, Kilos, Linen, LinenKind }
+import ../share/span { Span }
+import ./access
+import ./records { Stamp }
+import ./standing { Cause }
+import ./state { Contents, Decision, Entry, State }
+
+const load_count = 54
+const length = 162m
+
+// Each customer's linen comes in a run of two loads.
+const runs: List<(Customer, LinenKind, LinenKind)> = [
+  ("Harbor Hotel", :sheets, :towels),
+  ("St. Anne's Hospital", :sheets, :scrubs),
+  ("Brasserie Lune", :table_linen, :workwear),
+  ("Oakfield Care Home", :duvet_covers, :blankets),
+  ("St. Anne's Hospital", :pillowcases, :towels),
+  ("Riverside Spa", :towels, :mixed),
+  ("Harbor Hotel", :duvet_covers, :pillowcases),
+]
+
+// It's all written in the lead's name, since nobody may write in another's.
+export mutation load(edit db: State, edit tx: Tx) {
+  stamp = access.permit(tx, :load_sample)
+  if db.shifts.size() > 0 or db.loads.size() > 0 {
+    fail calls.invalid("The sample can only go into an empty log.")
+  }
+
+  start = Stamp { ..stamp, at: stamp.at.round_down(1m) - length }
+  add_loads(edit db, start)
+  add_slips(edit db, start)
+  add_cold_wash(edit db, start)
+  add_dry_pump(edit db, start)
+}
+
+fn later(start: Stamp, by: Duration) -> Stamp { Stamp { ..start, at: start.at + by } }
+
+// A load goes in about every three minutes.
+fn add_loads(edit db: State, start: Stamp) {
+  for number in 1..=load_count {
+    stamp = later(start, 3m * (number - 1) + 1s * (5 + number * 17 % 40))
+    _ = db.add_load(Entry { at: stamp.at, contents: contents_of(number) }, stamp)
+  }
+}
+
+fn contents_of(number: Int) -> Contents {
+  match number {
+    23 => :rewash(8)
+    24 => :rewash(9)
+    30 | 48 => :empty
+    else => {
+      (customer, first, second) = runs[(number - 1) / 2 % runs.size]
+      kind = if number % 2 == 1 { first } else { second }
+      :linen(Linen { customer, kind, weight: Kilos.units(440 + number * 7 % 23 * 5) })
+    }
+  }
+}
+
+// One weight was misread, and one load was entered twice.
+fn add_slips(edit db: State, start: Stamp) {
+  var misread = db.load(51)
+  if misread.facts.contents.own_linen() is some(was) {
+    entry = Entry { ..misread.facts, contents: :linen(Linen { ..was, weight: 46.5 }) }
+    misread.correct(entry, "Misread the scale", later(start, 153m))
+    db.loads.put(51, misread)
+  }
+
+  number = db.add_load(db.load(load_count).facts, db.load(load_count).recorded)
+  var twice = db.load(number)
+  twice.strike_out("Entered twice", later(start, 160m))
+  db.loads.put(number, twice)
+}
+
+// This touches loads 7 to 9.
+fn add_cold_wash(edit db: State, start: Stamp) {
+  during = Span { start: start.at + 32m, end: start.at + 38m }
+  description = "Steam valve stuck, down to 58 °C"
+  report = Fault { compartment: 5, kind: :temperature, description, during }
+  fault = db.add_fault(report, later(start, 44m))
+
+  stamp = later(start, 52m)
+  cause = Cause { fault, compartment: report.compartment, kind: report.kind }
+  db.add_decision(7, Decision {
+    verdict: :release([cause]),
+    note: "Still at 71 °C when it left",
+    stamp,
+  })
+
+  for number in [8, 9] {
+    db.add_decision(number, Decision { verdict: :rewash, note: "Not disinfected", stamp })
+  }
+}
+
+// This touches loads 38 to 45, of which the last three are still in the tunnel.
+fn add_dry_pump(edit db: State, start: Stamp) {
+  during = Span { start: start.at + 119m, end: start.at + 140m }
+  report = Fault { compartment: 3, kind: :dosing, description: "Detergent pump ran dry", during }
+  _ = db.add_fault(report, later(start, 155m))
+  db.add_decision(38, Decision {
+    verdict: :rewash,
+    note: "Came out stained",
+    stamp: later(start, 158m),
+  })
+}

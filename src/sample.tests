@@ -1,0 +1,30 @@
+import test_tabs { css }
+import server/scenarios
+import ./holds { held_numbers }
+import ./main { play }
+import ./people { lead, operator }
+
+with scenarios, test_tabs
+
+test "the lead loads the sample shift, but only into an empty log" {
+  play(() => {
+    lena = lead()
+    tab = lena.open_tab("/")
+    tab.click("Load a sample shift")
+    tab.click("Load it")
+    expect held_numbers(lena) == [39, 40, 41, 42, 43, 44, 45]
+    expect tab.count(css(".pocket.held")) == 3 and tab.is_visible("Feed load 38 back in")
+    tab.visit("/faults/1")
+    expect tab.texts(css(".loads .badge")) == ["Released", "Rewashed", "Rewashed"]
+    expect lena.send(Server.sample.load()) fails e
+      and e.message == "The sample can only go into an empty log."
+  })
+}
+
+test "an operator can't load the sample" {
+  play(() => {
+    ann = operator("ann")
+    expect not ann.open_tab("/").is_visible("Load a sample shift")
+    expect ann.send(Server.sample.load()) fails e and e.kind is :forbidden
+  })
+}
