@@ -3,18 +3,38 @@
 /* Water blue, which leaves red and amber for holds and rewashes. */
 @palette { color: #1668b0; gray: cool }
 
+/* The bar is as wide as the first screen, on every screen, so that it never moves. */
+@media (min-width: 800px) {
+  .shell > header { padding-inline: max(2.5rem, 50% - 45.5rem) }
+  nav .count { border-radius: 1rem; font-weight: 600; color: var(--destructive-foreground); background: var(--destructive-fill) }
+}
 .account { display: flex; align-items: center; gap: .5rem; color: inherit; text-decoration: none; line-height: 1.15 }
 .account small { display: block; color: var(--muted-foreground) }
 
+h1 { overflow-wrap: anywhere }
 .pair { display: grid; grid-template-columns: repeat(auto-fit, minmax(13rem, 1fr)); gap: 1rem }
 dialog:has(.pair) { width: 36rem }
 
 /* The first screen. The log has the totals beside it where there's room, and otherwise above it. */
 main.board { max-width: 96rem; --gap: .875rem; gap: .875rem }
 .ledger { display: grid; grid-template-columns: minmax(0, 1fr); align-items: start; gap: 2rem; margin-top: .5rem }
-@media (min-width: 1200px) {
+@media (min-width: 1260px) {
   .ledger { grid-template-columns: minmax(0, 4fr) minmax(0, 3fr) }
   .ledger > :first-child { order: 1 }
+}
+
+.stats { display: grid; grid-template-columns: repeat(3, minmax(0, 1fr)); gap: 1rem }
+.totals tr > :first-child { min-width: 0 }
+.totals tr > :not(:first-child) { padding-inline-start: .625rem }
+.totals tr > :not(:last-child) { padding-inline-end: 0 }
+.totals .total { font-weight: 600 }
+@media (max-width: 560px) {
+  .stats dd { font-size: 1.125rem }
+  .board > header button { padding-inline: .5rem }
+  .board > header button svg { display: none }
+
+  /* A phone has no room for "Washing" and "Total". */
+  .totals tr > :is(:nth-child(2), :nth-child(6)) { display: none }
 }
 
 .log small { display: block; color: var(--muted-foreground) }
@@ -30,9 +50,12 @@ main.board { max-width: 96rem; --gap: .875rem; gap: .875rem }
 
 /* The fields of a load, and then its buttons, on one line where there's room. */
 form.entry { display: flex; flex-flow: row wrap; align-items: start; gap: .75rem; max-width: none; padding: .75rem 1rem; background: var(--muted) }
-form.entry > * { flex: 1 1 8rem }
+form.entry > * { flex: 1 1 8rem; margin: 0 }
+form.entry label { margin: 0 }
+form.entry > .row button:not(.primary) { box-shadow: inset 0 0 0 1px var(--input) }
 form.entry > :first-child { flex: 3 1 14rem }
-form.entry > .row { flex: 0 1 auto; align-self: end }
+form.entry > .row { flex: 0 1 auto }
+@media (min-width: 860px) { form.entry > .row { margin-top: 1.625rem } }
 form.entry > .form-error { flex-basis: 100% }
 
 /* What has been written about a load or a fault, down a line. */
@@ -45,6 +68,7 @@ form.entry > .form-error { flex-basis: 100% }
 .stops { display: grid; gap: 2px; padding: 0; list-style: none; font-variant-numeric: tabular-nums }
 .stops li { display: flex; flex-wrap: wrap; gap: 0 .75rem; margin: 0; padding: .375rem .75rem; border-radius: var(--radius); background: var(--muted) }
 .stops b { width: 1.25rem; text-align: right }
+.stops small { width: 4.5rem; align-self: center; color: var(--muted-foreground) }
 .stops span { flex: 1; white-space: nowrap }
 .stops .faulty { background: var(--destructive-soft) }
 .stops a { color: var(--destructive) }

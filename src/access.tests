@@ -10,6 +10,7 @@ import ./loads { towels }
 import ./main { play }
 import ./people { engineer, invited, lead, operator }
 import ./rewashing
+import ./sample
 
 // This finds each export by itself, and fails if one works for a role that it isn't listed for.
 // The whole crew works on one log, so everything is shared.
@@ -24,6 +25,7 @@ test "only a lead can tell what someone's email address is" with scenarios {
   set_time_limit(5m)
   two_worlds.run(play, worlds => {
     (lena, outsiders) = (lead(), [operator("bo"), engineer("ed"), anonymous()])
+    lena.send(Server.sample.load())
     rewash_a_load(lena, "Alder")
     make_corrections(lena)
     _ = worlds.secretly_either(

@@ -9,6 +9,7 @@ import ./holds { decide_on, held_numbers, hold_three }
 import ./loads { towels }
 import ./main { play }
 import ./people { engineer, operator }
+import ./tracing
 
 with scenarios
 
@@ -139,6 +140,24 @@ test "an engineer lengthens a fault, which holds more, and the original stays vi
       == ["Pump dry · Dosing · Compartment 3 · Mar 1, 10:05 AM to 10:09 AM"]
     expect tab.texts(css(".history span"))
       == ["Pump dry · Dosing · Compartment 3 · Mar 1, 10:05 AM to 10:11 AM"]
+  })
+}
+
+test "rewording a fault that was marked fixed keeps its exact end" with test_tabs {
+  play(() => {
+    ed = engineer("ed")
+    _ = ed.send(Server.faults.record(dry_pump(2, "08:00", none)))
+    tab = ed.open_tab("/faults/1")
+    wait(20s)
+    tab.click("It's fixed now")
+    fixed = ed.send(Server.tracing.fault_file(1)).history.facts
+    wait(1s)
+    tab.click("Correct")
+    tab.type("What was wrong", "Alkali pump dry")
+    tab.type("Reason", "Which pump")
+    tab.click("Save correction")
+    expect ed.send(Server.tracing.fault_file(1)).history.facts
+      == Fault { ..fixed, description: "Alkali pump dry" }
   })
 }
 

@@ -16,12 +16,12 @@ test "a load's screen shows when it was in each compartment, and where it met a 
     expect tab.texts(css(".summary")) == ["Held by Fault 1 · Towels, 43.0 kg · Compartment 12"]
     stops = tab.texts(css(".stops li"))
     expect stops.size == 12
-      and stops[0] == "1 10:04:30 AM to 10:06:30 AM"
-      and stops[11] == "12 since 10:26:30 AM"
-    expect tab.texts(css(".faulty")) == ["3 10:08:30 AM to 10:10:30 AM Fault 1: Dosing"]
+      and stops[0] == "1 Pre-wash 10:04:30 AM to 10:06:30 AM"
+      and stops[11] == "12 Finish since 10:26:30 AM"
+    expect tab.texts(css(".faulty")) == ["3 Main wash 10:08:30 AM to 10:10:30 AM Fault 1: Dosing"]
     expect not tab.is_visible("Correct") and not tab.is_visible("Release")
     tab.visit("/loads/1")
-    expect tab.texts(css(".stops li")).last() == "12 10:22:30 AM to 10:24:30 AM"
+    expect tab.texts(css(".stops li")).last() == "12 Finish 10:22:30 AM to 10:24:30 AM"
     tab.visit("/loads/99")
     expect tab.is_visible("There's no load 99.")
   })

@@ -28,3 +28,16 @@ test "an operator can't load the sample" {
     expect ann.send(Server.sample.load()) fails e and e.kind is :forbidden
   })
 }
+
+test "no figure is cut off, on a phone, a tablet or a laptop" {
+  set_time_limit(2m)
+  play(() => {
+    lena = lead()
+    lena.send(Server.sample.load())
+    tab = lena.open_tab("/")
+    for width in [390, 820, 1280] {
+      tab.resize(width, 900)
+      for part in ["html", ".totals", ".log"] { expect not tab.overflows_horizontally(css(part)) }
+    }
+  })
+}

@@ -31,7 +31,7 @@ test "the log has loads and faults by time, with what was corrected still showin
       "#3 | 10:04 AM | Cedar | Towels | 43.0 | Washing | ann",
       "Fault 1 | 10:03 AM | Pump dry Compartment 1 · Mar 1, 10:03 AM to 10:04 AM | Dosing |  | Fault | ed",
       "#2 | 10:02 AM | Birch | Towels | 42.0 | Held | ann",
-      "#1 | 10:00 AM | Elm Was Alder, Towels, 41.0 kg, 10:00 AM | Towels | 14.0 | Washing | ann",
+      "#1 | 10:00 AM | Elm Was Alder, 41.0 kg | Towels | 14.0 | Washing | ann",
       "#5 | 9:58 AM | Empty pocket Added later, at 10:06 AM |  |  | Empty | ann",
     ]
     tab.type("Search the log", "birch")

@@ -18,7 +18,7 @@ import ./log_table { LogTable }
 import ./rewash_queue { RewashQueue }
 import ./shift_screens { HandoverNote }
 import ./strip { Strip }
-import ./totals_table { TotalsTable }
+import ./totals_table { GrandTotals, TotalsTable }
 import ./words
 
 view BoardScreen() at "/" in Shell {
@@ -58,6 +58,7 @@ view BoardScreen() at "/" in Shell {
         <div class="stack">
           if not @to_rewash.is_empty() { <RewashQueue loads={@to_rewash} may_feed={@may_feed}/> }
           <h2>"Kilos this shift"</h2>
+          <GrandTotals tallies={log.tallies}/>
           <TotalsTable tallies={log.tallies}/>
         </div>
         <div class="stack"><LogTable log={log}/></div>

@@ -25,7 +25,7 @@ pub view DecisionButtons(loads: List<Load>, is_shown: Bool, on.decide) {
   if is_shown {
     <div class="row end">
       if @held.is_empty() {
-        <small class="muted">"Tick the held loads to decide on."</small>
+        <small class="muted wide-only">"Tick the held loads to decide on."</small>
       }
       <button disabled={@held.is_empty()} on.click={propose(:release)}>
         <Icon name={icons.check}/>"Release"

@@ -1,5 +1,6 @@
 // One load: how it stands, its way through the tunnel, and all that's been written about it.
 import locale
+import ../../share/washer { zone_of }
 import ../../src/account
 import ../../src/load_file { Stop }
 import ../../src/survey { Load }
@@ -77,6 +78,7 @@ view Stops(stops: List<Stop>, load: Load) {
       causes = load.causes.filter(cause => cause.compartment == stop.compartment)
       <li class.faulty={not causes.is_empty()}>
         <b>"{stop.compartment} "</b>
+        <small>"{zone_of(stop.compartment).label} "</small>
         <span>{words.stay(stop.during)}</span>
         for cause in causes {
           <a href="/faults/{cause.fault}">" Fault {cause.fault}: {cause.kind.label}"</a>

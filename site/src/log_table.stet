@@ -3,6 +3,7 @@ import fields
 import locale
 import extra/data_table { column }
 import ../../share/linen { Kilos }
+import ../../src/load_corrections { Details }
 import ../../src/shifts { LoggedFault, LoggedLoad, ShiftLog }
 import ./load_table { StatusBadge }
 import ./words
@@ -105,18 +106,25 @@ view LoadTitle(title: Str, logged: LoggedLoad) {
 
   <span class.struck={history.struck is not none}>{title}</span>
   if logged.load.rewash_of is some(earlier) { <small>" Rewash of #{earlier}"</small> }
-  if history.changes.first() is some(change) {
-    <small>
-      " Was "
-      <del>
-        if change.was.linen is some(linen) { "{words.contents(linen)}, " }
-        {locale.moment_time(change.was.at)}
-      </del>
-    </small>
+  if history.changes.first() is some(change) and change.was != history.facts {
+    <small>" Was " <del>{corrected_parts(change.was, history.facts)}</del></small>
   } else if history.facts.at < history.recorded.at {
     <small>" Added later, at {locale.moment_time(history.recorded.at)}"</small>
   }
   if history.struck is some(struck) { <small>" {struck.reason}"</small> }
+}
+
+// The parts of a load that have been corrected, as they were first written.
+fn corrected_parts(original: Details, current: Details) -> Text {
+  var parts = List<Text>()
+  if original.linen is some(was) and current.linen is some(now) {
+    if was.customer != now.customer { parts.push(was.customer) }
+    if was.kind != now.kind { parts.push(was.kind.label) }
+    if was.weight != now.weight { parts.push(words.kilos(was.weight)) }
+  }
+
+  if original.at != current.at { parts.push(words.day_and_time(original.at)) }
+  parts.join(", ")
 }
 
 view FaultTitle(logged: LoggedFault) {

@@ -39,11 +39,11 @@ view InvitationForm() {
     <Field label="Their email" name="email" type="email" required autocomplete="off"/>
     <label>
       "Their role"
-      <select name="role">
+      <select name="role" aria-label="Their role">
         for role in Role.all { <option value={role}>{role.label}</option> }
       </select>
+      <small>"A shift lead can demote or disable any other, including you."</small>
     </label>
-    <small class="muted">"A shift lead can demote or disable any other, including you."</small>
     <button class="primary">"Invite"</button>
   </form>
 }

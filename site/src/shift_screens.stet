@@ -3,7 +3,7 @@ import icons { Icon }
 import ../../src/shifts { Heading }
 import ./layout { Shell }
 import ./log_table { LogTable }
-import ./totals_table { TotalsTable }
+import ./totals_table { GrandTotals, TotalsTable }
 import ./words
 
 view ShiftsScreen(before: Text? = none) at "/shifts" in Shell {
@@ -42,8 +42,9 @@ view ShiftScreen(number: Int) at "/shifts/{number}" in Shell {
 
   <title>"Shift {number}"</title>
   <main class="flow">
-    <hgroup><h1>"Shift {number}"</h1><p>{words.period(@log.heading.during)}</p></hgroup>
+    <hgroup><h1>"Shift {number}"</h1><p>"On duty {words.period(@log.heading.during)}"</p></hgroup>
     <HandoverNote shift={@log.heading}/>
+    <GrandTotals tallies={@log.tallies}/>
     <section><h2>"Kilos by customer"</h2><TotalsTable tallies={@log.tallies}/></section>
     <section><LogTable log={@log}/></section>
   </main>

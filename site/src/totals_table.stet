@@ -24,7 +24,7 @@ fn Row.of(sum: Tally) -> Row {
 
 pub view TotalsTable(tallies: List<Tally>) {
   live columns = [
-    column("customer", "Customer", cell_class: "wrap"),
+    column("customer", "Customer", sortable: false, cell_class: "wrap"),
     column("washing", "Washing", sortable: false),
     column("washed", "Washed", sortable: false),
     column("held", "Held", sortable: false),
@@ -34,17 +34,12 @@ pub view TotalsTable(tallies: List<Tally>) {
   ]
   live table = data_table.table(tallies.map(Row.of), row => row.customer, @columns)
 
-  <dl class="stats">
-    <Stat label="Washed" weights={tallies.map(sum => sum.washed)}/>
-    <Stat label="Held" weights={tallies.map(sum => sum.held)}/>
-    <Stat label="Rewashed" weights={tallies.map(sum => sum.rewashed)}/>
-  </dl>
   <data_table.Table
     table={@table}
     label="Kilos by customer"
     empty="There's no linen to add up."
     cards={false}
-    class="totals pin-first"
+    class="totals"
   >
     view cell(row, field) {
       text = @table.cell_text(row, field)
@@ -64,7 +59,18 @@ pub view TotalsTable(tallies: List<Tally>) {
   if @table.page_count > 1 {
     <data_table.Footer table={@table} label="Pages of customers"/>
   }
-  <small class="muted">"Rewashed linen is part of the total, where it counts only once."</small>
+  <small class="muted">
+    "Linen counts once, however often it's washed. “Rewashed” is how much of it went round again."
+  </small>
+}
+
+// The same weights for all the customers together.
+pub view GrandTotals(tallies: List<Tally>) {
+  <dl class="stats">
+    <Stat label="Washed" weights={tallies.map(sum => sum.washed)}/>
+    <Stat label="Held" weights={tallies.map(sum => sum.held)}/>
+    <Stat label="Rewashed" weights={tallies.map(sum => sum.rewashed)}/>
+  </dl>
 }
 
 view Stat(label: Str, weights: List<Kilos>) {

@@ -1,0 +1,235 @@
+// Plays made-up shifts through the real mutations, and through a model that's written from the
+// brief alone. The model moves loads along a row of twelve slots, and watches what each fault
+// meets.
+import calls { Edit, Seen }
+import server/saved_state
+import ../share/fault { Fault }
+import ../share/linen { Kilos }
+import ../share/roles { Role }
+import ./board
+import ./faults
+import ./holds { Choice, case_of }
+import ./load_corrections { Details }
+import ./load_file
+import ./loads { towels }
+import ./rewashing
+import ./shifts
+
+// Times are whole minutes, and the gaps are small, so that ties are common.
+type Gap = Int where 0 <= it <= 2
+type Count = Int where 1 <= it <= 13
+type Ago = Int where 0 <= it <= 30
+
+// A u8 picks one of the loads or faults that the step could apply to.
+type Step =
+  | feed(Count, Gap)
+  | empty(Gap)
+  | missed(Ago)
+  | move(u8, Ago)
+  | strike(u8)
+  | fault(Compartment, Ago, Ago?)
+  | strike_fault(u8)
+  | decide(u8, Choice)
+  | feed_again(u8)
+
+data ModelLoad {
+  number: Int,
+  minute: Int,
+  lot: Int?,  // the number that its linen first had, which also gives its customer and weight
+  is_struck: Bool = false,
+  cleared_of: List<Int> = [],
+  must_rewash: Bool = false,
+  repeats: Int? = none,
+}
+
+data ModelFault { compartment: Int, start: Int, end: Int, is_struck: Bool = false }
+data Model { now: Int = 100, loads: List<ModelLoad> = [], faults: List<ModelFault> = [] }
+
+const forever = 1_000_000
+const customers = ["Alder", "Birch", "Cedar"]
+
+fn tenths(lot: Int) -> Int { 300 + lot % 500 }
+fn linen_for(lot: Int) -> Linen { towels(customers[lot % 3], Kilos.units(tenths(lot))) }
+fn moment(minute: Int) -> Moment { Moment.epoch() + 1m * minute }
+
+data Replay { slots: List<Int?>, met: Set<(Int, Int)> }
+
+fn Model.replay(self) -> Replay {
+  order = @loads.filter(load => not load.is_struck).sorted_by(load => load.minute)
+  var run = Replay { slots: List.filled(12, none), met: Set() }
+  for i, load in order {
+    run.slots.insert(0, load.number)
+    _ = run.slots.pop()
+    until = order.get(i + 1)?.minute else forever
+    for id, report in @faults {
+      is_on = not report.is_struck and max(report.start, load.minute) <= min(report.end, until)
+      if is_on and run.slots[report.compartment - 1] is some(victim) {
+        _ = run.met.add((victim, id))
+      }
+    }
+  }
+
+  run
+}
+
+fn Model.faults_met(self, run: Replay, number: Int) -> List<Int> {
+  List.filled_by(@faults.size, id => id).filter(id => run.met.has((number, id)))
+}
+
+fn Model.status(self, run: Replay, load: ModelLoad) -> Status {
+  met = @faults_met(run, load.number)
+  if load.is_struck { return :struck }
+  if load.lot is none { return :empty }
+  if @loads.any(other => not other.is_struck and other.repeats == load.number) { return :rewashed }
+  if load.must_rewash { return :to_rewash }
+  if met.any(id => not load.cleared_of.has(id)) { return :held }
+  if run.slots.has(some(load.number)) { return :washing }
+  if met.is_empty() { :washed } else { :released }
+}
+
+fn Model.add(edit self, minute: Int, lot: Int?, repeats: Int? = none) {
+  @loads.push(ModelLoad { number: @loads.size + 1, minute, lot, repeats })
+}
+
+fn Model.pick(self, which: u8, suits: fn(ModelLoad) -> Bool) -> Int? {
+  numbers = @loads.filter(load => not load.is_struck and suits(load)).map(load => load.number)
+  if numbers.is_empty() { none } else { numbers[Int(which) % numbers.size] }
+}
+
+fn Model.tx(self) -> saved_state.Tx { saved_state.fake_tx("lena", moment(@now), Role.lead.rank) }
+
+fn feed(edit db: State, edit model: Model, gap: Int, has_linen: Bool) {
+  model.now += gap
+  var tx = model.tx()
+  lot = model.loads.size + 1
+  _ = if has_linen {
+    loads.record(edit db, edit tx, linen_for(lot))
+  } else {
+    loads.record_empty(edit db, edit tx)
+  }
+
+  model.add(model.now, if has_linen { lot } else { none })
+}
+
+fn take_step(edit db: State, edit model: Model, step: Step) {
+  var tx = model.tx()
+  run = model.replay()
+  match step {
+    :feed(count, gap) => {
+      for _ in 0..count { feed(edit db, edit model, gap, true) }
+    }
+    :empty(gap) => feed(edit db, edit model, gap, false)
+    :missed(ago) => {
+      lot = model.loads.size + 1
+      _ = load_corrections.add_missed(edit db, edit tx, Details {
+        at: moment(model.now - ago),
+        linen: linen_for(lot),
+      })
+
+      model.add(model.now - ago, lot)
+    }
+    :move(which, ago) => {
+      number = model.pick(which, load => not load.must_rewash and load.repeats is none) else return
+      was = load_file.open(db, number).history.facts
+      change = Edit.of(was, Details { ..was, at: moment(model.now - ago) })
+      _ = load_corrections.correct(edit db, edit tx, number, change, "Late")
+      model.loads[number - 1].minute = model.now - ago
+    }
+    :strike(which) => {
+      number = model.pick(which, load => not load.must_rewash) else return
+      seen = Seen.of(load_file.open(db, number).history.facts)
+      load_corrections.strike_out(edit db, edit tx, number, seen, "Twice")
+      model.loads[number - 1].is_struck = true
+    }
+    :fault(compartment, ago, length) => {
+      start = model.now - ago
+      end = length.map(minutes => min(start + minutes, model.now))
+      during = Span { start: moment(start), end: end.map(moment) }
+      _ = faults.record(edit db, edit tx, Fault {
+        compartment,
+        kind: :dosing,
+        description: "Dry",
+        during,
+      })
+
+      model.faults.push(ModelFault { compartment, start, end: end else forever })
+    }
+    :strike_fault(which) => {
+      id = Int(which) % max(1, model.faults.size)
+      if model.faults.get(id)?.is_struck != false { return }
+      seen = Seen.of(db.fault(id + 1).facts)
+      faults.strike_out(edit db, edit tx, id + 1, seen, "False alarm")
+      model.faults[id].is_struck = true
+    }
+    :decide(which, choice) => {
+      number = model.pick(which, load => model.status(run, load) == :held) else return
+      seen: Seen<List<holds.Case>> = Seen.of([case_of(load_file.open(db, number).load)])
+      holds.decide(edit db, edit tx, seen, choice, "")
+      model.loads[number - 1].cleared_of = model.faults_met(run, number)
+      model.loads[number - 1].must_rewash = choice == :rewash
+    }
+    :feed_again(which) => {
+      number = model.pick(
+        which,
+        load => model.status(run, load) == :to_rewash and not run.slots.has(some(load.number)),
+      ) else return
+      _ = rewashing.feed(edit db, edit tx, number)
+      model.add(model.now, model.loads[number - 1].lot, repeats: number)
+    }
+  }
+}
+
+// A customer's weight whose newest load has one of these statuses.
+fn Model.weigh(self, run: Replay, customer: Str, statuses: [Status]) -> Int {
+  var newest = Map<Int, Status>()
+  for load in @loads {
+    if load.lot is some(lot) and not load.is_struck and customers[lot % 3] == customer {
+      newest[lot] = @status(run, load)
+    }
+  }
+
+  newest.filter((_, stands) => statuses.has(stands)).keys().sum(tenths)
+}
+
+fn expect_agreement(db: State, model: Model) {
+  run = model.replay()
+  expect board.compartments(db).map(load => load?.number) == run.slots
+  held = model.loads.filter(load => model.status(run, load) == :held).map(load => load.number)
+  expect holds.held(db).map(load => load.number).sorted() == held
+
+  log = shifts.one(db, 1)
+  shown = log.loads.sorted_by(logged => logged.load.number).map(logged => logged.load.status)
+  expect shown == model.loads.map(load => model.status(run, load))
+  for customer in customers {
+    sum = log.tallies.first_where(it => it.customer == customer)
+    expect (sum?.washed.units else 0) == model.weigh(run, customer, [:washed, :released])
+    expect (sum?.held.units else 0) == model.weigh(run, customer, [:held])
+    expect (sum?.to_rewash.units else 0) == model.weigh(run, customer, [:to_rewash])
+    expect (sum?.total().units else 0) == model.weigh(run, customer, Status.all)
+  }
+}
+
+// This leaves a full tunnel, with holds and a rewash, for the made-up steps to go on from.
+const busy_start: List<Step> = [
+  :feed(13, 1), :fault(2, 12, 4), :decide(0, :rewash), :decide(0, :rewash), :feed_again(0),
+]
+
+test "the strip, the holds and the totals agree with a model of the tunnel" (
+  is_busy: Bool,
+  steps: List<Step>,
+) {
+  set_time_limit(3m)
+  var db = State {}, model = Model {}
+  feed(edit db, edit model, 0, true)
+  for step in (if is_busy { busy_start + steps } else { steps }) {
+    take_step(edit db, edit model, step)
+  }
+
+  expect_agreement(db, model)
+}
+
+test "a load goes in behind the others even if the server's clock has been set back" {
+  var db = State {}, model = Model {}
+  for gap in [0, -10, 1] { feed(edit db, edit model, gap, true) }
+  expect board.compartments(db).filter_map(load => load?.number) == [3, 2, 1]
+}
