@@ -24,6 +24,7 @@ type Ago = Int where 0 <= it <= 30
 type Step =
   | feed(Count, Gap)
   | empty(Gap)
+  | stand_for_a_day
   | missed(Ago)
   | move(u8, Ago)
   | strike(u8)
@@ -119,6 +120,7 @@ fn take_step(edit db: State, edit model: Model, step: Step) {
       for _ in 0..count { feed(edit db, edit model, gap, true) }
     }
     :empty(gap) => feed(edit db, edit model, gap, false)
+    :stand_for_a_day => model.now += 24 * 60
     :missed(ago) => {
       lot = model.loads.size + 1
       _ = load_corrections.add_missed(edit db, edit tx, Details {
@@ -197,17 +199,20 @@ fn expect_agreement(db: State, model: Model) {
   held = model.loads.filter(load => model.status(run, load) == :held).map(load => load.number)
   expect holds.held(db).map(load => load.number).sorted() == held
 
-  log = shifts.one(db, 1)
-  shown = log.loads.sorted_by(logged => logged.load.number).map(logged => logged.load.status)
-  expect shown == model.loads.map(load => model.status(run, load))
+  logs = List.filled_by(db.shifts.size(), i => shifts.one(db, i + 1))
+  shown = logs.flat_map(log => log.loads.map(logged => logged.load)).sorted_by(load => load.number)
+  expect shown.map(load => load.status) == model.loads.map(load => model.status(run, load))
   for customer in customers {
-    sum = log.tallies.first_where(it => it.customer == customer)
-    expect (sum?.washed.units else 0) == model.weigh(run, customer, [:washed, :released])
-    expect (sum?.held.units else 0) == model.weigh(run, customer, [:held])
-    expect (sum?.to_rewash.units else 0) == model.weigh(run, customer, [:to_rewash])
-    expect (sum?.total().units else 0) == model.weigh(run, customer, Status.all)
+    sums = logs.flat_map(log => log.tallies.filter(sum => sum.customer == customer))
+    expect sums.sum(sum => sum.washed.units) == model.weigh(run, customer, [:washed, :released])
+    expect sums.sum(sum => sum.held.units) == model.weigh(run, customer, [:held])
+    expect sums.sum(sum => sum.to_rewash.units) == model.weigh(run, customer, [:to_rewash])
+    expect sums.sum(sum => sum.total().units) == model.weigh(run, customer, Status.all)
   }
 }
+
+// The model is slow, and this is enough to fill the tunnel many times over.
+type Steps = List<Step> where it.size <= 60
 
 // This leaves a full tunnel, with holds and a rewash, for the made-up steps to go on from.
 const busy_start: List<Step> = [
@@ -216,7 +221,7 @@ const busy_start: List<Step> = [
 
 test "the strip, the holds and the totals agree with a model of the tunnel" (
   is_busy: Bool,
-  steps: List<Step>,
+  steps: Steps,
 ) {
   set_time_limit(3m)
   var db = State {}, model = Model {}
@@ -225,6 +230,14 @@ test "the strip, the holds and the totals agree with a model of the tunnel" (
     take_step(edit db, edit model, step)
   }
 
+  expect_agreement(db, model)
+}
+
+test "they agree on a run that's too long for one shift" {
+  var db = State {}, model = Model {}
+  next_day: List<Step> = [:stand_for_a_day, :feed(3, 2), :feed_again(0), :missed(20)]
+  for step in busy_start + next_day { take_step(edit db, edit model, step) }
+  expect db.shifts.size() == 2
   expect_agreement(db, model)
 }
 
