@@ -15,3 +15,6 @@ pub fn with_rank(rank: Int) -> Role {
     :operator
   }
 }
+
+// The rules and the mutations both call `with_rank`, so only this would notice a slip in it.
+claim every role: Role { with_rank(role.rank) == role }

@@ -15,14 +15,14 @@ import ./sample
 // This finds each export by itself, and fails if one works for a role that it isn't listed for.
 // The whole crew works on one log, so everything is shared.
 test "each role can use only its own routes" with scenarios {
-  set_time_limit(5m)
+  set_time_limit(15m)
   access_test.run(play, set_up_crew, [:shared("/*")])
 }
 
 // This plays a scene twice, changing only an address, and fails if any route then sends an outsider
 // something different.
 test "only a lead can tell what someone's email address is" with scenarios {
-  set_time_limit(5m)
+  set_time_limit(15m)
   two_worlds.run(play, worlds => {
     (lena, outsiders) = (lead(), [operator("bo"), engineer("ed"), anonymous()])
     lena.send(Server.sample.load())

@@ -1,5 +1,6 @@
-// What the server saves, and the rules that it follows. Rows are held in memory, and each change is
-// synced to a log on disk before the reply is sent.
+// What the server saves. rules.stet says how it may change.
+part rules
+
 import calls
 import server/members
 import server/saved_state
@@ -149,77 +150,4 @@ pub const store_options: saved_state.Options = saved_state.Options {
     // So that a lead who leaves can be removed by another.
     top_role: Role.lead.rank,
   },
-}
-
-pub State is saved_state.Stored {
-  keeps_members = true
-  keeps_jobs = true
-  staff_role = Role.lead.rank  // The lowest rank for an export that takes `Staff`.
-
-  // This runs after every change, whichever mutation, job or sign-up made it. If a rule is broken,
-  // nothing is saved. state.tests breaks each one on purpose.
-  fn rules(before: State, after: State, edit tx: saved_state.Tx) {
-    State { names, loads, faults, decisions, shifts } = after
-    role = roles.with_rank(tx.role)
-
-    same_names = names.all_changes(before.names, (_, _, _) => false)
-    tx.guard_rule("only a lead names people", same_names or role == :lead)
-
-    same_loads = loads.all_changes(before.loads, (_, _, _) => false)
-    tx.guard_rule("only operators and leads log loads", same_loads or role is :operator | :lead)
-
-    same_faults = faults.all_changes(before.faults, (_, _, _) => false)
-    tx.guard_rule("only engineers and leads log faults", same_faults or role is :engineer | :lead)
-
-    same_decisions = decisions.all_changes(before.decisions, (_, _, _) => false)
-    tx.guard_rule("only a lead releases a load or orders a rewash", same_decisions or role == :lead)
-
-    same_shifts = shifts.all_changes(before.shifts, (_, _, _) => false)
-    tx.guard_rule(
-      "only a lead ends a shift early",
-      same_shifts or role == :lead or before.is_shift_due(tx.now),
-    )
-
-    is_ordered = loads.all_new_values(
-      before.loads,
-      load => load.facts.contents.rewash_of(),
-      repeated => {
-        number = repeated else return true
-        after.verdict_on(number) is some(:rewash)
-      },
-    )
-    tx.guard_rule("linen goes round again only on the lead's order", is_ordered)
-
-    in_own_name = loads.all_new_values(
-      before.loads,
-      load => load.recorded.by,
-      id => id == tx.user_id,
-    )
-      and faults.all_new_values(before.faults, report => report.recorded.by, id => id == tx.user_id)
-      and decisions.all_new_values(before.decisions, made => made.stamp.by, id => id == tx.user_id)
-      and shifts.all_new_values(before.shifts, shift => shift.started.by, id => id == tx.user_id)
-    tx.guard_rule("nobody writes in someone else's name", in_own_name)
-
-    is_all_kept = loads.all_changes(before.loads, (_, was, now) => is_kept(was, now, tx.user_id))
-      and faults.all_changes(before.faults, (_, was, now) => is_kept(was, now, tx.user_id))
-      and decisions.all_old_rows(before.decisions, _ => false)
-      and shifts.all_old_rows(before.shifts, _ => false)
-    tx.guard_rule("nothing is erased, and a correction keeps the original", is_all_kept)
-
-    tx.guard_rule(
-      "no hold ends except by a lead's hand",
-      role == :lead or (same_loads and same_faults) or keeps_holds(before, after),
-      message: "That would lift a hold, which only the shift lead can do. Ask them to make this change.",
-    )
-  }
-}
-
-fn is_kept<T: Equal>(was: Record<T>?, now: Record<T>?, writer: Str) -> Bool {
-  earlier = was else return true
-  now is some(record) and record.follows(earlier, writer)
-}
-
-fn keeps_holds(before: State, after: State) -> Bool {
-  still_held = Set.of(Survey(after).held(after))
-  Survey(before).held(before).all(number => still_held.has(number))
 }

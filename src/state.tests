@@ -51,6 +51,21 @@ test "linen goes round again only on the lead's order" {
   })
 }
 
+test "a load that has been rewashed keeps its order, and isn't struck out" {
+  var again = load_by("bo")
+  again.facts.contents = :rewash(1)
+  is_struck = each(false, true)
+  expect not is_allowed("bo", :lead, db => {
+    db.add_decision(1, rewash_by("bo"))
+    db.loads.put(2, again)
+    if is_struck {
+      _ = db.loads.update(1, load => load.strike_out("Oops", again.recorded))
+    } else {
+      db.add_decision(1, Decision { ..rewash_by("bo"), verdict: :undo })
+    }
+  })
+}
+
 test "nobody writes in someone else's name" {
   expect not is_allowed("bo", :lead, db => db.add_decision(1, rewash_by("ann")))
   expect not is_allowed("bo", :lead, db => db.faults.put(2, fault_by("ann")))

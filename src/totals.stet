@@ -60,6 +60,18 @@ fn add_up(lines: [Line]) -> Map<Text, Tally> {
       })
   }
 
+  // Their held weight is all of their linen that's held.
+  claim every customer: Text {
+    (result.get(customer)?.held.units else 0)
+      == lines.sum(line => if line.outcome == :held { brought_in(line, customer) } else { 0 })
+  }
+
+  // Their rewashed weight has each load once, however often it went round.
+  claim every customer: Text {
+    (result.get(customer)?.rewashed.units else 0)
+      == lines.sum(line => if line.went_in_again { brought_in(line, customer) } else { 0 })
+  }
+
   var sums = Map<Text, Tally>()
   for line in lines {
     :linen(load) = line.contents else continue

@@ -1,0 +1,107 @@
+// The rules that every change has to pass, whichever mutation made it. If one is broken, nothing is
+// saved. state.tests breaks each one on purpose.
+part of state
+
+pub State is saved_state.Stored {
+  keeps_members = true
+  keeps_jobs = true
+  staff_role = Role.lead.rank  // The lowest rank for an export that takes `Staff`.
+
+  fn rules(before: State, after: State, edit tx: saved_state.Tx) {
+    State { names, loads, faults, decisions, shifts } = after
+    role = roles.with_rank(tx.role)
+    is_lead = role == :lead
+
+    // ## Proved for every mutation
+
+    same_loads = loads.all_changes(before.loads, (_, _, _) => false)
+    loads_by_operators = tx.keeps_rule(
+      "only operators and leads log loads",
+      same_loads or is_lead or role == :operator,
+    )
+    proved require loads_by_operators
+
+    same_faults = faults.all_changes(before.faults, (_, _, _) => false)
+    faults_by_engineers = tx.keeps_rule(
+      "only engineers and leads log faults",
+      same_faults or is_lead or role == :engineer,
+    )
+    proved require faults_by_engineers
+
+    same_decisions = decisions.all_changes(before.decisions, (_, _, _) => false)
+    decisions_by_leads =
+      tx.keeps_rule("only a lead releases a load or orders a rewash", same_decisions or is_lead)
+    proved require decisions_by_leads
+
+    same_shifts = shifts.all_changes(before.shifts, (_, _, _) => false)
+    may_start_shift = is_lead or before.is_shift_due(tx.now)
+    handovers_by_leads =
+      tx.keeps_rule("only a lead ends a shift early", same_shifts or may_start_shift)
+    proved require handovers_by_leads
+
+    is_all_kept = loads.all_changes(before.loads, (_, was, now) => is_kept(was, now, tx.user_id))
+      and faults.all_changes(before.faults, (_, was, now) => is_kept(was, now, tx.user_id))
+      and decisions.all_old_rows(before.decisions, _ => false)
+      and shifts.all_old_rows(before.shifts, _ => false)
+    nothing_erased =
+      tx.keeps_rule("nothing is erased, and a correction keeps the original", is_all_kept)
+    proved require nothing_erased
+
+    // ## Checked at every change
+
+    same_names = names.all_changes(before.names, (_, _, _) => false)
+    tx.guard_rule("only a lead names people", same_names or is_lead)
+    tx.guard_rule("nobody writes in someone else's name", is_all_by(before, after, tx.user_id))
+    tx.guard_rule(
+      "linen goes round again only on the lead's order",
+      rewashes_are_ordered(before, after),
+    )
+    tx.guard_rule(
+      "no hold ends except by a lead's hand",
+      is_lead or (same_loads and same_faults) or keeps_holds(before, after),
+      message: "That would lift a hold, which only the shift lead can do. Ask them to make this change.",
+    )
+  }
+}
+
+fn is_kept<T: Equal>(was: Record<T>?, now: Record<T>?, writer: Str) -> Bool {
+  earlier = was else return true
+  now is some(record) and record.follows(earlier, writer)
+}
+
+fn is_all_by(before: State, after: State, writer: Str) -> Bool {
+  after.loads.all_new_values(before.loads, load => load.recorded.by, id => id == writer)
+    and after.faults.all_new_values(before.faults, report => report.recorded.by, id => id == writer)
+    and after.decisions.all_new_values(before.decisions, made => made.stamp.by, id => id == writer)
+    and after.shifts.all_new_values(before.shifts, shift => shift.started.by, id => id == writer)
+}
+
+// This could be broken by a change to a rewash, to the load that it repeats, or to that load's
+// decisions.
+fn rewashes_are_ordered(before: State, after: State) -> Bool {
+  loads_agree = after.loads.all_changes(before.loads, (number, _, load) => {
+    if load?.facts.contents is some(:rewash(earlier)) {
+      if earlier >= number or is_rewashed_unordered(after, earlier) { return false }
+    }
+
+    not is_rewashed_unordered(after, number)
+  })
+
+  loads_agree
+    and after.decisions.all_changes(
+      before.decisions,
+      (key, _, _) => not is_rewashed_unordered(after, key.0),
+    )
+}
+
+fn is_rewashed_unordered(db: State, number: Int) -> Bool {
+  is_ordered = db.loads.get(number) is some(load)
+    and load.strike is none
+    and db.verdict_on(number) is some(:rewash)
+  db.loads.count_by(it => it.rewash_of, number) > 0 and not is_ordered
+}
+
+fn keeps_holds(before: State, after: State) -> Bool {
+  still_held = Set.of(Survey(after).held(after))
+  Survey(before).held(before).all(number => still_held.has(number))
+}
