@@ -56,6 +56,16 @@ test "a load is recorded once, even if it's sent again after the server is kille
   })
 }
 
+test "a load pushes the tunnel once, even if the server crashes or its disk fails" {
+  play(() => {
+    ann = operator("ann")
+    same_call = ann.with_header("idempotency-key", "k1")
+    _ = simulate(() => same_call.post_call(Server.loads.record(towels("Harbor Hotel"))))
+    expect same_call.send(Server.loads.record(towels("Harbor Hotel"))) == 1
+    expect numbers_inside(ann) == [1]
+  })
+}
+
 test "each load pushes the others along, on everyone's strip" with test_tabs {
   play(() => {
     (tab, watcher) = (operator("ann").open_tab("/"), engineer("ed").open_tab("/"))

@@ -16,12 +16,15 @@ test "an operator feeds a rewash back in, once, whatever the network does" with 
     expect tab.texts(css(".queue li div"))
       == ["#2 Birch Towels · 42.0 kg", "#3 Cedar Towels · 43.0 kg"]
     expect tab.is_visible("Still in compartment 12")
+    expect tab.texts(css(".pocket"))[11] == "#3 Set aside Cedar Towels 43.0 kg"
     tab.set_network(each(:ok, :lost_reply(1), :repeat(5s)))
     tab.click("Feed load 2 back in")
     wait(45s)
     expect tab.texts(css(".pocket"))[..2]
       == ["#15 Rewash Birch Towels 42.0 kg", "#14 Birch Towels 54.0 kg"]
     expect tab.count(css(".queue li")) == 1 and tab.is_visible("Feed load 3 back in")
+    tab.visit("/loads/2")
+    expect tab.texts(css(".summary")) == ["Rewashed as load 15 · Towels, 42.0 kg · Out"]
   })
 }
 

@@ -41,3 +41,12 @@ test "no figure is cut off, on a phone, a tablet or a laptop" {
     }
   })
 }
+
+test "no screen breaks when the lead clicks and types at random" {
+  set_time_limit(3m)
+  play(() => {
+    lena = lead()
+    lena.send(Server.sample.load())
+    lena.open_tab(each("/", "/holds", "/faults/2", "/loads/38", "/loads/48")).run_random_steps(40)
+  })
+}

@@ -40,6 +40,20 @@ test "the log has loads and faults by time, with what was corrected still showin
   })
 }
 
+test "loads with the very same time are in one order in the log and on the strip" with test_tabs {
+  play(() => {
+    ann = operator("ann")
+    for _ in 0..11 {
+      _ = ann.send(Server.load_corrections.add_missed(Details { at: clock("08:00"), linen: none }))
+    }
+
+    tab = ann.open_tab("/")
+    newest_first = List.filled_by(11, i => "#{11 - i}")
+    expect tab.texts(css(".log tbody a")) == newest_first
+      and tab.texts(css(".pocket .tag")) == newest_first
+  })
+}
+
 test "a handover starts a fresh log, but a fault still reaches the last shift's loads"
     with test_tabs {
   play(() => {
