@@ -179,6 +179,24 @@ test "only the lead can shorten or strike out a fault that's holding loads" {
   })
 }
 
+test "the list counts only what's still held, and a struck fault touches nothing" with test_tabs {
+  play(() => {
+    lena = hold_three()
+    decide_on(lena, [1], :release)
+    _ = lena.send(Server.faults.record(dry_pump(5, "10:00", none)))
+    tab = lena.open_tab("/faults/2")
+    tab.click("Strike out")
+    tab.type("Reason", "False alarm")
+    tab.click("Strike it out")
+    expect tab.is_visible("It touched no linen.")
+    tab.visit("/faults")
+    expect tab.texts(css(".faults .badge")) == ["Struck out", "2 held"]
+    expect tab.is_visible("3 loads for Alder, Birch, and Cedar")
+    tab.visit("/")
+    expect tab.count(css(".alert.warning, .place.faulty")) == 0
+  })
+}
+
 test "a release outlasts a change to a fault's wording, but not to its kind" {
   play(() => {
     (lena, ed) = (hold_three(), engineer("ed"))

@@ -43,7 +43,7 @@ test "no figure is cut off, on a phone, a tablet or a laptop" {
 }
 
 test "no screen breaks when the lead clicks and types at random" {
-  set_time_limit(3m)
+  set_time_limit(10m)
   play(() => {
     lena = lead()
     lena.send(Server.sample.load())

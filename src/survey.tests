@@ -233,6 +233,13 @@ test "the strip, the holds and the totals agree with a model of the tunnel" (
   expect_agreement(db, model)
 }
 
+test "they agree on a backdated fault in each compartment of a full tunnel" {
+  var db = State {}, model = Model {}
+  steps: List<Step> = [:feed(13, 2), :feed(13, 2), :fault(each(1..=12), each(7, 8), 4)]
+  for step in steps { take_step(edit db, edit model, step) }
+  expect_agreement(db, model)
+}
+
 test "they agree on a run that's too long for one shift" {
   var db = State {}, model = Model {}
   next_day: List<Step> = [:stand_for_a_day, :feed(3, 2), :feed_again(0), :missed(20)]
