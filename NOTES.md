@@ -4,7 +4,7 @@
 - **May an engineer's or an operator's correction lift a hold?** The brief says that a load is held exactly when it overlaps a fault, and that only the lead may release it. Shortening a fault, or striking out a load, would free linen without the lead. We took the safer reading: such a correction is refused, and the lead makes it instead.
 - **Does a release cover a fault that's found later?** We say no. It covers the faults that the lead was shown.
 - **Does a shared instant count as overlapping?** We say yes, so a load that leaves a compartment at 10:00:00 is held by a fault there from 10:00:00.
-- **When does a shift end?** The brief doesn't say. The lead starts the next one. If nobody has after 24 hours, the next load does.
+- **When does a shift end?** The brief doesn't say. The lead starts the next one. If nobody has after 24 hours, the next load or fault does.
 
 ## Rules that always hold
 Who may do what:
@@ -31,3 +31,15 @@ Weights:
 
 ## Other rules that a user would notice
 - The tunnel has 12 compartments, and a load weighs from 0.1 to 100 kg.
+- A load's time is when the server saved it. Loads go by time, and then by number, so one that's added late has a number that's out of turn.
+- An empty pocket pushes the others along, and is never held. A struck entry pushes nothing, and can't be brought back.
+- A time that's typed can't be in the future, or over a year ago. Times show in the device's zone.
+- A fault with no end holds each load that reaches its compartment, until it's marked fixed.
+- A release outlasts a correction to a fault's times or wording, but not to its compartment or kind.
+- An order to rewash clears a load of every fault. It can go back in once it's out, and gets a new number, under which it can be held again.
+- The lead can take back a decision until the rewash has gone in. A load can't be struck out while it has an order to rewash.
+- A decision on several loads is saved for all of them or none, and for none if one has changed since the lead chose it.
+- Linen is weighed in the shift in which it first went in, by how its latest trip stands. So an earlier shift's totals can still change.
+- Released linen counts as washed once it's out. Linen counts as rewashed from when it goes back in.
+- Customers' names that differ only in capitals, or in spaces at the ends, are one customer.
+- The sample can only go into an empty log, is in the lead's name, and can't be removed.
