@@ -61,12 +61,12 @@ const longest_shift = 24h
 pub type State {
   // By user id. Show these to others, and not email addresses.
   pub names: store.Table<Text, UserName> = store.Table(),
-  // by number
-  pub faults: store.Table<Int, Record<Fault>> = store.Table(),  // by number
+  // Loads, faults and shifts are each kept by their numbers, which count up from 1.
   pub loads: store.Table<Int, Record<Entry>, store.InMemory, LoadIndexes> = store.Table(),
+  pub faults: store.Table<Int, Record<Fault>> = store.Table(),
+  pub shifts: store.Table<Int, Shift> = store.Table(),
   // By the load's number, and then by how many decisions it had before.
   pub decisions: store.Table<(Int, Int), Decision> = store.Table(),
-  pub shifts: store.Table<Int, Shift> = store.Table(),  // by number
 }
 
 pub State is store.Tables
@@ -132,8 +132,13 @@ pub fn State.start_shift(edit self, take shift: Shift) {
 }
 
 fn State.is_shift_due(self, now: Moment) -> Bool {
+  // A rule and the code both call this, so only this claim would notice a slip in it.
+  claim if @shifts.get(@shifts.size()) is some(current) {
+    result == (now - current.started.at >= 24h)
+  }
+
   last = @shifts.get(@shifts.size()) else return true
-  now >= last.started.at + longest_shift
+  now - last.started.at >= longest_shift
 }
 
 fn State.keep_shift_going(edit self, stamp: Stamp) {

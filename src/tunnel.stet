@@ -73,3 +73,21 @@ pub proof fn no_load_slips_past_a_fault(
     touched(pushes, compartment, fault).has(load)
   }
 }
+
+// The other way round: if a load counts as touched, there was a moment of the fault when the strip
+// showed it in that compartment.
+pub proof fn no_load_is_touched_by_mistake(
+  pushes: [Push],
+  index: Size,
+  compartment: Compartment,
+  fault: Span,
+  done: Size,
+) {
+  require every i in 1..pushes.size { pushes[i - 1].at <= pushes[i].at }
+  require fault.is_in_order() and sat_in(pushes, index, compartment, fault)
+  require done == index + compartment
+  claim done <= pushes.size and occupant(pushes[..done], compartment) == pushes[index].load
+  claim any at: Moment {
+    fault.has(at) and pushes[done - 1].at <= at and (done == pushes.size or at <= pushes[done].at)
+  }
+}
