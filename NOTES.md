@@ -33,7 +33,7 @@ Weights:
 - The tunnel has 12 compartments, and a load weighs from 0.1 to 100 kg.
 - A load's time is when the server saved it. Loads go by time, and then by number, so one that's added late has a number that's out of turn.
 - An empty pocket pushes the others along, and is never held. A struck entry pushes nothing, and can't be brought back.
-- A time that's typed can't be in the future, or over a year ago. Times show in the device's zone.
+- A time that's typed is a whole minute, and can't be in the future, or over a year ago. Times show in the device's zone.
 - A fault with no end holds each load that reaches its compartment, until it's marked fixed.
 - A release outlasts a correction to a fault's times or wording, but not to its compartment or kind.
 - An order to rewash clears a load of every fault. It can go back in once it's out, and gets a new number, under which it can be held again.

@@ -69,7 +69,7 @@ test "an operator adds a load that was missed" {
     run_morning(ann, 2)
     tab = ann.open_tab("/")
     tab.click("Add a missed load")
-    tab.type("Went in at", "2027-03-01T10:01:10")
+    tab.type("Went in at", "2027-03-01T10:01")
     tab.type("Whose linen", "Dogwood")
     tab.type("Its weight (kg)", "30")
     tab.click("Add to the log")

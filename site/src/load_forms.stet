@@ -93,7 +93,7 @@ view MissedLoadDialog(on.close) {
 
 view DetailFields(edit draft: Draft<Details>) {
   <div class="pair">
-    <Field label="Went in at" type="datetime-local" step="1" value={edit @draft.at} required/>
+    <Field label="Went in at" type="datetime-local" value={edit @draft.at} required/>
     if @draft.linen.is_on() {
       <Field label="Whose linen" value={edit @draft.linen.customer} required/>
       <label>"Kind of linen" <select value={edit @draft.linen.kind}><LinenOptions/></select></label>
