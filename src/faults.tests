@@ -6,6 +6,7 @@ import ../share/washer { Compartment }
 import ./account { sign_in_by_form }
 import ./board
 import ./holds { decide_on, held_numbers, hold_three }
+import ./load_corrections { Details }
 import ./loads { towels }
 import ./main { play }
 import ./people { engineer, operator }
@@ -28,6 +29,14 @@ pub fn run_morning(feeder: TestClient, count: Int) {
   }
 }
 
+// Feeds Harbor Hotel's 50 kg at 10:00:00, and Birch's 40 kg at 10:03:05.
+pub fn run_two_loads(feeder: TestClient) {
+  wait_until(clock("10:00"))
+  _ = feeder.send(Server.loads.record(towels("Harbor Hotel", 50.0)))
+  wait_until(clock("10:03") + 5s)
+  _ = feeder.send(Server.loads.record(towels("Birch", 40.0)))
+}
+
 pub fn dry_pump(compartment: Compartment, start: Str, end: Str?) -> Fault {
   during = Span { start: clock(start), end: end.map(text => clock(text)) }
   Fault { compartment, kind: :dosing, description: "Pump dry", during }
@@ -38,12 +47,16 @@ fn held_inside(viewer: TestClient) -> List<Int> {
   inside.filter(load => load?.status == :held).filter_map(load => load?.number).sorted()
 }
 
-fn fill_in_fault(tab: BrowserTab, start: Str, end: Str) {
+pub fn begin_fault(tab: BrowserTab, compartment: Str, start: Str) {
   tab.click("Record a fault")
-  tab.type("Compartment", "3 · Main wash")
+  tab.type("Compartment", compartment)
   tab.type("Kind", "Dosing")
   tab.type("What was wrong", "Pump dry")
   tab.type("From", "2027-03-01T{start}")
+}
+
+fn fill_in_fault(tab: BrowserTab, start: Str, end: Str) {
+  begin_fault(tab, "3 · Main wash", start)
   tab.type("Until", "2027-03-01T{end}")
 }
 
@@ -213,5 +226,87 @@ test "a release outlasts a change to a fault's wording, but not to its kind" {
       )
     )
     expect held_numbers(ed) == [1, 2, 3]
+  })
+}
+
+// ## The last minute
+
+test "an Until that's set to now holds the load that's there, but not the next" with test_tabs {
+  play(() => {
+    (ann, tab) = (operator("ann"), engineer("ed").open_tab("/"))
+    run_two_loads(ann)
+    wait_until(clock("10:03") + 35s)
+    begin_fault(tab, "1 · Pre-wash", "10:01")
+    tab.click("Set it to now")
+    expect tab.texts(css(".preview")) == ["This touches 2 loads, for Harbor Hotel and Birch."]
+    tab.click("Record fault")
+    expect tab.texts(css(".alert.danger")) == ["2 loads held: 90.0 kg waiting for the shift lead"]
+    wait_until(clock("10:03") + 50s)
+    _ = ann.send(Server.loads.record(towels("Cedar")))
+    expect held_numbers(ann) == [1, 2]
+  })
+}
+
+test "a typed Until covers all of its minute and none of the next, and shows as it was typed"
+    with test_tabs {
+  (start, end, last_held) =
+    each(("10:01", "10:03", 2), ("10:01", "10:02", 1), ("10:03", "10:03", 2))
+  play(() => {
+    (ann, ed) = (operator("ann"), engineer("ed"))
+    run_two_loads(ann)
+    wait_until(clock("10:20"))
+    on_the_minute = Details { at: clock("10:04"), linen: towels("Cedar") }
+    _ = ann.send(Server.load_corrections.add_missed(on_the_minute))
+    tab = ed.open_tab("/faults")
+    begin_fault(tab, "1 · Pre-wash", start)
+    tab.type("Until", "2027-03-01T{end}")
+    expect tab.has_text(css(".preview"), "This touches {last_held} load")
+    tab.click("Record fault")
+    expect held_numbers(ann) == [1, 2][..last_held]
+    expect tab.is_visible("Dosing · Compartment 1 · Mar 1, {start} AM to {end} AM")
+  })
+}
+
+test "an engineer ends an ongoing fault by correcting its Until to now" with test_tabs {
+  play(() => {
+    (ann, ed) = (operator("ann"), engineer("ed"))
+    run_two_loads(ann)
+    wait_until(clock("10:03") + 10s)
+    _ = ed.send(Server.faults.record(dry_pump(1, "10:01", none)))
+    expect held_numbers(ann) == [1, 2]
+    wait_until(clock("10:03") + 35s)
+    tab = ed.open_tab("/faults/1")
+    tab.click("Correct")
+    tab.click("Set it to now")
+    tab.type("Reason", "Refilled")
+    tab.click("Save correction")
+    expect tab.is_visible("Dosing · Compartment 1 · Mar 1, 10:01 AM to 10:03 AM")
+    expect held_numbers(ann) == [1, 2]
+  })
+}
+
+test "a fault that was marked fixed misses a later load of that minute, even once it's reworded"
+    with test_tabs {
+  play(() => {
+    (ann, ed) = (operator("ann"), engineer("ed"))
+    wait_until(clock("10:00"))
+    _ = ann.send(Server.loads.record(towels("Harbor Hotel", 50.0)))
+    wait_until(clock("10:02"))
+    _ = ed.send(Server.faults.record(dry_pump(1, "10:01", none)))
+    tab = ed.open_tab("/faults/1")
+    wait_until(clock("10:03") + 2s)
+    tab.click("It's fixed now")
+    wait_until(clock("10:03") + 5s)
+    _ = ann.send(Server.loads.record(towels("Birch", 40.0)))
+    expect held_numbers(ann) == [1]
+
+    wait_until(clock("10:20"))
+    tab.click("Correct")
+    tab.type("What was wrong", "Alkali pump dry")
+    tab.type("Reason", "Which pump")
+    expect tab.texts(css(".preview")) == ["This touches 1 load, for Harbor Hotel."]
+    tab.click("Save correction")
+    expect tab.is_visible("Fault 1: Alkali pump dry")
+    expect held_numbers(ann) == [1]
   })
 }
