@@ -14,11 +14,14 @@ import ./load_file
 import ./loads { towels }
 import ./rewashing
 import ./shifts
+import ./tracing
 
-// Times are whole minutes, and the gaps are small, so that ties are common.
-type Gap = Int where 0 <= it <= 2
+// The clock goes in ticks of 20 seconds, and the gaps are small, so that ties are common.
+const minute = 3
+
+type Gap = Int where 0 <= it <= 2 * minute
 type Count = Int where 1 <= it <= 13
-type Ago = Int where 0 <= it <= 30
+type Ago = Int where 0 <= it <= 30  // in whole minutes, as people type their times
 
 // A u8 picks one of the loads or faults that the step could apply to.
 type Step =
@@ -29,13 +32,16 @@ type Step =
   | move(u8, Ago)
   | strike(u8)
   | fault(Compartment, Ago, Ago?)
+  | give_until(u8, Ago?)
+  | start_earlier(u8, Ago)
+  | mark_fixed(u8)
   | strike_fault(u8)
   | decide(u8, Choice)
   | feed_again(u8)
 
 data ModelLoad {
   number: Int,
-  minute: Int,
+  at: Int,
   lot: Int?,  // the number that its linen first had, which also gives its customer and weight
   is_struck: Bool = false,
   cleared_of: List<Int> = [],
@@ -43,27 +49,48 @@ data ModelLoad {
   repeats: Int? = none,
 }
 
-data ModelFault { compartment: Int, start: Int, end: Int, is_struck: Bool = false }
-data Model { now: Int = 100, loads: List<ModelLoad> = [], faults: List<ModelFault> = [] }
+data ModelFault {
+  compartment: Int,
+  start: Int,
+  last_minute: Int = forever,  // the minute that was given for Until
+  end_saved: Int = forever,    // when that was saved, or when it was marked fixed
+  is_struck: Bool = false,
+}
+
+fn ModelFault.covers(self, at: Int) -> Bool {
+  not @is_struck and @start <= at and at / minute <= @last_minute and at <= @end_saved
+}
+
+fn ModelFault.give_until(edit self, until: Int?, now: Int) {
+  (@last_minute, @end_saved) = if until is some(at) {
+    (at / minute, now)
+  } else {
+    (forever, forever)
+  }
+}
+
+data Model { now: Int = 100 * minute, loads: List<ModelLoad> = [], faults: List<ModelFault> = [] }
 
 const forever = 1_000_000
 const customers = ["Alder", "Birch", "Cedar"]
 
 fn tenths(lot: Int) -> Int { 300 + lot % 500 }
 fn linen_for(lot: Int) -> Linen { towels(customers[lot % 3], Kilos.units(tenths(lot))) }
-fn moment(minute: Int) -> Moment { Moment.epoch() + 1m * minute }
+fn moment(at: Int) -> Moment { Moment.epoch() + 20s * at }
+fn Model.typed(self, ago: Int) -> Int { (@now / minute - ago) * minute }
 
 data Replay { slots: List<Int?>, met: Set<(Int, Int)> }
 
 fn Model.replay(self) -> Replay {
-  order = @loads.filter(load => not load.is_struck).sorted_by(load => load.minute)
+  order = @loads.filter(load => not load.is_struck).sorted_by(load => load.at)
   var run = Replay { slots: List.filled(12, none), met: Set() }
   for i, load in order {
     run.slots.insert(0, load.number)
     _ = run.slots.pop()
-    until = order.get(i + 1)?.minute else forever
+    until = order.get(i + 1)?.at else forever
     for id, report in @faults {
-      is_on = not report.is_struck and max(report.start, load.minute) <= min(report.end, until)
+      first = max(report.start, load.at)
+      is_on = first <= until and report.covers(first)
       if is_on and run.slots[report.compartment - 1] is some(victim) {
         _ = run.met.add((victim, id))
       }
@@ -88,13 +115,18 @@ fn Model.status(self, run: Replay, load: ModelLoad) -> Status {
   if met.is_empty() { :washed } else { :released }
 }
 
-fn Model.add(edit self, minute: Int, lot: Int?, repeats: Int? = none) {
-  @loads.push(ModelLoad { number: @loads.size + 1, minute, lot, repeats })
+fn Model.add(edit self, at: Int, lot: Int?, repeats: Int? = none) {
+  @loads.push(ModelLoad { number: @loads.size + 1, at, lot, repeats })
 }
 
 fn Model.pick(self, which: u8, suits: fn(ModelLoad) -> Bool) -> Int? {
   numbers = @loads.filter(load => not load.is_struck and suits(load)).map(load => load.number)
   if numbers.is_empty() { none } else { numbers[Int(which) % numbers.size] }
+}
+
+fn Model.pick_fault(self, which: u8) -> Int? {
+  ids = List.filled_by(@faults.size, id => id).filter(id => not @faults[id].is_struck)
+  if ids.is_empty() { none } else { ids[Int(which) % ids.size] }
 }
 
 fn Model.tx(self) -> saved_state.Tx { saved_state.fake_tx("lena", moment(@now), Role.lead.rank) }
@@ -112,6 +144,13 @@ fn feed(edit db: State, edit model: Model, gap: Int, has_linen: Bool) {
   model.add(model.now, if has_linen { lot } else { none })
 }
 
+fn correct_fault(edit db: State, model: Model, id: Int, change: fn(edit Fault)) {
+  was = db.fault(id + 1).facts
+  var tx = model.tx(), report = copy was
+  change(edit report)
+  _ = faults.correct(edit db, edit tx, id + 1, Edit.of(was, report), "Checked")
+}
+
 fn take_step(edit db: State, edit model: Model, step: Step) {
   var tx = model.tx()
   run = model.replay()
@@ -120,22 +159,22 @@ fn take_step(edit db: State, edit model: Model, step: Step) {
       for _ in 0..count { feed(edit db, edit model, gap, true) }
     }
     :empty(gap) => feed(edit db, edit model, gap, false)
-    :stand_for_a_day => model.now += 24 * 60
+    :stand_for_a_day => model.now += 24 * 60 * minute
     :missed(ago) => {
       lot = model.loads.size + 1
       _ = load_corrections.add_missed(edit db, edit tx, Details {
-        at: moment(model.now - ago),
+        at: moment(model.typed(ago)),
         linen: linen_for(lot),
       })
 
-      model.add(model.now - ago, lot)
+      model.add(model.typed(ago), lot)
     }
     :move(which, ago) => {
       number = model.pick(which, load => not load.must_rewash and load.repeats is none) else return
       was = load_file.open(db, number).history.facts
-      change = Edit.of(was, Details { ..was, at: moment(model.now - ago) })
+      change = Edit.of(was, Details { ..was, at: moment(model.typed(ago)) })
       _ = load_corrections.correct(edit db, edit tx, number, change, "Late")
-      model.loads[number - 1].minute = model.now - ago
+      model.loads[number - 1].at = model.typed(ago)
     }
     :strike(which) => {
       number = model.pick(which, load => not load.must_rewash) else return
@@ -144,9 +183,10 @@ fn take_step(edit db: State, edit model: Model, step: Step) {
       model.loads[number - 1].is_struck = true
     }
     :fault(compartment, ago, length) => {
-      start = model.now - ago
-      end = length.map(minutes => min(start + minutes, model.now))
+      start = model.typed(ago)
+      end = length.map(minutes => min(start + minutes * minute, model.typed(0)))
       during = Span { start: moment(start), end: end.map(moment) }
+      previewed = tracing.preview(db, compartment, during)
       _ = faults.record(edit db, edit tx, Fault {
         compartment,
         kind: :dosing,
@@ -154,11 +194,33 @@ fn take_step(edit db: State, edit model: Model, step: Step) {
         during,
       })
 
-      model.faults.push(ModelFault { compartment, start, end: end else forever })
+      id = model.faults.size
+      model.faults.push(ModelFault { compartment, start })
+      model.faults[id].give_until(end, model.now)
+      met = model.replay().met
+      expect previewed.loads
+        == model.loads.count(load => load.lot is not none and met.has((load.number, id)))
+    }
+    :give_until(which, ago) => {
+      id = model.pick_fault(which) else return
+      end = ago.map(minutes => max(model.faults[id].start, model.typed(minutes)))
+      correct_fault(edit db, model, id, report => { report.during.end = end.map(moment) })
+      model.faults[id].give_until(end, model.now)
+    }
+    :start_earlier(which, minutes) => {
+      id = model.pick_fault(which) else return
+      start = max(0, model.faults[id].start - minutes * minute)
+      correct_fault(edit db, model, id, report => { report.during.start = moment(start) })
+      model.faults[id].start = start
+    }
+    :mark_fixed(which) => {
+      id = model.pick_fault(which) else return
+      if model.faults[id].end_saved != forever { return }
+      faults.mark_fixed(edit db, edit tx, id + 1, Seen.of(db.fault(id + 1).facts))
+      model.faults[id].end_saved = model.now
     }
     :strike_fault(which) => {
-      id = Int(which) % max(1, model.faults.size)
-      if model.faults.get(id)?.is_struck != false { return }
+      id = model.pick_fault(which) else return
       seen = Seen.of(db.fault(id + 1).facts)
       faults.strike_out(edit db, edit tx, id + 1, seen, "False alarm")
       model.faults[id].is_struck = true
@@ -216,7 +278,11 @@ type Steps = List<Step> where it.size <= 60
 
 // This leaves a full tunnel, with holds and a rewash, for the made-up steps to go on from.
 const busy_start: List<Step> = [
-  :feed(13, 1), :fault(2, 12, 4), :decide(0, :rewash), :decide(0, :rewash), :feed_again(0),
+  :feed(13, minute),
+  :fault(2, 12, 4),
+  :decide(0, :rewash),
+  :decide(0, :rewash),
+  :feed_again(0),
 ]
 
 test "the strip, the holds and the totals agree with a model of the tunnel" (
@@ -235,14 +301,35 @@ test "the strip, the holds and the totals agree with a model of the tunnel" (
 
 test "they agree on a backdated fault in each compartment of a full tunnel" {
   var db = State {}, model = Model {}
-  steps: List<Step> = [:feed(13, 2), :feed(13, 2), :fault(each(1..=12), each(7, 8), 4)]
+  steps: List<Step> = [
+    :feed(13, 2 * minute),
+    :feed(13, 2 * minute),
+    :fault(each(1..=12), each(7, 8), 4),
+  ]
   for step in steps { take_step(edit db, edit model, step) }
   expect_agreement(db, model)
 }
 
+// A load goes in at every tick, so an end that's out by one holds the wrong ones.
+test "they agree on each way to end a fault and then correct it, at each tick of a minute" {
+  var db = State {}, model = Model {}
+  steps: List<Step> = [
+    :feed(each(9, 10, 11), 1),
+    :fault(1, 2, each(none, some(0), some(2))),
+    each(Step.mark_fixed(0), Step.give_until(0, 0), Step.give_until(0, 1)),
+    :feed(3, 1),
+    each(Step.start_earlier(0, 1), Step.give_until(0, 1), Step.give_until(0, none)),
+    :feed(3, 1),
+  ]
+  for step in steps {
+    take_step(edit db, edit model, step)
+    expect_agreement(db, model)
+  }
+}
+
 test "they agree on a run that's too long for one shift" {
   var db = State {}, model = Model {}
-  next_day: List<Step> = [:stand_for_a_day, :feed(3, 2), :feed_again(0), :missed(20)]
+  next_day: List<Step> = [:stand_for_a_day, :feed(3, 2 * minute), :feed_again(0), :missed(20)]
   for step in busy_start + next_day { take_step(edit db, edit model, step) }
   expect db.shifts.size() == 2
   expect_agreement(db, model)
@@ -250,6 +337,6 @@ test "they agree on a run that's too long for one shift" {
 
 test "a load goes in behind the others even if the server's clock has been set back" {
   var db = State {}, model = Model {}
-  for gap in [0, -10, 1] { feed(edit db, edit model, gap, true) }
+  for gap in [0, -10 * minute, minute] { feed(edit db, edit model, gap, true) }
   expect board.compartments(db).filter_map(load => load?.number) == [3, 2, 1]
 }
