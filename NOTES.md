@@ -22,6 +22,7 @@ The log:
 
 Holds:
 - A load is held exactly when it sat in a compartment during a fault there, and the lead hasn't cleared it of that fault.
+- A load that sat in a fault's compartment during a minute that the engineer gave for it, before they saved it, is held until the lead clears it.
 - A backdated fault holds its loads at once, even those that are already out, or are from an earlier shift.
 - No hold ends except by a lead's hand.
 
@@ -34,6 +35,8 @@ Weights:
 - A load's time is when the server saved it. Loads go by time, and then by number, so one that's added late has a number that's out of turn.
 - An empty pocket pushes the others along, and is never held. A struck entry pushes nothing, and can't be brought back.
 - A time that's typed is a whole minute, and can't be in the future, or over a year ago. Times show in the device's zone.
+- From means the start of its minute. An Until that's given on the form, typed or by "Set it to now", covers the whole of its minute, but never reaches past the moment when it's saved. It doesn't cover the first instant of the next minute, and shows as the minute that was given. This goes for a new fault, a correction and the preview.
+- "It's fixed now" ends a fault at that exact moment. A saved fault keeps its exact end until a correction gives an Until, even if that's the same minute again.
 - A fault with no end holds each load that reaches its compartment, until it's marked fixed.
 - A release outlasts a correction to a fault's times or wording, but not to its compartment or kind.
 - An order to rewash clears a load of every fault. It can go back in once it's out, and gets a new number, under which it can be held again.

@@ -3,7 +3,7 @@ import server/access_test { Customer }
 import server/scenarios { TestClient, anonymous, wait }
 import server/two_worlds
 import ../share/span { Span }
-import ./faults { dry_pump }
+import ./faults { dry_pump, report_of }
 import ./holds { decide_on, take_back_decision }
 import ./load_corrections { details_of, strike }
 import ./loads { towels }
@@ -92,10 +92,11 @@ fn rewash_a_load(lena: TestClient, customer: Str) {
 }
 
 fn make_corrections(lena: TestClient) {
-  (ongoing, past) = (dry_pump(12, "08:00", none), dry_pump(12, "08:00", "08:10"))
+  ongoing = dry_pump(12, "08:00", none)
   fixed = lena.send(Server.faults.record(ongoing))
   lena.send(Server.faults.mark_fixed(fixed, Seen.of(ongoing)))
-  false_alarm = lena.send(Server.faults.record(past))
+  false_alarm = lena.send(Server.faults.record(dry_pump(12, "08:00", "08:10")))
+  past = report_of(lena, false_alarm)
   _ = lena.send(Server.faults.correct(false_alarm, Edit.of(past, past), "Checked"))
   lena.send(Server.faults.strike_out(false_alarm, Seen.of(past), "False alarm"))
 

@@ -9,7 +9,8 @@ import ./holds { decide_on, held_numbers, hold_three }
 import ./load_corrections { Details }
 import ./loads { towels }
 import ./main { play }
-import ./people { engineer, operator }
+import ./people { engineer, lead, operator }
+import ./sample
 import ./tracing
 
 with scenarios
@@ -42,6 +43,11 @@ pub fn dry_pump(compartment: Compartment, start: Str, end: Str?) -> Fault {
   Fault { compartment, kind: :dosing, description: "Pump dry", during }
 }
 
+// A fault as it was saved, which has its exact end.
+pub fn report_of(viewer: TestClient, number: Int) -> Fault {
+  viewer.send(Server.tracing.fault_file(number)).history.facts
+}
+
 fn held_inside(viewer: TestClient) -> List<Int> {
   inside = viewer.send(Server.board.compartments())
   inside.filter(load => load?.status == :held).filter_map(load => load?.number).sorted()
@@ -60,8 +66,8 @@ fn fill_in_fault(tab: BrowserTab, start: Str, end: Str) {
   tab.type("Until", "2027-03-01T{end}")
 }
 
-// Load 1 was in compartment 3 from 10:04:30 to 10:06:30, and load 2 until 10:08:30. The engineer is
-// in Berlin, an hour ahead.
+// Load 1 was in compartment 3 from 10:04:30 to 10:06:30, load 2 until 10:08:30, and then load 3.
+// The engineer is in Berlin, an hour ahead.
 test "a backdated fault holds its loads at once, even one that's already out" with test_tabs {
   play(() => {
     ann = operator("ann")
@@ -72,14 +78,16 @@ test "a backdated fault holds its loads at once, even one that's already out" wi
     sign_in_by_form(tab, "ed", "a-password")
     expect tab.is_visible("No fault has been recorded.")
     fill_in_fault(tab, "11:05", "11:08")
-    expect tab.texts(css(".preview")) == ["This touches 2 loads, for Alder and Birch."]
+    expect tab.texts(css(".preview")) == ["This touches 3 loads, for Alder, Birch, and Cedar."]
     tab.click("Record fault")
     expect becomes_true(
       2s,
-      () => floor.texts(css(".pocket.held")) == ["#2 Held Birch Towels 42.0 kg"],
+      () => floor.texts(css(".pocket.held"))
+        == ["#3 Held Cedar Towels 43.0 kg", "#2 Held Birch Towels 42.0 kg"],
     )
     tab.visit("/faults")
-    expect tab.is_visible("2 loads for Alder and Birch") and tab.is_visible("2 held")
+    expect tab.is_visible("3 loads for Alder, Birch, and Cedar") and tab.is_visible("3 held")
+    expect tab.has_text(css(".faults"), "to 11:08")
   })
 }
 
@@ -163,21 +171,21 @@ test "rewording a fault that was marked fixed keeps its exact end" with test_tab
     tab = ed.open_tab("/faults/1")
     wait(20s)
     tab.click("It's fixed now")
-    fixed = ed.send(Server.tracing.fault_file(1)).history.facts
+    fixed = report_of(ed, 1)
     wait(1s)
     tab.click("Correct")
     tab.type("What was wrong", "Alkali pump dry")
     tab.type("Reason", "Which pump")
     tab.click("Save correction")
-    expect ed.send(Server.tracing.fault_file(1)).history.facts
-      == Fault { ..fixed, description: "Alkali pump dry" }
+    expect report_of(ed, 1) == Fault { ..fixed, description: "Alkali pump dry" }
   })
 }
 
 test "only the lead can shorten or strike out a fault that's holding loads" {
   play(() => {
     (lena, ed) = (hold_three(), engineer("ed"))
-    (was, shorter) = (dry_pump(3, "10:05", "10:09"), dry_pump(3, "10:07", "10:09"))
+    was = report_of(ed, 1)
+    shorter = Fault { ..was, during: Span { ..was.during, start: clock("10:07") } }
     shorten = Server.faults.correct(1, Edit.of(was, shorter), "Checked the counter")
     expect ed.send(shorten) fails e and e.message.starts_with("That would lift a hold")
     expect ed.send(Server.faults.strike_out(1, Seen.of(was), "False alarm")) fails e
@@ -214,7 +222,7 @@ test "a release outlasts a change to a fault's wording, but not to its kind" {
   play(() => {
     (lena, ed) = (hold_three(), engineer("ed"))
     decide_on(lena, [1, 2, 3], :release)
-    was = dry_pump(3, "10:05", "10:09")
+    was = report_of(ed, 1)
     reworded = Fault { ..was, description: "Alkali pump dry" }
     _ = ed.send(Server.faults.correct(1, Edit.of(was, reworded), "Which pump"))
     expect held_numbers(ed).is_empty()
@@ -308,5 +316,45 @@ test "a fault that was marked fixed misses a later load of that minute, even onc
     tab.click("Save correction")
     expect tab.is_visible("Fault 1: Alkali pump dry")
     expect held_numbers(ann) == [1]
+  })
+}
+
+// The page has to send that end back to the microsecond, or the server takes it for another one.
+test "a fault that covers a whole minute can be reworded, and keeps its end over a restart"
+    with test_tabs {
+  play(() => {
+    ed = engineer("ed")
+    _ = ed.send(Server.faults.record(dry_pump(1, "08:00", "08:10")))
+    tab = ed.open_tab("/faults/1")
+    tab.click("Correct")
+    tab.type("What was wrong", "Alkali pump dry")
+    tab.type("Reason", "Which pump")
+    tab.click("Save correction")
+    scenarios.kill()
+    scenarios.start([])
+    saved = report_of(ed, 1)
+    expect saved.description == "Alkali pump dry" and saved.during.end == clock("08:11") - 1us
+  })
+}
+
+// The sample's second fault ends at exactly 08:38:00, as faults in older logs do.
+test "an end that was saved on the minute covers that minute only if it's given again"
+    with test_tabs {
+  is_given_again = each(false, true)
+  play(() => {
+    lead().send(Server.sample.load())
+    ed = engineer("ed")
+    tab = ed.open_tab("/faults/2")
+    _ = lead()
+      .send(Server.load_corrections.add_missed(Details { at: clock("08:38") + 30s, linen: none }))
+    tab.click("Correct")
+    tab.type("What was wrong", "Alkali pump dry")
+    if is_given_again { tab.type("Until", "2027-03-01T08:38") }
+    touched = if is_given_again { 9 } else { 8 }
+    expect tab.has_text(css(".preview"), "This touches {touched} loads")
+    tab.type("Reason", "Checked")
+    tab.click("Save correction")
+    expect tab.is_visible("Fault 2: Alkali pump dry")
+    expect ed.send(Server.tracing.fault_file(2)).loads.size == touched
   })
 }

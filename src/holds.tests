@@ -69,9 +69,9 @@ test "a fault that's found later holds a released load again" {
     lena = hold_three()
     decide_on(lena, [1, 2, 3], :release)
     _ = lena.send(Server.faults.record(dry_pump(1, "10:01", "10:02")))
-    expect held_numbers(lena) == [1]
+    expect held_numbers(lena) == [1, 2]
     expect lena.send(Server.holds.held())[0].holds.map(cause => cause.fault) == [2]
-    decide_on(lena, [1], :release)
+    decide_on(lena, [1, 2], :release)
     expect held_numbers(lena).is_empty()
   })
 }

@@ -28,7 +28,7 @@ test "the log has loads and faults by time, with what was corrected still showin
     tab = ed.open_tab("/")
     expect rows(tab, ".log", 7) == [
       "#4 | 10:06 AM | Alder Entered twice | Towels | 44.0 | Struck out | ann",
-      "#3 | 10:04 AM | Cedar | Towels | 43.0 | Washing | ann",
+      "#3 | 10:04 AM | Cedar | Towels | 43.0 | Held | ann",
       "Fault 1 | 10:03 AM | Pump dry Compartment 1 · Mar 1, 10:03 AM to 10:04 AM | Dosing |  | Fault | ed",
       "#2 | 10:02 AM | Birch | Towels | 42.0 | Held | ann",
       "#1 | 10:00 AM | Elm Was Alder, 41.0 kg | Towels | 14.0 | Washing | ann",

@@ -144,11 +144,24 @@ fn feed(edit db: State, edit model: Model, gap: Int, has_linen: Bool) {
   model.add(model.now, if has_linen { lot } else { none })
 }
 
-fn correct_fault(edit db: State, model: Model, id: Int, change: fn(edit Fault)) {
+fn correct_fault(
+  edit db: State,
+  model: Model,
+  id: Int,
+  is_until_given: Bool = false,
+  change: fn(edit Fault),
+) {
   was = db.fault(id + 1).facts
   var tx = model.tx(), report = copy was
   change(edit report)
-  _ = faults.correct(edit db, edit tx, id + 1, Edit.of(was, report), "Checked")
+  _ = faults.correct(
+    edit db,
+    edit tx,
+    id + 1,
+    Edit.of(was, report),
+    "Checked",
+    is_until_given: is_until_given,
+  )
 }
 
 fn take_step(edit db: State, edit model: Model, step: Step) {
@@ -186,7 +199,7 @@ fn take_step(edit db: State, edit model: Model, step: Step) {
       start = model.typed(ago)
       end = length.map(minutes => min(start + minutes * minute, model.typed(0)))
       during = Span { start: moment(start), end: end.map(moment) }
-      previewed = tracing.preview(db, compartment, during)
+      previewed = tracing.preview(db, tx.now, compartment, during)
       _ = faults.record(edit db, edit tx, Fault {
         compartment,
         kind: :dosing,
@@ -204,7 +217,10 @@ fn take_step(edit db: State, edit model: Model, step: Step) {
     :give_until(which, ago) => {
       id = model.pick_fault(which) else return
       end = ago.map(minutes => max(model.faults[id].start, model.typed(minutes)))
-      correct_fault(edit db, model, id, report => { report.during.end = end.map(moment) })
+      correct_fault(edit db, model, id, is_until_given: true, report => {
+        report.during.end = end.map(moment)
+      })
+
       model.faults[id].give_until(end, model.now)
     }
     :start_earlier(which, minutes) => {

@@ -1,8 +1,10 @@
 // Whose linen each fault touched.
+import server/backend { Now }
 import ../share/fault { Fault }
 import ../share/span { Span }
 import ../share/tally { Tally }
 import ../share/washer { Compartment }
+import ./faults { through_last_minute }
 import ./history { History }
 import ./records { Record }
 import ./state { State }
@@ -79,7 +81,15 @@ export query fault_file(db: State, number: Int) -> FaultFile {
   }
 }
 
-// What a fault would touch, for an engineer who is still filling it in.
-export query preview(db: State, compartment: Compartment, during: Span) -> Reach {
-  Reach.of(Survey(db).linen_in(db, compartment, during))
+// What a fault would touch, for an engineer who is still filling it in. `is_until_given` is false
+// for a correction that leaves Until alone.
+export query preview(
+  db: State,
+  now: Now,
+  compartment: Compartment,
+  during: Span,
+  is_until_given: Bool = true,
+) -> Reach {
+  covered = if is_until_given { through_last_minute(during, now) } else { during }
+  Reach.of(Survey(db).linen_in(db, compartment, covered))
 }

@@ -48,7 +48,7 @@ view CorrectionDialog(number: Int, report: Fault, on.close) {
       }
     >
       <h2>"Correct fault {number}"</h2>
-      <FaultFields draft={edit @draft}/>
+      <FaultFields draft={edit @draft} saved_end={report.during.end}/>
       <Field label="Reason" name="reason" required autocomplete="off"/>
       <footer>
         <button type="button" on.click={on.close()}>"Cancel"</button>

@@ -48,7 +48,17 @@ view NewFaultDialog(on.close) {
   </AlertDialog>
 }
 
-pub view FaultFields(edit draft: Draft<Fault>) {
+// `saved_end` is the end of the fault that's being corrected, which stays exact if it's left alone.
+pub view FaultFields(edit draft: Draft<Fault>, saved_end: Moment? = none) {
+  var given_end: Moment? = none
+  live end = @draft.during.end.value()
+  live is_until_given = @end != saved_end or @end == @given_end
+
+  fn set_to_now() {
+    @draft.during.end.set(Clock.now().round_down(1m))
+    @given_end = @end
+  }
+
   <div class="pair">
     <label>
       "Compartment"
@@ -70,23 +80,29 @@ pub view FaultFields(edit draft: Draft<Fault>) {
   <Field label="What was wrong" value={edit @draft.description} required/>
   <div class="pair">
     <Field label="From" type="datetime-local" value={edit @draft.during.start} required/>
-    <Field label="Until" type="datetime-local" value={edit @draft.during.end}/>
+    <Field
+      label="Until"
+      type="datetime-local"
+      value={edit @draft.during.end}
+      on.change={@given_end = @end}
+    />
   </div>
+  if saved_end is not none {
+    <input type="hidden" name="is_until_given" value="{@is_until_given}"/>
+  }
   <small class="muted">
     "Leave “Until” blank if it's still going on. "
-    <button type="button" class="link" on.click={@draft.during.end.set(Clock.now().round_down(1m))}>
-      "Set it to now"
-    </button>
+    <button type="button" class="link" on.click={set_to_now()}>"Set it to now"</button>
   </small>
   if @draft.compartment.value() is some(compartment)
       and @draft.during.value() is some(during)
       and during.is_in_order() {
-    <Preview compartment={compartment} during={during}/>
+    <Preview compartment={compartment} during={during} is_until_given={@is_until_given}/>
   }
 }
 
-view Preview(compartment: Compartment, during: Span) {
-  live reach = Server.tracing.preview(compartment, during)
+view Preview(compartment: Compartment, during: Span, is_until_given: Bool) {
+  live reach = Server.tracing.preview(compartment, during, is_until_given: is_until_given)
 
   <p class="alert preview" role="status">
     match @reach {
