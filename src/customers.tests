@@ -1,0 +1,90 @@
+// Names that differ only in capitals, or in spaces at the ends, are one customer on every screen.
+import calls { Edit }
+import test_tabs { BrowserTab, css }
+import server/scenarios { TestClient, wait }
+import ../share/linen { Customer, Linen }
+import ./faults { begin_fault, dry_pump, run_two_loads }
+import ./holds { decide_on }
+import ./load_corrections { Details, details_of }
+import ./main { play }
+import ./people { engineer, lead, operator }
+import ./screens { rows }
+
+with scenarios, test_tabs
+
+fn correct_customer(member: TestClient, number: Int, customer: Customer) {
+  was = details_of(member, number)
+  corrected = Details { ..was, linen: was.linen.map(load => Linen { ..load, customer }) }
+  _ = member.send(Server.load_corrections.correct(number, Edit.of(was, corrected), "Wrong tag"))
+}
+
+// Holds one load as "Harbor Hotel", and one as "harbor hotel". Returns the operator.
+fn hold_two_spellings() -> TestClient {
+  ann = operator("ann")
+  run_two_loads(ann)
+  _ = engineer("ed").send(Server.faults.record(dry_pump(1, "10:01", none)))
+  correct_customer(ann, 2, "harbor hotel")
+  ann
+}
+
+// Opens the filter, and returns each name that it offers, with its number of loads.
+fn open_filter(tab: BrowserTab) -> List<Text> {
+  tab.click("Filter by Customer")
+  tab.texts(css("main .row label"))
+}
+
+fn loads_shown(tab: BrowserTab) -> List<Text> { tab.texts(css(".loads a[href^='/loads/']")) }
+
+test "a name that's corrected to another spelling of a customer is that customer" {
+  play(() => {
+    _ = hold_two_spellings()
+    tab = lead().open_tab("/faults")
+    expect tab.texts(css(".faults small"))[1] == "2 loads for Harbor Hotel"
+    begin_fault(tab, "1 · Pre-wash", "10:01")
+    expect tab.texts(css(".preview")) == ["This touches 2 loads, for Harbor Hotel."]
+    tab.click("Cancel")
+    for screen in ["/holds", "/faults/1"] {
+      tab.visit(screen)
+      expect open_filter(tab) == ["Harbor Hotel 2"]
+      tab.click("Harbor Hotel")
+      expect loads_shown(tab) == ["#1", "#2"]
+    }
+
+    tab.visit("/")
+    expect rows(tab, ".totals", 7) == ["Harbor Hotel | – | – | 90.0 | – | 90.0 | –"]
+    expect tab.has_text(css(".log"), "harbor hotel Was Birch")
+  })
+}
+
+test "a filter keeps its customer when the load with the spelling that was picked has gone" {
+  play(() => {
+    _ = hold_two_spellings()
+    lena = lead()
+    tab = lena.open_tab("/holds")
+    _ = open_filter(tab)
+    tab.click("Harbor Hotel")
+    decide_on(lena, [1], :release)
+    wait(2s)
+    expect loads_shown(tab) == ["#2"]
+  })
+}
+
+test "a customer is suggested even if their name is typed with spaces at the ends" {
+  play(() => {
+    ann = operator("ann")
+    run_two_loads(ann)
+    tab = ann.open_tab("/")
+    tab.type("Customer", each("harbor hotel", " harbor hotel "))
+    expect tab.texts(css("[role=option]")) == ["Harbor Hotel"]
+  })
+}
+
+test "a name's capitals can still be corrected" {
+  play(() => {
+    ann = hold_two_spellings()
+    correct_customer(ann, 1, "HARBOR Hotel")
+    tab = ann.open_tab("/holds")
+    expect tab.texts(css(".loads tbody :nth-child(3)")) == ["HARBOR Hotel", "harbor hotel"]
+    expect open_filter(tab) == ["HARBOR Hotel 2"]
+  })
+}
