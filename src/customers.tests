@@ -3,12 +3,14 @@ import calls { Edit }
 import test_tabs { BrowserTab, css }
 import server/scenarios { TestClient, wait }
 import ../share/linen { Customer, Linen }
-import ./faults { begin_fault, dry_pump, run_two_loads }
+import ./faults { begin_fault, clock, dry_pump, run_two_loads }
 import ./holds { decide_on }
 import ./load_corrections { Details, details_of }
+import ./loads { towels }
 import ./main { play }
 import ./people { engineer, lead, operator }
 import ./screens { rows }
+import ./tracing
 
 with scenarios, test_tabs
 
@@ -86,5 +88,73 @@ test "a name's capitals can still be corrected" {
     tab = ann.open_tab("/holds")
     expect tab.texts(css(".loads tbody :nth-child(3)")) == ["HARBOR Hotel", "harbor hotel"]
     expect open_filter(tab) == ["HARBOR Hotel 2"]
+  })
+}
+
+// Each row is one customer. An accent makes another customer.
+const spellings: List<List<Customer>> = [
+  ["Cafe Elan", "cafe elan", "CAFE ELAN ", " Cafe Elan"],
+  ["Café Élan", "café élan", "CAFÉ ÉLAN ", " Café Élan"],
+  ["Harbor Hotel", "harbor hotel", "HARBOR HOTEL ", " Harbor Hotel"],
+]
+
+type Whose = Int where 0 <= it <= 2
+type Spelling = Int where 0 <= it <= 3
+type WayIn = corrected | recorded | missed
+data Typed { whose: Whose, spelling: Spelling, way_in: WayIn }
+
+// A scene gets few runs, so each has enough loads for their spellings to clash.
+type TypedLoads = List<Typed> where 8 <= it.size <= 20
+
+fn enter(ann: TestClient, typed: Typed) {
+  name = spellings[typed.whose][typed.spelling]
+  match typed.way_in {
+    :corrected => correct_customer(ann, ann.send(Server.loads.record(towels("Birch"))), name)
+    :recorded => _ = ann.send(Server.loads.record(towels(name)))
+    :missed => {
+      missed = Details { at: clock("08:30"), linen: towels(name) }
+      _ = ann.send(Server.load_corrections.add_missed(missed))
+    }
+  }
+}
+
+// The customer whose name a text begins with.
+fn whose(shown: Str) -> Int {
+  spellings.find_where(row => row.any(name => shown.trim().starts_with(name.trim())))
+    else panic("that's nobody's name")
+}
+
+test "every list and filter has each customer once, with all of their loads" (typed: TypedLoads) {
+  set_time_limit(3m)
+  play(() => {
+    lena = lead()
+    for load in typed { enter(lena, load) }
+    fault = dry_pump(1, "08:00", none)
+    _ = lena.send(Server.faults.record(fault))
+    present: List<Int> = [0, 1, 2].filter(customer => typed.any(load => load.whose == customer))
+
+    tab = lena.open_tab("/")
+    lists = [
+      lena.send(Server.loads.customers()),
+      lena.send(Server.tracing.preview(1, fault.during)).customers,
+      lena.send(Server.tracing.faults(none)).faults[0].reach.customers,
+      rows(tab, ".totals", 7),
+      rows(lena.open_tab("/faults/1"), ".totals", 7),
+    ]
+    for names in lists { expect names.map(name => whose(name)).sorted() == present }
+
+    for screen in ["/holds", "/faults/1"] {
+      tab.visit(screen)
+      offered = open_filter(tab)
+      expect offered.map(option => whose(option)).sorted() == present
+      for option in offered {
+        theirs = List.filled_by(typed.size, i => i).filter(i => typed[i].whose == whose(option))
+        (name, count) = option.cut_last(' ')
+        expect count?.to_int() == theirs.size
+        tab.click(name)
+        expect loads_shown(tab).sorted() == theirs.map(i => "#{i + 1}").sorted()
+        tab.click(name)
+      }
+    }
   })
 }
