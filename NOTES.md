@@ -26,7 +26,8 @@ Holds:
 - A backdated fault holds its loads at once, even those that are already out, or are from an earlier shift.
 - No hold ends except by a lead's hand.
 
-Weights:
+Customers and weights:
+- Names that differ only in capitals, or in spaces at the ends, are one customer on every screen. Each list and filter has a customer once, with all of their loads.
 - Linen goes round again only on the lead's order, and once for each order.
 - Rewashing never counts a customer's weight twice.
 
@@ -44,5 +45,5 @@ Weights:
 - A decision on several loads is saved for all of them or none, and for none if one has changed since the lead chose it.
 - Linen is weighed in the shift in which it first went in, by how its latest trip stands. So an earlier shift's totals can still change.
 - Released linen counts as washed once it's out. Linen counts as rewashed from when it goes back in.
-- Customers' names that differ only in capitals, or in spaces at the ends, are one customer.
+- A new load takes its customer's latest spelling from the last 1,000 loads. A correction is saved as it's typed, so capitals can be put right. Each load shows its own spelling, and a list of customers shows that of the first load it covers.
 - The sample can only go into an empty log, is in the lead's name, and can't be removed.

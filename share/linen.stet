@@ -1,4 +1,5 @@
 // What an operator says about a load.
+import unicode
 
 pub type Kilos = Decimal(1)
 
@@ -7,6 +8,20 @@ pub type Weight = Kilos where 0.0 < it <= 100.0, "Enter a weight from 0.1 to 100
 
 pub type Customer = Text
   where not it.is_blank() and it.char_count() <= 60, "Enter a customer, in up to 60 characters."
+
+// Each customer's first spelling among these names, by the key that all of its spellings share.
+pub fn distinct_customers(names: [Customer]) -> Map<Text, Customer> {
+  claim every name in names { result.has(unicode.name_key(name)) }
+  claim every key, name in result { names.has(name) and key == unicode.name_key(name) }
+
+  var customers = Map<Text, Customer>()
+  for name in names {
+    key = unicode.name_key(name)
+    if not customers.has(key) { customers[key] = name }
+  }
+
+  customers
+}
 
 pub table LinenKind | label: Str {
   sheets            | "Sheets"

@@ -54,7 +54,8 @@ test "a name that's corrected to another spelling of a customer is that customer
 
     tab.visit("/")
     expect rows(tab, ".totals", 7) == ["Harbor Hotel | – | – | 90.0 | – | 90.0 | –"]
-    expect tab.has_text(css(".log"), "harbor hotel Was Birch")
+    expect rows(tab, ".log", 7)[0]
+      == "#2 | 10:03 AM | harbor hotel Was Birch | Towels | 40.0 | Held | ann"
   })
 }
 
@@ -68,6 +69,12 @@ test "a filter keeps its customer when the load with the spelling that was picke
     decide_on(lena, [1], :release)
     wait(2s)
     expect loads_shown(tab) == ["#2"]
+
+    _ = lena.send(Server.loads.record(towels("Juniper")))
+    decide_on(lena, [2], :release)
+    wait(2s)
+    expect loads_shown(tab).is_empty()
+    expect tab.texts(css("main .row label")) == ["Harbor Hotel 0", "Juniper 1"]
   })
 }
 

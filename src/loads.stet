@@ -1,7 +1,7 @@
 // Recording what goes into the tunnel.
 import unicode
 import server/backend { Tx }
-import ../share/linen { Customer, Linen }
+import ../share/linen { Customer, Linen, distinct_customers }
 import ./access
 import ./state { Entry, State }
 import ./timeline
@@ -16,14 +16,8 @@ export query customers(db: State) -> List<Text> {
 
 // Each customer's latest spelling, by the key that all of its spellings share.
 fn recent_customers(db: State) -> Map<Text, Customer> {
-  var names = Map<Text, Customer>()
-  for row in db.loads.all_by(it => it.order).reversed().limit(recent_loads) {
-    load = row.value().facts.contents.own_linen() else continue
-    key = unicode.name_key(load.customer)
-    if not names.has(key) { names[key] = load.customer }
-  }
-
-  names
+  recent = db.loads.all_by(it => it.order).reversed().limit(recent_loads).values()
+  distinct_customers(recent.filter_map(load => load.facts.contents.own_linen()?.customer))
 }
 
 pub fn with_usual_spelling(db: State, load: Linen) -> Linen {

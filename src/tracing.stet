@@ -1,6 +1,7 @@
 // Whose linen each fault touched.
 import server/backend { Now }
 import ../share/fault { Fault }
+import ../share/linen { distinct_customers }
 import ../share/span { Span }
 import ../share/tally { Tally }
 import ../share/washer { Compartment }
@@ -22,13 +23,8 @@ pub data FaultPage { faults: List<TracedFault>, next: Text? }
 const page_size = 50
 
 fn Reach.of(loads: [Load]) -> Reach {
-  var customers = List<Text>()
-  for load in loads {
-    if load.linen is some(linen) and not customers.has(linen.customer) {
-      customers.push(linen.customer)
-    }
-  }
-
+  names = loads.filter_map(load => load.linen?.customer)
+  customers = distinct_customers(names).values().map(name => Text(name))
   Reach { loads: loads.size, held: loads.count(load => load.status == :held), customers }
 }
 

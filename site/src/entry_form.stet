@@ -1,5 +1,6 @@
 // Where an operator records each load as it goes in.
 import text_search
+import unicode
 import widgets/combobox { Combobox }
 import widgets/toasts
 import ../../share/linen { LinenKind }
@@ -37,7 +38,7 @@ fn record_empty() {
 
 view CustomerField(edit text: Text) {
   live known = Server.loads.customers()
-  live matches = (@known else []).filter(name => text_search.contains(name, @text))
+  live matches = (@known else []).filter(name => text_search.contains(name, unicode.trim(@text)))
 
   <div>
     <label>

@@ -1,7 +1,9 @@
 // A table of loads, from which the lead can pick held ones to decide on.
 import fields
-import extra/data_table { column }
-import ../../share/linen { Kilos }
+import locale
+import unicode
+import extra/data_table { FilterOption, column }
+import ../../share/linen { Customer, Kilos, distinct_customers }
 import ../../share/status { Status }
 import ../../src/survey { Load }
 import ./deciding { DecisionButtons }
@@ -10,7 +12,7 @@ import ./words
 data Row {
   number: Int,
   at: Moment,
-  customer: Text,
+  customer: Text,  // the key that all of their spellings share
   kind: Text,
   weight: Kilos?,
   place: Text,
@@ -24,7 +26,7 @@ fn Row.of(load: Load) -> Row {
   Row {
     number: load.number,
     at: load.at,
-    customer: load.linen?.customer else "",
+    customer: unicode.name_key(load.linen?.customer else ""),
     kind: load.linen?.kind.label else "",
     weight: load.linen?.weight,
     place: words.place(load.compartment),
@@ -33,19 +35,37 @@ fn Row.of(load: Load) -> Row {
   }
 }
 
+fn options_for(customers: Map<Text, Customer>) -> List<FilterOption> {
+  var options = List<FilterOption>()
+  for key, name in customers {
+    options.push(FilterOption { value: key, label: unicode.trim(name) })
+  }
+
+  locale.sort_by(edit options, option => option.value)
+  options
+}
+
 pub view LoadTable(loads: List<Load>, label: Str, empty: Str, may_decide: Bool) {
+  // A customer who is ticked in the filter keeps their name there, even once their loads have gone.
+  var ticked: List<Customer> = []
+  live customers = distinct_customers(loads.filter_map(load => load.linen?.customer) + @ticked)
   live columns = [
     column("number", "Load"),
     column("at", "Went in"),
-    column("customer", "Customer", filter: true, cell_class: "wrap"),
+    column("customer", "Customer", options: options_for(@customers), cell_class: "wrap"),
     column("kind", "Linen"),
     column("weight", "kg"),
     column("place", "Where"),
     column("status", "Status", cell_class: "card-top"),
     column("holds", "Held by", cell_class: "wrap", has_data: false),
   ]
-  live table =
-    data_table.table(loads.map(Row.of), row => "{row.number}", @columns, selectable: may_decide)
+  live table = data_table.table(
+    loads.map(Row.of),
+    row => "{row.number}",
+    @columns,
+    selectable: may_decide,
+    on.query: @ticked = value.filter_values("customer").filter_map(key => @customers.get(key)),
+  )
 
   <div class="row">
     if not loads.is_empty() { <data_table.Filter table={@table} field="customer"/> }
@@ -62,6 +82,7 @@ pub view LoadTable(loads: List<Load>, label: Str, empty: Str, may_decide: Bool) 
       match field {
         "number" => <a href="/loads/{row.number}">"#{row.number}"</a>
         "at" => "{words.day_and_time(row.at)}"
+        "customer" => "{row.load.linen?.customer else ""}"
         "status" => <StatusBadge status={row.load.status}/>
         "holds" => <Holds load={row.load}/>
         else => "{@table.cell_text(row, field)}"
