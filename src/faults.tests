@@ -6,7 +6,7 @@ import ../share/washer { Compartment }
 import ./account { sign_in_by_form }
 import ./board
 import ./holds { decide_on, held_numbers, hold_three }
-import ./load_corrections { Details }
+import ./load_corrections { Details, move_to }
 import ./loads { towels }
 import ./main { play }
 import ./people { engineer, lead, operator }
@@ -356,5 +356,45 @@ test "an end that was saved on the minute covers that minute only if it's given 
     tab.click("Save correction")
     expect tab.is_visible("Fault 2: Alkali pump dry")
     expect ed.send(Server.tracing.fault_file(2)).loads.size == touched
+  })
+}
+
+// ## Two faults on one load
+
+test "only the lead can end a fault's hold, even on loads that another fault holds" {
+  play(() => {
+    (lena, ed) = (lead(), engineer("ed"))
+    run_two_loads(lena)
+    wait_until(clock("10:20"))
+    dosing = dry_pump(1, "10:01", "10:05")
+    _ = ed.send(Server.faults.record(dosing))
+    _ = ed.send(Server.faults.record(Fault { ..dosing, kind: :other }))
+    was = report_of(ed, 1)
+    expect ed.send(Server.faults.strike_out(1, Seen.of(was), "False alarm")) fails e
+      and e.message.starts_with("That would lift a hold")
+    shorter = Edit.of(was, dry_pump(1, "10:01", "10:02"))
+    expect ed.send(Server.faults.correct(1, shorter, "Checked")) fails e
+      and e.message.starts_with("That would lift a hold")
+
+    water = ed.send(Server.faults.correct(1, Edit.of(was, Fault { ..was, kind: :water }), "A leak"))
+    expect report_of(ed, 1).kind == :water
+    lena.send(Server.faults.strike_out(1, Seen.of(water), "False alarm"))
+    held = lena.send(Server.holds.held())
+    expect held.map(load => load.number) == [1, 2]
+    for load in held { expect load.holds.map(cause => cause.fault) == [2] }
+  })
+}
+
+// The first fault holds both loads whenever load 2 went in. The second misses it after 10:03.
+test "an operator can't move a load out of one fault, even if another still holds it" {
+  play(() => {
+    (ann, ed) = (operator("ann"), engineer("ed"))
+    run_two_loads(ann)
+    wait_until(clock("10:20"))
+    _ = ed.send(Server.faults.record(dry_pump(1, "10:01", none)))
+    _ = ed.send(Server.faults.record(dry_pump(1, "10:01", "10:03")))
+    expect move_to(ann, 2, clock("10:04")) fails e
+      and e.message.starts_with("That would lift a hold")
+    move_to(ann, 2, clock("10:02"))
   })
 }

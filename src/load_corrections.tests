@@ -18,7 +18,7 @@ pub fn strike(member: TestClient, number: Int) {
   member.send(Server.load_corrections.strike_out(number, seen, "Entered twice"))
 }
 
-fn move_to(member: TestClient, number: Int, at: Moment) {
+pub fn move_to(member: TestClient, number: Int, at: Moment) {
   was = details_of(member, number)
   _ = member.send(
     Server.load_corrections.correct(number, Edit.of(was, Details { ..was, at }), "Late")
