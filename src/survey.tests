@@ -3,7 +3,7 @@
 // meets.
 import calls { Edit, Seen }
 import server/saved_state
-import ../share/fault { Fault }
+import ../share/fault { Fault, FaultKind }
 import ../share/linen { Kilos }
 import ../share/roles { Role }
 import ./board
@@ -34,17 +34,25 @@ type Step =
   | fault(Compartment, Ago, Ago?)
   | give_until(u8, Ago?)
   | start_earlier(u8, Ago)
+  | reclassify(u8, FaultKind, Compartment?)
   | mark_fixed(u8)
   | strike_fault(u8)
   | decide(u8, Choice)
   | feed_again(u8)
+
+table usual_role(step: Step) -> Role {
+  :decide(_, _) => :lead
+  :fault(_, _, _) or :give_until(_, _) or :start_earlier(_, _) => :engineer
+  :reclassify(_, _, _) or :mark_fixed(_) or :strike_fault(_) => :engineer
+  else          => :operator
+}
 
 data ModelLoad {
   number: Int,
   at: Int,
   lot: Int?,  // the number that its linen first had, which also gives its customer and weight
   is_struck: Bool = false,
-  cleared_of: List<Int> = [],
+  cleared_of: List<(Int, Int, FaultKind)> = [],  // each fault, as the lead was shown it
   must_rewash: Bool = false,
   repeats: Int? = none,
 }
@@ -52,6 +60,7 @@ data ModelLoad {
 data ModelFault {
   compartment: Int,
   start: Int,
+  kind: FaultKind = :dosing,
   last_minute: Int = forever,  // the minute that was given for Until
   end_saved: Int = forever,    // when that was saved, or when it was marked fixed
   is_struck: Bool = false,
@@ -104,15 +113,31 @@ fn Model.faults_met(self, run: Replay, number: Int) -> List<Int> {
   List.filled_by(@faults.size, id => id).filter(id => run.met.has((number, id)))
 }
 
+fn Model.as_shown(self, id: Int) -> (Int, Int, FaultKind) {
+  (id, @faults[id].compartment, @faults[id].kind)
+}
+
 fn Model.status(self, run: Replay, load: ModelLoad) -> Status {
   met = @faults_met(run, load.number)
   if load.is_struck { return :struck }
   if load.lot is none { return :empty }
   if @loads.any(other => not other.is_struck and other.repeats == load.number) { return :rewashed }
   if load.must_rewash { return :to_rewash }
-  if met.any(id => not load.cleared_of.has(id)) { return :held }
+  if met.any(id => not load.cleared_of.has(@as_shown(id))) { return :held }
   if run.slots.has(some(load.number)) { return :washing }
   if met.is_empty() { :washed } else { :released }
+}
+
+// Each load that's held, once for each fault that holds it.
+fn Model.holds(self) -> List<(Int, Int)> {
+  var found = List<(Int, Int)>()
+  for (number, id) in @replay().met {
+    load = @loads[number - 1]
+    is_cleared = load.must_rewash or load.cleared_of.has(@as_shown(id))
+    if load.lot is not none and not is_cleared { found.push((number, id)) }
+  }
+
+  found
 }
 
 fn Model.add(edit self, at: Int, lot: Int?, repeats: Int? = none) {
@@ -229,6 +254,16 @@ fn take_step(edit db: State, edit model: Model, step: Step) {
       correct_fault(edit db, model, id, report => { report.during.start = moment(start) })
       model.faults[id].start = start
     }
+    :reclassify(which, kind, moved_to) => {
+      id = model.pick_fault(which) else return
+      correct_fault(edit db, model, id, report => {
+        report.kind = kind
+        if moved_to is some(compartment) { report.compartment = compartment }
+      })
+
+      model.faults[id].kind = kind
+      if moved_to is some(compartment) { model.faults[id].compartment = compartment }
+    }
     :mark_fixed(which) => {
       id = model.pick_fault(which) else return
       if model.faults[id].end_saved != forever { return }
@@ -245,7 +280,8 @@ fn take_step(edit db: State, edit model: Model, step: Step) {
       number = model.pick(which, load => model.status(run, load) == :held) else return
       seen: Seen<List<holds.Case>> = Seen.of([case_of(load_file.open(db, number).load)])
       holds.decide(edit db, edit tx, seen, choice, "")
-      model.loads[number - 1].cleared_of = model.faults_met(run, number)
+      model.loads[number - 1].cleared_of =
+        model.faults_met(run, number).map(id => model.as_shown(id))
       model.loads[number - 1].must_rewash = choice == :rewash
     }
     :feed_again(which) => {
@@ -313,6 +349,27 @@ test "the strip, the holds and the totals agree with a model of the tunnel" (
   }
 
   expect_agreement(db, model)
+}
+
+test "a change that isn't the lead's is refused just when a fault would stop holding a load" (
+  steps: Steps,
+) {
+  set_time_limit(3m)
+  var db = State {}, model = Model {}
+  overlapping: List<Step> = [:fault(1, 8, 4), :fault(3, 10, none), :decide(2, :release)]
+  for step in busy_start + overlapping + steps {
+    (before, held) = (copy db, model.holds())
+    take_step(edit db, edit model, step)
+    role = usual_role(step)
+    var tx = saved_state.fake_tx("lena", moment(model.now), role.rank)
+    saved_state.run_rules(before, db, edit tx)
+    still_held = Set.of(model.holds())
+    if role == :lead or held.all(hold => still_held.has(hold)) {
+      expect tx.broken_rule is none
+    } else {
+      expect tx.broken_rule is some(broken) and broken.text().contains("would lift a hold")
+    }
+  }
 }
 
 test "they agree on a backdated fault in each compartment of a full tunnel" {
