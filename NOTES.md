@@ -24,7 +24,7 @@ Holds:
 - A load is held exactly when it sat in a compartment during a fault there, and the lead hasn't cleared it of that fault.
 - A load that sat in a fault's compartment during a minute that the engineer gave for it, before they saved it, is held until the lead clears it.
 - A backdated fault holds its loads at once, even those that are already out, or are from an earlier shift.
-- No hold ends except by a lead's hand.
+- No fault's hold on a load ends except by a lead's hand. Anyone else's change that would stop a fault from holding a load is refused, even if another fault still holds that load. A change after which each fault holds all that it held is saved.
 
 Customers and weights:
 - Names that differ only in capitals, or in spaces at the ends, are one customer on every screen. Each list and filter has a customer once, with all of their loads.

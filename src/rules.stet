@@ -101,7 +101,8 @@ fn is_rewashed_unordered(db: State, number: Int) -> Bool {
   db.loads.count_by(it => it.rewash_of, number) > 0 and not is_ordered
 }
 
+// Each fault's hold on a load counts by itself, whatever else holds that load.
 fn keeps_holds(before: State, after: State) -> Bool {
-  still_held = Set.of(Survey(after).held(after))
-  Survey(before).held(before).all(number => still_held.has(number))
+  still_held = Set.of(Survey(after).holds(after))
+  Survey(before).holds(before).all(hold => still_held.has(hold))
 }

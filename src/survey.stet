@@ -63,6 +63,17 @@ pub fn Survey.held(self, db: State) -> List<Int> {
   @causes.keys().filter(number => @standing_of(db, number)?.status() == :held)
 }
 
+// Every hold, as the number of the load and of the fault that holds it.
+pub fn Survey.holds(self, db: State) -> List<(Int, Int)> {
+  var found = List<(Int, Int)>()
+  for number, _ in @causes {
+    stands = @standing_of(db, number) else continue
+    for cause in stands.holds() { found.push((number, cause.fault)) }
+  }
+
+  found
+}
+
 pub fn Survey.load(self, db: State, number: Int) -> Load {
   record = db.load(number)
   entry = record.facts
