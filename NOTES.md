@@ -1,10 +1,7 @@
 # Notes
 
 ## Open questions
-- **May an engineer's or an operator's correction lift a hold?** The brief says that a load is held exactly when it overlaps a fault, and that only the lead may release it. Shortening a fault, or striking out a load, would free linen without the lead. We took the safer reading: such a correction is refused, and the lead makes it instead.
-- **Does a release cover a fault that's found later?** We say no. It covers the faults that the lead was shown.
-- **Does a shared instant count as overlapping?** We say yes, so a load that leaves a compartment at 10:00:00 is held by a fault there from 10:00:00.
-- **When does a shift end?** The brief doesn't say. The lead starts the next one. If nobody has after 24 hours, the next load or fault does.
+None.
 
 ## Rules that always hold
 Who may do what:
@@ -23,8 +20,10 @@ The log:
 Holds:
 - A load is held exactly when it sat in a compartment during a fault there, and the lead hasn't cleared it of that fault.
 - A load that sat in a fault's compartment during a minute that the engineer gave for it, before they saved it, is held until the lead clears it.
+- A shared instant counts as overlapping, so a load that leaves a compartment at 10:00:00 is held by a fault there from 10:00:00.
+- A release covers just the faults that the lead was shown, and not one that's found later.
 - A backdated fault holds its loads at once, even those that are already out, or are from an earlier shift.
-- No fault's hold on a load ends except by a lead's hand. Anyone else's change that would stop a fault from holding a load is refused, even if another fault still holds that load. A change after which each fault holds all that it held is saved.
+- No fault's hold on a load ends except by a lead's hand, so only the lead's correction may lift one. Anyone else's change that would stop a fault from holding a load is refused, even if another fault still holds that load. A change after which each fault holds all that it held is saved.
 
 Customers and weights:
 - Names that differ only in capitals, or in spaces at the ends, are one customer on every screen. Each list and filter has a customer once, with all of their loads.
@@ -43,6 +42,7 @@ Customers and weights:
 - An order to rewash clears a load of every fault. It can go back in once it's out, and gets a new number, under which it can be held again.
 - The lead can take back a decision until the rewash has gone in. A load can't be struck out while it has an order to rewash.
 - A decision on several loads is saved for all of them or none, and for none if one has changed since the lead chose it.
+- The lead ends a shift by starting the next. If nobody has after 24 hours, the next load or fault does.
 - Linen is weighed in the shift in which it first went in, by how its latest trip stands. So an earlier shift's totals can still change.
 - Released linen counts as washed once it's out. Linen counts as rewashed from when it goes back in.
 - A new load takes its customer's latest spelling from the last 1,000 loads. A correction is saved as it's typed, so capitals can be put right. Each load shows its own spelling, and a list of customers shows that of the first load it covers.

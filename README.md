@@ -1,6 +1,6 @@
 # Tunnel log
 
-A shared shift log for a laundry's tunnel washer. Operators record each load as it goes in, and engineers record faults, often afterward. From those two lists it works out what's in each of the 12 compartments, which loads a fault holds, and each customer's weight. The shift lead releases held loads or has them rewashed. NOTES.md has the rules, and the open questions.
+A shared shift log for a laundry's tunnel washer. Operators record each load as it goes in, and engineers record faults, often afterward. From those two lists it works out what's in each of the 12 compartments, which loads a fault holds, and each customer's weight. The shift lead releases held loads or has them rewashed. NOTES.md has the rules.
 
     ADMIN_NAME=Lena ADMIN_EMAIL=lena@example.com ADMIN_PASSWORD=choose-your-own stet run --watch
 
@@ -12,13 +12,15 @@ Open http://127.0.0.1:8081, and sign in with those as the first shift lead. An e
 | Only operators and leads log loads, only engineers and leads log faults, and only a lead releases a load, orders a rewash or ends a shift early | Proved for every mutation |
 | Nothing is erased, and a correction keeps the original | Proved for every mutation. That the screens show the original is only tested |
 | Each load pushes the others one along, and a fault touches just the loads that sat in its compartment during it | Proved for any list of pushes. Reading the right pushes from the log is only tested |
+| An Until covers the whole of its minute up to when it's saved, and none of the next | Proved for the function that works out the end. That a new fault, a correction and the preview use it, and that an Until that's left alone stays exact, are only tested |
 | A load is held exactly when a fault touched it that it hasn't been cleared of, and it doesn't count as washed unless it was released from each one | Proved for the function that decides. Finding its faults and the lead's latest decision is only tested |
 | A customer's totals count each load that they're given once, and a rewash adds nothing | Proved for the adding up. Picking a shift's loads, and following each to its latest rewash, are only tested |
-| No hold ends except by a lead's hand. Linen goes round again only on the lead's order, once for each. Nobody writes in someone else's name | Checked at every change, which isn't saved if it breaks one, and tested |
+| Names that differ only in capitals, or in spaces at the ends, are one customer | Proved for the adding up and for the function that lists customers, given that Stet's `unicode.name_key` matches such names. That each screen's lists and filters agree is only tested |
+| No fault's hold on a load ends except by a lead's hand. Linen goes round again only on the lead's order, once for each. Nobody writes in someone else's name | Checked at every change, which isn't saved if it breaks one, and tested |
 | Simultaneous entries get one order, and a lost reply or a crash doesn't add a load twice | Tested |
 | A visitor sees none of the log, and only a lead sees email addresses | Tested |
 
-src/survey.tests covers the joins between the proved parts, by playing made-up shifts through the mutations and through a plain model of the tunnel. The proofs take the store's word for how it keeps rows. Nothing about the page is proved.
+src/survey.tests covers the joins between the proved parts, by playing made-up shifts through the mutations and through a plain model of the tunnel. The model also says which changes only a lead may make. The proofs take the store's word for how it keeps rows. Nothing about the page is proved.
 
 ## Finding your way
 - src/state.stet is what's saved, src/rules.stet says how it may change, and src/access.stet says who may do what. The whole crew may read every table, so none is private.
