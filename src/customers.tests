@@ -88,6 +88,17 @@ test "a customer is suggested even if their name is typed with spaces at the end
   })
 }
 
+test "sorting the log by customer keeps their spellings together" {
+  play(() => {
+    ann = operator("ann")
+    run_two_loads(ann)
+    correct_customer(ann, ann.send(Server.loads.record(towels("Cedar"))), " harbor hotel")
+    tab = ann.open_tab("/")
+    tab.click("Customer or fault")
+    expect tab.texts(css(".log tbody a"))[0] == "#2"
+  })
+}
+
 test "a name's capitals can still be corrected" {
   play(() => {
     ann = hold_two_spellings()
