@@ -1,6 +1,7 @@
 // A shift's loads and faults in one table, the newest first.
 import fields
 import locale
+import unicode
 import extra/data_table { column }
 import ../../share/linen { Kilos }
 import ../../src/load_corrections { Details }
@@ -29,7 +30,7 @@ fn load_row(logged: LoggedLoad) -> Row {
   Row {
     id: "#{load.number}",
     at: load.at,
-    title: load.linen?.customer else "Empty pocket",
+    title: unicode.trim(load.linen?.customer else "Empty pocket"),
     kind: load.linen?.kind.label else "",
     weight: load.linen?.weight,
     status: load.status.label,
