@@ -38,6 +38,17 @@ pub fn Standing.status(self) -> Status {
     every cause in @causes { @verdict is some(:release(released)) and released.has(cause) }
   }
 
+  // An order to rewash stands until the linen has gone back in.
+  spec is_ordered = @verdict is some(:rewash)
+  claim (result == :to_rewash) == (is_ordered and not @went_in_again)
+  claim (result == :rewashed) == (is_ordered and @went_in_again)
+
+  // Any other load is washing until it's out of the tunnel, and only then is it washed.
+  spec is_fit = not is_ordered and every cause in @causes { is_cleared(@verdict, cause) }
+  claim (result == :washing) == (is_fit and not @is_out)
+  claim (result == :washed) == (is_fit and @is_out and @causes.is_empty())
+  claim (result == :released) == (is_fit and @is_out and not @causes.is_empty())
+
   if not @holds().is_empty() { return :held }
   if @verdict is some(:rewash) {
     return if @went_in_again { :rewashed } else { :to_rewash }

@@ -66,6 +66,20 @@ fn add_up(lines: [Line]) -> Map<Text, Tally> {
       == lines.sum(line => if line.outcome == :held { brought_in(line, customer) } else { 0 })
   }
 
+  // Linen that's waiting to go back in isn't mixed up with linen that's on its way through.
+  claim every customer: Text {
+    (result.get(customer)?.to_rewash.units else 0)
+      == lines.sum(line => if line.outcome == :to_rewash { brought_in(line, customer) } else { 0 })
+  }
+
+  claim every customer: Text {
+    (result.get(customer)?.washing.units else 0)
+      == lines.sum(line => if line.outcome == :washing { brought_in(line, customer) } else { 0 })
+  }
+
+  // Each tally is in the name of the customer whose weight it has.
+  claim every customer, sum in result { unicode.name_key(sum.customer) == customer }
+
   // Their rewashed weight has each load once, however often it went round.
   claim every customer: Text {
     (result.get(customer)?.rewashed.units else 0)
