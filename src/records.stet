@@ -53,6 +53,12 @@ pub fn Record.follows<T: Equal>(self, earlier: Record<T>, writer: Str) -> Bool {
     and (@strike is none or @strike?.stamp.by == writer)
 }
 
+pub fn Record.is_all_by(self, writer: Str) -> Bool {
+  @recorded.by == writer
+    and @corrections.all(correction => correction.stamp.by == writer)
+    and (@strike is none or @strike?.stamp.by == writer)
+}
+
 const year = 24h * 366
 
 // Refuses a time that someone typed, unless it could be when something happened.

@@ -47,11 +47,15 @@ pub State is saved_state.Stored {
       tx.keeps_rule("nothing is erased, and a correction keeps the original", is_all_kept)
     proved require nothing_erased
 
+    // The rule above covers what's added to an entry that was already there.
+    in_own_name =
+      tx.keeps_rule("nobody writes in someone else's name", is_all_by(before, after, tx.user_id))
+    proved require in_own_name
+
     // ## Checked at every change
 
     same_names = names.all_changes(before.names, (_, _, _) => false)
     tx.guard_rule("only a lead names people", same_names or is_lead)
-    tx.guard_rule("nobody writes in someone else's name", is_all_by(before, after, tx.user_id))
     tx.guard_rule(
       "linen goes round again only on the lead's order",
       rewashes_are_ordered(before, after),
@@ -70,10 +74,14 @@ fn is_kept<T: Equal>(was: Record<T>?, now: Record<T>?, writer: Str) -> Bool {
 }
 
 fn is_all_by(before: State, after: State, writer: Str) -> Bool {
-  after.loads.all_new_values(before.loads, load => load.recorded.by, id => id == writer)
-    and after.faults.all_new_values(before.faults, report => report.recorded.by, id => id == writer)
+  after.loads.all_changes(before.loads, (_, was, now) => is_old_or_by(was, now, writer))
+    and after.faults.all_changes(before.faults, (_, was, now) => is_old_or_by(was, now, writer))
     and after.decisions.all_new_values(before.decisions, made => made.stamp.by, id => id == writer)
     and after.shifts.all_new_values(before.shifts, shift => shift.started.by, id => id == writer)
+}
+
+fn is_old_or_by<T>(was: Record<T>?, now: Record<T>?, writer: Str) -> Bool {
+  was is not none or (now is some(record) and record.is_all_by(writer))
 }
 
 // This could be broken by a change to a rewash, to the load that it repeats, or to that load's

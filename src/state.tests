@@ -70,6 +70,22 @@ test "nobody writes in someone else's name" {
   expect not is_allowed("bo", :lead, db => db.add_decision(1, rewash_by("ann")))
   expect not is_allowed("bo", :lead, db => db.faults.put(2, fault_by("ann")))
   expect not is_allowed("bo", :lead, db => db.loads.put(2, load_by("ann")))
+  expect not is_allowed("bo", :lead, db => db.start_shift(shift_by("ann")))
+}
+
+test "a new entry can't come with a correction or a strike in someone else's name" {
+  stamp = Stamp { by: each("ann", "bo"), at: Moment.epoch() }
+  var load = load_by("bo"), report = fault_by("bo")
+  if each(false, true) {
+    load.strike_out("Entered twice", stamp)
+    report.strike_out("False alarm", stamp)
+  } else {
+    load.correct(Entry { ..load.facts, contents: :empty }, "Wrong button", stamp)
+    report.correct(Fault { ..report.facts, kind: :water }, "Wrong kind", stamp)
+  }
+
+  expect is_allowed("bo", :lead, db => db.loads.put(2, load)) == (stamp.by == "bo")
+  expect is_allowed("bo", :lead, db => db.faults.put(2, report)) == (stamp.by == "bo")
 }
 
 test "nothing is erased, and a correction keeps the original" {
