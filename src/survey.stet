@@ -3,6 +3,7 @@ import ../share/linen { Linen }
 import ../share/span { Span }
 import ../share/status { Status }
 import ../share/washer { Compartment }
+import ./meaning
 import ./standing { Cause, Standing }
 import ./state { State }
 import ./timeline
@@ -43,7 +44,20 @@ pub fn Survey.new(db: State) -> Survey {
 }
 
 fn touched(db: State, compartment: Compartment, during: Span) -> List<Int> {
-  tunnel.touched(timeline.around(db, during), compartment, during)
+  // It reads only a stretch of the log, but finds just what the whole log would show.
+  claim if during.is_in_order() {
+    every load: Int {
+      result.has(load) == meaning.sat_in(db.loads, load, compartment, during)
+    }
+  }
+
+  pushes = timeline.around(db, during)
+  loads = tunnel.touched(pushes, compartment, during)
+  proof if during.is_in_order() {
+    meaning.a_stretch_shows_all(db.loads, pushes, compartment, during)
+  }
+
+  loads
 }
 
 // An empty pocket or a struck entry has no standing, since there's no linen to hold.

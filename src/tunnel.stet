@@ -33,7 +33,7 @@ pub fn stay(pushes: [Push], index: Size, compartment: Compartment) -> Span? {
   Span { start: arrival.at, end: pushes.get(index + compartment)?.at }
 }
 
-fn sat_in(pushes: [Push], index: Size, compartment: Compartment, during: Span) -> Bool {
+pub fn sat_in(pushes: [Push], index: Size, compartment: Compartment, during: Span) -> Bool {
   stay(pushes, index, compartment) is some(there) and there.overlaps(during)
 }
 
