@@ -3,6 +3,7 @@ import calls { Seen }
 import server/backend { Tx }
 import ../share/linen { Linen }
 import ./access
+import ./meaning
 import ./standing { Cause, Verdict }
 import ./state { Decision, Note, State }
 import ./survey { Load, Survey }
@@ -15,6 +16,16 @@ pub type Choice = release | rewash
 
 // Every held load, from any shift, in the order that they went in.
 export query held(db: State) -> List<Load> {
+  claim if succeeds {
+    every number: Int {
+      result.any(load => load.number == number) == meaning.is_held(db, number)
+    }
+  }
+
+  claim if succeeds {
+    every load in result { load.has_true_holds(db) }
+  }
+
   known = Survey(db)
   known.held(db).map(number => known.load(db, number)).sorted_by(load => (load.at, load.number))
 }

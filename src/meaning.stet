@@ -3,13 +3,17 @@
 part proofs/order
 
 import server/store
+import ../share/fault { Fault }
 import ../share/span { Span }
 import ../share/washer { Compartment }
 import ./records { Record }
-import ./state { Entry, LoadIndexes }
+import ./standing { Cause, Verdict, is_cleared }
+import ./state { Decision, Entry, LoadIndexes, State }
 import ./tunnel { Push }
 
 pub type Loads = store.Table<Int, Record<Entry>, store.InMemory, LoadIndexes>
+pub type Faults = store.Table<Int, Record<Fault>>
+pub type Decisions = store.Table<(Int, Int), Decision>
 
 // ## The tunnel
 
@@ -58,4 +62,60 @@ pub spec fn sat_in(loads: Loads, load: Int, compartment: Compartment, during: Sp
   any i, push in pushes {
     push.load == load and stood_after(pushes, i + compartment, during)
   }
+}
+
+// Whether a load is in a compartment now.
+pub spec fn is_in(loads: Loads, load: Int, compartment: Compartment) -> Bool {
+  pushes = all_pushes(loads)
+  compartment <= pushes.size and pushes[pushes.size - compartment].load == load
+}
+
+pub spec fn is_out(loads: Loads, load: Int) -> Bool {
+  every compartment: Compartment { not is_in(loads, load, compartment) }
+}
+
+// ## Holds
+
+pub spec fn has_linen(loads: Loads, number: Int) -> Bool {
+  loads.row(number) is some(load) and load.strike is none and load.facts.contents is not :empty
+}
+
+// The cause is a fault as it now stands, and the load sat in its compartment during it.
+pub spec fn was_touched(loads: Loads, faults: Faults, load: Int, cause: Cause) -> Bool {
+  faults.row(cause.fault) is some(report)
+    and report.strike is none
+    and report.facts.compartment == cause.compartment
+    and report.facts.kind == cause.kind
+    and sat_in(loads, load, report.facts.compartment, report.facts.during)
+}
+
+pub spec fn latest_verdict(decisions: Decisions, load: Int) -> Verdict? {
+  count = decisions.count_in(:under(load))
+  if count > Int.max_value() { none } else { decisions.row((load, count - 1))?.verdict }
+}
+
+pub spec fn is_held_by(db: State, load: Int, cause: Cause) -> Bool {
+  has_linen(db.loads, load)
+    and was_touched(db.loads, db.faults, load, cause)
+    and not is_cleared(latest_verdict(db.decisions, load), cause)
+}
+
+// A load is held exactly when it overlaps a fault and hasn't been cleared.
+pub spec fn is_held(db: State, load: Int) -> Bool {
+  opaque
+  any cause: Cause { is_held_by(db, load, cause) }
+}
+
+// ## Rewashes
+
+pub spec fn repeats(loads: Loads, again: Int, earlier: Int) -> Bool {
+  loads.row(again) is some(load) and load.strike is none and load.facts.contents == :rewash(earlier)
+}
+
+pub spec fn went_in_again(loads: Loads, load: Int) -> Bool {
+  any again: Int { repeats(loads, again, load) }
+}
+
+pub spec fn is_ordered_rewashed(db: State, load: Int) -> Bool {
+  has_linen(db.loads, load) and latest_verdict(db.decisions, load) is some(:rewash)
 }

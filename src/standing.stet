@@ -13,7 +13,7 @@ pub type Verdict = release(List<Cause>) | rewash | undo
 // All that decides how a load of linen stands. `verdict` is the lead's latest.
 pub data Standing { causes: List<Cause>, verdict: Verdict?, is_out: Bool, went_in_again: Bool }
 
-spec fn is_cleared(verdict: Verdict?, cause: Cause) -> Bool {
+pub spec fn is_cleared(verdict: Verdict?, cause: Cause) -> Bool {
   verdict is some(:rewash) or (verdict is some(:release(released)) and released.has(cause))
 }
 

@@ -8,6 +8,7 @@ import server/store
 import ../share/fault { Fault }
 import ../share/linen { Linen }
 import ../share/roles { Role }
+import ./meaning
 import ./records { Record, Stamp }
 import ./standing { Verdict }
 import ./survey { Survey }
@@ -95,7 +96,11 @@ pub fn State.linen_of(self, number: Int) -> Linen? {
 }
 
 // The number under which a load went in again, if it has.
-pub fn State.rewashed_as(self, number: Int) -> Int? { @loads.find(it => it.rewash_of, number)?.0 }
+pub fn State.rewashed_as(self, number: Int) -> Int? {
+  claim every again: Int { (result == again) == meaning.repeats(@loads, again, number) }
+
+  @loads.find(it => it.rewash_of, number)?.0
+}
 
 pub fn State.fault(self, number: Int) -> Record<Fault> {
   @faults.get(number) else fail calls.not_found("There's no fault {number}.")
@@ -115,6 +120,8 @@ pub fn State.decisions_on(self, load: Int) -> List<Decision> {
 
 // The lead's latest word on a load, which is the only one that counts.
 pub fn State.verdict_on(self, load: Int) -> Verdict? {
+  claim result == meaning.latest_verdict(@decisions, load)
+
   @decisions.get((load, @decisions.count_under(load) - 1))?.verdict
 }
 

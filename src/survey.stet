@@ -3,7 +3,7 @@ import ../share/linen { Linen }
 import ../share/span { Span }
 import ../share/status { Status }
 import ../share/washer { Compartment }
-import ./meaning
+import ./meaning { Faults, Loads, has_linen, is_held, is_held_by, was_touched }
 import ./standing { Cause, Standing }
 import ./state { State }
 import ./timeline
@@ -22,25 +22,65 @@ pub data Load {
   decisions: Int,       // how many the lead has made about it
 }
 
+// Whether this says what the log does about the load's holds.
+pub spec fn Load.has_true_holds(self, db: State) -> Bool {
+  (@status == :held) == is_held(db, @number)
+    and every cause: Cause { @holds.has(cause) == is_held_by(db, @number, cause) }
+}
+
 // What it takes to describe any load, gathered once for a whole query.
 pub type Survey {
   pub readonly inside: List<Push>,
   causes: Map<Int, List<Cause>>,  // by the number of the load that they touched
 }
 
+// Whether this was gathered from these very rows.
+pub spec fn Survey.is_of(self, loads: Loads, faults: Faults) -> Bool {
+  opaque
+  all = meaning.all_pushes(loads)
+  @inside == all[max(0, all.size - washer.compartment_count)..] and every load: Int {
+    every cause: Cause {
+      lists(@causes, load, cause) == was_touched(loads, faults, load, cause)
+    }
+  }
+}
+
+spec fn lists(causes: Map<Int, List<Cause>>, load: Int, cause: Cause) -> Bool {
+  causes.get(load) is some(listed) and listed.has(cause)
+}
+
 pub fn Survey.new(db: State) -> Survey {
+  claim result.is_of(db.loads, db.faults)
+
   var causes = Map<Int, List<Cause>>()
   for row in db.faults.all() {
+    invariant every load: Int {
+      every cause: Cause {
+        lists(causes, load, cause)
+          == (not _rest.rows_left().has(cause.fault)
+            and was_touched(db.loads, db.faults, load, cause))
+      }
+    }
+
     record = row.value()
     if record.strike is not none { continue }
     report = record.facts
     cause = Cause { fault: row.key(), compartment: report.compartment, kind: report.kind }
-    for number in touched(db, report.compartment, report.during) {
-      causes.get_or_insert(number, []).push(cause)
-    }
+    add_cause(edit causes, touched(db, report.compartment, report.during), cause)
   }
 
   Survey { inside: timeline.inside(db), causes }
+}
+
+fn add_cause(edit causes: Map<Int, List<Cause>>, loads: [Int], added: Cause) {
+  claim every load: Int {
+    every cause: Cause {
+      lists(causes, load, cause)
+        == (lists(old causes, load, cause) or (cause == added and loads.has(load)))
+    }
+  }
+
+  for load in loads { causes.get_or_insert(load, []).push(added) }
 }
 
 fn touched(db: State, compartment: Compartment, during: Span) -> List<Int> {
@@ -60,25 +100,62 @@ fn touched(db: State, compartment: Compartment, during: Span) -> List<Int> {
   loads
 }
 
+fn Survey.compartment_of(self, db: State, number: Int) -> Compartment? {
+  proved require @is_of(db.loads, db.faults)
+  claim every compartment: Compartment {
+    (result == compartment) == meaning.is_in(db.loads, number, compartment)
+  }
+
+  tunnel.compartment_of(@inside, number)
+}
+
 // An empty pocket or a struck entry has no standing, since there's no linen to hold.
 fn Survey.standing_of(self, db: State, number: Int) -> Standing? {
-  record = try db.loads.get(number)
-  if record.strike is not none or record.facts.contents is :empty { return none }
+  proved require @is_of(db.loads, db.faults)
+  claim (result is not none) == has_linen(db.loads, number)
+  claim if result is some(stands) {
+    stands.verdict == meaning.latest_verdict(db.decisions, number)
+      and stands.is_out == meaning.is_out(db.loads, number)
+      and stands.went_in_again == meaning.went_in_again(db.loads, number)
+      and every cause: Cause {
+        stands.causes.has(cause) == was_touched(db.loads, db.faults, number, cause)
+      }
+  }
+
+  is_void =
+    try db.loads.read(number, load => load.strike is not none or load.facts.contents is :empty)
+  if is_void { return none }
   Standing {
     causes: @causes.get(number) else [],
     verdict: db.verdict_on(number),
-    is_out: tunnel.compartment_of(@inside, number) is none,
+    is_out: @compartment_of(db, number) is none,
     went_in_again: db.rewashed_as(number) is not none,
   }
 }
 
 // The numbers of all the loads that are held.
 pub fn Survey.held(self, db: State) -> List<Int> {
-  @causes.keys().filter(number => @standing_of(db, number)?.status() == :held)
+  proved require @is_of(db.loads, db.faults)
+  claim every load: Int { result.has(load) == is_held(db, load) }
+
+  prove every load: Int {
+    if is_held(db, load) { @causes.has(load) }
+  }
+
+  @causes.keys().filter(number => @finds_held(db, number))
+}
+
+fn Survey.finds_held(self, db: State, number: Int) -> Bool {
+  proved require @is_of(db.loads, db.faults)
+  claim result == is_held(db, number)
+
+  @standing_of(db, number)?.status() == :held
 }
 
 // Every hold, as the number of the load and of the fault that holds it.
 pub fn Survey.holds(self, db: State) -> List<(Int, Int)> {
+  proved require @is_of(db.loads, db.faults)
+
   var found = List<(Int, Int)>()
   for number, _ in @causes {
     stands = @standing_of(db, number) else continue
@@ -89,6 +166,35 @@ pub fn Survey.holds(self, db: State) -> List<(Int, Int)> {
 }
 
 pub fn Survey.load(self, db: State, number: Int) -> Load {
+  proved require @is_of(db.loads, db.faults)
+  claim if succeeds { result.number == number and result.has_true_holds(db) }
+  claim if succeeds {
+    every cause: Cause {
+      result.causes.has(cause)
+        == (has_linen(db.loads, number) and was_touched(db.loads, db.faults, number, cause))
+    }
+  }
+
+  claim if succeeds {
+    every compartment: Compartment {
+      (result.compartment == compartment) == meaning.is_in(db.loads, number, compartment)
+    }
+  }
+
+  // Linen is fit to go just when it's out of the tunnel, isn't held, and isn't to go round again.
+  spec is_ordered = meaning.is_ordered_rewashed(db, number)
+  spec is_fit = has_linen(db.loads, number) and not is_held(db, number) and not is_ordered
+  claim if succeeds {
+    (result.status is :washed | :released) == (is_fit and meaning.is_out(db.loads, number))
+  }
+
+  spec is_back_in = meaning.went_in_again(db.loads, number)
+  claim if succeeds {
+    (result.status == :to_rewash) == (is_ordered and not is_back_in)
+  }
+
+  claim if succeeds { (result.status == :rewashed) == (is_ordered and is_back_in) }
+
   record = db.load(number)
   entry = record.facts
   stands = @standing_of(db, number)
@@ -97,7 +203,7 @@ pub fn Survey.load(self, db: State, number: Int) -> Load {
     at: entry.at,
     linen: db.linen_of(number),
     rewash_of: entry.contents.rewash_of(),
-    compartment: tunnel.compartment_of(@inside, number),
+    compartment: @compartment_of(db, number),
     status: stands?.status() else if record.strike is none { :empty } else { :struck },
     causes: stands?.causes else [],
     holds: stands?.holds() else [],
@@ -107,6 +213,8 @@ pub fn Survey.load(self, db: State, number: Int) -> Load {
 
 // The loads of linen that sat in a compartment at any time in a span.
 pub fn Survey.linen_in(self, db: State, compartment: Compartment, during: Span) -> List<Load> {
+  proved require @is_of(db.loads, db.faults)
+
   touched(db, compartment, during)
     .map(number => @load(db, number))
     .filter(load => load.linen is not none)

@@ -11,6 +11,8 @@ data Line { contents: Contents, outcome: Status, went_in_again: Bool }
 
 // The tallies of the linen that first went in as these loads, by customer from A to Z.
 pub fn of(db: State, known: Survey, numbers: [Int]) -> List<Tally> {
+  proved require known.is_of(db.loads, db.faults)
+
   lines = numbers
     .filter(number => db.load(number).strike is none)
     .map(number => line_of(db, known, number))
@@ -18,6 +20,8 @@ pub fn of(db: State, known: Survey, numbers: [Int]) -> List<Tally> {
 }
 
 fn line_of(db: State, known: Survey, number: Int) -> Line {
+  proved require known.is_of(db.loads, db.faults)
+
   var latest = number
   while db.rewashed_as(latest) is some(again) { latest = again }
   Line {

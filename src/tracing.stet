@@ -29,11 +29,15 @@ fn Reach.of(loads: [Load]) -> Reach {
 }
 
 fn loads_touched(db: State, known: Survey, saved: Record<Fault>) -> List<Load> {
+  proved require known.is_of(db.loads, db.faults)
+
   if saved.strike is not none { return [] }
   known.linen_in(db, saved.facts.compartment, saved.facts.during)
 }
 
 fn traced(db: State, known: Survey, number: Int) -> TracedFault {
+  proved require known.is_of(db.loads, db.faults)
+
   saved = db.fault(number)
   reach = Reach.of(loads_touched(db, known, saved))
   TracedFault { number, report: saved.facts, is_struck: saved.strike is not none, reach }
@@ -55,10 +59,8 @@ export query ongoing(db: State) -> List<TracedFault> {
 // The most recently recorded come first.
 export query faults(db: State, before: Text?) -> FaultPage {
   known = Survey(db)
-  page = db.faults.all()
-    .reversed()
-    .page(before else "", page_size, (number, _) => traced(db, known, number))
-  FaultPage { faults: page.items, next: page.next }
+  page = db.faults.all().reversed().page(before else "", page_size, (number, _) => number)
+  FaultPage { faults: page.items.map(number => traced(db, known, number)), next: page.next }
 }
 
 // All that's known about one fault.

@@ -19,6 +19,12 @@ pub proof fn a_push_moves_every_load_along(pushes: [Push], compartment: Compartm
 
 // Where a load is after all of these pushes, or none if it isn't in the tunnel.
 pub fn compartment_of(pushes: [Push], load: Int) -> Compartment? {
+  claim if result is some(found) {
+    occupant(pushes, found) == load
+  } else {
+    every compartment: Compartment { occupant(pushes, compartment) != load }
+  }
+
   for compartment in 1..=compartment_count {
     if occupant(pushes, compartment) == load { return compartment }
   }
