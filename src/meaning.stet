@@ -1,5 +1,6 @@
 // What the spec's words mean, in terms of the saved rows. Only claims use these. They read the
 // whole log, with no index, and share no code with the queries that they judge.
+part proofs/holds
 part proofs/order
 
 import server/store
@@ -104,6 +105,22 @@ pub spec fn is_held_by(db: State, load: Int, cause: Cause) -> Bool {
 pub spec fn is_held(db: State, load: Int) -> Bool {
   opaque
   any cause: Cause { is_held_by(db, load, cause) }
+}
+
+// A fault's hold goes on through a correction to its compartment or kind, if it still holds the
+// load.
+pub spec fn fault_holds(db: State, fault: Int, load: Int) -> Bool {
+  opaque
+  any cause: Cause { cause.fault == fault and is_held_by(db, load, cause) }
+}
+
+pub spec fn no_hold_ends(before: State, after: State) -> Bool {
+  opaque
+  every fault: Int {
+    every load: Int {
+      if fault_holds(before, fault, load) { fault_holds(after, fault, load) }
+    }
+  }
 }
 
 // ## Rewashes

@@ -60,11 +60,19 @@ pub State is saved_state.Stored {
       "linen goes round again only on the lead's order",
       rewashes_are_ordered(before, after),
     )
+
+    may_be_saved = is_lead or (same_loads and same_faults) or keeps_holds(before, after)
     tx.guard_rule(
       "no hold ends except by a lead's hand",
-      is_lead or (same_loads and same_faults) or keeps_holds(before, after),
+      may_be_saved,
       message: "That would lift a hold, which only the shift lead can do. Ask them to make this change.",
     )
+
+    // That check is proved to be enough, by a meaning of "held" that shares no code with it.
+    proof meaning.the_same_log_keeps_its_holds(before, after)
+    proved require if not tx.skips_proof and may_be_saved and not is_lead {
+      meaning.no_hold_ends(before, after)
+    }
   }
 }
 
@@ -111,6 +119,8 @@ fn is_rewashed_unordered(db: State, number: Int) -> Bool {
 
 // Each fault's hold on a load counts by itself, whatever else holds that load.
 fn keeps_holds(before: State, after: State) -> Bool {
+  claim result == meaning.no_hold_ends(before, after)
+
   still_held = Set.of(Survey(after).holds(after))
   Survey(before).holds(before).all(hold => still_held.has(hold))
 }

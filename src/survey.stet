@@ -155,14 +155,30 @@ fn Survey.finds_held(self, db: State, number: Int) -> Bool {
 // Every hold, as the number of the load and of the fault that holds it.
 pub fn Survey.holds(self, db: State) -> List<(Int, Int)> {
   proved require @is_of(db.loads, db.faults)
-
-  var found = List<(Int, Int)>()
-  for number, _ in @causes {
-    stands = @standing_of(db, number) else continue
-    for cause in stands.holds() { found.push((number, cause.fault)) }
+  claim every load: Int {
+    every fault: Int {
+      result.has((load, fault)) == meaning.fault_holds(db, fault, load)
+    }
   }
 
-  found
+  prove every load: Int {
+    every fault: Int {
+      if meaning.fault_holds(db, fault, load) { @causes.has(load) }
+    }
+  }
+
+  @causes.keys().flat_map(number => @holds_on(db, number))
+}
+
+fn Survey.holds_on(self, db: State, number: Int) -> List<(Int, Int)> {
+  proved require @is_of(db.loads, db.faults)
+  claim every (load, fault) in result { load == number and meaning.fault_holds(db, fault, load) }
+  claim every fault: Int {
+    if meaning.fault_holds(db, fault, number) { result.has((number, fault)) }
+  }
+
+  stands = @standing_of(db, number) else return []
+  stands.holds().map(cause => (number, cause.fault))
 }
 
 pub fn Survey.load(self, db: State, number: Int) -> Load {
