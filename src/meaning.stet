@@ -136,3 +136,37 @@ pub spec fn went_in_again(loads: Loads, load: Int) -> Bool {
 pub spec fn is_ordered_rewashed(db: State, load: Int) -> Bool {
   has_linen(db.loads, load) and latest_verdict(db.decisions, load) is some(:rewash)
 }
+
+// Each rewash repeats an earlier load that the lead has ordered rewashed, and no other repeats
+// that.
+pub spec fn rewashes_follow_orders(db: State) -> Bool {
+  every again: Int {
+    every earlier: Int {
+      if repeats(db.loads, again, earlier) {
+        earlier < again and is_ordered_rewashed(db, earlier) and every other: Int {
+          if repeats(db.loads, other, earlier) { other == again }
+        }
+      }
+    }
+  }
+}
+
+// No order to rewash is for an empty pocket, or for a load that's struck out.
+pub spec fn orders_have_linen(db: State) -> Bool {
+  every load: Int {
+    if latest_verdict(db.decisions, load) is some(:rewash) { has_linen(db.loads, load) }
+  }
+}
+
+pub spec fn are_numbered_in_turn(loads: Loads) -> Bool {
+  every number: Int {
+    (loads.row(number) is not none) == (1 <= number <= loads.count_in(:all))
+  }
+}
+
+// A new log is sound, and rules.stet proves that every change leaves it so.
+pub spec fn is_sound(db: State) -> Bool {
+  rewashes_follow_orders(db) and orders_have_linen(db) and are_numbered_in_turn(db.loads)
+}
+
+pub proof fn a_new_log_is_sound() { claim is_sound(State {}) }

@@ -52,6 +52,9 @@ pub State is saved_state.Stored {
       tx.keeps_rule("nobody writes in someone else's name", is_all_by(before, after, tx.user_id))
     proved require in_own_name
 
+    // Linen goes round again only on the lead's order, and once for each. It's checked below too.
+    proved require if not tx.skips_proof and meaning.is_sound(before) { meaning.is_sound(after) }
+
     // ## Checked at every change
 
     same_names = names.all_changes(before.names, (_, _, _) => false)

@@ -6,6 +6,7 @@ import ../share/fault { Fault }
 import ../share/linen { Customer, Kilos, Linen, LinenKind }
 import ../share/span { Span }
 import ./access
+import ./meaning { Loads, has_linen, latest_verdict }
 import ./records { Stamp }
 import ./standing { Cause }
 import ./state { Contents, Decision, Entry, State }
@@ -40,15 +41,39 @@ export mutation load(edit db: State, edit tx: Tx) {
 
 fn later(start: Stamp, by: Duration) -> Stamp { Stamp { ..start, at: start.at + by } }
 
+// Of its first `count` loads, only 8 and 9 go in again, and each that's ordered to has linen.
+spec fn suits_the_orders(loads: Loads, count: Int) -> Bool {
+  meaning.are_numbered_in_turn(loads) and loads.count_in(:all) == count and every number: Int {
+    if loads.row(number) is some(row) {
+      suits_its_number(number, row.facts.contents) and (number > load_count or row.strike is none)
+    }
+  }
+}
+
+spec fn suits_its_number(number: Int, contents: Contents) -> Bool {
+  match contents {
+    :rewash(earlier) => (number, earlier) is (23, 8) | (24, 9)
+    :empty => number is not 8 | 9 | 38
+    :linen(_) => true
+  }
+}
+
 // A load goes in about every three minutes.
 fn add_loads(edit db: State, start: Stamp) {
-  for number in 1..=load_count {
+  proved require db.loads.size() == 0
+  claim suits_the_orders(db.loads, load_count)
+
+  for number in 1..load_count + 1 {
+    invariant suits_the_orders(db.loads, number - 1)
+
     stamp = later(start, 3m * (number - 1) + 1s * (5 + number * 17 % 40))
     _ = db.add_load(Entry { at: stamp.at, contents: contents_of(number) }, stamp)
   }
 }
 
 fn contents_of(number: Int) -> Contents {
+  claim suits_its_number(number, result)
+
   match number {
     23 => :rewash(8)
     24 => :rewash(9)
@@ -63,6 +88,9 @@ fn contents_of(number: Int) -> Contents {
 
 // One weight was misread, and one load was entered twice.
 fn add_slips(edit db: State, start: Stamp) {
+  proved require suits_the_orders(db.loads, load_count)
+  claim if succeeds { suits_the_orders(db.loads, load_count + 1) }
+
   var misread = db.load(51)
   if misread.facts.contents.own_linen() is some(was) {
     entry = Entry { ..misread.facts, contents: :linen(Linen { ..was, weight: 46.5 }) }
@@ -78,6 +106,12 @@ fn add_slips(edit db: State, start: Stamp) {
 
 // This touches loads 7 to 9.
 fn add_cold_wash(edit db: State, start: Stamp) {
+  claim every number: Int {
+    (latest_verdict(db.decisions, number) is some(:rewash))
+      == (number is 8 | 9
+        or (number != 7 and latest_verdict(old db.decisions, number) is some(:rewash)))
+  }
+
   during = Span { start: start.at + 32m, end: start.at + 38m }
   description = "Steam valve stuck, down to 58 °C"
   report = Fault { compartment: 5, kind: :temperature, description, during }

@@ -126,6 +126,12 @@ pub fn State.verdict_on(self, load: Int) -> Verdict? {
 }
 
 pub fn State.add_decision(edit self, load: Int, take decision: Decision) {
+  claim meaning.latest_verdict(@decisions, load) == (old decision).verdict
+  claim every other: Int {
+    other == load
+      or meaning.latest_verdict(@decisions, other) == meaning.latest_verdict(old @decisions, other)
+  }
+
   @decisions.insert((load, @decisions.count_under(load)), decision)
 }
 
