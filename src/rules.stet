@@ -52,6 +52,14 @@ pub State is saved_state.Stored {
       tx.keeps_rule("nobody writes in someone else's name", is_all_by(before, after, tx.user_id))
     proved require in_own_name
 
+    // Otherwise a correction could give a rewash a weight of its own, which would count twice.
+    has_same_rewashes = loads.all_changes(before.loads, (_, was, now) => {
+      was is none or was?.facts.contents.rewash_of() == now?.facts.contents.rewash_of()
+    })
+
+    rewashes_stay = tx.keeps_rule("no correction makes or unmakes a rewash", has_same_rewashes)
+    proved require rewashes_stay
+
     // Linen goes round again only on the lead's order, and once for each. It's checked below too.
     proved require if not tx.skips_proof and meaning.is_sound(before) { meaning.is_sound(after) }
 

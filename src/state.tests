@@ -6,10 +6,18 @@ import ../share/washer { Compartment }
 // Returns whether the rules let `user_id` make this edit, starting from a State in which Ann has
 // recorded one load, and Ed a fault that it hasn't reached.
 fn is_allowed(user_id: Str, role: Role, make_edit: fn(edit State)) -> Bool {
-  var before = State {}
-  before.loads.insert(1, load_by("ann"))
-  before.faults.insert(1, fault_by("ed", compartment: 2))
-  before.start_shift(shift_by("ann"))
+  is_allowed_from(short_log(), user_id, role, make_edit)
+}
+
+fn short_log() -> State {
+  var db = State {}
+  db.loads.insert(1, load_by("ann"))
+  db.faults.insert(1, fault_by("ed", compartment: 2))
+  db.start_shift(shift_by("ann"))
+  db
+}
+
+fn is_allowed_from(before: State, user_id: Str, role: Role, make_edit: fn(edit State)) -> Bool {
   var after = copy before, tx = saved_state.fake_tx(user_id, Moment.epoch(), role.rank)
   make_edit(edit after)
   saved_state.run_rules(before, after, edit tx)
@@ -66,6 +74,17 @@ test "a load that has been rewashed keeps its order, and isn't struck out" {
   })
 }
 
+test "no correction makes or unmakes a rewash" {
+  var before = short_log(), second = load_by("bo")
+  before.add_decision(1, rewash_by("bo"))
+  kinds: List<Contents> = [second.facts.contents, :rewash(1)]
+  (was, now) = (kinds[each(0, 1)], kinds[each(0, 1)])
+  second.facts.contents = was
+  before.loads.insert(2, second)
+  second.correct(Entry { at: Moment.epoch() + 1m, contents: now }, "Checked", second.recorded)
+  expect is_allowed_from(before, "bo", :lead, db => db.loads.put(2, second)) == (was == now)
+}
+
 test "nobody writes in someone else's name" {
   expect not is_allowed("bo", :lead, db => db.add_decision(1, rewash_by("ann")))
   expect not is_allowed("bo", :lead, db => db.faults.put(2, fault_by("ann")))
@@ -107,6 +126,30 @@ test "nothing is erased, and a correction keeps the original" {
   expect not is_allowed("bo", :lead, db => db.loads.put(1, load_by("bo")))
   expect not is_allowed("bo", :lead, db => db.loads.remove(1))
   expect not is_allowed("bo", :lead, db => db.faults.remove(1))
+}
+
+test "an earlier correction, strike, decision or shift can't be rewritten or removed" {
+  var before = short_log(), corrected = load_by("bo"), struck = load_by("bo")
+  corrected.correct(
+    Entry { ..corrected.facts, at: Moment.epoch() + 1m },
+    "Late",
+    corrected.recorded,
+  )
+  struck.strike_out("Entered twice", struck.recorded)
+  before.loads.insert(2, corrected)
+  before.loads.insert(3, struck)
+  before.add_decision(1, rewash_by("bo"))
+  reworded = records.Correction { ..corrected.corrections[0], reason: "Early" }
+  forgery = each(1..=7)
+  expect not is_allowed_from(before, "bo", :lead, db => match forgery {
+    1 => db.loads.put(2, Record { ..corrected, corrections: [] })
+    2 => db.loads.put(2, Record { ..corrected, corrections: [reworded] })
+    3 => db.loads.put(3, Record { ..struck, strike: none })
+    4 => db.decisions.put((1, 0), Decision { ..rewash_by("bo"), verdict: :undo })
+    5 => db.decisions.remove((1, 0))
+    6 => db.shifts.put(1, shift_by("bo"))
+    else => db.shifts.remove(1)
+  })
 }
 
 test "no hold ends except by a lead's hand" {
