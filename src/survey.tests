@@ -4,7 +4,7 @@
 import calls { Edit, Seen }
 import server/saved_state
 import ../share/fault { Fault, FaultKind }
-import ../share/linen { Kilos }
+import ../share/linen { Kilos, Weight }
 import ../share/roles { Role }
 import ./board
 import ./faults
@@ -18,19 +18,27 @@ import ./tracing
 
 // The clock goes in ticks of 20 seconds, and the gaps are small, so that ties are common.
 const minute = 3
+const day = 24 * 60 * minute
 
 type Gap = Int where 0 <= it <= 2 * minute
 type Count = Int where 1 <= it <= 13
 type Ago = Int where 0 <= it <= 30  // in whole minutes, as people type their times
 
-// A u8 picks one of the loads or faults that the step could apply to.
+type Whose = Int where 0 <= it <= 2
+
+// A u8 picks one of the loads or faults that the step could apply to. Few loads have to do with a
+// rewash, so a step can ask for one of those.
+type Which = anyone(u8) | going_round(u8)
+
 type Step =
   | feed(Count, Gap)
   | empty(Gap)
   | stand_for_a_day
+  | hand_over
   | missed(Ago)
-  | move(u8, Ago)
-  | strike(u8)
+  | move(Which, Ago)
+  | relabel(Which, Whose, Weight)
+  | strike(Which)
   | fault(Compartment, Ago, Ago?)
   | give_until(u8, Ago?)
   | start_earlier(u8, Ago)
@@ -38,19 +46,21 @@ type Step =
   | mark_fixed(u8)
   | strike_fault(u8)
   | decide(u8, Choice)
+  | take_back(u8)
   | feed_again(u8)
+  | try_to_feed(Which)
 
 table usual_role(step: Step) -> Role {
-  :decide(_, _) => :lead
+  :decide(_, _) or :take_back(_) or :hand_over => :lead
   :fault(_, _, _) or :give_until(_, _) or :start_earlier(_, _) => :engineer
   :reclassify(_, _, _) or :mark_fixed(_) or :strike_fault(_) => :engineer
-  else          => :operator
+  else                                         => :operator
 }
 
 data ModelLoad {
   number: Int,
   at: Int,
-  lot: Int?,  // the number that its linen first had, which also gives its customer and weight
+  lot: Int?,  // the number that its linen first had
   is_struck: Bool = false,
   cleared_of: List<(Int, Int, FaultKind)> = [],  // each fault, as the lead was shown it
   must_rewash: Bool = false,
@@ -78,13 +88,19 @@ fn ModelFault.give_until(edit self, until: Int?, now: Int) {
   }
 }
 
-data Model { now: Int = 100 * minute, loads: List<ModelLoad> = [], faults: List<ModelFault> = [] }
+data Model {
+  now: Int = 100 * minute,
+  loads: List<ModelLoad> = [],
+  faults: List<ModelFault> = [],
+  relabeled: Map<Int, Linen> = Map(),  // by lot
+  shifts: List<Int> = [],              // when each began
+}
 
 const forever = 1_000_000
 const customers = ["Alder", "Birch", "Cedar"]
 
-fn tenths(lot: Int) -> Int { 300 + lot % 500 }
-fn linen_for(lot: Int) -> Linen { towels(customers[lot % 3], Kilos.units(tenths(lot))) }
+fn linen_for(lot: Int) -> Linen { towels(customers[lot % 3], Kilos.units(300 + lot % 500)) }
+fn Model.linen(self, lot: Int) -> Linen { @relabeled.get(lot) else linen_for(lot) }
 fn moment(at: Int) -> Moment { Moment.epoch() + 20s * at }
 fn Model.typed(self, ago: Int) -> Int { (@now / minute - ago) * minute }
 
@@ -128,6 +144,10 @@ fn Model.status(self, run: Replay, load: ModelLoad) -> Status {
   if met.is_empty() { :washed } else { :released }
 }
 
+fn Model.may_go_back_in(self, run: Replay, load: ModelLoad) -> Bool {
+  @status(run, load) == :to_rewash and not run.slots.has(some(load.number))
+}
+
 // Each load that's held, once for each fault that holds it.
 fn Model.holds(self) -> List<(Int, Int)> {
   var found = List<(Int, Int)>()
@@ -140,13 +160,29 @@ fn Model.holds(self) -> List<(Int, Int)> {
   found
 }
 
+fn Model.start_shift_if_due(edit self) {
+  if @shifts.all(start => @now - start >= day) { @shifts.push(@now) }
+}
+
 fn Model.add(edit self, at: Int, lot: Int?, repeats: Int? = none) {
+  @start_shift_if_due()
   @loads.push(ModelLoad { number: @loads.size + 1, at, lot, repeats })
 }
 
 fn Model.pick(self, which: u8, suits: fn(ModelLoad) -> Bool) -> Int? {
   numbers = @loads.filter(load => not load.is_struck and suits(load)).map(load => load.number)
   if numbers.is_empty() { none } else { numbers[Int(which) % numbers.size] }
+}
+
+fn Model.choose(self, which: Which) -> Int? {
+  match which {
+    :anyone(n) => @pick(n, _ => true)
+    :going_round(n) => @pick(n, load => load.must_rewash or load.repeats is not none)
+  }
+}
+
+fn Model.has_rewash_before_its_load(self) -> Bool {
+  @loads.any(load => not load.is_struck and load.repeats is some(n) and load.at < @loads[n - 1].at)
 }
 
 fn Model.pick_fault(self, which: u8) -> Int? {
@@ -189,6 +225,72 @@ fn correct_fault(
   )
 }
 
+// Runs a mutation, which has to be refused just if the model doesn't allow it.
+fn is_saved<E>(is_allowed: Bool, mutate: fn() fails E) -> Bool {
+  mutate() catch _ {
+    expect not is_allowed
+    return false
+  }
+
+  expect is_allowed
+  true
+}
+
+fn correct_load(edit db: State, model: Model, number: Int, change: fn(edit Details)) {
+  was = load_file.open(db, number).history.facts
+  var tx = model.tx(), details = copy was
+  change(edit details)
+  _ = load_corrections.correct(edit db, edit tx, number, Edit.of(was, details), "Checked")
+}
+
+fn move(edit db: State, edit model: Model, number: Int, ago: Int) {
+  var moved = copy model
+  at = model.typed(ago)
+  moved.loads[number - 1].at = at
+  is_moved = is_saved(not moved.has_rewash_before_its_load(), () => {
+    correct_load(edit db, model, number, details => { details.at = moment(at) })
+  })
+
+  if is_moved { model = moved }
+}
+
+// Only the load that brought the linen in can say whose it is.
+fn relabel(edit db: State, edit model: Model, number: Int, label: Linen) {
+  is_relabeled = is_saved(model.loads[number - 1].lot == number, () => {
+    correct_load(edit db, model, number, details => { details.linen = label })
+  })
+
+  if is_relabeled { model.relabeled[number] = label }
+}
+
+fn strike(edit db: State, edit model: Model, number: Int) {
+  var tx = model.tx()
+  seen = Seen.of(load_file.open(db, number).history.facts)
+  edit load = model.loads[number - 1]
+  load.is_struck = is_saved(not load.must_rewash, () => {
+    load_corrections.strike_out(edit db, edit tx, number, seen, "Twice")
+  })
+}
+
+fn take_back(edit db: State, edit model: Model, number: Int) {
+  var tx = model.tx()
+  seen = Seen.of(case_of(load_file.open(db, number).load))
+  is_in_time = model.status(model.replay(), model.loads[number - 1]) != :rewashed
+  if is_saved(is_in_time, () => holds.take_back(edit db, edit tx, seen)) {
+    edit load = model.loads[number - 1]
+    (load.cleared_of, load.must_rewash) = ([], false)
+  }
+}
+
+fn feed_again(edit db: State, edit model: Model, number: Int) {
+  var tx = model.tx()
+  load = model.loads[number - 1]
+  is_ready = model.may_go_back_in(model.replay(), load)
+  if is_saved(is_ready, () => { _ = rewashing.feed(edit db, edit tx, number) }) {
+    model.add(model.now, load.lot, repeats: number)
+  }
+}
+
 fn take_step(edit db: State, edit model: Model, step: Step) {
   var tx = model.tx()
   run = model.replay()
@@ -197,7 +299,11 @@ fn take_step(edit db: State, edit model: Model, step: Step) {
       for _ in 0..count { feed(edit db, edit model, gap, true) }
     }
     :empty(gap) => feed(edit db, edit model, gap, false)
-    :stand_for_a_day => model.now += 24 * 60 * minute
+    :stand_for_a_day => model.now += day
+    :hand_over => {
+      shifts.hand_over(edit db, edit tx, Seen.of(model.shifts.size), "")
+      model.shifts.push(model.now)
+    }
     :missed(ago) => {
       lot = model.loads.size + 1
       _ = load_corrections.add_missed(edit db, edit tx, Details {
@@ -207,19 +313,14 @@ fn take_step(edit db: State, edit model: Model, step: Step) {
 
       model.add(model.typed(ago), lot)
     }
-    :move(which, ago) => {
-      number = model.pick(which, load => not load.must_rewash and load.repeats is none) else return
-      was = load_file.open(db, number).history.facts
-      change = Edit.of(was, Details { ..was, at: moment(model.typed(ago)) })
-      _ = load_corrections.correct(edit db, edit tx, number, change, "Late")
-      model.loads[number - 1].at = model.typed(ago)
-    }
-    :strike(which) => {
-      number = model.pick(which, load => not load.must_rewash) else return
-      seen = Seen.of(load_file.open(db, number).history.facts)
-      load_corrections.strike_out(edit db, edit tx, number, seen, "Twice")
-      model.loads[number - 1].is_struck = true
-    }
+    :move(which, ago) => move(edit db, edit model, model.choose(which) else return, ago)
+    :relabel(which, whose, weight) => relabel(
+      edit db,
+      edit model,
+      model.choose(which) else return,
+      towels(customers[whose], weight),
+    )
+    :strike(which) => strike(edit db, edit model, model.choose(which) else return)
     :fault(compartment, ago, length) => {
       start = model.typed(ago)
       end = length.map(minutes => min(start + minutes * minute, model.typed(0)))
@@ -232,6 +333,7 @@ fn take_step(edit db: State, edit model: Model, step: Step) {
         during,
       })
 
+      model.start_shift_if_due()
       id = model.faults.size
       model.faults.push(ModelFault { compartment, start })
       model.faults[id].give_until(end, model.now)
@@ -284,13 +386,14 @@ fn take_step(edit db: State, edit model: Model, step: Step) {
         model.faults_met(run, number).map(id => model.as_shown(id))
       model.loads[number - 1].must_rewash = choice == :rewash
     }
+    :take_back(which) => {
+      number = model.pick(which, load => not load.cleared_of.is_empty()) else return
+      take_back(edit db, edit model, number)
+    }
+    :try_to_feed(which) => feed_again(edit db, edit model, model.choose(which) else return)
     :feed_again(which) => {
-      number = model.pick(
-        which,
-        load => model.status(run, load) == :to_rewash and not run.slots.has(some(load.number)),
-      ) else return
-      _ = rewashing.feed(edit db, edit tx, number)
-      model.add(model.now, model.loads[number - 1].lot, repeats: number)
+      number = model.pick(which, load => model.may_go_back_in(run, load)) else return
+      feed_again(edit db, edit model, number)
     }
   }
 }
@@ -299,12 +402,12 @@ fn take_step(edit db: State, edit model: Model, step: Step) {
 fn Model.weigh(self, run: Replay, customer: Str, statuses: [Status]) -> Int {
   var newest = Map<Int, Status>()
   for load in @loads {
-    if load.lot is some(lot) and not load.is_struck and customers[lot % 3] == customer {
+    if load.lot is some(lot) and not load.is_struck and @linen(lot).customer == customer {
       newest[lot] = @status(run, load)
     }
   }
 
-  newest.filter((_, stands) => statuses.has(stands)).keys().sum(tenths)
+  newest.filter((_, stands) => statuses.has(stands)).keys().sum(lot => @linen(lot).weight.units)
 }
 
 fn expect_agreement(db: State, model: Model) {
@@ -395,6 +498,34 @@ test "they agree on each way to end a fault and then correct it, at each tick of
     :feed(3, 1),
   ]
   for step in steps {
+    take_step(edit db, edit model, step)
+    expect_agreement(db, model)
+  }
+}
+
+// Load 1 has gone back in as load 14, and load 2 is waiting to.
+test "they agree on each change to a rewash, to its load, and to a load that's waiting" {
+  var db = State {}, model = Model {}
+  n: u8 = each(0, 1, 2)
+  which = Which.going_round(n)
+  changes: List<Step> = [
+    :hand_over,
+    :feed(1, 2 * minute),
+    each(
+      Step.move(which, 0),
+      Step.move(which, 2),
+      Step.move(which, 14),
+      Step.move(which, 30),
+      Step.relabel(which, 0, 12.5),
+      Step.strike(which),
+      Step.take_back(n),
+    ),
+    :try_to_feed(:going_round(0)),
+    :try_to_feed(which),
+  ]
+  for step in busy_start { take_step(edit db, edit model, step) }
+  expect model.loads[13].repeats == 1 and model.loads[1].must_rewash
+  for step in changes {
     take_step(edit db, edit model, step)
     expect_agreement(db, model)
   }
