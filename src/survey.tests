@@ -6,6 +6,7 @@ import server/saved_state
 import ../share/fault { Fault, FaultKind }
 import ../share/linen { Kilos, Weight }
 import ../share/roles { Role }
+import ../share/tally { Tally }
 import ./board
 import ./faults
 import ./holds { Choice, case_of }
@@ -398,33 +399,109 @@ fn take_step(edit db: State, edit model: Model, step: Step) {
   }
 }
 
-// A customer's weight whose newest load has one of these statuses.
-fn Model.weigh(self, run: Replay, customer: Str, statuses: [Status]) -> Int {
-  var newest = Map<Int, Status>()
-  for load in @loads {
-    if load.lot is some(lot) and not load.is_struck and @linen(lot).customer == customer {
-      newest[lot] = @status(run, load)
+// Each of these lots counts once, by how its latest trip stands.
+fn Model.tallies(self, run: Replay, lots: [Int]) -> List<Tally> {
+  var sums = customers.map(customer => Tally { customer })
+  for lot in Set.of(lots) {
+    trips = @loads.filter(load => load.lot == lot and not load.is_struck)
+    (weight, stands) = (@linen(lot).weight, @status(run, trips[trips.size - 1]))
+    for edit sum in sums {
+      if sum.customer != @linen(lot).customer { continue }
+      if stands == :washing { sum.washing += weight }
+      if stands == :held { sum.held += weight }
+      if stands == :to_rewash { sum.to_rewash += weight }
+      if stands is :washed | :released { sum.washed += weight }
+      if trips.size > 1 { sum.rewashed += weight }
     }
   }
 
-  newest.filter((_, stands) => statuses.has(stands)).keys().sum(lot => @linen(lot).weight.units)
+  sums.filter(sum => lots.any(lot => @linen(lot).customer == sum.customer))
+}
+
+// A load from before the first shift began counts in that one.
+fn Model.shift_of(self, load: ModelLoad) -> Int { max(1, @shifts.count(start => start <= load.at)) }
+
+// What a screen says about a load.
+data Shown {
+  number: Int,
+  at: Moment,
+  linen: Linen?,
+  rewash_of: Int?,
+  compartment: Int?,
+  status: Status,
+  touched_by: List<Int>,
+}
+
+fn Shown.of(load: Load) -> Shown {
+  Shown {
+    number: load.number,
+    at: load.at,
+    linen: load.linen,
+    rewash_of: load.rewash_of,
+    compartment: load.compartment.map(it => Int(it)),
+    status: load.status,
+    touched_by: load.causes.map(cause => cause.fault),
+  }
+}
+
+// In the order that they went in.
+fn Model.show(self, run: Replay, chosen: [ModelLoad]) -> List<Shown> {
+  chosen.sorted_by(load => load.at).map(load => Shown {
+    number: load.number,
+    at: moment(load.at),
+    linen: load.lot.map(lot => @linen(lot)),
+    rewash_of: load.repeats,
+    compartment: run.slots.find(some(load.number)).map(slot => slot + 1),
+    status: @status(run, load),
+    touched_by: if load.lot is none { [] } else { @faults_met(run, load.number).map(id => id + 1) },
+  })
 }
 
 fn expect_agreement(db: State, model: Model) {
   run = model.replay()
   expect board.compartments(db).map(load => load?.number) == run.slots
-  held = model.loads.filter(load => model.status(run, load) == :held).map(load => load.number)
-  expect holds.held(db).map(load => load.number).sorted() == held
 
-  logs = List.filled_by(db.shifts.size(), i => shifts.one(db, i + 1))
-  shown = logs.flat_map(log => log.loads.map(logged => logged.load)).sorted_by(load => load.number)
-  expect shown.map(load => load.status) == model.loads.map(load => model.status(run, load))
-  for customer in customers {
-    sums = logs.flat_map(log => log.tallies.filter(sum => sum.customer == customer))
-    expect sums.sum(sum => sum.washed.units) == model.weigh(run, customer, [:washed, :released])
-    expect sums.sum(sum => sum.held.units) == model.weigh(run, customer, [:held])
-    expect sums.sum(sum => sum.to_rewash.units) == model.weigh(run, customer, [:to_rewash])
-    expect sums.sum(sum => sum.total().units) == model.weigh(run, customer, Status.all)
+  held = model.loads.filter(load => model.status(run, load) == :held)
+  expect holds.held(db).map(Shown.of) == model.show(run, held)
+
+  waiting = model.loads.filter(load => model.status(run, load) == :to_rewash)
+  expect rewashing.waiting(db).map(Shown.of) == model.show(run, waiting).sorted_by(it => it.number)
+
+  expect_same_shifts(db, model, run)
+  expect_same_faults(db, model, run)
+}
+
+fn expect_same_shifts(db: State, model: Model, run: Replay) {
+  expect shifts.current(db)?.heading.number == model.shifts.size
+  for i, start in model.shifts {
+    log = shifts.one(db, i + 1)
+    its_loads = model.loads.filter(load => model.shift_of(load) == i + 1)
+    first_washes = its_loads.filter(load => load.lot == load.number and not load.is_struck)
+    expect log.heading.during.start == moment(start)
+    expect log.loads.map(logged => Shown.of(logged.load)) == model.show(run, its_loads)
+    expect log.tallies == model.tallies(run, first_washes.map(load => load.number))
+  }
+}
+
+fn expect_same_faults(db: State, model: Model, run: Replay) {
+  listed = tracing.faults(db, none).faults
+  expect listed.size == min(model.faults.size, 50)
+  for traced in listed {
+    file = tracing.fault_file(db, traced.number)
+    met = model.loads.filter(
+      load => load.lot is not none and run.met.has((load.number, traced.number - 1))
+    )
+    tallies = model.tallies(run, met.filter_map(load => load.lot))
+    expect file.loads.map(Shown.of) == model.show(run, met)
+    expect file.tallies == tallies
+    expect traced.reach.loads == met.size
+    expect traced.reach.held == met.count(load => model.status(run, load) == :held)
+    expect traced.reach.customers.sorted() == tallies.map(sum => sum.customer)
+  }
+
+  ongoing = tracing.ongoing(db).map(traced => traced.number)
+  for id, report in model.faults {
+    expect ongoing.has(id + 1) == (not report.is_struck and report.end_saved == forever)
   }
 }
 
