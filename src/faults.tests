@@ -237,6 +237,21 @@ test "a release outlasts a change to a fault's wording, but not to its kind" {
   })
 }
 
+test "a release outlasts a wrong time on its fault, even if the load is released again meanwhile" {
+  play(() => {
+    (lena, ed) = (hold_three(), engineer("ed"))
+    decide_on(lena, [1, 2, 3], :release)
+    right = report_of(ed, 1)
+    wrong = Fault { ..right, during: Span { ..right.during, start: clock("10:07") } }
+    _ = ed.send(Server.faults.correct(1, Edit.of(right, wrong), "Read the chart"))
+    _ = ed.send(Server.faults.record(dry_pump(1, "10:01", "10:01")))
+    expect held_numbers(ed) == [1]
+    decide_on(lena, [1], :release)
+    _ = ed.send(Server.faults.correct(1, Edit.of(wrong, right), "Misread the chart"))
+    expect held_numbers(ed).is_empty()
+  })
+}
+
 // ## The last minute
 
 test "an Until that's set to now holds the load that's there, but not the next" with test_tabs {

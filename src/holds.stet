@@ -56,7 +56,11 @@ export mutation decide(
     load = known.load(db, case.number)
     check_unchanged(case, load)
     if load.status != :held { fail calls.invalid("Load {load.number} isn't held.") }
-    verdict: Verdict = if choice == :release { :release(load.causes) } else { :rewash }
+    verdict: Verdict = match choice {
+      :release => standing.release(load.causes, db.verdict_on(load.number))
+      :rewash => :rewash
+    }
+
     db.add_decision(load.number, Decision { verdict, note, stamp })
   }
 }

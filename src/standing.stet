@@ -17,6 +17,22 @@ pub spec fn is_cleared(verdict: Verdict?, cause: Cause) -> Bool {
   verdict is some(:rewash) or (verdict is some(:release(released)) and released.has(cause))
 }
 
+// Releases a load from the faults that have touched it. Only the latest verdict counts, so this one
+// takes over any other fault from the one before, in case a correction brings that fault back.
+pub fn release(causes: [Cause], earlier: Verdict?) -> Verdict {
+  claim result is :release(_)
+  claim every cause: Cause {
+    is_cleared(result, cause) == if causes.any(other => other.fault == cause.fault) {
+      causes.has(cause)
+    } else {
+      earlier is some(:release(_)) and is_cleared(earlier, cause)
+    }
+  }
+
+  some(:release(released)) = earlier else return :release(causes)
+  :release(released.filter(cause => causes.all(other => other.fault != cause.fault)) + causes)
+}
+
 // The faults that still hold the load.
 pub fn Standing.holds(self) -> List<Cause> {
   claim every cause in @causes { is_cleared(@verdict, cause) or result.has(cause) }

@@ -63,7 +63,7 @@ data ModelLoad {
   at: Int,
   lot: Int?,  // the number that its linen first had
   is_struck: Bool = false,
-  cleared_of: List<(Int, Int, FaultKind)> = [],  // each fault, as the lead was shown it
+  cleared_of: Map<Int, (Int, FaultKind)> = Map(),  // each fault, as the lead was last shown it
   must_rewash: Bool = false,
   repeats: Int? = none,
 }
@@ -130,9 +130,7 @@ fn Model.faults_met(self, run: Replay, number: Int) -> List<Int> {
   List.filled_by(@faults.size, id => id).filter(id => run.met.has((number, id)))
 }
 
-fn Model.as_shown(self, id: Int) -> (Int, Int, FaultKind) {
-  (id, @faults[id].compartment, @faults[id].kind)
-}
+fn Model.as_shown(self, id: Int) -> (Int, FaultKind) { (@faults[id].compartment, @faults[id].kind) }
 
 fn Model.status(self, run: Replay, load: ModelLoad) -> Status {
   met = @faults_met(run, load.number)
@@ -140,7 +138,7 @@ fn Model.status(self, run: Replay, load: ModelLoad) -> Status {
   if load.lot is none { return :empty }
   if @loads.any(other => not other.is_struck and other.repeats == load.number) { return :rewashed }
   if load.must_rewash { return :to_rewash }
-  if met.any(id => not load.cleared_of.has(@as_shown(id))) { return :held }
+  if met.any(id => load.cleared_of.get(id) != @as_shown(id)) { return :held }
   if run.slots.has(some(load.number)) { return :washing }
   if met.is_empty() { :washed } else { :released }
 }
@@ -154,7 +152,7 @@ fn Model.holds(self) -> List<(Int, Int)> {
   var found = List<(Int, Int)>()
   for (number, id) in @replay().met {
     load = @loads[number - 1]
-    is_cleared = load.must_rewash or load.cleared_of.has(@as_shown(id))
+    is_cleared = load.must_rewash or load.cleared_of.get(id) == @as_shown(id)
     if load.lot is not none and not is_cleared { found.push((number, id)) }
   }
 
@@ -279,7 +277,7 @@ fn take_back(edit db: State, edit model: Model, number: Int) {
   is_in_time = model.status(model.replay(), model.loads[number - 1]) != :rewashed
   if is_saved(is_in_time, () => holds.take_back(edit db, edit tx, seen)) {
     edit load = model.loads[number - 1]
-    (load.cleared_of, load.must_rewash) = ([], false)
+    (load.cleared_of, load.must_rewash) = (Map(), false)
   }
 }
 
@@ -383,8 +381,10 @@ fn take_step(edit db: State, edit model: Model, step: Step) {
       number = model.pick(which, load => model.status(run, load) == :held) else return
       seen: Seen<List<holds.Case>> = Seen.of([case_of(load_file.open(db, number).load)])
       holds.decide(edit db, edit tx, seen, choice, "")
-      model.loads[number - 1].cleared_of =
-        model.faults_met(run, number).map(id => model.as_shown(id))
+      for id in model.faults_met(run, number) {
+        model.loads[number - 1].cleared_of[id] = model.as_shown(id)
+      }
+
       model.loads[number - 1].must_rewash = choice == :rewash
     }
     :take_back(which) => {
