@@ -3,7 +3,7 @@ import calls { Seen }
 import server/backend { Tx }
 import ../share/linen { Linen }
 import ./access
-import ./meaning
+import ./meaning { is_held, is_held_by }
 import ./standing { Cause, Verdict }
 import ./state { Decision, Note, State }
 import ./survey { Load, Survey }
@@ -18,7 +18,7 @@ pub type Choice = release | rewash
 export query held(db: State) -> List<Load> {
   claim if succeeds {
     every number: Int {
-      result.any(load => load.number == number) == meaning.is_held(db, number)
+      result.any(load => load.number == number) == is_held(db, number)
     }
   }
 
@@ -50,9 +50,26 @@ export mutation decide(
   choice: Choice,
   note: Note,
 ) {
+  claim if succeeds {
+    every case in seen.value { not is_held(db, case.number) }
+  }
+
+  // No hold ends that the lead wasn't shown.
+  claim every load: Int {
+    every cause: Cause {
+      if is_held_by(old db, load, cause) and not is_held_by(db, load, cause) {
+        any case in seen.value { case.number == load and case.holds.has(cause) }
+      }
+    }
+  }
+
   stamp = access.permit(tx, :decide)
   known = Survey(db)
-  for case in seen.value {
+  for done, case in seen.value {
+    invariant every i in 0..done {
+      every cause: Cause { not is_held_by(db, seen.value[i].number, cause) }
+    }
+
     load = known.load(db, case.number)
     check_unchanged(case, load)
     if load.status != :held { fail calls.invalid("Load {load.number} isn't held.") }

@@ -1,27 +1,59 @@
 // Sending linen round again, once the lead has ordered it.
 import calls
 import server/backend { Tx }
+import ../share/roles
 import ./access
+import ./meaning
 import ./state { Entry, State }
 import ./survey { Load, Survey }
 import ./timeline
 import ./tunnel
 
+spec fn is_waiting(db: State, load: Int) -> Bool {
+  meaning.is_ordered_rewashed(db, load) and not meaning.went_in_again(db.loads, load)
+}
+
 // The loads that have been ordered rewashed, and haven't gone back in.
 export query waiting(db: State) -> List<Load> {
-  known = Survey(db)
-  var loads = List<Load>()
-  for number in Set.of(db.decisions.all().map(row => row.key().0)) {
-    if db.verdict_on(number) is some(:rewash) and db.rewashed_as(number) is none {
-      loads.push(known.load(db, number))
+  claim if succeeds and meaning.is_sound(db) {
+    every number: Int {
+      result.any(load => load.number == number) == is_waiting(db, number)
     }
   }
 
-  loads
+  known = Survey(db)
+  waiting_numbers(db).map(number => known.load(db, number))
+}
+
+fn waiting_numbers(db: State) -> List<Int> {
+  claim if meaning.orders_have_linen(db) {
+    every number: Int { result.has(number) == is_waiting(db, number) }
+  }
+
+  decided = Set.of(db.decisions.all().keys().map(key => key.0))
+  prove every number: Int {
+    if meaning.latest_verdict(db.decisions, number) is not none { decided.has(number) }
+  }
+
+  var numbers = List<Int>()
+  for number in decided {
+    if db.verdict_on(number) is some(:rewash) and db.rewashed_as(number) is none {
+      numbers.push(number)
+    }
+  }
+
+  numbers
 }
 
 // Records that a load has gone in again, and returns the number that it has this time.
 export mutation feed(edit db: State, edit tx: Tx, number: Int) -> Int {
+  // A load can go back in just when it's waiting to, and is out of the tunnel.
+  claim if meaning.is_sound(old db) and roles.with_rank(tx.role) is :operator | :lead {
+    succeeds == (is_waiting(old db, number) and meaning.is_out(old db.loads, number))
+  }
+
+  claim if succeeds { meaning.repeats(db.loads, result, number) }
+
   stamp = access.permit(tx, :log_loads)
   check_is_ready(db, number)
   db.add_load(Entry { at: timeline.next_time(db, tx.now), contents: :rewash(number) }, stamp)

@@ -22,11 +22,12 @@ pub spec fn is_cleared(verdict: Verdict?, cause: Cause) -> Bool {
 pub fn release(causes: [Cause], earlier: Verdict?) -> Verdict {
   claim result is :release(_)
   claim every cause: Cause {
-    is_cleared(result, cause) == if causes.any(other => other.fault == cause.fault) {
-      causes.has(cause)
-    } else {
-      earlier is some(:release(_)) and is_cleared(earlier, cause)
-    }
+    is_cleared(result, cause)
+      == if causes.any(other => other.fault == cause.fault) {
+        causes.has(cause)
+      } else {
+        earlier is some(:release(_)) and is_cleared(earlier, cause)
+      }
   }
 
   some(:release(released)) = earlier else return :release(causes)

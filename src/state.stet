@@ -86,12 +86,31 @@ pub fn State.add_load(edit self, take entry: Entry, stamp: Stamp) -> Int {
 
 // The number under which a load's linen first went in, which is its own unless it's a rewash.
 pub fn State.first_wash_of(self, number: Int) -> Int {
+  spec has_linen = meaning.is_sound(self) and meaning.has_linen(@loads, number)
+  claim if has_linen {
+    succeeds and @loads.row(result)?.facts.contents is some(:linen(_))
+  }
+
+  claim if @loads.row(number)?.facts.contents is some(:linen(_) | :empty) {
+    succeeds and result == number
+  }
+
   var first = number
-  while @load(first).facts.contents is :rewash(earlier) { first = earlier }
+  while @load(first).facts.contents is :rewash(earlier) {
+    invariant if has_linen { meaning.has_linen(@loads, first) }
+    invariant first == number or @loads.row(number)?.facts.contents is some(:rewash(_))
+
+    first = earlier
+  }
+
   first
 }
 
 pub fn State.linen_of(self, number: Int) -> Linen? {
+  claim if meaning.is_sound(self) and @loads.row(number) is some(load) and load.strike is none {
+    succeeds and (result is not none) == meaning.has_linen(@loads, number)
+  }
+
   @load(@first_wash_of(number)).facts.contents.own_linen()
 }
 

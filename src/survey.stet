@@ -197,6 +197,10 @@ pub fn Survey.load(self, db: State, number: Int) -> Load {
     }
   }
 
+  claim if succeeds and meaning.is_sound(db) and db.loads.row(number)?.strike is none {
+    (result.linen is not none) == has_linen(db.loads, number)
+  }
+
   // Linen is fit to go just when it's out of the tunnel, isn't held, and isn't to go round again.
   spec is_ordered = meaning.is_ordered_rewashed(db, number)
   spec is_fit = has_linen(db.loads, number) and not is_held(db, number) and not is_ordered
@@ -230,6 +234,12 @@ pub fn Survey.load(self, db: State, number: Int) -> Load {
 // The loads of linen that sat in a compartment at any time in a span.
 pub fn Survey.linen_in(self, db: State, compartment: Compartment, during: Span) -> List<Load> {
   proved require @is_of(db.loads, db.faults)
+  claim if succeeds and meaning.is_sound(db) and during.is_in_order() {
+    every number: Int {
+      result.any(load => load.number == number)
+        == (has_linen(db.loads, number) and meaning.sat_in(db.loads, number, compartment, during))
+    }
+  }
 
   touched(db, compartment, during)
     .map(number => @load(db, number))

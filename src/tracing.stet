@@ -7,7 +7,9 @@ import ../share/tally { Tally }
 import ../share/washer { Compartment }
 import ./faults { through_last_minute }
 import ./history { History }
+import ./meaning
 import ./records { Record }
+import ./standing { Cause }
 import ./state { State }
 import ./survey { Load, Survey }
 import ./totals
@@ -67,6 +69,16 @@ export query faults(db: State, before: Text?) -> FaultPage {
 pub data FaultFile { history: History<Fault>, loads: List<Load>, tallies: List<Tally> }
 
 export query fault_file(db: State, number: Int) -> FaultFile {
+  // It has every load of linen that the fault touched, and no other.
+  claim if succeeds and meaning.is_sound(db) and db.faults.row(number) is some(report) {
+    cause = Cause { fault: number, compartment: report.facts.compartment, kind: report.facts.kind }
+    every load: Int {
+      result.loads.any(shown => shown.number == load)
+        == (meaning.has_linen(db.loads, load)
+          and meaning.was_touched(db.loads, db.faults, load, cause))
+    }
+  }
+
   (saved, known) = (db.fault(number), Survey(db))
   loads = loads_touched(db, known, saved)
 
