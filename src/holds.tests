@@ -1,10 +1,10 @@
-import tasks
 import test_tabs { css }
 import server/scenarios { TestClient, becomes_true, kill, start, wait }
 import ./faults { dry_pump, run_morning }
 import ./load_file
 import ./main { play }
 import ./people { engineer, invited, lead, operator }
+import ./races { race }
 import ./rewashing
 import ./screens { rows }
 
@@ -91,11 +91,29 @@ test "when two leads decide on a load at once, just one decision stands" {
   play(() => {
     leads = [hold_three(), invited("max", :lead).0]
     seen = look_at(leads[0], [1])
-    simulate(only: [], () => {
-      replies =
-        tasks.map_index(2, i => leads[i].post_call(Server.holds.decide(seen, Choice.all[i], "")))
-      expect replies.count(reply => reply.status() == 200) == 1
+    replies = race(2, i => leads[i].post_call(Server.holds.decide(seen, Choice.all[i], "")))
+    expect replies.count(reply => reply.status() == 200) == 1
+    load = leads[0].send(Server.load_file.open(1)).load
+    expect load.decisions == 1
+    expect load.status == if replies[0].status() == 200 { :released } else { :to_rewash }
+  })
+}
+
+test "a fault that's recorded as a load is released holds it, whichever is saved first" {
+  play(() => {
+    (lena, ed) = (hold_three(), engineer("ed"))
+    seen = look_at(lena, [1])
+    replies = race(2, i => match i {
+      0 => lena.post_call(Server.holds.decide(seen, :release, ""))
+      else => ed.post_call(Server.faults.record(dry_pump(1, "10:01", "10:01")))
     })
+
+    holding = lena.send(Server.load_file.open(1)).load.holds.map(cause => cause.fault)
+    if replies[0].status() == 200 {
+      expect holding == [2]
+    } else {
+      expect holding == [1, 2] and replies[0].contains("has changed since you chose it")
+    }
   })
 }
 

@@ -1,10 +1,10 @@
-import tasks
 import test_tabs { css }
 import server/scenarios { TestClient, anonymous, becomes_true, kill, start }
 import ../share/linen { Customer, Weight }
 import ./board
 import ./main { play }
 import ./people { engineer, operator }
+import ./races { race }
 
 with scenarios
 
@@ -21,14 +21,12 @@ test "loads that are entered at the same time get one order, which everybody see
   play(() => {
     names = ["ann", "bo", "cy", "di"]
     crew = names.map(name => operator(name))
-    simulate(only: [], () => {
-      numbers = tasks.map_index(4, i => crew[i].send(Server.loads.record(towels(names[i]))))
-      for i, member in crew {
-        expect numbers_inside(member) == [4, 3, 2, 1]
-        inside = member.send(Server.board.compartments())
-        expect inside[4 - numbers[i]]?.linen == towels(names[i])
-      }
-    })
+    replies = race(4, i => crew[i].post_call(Server.loads.record(towels(names[i]))))
+    for i, member in crew {
+      expect numbers_inside(member) == [4, 3, 2, 1]
+      inside = member.send(Server.board.compartments())
+      expect inside[4 - replies[i].int_at("")]?.linen == towels(names[i])
+    }
   })
 }
 

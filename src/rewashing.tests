@@ -1,11 +1,13 @@
-import tasks
+import calls { Seen }
 import test_tabs { css }
 import server/scenarios { wait }
 import ./faults { dry_pump }
-import ./holds { decide_on, held_numbers, hold_three }
+import ./holds { case_of, decide_on, held_numbers, hold_three }
+import ./load_file
 import ./loads { numbers_inside }
 import ./main { play }
 import ./people { engineer, operator }
+import ./races { race }
 
 with scenarios
 
@@ -44,11 +46,30 @@ test "when two operators feed the same rewash at once, it goes in once" {
   play(() => {
     decide_on(hold_three(), [1], :rewash)
     crew = [operator("ann"), operator("bo")]
-    simulate(only: [], () => {
-      replies = tasks.map_index(2, i => crew[i].post_call(Server.rewashing.feed(1)))
-      expect replies.count(reply => reply.contains("already gone back in, as load 15")) == 1
-      expect numbers_inside(crew[0])[0] == 15
+    replies = race(2, i => crew[i].post_call(Server.rewashing.feed(1)))
+    expect replies.count(reply => reply.contains("already gone back in, as load 15")) == 1
+    expect numbers_inside(crew[0])[0] == 15
+  })
+}
+
+test "an order that's taken back as its rewash goes in is followed or taken back, but not both" {
+  play(() => {
+    (lena, ann) = (hold_three(), operator("ann"))
+    decide_on(lena, [1], :rewash)
+    seen = Seen.of(case_of(lena.send(Server.load_file.open(1)).load))
+    replies = race(2, i => match i {
+      0 => ann.post_call(Server.rewashing.feed(1))
+      else => lena.post_call(Server.holds.take_back(seen))
     })
+
+    status = lena.send(Server.load_file.open(1)).load.status
+    if replies[0].status() == 200 {
+      expect replies[1].contains("already gone back in")
+      expect status == :rewashed and numbers_inside(ann)[0] == 15
+    } else {
+      expect replies[0].contains("hasn't ordered a rewash") and replies[1].status() == 200
+      expect status == :held and numbers_inside(ann)[0] == 14
+    }
   })
 }
 
