@@ -1,16 +1,21 @@
 import calls { Edit, Seen }
 import server/access_test { Customer }
-import server/scenarios { TestClient, anonymous, wait }
+import server/scenarios { Reply, TestClient, anonymous, checkpoint, wait }
 import server/two_worlds
 import ../share/span { Span }
-import ./faults { dry_pump, report_of }
+import ../share/washer { compartment_count }
+import ./account { mailed_code, signed_in }
+import ./faults { clock, dry_pump, report_of }
 import ./holds { decide_on, take_back_decision }
 import ./load_corrections { details_of, strike }
 import ./loads { towels }
 import ./main { play }
 import ./people { engineer, invited, lead, operator }
+import ./reset
 import ./rewashing
 import ./sample
+import ./shifts
+import ./tracing
 
 // This finds each export by itself, and fails if one works for a role that it isn't listed for.
 // The whole crew works on one log, so everything is shared.
@@ -31,14 +36,50 @@ test "only a lead can tell what someone's email address is" with scenarios {
     _ = worlds.secretly_either(
       owner: lena,
       outsiders: outsiders,
-      () => lena.post_call(Server.people.invite("Ann", "ann@example.com", :operator)),
-      () => lena.post_call(Server.people.invite("Ann", "amy@example.com", :operator)),
+      () => have_ann_work(lena, "ann"),
+      () => have_ann_work(lena, "amy"),
     )
     for outsider in outsiders {
       _ = outsider.post_call(Server.holds.decide(Seen.of([]), :release, ""))
       _ = outsider.post_call(Server.rewashing.feed(1))
+      try_previews(outsider)
     }
   })
+}
+
+// Ann joins from this mailbox and writes in each table, so any signature could give it away.
+fn have_ann_work(lena: TestClient, mailbox: Str) -> Reply {
+  since = checkpoint()
+  lena.send(Server.people.invite("Ann", "{mailbox}@example.com", :lead))
+  anonymous().send(Server.reset.set_password(mailed_code(mailbox, since), "a-password"))
+  ann = signed_in(mailbox)
+  _ = ann.send(Server.loads.record(towels("Alder")))
+  _ = ann.send(Server.faults.record(dry_pump(1, "08:00", none)))
+  decide_on(ann, [39], :release)
+  ann.send(Server.shifts.hand_over(Seen.of(1), ""))
+
+  // Everyone starts with the same password, so the outsiders could otherwise sign in as her.
+  ann.post_call(Server.account.change_password("a-password", "one-of-her-own"))
+}
+
+// The preview has too many inputs for two_worlds to combine. These reach every load, just the ones
+// that are inside now, and none, and the last is back to front.
+fn try_previews(outsider: TestClient) {
+  spans = [
+    Span { start: clock("00:00"), end: none },
+    Span { start: clock("23:00"), end: clock("23:00") },
+    Span { start: clock("00:00"), end: clock("01:00") },
+    Span { start: clock("09:00"), end: clock("08:00") },
+  ]
+  for compartment in 1..=compartment_count {
+    for during in spans {
+      for is_given in [false, true] {
+        _ = outsider.post_call(
+          Server.tracing.preview(compartment, during, is_until_given: is_given)
+        )
+      }
+    }
+  }
 }
 
 // Each role is refused all but these and its own, so a route that's added later is tested too.
