@@ -87,6 +87,20 @@ test "nothing is released from a screen that's missing a new fault" {
   })
 }
 
+test "a decision that takes in a load that isn't held, or the same one twice, saves nothing" {
+  play(() => {
+    lena = hold_three()
+    (other, refusal) = each((4, "Load 4 isn't held."), (1, "Load 1 has changed"))
+    cases = [1, other].map(number => case_of(lena.send(Server.load_file.open(number)).load))
+    for choice in Choice.all {
+      expect lena.send(Server.holds.decide(Seen.of(cases), choice, "")) fails e
+        and e.message.starts_with(refusal)
+    }
+
+    expect held_numbers(lena) == [1, 2, 3]
+  })
+}
+
 test "when two leads decide on a load at once, just one decision stands" {
   play(() => {
     leads = [hold_three(), invited("max", :lead).0]

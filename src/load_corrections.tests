@@ -1,10 +1,12 @@
 import server/scenarios { TestClient, wait }
-import ./faults { clock, run_morning }
+import ../share/fault { Fault }
+import ../share/span { Span }
+import ./faults { clock, dry_pump, report_of, run_morning }
 import ./holds { decide_on, held_numbers, hold_three }
 import ./load_file
 import ./loads { numbers_inside, towels }
 import ./main { play }
-import ./people { operator }
+import ./people { lead, operator }
 import ./rewashing
 
 with scenarios
@@ -38,6 +40,35 @@ test "a missed load, a wrong time and a double entry each put the tunnel right" 
     expect numbers_inside(ann) == [2, 3, 1]
     expect move_to(ann, 4, clock("10:03")) fails e and e.message.contains("has been struck out")
     expect move_to(ann, 3, clock("11:00")) fails e and e.message == "That time hasn't come yet."
+  })
+}
+
+test "every way of typing a time refuses one that's in the future, or over a year ago" {
+  play(() => {
+    lena = lead()
+    run_morning(lena, 1)
+    _ = lena.send(Server.faults.record(dry_pump(5, "08:00", none)))
+    was = report_of(lena, 1)
+    (at, refusal) = each<(Moment, Text?)>(
+      (clock("10:01"), some("That time hasn't come yet.")),
+      (clock("10:00"), none),
+      (clock("10:00") - 24h * 364, none),
+      (clock("10:00") - 24h * 367, some("That's over a year ago.")),
+    )
+    (details, report) =
+      (details_of(lena, 1), Fault { ..was, during: Span { start: at, end: none } })
+    replies = [
+      lena.post_call(Server.load_corrections.add_missed(Details { at, linen: none })),
+      lena.post_call(
+        Server.load_corrections.correct(1, Edit.of(details, Details { ..details, at }), "Late")
+      ),
+      lena.post_call(Server.faults.record(report)),
+      lena.post_call(Server.faults.correct(1, Edit.of(was, report), "Checked")),
+    ]
+    for reply in replies {
+      expect (reply.status() == 200) == (refusal is none)
+      if refusal is some(message) { expect reply.contains(message) }
+    }
   })
 }
 

@@ -621,3 +621,15 @@ test "a load goes in behind the others even if the server's clock has been set b
   for gap in [0, -10 * minute, minute] { feed(edit db, edit model, gap, true) }
   expect board.compartments(db).filter_map(load => load?.number) == [3, 2, 1]
 }
+
+test "a load's weight counts in one shift, even if the clock is set back between two handovers" {
+  var db = State {}, model = Model {}
+  for change in [0, 10 * minute, -20 * minute] {
+    feed(edit db, edit model, change, true)
+    take_step(edit db, edit model, :hand_over)
+  }
+
+  logs = List.filled_by(db.shifts.size(), i => shifts.one(db, i + 1))
+  expect logs.flat_map(log => log.loads.map(logged => logged.load.number)) == [1, 2, 3]
+  expect logs.sum(log => log.tallies.sum(sum => sum.total().units)) == 301 + 302 + 303
+}
