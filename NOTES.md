@@ -1,7 +1,7 @@
 # Notes
 
 ## Open questions
-None.
+- Should a correction be refused if it leaves a rewash going in before its load was out? Today it's refused only if the rewash would go in before its load did, since putting a log right can take several steps. Meanwhile the strip can show that linen twice, though its weight counts once.
 
 ## Rules that always hold
 Who may do what:
@@ -38,12 +38,13 @@ Customers and weights:
 - From means the start of its minute. An Until that's given on the form, typed or by "Set it to now", covers the whole of its minute, but never reaches past the moment when it's saved. It doesn't cover the first instant of the next minute, and shows as the minute that was given. This goes for a new fault, a correction and the preview.
 - "It's fixed now" ends a fault at that exact moment. A saved fault keeps its exact end until a correction gives an Until, even if that's the same minute again.
 - A fault with no end holds each load that reaches its compartment, until it's marked fixed.
-- A release outlasts a correction to a fault's times or wording, but not to its compartment or kind.
+- A release outlasts a correction to a fault's times or wording, but not to its compartment or kind. It lasts through a later release from another fault, even if its own fault doesn't touch the load just then.
 - An order to rewash clears a load of every fault. It can go back in once it's out, and gets a new number, under which it can be held again.
-- The lead can take back a decision until the rewash has gone in. A load can't be struck out while it has an order to rewash.
+- The lead can take back a decision until the rewash has gone in. Every fault that touched the load then holds it, even one from an earlier release. A load can't be struck out while it has an order to rewash.
 - A decision on several loads is saved for all of them or none, and for none if one has changed since the lead chose it.
-- The lead ends a shift by starting the next. If nobody has after 24 hours, the next load or fault does.
+- The lead ends a shift by starting the next. If nobody has after 24 hours, the next load or fault does. A load from the very instant of a handover is in the new shift, and one from before the first shift is in that.
 - Linen is weighed in the shift in which it first went in, by how its latest trip stands. So an earlier shift's totals can still change.
+- A fault's count of held loads, and its totals, go by how each of its loads stands, even if it's another fault that holds one.
 - Released linen counts as washed once it's out. Linen counts as rewashed from when it goes back in.
 - A new load takes its customer's latest spelling from the last 1,000 loads. A correction is saved as it's typed, so capitals can be put right. Each load shows its own spelling, and a list of customers shows that of the first load it covers.
 - The sample can only go into an empty log, is in the lead's name, and can't be removed.

@@ -7,24 +7,36 @@ A shared shift log for a laundry's tunnel washer. Operators record each load as 
 Open http://127.0.0.1:8081, and sign in with those as the first shift lead. An empty log offers to load a sample shift. Invite the crew on the People screen: `stet run` prints the mail that it would send. It needs Node 22.15 or later. Before a change lands, run `stet prove --thorough` and `stet test --thorough --scripts`.
 
 ## What's proved, and what's only tested
-| Rule | How we know |
+| Proved | Where the proof stops, and tests take over |
 |-|-|
-| Only operators and leads log loads, only engineers and leads log faults, and only a lead releases a load, orders a rewash or ends a shift early | Proved for every mutation |
-| Nothing is erased, and a correction keeps the original | Proved for every mutation. That the screens show the original is only tested |
-| Each load pushes the others one along, and a fault touches just the loads that sat in its compartment during it | Proved for any list of pushes. Reading the right pushes from the log is only tested |
-| An Until covers the whole of its minute up to when it's saved, and none of the next | Proved for the function that works out the end. That a new fault, a correction and the preview use it, and that an Until that's left alone stays exact, are only tested |
-| A load is held exactly when a fault touched it that it hasn't been cleared of, and it doesn't count as washed unless it was released from each one | Proved for the function that decides. Finding its faults and the lead's latest decision is only tested |
-| A customer's totals count each load that they're given once, and a rewash adds nothing | Proved for the adding up. Picking a shift's loads, and following each to its latest rewash, are only tested |
-| Names that differ only in capitals, or in spaces at the ends, are one customer | Proved for the adding up and for the function that lists customers, given that Stet's `unicode.name_key` matches such names. That each screen's lists and filters agree is only tested |
-| No fault's hold on a load ends except by a lead's hand. Linen goes round again only on the lead's order, once for each. Nobody writes in someone else's name | Checked at every change, which isn't saved if it breaks one, and tested |
-| Simultaneous entries get one order, and a lost reply or a crash doesn't add a load twice | Tested |
-| A visitor sees none of the log, and only a lead sees email addresses | Tested |
+| Only operators and leads log loads, only engineers and leads log faults, and only a lead releases a load, orders a rewash or ends a shift early, whatever the mutation | Signing in, and who has which role |
+| Nothing is erased, a correction keeps the original, and nobody writes in someone else's name, whatever the mutation | That the screens show the original, and the right person's name |
+| Each load pushes the others one along. The strip, and each load's compartment, are what the whole log says, by time and then by number | The times that a load's own screen gives for each compartment |
+| A load is held exactly when it sat in a fault's compartment during it, and the lead's latest decision hasn't cleared it of that fault. That's proved from the saved rows, for each load that a query describes. The list of holds has just those loads, and a fault's screen has just the loads that it touched | That the queries answer at all, the order of their lists and that no load is in one twice, whose linen a load is, and the counts in the list of faults and the preview |
+| A load is washed or released just when it's out, isn't held, and has no order to rewash. With an order, it's to rewash until it has gone back in, and then it's rewashed | Telling an empty pocket from a struck entry |
+| A decision clears the loads that it's about, and ends no hold that the lead wasn't shown. The function that makes a release adds just the faults that it's given, and keeps what the last release said of any other | That a fair decision is accepted, that it's saved as the lead chose, and taking it back |
+| Linen goes round again only on the lead's order, and once for each, whatever the mutation. The waiting list has just the loads that are yet to, and one can go back in exactly when it's out | The proof starts from an empty log. Rows that an earlier build saved were checked as they were written, and aren't checked again |
+| A customer's totals count each load that they're given once, in the column for how it stands, and a rewash adds nothing. No correction gives a rewash a weight of its own | Picking a shift's or a fault's loads, and following each to its latest rewash |
+| An Until covers the whole of its minute up to when it's saved, and none of the next | That a new fault, a correction and the preview use that function, and that an Until that's left alone stays exact |
+| Names that differ only in capitals, or in spaces at the ends, are one customer in the adding up and in the function that lists customers | That Stet's `unicode.name_key` matches such names, and that each screen's lists and filters agree |
 
-src/survey.tests covers the joins between the proved parts, by playing made-up shifts through the mutations and through a plain model of the tunnel. The model also says which changes only a lead may make. The proofs take the store's word for how it keeps rows. Nothing about the page is proved.
+These are checked at every change, which isn't saved if it breaks one:
+- No fault's hold on a load ends except by a lead's hand. An honest correction can try to end one, so this check is what refuses it. It's proved that every change that passes keeps each hold, unless it's a lead's, and that the comparison fails only if a hold would end. That the store then refuses the change is tested.
+- Only a lead names people.
+
+These are only tested:
+- Simultaneous entries get one order, and a lost reply or a crash doesn't add a load twice.
+- A decision that races another, a new fault or its rewash ends as if one of them had come first.
+- A visitor sees none of the log, and only a lead sees email addresses.
+- Shifts, the limits on a typed time, and everything about the page.
+
+src/meaning.stet says what "held" and the other words mean, so read it to see just what's proved. The proofs take the store's word for how it keeps and walks its rows. They don't have its word that an index has each load only once, so src/timeline.stet checks that as it reads.
+
+src/survey.tests plays made-up shifts through the mutations and through a plain model of the tunnel. It compares the strip, the holds, the waiting list, and each shift's and each fault's loads and totals. The model also says which changes are refused, and which only a lead may make.
 
 ## Finding your way
 - src/state.stet is what's saved, src/rules.stet says how it may change, and src/access.stet says who may do what. The whole crew may read every table, so none is private.
-- src/tunnel.stet says where each load was, src/standing.stet when one is held, and src/totals.stet adds up the weights.
+- src/tunnel.stet says where each load was, src/standing.stet when one is held, and src/totals.stet adds up the weights. src/proofs/ has the lemmas.
 - No position or hold is saved. src/survey.stet works them out for each query, which is why a backdated fault takes effect at once. The cost grows with the number of faults: with 100,000 loads and 1,000 faults, a query took under 40 ms, and previewing a fault that touched every load took under 200 ms.
 - site/src/ is the page, and share/ has the types that both sides use.
 
