@@ -203,3 +203,17 @@ test "the lead takes back a release, which holds the load again and stays on rec
     ]
   })
 }
+
+test "a list of holds that gets shorter keeps the way to its other pages" with test_tabs {
+  play(() => {
+    lena = lead()
+    run_morning(lena, 26)
+    _ = lena.send(Server.faults.record(dry_pump(1, "10:00", none)))
+    tab = lena.open_tab("/holds")
+    tab.type("Rows per page", "10")
+    decide_on(lena, [1], :release)
+    wait(2s)
+    expect tab.texts(css("nav .count")) == ["25"] and rows(tab, ".loads", 8).size == 10
+    expect tab.is_visible("Next page")
+  })
+}
