@@ -89,7 +89,7 @@ pub view LoadTable(loads: List<Load>, label: Str, empty: Str, may_decide: Bool) 
       }
     }
   </data_table.Table>
-  if loads.size > 25 { <data_table.Footer table={@table}/> }
+  if not loads.is_empty() { <data_table.Footer table={@table}/> }
 }
 
 pub view StatusBadge(status: Status) { <span class="badge {status.tone}">{status.label}</span> }
