@@ -117,6 +117,17 @@ test "times that can't be right are explained" with test_tabs {
   })
 }
 
+test "a fault that's typed with last year's date is refused" with test_tabs {
+  play(() => {
+    tab = engineer("ed").open_tab("/faults")
+    fill_in_fault(tab, "08:00", "08:30")
+    tab.type("From", "2026-03-01T08:00")
+    tab.type("Until", "2026-03-01T08:30")
+    tab.click("Record fault")
+    expect tab.is_visible("That's over a year ago. Check the date.")
+  })
+}
+
 test "an operator can't record a fault" with test_tabs {
   play(() => {
     ann = operator("ann")
