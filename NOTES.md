@@ -34,7 +34,7 @@ Customers and weights:
 - The tunnel has 12 compartments, and a load weighs from 0.1 to 100 kg.
 - A load's time is when the server saved it. Loads go by time, and then by number, so one that's added late has a number that's out of turn.
 - An empty pocket pushes the others along, and is never held. A struck entry pushes nothing, and can't be brought back.
-- A time that's typed is a whole minute, and can't be in the future, or over a year ago. Times show in the device's zone.
+- A time that's typed is a whole minute, and can't be in the future, or a year ago or more, which catches a mistyped year. Correcting either of a fault's times checks both. Times show in the device's zone.
 - From means the start of its minute. An Until that's given on the form, typed or by "Set it to now", covers the whole of its minute, but never reaches past the moment when it's saved. It doesn't cover the first instant of the next minute, and shows as the minute that was given. This goes for a new fault, a correction and the preview.
 - "It's fixed now" ends a fault at that exact moment. A saved fault keeps its exact end until a correction gives an Until, even if that's the same minute again.
 - A fault with no end holds each load that reaches its compartment, until it's marked fixed.

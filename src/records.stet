@@ -59,7 +59,9 @@ pub fn Record.is_all_by(self, writer: Str) -> Bool {
     and (@strike is none or @strike?.stamp.by == writer)
 }
 
-const year = 24h * 366
+// No screen shows a year, so a wrong one has to be caught as it's typed. A year is an hour short if
+// it ends in summer time and didn't begin in it.
+const shortest_year = 24h * 365 - 1h
 
 // Refuses a time that someone typed, unless it could be when something happened.
 pub fn check_past(at: Moment, now: Moment, field: Str) {
@@ -67,7 +69,7 @@ pub fn check_past(at: Moment, now: Moment, field: Str) {
     fail calls.invalid("That time hasn't come yet.", field: field)
   }
 
-  if at < now - year {
+  if at <= now - shortest_year {
     fail calls.invalid("That's over a year ago. Check the date.", field: field)
   }
 }
