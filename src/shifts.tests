@@ -1,7 +1,7 @@
 import calls { Edit }
 import test_tabs { css }
 import server/scenarios { wait }
-import ./faults { clock, dry_pump, run_morning, wait_until }
+import ./faults { clock, dry_pump, report_of, run_morning, wait_until }
 import ./load_corrections { details_of, strike }
 import ./loads { towels }
 import ./main { play }
@@ -100,5 +100,20 @@ test "if nobody hands over for a day, the next load starts a shift" {
 
     expect ann.send(Server.shifts.one(1)).loads.map(logged => logged.load.number) == [1, 2]
     expect ann.send(Server.shifts.one(2)).loads.map(logged => logged.load.number) == [3]
+  })
+}
+
+test "a fault that was struck out before it had ended isn't in later shifts" {
+  play(() => {
+    lena = lead()
+    for _ in 0..2 {
+      _ = lena.send(Server.faults.record(dry_pump(3, "08:00", none)))
+    }
+
+    lena.send(Server.faults.strike_out(2, Seen.of(report_of(lena, 2)), "Entered twice"))
+    wait(8h)
+    lena.send(Server.shifts.hand_over(Seen.of(1), ""))
+    expect lena.send(Server.shifts.one(1)).faults.map(logged => logged.number) == [1, 2]
+    expect lena.send(Server.shifts.one(2)).faults.map(logged => logged.number) == [1]
   })
 }
