@@ -71,14 +71,20 @@ data ModelLoad {
 data ModelFault {
   compartment: Int,
   start: Int,
+  recorded: Int,
   kind: FaultKind = :dosing,
   last_minute: Int = forever,  // the minute that was given for Until
   end_saved: Int = forever,    // when that was saved, or when it was marked fixed
-  is_struck: Bool = false,
+  struck_at: Int? = none,
 }
 
 fn ModelFault.covers(self, at: Int) -> Bool {
-  not @is_struck and @start <= at and at / minute <= @last_minute and at <= @end_saved
+  @start <= at and at / minute <= @last_minute and at <= @end_saved
+}
+
+fn ModelFault.is_in_shift(self, start: Int, end: Int) -> Bool {
+  first = max(start, @start)
+  start <= @recorded <= end or (first <= min(end, @struck_at else forever) and @covers(first))
 }
 
 fn ModelFault.give_until(edit self, until: Int?, now: Int) {
@@ -116,7 +122,7 @@ fn Model.replay(self) -> Replay {
     until = order.get(i + 1)?.at else forever
     for id, report in @faults {
       first = max(report.start, load.at)
-      is_on = first <= until and report.covers(first)
+      is_on = report.struck_at is none and first <= until and report.covers(first)
       if is_on and run.slots[report.compartment - 1] is some(victim) {
         _ = run.met.add((victim, id))
       }
@@ -185,7 +191,7 @@ fn Model.has_rewash_before_its_load(self) -> Bool {
 }
 
 fn Model.pick_fault(self, which: u8) -> Int? {
-  ids = List.filled_by(@faults.size, id => id).filter(id => not @faults[id].is_struck)
+  ids = List.filled_by(@faults.size, id => id).filter(id => @faults[id].struck_at is none)
   if ids.is_empty() { none } else { ids[Int(which) % ids.size] }
 }
 
@@ -334,7 +340,7 @@ fn take_step(edit db: State, edit model: Model, step: Step) {
 
       model.start_shift_if_due()
       id = model.faults.size
-      model.faults.push(ModelFault { compartment, start })
+      model.faults.push(ModelFault { compartment, start, recorded: model.now })
       model.faults[id].give_until(end, model.now)
       met = model.replay().met
       expect previewed.loads
@@ -375,7 +381,7 @@ fn take_step(edit db: State, edit model: Model, step: Step) {
       id = model.pick_fault(which) else return
       seen = Seen.of(db.fault(id + 1).facts)
       faults.strike_out(edit db, edit tx, id + 1, seen, "False alarm")
-      model.faults[id].is_struck = true
+      model.faults[id].struck_at = model.now
     }
     :decide(which, choice) => {
       number = model.pick(which, load => model.status(run, load) == :held) else return
@@ -480,6 +486,11 @@ fn expect_same_shifts(db: State, model: Model, run: Replay) {
     expect log.heading.during.start == moment(start)
     expect log.loads.map(logged => Shown.of(logged.load)) == model.show(run, its_loads)
     expect log.tallies == model.tallies(run, first_washes.map(load => load.number))
+
+    end = model.shifts.get(i + 1) else forever
+    for id, report in model.faults {
+      expect log.faults.any(logged => logged.number == id + 1) == report.is_in_shift(start, end)
+    }
   }
 }
 
@@ -501,7 +512,7 @@ fn expect_same_faults(db: State, model: Model, run: Replay) {
 
   ongoing = tracing.ongoing(db).map(traced => traced.number)
   for id, report in model.faults {
-    expect ongoing.has(id + 1) == (not report.is_struck and report.end_saved == forever)
+    expect ongoing.has(id + 1) == (report.struck_at is none and report.end_saved == forever)
   }
 }
 
