@@ -43,6 +43,7 @@ Customers and weights:
 - The lead can take back a decision until the rewash has gone in. Every fault that touched the load then holds it, even one from an earlier release. A load can't be struck out while it has an order to rewash.
 - A decision on several loads is saved for all of them or none, and for none if one has changed since the lead chose it.
 - The lead ends a shift by starting the next. If nobody has after 24 hours, the next load or fault does. A load from the very instant of a handover is in the new shift, and one from before the first shift is in that.
+- A fault is in the log of each shift that it overlaps, and of the one that recorded it, but of none that began after it was struck out.
 - Linen is weighed in the shift in which it first went in, by how its latest trip stands. So an earlier shift's totals can still change.
 - A fault's count of held loads, and its totals, go by how each of its loads stands, even if it's another fault that holds one.
 - Released linen counts as washed once it's out. Linen counts as rewashed from when it goes back in.

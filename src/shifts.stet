@@ -81,11 +81,13 @@ fn loads_in(db: State, shift: Heading) -> List<Int> {
   }
 }
 
-// A fault shows in each shift that it overlaps, and in the one that recorded it.
+// A fault shows in each shift that it overlaps, and in the one that recorded it. Nobody can end one
+// that's struck out, so it stops showing after that shift.
 fn faults_in(db: State, shift: Span) -> List<LoggedFault> {
   var found = List<LoggedFault>()
   for row in db.faults.all() {
     saved = row.value()
+    if saved.strike is some(strike) and strike.stamp.at < shift.start { continue }
     recorded = Span { start: saved.recorded.at, end: saved.recorded.at }
     if shift.overlaps(saved.facts.during) or shift.overlaps(recorded) {
       found.push(LoggedFault {
