@@ -35,6 +35,7 @@ Customers and weights:
 - A load's time is when the server saved it. Loads go by time, and then by number, so one that's added late has a number that's out of turn.
 - An empty pocket pushes the others along, and is never held. A struck entry pushes nothing, and can't be brought back.
 - A time that's typed is a whole minute, and can't be in the future, or a year ago or more, which catches a mistyped year. Correcting either of a fault's times checks both. Times show in the device's zone.
+- When the clocks go back, a form asks which time round a repeated time was. Unless it's told, Until is the later one if that has come, and any other time is the earlier one.
 - From means the start of its minute. An Until that's given on the form, typed or by "Set it to now", covers the whole of its minute, but never reaches past the moment when it's saved. It doesn't cover the first instant of the next minute, and shows as the minute that was given. This goes for a new fault, a correction and the preview.
 - "It's fixed now" ends a fault at that exact moment. A saved fault keeps its exact end until a correction gives an Until, even if that's the same minute again.
 - A fault with no end holds each load that reaches its compartment, until it's marked fixed.

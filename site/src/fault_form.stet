@@ -11,6 +11,7 @@ import ../../src/account
 import ../../src/faults
 import ../../src/tracing
 import ./layout { Field }
+import ./repeated_hour { RepeatedHour, Twice }
 import ./words
 
 // This draws nothing for someone who may not record faults.
@@ -59,6 +60,15 @@ pub view FaultFields(edit draft: Draft<Fault>, saved_end: Moment? = none) {
     @given_end = @end
   }
 
+  // If that time has come twice, the later one is safer, since it holds more.
+  fn take_typed_until() {
+    if @end is some(end) and Twice.of(end) is some(twice) and twice.second <= Clock.now() {
+      @draft.during.end.set(twice.second)
+    }
+
+    @given_end = @end
+  }
+
   <div class="pair">
     <label>
       "Compartment"
@@ -84,9 +94,11 @@ pub view FaultFields(edit draft: Draft<Fault>, saved_end: Moment? = none) {
       label="Until"
       type="datetime-local"
       value={edit @draft.during.end}
-      on.change={@given_end = @end}
+      on.change={take_typed_until()}
     />
   </div>
+  <RepeatedHour field="From" at={@draft.during.start.value()} on.choose={@draft.during.start.set(value)}/>
+  <RepeatedHour field="Until" at={@end} on.choose={@draft.during.end.set(value)}/>
   if saved_end is not none {
     <input type="hidden" name="is_until_given" value="{@is_until_given}"/>
   }

@@ -8,6 +8,7 @@ import ../../src/load_corrections { Details }
 import ./entry_form { LinenOptions }
 import ./history_list { StrikeDialog }
 import ./layout { Field }
+import ./repeated_hour { RepeatedHour }
 
 pub view LoadCorrectionButtons(number: Int, details: Details) {
   live decision = calls.deciding_on(details)
@@ -100,4 +101,5 @@ view DetailFields(edit draft: Draft<Details>) {
       <Field label="Its weight (kg)" inputmode="decimal" value={edit @draft.linen.weight} required/>
     }
   </div>
+  <RepeatedHour field="Went in at" at={@draft.at.value()} on.choose={@draft.at.set(value)}/>
 }
