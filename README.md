@@ -21,16 +21,17 @@ Open http://127.0.0.1:8081, and sign in with those as the first shift lead. An e
 | Names that differ only in capitals, or in spaces at the ends, are one customer in the adding up and in the function that lists customers | That Stet's `unicode.name_key` matches such names, and that each screen's lists and filters agree |
 
 These are checked at every change, which isn't saved if it breaks one:
-- No fault's hold on a load ends except by a lead's hand. An honest correction can try to end one, so this check is what refuses it. It's proved that every change that passes keeps each hold, unless it's a lead's, and that the comparison fails only if a hold would end. That the store then refuses the change is tested.
+- No fault's hold on a load ends except by a lead's hand. An honest correction can try to end one, so this check is what refuses it. It's proved that every change that passes keeps each hold, unless it's a lead's, and that the comparison fails only if a hold would end. That the store then refuses the change is tested. A hold is on a load's number, so this doesn't stop an operator from correcting a held load's customer or weight.
 - Only a lead names people.
 
 These are only tested:
+- A load, a fault or a correction is saved as it was given, and with the right time. What's proved about holds and weights starts from what was saved.
 - Simultaneous entries get one order, and a lost reply or a crash doesn't add a load twice.
 - A decision that races another, a new fault or its rewash ends as if one of them had come first.
 - A visitor sees none of the log, and only a lead sees email addresses.
 - Shifts, the limits on a typed time, and everything about the page.
 
-src/meaning.stet says what "held" and the other words mean, so read it to see just what's proved. The proofs take the store's word for how it keeps and walks its rows. They don't have its word that an index has each load only once, so src/timeline.stet checks that as it reads.
+src/meaning.stet says what "held" and the other words mean, so read it, and `is_cleared` in src/standing.stet, to see just what's proved. The proofs take the store's word for how it keeps and walks its rows. They don't have its word that an index has each load only once, so src/timeline.stet checks that as it reads.
 
 src/survey.tests plays made-up shifts through the mutations and through a plain model of the tunnel. It compares the strip, the holds, the waiting list, and each shift's and each fault's loads and totals. The model also says which changes are refused, and which only a lead may make.
 
