@@ -1,7 +1,12 @@
 # Notes
 
 ## Open questions
-- Should a correction be refused if it leaves a rewash going in before its load was out? Today it's refused only if the rewash would go in before its load did, since putting a log right can take several steps. Meanwhile the strip can show that linen twice, though its weight counts once.
+- Should a release lapse when the facts that it rested on are corrected? Today it lapses only if the fault's compartment or kind changes. So a load stays released if an engineer makes its fault an hour longer or describes it as worse, or if an operator corrects a hotel's towels to a hospital's. Otherwise such a load would be held again.
+- Should only the lead correct a held load's customer or weight? Today an operator can, and the original stays visible. So swapping the names on a held load and a clean one takes a customer's linen out of "Held" without the lead.
+- Should a correction be refused if it leaves a rewash going in before its load was out, or before the lead ordered it? Today it's refused only if the rewash would go in before its load did, since putting a log right can take several steps. So an operator who moves a rewash back far enough makes it "Washed" at once. The strip can also show that linen twice, as after striking out later entries, though its weight counts once.
+- Should a load be refused, or the crew warned, while the log's newest load is in the future? That happens if the server's clock was ahead and has been put right. Today new loads take that future time, to keep their order, so a fault from before then doesn't hold them.
+- Should "Kilos this shift" include linen that's still held, or is rewashed, from an earlier shift? Today it doesn't, so it can say that nothing is held below a warning that some is. And if a missed load is the entry that starts a shift, it goes in the shift before.
+- Should names be one customer if they differ only in spaces between words, or in the shape of an apostrophe? Today they're two, so the totals can have two rows that look the same.
 
 ## Rules that always hold
 Who may do what:
@@ -32,7 +37,7 @@ Customers and weights:
 
 ## Other rules that a user would notice
 - The tunnel has 12 compartments, and a load weighs from 0.1 to 100 kg.
-- A load's time is when the server saved it. Loads go by time, and then by number, so one that's added late has a number that's out of turn.
+- A load's time is when the server saved it, or the newest load's time if that's later. Loads go by time, and then by number, so one that's added late has a number that's out of turn.
 - An empty pocket pushes the others along, and is never held. A struck entry pushes nothing, and can't be brought back.
 - A time that's typed is a whole minute, and can't be in the future, or a year ago or more, which catches a mistyped year. Correcting either of a fault's times checks both. Times show in the device's zone.
 - When the clocks go back, a form asks which time round a repeated time was. Unless it's told, Until is the later one if that has come, and any other time is the earlier one.
