@@ -97,7 +97,11 @@ pub view FaultFields(edit draft: Draft<Fault>, saved_end: Moment? = none) {
       on.change={take_typed_until()}
     />
   </div>
-  <RepeatedHour field="From" at={@draft.during.start.value()} on.choose={@draft.during.start.set(value)}/>
+  <RepeatedHour
+    field="From"
+    at={@draft.during.start.value()}
+    on.choose={@draft.during.start.set(value)}
+  />
   <RepeatedHour field="Until" at={@end} on.choose={@draft.during.end.set(value)}/>
   if saved_end is not none {
     <input type="hidden" name="is_until_given" value="{@is_until_given}"/>
