@@ -3,7 +3,7 @@ import calls { Edit }
 import test_tabs { BrowserTab, css }
 import server/scenarios { TestClient, wait }
 import ../share/linen { Customer, Linen }
-import ./faults { begin_fault, clock, dry_pump, run_two_loads }
+import ./faults { begin_fault, clock, dry_pump, run_hotel_hour, run_two_loads }
 import ./holds { decide_on }
 import ./load_corrections { Details, details_of }
 import ./loads { towels }
@@ -106,6 +106,19 @@ test "a name's capitals can still be corrected" {
     tab = ann.open_tab("/holds")
     expect tab.texts(css(".loads tbody :nth-child(3)")) == ["HARBOR Hotel", "harbor hotel"]
     expect open_filter(tab) == ["HARBOR Hotel 2"]
+  })
+}
+
+test "a curly apostrophe or a doubled space doesn't make a second customer" {
+  play(() => {
+    lena = run_hotel_hour()
+    names: List<Customer> = ["St Mary's", "St Mary’s", "St  Mary's", "St Marys"]
+    for name in names { _ = lena.send(Server.loads.record(towels(name, 10.0))) }
+    expect rows(lena.open_tab("/"), ".totals", 7) == [
+      "Harbor Hotel | 400.0 | 500.0 | 100.0 | – | 1000.0 | –",
+      "St Mary's | 30.0 | – | – | – | 30.0 | –",
+      "St Marys | 10.0 | – | – | – | 10.0 | –",
+    ]
   })
 }
 

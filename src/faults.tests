@@ -38,6 +38,21 @@ pub fn run_two_loads(feeder: TestClient) {
   _ = feeder.send(Server.loads.record(towels("Birch", 40.0)))
 }
 
+// Leaves a log at 10:00 in which loads 1 to 20 went in every three minutes from 9:00, each with 50
+// kg of Harbor Hotel's towels. Fault 1, "Pump low", holds the first two. Returns the lead.
+pub fn run_hotel_hour() -> TestClient {
+  lena = lead()
+  wait_until(clock("10:00"))
+  for i in 0..20 {
+    details = Details { at: clock("09:00") + 3m * i, linen: towels("Harbor Hotel") }
+    _ = lena.send(Server.load_corrections.add_missed(details))
+  }
+
+  low_pump = Fault { ..dry_pump(1, "09:01", "09:04"), description: "Pump low" }
+  _ = lena.send(Server.faults.record(low_pump))
+  lena
+}
+
 pub fn dry_pump(compartment: Compartment, start: Str, end: Str?) -> Fault {
   during = Span { start: clock(start), end: end.map(text => clock(text)) }
   Fault { compartment, kind: :dosing, description: "Pump dry", during }
