@@ -1,4 +1,5 @@
-// Names that differ only in capitals, or in spaces at the ends, are one customer on every screen.
+// Names that differ only in capitals, spacing or the shape of an apostrophe are one customer on
+// every screen.
 import calls { Edit }
 import test_tabs { BrowserTab, css }
 import server/scenarios { TestClient, wait }
@@ -122,15 +123,16 @@ test "a curly apostrophe or a doubled space doesn't make a second customer" {
   })
 }
 
-// Each row is one customer. An accent makes another customer.
+// Each row is one customer. An accent makes another customer, and so does a missing apostrophe.
 const spellings: List<List<Customer>> = [
-  ["Cafe Elan", "cafe elan", "CAFE ELAN ", " Cafe Elan"],
-  ["Café Élan", "café élan", "CAFÉ ÉLAN ", " Café Élan"],
-  ["Harbor Hotel", "harbor hotel", "HARBOR HOTEL ", " Harbor Hotel"],
+  ["Cafe Elan", "cafe elan", "CAFE ELAN ", " Cafe Elan", "Cafe  Elan", "cafe   elan"],
+  ["Café Élan", "café élan", "CAFÉ ÉLAN ", " Café Élan", "Café  Élan", "café   élan"],
+  ["St Mary's", "st mary’s", "ST MARY‘S ", " St Mary’s", "St  Mary's", "St   Mary‘s"],
+  ["St Marys", "st marys", "ST MARYS ", " St Marys", "St  Marys", "st   marys"],
 ]
 
-type Whose = Int where 0 <= it <= 2
-type Spelling = Int where 0 <= it <= 3
+type Whose = Int where 0 <= it <= 3
+type Spelling = Int where 0 <= it <= 5
 type WayIn = corrected | recorded | missed
 data Typed { whose: Whose, spelling: Spelling, way_in: WayIn }
 
@@ -151,9 +153,12 @@ fn enter(ann: TestClient, typed: Typed) {
 
 // The customer whose name a text begins with.
 fn whose(shown: Str) -> Int {
-  spellings.find_where(row => row.any(name => shown.trim().starts_with(name.trim())))
+  spellings.find_where(row => row.any(name => as_drawn(shown).starts_with(as_drawn(name))))
     else panic("that's nobody's name")
 }
+
+// A browser draws a run of spaces as one.
+fn as_drawn(text: Str) -> Text { text.words().list().join(" ") }
 
 test "every list and filter has each customer once, with all of their loads" (typed: TypedLoads) {
   set_time_limit(3m)
@@ -162,7 +167,7 @@ test "every list and filter has each customer once, with all of their loads" (ty
     for load in typed { enter(lena, load) }
     fault = dry_pump(1, "08:00", none)
     _ = lena.send(Server.faults.record(fault))
-    present: List<Int> = [0, 1, 2].filter(customer => typed.any(load => load.whose == customer))
+    present: List<Int> = [0, 1, 2, 3].filter(customer => typed.any(load => load.whose == customer))
 
     tab = lena.open_tab("/")
     lists = [
@@ -186,6 +191,31 @@ test "every list and filter has each customer once, with all of their loads" (ty
         expect loads_shown(tab).sorted() == theirs.map(i => "#{i + 1}").sorted()
         tab.click(name)
       }
+    }
+  })
+}
+
+test "every spelling of a customer suggests them, finds their loads, and sorts with the rest" {
+  set_time_limit(3m)
+  play(() => {
+    ann = operator("ann")
+    for spelling in 0..6 {
+      for customer in 0..4 {
+        enter(ann, Typed { whose: customer, spelling, way_in: :corrected })
+      }
+    }
+
+    tab = ann.open_tab("/")
+    tab.click("Customer or fault")
+    sorted = tab.texts(css(".log tbody tr > :nth-child(3)")).map(name => whose(name))
+    expect sorted.size == 24 and sorted.chunks(6).all(run => run.all(it => it == run[0]))
+
+    for name in spellings[2] {
+      tab.type("Search the log", name)
+      wait(1s)
+      expect tab.texts(css(".log tbody tr > :nth-child(3)")).map(found => whose(found)) == [2; 6]
+      tab.type("Customer", name)
+      expect tab.texts(css("[role=option]")).map(offered => whose(offered)) == [2]
     }
   })
 }
