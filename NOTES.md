@@ -6,7 +6,6 @@
 - Should a correction be refused if it leaves a rewash going in before its load was out, or before the lead ordered it? Today it's refused only if the rewash would go in before its load did, since putting a log right can take several steps. So an operator who moves a rewash back far enough makes it "Washed" at once. The strip can also show that linen twice, as after striking out later entries, though its weight counts once.
 - Should a load be refused, or the crew warned, while the log's newest load is in the future? That happens if the server's clock was ahead and has been put right. Today new loads take that future time, to keep their order, so a fault from before then doesn't hold them.
 - Should "Kilos this shift" include linen that's still held, or is rewashed, from an earlier shift? Today it doesn't, so it can say that nothing is held below a warning that some is. And if a missed load is the entry that starts a shift, it goes in the shift before.
-- Should names be one customer if they differ only in spaces between words, or in the shape of an apostrophe? Today they're two, so the totals can have two rows that look the same.
 
 ## Rules that always hold
 Who may do what:
@@ -31,7 +30,7 @@ Holds:
 - No fault's hold on a load ends except by a lead's hand, so only the lead's correction may lift one. Anyone else's change that would stop a fault from holding a load is refused, even if another fault still holds that load. A change after which each fault holds all that it held is saved.
 
 Customers and weights:
-- Names that differ only in capitals, or in spaces at the ends, are one customer on every screen. Each list and filter has a customer once, with all of their loads.
+- Names that differ only in capitals, in spaces at the ends, in how many spaces come between words, or in ' against ’ or ‘, are one customer on every screen, whenever their loads were saved. Each list, filter and total has a customer once, with all of their loads.
 - Linen goes round again only on the lead's order, and once for each order.
 - Rewashing never counts a customer's weight twice.
 

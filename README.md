@@ -18,7 +18,7 @@ Open http://127.0.0.1:8081, and sign in with those as the first shift lead. An e
 | Linen goes round again only on the lead's order, and once for each, whatever the mutation. The waiting list has just the loads that are yet to, and one can go back in exactly when it's out | The proof starts from an empty log. Rows that an earlier build saved were checked as they were written, and aren't checked again |
 | A customer's totals count each load that they're given once, in the column for how it stands, and a rewash adds nothing. No correction gives a rewash a weight of its own | Picking a shift's or a fault's loads, and following each to its latest rewash |
 | An Until covers the whole of its minute up to when it's saved, and none of the next | That a new fault, a correction and the preview use that function, and that an Until that's left alone stays exact |
-| Names that differ only in capitals, or in spaces at the ends, are one customer in the adding up and in the function that lists customers | That Stet's `unicode.name_key` matches such names, and that each screen's lists and filters agree |
+| Names with the same `customer_key` are one customer in the adding up and in the function that lists customers | That names have the same key just if they differ only in capitals, spacing or the shape of an apostrophe, and that each screen's lists and filters agree |
 
 These are checked at every change, which isn't saved if it breaks one:
 - No fault's hold on a load ends except by a lead's hand. An honest correction can try to end one, so this check is what refuses it. It's proved that every change that passes keeps each hold, unless it's a lead's, and that the comparison fails only if a hold would end. That the store then refuses the change is tested. A hold is on a load's number, so this doesn't stop an operator from correcting a held load's customer or weight.

@@ -9,14 +9,22 @@ pub type Weight = Kilos where 0.0 < it <= 100.0, "Enter a weight from 0.1 to 100
 pub type Customer = Text
   where not it.is_blank() and it.char_count() <= 60, "Enter a customer, in up to 60 characters."
 
+// A name with one space between its words and none at its ends, and with straight apostrophes.
+pub fn tidy_name(name: Str) -> Text {
+  unicode.words(name).join(" ").replace("’", "'").replace("‘", "'")
+}
+
+// Two names are one customer just if they have the same key.
+pub fn customer_key(name: Str) -> Text { unicode.name_key(tidy_name(name)) }
+
 // Each customer's first spelling among these names, by the key that all of its spellings share.
 pub fn distinct_customers(names: [Customer]) -> Map<Text, Customer> {
-  claim every name in names { result.has(unicode.name_key(name)) }
-  claim every key, name in result { names.has(name) and key == unicode.name_key(name) }
+  claim every name in names { result.has(customer_key(name)) }
+  claim every key, name in result { names.has(name) and key == customer_key(name) }
 
   var customers = Map<Text, Customer>()
   for name in names {
-    key = unicode.name_key(name)
+    key = customer_key(name)
     if not customers.has(key) { customers[key] = name }
   }
 

@@ -1,7 +1,6 @@
 // Recording what goes into the tunnel.
-import unicode
 import server/backend { Tx }
-import ../share/linen { Customer, Linen, distinct_customers }
+import ../share/linen { Customer, Linen, customer_key, distinct_customers }
 import ./access
 import ./state { Entry, State }
 import ./timeline
@@ -22,7 +21,7 @@ fn recent_customers(db: State) -> Map<Text, Customer> {
 
 pub fn with_usual_spelling(db: State, load: Linen) -> Linen {
   usual = recent_customers(db)
-  Linen { ..load, customer: usual.get(unicode.name_key(load.customer)) else load.customer }
+  Linen { ..load, customer: usual.get(customer_key(load.customer)) else load.customer }
 }
 
 // Returns the load's number.

@@ -1,6 +1,5 @@
 // Adds up each customer's weight, so that linen counts once however often it goes round.
-import unicode
-import ../share/linen { Weight }
+import ../share/linen { Weight, customer_key }
 import ../share/status { Status }
 import ../share/tally { Tally }
 import ./state { Contents, State }
@@ -16,7 +15,7 @@ pub fn of(db: State, known: Survey, numbers: [Int]) -> List<Tally> {
   lines = numbers
     .filter(number => db.load(number).strike is none)
     .map(number => line_of(db, known, number))
-  add_up(lines).values().sorted_by(sum => unicode.name_key(sum.customer))
+  add_up(lines).values().sorted_by(sum => customer_key(sum.customer))
 }
 
 fn line_of(db: State, known: Survey, number: Int) -> Line {
@@ -33,7 +32,7 @@ fn line_of(db: State, known: Survey, number: Int) -> Line {
 
 // The tenths of a kilo that a line brought in for a customer. A rewash brings in nothing.
 spec fn brought_in(line: Line, customer: Str) -> Int {
-  if line.contents is :linen(load) and unicode.name_key(load.customer) == customer {
+  if line.contents is :linen(load) and customer_key(load.customer) == customer {
     load.weight.units
   } else {
     0
@@ -82,7 +81,7 @@ fn add_up(lines: [Line]) -> Map<Text, Tally> {
   }
 
   // Each tally is in the name of the customer whose weight it has.
-  claim every customer, sum in result { unicode.name_key(sum.customer) == customer }
+  claim every customer, sum in result { customer_key(sum.customer) == customer }
 
   // Their rewashed weight has each load once, however often it went round.
   claim every customer: Text {
@@ -93,8 +92,7 @@ fn add_up(lines: [Line]) -> Map<Text, Tally> {
   var sums = Map<Text, Tally>()
   for line in lines {
     :linen(load) = line.contents else continue
-    edit sum =
-      sums.get_or_insert(unicode.name_key(load.customer), Tally { customer: load.customer })
+    edit sum = sums.get_or_insert(customer_key(load.customer), Tally { customer: load.customer })
     add(edit sum, load.weight, line.outcome)
     if line.went_in_again { sum.rewashed += load.weight }
   }

@@ -1,9 +1,8 @@
 // Where an operator records each load as it goes in.
 import text_search
-import unicode
 import widgets/combobox { Combobox }
 import widgets/toasts
-import ../../share/linen { LinenKind }
+import ../../share/linen { LinenKind, tidy_name }
 import ../../src/loads
 import ./layout { Field }
 
@@ -38,7 +37,8 @@ fn record_empty() {
 
 view CustomerField(edit text: Text) {
   live known = Server.loads.customers()
-  live matches = (@known else []).filter(name => text_search.contains(name, unicode.trim(@text)))
+  live matches =
+    (@known else []).filter(name => text_search.contains(tidy_name(name), tidy_name(@text)))
 
   <div>
     <label>

@@ -3,7 +3,7 @@ import fields
 import locale
 import unicode
 import extra/data_table { FilterOption, column }
-import ../../share/linen { Customer, Kilos, distinct_customers }
+import ../../share/linen { Customer, Kilos, customer_key, distinct_customers }
 import ../../share/status { Status }
 import ../../src/survey { Load }
 import ./deciding { DecisionButtons }
@@ -26,7 +26,7 @@ fn Row.of(load: Load) -> Row {
   Row {
     number: load.number,
     at: load.at,
-    customer: unicode.name_key(load.linen?.customer else ""),
+    customer: customer_key(load.linen?.customer else ""),
     kind: load.linen?.kind.label else "",
     weight: load.linen?.weight,
     place: words.place(load.compartment),

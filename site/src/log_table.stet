@@ -3,7 +3,7 @@ import fields
 import locale
 import unicode
 import extra/data_table { column }
-import ../../share/linen { Kilos }
+import ../../share/linen { Kilos, tidy_name }
 import ../../src/load_corrections { Details }
 import ../../src/shifts { LoggedFault, LoggedLoad, ShiftLog }
 import ./load_table { StatusBadge }
@@ -25,12 +25,16 @@ data Row {
 
 Row is fields.Fields
 
+fn title_of(logged: LoggedLoad) -> Text {
+  unicode.trim(logged.load.linen?.customer else "Empty pocket")
+}
+
 fn load_row(logged: LoggedLoad) -> Row {
   load = logged.load
   Row {
     id: "#{load.number}",
     at: load.at,
-    title: unicode.trim(load.linen?.customer else "Empty pocket"),
+    title: tidy_name(title_of(logged)),
     kind: load.linen?.kind.label else "",
     weight: load.linen?.weight,
     status: load.status.label,
@@ -86,7 +90,7 @@ pub view LogTable(log: ShiftLog) {
         ("id", :load(logged)) => <a href="/loads/{logged.load.number}">{row.id}</a>
         ("id", :fault(logged)) => <a href="/faults/{logged.number}">{row.id}</a>
         ("at", _) => "{locale.moment_time(row.at)}"
-        ("title", :load(logged)) => <LoadTitle title={row.title} logged={logged}/>
+        ("title", :load(logged)) => <LoadTitle logged={logged}/>
         ("title", :fault(logged)) => <FaultTitle logged={logged}/>
         ("status", :load(logged)) => <StatusBadge status={logged.load.status}/>
         ("status", :fault(logged)) => <span
@@ -102,10 +106,10 @@ pub view LogTable(log: ShiftLog) {
   <data_table.Footer table={@table}/>
 }
 
-view LoadTitle(title: Str, logged: LoggedLoad) {
+view LoadTitle(logged: LoggedLoad) {
   history = logged.history
 
-  <span class.struck={history.struck is not none}>{title}</span>
+  <span class.struck={history.struck is not none}>{title_of(logged)}</span>
   if logged.load.rewash_of is some(earlier) { <small>" Rewash of #{earlier}"</small> }
   if history.changes.first() is some(change) and change.was != history.facts {
     <small>" Was " <del>{corrected_parts(change.was, history.facts)}</del></small>
