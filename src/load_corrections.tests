@@ -27,6 +27,12 @@ pub fn move_to(member: TestClient, number: Int, at: Moment) {
   )
 }
 
+pub fn relabel(member: TestClient, number: Int, linen: Linen) {
+  was = details_of(member, number)
+  change = Edit.of(was, Details { ..was, linen })
+  _ = member.send(Server.load_corrections.correct(number, change, "Wrong tag"))
+}
+
 test "a missed load, a wrong time and a double entry each put the tunnel right" {
   play(() => {
     ann = operator("ann")

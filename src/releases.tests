@@ -1,0 +1,83 @@
+// A release covers only the facts that the lead was shown.
+import calls { Edit }
+import test_tabs { css }
+import server/scenarios { TestClient, wait }
+import ../share/fault { Fault }
+import ./faults { clock, report_of, run_hotel_hour }
+import ./holds { decide_on, held_numbers }
+import ./load_corrections { relabel }
+import ./loads { towels }
+import ./main { play }
+import ./people { engineer, operator }
+import ./screens { rows }
+
+with scenarios, test_tabs
+
+fn correct_fault(member: TestClient, change: fn(edit Fault)) {
+  was = report_of(member, 1)
+  var report = copy was
+  change(edit report)
+  _ = member.send(Server.faults.correct(1, Edit.of(was, report), "Checked"))
+}
+
+fn release_both() -> TestClient {
+  lena = run_hotel_hour()
+  expect held_numbers(lena) == [1, 2]
+  decide_on(lena, [1, 2], :release)
+  lena
+}
+
+test "a longer fault holds its released loads again, and a shorter one doesn't" {
+  play(() => {
+    (lena, ed) = (release_both(), engineer("ed"))
+    correct_fault(ed, report => { report.during.end = clock("09:03") })
+    expect held_numbers(lena).is_empty()
+    correct_fault(ed, report => { report.during.end = clock("09:07") })
+    expect held_numbers(lena) == [1, 2, 3]
+    expect lena.open_tab("/").texts(css(".alert.danger"))
+      == ["3 loads held: 150.0 kg waiting for the shift lead"]
+  })
+}
+
+test "a reworded fault holds its released loads until the lead releases them again" {
+  play(() => {
+    (lena, ed) = (release_both(), engineer("ed"))
+    correct_fault(ed, report => { report.description = "Pump dry" })
+    expect held_numbers(lena) == [1, 2]
+    expect correct_fault(ed, report => { report.description = "Pump low" }) fails e
+      and e.message.starts_with("That would lift a hold")
+
+    decide_on(lena, [1, 2], :release)
+    expect held_numbers(lena).is_empty()
+    for number in [1, 2] {
+      expect lena.open_tab("/loads/{number}").texts(css(".decisions li"))
+        == ["Released by lena, Mar 1, 10:00 AM Cleared of fault 1"; 2]
+    }
+  })
+}
+
+test "a released load is held again for another customer, but not for capitals or a weight" {
+  play(() => {
+    (lena, ann) = (release_both(), operator("ann"))
+    relabel(ann, 1, towels("Birch Hospital"))
+    relabel(ann, 2, towels("harbor hotel", 48.0))
+    expect held_numbers(lena) == [1]
+    expect rows(lena.open_tab("/"), ".totals", 7)[0]
+      == "Birch Hospital | – | – | 50.0 | – | 50.0 | –"
+  })
+}
+
+test "the lead is shown a fault's wording and times, and is stopped if it's reworded meanwhile" {
+  play(() => {
+    (lena, ed) = (run_hotel_hour(), engineer("ed"))
+    office = lena.open_tab("/loads/1")
+    office.click("Release")
+    correct_fault(ed, report => { report.description = "Pump dry" })
+    wait(2s)
+    expect office.texts(css("dialog li"))
+      == ["Fault 1: Pump low Dosing · Compartment 1 · Mar 1, 9:01 AM to 9:04 AM"]
+    office.click("Release 1 load")
+    expect office.has_text(css("dialog"), "Load 1 has changed since you chose it")
+    expect held_numbers(lena) == [1, 2]
+  })
+}
