@@ -3,8 +3,8 @@
 // meets.
 import calls { Edit, Seen }
 import server/saved_state
-import ../share/fault { Fault, FaultKind }
-import ../share/linen { Kilos, Weight }
+import ../share/fault { Fault, FaultKind, Remark }
+import ../share/linen { Kilos, LinenKind, Weight }
 import ../share/roles { Role }
 import ../share/tally { Tally }
 import ./board
@@ -27,9 +27,15 @@ type Ago = Int where 0 <= it <= 30  // in whole minutes, as people type their ti
 
 type Whose = Int where 0 <= it <= 2
 
+table Wording | text: Remark {
+  dry         | "Pump dry"
+  low         | "Pump low"
+  shouted     | "PUMP DRY"
+}
+
 // A u8 picks one of the loads or faults that the step could apply to. Few loads have to do with a
-// rewash, so a step can ask for one of those.
-type Which = anyone(u8) | going_round(u8)
+// rewash or a decision, so a step can ask for one of those.
+type Which = anyone(u8) | going_round(u8) | decided(u8)
 
 type Step =
   | feed(Count, Gap)
@@ -38,32 +44,45 @@ type Step =
   | hand_over
   | missed(Ago)
   | move(Which, Ago)
-  | relabel(Which, Whose, Weight)
+  | relabel(Which, Whose?, LinenKind?, Weight?)
   | strike(Which)
   | fault(Compartment, Ago, Ago?)
   | give_until(u8, Ago?)
   | start_earlier(u8, Ago)
+  | start_later(u8, Ago)
+  | reword(u8, Wording)
   | reclassify(u8, FaultKind, Compartment?)
   | mark_fixed(u8)
   | strike_fault(u8)
   | decide(u8, Choice)
+  | open_dialog(u8)
+  | confirm(Choice)
   | take_back(u8)
   | feed_again(u8)
   | try_to_feed(Which)
 
 table usual_role(step: Step) -> Role {
   :decide(_, _) or :take_back(_) or :hand_over => :lead
+  :open_dialog(_) or :confirm(_)               => :lead
+  :start_later(_, _) or :reword(_, _)          => :engineer
   :fault(_, _, _) or :give_until(_, _) or :start_earlier(_, _) => :engineer
   :reclassify(_, _, _) or :mark_fixed(_) or :strike_fault(_) => :engineer
   else                                         => :operator
 }
+
+// What the lead is shown of a fault, and of a load that it holds.
+data Sight { report: ModelFault, linen: Linen }
+
+// A decision that the lead has yet to confirm.
+data Dialog { load: ModelLoad, sights: Map<Int, Sight>, seen: Seen<List<holds.Case>> }
 
 data ModelLoad {
   number: Int,
   at: Int,
   lot: Int?,  // the number that its linen first had
   is_struck: Bool = false,
-  cleared_of: Map<Int, (Int, FaultKind)> = Map(),  // each fault, as the lead was last shown it
+  cleared_of: Map<Int, Sight> = Map(),  // each fault, as the lead was last shown it
+  decisions: Int = 0,
   must_rewash: Bool = false,
   repeats: Int? = none,
 }
@@ -73,6 +92,7 @@ data ModelFault {
   start: Int,
   recorded: Int,
   kind: FaultKind = :dosing,
+  wording: Wording = :dry,
   last_minute: Int = forever,  // the minute that was given for Until
   end_saved: Int = forever,    // when that was saved, or when it was marked fixed
   struck_at: Int? = none,
@@ -81,6 +101,9 @@ data ModelFault {
 fn ModelFault.covers(self, at: Int) -> Bool {
   @start <= at and at / minute <= @last_minute and at <= @end_saved
 }
+
+// In half ticks, since the last instant of a minute is between two ticks.
+fn ModelFault.end(self) -> Int { min(2 * (@last_minute + 1) * minute - 1, 2 * @end_saved) }
 
 fn ModelFault.is_in_shift(self, start: Int, end: Int) -> Bool {
   first = max(start, @start)
@@ -101,6 +124,7 @@ data Model {
   faults: List<ModelFault> = [],
   relabeled: Map<Int, Linen> = Map(),  // by lot
   shifts: List<Int> = [],              // when each began
+  dialog: Dialog? = none,
 }
 
 const forever = 1_000_000
@@ -136,7 +160,24 @@ fn Model.faults_met(self, run: Replay, number: Int) -> List<Int> {
   List.filled_by(@faults.size, id => id).filter(id => run.met.has((number, id)))
 }
 
-fn Model.as_shown(self, id: Int) -> (Int, FaultKind) { (@faults[id].compartment, @faults[id].kind) }
+fn Model.has_changed_since(self, then: Sight, id: Int, lot: Int) -> Bool {
+  (was, report, linen) = (then.report, @faults[id], @linen(lot))
+  (report.compartment, report.kind, report.wording) != (was.compartment, was.kind, was.wording)
+    or report.start < was.start
+    or report.end() > was.end()
+    or linen.customer != then.linen.customer
+    or linen.kind != then.linen.kind
+}
+
+fn Model.is_cleared(self, load: ModelLoad, id: Int) -> Bool {
+  lot = load.lot else return true
+  load.must_rewash
+    or (load.cleared_of.get(id) is some(then) and not @has_changed_since(then, id, lot))
+}
+
+fn Model.faults_holding(self, number: Int) -> List<Int> {
+  @faults_met(@replay(), number).filter(id => not @is_cleared(@loads[number - 1], id))
+}
 
 fn Model.status(self, run: Replay, load: ModelLoad) -> Status {
   met = @faults_met(run, load.number)
@@ -144,7 +185,7 @@ fn Model.status(self, run: Replay, load: ModelLoad) -> Status {
   if load.lot is none { return :empty }
   if @loads.any(other => not other.is_struck and other.repeats == load.number) { return :rewashed }
   if load.must_rewash { return :to_rewash }
-  if met.any(id => load.cleared_of.get(id) != @as_shown(id)) { return :held }
+  if met.any(id => not @is_cleared(load, id)) { return :held }
   if run.slots.has(some(load.number)) { return :washing }
   if met.is_empty() { :washed } else { :released }
 }
@@ -157,9 +198,7 @@ fn Model.may_go_back_in(self, run: Replay, load: ModelLoad) -> Bool {
 fn Model.holds(self) -> List<(Int, Int)> {
   var found = List<(Int, Int)>()
   for (number, id) in @replay().met {
-    load = @loads[number - 1]
-    is_cleared = load.must_rewash or load.cleared_of.get(id) == @as_shown(id)
-    if load.lot is not none and not is_cleared { found.push((number, id)) }
+    if not @is_cleared(@loads[number - 1], id) { found.push((number, id)) }
   }
 
   found
@@ -183,6 +222,7 @@ fn Model.choose(self, which: Which) -> Int? {
   match which {
     :anyone(n) => @pick(n, _ => true)
     :going_round(n) => @pick(n, load => load.must_rewash or load.repeats is not none)
+    :decided(n) => @pick(n, load => load.decisions > 0)
   }
 }
 
@@ -277,6 +317,32 @@ fn strike(edit db: State, edit model: Model, number: Int) {
   })
 }
 
+fn open_dialog(db: State, edit model: Model, number: Int) {
+  load = model.loads[number - 1]
+  linen = model.linen(load.lot else panic("an empty pocket is never held"))
+  sights =
+    Map.of(model.faults_holding(number), id => (id, Sight { report: model.faults[id], linen }))
+  model.dialog = Dialog { load, sights, seen: Seen.of([case_of(load_file.open(db, number).load)]) }
+}
+
+fn confirm(edit db: State, edit model: Model, choice: Choice) {
+  Dialog { load, sights, seen } = model.dialog.take() else return
+  lot = load.lot else return
+  is_current = model.loads[load.number - 1].decisions == load.decisions
+    and model.faults_holding(load.number) == sights.keys()
+    and sights.all((id, then) => {
+      then.linen == model.linen(lot) and not model.has_changed_since(then, id, lot)
+    })
+
+  var tx = model.tx()
+  if is_saved(is_current, () => holds.decide(edit db, edit tx, seen, choice, "")) {
+    edit decided = model.loads[load.number - 1]
+    for id, sight in sights { decided.cleared_of[id] = sight }
+    decided.must_rewash = choice == :rewash
+    decided.decisions += 1
+  }
+}
+
 fn take_back(edit db: State, edit model: Model, number: Int) {
   var tx = model.tx()
   seen = Seen.of(case_of(load_file.open(db, number).load))
@@ -284,6 +350,7 @@ fn take_back(edit db: State, edit model: Model, number: Int) {
   if is_saved(is_in_time, () => holds.take_back(edit db, edit tx, seen)) {
     edit load = model.loads[number - 1]
     (load.cleared_of, load.must_rewash) = (Map(), false)
+    load.decisions += 1
   }
 }
 
@@ -319,12 +386,13 @@ fn take_step(edit db: State, edit model: Model, step: Step) {
       model.add(model.typed(ago), lot)
     }
     :move(which, ago) => move(edit db, edit model, model.choose(which) else return, ago)
-    :relabel(which, whose, weight) => relabel(
-      edit db,
-      edit model,
-      model.choose(which) else return,
-      towels(customers[whose], weight),
-    )
+    :relabel(which, whose, kind, weight) => {
+      number = model.choose(which) else return
+      var label = model.linen(number)
+      if whose is some(customer) { label.customer = customers[customer] }
+      (label.kind, label.weight) = (kind else label.kind, weight else label.weight)
+      relabel(edit db, edit model, number, label)
+    }
     :strike(which) => strike(edit db, edit model, model.choose(which) else return)
     :fault(compartment, ago, length) => {
       start = model.typed(ago)
@@ -334,7 +402,7 @@ fn take_step(edit db: State, edit model: Model, step: Step) {
       _ = faults.record(edit db, edit tx, Fault {
         compartment,
         kind: :dosing,
-        description: "Dry",
+        description: Wording.dry.text,
         during,
       })
 
@@ -361,6 +429,18 @@ fn take_step(edit db: State, edit model: Model, step: Step) {
       correct_fault(edit db, model, id, report => { report.during.start = moment(start) })
       model.faults[id].start = start
     }
+    :start_later(which, minutes) => {
+      id = model.pick_fault(which) else return
+      last_minute = min(model.now, model.faults[id].end() / 2) / minute
+      start = min(model.faults[id].start + minutes * minute, last_minute * minute)
+      correct_fault(edit db, model, id, report => { report.during.start = moment(start) })
+      model.faults[id].start = start
+    }
+    :reword(which, wording) => {
+      id = model.pick_fault(which) else return
+      correct_fault(edit db, model, id, report => { report.description = wording.text })
+      model.faults[id].wording = wording
+    }
     :reclassify(which, kind, moved_to) => {
       id = model.pick_fault(which) else return
       correct_fault(edit db, model, id, report => {
@@ -384,15 +464,14 @@ fn take_step(edit db: State, edit model: Model, step: Step) {
       model.faults[id].struck_at = model.now
     }
     :decide(which, choice) => {
-      number = model.pick(which, load => model.status(run, load) == :held) else return
-      seen: Seen<List<holds.Case>> = Seen.of([case_of(load_file.open(db, number).load)])
-      holds.decide(edit db, edit tx, seen, choice, "")
-      for id in model.faults_met(run, number) {
-        model.loads[number - 1].cleared_of[id] = model.as_shown(id)
-      }
-
-      model.loads[number - 1].must_rewash = choice == :rewash
+      take_step(edit db, edit model, :open_dialog(which))
+      confirm(edit db, edit model, choice)
     }
+    :open_dialog(which) => {
+      number = model.pick(which, load => model.status(run, load) == :held) else return
+      open_dialog(db, edit model, number)
+    }
+    :confirm(choice) => confirm(edit db, edit model, choice)
     :take_back(which) => {
       number = model.pick(which, load => not load.cleared_of.is_empty()) else return
       take_back(edit db, edit model, number)
@@ -604,7 +683,7 @@ test "they agree on each change to a rewash, to its load, and to a load that's w
       Step.move(which, 2),
       Step.move(which, 14),
       Step.move(which, 30),
-      Step.relabel(which, 0, 12.5),
+      Step.relabel(which, 0, none, 12.5),
       Step.strike(which),
       Step.take_back(n),
     ),
@@ -617,6 +696,52 @@ test "they agree on each change to a rewash, to its load, and to a load that's w
     take_step(edit db, edit model, step)
     expect_agreement(db, model)
   }
+}
+
+// Each of these changes the first fault, or the first load's linen. Some put another one back.
+const changes_of_fact: List<Step> = [
+  :reword(0, :low),
+  :reword(0, :shouted),
+  :reword(0, :dry),
+  :reclassify(0, :water, none),
+  :reclassify(0, :dosing, 2),
+  :start_earlier(0, 1),
+  :start_later(0, 1),
+  :start_later(0, 30),
+  :give_until(0, none),
+  :give_until(0, 0),
+  :give_until(0, 1),
+  :give_until(0, 2),
+  :mark_fixed(0),
+  :relabel(:anyone(0), 2, none, none),
+  :relabel(:anyone(0), 1, none, none),
+  :relabel(:anyone(0), none, :sheets, none),
+  :relabel(:anyone(0), none, none, 12.5),
+]
+
+// Between the two changes, the lead releases that load from a second fault too.
+test "they agree on any two changes of fact, while a release is being confirmed or after it" {
+  set_time_limit(3m)
+  var db = State {}, model = Model {}
+  (first, second) =
+    (changes_of_fact[each(0..changes_of_fact.size)], changes_of_fact[each(0..changes_of_fact.size)])
+  opening: List<Step> = [:feed(3, 2 * minute), :fault(1, 4, each(none, some(3))), :open_dialog(0)]
+  releasing: List<Step> = each([first, :confirm(:release)], [:confirm(:release), first])
+  later: List<Step> = each([second], [:fault(3, 0, 0), :decide(0, :release), second])
+  for step in opening + releasing + later {
+    take_step(edit db, edit model, step)
+    expect_agreement(db, model)
+  }
+}
+
+// Load 1 goes back in as load 14, which is then released from a second fault.
+test "they agree on each change of fact once a rewash has been released" {
+  var db = State {}, model = Model {}
+  released: List<Step> = [:strike_fault(0), :fault(1, 0, none), :decide(2, :release)]
+  for step in busy_start + released { take_step(edit db, edit model, step) }
+  expect model.loads[13].repeats == 1 and model.loads[13].cleared_of.has(1)
+  take_step(edit db, edit model, changes_of_fact[each(0..changes_of_fact.size)])
+  expect_agreement(db, model)
 }
 
 test "they agree on a run that's too long for one shift" {
