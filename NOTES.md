@@ -1,7 +1,6 @@
 # Notes
 
 ## Open questions
-- Should a release lapse when the facts that it rested on are corrected? Today it lapses only if the fault's compartment or kind changes. So a load stays released if an engineer makes its fault an hour longer or describes it as worse, or if an operator corrects a hotel's towels to a hospital's. Otherwise such a load would be held again.
 - Should only the lead correct a held load's customer or weight? Today an operator can, and the original stays visible. So swapping the names on a held load and a clean one takes a customer's linen out of "Held" without the lead.
 - Should a correction be refused if it leaves a rewash going in before its load was out, or before the lead ordered it? Today it's refused only if the rewash would go in before its load did, since putting a log right can take several steps. So an operator who moves a rewash back far enough makes it "Washed" at once. The strip can also show that linen twice, as after striking out later entries, though its weight counts once.
 - Should a load be refused, or the crew warned, while the log's newest load is in the future? That happens if the server's clock was ahead and has been put right. Today new loads take that future time, to keep their order, so a fault from before then doesn't hold them.
@@ -26,6 +25,7 @@ Holds:
 - A load that sat in a fault's compartment during a minute that the engineer gave for it, before they saved it, is held until the lead clears it.
 - A shared instant counts as overlapping, so a load that leaves a compartment at 10:00:00 is held by a fault there from 10:00:00.
 - A release covers just the faults that the lead was shown, and not one that's found later.
+- A release never covers a longer or differently described fault, or another customer or kind of linen, than the lead was shown. Whoever makes such a correction, the fault holds the load again. Releases that an earlier build saved lapse only with the fault's compartment or kind.
 - A backdated fault holds its loads at once, even those that are already out, or are from an earlier shift.
 - No fault's hold on a load ends except by a lead's hand, so only the lead's correction may lift one. Anyone else's change that would stop a fault from holding a load is refused, even if another fault still holds that load. A change after which each fault holds all that it held is saved.
 
@@ -43,10 +43,11 @@ Customers and weights:
 - From means the start of its minute. An Until that's given on the form, typed or by "Set it to now", covers the whole of its minute, but never reaches past the moment when it's saved. It doesn't cover the first instant of the next minute, and shows as the minute that was given. This goes for a new fault, a correction and the preview.
 - "It's fixed now" ends a fault at that exact moment. A saved fault keeps its exact end until a correction gives an Until, even if that's the same minute again.
 - A fault with no end holds each load that reaches its compartment, until it's marked fixed.
-- A release outlasts a correction to a fault's times or wording, but not to its compartment or kind. It lasts through a later release from another fault, even if its own fault doesn't touch the load just then.
+- A release lapses if its fault's compartment, kind or wording differs from what the lead was shown, or it starts earlier or ends later. It outlasts a shorter fault, "It's fixed now", and a load's corrected weight, time or spelling. A rewash's release lapses with its first wash's customer or kind of linen.
+- A fault is compared with the load's latest release from it, so putting those facts back lifts the hold, which only the lead may do. A release lasts through a later one from another fault, even if its own fault doesn't touch the load just then.
 - An order to rewash clears a load of every fault. It can go back in once it's out, and gets a new number, under which it can be held again.
 - The lead can take back a decision until the rewash has gone in. Every fault that touched the load then holds it, even one from an earlier release. A load can't be struck out while it has an order to rewash.
-- A decision on several loads is saved for all of them or none, and for none if one has changed since the lead chose it.
+- A decision on several loads is saved for all of them or none, and for none if one has changed since the lead chose it, or a fault has changed in a way that would make a release lapse. Its dialog shows each fault's wording and times.
 - The lead ends a shift by starting the next. If nobody has after 24 hours, the next load or fault does. A load from the very instant of a handover is in the new shift, and one from before the first shift is in that.
 - A fault is in the log of each shift that it overlaps, and of the one that recorded it, but of none that began after it was struck out.
 - Linen is weighed in the shift in which it first went in, by how its latest trip stands. So an earlier shift's totals can still change.

@@ -2,6 +2,8 @@
 
 A shared shift log for a laundry's tunnel washer. Operators record each load as it goes in, and engineers record faults, often afterward. From those two lists it works out what's in each of the 12 compartments, which loads a fault holds, and each customer's weight. The shift lead releases held loads or has them rewashed. NOTES.md has the rules.
 
+A release covers only the facts that the lead was shown. If its fault is made longer or is described differently, or the load gets another customer or kind of linen, the load is held again. Mending a typo in a fault's wording or a customer's name counts too.
+
     ADMIN_NAME=Lena ADMIN_EMAIL=lena@example.com ADMIN_PASSWORD=choose-your-own stet run --watch
 
 Open http://127.0.0.1:8081, and sign in with those as the first shift lead. An empty log offers to load a sample shift. Invite the crew on the People screen: `stet run` prints the mail that it would send. It needs Node 22.15 or later. Before a change lands, run `stet prove --thorough` and `stet test --thorough --scripts`.
@@ -12,9 +14,10 @@ Open http://127.0.0.1:8081, and sign in with those as the first shift lead. An e
 | Only operators and leads log loads, only engineers and leads log faults, and only a lead releases a load, orders a rewash or ends a shift early, whatever the mutation | Signing in, and who has which role |
 | Nothing is erased, a correction keeps the original, and nobody writes in someone else's name, whatever the mutation | That the screens show the original, and the right person's name |
 | Each load pushes the others one along. The strip, and each load's compartment, are what the whole log says, by time and then by number | The times that a load's own screen gives for each compartment |
-| A load is held exactly when it sat in a fault's compartment during it, and the lead's latest decision hasn't cleared it of that fault. That's proved from the saved rows, for each load that a query describes. The list of holds has just those loads, and a fault's screen has just the loads that it touched | That the queries answer at all, the order of their lists and that no load is in one twice, whose linen a load is, and the counts in the list of faults and the preview |
+| A load is held exactly when it sat in a fault's compartment during it, and the lead's latest decision hasn't cleared it of that fault. That's proved from the saved rows, for each load that a query describes. The list of holds has just those loads, and a fault's screen has just the loads that it touched | That the queries answer at all, the order of their lists and that no load is in one twice, whose linen a screen says it is, and the counts in the list of faults and the preview |
 | A load is washed or released just when it's out, isn't held, and has no order to rewash. With an order, it's to rewash until it has gone back in, and then it's rewashed | Telling an empty pocket from a struck entry |
 | A decision clears the loads that it's about, and ends no hold that the lead wasn't shown. The function that makes a release adds just the faults that it's given, and keeps what the last release said of any other | That a fair decision is accepted, that it's saved as the lead chose, and taking it back |
+| A release is saved with the faults and the linen that the lead's page sent. It clears a load just while its fault is no longer and is described alike, and the load has the same customer and kind of linen. One that an earlier build saved goes by the fault's compartment and kind alone | That the page sends what it showed, and which names are one customer |
 | Linen goes round again only on the lead's order, and once for each, whatever the mutation. The waiting list has just the loads that are yet to, and one can go back in exactly when it's out | The proof starts from an empty log. Rows that an earlier build saved were checked as they were written, and aren't checked again |
 | A customer's totals count each load that they're given once, in the column for how it stands, and a rewash adds nothing. No correction gives a rewash a weight of its own | Picking a shift's or a fault's loads, and following each to its latest rewash |
 | An Until covers the whole of its minute up to when it's saved, and none of the next | That a new fault, a correction and the preview use that function, and that an Until that's left alone stays exact |
@@ -31,7 +34,7 @@ These are only tested:
 - A visitor sees none of the log, and only a lead sees email addresses.
 - Shifts, the limits on a typed time, and everything about the page.
 
-src/meaning.stet says what "held" and the other words mean, so read it, and `is_cleared` in src/standing.stet, to see just what's proved. The proofs take the store's word for how it keeps and walks its rows. They don't have its word that an index has each load only once, so src/timeline.stet checks that as it reads.
+src/meaning.stet says what "held" and the other words mean, so read it, and `grants` in src/standing.stet, to see just what's proved. The proofs take the store's word for how it keeps and walks its rows. They don't have its word that an index has each load only once, so src/timeline.stet checks that as it reads.
 
 src/survey.tests plays made-up shifts through the mutations and through a plain model of the tunnel. It compares the strip, the holds, the waiting list, and each shift's and each fault's loads and totals. The model also says which changes are refused, and which only a lead may make.
 

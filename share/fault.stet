@@ -15,3 +15,11 @@ pub type Remark = Text
 
 pub data Fault { compartment: Compartment, kind: FaultKind, description: Remark, during: Span }
   where during.is_in_order(), "A fault can't end before it starts."
+
+// Whether the other is this same fault, unless it's shorter.
+pub fn Fault.covers(self, other: Fault) -> Bool {
+  @compartment == other.compartment
+    and @kind == other.kind
+    and @description == other.description
+    and @during.contains(other.during)
+}

@@ -44,3 +44,8 @@ pub table LinenKind | label: Str {
 }
 
 pub data Linen { customer: Customer, kind: LinenKind, weight: Weight }
+
+// Whether the other is the same customer's, and of the same kind, whatever it weighs.
+pub fn Linen.is_like(self, other: Linen) -> Bool {
+  @kind == other.kind and customer_key(@customer) == customer_key(other.customer)
+}

@@ -9,6 +9,17 @@ pub fn Span.is_in_order(self) -> Bool { not @ends_before(@start) }
 
 pub fn Span.ends_before(self, at: Moment) -> Bool { @end is some(end) and end < at }
 
+// Whether the other starts no earlier than this, and ends no later.
+pub fn Span.contains(self, other: Span) -> Bool {
+  claim if result {
+    every at: Moment {
+      if other.has(at) { @has(at) }
+    }
+  }
+
+  @start <= other.start and (@end is none or (other.end is some(end) and not @ends_before(end)))
+}
+
 // A single instant is enough, since it's safer to hold a load than to let it go.
 pub fn Span.overlaps(self, other: Span) -> Bool {
   claim if @is_in_order() and other.is_in_order() {

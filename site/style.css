@@ -64,6 +64,10 @@ form.entry > .form-error { flex-basis: 100% }
 .history small, del { color: var(--muted-foreground) }
 .history q { font-style: italic }
 
+/* The faults that a decision is about. */
+.reports li { overflow-wrap: anywhere }
+.reports small { display: block; color: var(--muted-foreground) }
+
 /* A load's way through the tunnel. */
 .stops { display: grid; gap: 2px; padding: 0; list-style: none; font-variant-numeric: tabular-nums }
 .stops li { display: flex; flex-wrap: wrap; gap: 0 .75rem; margin: 0; padding: .375rem .75rem; border-radius: var(--radius); background: var(--muted) }

@@ -6,7 +6,7 @@ import ../share/span { Span }
 import ../share/washer { compartment_count }
 import ./account { mailed_code, signed_in }
 import ./faults { clock, dry_pump, report_of }
-import ./holds { decide_on, take_back_decision }
+import ./holds { Review, decide_on, take_back_decision }
 import ./load_corrections { details_of, strike }
 import ./loads { towels }
 import ./main { play }
@@ -40,7 +40,9 @@ test "only a lead can tell what someone's email address is" with scenarios {
       () => have_ann_work(lena, "amy"),
     )
     for outsider in outsiders {
-      _ = outsider.post_call(Server.holds.decide(Seen.of([]), :release, ""))
+      _ = outsider.post_call(
+        Server.holds.decide(Seen.of(Review { cases: [], faults: Map() }), :release, "")
+      )
       _ = outsider.post_call(Server.rewashing.feed(1))
       try_previews(outsider)
     }
@@ -87,7 +89,7 @@ const for_visitors = "/_calls/account/sign_in /_calls/reset/* /_calls/session /_
 
 const for_everyone = """
   {for_visitors} /_calls/account/* /_calls/board/* /_calls/tracing/* /_calls/holds/held
-  /_calls/load_file/* /_calls/loads/customers /_calls/rewashing/waiting
+  /_calls/holds/reports /_calls/load_file/* /_calls/loads/customers /_calls/rewashing/waiting
   /_calls/shifts/list /_calls/shifts/current /_calls/shifts/one
   """
 

@@ -244,18 +244,19 @@ test "the list counts only what's still held, and a struck fault touches nothing
   })
 }
 
-test "a release outlasts a change to a fault's wording, but not to its kind" {
+test "a release doesn't outlast a change to a fault's wording, or to its kind" {
   play(() => {
     (lena, ed) = (hold_three(), engineer("ed"))
     decide_on(lena, [1, 2, 3], :release)
     was = report_of(ed, 1)
     reworded = Fault { ..was, description: "Alkali pump dry" }
     _ = ed.send(Server.faults.correct(1, Edit.of(was, reworded), "Which pump"))
-    expect held_numbers(ed).is_empty()
+    expect held_numbers(ed) == [1, 2, 3]
+    decide_on(lena, [1, 2, 3], :release)
     _ = ed.send(
       Server.faults.correct(
         1,
-        Edit.of(reworded, Fault { ..was, kind: :temperature }),
+        Edit.of(reworded, Fault { ..reworded, kind: :temperature }),
         "It was the steam",
       )
     )

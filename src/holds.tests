@@ -27,8 +27,10 @@ pub fn case_of(load: Load) -> Case {
   Case { number: load.number, linen: load.linen, holds: load.holds, decisions: load.decisions }
 }
 
-fn look_at(viewer: TestClient, numbers: [Int]) -> Seen<List<Case>> {
-  Seen.of(viewer.send(Server.holds.held()).filter(load => numbers.has(load.number)).map(case_of))
+pub fn look_at(viewer: TestClient, numbers: [Int]) -> Seen<Review> {
+  cases = numbers.map(number => case_of(viewer.send(Server.load_file.open(number)).load))
+  holding = cases.flat_map(case => case.holds.map(cause => cause.fault))
+  Seen.of(Review { cases, faults: viewer.send(Server.holds.reports(holding)) })
 }
 
 pub fn decide_on(lena: TestClient, numbers: [Int], choice: Choice) {
@@ -91,9 +93,9 @@ test "a decision that takes in a load that isn't held, or the same one twice, sa
   play(() => {
     lena = hold_three()
     (other, refusal) = each((4, "Load 4 isn't held."), (1, "Load 1 has changed"))
-    cases = [1, other].map(number => case_of(lena.send(Server.load_file.open(number)).load))
+    seen = look_at(lena, [1, other])
     for choice in Choice.all {
-      expect lena.send(Server.holds.decide(Seen.of(cases), choice, "")) fails e
+      expect lena.send(Server.holds.decide(seen, choice, "")) fails e
         and e.message.starts_with(refusal)
     }
 
@@ -159,7 +161,8 @@ test "everyone sees what's held, and the lead releases several loads at once" wi
     office.click("Select 3")
     office.click("Release")
     expect office.is_visible("84.0 kg in #1 and #3, held by:")
-    expect office.texts(css("dialog li")) == ["Fault 1: Dosing, compartment 3"]
+    expect office.texts(css("dialog li"))
+      == ["Fault 1: Pump dry Dosing · Compartment 3 · Mar 1, 10:05 AM to 10:09 AM"]
     office.click("Release 2 loads")
     expect office.texts(css(".loads .badge")) == ["Released", "Held", "Washing"]
     expect becomes_true(2s, () => floor.texts(css("nav .count")) == ["1"])

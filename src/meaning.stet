@@ -5,10 +5,11 @@ part proofs/order
 
 import server/store
 import ../share/fault { Fault }
+import ../share/linen { Linen, customer_key }
 import ../share/span { Span }
 import ../share/washer { Compartment }
 import ./records { Record }
-import ./standing { Cause, Verdict, is_cleared }
+import ./standing { Cause, Clearance, Facts, Verdict, grants }
 import ./state { Decision, Entry, LoadIndexes, State }
 import ./tunnel { Push }
 
@@ -81,6 +82,17 @@ pub spec fn has_linen(loads: Loads, number: Int) -> Bool {
   loads.row(number) is some(load) and load.strike is none and load.facts.contents is not :empty
 }
 
+// A rewash has the linen of the load that it repeats.
+pub spec fn linen_of(loads: Loads, number: Int) -> Linen? {
+  decreases max(0, number)
+
+  match loads.row(number)?.facts.contents {
+    some(:linen(own)) => own
+    some(:rewash(earlier)) if 0 < earlier < number => linen_of(loads, earlier)
+    else => none
+  }
+}
+
 // The cause is a fault as it now stands, and the load sat in its compartment during it.
 pub spec fn was_touched(loads: Loads, faults: Faults, load: Int, cause: Cause) -> Bool {
   faults.row(cause.fault) is some(report)
@@ -95,10 +107,57 @@ pub spec fn latest_verdict(decisions: Decisions, load: Int) -> Verdict? {
   if count > Int.max_value() { none } else { decisions.row((load, count - 1))?.verdict }
 }
 
+pub spec fn is_same_customer(a: Linen, b: Linen) -> Bool {
+  if customer_key(a.customer) returns one {
+    if customer_key(b.customer) returns other { one == other }
+  }
+}
+
+// The fault is no longer than the lead was shown, and is described alike. The load has the same
+// customer and kind of linen.
+pub spec fn is_as_shown(shown: Facts, report: Fault, linen: Linen) -> Bool {
+  was = shown.report
+  (report.compartment, report.kind, report.description)
+      == (was.compartment, was.kind, was.description)
+    and report.during.start >= was.during.start
+    and (if was.during.end is some(then) { report.during.end is some(end) and end <= then })
+    and is_same_customer(linen, shown.linen)
+    and linen.kind == shown.linen.kind
+}
+
+// A release that an earlier build saved doesn't say what the lead was shown, apart from the cause.
+pub spec fn still_stands(loads: Loads, faults: Faults, load: Int, clearance: Clearance) -> Bool {
+  opaque
+  faults.row(clearance.fault) is some(report)
+    and linen_of(loads, load) is some(linen)
+    and (if clearance.shown is some(shown) { is_as_shown(shown, report.facts, linen) })
+}
+
+pub spec fn releases_from(
+  verdict: Verdict?,
+  loads: Loads,
+  faults: Faults,
+  load: Int,
+  cause: Cause,
+) -> Bool {
+  opaque
+  any clearance: Clearance {
+    grants(verdict, clearance)
+      and (clearance.fault, clearance.compartment, clearance.kind)
+        == (cause.fault, cause.compartment, cause.kind)
+      and still_stands(loads, faults, load, clearance)
+  }
+}
+
+pub spec fn is_released_from(db: State, load: Int, cause: Cause) -> Bool {
+  releases_from(latest_verdict(db.decisions, load), db.loads, db.faults, load, cause)
+}
+
 pub spec fn is_held_by(db: State, load: Int, cause: Cause) -> Bool {
   has_linen(db.loads, load)
     and was_touched(db.loads, db.faults, load, cause)
-    and not is_cleared(latest_verdict(db.decisions, load), cause)
+    and latest_verdict(db.decisions, load) is not some(:rewash)
+    and not is_released_from(db, load, cause)
 }
 
 // A load is held exactly when it overlaps a fault and hasn't been cleared.

@@ -4,11 +4,12 @@ import test_tabs { css }
 import server/scenarios { TestClient, wait }
 import ../share/fault { Fault }
 import ./faults { clock, report_of, run_hotel_hour }
-import ./holds { decide_on, held_numbers }
+import ./holds { decide_on, held_numbers, look_at }
 import ./load_corrections { relabel }
 import ./loads { towels }
 import ./main { play }
 import ./people { engineer, operator }
+import ./races { race }
 import ./screens { rows }
 
 with scenarios, test_tabs
@@ -79,5 +80,20 @@ test "the lead is shown a fault's wording and times, and is stopped if it's rewo
     office.click("Release 1 load")
     expect office.has_text(css("dialog"), "Load 1 has changed since you chose it")
     expect held_numbers(lena) == [1, 2]
+  })
+}
+
+test "a fault that's reworded as a load is released holds it, whichever is saved first" {
+  play(() => {
+    (lena, ed) = (run_hotel_hour(), engineer("ed"))
+    (seen, was) = (look_at(lena, [1]), report_of(ed, 1))
+    reworded = Edit.of(was, Fault { ..was, description: "Pump dry" })
+    replies = race(2, i => match i {
+      0 => lena.post_call(Server.holds.decide(seen, :release, ""))
+      else => ed.post_call(Server.faults.correct(1, reworded, "Checked"))
+    })
+
+    expect replies[0].status() == 200 or replies[0].contains("has changed since you chose it")
+    expect replies[1].status() == 200 and held_numbers(lena) == [1, 2]
   })
 }

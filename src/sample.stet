@@ -8,7 +8,7 @@ import ../share/span { Span }
 import ./access
 import ./meaning { Loads, has_linen, latest_verdict }
 import ./records { Stamp }
-import ./standing { Cause }
+import ./standing { Clearance, Facts }
 import ./state { Contents, Decision, Entry, State }
 
 const load_count = 54
@@ -118,9 +118,9 @@ fn add_cold_wash(edit db: State, start: Stamp) {
   fault = db.add_fault(report, later(start, 44m))
 
   stamp = later(start, 52m)
-  cause = Cause { fault, compartment: report.compartment, kind: report.kind }
+  linen = contents_of(7).own_linen() else panic("load 7 has linen")
   db.add_decision(7, Decision {
-    verdict: :release([cause]),
+    verdict: :release([Clearance.of(fault, Facts { report, linen })]),
     note: "Still at 71 °C when it left",
     stamp,
   })

@@ -1,5 +1,6 @@
 // The rule that says when a load is held.
-import ../share/fault { FaultKind }
+import ../share/fault { Fault, FaultKind }
+import ../share/linen { Linen }
 import ../share/status { Status }
 import ../share/washer { Compartment }
 
@@ -7,67 +8,92 @@ import ../share/washer { Compartment }
 // kind, that's another cause, and an earlier release doesn't cover it.
 pub data Cause { key fault: Int, compartment: Compartment, kind: FaultKind }
 
-// What the lead decided about a load. `undo` takes back the decision before it.
-pub type Verdict = release(List<Cause>) | rewash | undo
+// A fault, and the linen of a load that it holds.
+pub data Facts { report: Fault, linen: Linen }
 
-// All that decides how a load of linen stands. `verdict` is the lead's latest.
-pub data Standing { causes: List<Cause>, verdict: Verdict?, is_out: Bool, went_in_again: Bool }
+// A load's release from one fault, with the facts that the lead was shown. One that an earlier
+// build saved has none, and lasts as long as its cause does.
+pub data Clearance { fault: Int, compartment: Compartment, kind: FaultKind, shown: Facts? = none }
 
-pub spec fn is_cleared(verdict: Verdict?, cause: Cause) -> Bool {
-  verdict is some(:rewash) or (verdict is some(:release(released)) and released.has(cause))
+pub fn Clearance.of(fault: Int, shown: Facts) -> Clearance {
+  Clearance { fault, compartment: shown.report.compartment, kind: shown.report.kind, shown }
 }
 
-// Releases a load from the faults that have touched it. Only the latest verdict counts, so this one
-// takes over any other fault from the one before, in case a correction brings that fault back.
-pub fn release(causes: [Cause], earlier: Verdict?) -> Verdict {
+pub fn Clearance.cause(self) -> Cause {
+  Cause { fault: @fault, compartment: @compartment, kind: @kind }
+}
+
+pub fn Clearance.covers(self, report: Fault, linen: Linen) -> Bool {
+  shown = @shown else return true
+  shown.report.covers(report) and shown.linen.is_like(linen)
+}
+
+// What the lead decided about a load. `undo` takes back the decision before it.
+pub type Verdict = release(List<Clearance>) | rewash | undo
+
+pub spec fn grants(verdict: Verdict?, clearance: Clearance) -> Bool {
+  verdict is some(:release(granted)) and granted.has(clearance)
+}
+
+// Releases a load from the faults that hold it. Only the latest verdict counts, so this one takes
+// over what the one before said of any other fault.
+pub fn release(added: [Clearance], earlier: Verdict?) -> Verdict {
   claim result is :release(_)
-  claim every cause: Cause {
-    is_cleared(result, cause)
-      == if causes.any(other => other.fault == cause.fault) {
-        causes.has(cause)
+  claim every clearance: Clearance {
+    grants(result, clearance)
+      == if added.any(other => other.fault == clearance.fault) {
+        added.has(clearance)
       } else {
-        earlier is some(:release(_)) and is_cleared(earlier, cause)
+        grants(earlier, clearance)
       }
   }
 
-  some(:release(released)) = earlier else return :release(causes)
-  :release(released.filter(cause => causes.all(other => other.fault != cause.fault)) + causes)
+  some(:release(granted)) = earlier else return :release(added)
+  :release(granted.filter(kept => added.all(other => other.fault != kept.fault)) + added)
+}
+
+// All that decides how a load of linen stands.
+pub data Standing {
+  causes: List<Cause>,
+  released_from: List<Cause>,  // by a release that still covers the facts
+  must_rewash: Bool,
+  is_out: Bool,
+  went_in_again: Bool,
+}
+
+spec fn Standing.is_cleared(self, cause: Cause) -> Bool {
+  @must_rewash or @released_from.has(cause)
 }
 
 // The faults that still hold the load.
 pub fn Standing.holds(self) -> List<Cause> {
-  claim every cause in @causes { is_cleared(@verdict, cause) or result.has(cause) }
-  claim every cause in result { @causes.has(cause) and not is_cleared(@verdict, cause) }
+  claim every cause in @causes { @is_cleared(cause) or result.has(cause) }
+  claim every cause in result { @causes.has(cause) and not @is_cleared(cause) }
 
-  match @verdict {
-    some(:rewash) => []
-    some(:release(released)) => @causes.filter(cause => not released.has(cause))
-    some(:undo) | none => @causes
-  }
+  if @must_rewash { [] } else { @causes.filter(cause => not @released_from.has(cause)) }
 }
 
 pub fn Standing.status(self) -> Status {
   // A load is held exactly when a fault touched it that it hasn't been cleared of.
-  claim (result == :held) == any cause in @causes { not is_cleared(@verdict, cause) }
+  claim (result == :held) == any cause in @causes { not @is_cleared(cause) }
 
   // Linen that a fault touched never counts as washed, unless the lead released it from that fault.
   claim if result is :washed | :released {
-    every cause in @causes { @verdict is some(:release(released)) and released.has(cause) }
+    every cause in @causes { @released_from.has(cause) }
   }
 
   // An order to rewash stands until the linen has gone back in.
-  spec is_ordered = @verdict is some(:rewash)
-  claim (result == :to_rewash) == (is_ordered and not @went_in_again)
-  claim (result == :rewashed) == (is_ordered and @went_in_again)
+  claim (result == :to_rewash) == (@must_rewash and not @went_in_again)
+  claim (result == :rewashed) == (@must_rewash and @went_in_again)
 
   // Any other load is washing until it's out of the tunnel, and only then is it washed.
-  spec is_fit = not is_ordered and every cause in @causes { is_cleared(@verdict, cause) }
+  spec is_fit = not @must_rewash and every cause in @causes { @is_cleared(cause) }
   claim (result == :washing) == (is_fit and not @is_out)
   claim (result == :washed) == (is_fit and @is_out and @causes.is_empty())
   claim (result == :released) == (is_fit and @is_out and not @causes.is_empty())
 
   if not @holds().is_empty() { return :held }
-  if @verdict is some(:rewash) {
+  if @must_rewash {
     return if @went_in_again { :rewashed } else { :to_rewash }
   }
 

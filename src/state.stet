@@ -10,7 +10,7 @@ import ../share/linen { Linen }
 import ../share/roles { Role }
 import ./meaning
 import ./records { Record, Stamp }
-import ./standing { Verdict }
+import ./standing { Cause, Verdict }
 import ./survey { Survey }
 
 // A form shows the message that follows each `where`.
@@ -86,20 +86,24 @@ pub fn State.add_load(edit self, take entry: Entry, stamp: Stamp) -> Int {
 
 // The number under which a load's linen first went in, which is its own unless it's a rewash.
 pub fn State.first_wash_of(self, number: Int) -> Int {
-  spec has_linen = meaning.is_sound(self) and meaning.has_linen(@loads, number)
-  claim if has_linen {
-    succeeds and @loads.row(result)?.facts.contents is some(:linen(_))
+  claim @loads.row(result)?.facts.contents is not some(:rewash(_))
+  claim meaning.linen_of(@loads, result) == meaning.linen_of(@loads, number)
+  claim if meaning.is_sound(self) and meaning.has_linen(@loads, number) {
+    meaning.has_linen(@loads, result)
   }
 
-  claim if @loads.row(number)?.facts.contents is some(:linen(_) | :empty) {
-    succeeds and result == number
-  }
+  claim result == number or @loads.row(number)?.facts.contents is some(:rewash(_))
 
   var first = number
-  while @load(first).facts.contents is :rewash(earlier) {
-    invariant if has_linen { meaning.has_linen(@loads, first) }
+  while @loads.read(first, load => load.facts.contents.rewash_of()) is some(some(earlier)) {
+    invariant meaning.linen_of(@loads, first) == meaning.linen_of(@loads, number)
+    invariant if meaning.is_sound(self) and meaning.has_linen(@loads, number) {
+      meaning.has_linen(@loads, first)
+    }
+
     invariant first == number or @loads.row(number)?.facts.contents is some(:rewash(_))
 
+    if not (0 < earlier < first) { panic("a rewash has to repeat an earlier load") }
     first = earlier
   }
 
@@ -107,11 +111,12 @@ pub fn State.first_wash_of(self, number: Int) -> Int {
 }
 
 pub fn State.linen_of(self, number: Int) -> Linen? {
+  claim result == meaning.linen_of(@loads, number)
   claim if meaning.is_sound(self) and @loads.row(number) is some(load) and load.strike is none {
-    succeeds and (result is not none) == meaning.has_linen(@loads, number)
+    (result is not none) == meaning.has_linen(@loads, number)
   }
 
-  @load(@first_wash_of(number)).facts.contents.own_linen()
+  try @loads.read(@first_wash_of(number), load => load.facts.contents.own_linen())
 }
 
 // The number under which a load went in again, if it has.
@@ -142,6 +147,19 @@ pub fn State.verdict_on(self, load: Int) -> Verdict? {
   claim result == meaning.latest_verdict(@decisions, load)
 
   @decisions.get((load, @decisions.count_under(load) - 1))?.verdict
+}
+
+// The causes that a load has been released from, on facts that haven't changed since.
+pub fn State.released_from(self, load: Int) -> List<Cause> {
+  claim every cause: Cause {
+    result.has(cause) == meaning.is_released_from(self, load, cause)
+  }
+
+  some(:release(granted)) = @verdict_on(load) else return []
+  linen = @linen_of(load) else return []
+  granted
+    .filter(it => @faults.read(it.fault, saved => it.covers(saved.facts, linen)) == true)
+    .map(it => it.cause())
 }
 
 pub fn State.add_decision(edit self, load: Int, take decision: Decision) {

@@ -114,11 +114,12 @@ fn Survey.standing_of(self, db: State, number: Int) -> Standing? {
   proved require @is_of(db.loads, db.faults)
   claim (result is not none) == has_linen(db.loads, number)
   claim if result is some(stands) {
-    stands.verdict == meaning.latest_verdict(db.decisions, number)
+    stands.must_rewash == meaning.is_ordered_rewashed(db, number)
       and stands.is_out == meaning.is_out(db.loads, number)
       and stands.went_in_again == meaning.went_in_again(db.loads, number)
       and every cause: Cause {
         stands.causes.has(cause) == was_touched(db.loads, db.faults, number, cause)
+          and stands.released_from.has(cause) == meaning.is_released_from(db, number, cause)
       }
   }
 
@@ -127,7 +128,8 @@ fn Survey.standing_of(self, db: State, number: Int) -> Standing? {
   if is_void { return none }
   Standing {
     causes: @causes.get(number) else [],
-    verdict: db.verdict_on(number),
+    released_from: db.released_from(number),
+    must_rewash: db.verdict_on(number) is some(:rewash),
     is_out: @compartment_of(db, number) is none,
     went_in_again: db.rewashed_as(number) is not none,
   }
@@ -197,6 +199,7 @@ pub fn Survey.load(self, db: State, number: Int) -> Load {
     }
   }
 
+  claim if succeeds { result.linen == meaning.linen_of(db.loads, number) }
   claim if succeeds and meaning.is_sound(db) and db.loads.row(number)?.strike is none {
     (result.linen is not none) == has_linen(db.loads, number)
   }

@@ -9,12 +9,15 @@ import ../share/roles { Role }
 import ../share/tally { Tally }
 import ./board
 import ./faults
-import ./holds { Choice, case_of }
+import ./holds { Choice, Review, case_of }
 import ./load_corrections { Details }
 import ./load_file
 import ./loads { towels }
+import ./records { Stamp }
 import ./rewashing
 import ./shifts
+import ./standing { Clearance }
+import ./state { Decision }
 import ./tracing
 
 // The clock goes in ticks of 20 seconds, and the gaps are small, so that ties are common.
@@ -74,7 +77,7 @@ table usual_role(step: Step) -> Role {
 data Sight { report: ModelFault, linen: Linen }
 
 // A decision that the lead has yet to confirm.
-data Dialog { load: ModelLoad, sights: Map<Int, Sight>, seen: Seen<List<holds.Case>> }
+data Dialog { load: ModelLoad, sights: Map<Int, Sight>, seen: Seen<Review> }
 
 data ModelLoad {
   number: Int,
@@ -322,7 +325,9 @@ fn open_dialog(db: State, edit model: Model, number: Int) {
   linen = model.linen(load.lot else panic("an empty pocket is never held"))
   sights =
     Map.of(model.faults_holding(number), id => (id, Sight { report: model.faults[id], linen }))
-  model.dialog = Dialog { load, sights, seen: Seen.of([case_of(load_file.open(db, number).load)]) }
+  case = case_of(load_file.open(db, number).load)
+  review = Review { cases: [case], faults: holds.reports(db, case.holds.map(cause => cause.fault)) }
+  model.dialog = Dialog { load, sights, seen: Seen.of(review) }
 }
 
 fn confirm(edit db: State, edit model: Model, choice: Choice) {
@@ -732,6 +737,30 @@ test "they agree on any two changes of fact, while a release is being confirmed 
     take_step(edit db, edit model, step)
     expect_agreement(db, model)
   }
+}
+
+test "a release that an earlier build saved lapses only with its fault's compartment or kind" {
+  var db = State {}, model = Model {}
+  opening: List<Step> = [:feed(3, 2 * minute), :fault(1, 4, 3)]
+  for step in opening { take_step(edit db, edit model, step) }
+  db.add_decision(1, Decision {
+    verdict: :release([Clearance { fault: 1, compartment: 1, kind: :dosing }]),
+    note: "",
+    stamp: Stamp { by: "lena", at: moment(model.now) },
+  })
+
+  // It's the same after a new release from a second fault.
+  if each(false, true) {
+    later: List<Step> = [:fault(3, 0, 0), :open_dialog(0)]
+    for step in later { take_step(edit db, edit model, step) }
+    var tx = model.tx()
+    holds.decide(edit db, edit tx, model.dialog?.seen else panic("it's held"), :release, "")
+  }
+
+  change = changes_of_fact[each(0..changes_of_fact.size)]
+  take_step(edit db, edit model, change)
+  is_held = load_file.open(db, 1).load.holds.any(cause => cause.fault == 1)
+  expect is_held == (change is :reclassify(_, _, _))
 }
 
 // Load 1 goes back in as load 14, which is then released from a second fault.

@@ -4,15 +4,15 @@ import icons { Icon }
 import locale
 import widgets/dialog { AlertDialog }
 import widgets/toasts
-import ../../src/holds { Case, Choice }
-import ../../src/standing { Cause }
+import ../../share/fault { Fault }
+import ../../src/holds { Case, Choice, Review }
 import ../../src/survey { Load }
 import ./layout { Field }
 import ./words
 
-// The loads as they were when a button was pressed. If one changes while the dialog is open, the
-// server refuses the decision.
-data Proposal { choice: Choice, loads: List<Load> }
+// The loads, and the faults that hold them, as they were when a button was pressed. If one changes
+// while the dialog is open, the server refuses the decision.
+data Proposal { choice: Choice, loads: List<Load>, faults: Map<Int, Fault> }
 
 // These act on whichever of `loads` are held. An open dialog stays even once the buttons have gone,
 // so that a lead whom another has overtaken is told so.
@@ -20,17 +20,21 @@ pub view DecisionButtons(loads: List<Load>, is_shown: Bool, on.decide) {
   live held = loads.filter(load => load.status == :held)
   var proposal: Proposal? = none
 
-  fn propose(choice: Choice) { @proposal = Proposal { choice, loads: @held } }
+  fn propose(choice: Choice) {
+    chosen = @held
+    faults = await Server.holds.reports(faults_holding(chosen))
+    @proposal = Proposal { choice, loads: chosen, faults }
+  }
 
   if is_shown {
     <div class="row end">
       if @held.is_empty() {
         <small class="muted wide-only">"Tick the held loads to decide on."</small>
       }
-      <button disabled={@held.is_empty()} on.click={propose(:release)}>
+      <button disabled={@held.is_empty()} on.click={await propose(:release)}>
         <Icon name={icons.check}/>"Release"
       </button>
-      <button class="primary" disabled={@held.is_empty()} on.click={propose(:rewash)}>
+      <button class="primary" disabled={@held.is_empty()} on.click={await propose(:rewash)}>
         <Icon name={icons.rotate_ccw}/>
         "Rewash"
       </button>
@@ -53,8 +57,9 @@ view DecisionDialog(proposal: Proposal, on.close, on.decide) {
   <AlertDialog aria-label="Decide" on.close={on.close()}>
     <form
       on.submit={
+        review = Review { cases: @loads.map(case_of), faults: proposal.faults }
         // allow(unchecked-edit): A proposal is a copy of what the lead read, which no refresh changes.
-        await Server.holds.decide(Seen.of(@loads.map(case_of)), proposal.choice, form)
+        await Server.holds.decide(Seen.of(review), proposal.choice, form)
         toasts.show("Your decision is recorded.", kind: :success)
         await on.decide()
         await on.close()
@@ -64,9 +69,12 @@ view DecisionDialog(proposal: Proposal, on.close, on.decide) {
       <p>
         "{words.weight_of(@loads)} in {locale.list(@loads.map(load => "#{load.number}"))}, held by:"
       </p>
-      <ul>
-        for cause in all_holds(@loads) {
-          <li>"Fault {cause.fault}: {cause.kind.label}, compartment {cause.compartment}"</li>
+      <ul class="reports">
+        for number, report in proposal.faults {
+          <li>
+            "Fault {number}: {report.description} "
+            <small>{words.circumstances(report)}</small>
+          </li>
         }
       </ul>
       <Field label="Note (optional)" name="note" autocomplete="off"/>
@@ -78,6 +86,6 @@ view DecisionDialog(proposal: Proposal, on.close, on.decide) {
   </AlertDialog>
 }
 
-fn all_holds(loads: [Load]) -> List<Cause> {
-  Map.of(loads.flat_map(load => load.holds), cause => (cause.fault, cause)).values()
+fn faults_holding(loads: [Load]) -> List<Int> {
+  Map.of(loads.flat_map(load => load.holds), cause => (cause.fault, ())).keys()
 }

@@ -31,9 +31,9 @@ pub view DecisionList(load: Load, decisions: List<SignedDecision>, may_decide: B
 view DecisionItem(made: SignedDecision) {
   <li>
     match made.verdict {
-      :release(causes) => {
+      :release(granted) => {
         <Signed verb="Released" signature={made.signed}/>
-        <span>"Cleared of {locale.list(causes.map(cause => "fault {cause.fault}"))}"</span>
+        <span>"Cleared of {locale.list(granted.map(it => "fault {it.fault}"))}"</span>
       }
       :rewash => <Signed verb="Rewash ordered" signature={made.signed}/>
       :undo => <Signed verb="Taken back" signature={made.signed}/>

@@ -16,11 +16,32 @@ pub proof fn the_same_log_keeps_its_holds(before: State, after: State) {
 
   if have_same_log(before, after) {
     same_loads_make_same_pushes(before.loads, after.loads)
+    prove every load: Int { linen_of(before.loads, load) == linen_of(after.loads, load) } by {
+      same_contents_keep_the_linen(before.loads, after.loads, load)
+      same_contents_keep_the_linen(after.loads, before.loads, load)
+    }
+
     prove every load: Int {
       every cause: Cause {
         is_held_by(before, load, cause) == is_held_by(after, load, cause)
       }
     }
+  }
+}
+
+spec fn keeps_contents(a: Loads, b: Loads) -> Bool {
+  every number: Int {
+    if a.row(number) is some(was) { b.row(number)?.facts.contents == was.facts.contents }
+  }
+}
+
+proof fn same_contents_keep_the_linen(a: Loads, b: Loads, load: Int) {
+  require keeps_contents(a, b)
+  claim if linen_of(a, load) is some(linen) { linen_of(b, load) == linen }
+  decreases max(0, load)
+
+  if a.row(load)?.facts.contents is some(:rewash(earlier)) and 0 < earlier < load {
+    same_contents_keep_the_linen(a, b, earlier)
   }
 }
 
