@@ -1,7 +1,7 @@
 import server/scenarios { TestClient, wait }
 import ../share/fault { Fault }
 import ../share/span { Span }
-import ./faults { clock, dry_pump, report_of, run_morning }
+import ./faults { clock, dry_pump, report_of, run_hotel_hour, run_morning }
 import ./holds { decide_on, held_numbers, hold_three }
 import ./load_file
 import ./loads { numbers_inside, towels }
@@ -103,6 +103,27 @@ test "only the lead can make a correction that lifts a hold" {
     expect held_numbers(ann) == [1, 2, 3]
     strike(lena, 1)
     expect held_numbers(ann) == [2, 3]
+  })
+}
+
+const ask_the_lead = "only the shift lead can change its customer, kind or weight. Ask them"
+
+test "only the lead changes whose linen is held or waiting for a rewash, or its kind or weight" {
+  play(() => {
+    (lena, ann) = (run_hotel_hour(), operator("ann"))
+    relabel(ann, 1, towels("HARBOR HOTEL"))
+    sheets = Linen { ..towels("HARBOR HOTEL"), kind: :sheets }
+    for changed in [towels("Birch"), sheets, towels("HARBOR HOTEL", 5.0)] {
+      expect relabel(ann, 1, changed) fails e and e.message.contains(ask_the_lead)
+    }
+
+    expect details_of(ann, 1).linen == towels("HARBOR HOTEL")
+    relabel(lena, 1, towels("Birch"))
+    expect details_of(ann, 1).linen == towels("Birch") and held_numbers(ann) == [1, 2]
+
+    decide_on(lena, [2], :rewash)
+    expect relabel(ann, 2, towels("Birch")) fails e and e.message.contains(ask_the_lead)
+    relabel(ann, 2, towels(" harbor  hotel"))
   })
 }
 
