@@ -626,25 +626,68 @@ test "the strip, the holds and the totals agree with a model of the tunnel" (
   expect_agreement(db, model)
 }
 
-test "a change that isn't the lead's is refused just when a fault would stop holding a load" (
-  steps: Steps,
-) {
+// Part of the message with which a change is refused, if it is.
+fn refusal(before: Model, after: Model, role: Role) -> Text? {
+  if role == :lead { return none }
+  (run, still_held) = (before.replay(), Set.of(after.holds()))
+  if before.holds().any(hold => not still_held.has(hold)) { return "would lift a hold" }
+  kept_back = before.loads.filter(load => before.status(run, load) is :held | :to_rewash)
+  if kept_back.any(load => load.lot is some(lot) and before.linen(lot) != after.linen(lot)) {
+    return "only the shift lead can change its customer, kind or weight"
+  }
+
+  none
+}
+
+// The step is kept even if the rules would refuse it, as an earlier build may have saved it.
+fn take_checked_step(edit db: State, edit model: Model, step: Step, role: Role) {
+  (before, was) = (copy db, copy model)
+  take_step(edit db, edit model, step)
+  var tx = saved_state.fake_tx("lena", moment(model.now), role.rank)
+  saved_state.run_rules(before, db, edit tx)
+  if refusal(was, model, role) is some(reason) {
+    expect tx.broken_rule is some(broken) and broken.text().contains(reason)
+  } else {
+    expect tx.broken_rule is none
+  }
+}
+
+test "a change is refused just when the model says that only the lead may make it" (steps: Steps) {
   set_time_limit(3m)
   var db = State {}, model = Model {}
   overlapping: List<Step> = [:fault(1, 8, 4), :fault(3, 10, none), :decide(2, :release)]
   for step in busy_start + overlapping + steps {
-    (before, held) = (copy db, model.holds())
-    take_step(edit db, edit model, step)
-    role = usual_role(step)
-    var tx = saved_state.fake_tx("lena", moment(model.now), role.rank)
-    saved_state.run_rules(before, db, edit tx)
-    still_held = Set.of(model.holds())
-    if role == :lead or held.all(hold => still_held.has(hold)) {
-      expect tx.broken_rule is none
-    } else {
-      expect tx.broken_rule is some(broken) and broken.text().contains("would lift a hold")
-    }
+    take_checked_step(edit db, edit model, step, usual_role(step))
   }
+}
+
+// Load 1 goes back in as load 14, and then as 27. Each run stops at another point on the way.
+test "they agree on who may change each part of some linen, on each of its trips" {
+  var db = State {}, model = Model {}
+  journey: List<(Step, Status)> = [
+    (:feed(13, minute), :washed),
+    (:fault(1, 12, 0), :held),
+    (:decide(0, :rewash), :to_rewash),
+    (:feed_again(0), :washing),
+    (:feed(12, minute), :washed),
+    (:fault(1, 12, 0), :held),
+    (:decide(2, :rewash), :to_rewash),
+    (:feed_again(0), :washing),
+    (:fault(1, 0, none), :held),
+    (:decide(4, :release), :washing),
+  ]
+  for (step, outcome) in journey[..each(1..=journey.size)] {
+    take_step(edit db, edit model, step)
+    latest = model.loads.last_where(load => load.lot == 1) else panic("it has gone in")
+    expect model.status(model.replay(), latest) == outcome
+  }
+
+  change = each(
+    Step.relabel(:anyone(0), 2, none, none),
+    Step.relabel(:anyone(0), none, :sheets, none),
+    Step.relabel(:anyone(0), none, none, 12.5),
+  )
+  take_checked_step(edit db, edit model, change, each(Role.operator, Role.lead))
 }
 
 test "they agree on a backdated fault in each compartment of a full tunnel" {
