@@ -1,7 +1,6 @@
 # Notes
 
 ## Open questions
-- Should only the lead correct a held load's customer or weight? Today an operator can, and the original stays visible. So swapping the names on a held load and a clean one takes a customer's linen out of "Held" without the lead.
 - Should a correction be refused if it leaves a rewash going in before its load was out, or before the lead ordered it? Today it's refused only if the rewash would go in before its load did, since putting a log right can take several steps. So an operator who moves a rewash back far enough makes it "Washed" at once. The strip can also show that linen twice, as after striking out later entries, though its weight counts once.
 - Should a load be refused, or the crew warned, while the log's newest load is in the future? That happens if the server's clock was ahead and has been put right. Today new loads take that future time, to keep their order, so a fault from before then doesn't hold them.
 - Should "Kilos this shift" include linen that's still held, or is rewashed, from an earlier shift? Today it doesn't, so it can say that nothing is held below a warning that some is. And if a missed load is the entry that starts a shift, it goes in the shift before.
@@ -13,6 +12,7 @@ Who may do what:
 - Only operators and leads record or correct loads.
 - Only engineers and leads record or correct faults.
 - Only a lead releases a load, orders a rewash, hands over a shift, loads the sample or manages people.
+- Only the lead changes the customer, kind or weight of linen that's held or waiting for a rewash, on whichever trip. An operator is told to ask the lead, and can still respell the same customer.
 - Nobody writes in someone else's name.
 
 The log:

@@ -24,7 +24,8 @@ Open http://127.0.0.1:8081, and sign in with those as the first shift lead. An e
 | Names with the same `customer_key` are one customer in the adding up and in the function that lists customers | That names have the same key just if they differ only in capitals, spacing or the shape of an apostrophe, and that each screen's lists and filters agree |
 
 These are checked at every change, which isn't saved if it breaks one:
-- No fault's hold on a load ends except by a lead's hand. An honest correction can try to end one, so this check is what refuses it. It's proved that every change that passes keeps each hold, unless it's a lead's, and that the comparison fails only if a hold would end. That the store then refuses the change is tested. A hold is on a load's number, so this doesn't stop an operator from correcting a held load's customer or weight.
+- No fault's hold on a load ends except by a lead's hand. An honest correction can try to end one, so this check is what refuses it. It's proved that every change that passes keeps each hold, unless it's a lead's, and that the comparison fails only if a hold would end. That the store then refuses the change is tested.
+- Only the lead changes the customer, kind or weight of linen that's held or waiting for a rewash, on whichever trip. It's proved in the same way that every change that passes leaves those alone, unless it's a lead's, and that the comparison fails only if one would change.
 - Only a lead names people.
 
 These are only tested:

@@ -25,8 +25,8 @@ fn correct_customer(member: TestClient, number: Int, customer: Customer) {
 fn hold_two_spellings() -> TestClient {
   ann = operator("ann")
   run_two_loads(ann)
-  _ = engineer("ed").send(Server.faults.record(dry_pump(1, "10:01", none)))
   correct_customer(ann, 2, "harbor hotel")
+  _ = engineer("ed").send(Server.faults.record(dry_pump(1, "10:01", none)))
   ann
 }
 

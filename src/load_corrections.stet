@@ -1,5 +1,6 @@
 // Putting the log of loads right: a wrong detail, a load that was missed, or one entered twice.
-// `State.rules` refuses any of these that would lift a hold, unless it's the lead's.
+// Unless it's the lead's, `State.rules` refuses any of these that would lift a hold, or change
+// linen that's held or waiting for a rewash.
 import calls { Edit, Seen }
 import server/backend { Tx }
 import ../share/fault { Remark }

@@ -196,6 +196,29 @@ pub spec fn is_ordered_rewashed(db: State, load: Int) -> Bool {
   has_linen(db.loads, load) and latest_verdict(db.decisions, load) is some(:rewash)
 }
 
+pub spec fn is_waiting(db: State, load: Int) -> Bool {
+  is_ordered_rewashed(db, load) and not went_in_again(db.loads, load)
+}
+
+pub spec fn keeps_its_linen(before: Loads, after: Loads, load: Int) -> Bool {
+  opaque
+  if linen_of(before, load) is some(was) {
+    linen_of(after, load) is some(now)
+      and is_same_customer(now, was)
+      and (now.kind, now.weight) == (was.kind, was.weight)
+  }
+}
+
+// Linen is kept back while it's held or waiting for a rewash, on whichever trip.
+pub spec fn kept_back_linen_stays(before: State, after: State) -> Bool {
+  opaque
+  every load: Int {
+    if is_held(before, load) or is_waiting(before, load) {
+      keeps_its_linen(before.loads, after.loads, load)
+    }
+  }
+}
+
 // Each rewash repeats an earlier load that the lead has ordered rewashed, and no other repeats
 // that.
 pub spec fn rewashes_follow_orders(db: State) -> Bool {

@@ -3,15 +3,11 @@ import calls
 import server/backend { Tx }
 import ../share/roles
 import ./access
-import ./meaning
+import ./meaning { is_waiting }
 import ./state { Entry, State }
 import ./survey { Load, Survey }
 import ./timeline
 import ./tunnel
-
-spec fn is_waiting(db: State, load: Int) -> Bool {
-  meaning.is_ordered_rewashed(db, load) and not meaning.went_in_again(db.loads, load)
-}
 
 // The loads that have been ordered rewashed, and haven't gone back in.
 export query waiting(db: State) -> List<Load> {
@@ -25,7 +21,7 @@ export query waiting(db: State) -> List<Load> {
   waiting_numbers(db).map(number => known.load(db, number))
 }
 
-fn waiting_numbers(db: State) -> List<Int> {
+pub fn waiting_numbers(db: State) -> List<Int> {
   claim if meaning.orders_have_linen(db) {
     every number: Int { result.has(number) == is_waiting(db, number) }
   }

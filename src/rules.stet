@@ -84,6 +84,25 @@ pub State is saved_state.Stored {
     proved require if not tx.skips_proof and may_be_saved and not is_lead {
       meaning.no_hold_ends(before, after)
     }
+
+    same_contents = loads.all_changes(before.loads, (_, was, now) => {
+      was is none or was?.facts.contents == now?.facts.contents
+    })
+
+    may_relabel = is_lead or same_contents or keeps_linen_back(before, after)
+    tx.guard_rule(
+      "only a lead changes linen that's held or waiting for a rewash",
+      may_relabel,
+      message: "This linen is held or waiting for a rewash, so only the shift lead can change its customer, kind or weight. Ask them to make this change.",
+    )
+
+    proof meaning.the_same_contents_keep_linen_back(before, after)
+    proved require if not tx.skips_proof
+        and may_relabel
+        and not is_lead
+        and meaning.is_sound(before) {
+      meaning.kept_back_linen_stays(before, after)
+    }
   }
 }
 
@@ -134,4 +153,19 @@ fn keeps_holds(before: State, after: State) -> Bool {
 
   still_held = Set.of(Survey(after).holds(after))
   Survey(before).holds(before).all(hold => still_held.has(hold))
+}
+
+fn keeps_linen_back(before: State, after: State) -> Bool {
+  claim if meaning.is_sound(before) { result == meaning.kept_back_linen_stays(before, after) }
+
+  kept_back = Survey(before).held(before) + rewashing.waiting_numbers(before)
+  kept_back.all(load => has_same_linen(before, after, load))
+}
+
+fn has_same_linen(before: State, after: State, load: Int) -> Bool {
+  claim result == meaning.keeps_its_linen(before.loads, after.loads, load)
+
+  was = before.linen_of(load) else return true
+  after.linen_of(load) is some(now)
+    and (now == was or (now.is_like(was) and now.weight == was.weight))
 }

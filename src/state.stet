@@ -10,6 +10,7 @@ import ../share/linen { Linen }
 import ../share/roles { Role }
 import ./meaning
 import ./records { Record, Stamp }
+import ./rewashing
 import ./standing { Cause, Verdict }
 import ./survey { Survey }
 

@@ -166,6 +166,24 @@ test "no hold ends except by a lead's hand" {
   expect tx.broken_rule is some(broken) and broken.text().contains("would lift a hold")
 }
 
+test "only a lead changes linen that's held or waiting for a rewash" {
+  var before = short_log(), load = load_by("ann")
+  is_kept_back = each(false, true)
+  if is_kept_back {
+    if each(false, true) {
+      before.add_decision(1, rewash_by("lena"))
+    } else {
+      before.faults.insert(2, fault_by("ed"))
+    }
+  }
+
+  birch = Linen { customer: "Birch", kind: :towels, weight: 50.0 }
+  load.correct(Entry { ..load.facts, contents: :linen(birch) }, "Wrong tag", load.recorded)
+  role = each(Role.operator, Role.lead)
+  expect is_allowed_from(before, "ann", role, db => db.loads.put(1, load))
+    == (role == :lead or not is_kept_back)
+}
+
 fn load_by(user_id: Str) -> Record<Entry> {
   at = Moment.epoch()
   towels = Linen { customer: "Harbor Hotel", kind: :towels, weight: 50.0 }

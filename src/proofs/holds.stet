@@ -29,9 +29,19 @@ pub proof fn the_same_log_keeps_its_holds(before: State, after: State) {
   }
 }
 
-spec fn keeps_contents(a: Loads, b: Loads) -> Bool {
+pub spec fn keeps_contents(a: Loads, b: Loads) -> Bool {
   every number: Int {
     if a.row(number) is some(was) { b.row(number)?.facts.contents == was.facts.contents }
+  }
+}
+
+pub proof fn the_same_contents_keep_linen_back(before: State, after: State) {
+  claim if keeps_contents(before.loads, after.loads) { kept_back_linen_stays(before, after) }
+
+  if keeps_contents(before.loads, after.loads) {
+    prove every load: Int { keeps_its_linen(before.loads, after.loads, load) } by {
+      same_contents_keep_the_linen(before.loads, after.loads, load)
+    }
   }
 }
 
