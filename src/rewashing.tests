@@ -1,8 +1,9 @@
 import calls { Seen }
 import test_tabs { css }
-import server/scenarios { wait }
-import ./faults { dry_pump }
+import server/scenarios { TestClient, wait }
+import ./faults { clock, dry_pump, run_hotel_hour, wait_until }
 import ./holds { case_of, decide_on, held_numbers, hold_three }
+import ./load_corrections { Details, details_of, move_to, strike }
 import ./load_file
 import ./loads { numbers_inside }
 import ./main { play }
@@ -82,5 +83,55 @@ test "a rewash that meets a fault is held like any other load" {
     wait(10m)
     _ = lena.send(Server.faults.record(dry_pump(1, "10:40", "10:41")))
     expect held_numbers(lena) == [15]
+  })
+}
+
+// ## A rewash's place in the log
+
+// Load 1 came out at 9:36. It's ordered rewashed at 10:00, and goes in at 10:05 as load 21.
+fn rewash_first_load() -> TestClient {
+  lena = run_hotel_hour()
+  decide_on(lena, [1], :rewash)
+  wait_until(clock("10:05"))
+  expect lena.send(Server.rewashing.feed(1)) == 21
+  lena
+}
+
+const too_early =
+  "Load 21 is a rewash of load 1, and would go in before that was out. Add any missed loads first."
+
+test "nobody can move a rewash to before its load was out" {
+  play(() => {
+    (lena, ann) = (rewash_first_load(), operator("ann"))
+    move_to(lena, 21, clock("09:36"))
+    for member in [lena, ann] {
+      for time in ["09:35", "09:05"] {
+        expect move_to(member, 21, clock(time)) fails e and e.message == too_early
+      }
+    }
+
+    expect details_of(ann, 21).at == clock("09:36")
+  })
+}
+
+test "only the lead can move a rewash to before it was ordered" {
+  play(() => {
+    (lena, ann) = (rewash_first_load(), operator("ann"))
+    move_to(ann, 21, clock("10:01"))
+    expect move_to(ann, 21, clock("09:50")) fails e
+      and e.message.starts_with("Only the shift lead can move a rewash to before it was ordered.")
+    move_to(lena, 21, clock("09:50"))
+    expect details_of(ann, 21).at == clock("09:50")
+  })
+}
+
+test "a strike that would put the same linen in the tunnel twice waits for the missed load" {
+  play(() => {
+    (lena, ann) = (rewash_first_load(), operator("ann"))
+    for number in reverse 14..=20 { strike(ann, number) }
+    for member in [ann, lena] { expect strike(member, 13) fails e and e.message == too_early }
+    _ = ann.send(Server.load_corrections.add_missed(Details { at: clock("09:45"), linen: none }))
+    strike(ann, 13)
+    expect numbers_inside(ann) == [21, 22, 12, 11, 10, 9, 8, 7, 6, 5, 4, 3]
   })
 }
