@@ -47,6 +47,7 @@ type Step =
   | hand_over
   | missed(Ago)
   | move(Which, Ago)
+  | move_unchecked(Which, Ago)  // as an earlier build could
   | relabel(Which, Whose?, LinenKind?, Weight?)
   | strike(Which)
   | fault(Compartment, Ago, Ago?)
@@ -87,6 +88,7 @@ data ModelLoad {
   cleared_of: Map<Int, Sight> = Map(),  // each fault, as the lead was last shown it
   decisions: Int = 0,
   must_rewash: Bool = false,
+  last_decided: Int = 0,
   repeats: Int? = none,
 }
 
@@ -138,14 +140,16 @@ fn Model.linen(self, lot: Int) -> Linen { @relabeled.get(lot) else linen_for(lot
 fn moment(at: Int) -> Moment { Moment.epoch() + 20s * at }
 fn Model.typed(self, ago: Int) -> Int { (@now / minute - ago) * minute }
 
-data Replay { slots: List<Int?>, met: Set<(Int, Int)> }
+// `early` has each rewash that went in before its load had come out.
+data Replay { slots: List<Int?>, met: Set<(Int, Int)>, early: List<Int> = [] }
 
 fn Model.replay(self) -> Replay {
   order = @loads.filter(load => not load.is_struck).sorted_by(load => load.at)
-  var run = Replay { slots: List.filled(12, none), met: Set() }
+  var run = Replay { slots: List.filled(12, none), met: Set() }, out = Set<Int>()
   for i, load in order {
+    if load.repeats is some(earlier) and not out.has(earlier) { run.early.push(load.number) }
     run.slots.insert(0, load.number)
-    _ = run.slots.pop()
+    if run.slots.pop() is some(some(leaving)) { _ = out.add(leaving) }
     until = order.get(i + 1)?.at else forever
     for id, report in @faults {
       first = max(report.start, load.at)
@@ -229,8 +233,9 @@ fn Model.choose(self, which: Which) -> Int? {
   }
 }
 
-fn Model.has_rewash_before_its_load(self) -> Bool {
-  @loads.any(load => not load.is_struck and load.repeats is some(n) and load.at < @loads[n - 1].at)
+fn Model.keeps_rewashes_in_order(self, before: Model) -> Bool {
+  were_early = before.replay().early
+  @replay().early.all(number => were_early.has(number))
 }
 
 fn Model.pick_fault(self, which: u8) -> Int? {
@@ -295,11 +300,19 @@ fn move(edit db: State, edit model: Model, number: Int, ago: Int) {
   var moved = copy model
   at = model.typed(ago)
   moved.loads[number - 1].at = at
-  is_moved = is_saved(not moved.has_rewash_before_its_load(), () => {
+  is_moved = is_saved(moved.keeps_rewashes_in_order(model), () => {
     correct_load(edit db, model, number, details => { details.at = moment(at) })
   })
 
   if is_moved { model = moved }
+}
+
+fn move_unchecked(edit db: State, edit model: Model, number: Int, ago: Int) {
+  model.loads[number - 1].at = model.typed(ago)
+  var load = db.load(number), entry = copy load.facts
+  entry.at = moment(model.typed(ago))
+  load.correct(entry, "Checked", Stamp { by: "lena", at: moment(model.now) })
+  db.loads.put(number, load)
 }
 
 // Only the load that brought the linen in can say whose it is.
@@ -314,10 +327,15 @@ fn relabel(edit db: State, edit model: Model, number: Int, label: Linen) {
 fn strike(edit db: State, edit model: Model, number: Int) {
   var tx = model.tx()
   seen = Seen.of(load_file.open(db, number).history.facts)
-  edit load = model.loads[number - 1]
-  load.is_struck = is_saved(not load.must_rewash, () => {
-    load_corrections.strike_out(edit db, edit tx, number, seen, "Twice")
-  })
+  var struck = copy model
+  struck.loads[number - 1].is_struck = true
+  is_allowed = not model.loads[number - 1].must_rewash and struck.keeps_rewashes_in_order(model)
+  if is_saved(
+    is_allowed,
+    () => load_corrections.strike_out(edit db, edit tx, number, seen, "Twice"),
+  ) {
+    model = struck
+  }
 }
 
 fn open_dialog(db: State, edit model: Model, number: Int) {
@@ -344,6 +362,7 @@ fn confirm(edit db: State, edit model: Model, choice: Choice) {
     edit decided = model.loads[load.number - 1]
     for id, sight in sights { decided.cleared_of[id] = sight }
     decided.must_rewash = choice == :rewash
+    decided.last_decided = model.now
     decided.decisions += 1
   }
 }
@@ -391,6 +410,9 @@ fn take_step(edit db: State, edit model: Model, step: Step) {
       model.add(model.typed(ago), lot)
     }
     :move(which, ago) => move(edit db, edit model, model.choose(which) else return, ago)
+    :move_unchecked(which, ago) => {
+      move_unchecked(edit db, edit model, model.choose(which) else return, ago)
+    }
     :relabel(which, whose, kind, weight) => {
       number = model.choose(which) else return
       var label = model.linen(number)
@@ -628,7 +650,15 @@ test "the strip, the holds and the totals agree with a model of the tunnel" (
 
 // Part of the message with which a change is refused, if it is.
 fn refusal(before: Model, after: Model, role: Role) -> Text? {
+  if not after.keeps_rewashes_in_order(before) { return "before its load is out" }
   if role == :lead { return none }
+  for i, load in before.loads {
+    at = after.loads[i].at
+    if load.repeats is some(n) and at != load.at and at < before.loads[n - 1].last_decided {
+      return "before it was ordered"
+    }
+  }
+
   (run, still_held) = (before.replay(), Set.of(after.holds()))
   if before.holds().any(hold => not still_held.has(hold)) { return "would lift a hold" }
   kept_back = before.loads.filter(load => before.status(run, load) is :held | :to_rewash)
@@ -652,7 +682,7 @@ fn take_checked_step(edit db: State, edit model: Model, step: Step, role: Role) 
   }
 }
 
-test "a change is refused just when the model says that only the lead may make it" (steps: Steps) {
+test "a change is refused just when the model says that it breaks a rule" (steps: Steps) {
   set_time_limit(3m)
   var db = State {}, model = Model {}
   overlapping: List<Step> = [:fault(1, 8, 4), :fault(3, 10, none), :decide(2, :release)]
@@ -744,6 +774,34 @@ test "they agree on each change to a rewash, to its load, and to a load that's w
     take_step(edit db, edit model, step)
     expect_agreement(db, model)
   }
+}
+
+// Load 1 went in 17 minutes ago, and came out 5 minutes ago. It was ordered rewashed 2 minutes ago,
+// and has just gone back in, as load 19. The first change can leave it early.
+test "they agree on each move and strike around a rewash, whether or not it's in order" {
+  set_time_limit(3m)
+  var db = State {}, model = Model {}
+  opening: List<Step> = [
+    :feed(13, minute),
+    :fault(1, 12, 0),
+    :feed(3, minute),
+    :decide(0, :rewash),
+    :feed(2, minute),
+  ]
+  for step in opening { take_step(edit db, edit model, step) }
+  take_step(edit db, edit model, :feed_again(0))
+  expect model.loads[18].repeats == 1
+
+  role = each(Role.operator, Role.lead)
+  take_checked_step(
+    edit db,
+    edit model,
+    :move_unchecked(:going_round(1), each(0, 2, 5, 6, 20)),
+    role,
+  )
+  (which, ago): (Which, Ago) = (:anyone(each(0, 1, 12, 13, 18)), each(0, 2, 3, 4, 5, 6, 16, 20))
+  take_checked_step(edit db, edit model, each(Step.move(which, ago), Step.strike(which)), role)
+  expect_agreement(db, model)
 }
 
 // Each of these changes the first fault, or the first load's linen. Some put another one back.
