@@ -1,7 +1,6 @@
 # Notes
 
 ## Open questions
-- Should a correction be refused if it leaves a rewash going in before its load was out, or before the lead ordered it? Today it's refused only if the rewash would go in before its load did, since putting a log right can take several steps. So an operator who moves a rewash back far enough makes it "Washed" at once. The strip can also show that linen twice, as after striking out later entries, though its weight counts once.
 - Should a load be refused, or the crew warned, while the log's newest load is in the future? That happens if the server's clock was ahead and has been put right. Today new loads take that future time, to keep their order, so a fault from before then doesn't hold them.
 - Should "Kilos this shift" include linen that's still held, or is rewashed, from an earlier shift? Today it doesn't, so it can say that nothing is held below a warning that some is. And if a missed load is the entry that starts a shift, it goes in the shift before.
 
@@ -13,6 +12,7 @@ Who may do what:
 - Only engineers and leads record or correct faults.
 - Only a lead releases a load, orders a rewash, hands over a shift, loads the sample or manages people.
 - Only the lead changes the customer, kind or weight of linen that's held or waiting for a rewash, on whichever trip. An operator is told to ask the lead, and can still respell the same customer.
+- Only the lead moves a rewash to before it was ordered, since an order is sometimes spoken first and logged later.
 - Nobody writes in someone else's name.
 
 The log:
@@ -32,6 +32,7 @@ Holds:
 Customers and weights:
 - Names that differ only in capitals, in spaces at the ends, in how many spaces come between words, or in ' against ’ or ‘, are one customer on every screen, whenever their loads were saved. Each list, filter and total has a customer once, with all of their loads.
 - Linen goes round again only on the lead's order, and once for each order.
+- No change puts a rewash in the tunnel before its load is out, even the lead's. The refusal names both loads, and says to add any missed loads first. A rewash that was already early refuses nothing, so such a log can still be corrected.
 - Rewashing never counts a customer's weight twice.
 
 ## Other rules that a user would notice
@@ -46,6 +47,7 @@ Customers and weights:
 - A release lapses if its fault's compartment, kind or wording differs from what the lead was shown, or it starts earlier or ends later. It outlasts a shorter fault, "It's fixed now", and a load's corrected weight, time or spelling. A rewash's release lapses with its first wash's customer or kind of linen.
 - A fault is compared with the load's latest release from it, so putting those facts back lifts the hold, which only the lead may do. A release lasts through a later one from another fault, even if its own fault doesn't touch the load just then.
 - An order to rewash clears a load of every fault. It can go back in once it's out, and gets a new number, under which it can be held again.
+- A load is out once 12 more have gone in, so its rewash can't be the one that pushes it out. An order's time is exact, so an operator can't move a rewash to 10:00 if it was ordered at 10:00:30.
 - The lead can take back a decision until the rewash has gone in. Every fault that touched the load then holds it, even one from an earlier release. A load can't be struck out while it has an order to rewash.
 - A decision on several loads is saved for all of them or none, and for none if one has changed since the lead chose it, or a fault has changed in a way that would make a release lapse. Its dialog shows each fault's wording and times.
 - The lead ends a shift by starting the next. If nobody has after 24 hours, the next load or fault does. A load from the very instant of a handover is in the new shift, and one from before the first shift is in that.

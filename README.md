@@ -26,7 +26,8 @@ Open http://127.0.0.1:8081, and sign in with those as the first shift lead. An e
 These are checked at every change, which isn't saved if it breaks one:
 - No fault's hold on a load ends except by a lead's hand. An honest correction can try to end one, so this check is what refuses it. It's proved that every change that passes keeps each hold, unless it's a lead's, and that the comparison fails only if a hold would end. That the store then refuses the change is tested.
 - Only the lead changes the customer, kind or weight of linen that's held or waiting for a rewash, on whichever trip. It's proved in the same way that every change that passes leaves those alone, unless it's a lead's, and that the comparison fails only if one would change.
-- Only a lead names people.
+- No change puts a rewash in the tunnel before its load is out. It's proved that every change that passes makes no rewash early that wasn't, and that the comparison fails only if one would be.
+- Only a lead moves a rewash to before it was ordered, and only a lead names people. These two checks are only tested.
 
 These are only tested:
 - A load, a fault or a correction is saved as it was given, and with the right time. What's proved about holds and weights starts from what was saved.

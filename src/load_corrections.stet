@@ -1,13 +1,14 @@
 // Putting the log of loads right: a wrong detail, a load that was missed, or one entered twice.
-// Unless it's the lead's, `State.rules` refuses any of these that would lift a hold, or change
-// linen that's held or waiting for a rewash.
+// Unless it's the lead's, `State.rules` refuses any of these that would lift a hold, change
+// linen that's held or waiting for a rewash, or move a rewash to before it was ordered.
 import calls { Edit, Seen }
 import server/backend { Tx }
 import ../share/fault { Remark }
 import ../share/linen { Linen }
 import ./access
 import ./loads
-import ./records
+import ./records { Record }
+import ./rewashing
 import ./state { Entry, State }
 
 // What can be corrected. A rewash or an empty pocket has no linen of its own.
@@ -27,13 +28,9 @@ export mutation correct(
   stamp = access.permit(tx, :log_loads)
   var load = db.load(number)
   details = change.over(Details.of(load.facts))
-  if details.at != load.facts.at {
-    records.check_past(details.at, tx.now, field: "at")
-    check_rewash_order(db, number, details.at)
-  }
-
+  if details.at != load.facts.at { records.check_past(details.at, tx.now, field: "at") }
   load.correct(with_details(load.facts, details), reason, stamp)
-  db.loads.put(number, load)
+  save(edit db, number, load)
   details
 }
 
@@ -46,14 +43,20 @@ fn with_details(entry: Entry, details: Details) -> Entry {
   }
 }
 
-fn check_rewash_order(db: State, number: Int, at: Moment) {
-  if db.load(number).facts.contents is :rewash(earlier) and at < db.load(earlier).facts.at {
-    fail calls.invalid("This is a rewash of load {earlier}, so it went in after that.", field: "at")
+// Saves a load that has been corrected or struck out, unless that makes a rewash early.
+fn save(edit db: State, number: Int, take load: Record<Entry>) {
+  if rewashing.made_early(db, with_load(copy db, number, load)) is some((again, earlier)) {
+    fail calls.invalid(
+      "Load {again} is a rewash of load {earlier}, and would go in before that was out. Add any missed loads first."
+    )
   }
 
-  if db.rewashed_as(number) is some(later) and at > db.load(later).facts.at {
-    fail calls.invalid("This was rewashed as load {later}, so it went in before that.", field: "at")
-  }
+  db.loads.put(number, load)
+}
+
+fn with_load(take db: State, number: Int, take load: Record<Entry>) -> State {
+  db.loads.put(number, load)
+  db
 }
 
 // For an entry that never happened. It stays in the log, but no longer pushes the others along.
@@ -72,7 +75,7 @@ export mutation strike_out(
   }
 
   load.strike_out(reason, stamp)
-  db.loads.put(number, load)
+  save(edit db, number, load)
 }
 
 // A load that nobody logged at the time gets the next number, but its place in the tunnel comes

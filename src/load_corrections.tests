@@ -133,9 +133,10 @@ test "a rewash stays after its load, and waits again if it's struck out" {
     decide_on(lena, [1], :rewash)
     again = lena.send(Server.rewashing.feed(1))
     wait(1h)
+    too_early = "Load 15 is a rewash of load 1, and would go in before that was out."
     expect strike(lena, 1) fails e and e.message.contains("has ordered this load rewashed")
-    expect move_to(lena, again, clock("09:30")) fails e and e.message.contains("went in after that")
-    expect move_to(lena, 1, clock("11:00")) fails e and e.message.contains("went in before that")
+    expect move_to(lena, again, clock("09:30")) fails e and e.message.starts_with(too_early)
+    expect move_to(lena, 1, clock("11:00")) fails e and e.message.starts_with(too_early)
     strike(lena, again)
     expect lena.send(Server.rewashing.waiting()).map(load => load.number) == [1]
   })

@@ -2,6 +2,7 @@
 // whole log, with no index, and share no code with the queries that they judge.
 part proofs/holds
 part proofs/order
+part proofs/rewashes
 
 import server/store
 import ../share/fault { Fault }
@@ -74,6 +75,16 @@ pub spec fn is_in(loads: Loads, load: Int, compartment: Compartment) -> Bool {
 
 pub spec fn is_out(loads: Loads, load: Int) -> Bool {
   every compartment: Compartment { not is_in(loads, load, compartment) }
+}
+
+// A tunnelful of pushes came between the two loads' own.
+pub spec fn was_out_before(loads: Loads, load: Int, other: Int) -> Bool {
+  opaque
+  pushes = all_pushes(loads)
+  any j, second in pushes {
+    second.load == other
+      and any i, first in pushes { first.load == load and i + washer.compartment_count < j }
+  }
 }
 
 // ## Holds
@@ -190,6 +201,20 @@ pub spec fn repeats(loads: Loads, again: Int, earlier: Int) -> Bool {
 
 pub spec fn went_in_again(loads: Loads, load: Int) -> Bool {
   any again: Int { repeats(loads, again, load) }
+}
+
+// A rewash that went in before its load was out.
+pub spec fn is_early(loads: Loads, again: Int) -> Bool {
+  any earlier: Int {
+    repeats(loads, again, earlier) and not was_out_before(loads, earlier, again)
+  }
+}
+
+pub spec fn no_rewash_gets_early(before: Loads, after: Loads) -> Bool {
+  opaque
+  every again: Int {
+    if is_early(after, again) { is_early(before, again) }
+  }
 }
 
 pub spec fn is_ordered_rewashed(db: State, load: Int) -> Bool {

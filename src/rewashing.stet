@@ -68,3 +68,37 @@ fn check_is_ready(db: State, number: Int) {
     fail calls.invalid("Load {number} is still in compartment {compartment}.")
   }
 }
+
+// A rewash that a change leaves going in before its load was out, and that load. One that was
+// already early doesn't count, so that such a log can still be corrected.
+pub fn made_early(before: State, after: State) -> (Int, Int)? {
+  claim (result is none) == meaning.no_rewash_gets_early(before.loads, after.loads)
+  claim if result is some((again, earlier)) {
+    meaning.repeats(after.loads, again, earlier)
+      and meaning.is_early(after.loads, again)
+      and not meaning.is_early(before.loads, again)
+  }
+
+  rewashes = after.loads.all_by(it => it.rewash_of).keys()
+  again =
+    try rewashes.first_where(number => is_early(after, number) and not is_early(before, number))
+  (again, repeated_by(after, again) else panic("an early rewash repeats a load"))
+}
+
+fn is_early(db: State, again: Int) -> Bool {
+  claim result == meaning.is_early(db.loads, again)
+
+  repeated_by(db, again) is some(earlier) and not timeline.was_out_before(db, earlier, again)
+}
+
+fn repeated_by(db: State, again: Int) -> Int? {
+  claim every earlier: Int {
+    (result == earlier) == meaning.repeats(db.loads, again, earlier)
+  }
+
+  try db.loads.read(again, load => if load.strike is none {
+    load.facts.contents.rewash_of()
+  } else {
+    none
+  })
+}

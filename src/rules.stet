@@ -72,6 +72,27 @@ pub State is saved_state.Stored {
       rewashes_are_ordered(before, after),
     )
 
+    // A correction looks first, since its message names the loads. Recording an ordinary load skips
+    // the search, unless the log was empty, as it is for the sample.
+    moves_nothing = before.loads.size() > 0
+      and loads.all_changes(before.loads, (_, was, now) => is_no_move_or_rewash(was, now))
+    are_in_order = moves_nothing or rewashing.made_early(before, after) is none
+    tx.guard_rule("no change puts a rewash in the tunnel before its load is out", are_in_order)
+    proof meaning.more_pushes_make_no_rewash_early(before.loads, after.loads)
+    proved require if not tx.skips_proof and are_in_order {
+      meaning.no_rewash_gets_early(before.loads, after.loads)
+    }
+
+    follows_orders = loads.all_changes(before.loads, (_, was, now) => {
+      not is_moved_before_its_order(before, was?.facts, now?.facts)
+    })
+
+    tx.guard_rule(
+      "only a lead moves a rewash to before it was ordered",
+      is_lead or follows_orders,
+      message: "Only the shift lead can move a rewash to before it was ordered. Ask them to make this change.",
+    )
+
     may_be_saved = is_lead or (same_loads and same_faults) or keeps_holds(before, after)
     tx.guard_rule(
       "no hold ends except by a lead's hand",
@@ -145,6 +166,24 @@ fn is_rewashed_unordered(db: State, number: Int) -> Bool {
     and load.strike is none
     and db.verdict_on(number) is some(:rewash)
   db.loads.count_by(it => it.rewash_of, number) > 0 and not is_ordered
+}
+
+fn is_no_move_or_rewash(was: Record<Entry>?, now: Record<Entry>?) -> Bool {
+  load = now else return false
+  earlier = was else return load.facts.contents is not :rewash(_)
+  load.facts.at == earlier.facts.at
+    and (load.strike is none) == (earlier.strike is none)
+    and load.facts.contents.rewash_of() == earlier.facts.contents.rewash_of()
+}
+
+// An order can't be taken back once its rewash has gone in, so it's that load's last decision.
+fn is_moved_before_its_order(db: State, was: Entry?, now: Entry?) -> Bool {
+  was is some(entry)
+    and entry.contents is :rewash(earlier)
+    and now?.at is some(at)
+    and at != entry.at
+    and db.decisions_on(earlier).last() is some(order)
+    and at < order.stamp.at
 }
 
 // Each fault's hold on a load counts by itself, whatever else holds that load.

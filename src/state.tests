@@ -49,13 +49,20 @@ test "only a lead ends a shift early" {
   expect is_allowed("bo", role, db => db.start_shift(shift_by("bo"))) == (role == :lead)
 }
 
+// It takes 13 loads for the first to come out.
+fn log_of(count: Int) -> State {
+  var db = short_log()
+  for number in 2..=count { db.loads.insert(number, load_by("ann")) }
+  db
+}
+
 test "linen goes round again only on the lead's order" {
   var again = load_by("bo")
   again.facts.contents = :rewash(1)
-  expect not is_allowed("bo", :lead, db => db.loads.put(2, again))
-  expect is_allowed("bo", :lead, db => {
+  expect not is_allowed_from(log_of(13), "bo", :lead, db => db.loads.put(14, again))
+  expect is_allowed_from(log_of(13), "bo", :lead, db => {
     db.add_decision(1, rewash_by("bo"))
-    db.loads.put(2, again)
+    db.loads.put(14, again)
   })
 }
 
@@ -63,9 +70,9 @@ test "a load that has been rewashed keeps its order, and isn't struck out" {
   var again = load_by("bo")
   again.facts.contents = :rewash(1)
   is_struck = each(false, true)
-  expect not is_allowed("bo", :lead, db => {
+  expect not is_allowed_from(log_of(13), "bo", :lead, db => {
     db.add_decision(1, rewash_by("bo"))
-    db.loads.put(2, again)
+    db.loads.put(14, again)
     if is_struck {
       _ = db.loads.update(1, load => load.strike_out("Oops", again.recorded))
     } else {
@@ -75,14 +82,34 @@ test "a load that has been rewashed keeps its order, and isn't struck out" {
 }
 
 test "no correction makes or unmakes a rewash" {
-  var before = short_log(), second = load_by("bo")
+  var before = log_of(13), second = load_by("bo")
   before.add_decision(1, rewash_by("bo"))
   kinds: List<Contents> = [second.facts.contents, :rewash(1)]
   (was, now) = (kinds[each(0, 1)], kinds[each(0, 1)])
   second.facts.contents = was
-  before.loads.insert(2, second)
+  before.loads.insert(14, second)
   second.correct(Entry { at: Moment.epoch() + 1m, contents: now }, "Checked", second.recorded)
-  expect is_allowed_from(before, "bo", :lead, db => db.loads.put(2, second)) == (was == now)
+  expect is_allowed_from(before, "bo", :lead, db => db.loads.put(14, second)) == (was == now)
+}
+
+test "no change puts a rewash in the tunnel before its load is out" {
+  count = each(1, 12, 13)
+  var before = log_of(count), again = load_by("bo")
+  before.add_decision(1, rewash_by("bo"))
+  again.facts.contents = :rewash(1)
+  expect is_allowed_from(before, "bo", :lead, db => db.loads.put(count + 1, again)) == (count == 13)
+}
+
+test "only a lead moves a rewash to before it was ordered" {
+  var before = log_of(13), again = load_by("bo"), order = rewash_by("lena")
+  order.stamp.at = Moment.epoch() + 10m
+  before.add_decision(1, order)
+  again.facts = Entry { at: Moment.epoch() + 20m, contents: :rewash(1) }
+  before.loads.insert(14, again)
+  (role, minutes) = (each(Role.operator, Role.lead), each(9, 10))
+  again.correct(Entry { ..again.facts, at: Moment.epoch() + 1m * minutes }, "Late", again.recorded)
+  expect is_allowed_from(before, "bo", role, db => db.loads.put(14, again))
+    == (role == :lead or minutes == 10)
 }
 
 test "nobody writes in someone else's name" {

@@ -39,6 +39,26 @@ pub fn starting_with(db: State, first: Push) -> List<Push> {
   following.limit(compartment_count + 1).map(row => Push { at: row.walk_key().0, load: row.key() })
 }
 
+// Whether a load had left the tunnel before another went in.
+pub fn was_out_before(db: State, load: Int, other: Int) -> Bool {
+  claim result == meaning.was_out_before(db.loads, load, other)
+
+  first = logged_push(db.loads, load) else return false
+  second = logged_push(db.loads, other) else return false
+  pushes = around(db, Span { start: second.at, end: second.at })
+  done = pushes.find(second) else panic("a push is among those around its time")
+  (first.at, load) < (second.at, other) and tunnel.compartment_of(pushes[..done], load) is none
+}
+
+fn logged_push(loads: Loads, load: Int) -> Push? {
+  claim every push: Push {
+    (result == push) == (push.load == load and is_logged(loads, push))
+  }
+
+  (at, is_struck) = try loads.read(load, record => (record.facts.at, record.strike is not none))
+  if is_struck { none } else { Push { at, load } }
+}
+
 // ## From the index to a stretch of the log
 
 // A tunnelful of the latest pushes before a time, if one is given.
