@@ -2,10 +2,10 @@
 import test_tabs { BrowserTab, css }
 import server/scenarios { move_clock, wait }
 import ./faults { clock, run_hotel_hour, wait_until }
-import ./load_corrections { details_of, move_to }
+import ./load_corrections { details_of, move_to, strike }
 import ./loads { towels }
 import ./main { play }
-import ./people { engineer, operator }
+import ./people { engineer, lead, operator }
 
 with scenarios, test_tabs
 
@@ -37,5 +37,51 @@ test "the board and the fault form warn of future loads until their times are co
       == ["1 load has a time in the future: #22. Faults can miss it until its time is corrected."]
     move_to(ann, 22, clock("10:03"))
     expect warning(floor).is_empty() and warning(workshop, "dialog").is_empty()
+  })
+}
+
+// A step is taken at each tick. A load that's one tick ahead is within a minute, and two is beyond.
+const tick = 40s
+
+type Ticks = Int where 0 <= it <= 6
+type Step = record | record_empty | clock_ahead_by(Ticks) | strike(u8) | put_right(u8) | rest
+type Steps = List<Step> where 8 <= it.size <= 20
+
+test "the warning names just the loads that are over a minute ahead, as the clock and the log change" (
+  steps: Steps,
+) {
+  set_time_limit(3m)
+  play(() => {
+    lena = lead()
+    tab = lena.open_tab("/")
+    opening: List<Step> = [:clock_ahead_by(6), :record, :clock_ahead_by(0)]
+    var ahead = 0, times = Map<Int, Int>()  // the tick of each load that isn't struck out
+    for i, step in opening + steps {
+      wait_until(clock("10:00") + tick * i)
+      numbers = times.keys()
+      next = max(i + ahead, times.values().max() else 0)
+      match step {
+        :record => times[lena.send(Server.loads.record(towels("Alder")))] = next
+        :record_empty => times[lena.send(Server.loads.record_empty())] = next
+        :clock_ahead_by(ticks) => {
+          move_clock(tick * (ticks - ahead))
+          ahead = ticks
+        }
+        :strike(which) if not numbers.is_empty() => {
+          strike(lena, numbers[Int(which) % numbers.size])
+          _ = times.swap_remove(numbers[Int(which) % numbers.size])
+        }
+        :put_right(which) if not numbers.is_empty() => {
+          move_to(lena, numbers[Int(which) % numbers.size], clock("10:00"))
+          times[numbers[Int(which) % numbers.size]] = 0
+        }
+        else => {}
+      }
+
+      future = times.keys().filter(number => times[number] >= i + ahead + 2)
+      expect warning(tab).is_empty() == future.is_empty()
+      expect tab.texts(css(".future a"))
+        == future.sorted_by(number => (times[number], number)).map(number => "#{number}")
+    }
   })
 }
