@@ -1,8 +1,7 @@
 # Notes
 
 ## Open questions
-- Should a load be refused, or the crew warned, while the log's newest load is in the future? That happens if the server's clock was ahead and has been put right. Today new loads take that future time, to keep their order, so a fault from before then doesn't hold them.
-- Should "Kilos this shift" include linen that's still held, or is rewashed, from an earlier shift? Today it doesn't, so it can say that nothing is held below a warning that some is. And if a missed load is the entry that starts a shift, it goes in the shift before.
+There are none.
 
 ## Rules that always hold
 Who may do what:
@@ -38,6 +37,7 @@ Customers and weights:
 ## Other rules that a user would notice
 - The tunnel has 12 compartments, and a load weighs from 0.1 to 100 kg.
 - A load's time is when the server saved it, or the newest load's time if that's later. Loads go by time, and then by number, so one that's added late has a number that's out of turn.
+- While any load or empty pocket that isn't struck out is more than a minute ahead of the server's clock, the board and the fault form warn everyone. They name those loads, and say that faults can miss them until their times are corrected.
 - An empty pocket pushes the others along, and is never held. A struck entry pushes nothing, and can't be brought back.
 - A time that's typed is a whole minute, and can't be in the future, or a year ago or more, which catches a mistyped year. Correcting either of a fault's times checks both. Times show in the device's zone.
 - When the clocks go back, a form asks which time round a repeated time was. Unless it's told, Until is the later one if that has come, and any other time is the earlier one.
@@ -50,9 +50,9 @@ Customers and weights:
 - A load is out once 12 more have gone in, so its rewash can't be the one that pushes it out. An order's time is exact, so an operator can't move a rewash to 10:00 if it was ordered at 10:00:30.
 - The lead can take back a decision until the rewash has gone in. Every fault that touched the load then holds it, even one from an earlier release. A load can't be struck out while it has an order to rewash.
 - A decision on several loads is saved for all of them or none, and for none if one has changed since the lead chose it, or a fault has changed in a way that would make a release lapse. Its dialog shows each fault's wording and times.
-- The lead ends a shift by starting the next. If nobody has after 24 hours, the next load or fault does. A load from the very instant of a handover is in the new shift, and one from before the first shift is in that.
+- The lead ends a shift by starting the next. If nobody has after 24 hours, the next load or fault does. A load from the very instant of a handover is in the new shift, and one from before the first shift is in that. A missed load goes in the shift that its time is in, even if it's the entry that starts the next.
 - A fault is in the log of each shift that it overlaps, and of the one that recorded it, but of none that began after it was struck out.
-- Linen is weighed in the shift in which it first went in, by how its latest trip stands. So an earlier shift's totals can still change.
+- Linen is weighed in the shift in which it first went in, by how its latest trip stands. So an earlier shift's totals can still change, and "Kilos this shift" leaves out an earlier shift's linen, even if that's still held or is rewashed in this one.
 - A fault's count of held loads, and its totals, go by how each of its loads stands, even if it's another fault that holds one.
 - Released linen counts as washed once it's out. Linen counts as rewashed from when it goes back in.
 - A new load takes its customer's latest spelling from the last 1,000 loads. A correction is saved as it's typed, so capitals can be put right. Each load shows its own spelling, and a list of customers shows that of the first load it covers.

@@ -4,6 +4,8 @@ A shared shift log for a laundry's tunnel washer. Operators record each load as 
 
 A release covers only the facts that the lead was shown. If its fault is made longer or is described differently, or the load gets another customer or kind of linen, the load is held again. Mending a typo in a fault's wording or a customer's name counts too.
 
+If the server's clock has been ahead and is put right, new loads keep the future time, and a fault can miss them. The board and the fault form name any load that's more than a minute in the future, until its time is corrected. A wrong time that has already passed can't be noticed, and the warning goes once a load's time comes, whether or not it was corrected.
+
     ADMIN_NAME=Lena ADMIN_EMAIL=lena@example.com ADMIN_PASSWORD=choose-your-own stet run --watch
 
 Open http://127.0.0.1:8081, and sign in with those as the first shift lead. An empty log offers to load a sample shift. Invite the crew on the People screen: `stet run` prints the mail that it would send. It needs Node 22.15 or later. Before a change lands, run `stet prove --thorough` and `stet test --thorough --scripts`.
@@ -20,6 +22,7 @@ Open http://127.0.0.1:8081, and sign in with those as the first shift lead. An e
 | A release is saved with the faults and the linen that the lead's page sent. It clears a load just while its fault is no longer and is described alike, and the load has the same customer and kind of linen. One that an earlier build saved goes by the fault's compartment and kind alone | That the page sends what it showed, and which names are one customer |
 | Linen goes round again only on the lead's order, and once for each, whatever the mutation. The waiting list has just the loads that are yet to, and one can go back in exactly when it's out | The proof starts from an empty log. Rows that an earlier build saved were checked as they were written, and aren't checked again |
 | A customer's totals count each load that they're given once, in the column for how it stands, and a rewash adds nothing. No correction gives a rewash a weight of its own | Picking a shift's or a fault's loads, and following each to its latest rewash |
+| The list of future loads has just those that aren't struck out and are more than a minute ahead of the server's clock | That the board and the fault form show it, and keep it up to date |
 | An Until covers the whole of its minute up to when it's saved, and none of the next | That a new fault, a correction and the preview use that function, and that an Until that's left alone stays exact |
 | Names with the same `customer_key` are one customer in the adding up and in the function that lists customers | That names have the same key just if they differ only in capitals, spacing or the shape of an apostrophe, and that each screen's lists and filters agree |
 

@@ -1,4 +1,5 @@
 // What everyone watches: the tunnel as it is now.
+import server/backend { Now }
 import ../share/washer { compartment_count }
 import ./meaning
 import ./state { State }
@@ -28,4 +29,15 @@ export query compartments(db: State) -> List<Load?> {
   }
 
   loads
+}
+
+// The loads whose times are over a minute away, in the order that they went in. A fault can miss
+// those.
+export query future_loads(db: State, now: Now) -> List<Int> {
+  claim succeeds and every number: Int {
+    result.has(number)
+      == (db.loads.row(number) is some(load) and load.strike is none and load.facts.at > now + 1m)
+  }
+
+  db.loads.all_by(it => it.order).after(now + 1m).keys()
 }

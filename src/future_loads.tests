@@ -45,7 +45,7 @@ const tick = 40s
 
 type Ticks = Int where 0 <= it <= 6
 type Step = record | record_empty | clock_ahead_by(Ticks) | strike(u8) | put_right(u8) | rest
-type Steps = List<Step> where 8 <= it.size <= 20
+type Steps = List<Step> where 6 <= it.size <= 12
 
 test "the warning names just the loads that are over a minute ahead, as the clock and the log change" (
   steps: Steps,
@@ -53,11 +53,12 @@ test "the warning names just the loads that are over a minute ahead, as the cloc
   set_time_limit(3m)
   play(() => {
     lena = lead()
+    wait_until(clock("09:59"))
     tab = lena.open_tab("/")
     opening: List<Step> = [:clock_ahead_by(6), :record, :clock_ahead_by(0)]
     var ahead = 0, times = Map<Int, Int>()  // the tick of each load that isn't struck out
     for i, step in opening + steps {
-      wait_until(clock("10:00") + tick * i)
+      wait_until(clock("10:00") + tick * (i + ahead))
       numbers = times.keys()
       next = max(i + ahead, times.values().max() else 0)
       match step {

@@ -11,6 +11,7 @@ import ../../src/survey { Load }
 import ../../src/tracing { TracedFault }
 import ./entry_form { EntryForm }
 import ./fault_form { RecordFaultButton }
+import ./future_loads { FutureLoads }
 import ./handover { HandoverButton }
 import ./layout { Shell }
 import ./load_forms { MissedLoadButton }
@@ -48,6 +49,7 @@ view BoardScreen() at "/" in Shell {
     </header>
     <Strip loads={@inside} faulty={@ongoing.map(fault => fault.report.compartment)}/>
     if @may_feed { <EntryForm/> }
+    <FutureLoads/>
     <div class="alerts">
       if not @held.is_empty() { <HeldLoads loads={@held}/> }
       for fault in @ongoing { <OngoingFault fault={fault}/> }

@@ -10,6 +10,7 @@ import ../../share/washer { Compartment, compartment_count, zone_of }
 import ../../src/account
 import ../../src/faults
 import ../../src/tracing
+import ./future_loads { FutureLoads }
 import ./layout { Field }
 import ./repeated_hour { RepeatedHour, Twice }
 import ./words
@@ -69,6 +70,7 @@ pub view FaultFields(edit draft: Draft<Fault>, saved_end: Moment? = none) {
     @given_end = @end
   }
 
+  <FutureLoads/>
   <div class="pair">
     <label>
       "Compartment"
