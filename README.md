@@ -46,7 +46,7 @@ src/survey.tests plays made-up shifts through the mutations and through a plain 
 ## Finding your way
 - src/state.stet is what's saved, src/rules.stet says how it may change, and src/access.stet says who may do what. The whole crew may read every table, so none is private.
 - src/tunnel.stet says where each load was, src/standing.stet when one is held, and src/totals.stet adds up the weights. src/proofs/ has the lemmas.
-- No position or hold is saved. src/survey.stet works them out for each query, which is why a backdated fault takes effect at once. The cost grows with the number of faults: with 100,000 loads and 1,000 faults, a query took under 40 ms, and previewing a fault that touched every load took under 200 ms.
+- No position or hold is saved. src/survey.stet works them out for each query, which is why a backdated fault takes effect at once. The cost grows with the number of faults, releases and rewashes. With 100,000 loads, 1,000 faults, 10,000 releases and 2,000 rewashes, the list of holds took about 55 ms, an operator's correction about 120 ms, and previewing a fault that touched every load about 600 ms.
 - site/src/ is the page, and share/ has the types that both sides use.
 
 The page uses Stet's look, data table, dialogs, toasts, menus, combobox, avatars and icons. It leaves out tabs, since each screen has its own address, and tooltips and shortcuts, since they don't help on a touch screen by the washer. The strip is drawn by hand, as no part is like it.

@@ -28,9 +28,11 @@ export mutation correct(
   stamp = access.permit(tx, :log_loads)
   var load = db.load(number)
   details = change.over(Details.of(load.facts))
-  if details.at != load.facts.at { records.check_past(details.at, tx.now, field: "at") }
+  is_moved = details.at != load.facts.at
+  if is_moved { records.check_past(details.at, tx.now, field: "at") }
   load.correct(with_details(load.facts, details), reason, stamp)
-  save(edit db, number, load)
+  if is_moved { check_rewash_order(db, number, load) }
+  db.loads.put(number, load)
   details
 }
 
@@ -43,15 +45,13 @@ fn with_details(entry: Entry, details: Details) -> Entry {
   }
 }
 
-// Saves a load that has been corrected or struck out, unless that makes a rewash early.
-fn save(edit db: State, number: Int, take load: Record<Entry>) {
+// Refuses a load's new record if saving it would make a rewash early.
+fn check_rewash_order(db: State, number: Int, load: Record<Entry>) {
   if rewashing.made_early(db, with_load(copy db, number, load)) is some((again, earlier)) {
     fail calls.invalid(
       "Load {again} is a rewash of load {earlier}, and would go in before that was out. Add any missed loads first."
     )
   }
-
-  db.loads.put(number, load)
 }
 
 fn with_load(take db: State, number: Int, take load: Record<Entry>) -> State {
@@ -75,7 +75,8 @@ export mutation strike_out(
   }
 
   load.strike_out(reason, stamp)
-  save(edit db, number, load)
+  check_rewash_order(db, number, load)
+  db.loads.put(number, load)
 }
 
 // A load that nobody logged at the time gets the next number, but its place in the tunnel comes

@@ -205,6 +205,5 @@ fn has_same_linen(before: State, after: State, load: Int) -> Bool {
   claim result == meaning.keeps_its_linen(before.loads, after.loads, load)
 
   was = before.linen_of(load) else return true
-  after.linen_of(load) is some(now)
-    and (now == was or (now.is_like(was) and now.weight == was.weight))
+  after.linen_of(load) is some(now) and now.is_like(was) and now.weight == was.weight
 }

@@ -150,13 +150,13 @@ pub fn State.verdict_on(self, load: Int) -> Verdict? {
   @decisions.get((load, @decisions.count_under(load) - 1))?.verdict
 }
 
-// The causes that a load has been released from, on facts that haven't changed since.
-pub fn State.released_from(self, load: Int) -> List<Cause> {
+// The causes that a verdict releases a load from, on facts that haven't changed since.
+pub fn State.released_by(self, verdict: Verdict?, load: Int) -> List<Cause> {
   claim every cause: Cause {
-    result.has(cause) == meaning.is_released_from(self, load, cause)
+    result.has(cause) == meaning.releases_from(verdict, @loads, @faults, load, cause)
   }
 
-  some(:release(granted)) = @verdict_on(load) else return []
+  some(:release(granted)) = verdict else return []
   linen = @linen_of(load) else return []
   granted
     .filter(it => @faults.read(it.fault, saved => it.covers(saved.facts, linen)) == true)

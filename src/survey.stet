@@ -126,10 +126,11 @@ fn Survey.standing_of(self, db: State, number: Int) -> Standing? {
   is_void =
     try db.loads.read(number, load => load.strike is not none or load.facts.contents is :empty)
   if is_void { return none }
+  verdict = db.verdict_on(number)
   Standing {
     causes: @causes.get(number) else [],
-    released_from: db.released_from(number),
-    must_rewash: db.verdict_on(number) is some(:rewash),
+    released_from: db.released_by(verdict, number),
+    must_rewash: verdict is some(:rewash),
     is_out: @compartment_of(db, number) is none,
     went_in_again: db.rewashed_as(number) is not none,
   }
