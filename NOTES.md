@@ -44,7 +44,7 @@ Customers and weights:
 - From means the start of its minute. An Until that's given on the form, typed or by "Set it to now", covers the whole of its minute, but never reaches past the moment when it's saved. It doesn't cover the first instant of the next minute, and shows as the minute that was given. This goes for a new fault, a correction and the preview.
 - "It's fixed now" ends a fault at that exact moment. A saved fault keeps its exact end until a correction gives an Until, even if that's the same minute again.
 - A fault with no end holds each load that reaches its compartment, until it's marked fixed.
-- A release lapses if its fault's compartment, kind or wording differs from what the lead was shown, or it starts earlier or ends later. It outlasts a shorter fault, "It's fixed now", and a load's corrected weight, time or spelling. A rewash's release lapses with its first wash's customer or kind of linen.
+- A release lapses if its fault's compartment, kind or wording differs from what the lead was shown, or it starts earlier or ends later. It outlasts a shorter fault, "It's fixed now", a load's corrected weight or time, and another way of writing the same customer. A rewash's release lapses with its first wash's customer or kind of linen.
 - A fault is compared with the load's latest release from it, so putting those facts back lifts the hold, which only the lead may do. A release lasts through a later one from another fault, even if its own fault doesn't touch the load just then.
 - An order to rewash clears a load of every fault. It can go back in once it's out, and gets a new number, under which it can be held again.
 - A load is out once 12 more have gone in, so its rewash can't be the one that pushes it out. An order's time is exact, so an operator can't move a rewash to 10:00 if it was ordered at 10:00:30.

@@ -2,7 +2,7 @@
 
 A shared shift log for a laundry's tunnel washer. Operators record each load as it goes in, and engineers record faults, often afterward. From those two lists it works out what's in each of the 12 compartments, which loads a fault holds, and each customer's weight. The shift lead releases held loads or has them rewashed. NOTES.md has the rules.
 
-A release covers only the facts that the lead was shown. If its fault is made longer or is described differently, or the load gets another customer or kind of linen, the load is held again. Mending a typo in a fault's wording or a customer's name counts too.
+A release covers only the facts that the lead was shown. If its fault is made longer or is described differently, or the load gets another customer or kind of linen, the load is held again. Mending a typo in a fault's wording counts too, as does one that makes a name another customer's.
 
 If the server's clock has been ahead and is put right, new loads keep the future time, and a fault can miss them. The board and the fault form name any load that's more than a minute in the future, until its time is corrected. A wrong time that has already passed can't be noticed, and the warning goes once a load's time comes, whether or not it was corrected.
 
@@ -19,7 +19,7 @@ Open http://127.0.0.1:8081, and sign in with those as the first shift lead. An e
 | A load is held exactly when it sat in a fault's compartment during it, and the lead's latest decision hasn't cleared it of that fault. That's proved from the saved rows, for each load that a query describes. The list of holds has just those loads, and a fault's screen has just the loads that it touched | That the queries answer at all, the order of their lists and that no load is in one twice, whose linen a screen says it is, and the counts in the list of faults and the preview |
 | A load is washed or released just when it's out, isn't held, and has no order to rewash. With an order, it's to rewash until it has gone back in, and then it's rewashed | Telling an empty pocket from a struck entry |
 | A decision clears the loads that it's about, and ends no hold that the lead wasn't shown. The function that makes a release adds just the faults that it's given, and keeps what the last release said of any other | That a fair decision is accepted, that it's saved as the lead chose, and taking it back |
-| A release is saved with the faults and the linen that the lead's page sent. It clears a load just while its fault is no longer and is described alike, and the load has the same customer and kind of linen. One that an earlier build saved goes by the fault's compartment and kind alone | That the page sends what it showed, and which names are one customer |
+| A release is saved with the faults and the linen that the lead's page sent. It clears a load just while its fault has the same compartment, kind and wording, starts no earlier and ends no later, and the load has the same customer and kind of linen. One that an earlier build saved goes by the fault's compartment and kind alone | That the page sends what it showed, and which names are one customer |
 | Linen goes round again only on the lead's order, and once for each, whatever the mutation. The waiting list has just the loads that are yet to, and one can go back in exactly when it's out | The proof starts from an empty log. Rows that an earlier build saved were checked as they were written, and aren't checked again |
 | A customer's totals count each load that they're given once, in the column for how it stands, and a rewash adds nothing. No correction gives a rewash a weight of its own | Picking a shift's or a fault's loads, and following each to its latest rewash |
 | The list of future loads has just those that aren't struck out and are more than a minute ahead of the server's clock | That the board and the fault form show it, and keep it up to date |

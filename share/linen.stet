@@ -47,5 +47,6 @@ pub data Linen { customer: Customer, kind: LinenKind, weight: Weight }
 
 // Whether the other is the same customer's, and of the same kind, whatever it weighs.
 pub fn Linen.is_like(self, other: Linen) -> Bool {
-  @kind == other.kind and (@customer == other.customer or customer_key(@customer) == customer_key(other.customer))
+  @kind == other.kind
+    and (@customer == other.customer or customer_key(@customer) == customer_key(other.customer))
 }

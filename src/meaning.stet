@@ -1,5 +1,5 @@
 // What the spec's words mean, in terms of the saved rows. Only claims use these. They read the
-// whole log, with no index, and share no code with the queries that they judge.
+// whole log, with no index, and share only `customer_key` with the queries that they judge.
 part proofs/holds
 part proofs/order
 part proofs/rewashes
@@ -118,14 +118,15 @@ pub spec fn latest_verdict(decisions: Decisions, load: Int) -> Verdict? {
   if count > Int.max_value() { none } else { decisions.row((load, count - 1))?.verdict }
 }
 
+// `returns` lets a proof use this without showing that every name has a key.
 pub spec fn is_same_customer(a: Linen, b: Linen) -> Bool {
   if customer_key(a.customer) returns one {
     if customer_key(b.customer) returns other { one == other }
   }
 }
 
-// The fault is no longer than the lead was shown, and is described alike. The load has the same
-// customer and kind of linen.
+// The fault is within the times that the lead was shown, and is described alike. The load has the
+// same customer and kind of linen.
 pub spec fn is_as_shown(shown: Facts, report: Fault, linen: Linen) -> Bool {
   was = shown.report
   (report.compartment, report.kind, report.description)

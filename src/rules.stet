@@ -100,7 +100,7 @@ pub State is saved_state.Stored {
       message: "That would lift a hold, which only the shift lead can do. Ask them to make this change.",
     )
 
-    // That check is proved to be enough, by a meaning of "held" that shares no code with it.
+    // That check is proved to be enough, by a meaning of "held" that shares only `customer_key`.
     proof meaning.the_same_log_keeps_its_holds(before, after)
     proved require if not tx.skips_proof and may_be_saved and not is_lead {
       meaning.no_hold_ends(before, after)

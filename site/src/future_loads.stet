@@ -11,7 +11,9 @@ pub view FutureLoads() {
     <div class="alert warning future" role="status">
       <Icon name={icons.clock}/>
       <span>
-        <b>"{words.loads(numbers.size)} {if is_one { "has a time" } else { "have times" }} in the future: "</b>
+        <b>
+          "{words.loads(numbers.size)} {if is_one { "has a time" } else { "have times" }} in the future: "
+        </b>
         for i, number in numbers key number {
           if i > 0 { ", " }
           <a href="/loads/{number}">"#{number}"</a>
