@@ -44,6 +44,9 @@ test "only a lead can tell what someone's email address is" with scenarios {
         Server.holds.decide(Seen.of(Review { cases: [], faults: Map() }), :release, "")
       )
       _ = outsider.post_call(Server.rewashing.feed(1))
+
+      // The log has six faults.
+      for fault in 1..=7 { _ = outsider.post_call(Server.holds.reports([fault])) }
       try_previews(outsider)
     }
   })
