@@ -6,11 +6,11 @@ There are none.
 ## Rules that always hold
 Who may do what:
 - Nobody sees any of the log without signing in, and nobody joins without the lead's invitation.
-- Everyone who is signed in sees the same tunnel, log, holds and totals. Only a lead sees people's email addresses.
-- Only operators and leads record or correct loads.
+- Everyone who is signed in sees the same tunnel, log, holds, deliveries, recalls and totals. Only a lead sees people's email addresses.
+- Only operators and leads record or correct loads, send them, or mark them returned.
 - Only engineers and leads record or correct faults.
 - Only a lead releases a load, orders a rewash, hands over a shift, loads the sample or manages people.
-- Only the lead changes the customer, kind or weight of linen that's held or waiting for a rewash, on whichever trip. An operator is told to ask the lead, and can still respell the same customer.
+- Only the lead changes the customer, kind or weight of linen that's held, waiting for a rewash or away, on whichever trip. An operator is told to ask the lead, and can still respell the same customer.
 - Only the lead moves a rewash to before it was ordered, since an order is sometimes spoken first and logged later.
 - Nobody writes in someone else's name.
 
@@ -34,6 +34,14 @@ Customers and weights:
 - No change puts a rewash in the tunnel before its load is out, even the lead's. The refusal names both loads, and says to add any missed loads first. A rewash that was already early refuses nothing, so such a log can still be corrected.
 - Rewashing never counts a customer's weight twice.
 
+Deliveries and recalls:
+- Linen is sent only when it's out of the tunnel, isn't held, and isn't waiting for a rewash.
+- Linen is never away on two deliveries at once, or both away and in the tunnel. So an away load can't go back in, and any change that would put it back in the tunnel is refused, even the lead's. The refusal names that load.
+- Nobody strikes out an away load.
+- A delivery is saved whole or not at all, and is never changed or erased. Nor is a return.
+- The recalls are exactly the away loads that are held or waiting for a rewash, whatever made them so.
+- Sending or returning changes no load's status, and no weight but "Sent". So a return ends a recall, but never a hold or an order.
+
 ## Other rules that a user would notice
 - The tunnel has 12 compartments, and a load weighs from 0.1 to 100 kg.
 - A load's time is when the server saved it, or the newest load's time if that's later. Loads go by time, and then by number, so one that's added late has a number that's out of turn.
@@ -46,7 +54,7 @@ Customers and weights:
 - A fault with no end holds each load that reaches its compartment, until it's marked fixed.
 - A release lapses if its fault's compartment, kind or wording differs from what the lead was shown, or it starts earlier or ends later. It outlasts a shorter fault, "It's fixed now", a load's corrected weight or time, and another way of writing the same customer. A rewash's release lapses with its first wash's customer or kind of linen.
 - A fault is compared with the load's latest release from it, so putting those facts back lifts the hold, which only the lead may do. A release lasts through a later one from another fault, even if its own fault doesn't touch the load just then.
-- An order to rewash clears a load of every fault. It can go back in once it's out, and gets a new number, under which it can be held again.
+- An order to rewash clears a load of every fault. It can go back in once it's out and isn't away, and gets a new number, under which it can be held again.
 - A load is out once 12 more have gone in, so its rewash can't be the one that pushes it out. An order's time is exact, so an operator can't move a rewash to 10:00 if it was ordered at 10:00:30.
 - The lead can take back a decision until the rewash has gone in. Every fault that touched the load then holds it, even one from an earlier release. A load can't be struck out while it has an order to rewash.
 - A decision on several loads is saved for all of them or none, and for none if one has changed since the lead chose it, or a fault has changed in a way that would make a release lapse. Its dialog shows each fault's wording and times.
@@ -55,5 +63,13 @@ Customers and weights:
 - Linen is weighed in the shift in which it first went in, by how its latest trip stands. So an earlier shift's totals can still change, and "Kilos this shift" leaves out an earlier shift's linen, even if that's still held or is rewashed in this one.
 - A fault's count of held loads, and its totals, go by how each of its loads stands, even if it's another fault that holds one.
 - Released linen counts as washed once it's out. Linen counts as rewashed from when it goes back in.
+- A load is ready when it's Washed or Released and isn't away. It's away from when it's sent until it's marked returned from that delivery, with a reason, and can then be sent again whenever it's ready. A rewash is sent under its latest number.
+- An earlier build could save a rewash that went in before its load was out. Such a rewash isn't ready while the log has that earlier trip in the tunnel, and once it's away, no change may put that trip back in.
+- The Deliveries screen lists customers from A to Z, and ready loads from any shift by when they went in, newest first.
+- A delivery has one or more of one customer's loads and an optional note, and gets the next number from 1, the server's time and the sender's name. It's refused, naming the load, if one is no longer ready, or its customer, kind or weight has changed since it was ticked. Another way of writing the same customer isn't a change.
+- A ticked load stays ticked, as it was, until it's sent or unticked, even if it leaves the list.
+- A delivery shows its customer, kinds and weights as they were sent, whatever is corrected later. So do the recalls and the board's warning of them. Recalls go by that customer from A to Z, and then by delivery.
+- A fault's recalls are those among the loads that it touched, even if it's another fault that holds one. Its preview counts the loads that it touches and that are away, and says nothing of that if none is. Neither follows a load to its rewash.
+- "Sent" is how much of a shift's or a fault's linen is away now, on whichever trip, by its details as corrected. It adds nothing to the total.
 - A new load takes its customer's latest spelling from the last 1,000 loads. A correction is saved as it's typed, so capitals can be put right. Each load shows its own spelling, and a list of customers shows that of the first load it covers.
 - The sample can only go into an empty log, is in the lead's name, and can't be removed.
