@@ -50,3 +50,6 @@ pub fn Linen.is_like(self, other: Linen) -> Bool {
   @kind == other.kind
     and (@customer == other.customer or customer_key(@customer) == customer_key(other.customer))
 }
+
+// Whether the other differs at most in how its customer is written.
+pub fn Linen.is_same_as(self, other: Linen) -> Bool { @is_like(other) and @weight == other.weight }

@@ -6,6 +6,7 @@ import ./records { Stamp }
 
 pub table Duty  | refusal: Str {
   log_loads     | "Only an operator or the shift lead can record or correct a load."
+  deliver       | "Only an operator or the shift lead can send a load or mark one returned."
   log_faults    | "Only an engineer or the shift lead can record or correct a fault."
   decide        | "Only the shift lead can release a load or order a rewash."
   hand_over     | "Only the shift lead can hand over a shift."
@@ -16,6 +17,7 @@ pub table Duty  | refusal: Str {
 table may(role: Role, duty: Duty) -> Bool {
   :lead     | _           => true
   :operator | :log_loads  => true
+  :operator | :deliver    => true
   :engineer | :log_faults => true
   _         | _           => false
 }

@@ -14,6 +14,7 @@ import ./people { engineer, invited, lead, operator }
 import ./reset
 import ./rewashing
 import ./sample
+import ./sending { deliver, load_of }
 import ./shifts
 import ./tracing
 
@@ -61,6 +62,7 @@ fn have_ann_work(lena: TestClient, mailbox: Str) -> Reply {
   _ = ann.send(Server.loads.record(towels("Alder")))
   _ = ann.send(Server.faults.record(dry_pump(1, "08:00", none)))
   decide_on(ann, [39], :release)
+  _ = deliver(ann, [27])
   ann.send(Server.shifts.hand_over(Seen.of(1), ""))
 
   // Everyone starts with the same password, so the outsiders could otherwise sign in as her.
@@ -96,7 +98,8 @@ const for_everyone = """
   /_calls/shifts/list /_calls/shifts/current /_calls/shifts/one
   """
 
-const for_operators = "/_calls/loads/* /_calls/load_corrections/* /_calls/rewashing/feed"
+const for_operators =
+  "/_calls/loads/* /_calls/load_corrections/* /_calls/rewashing/feed /_calls/sending/*"
 
 fn set_up_crew(name: Str) -> Customer {
   (lena, ann, ed) = (lead(), operator(name), engineer("engineer-{name}"))
@@ -105,6 +108,7 @@ fn set_up_crew(name: Str) -> Customer {
   (leaver, leaver_id) = invited("left-{name}", :lead)
   lena.send(Server.people.set_disabled(leaver_id, true))
   rewash_a_load(lena, "Hotel {name}")
+  send_a_load(lena, "Hotel {name}")
   make_corrections(lena)
   Customer {
     people: [copy ann, copy ed],
@@ -122,7 +126,7 @@ fn set_up_crew(name: Str) -> Customer {
   }
 }
 
-// The tests can't make up a decision or a correction that works, so these two show them some.
+// The tests can't make up a decision, a delivery or a correction that works, so these show them some.
 fn rewash_a_load(lena: TestClient, customer: Str) {
   number = lena.send(Server.loads.record(towels(customer)))
   went_in = details_of(lena, number).at
@@ -135,6 +139,14 @@ fn rewash_a_load(lena: TestClient, customer: Str) {
   decide_on(lena, [number], :rewash)
   for _ in 0..12 { _ = lena.send(Server.loads.record_empty()) }
   _ = lena.send(Server.rewashing.feed(number))
+}
+
+fn send_a_load(lena: TestClient, customer: Str) {
+  wait(1m)
+  number = lena.send(Server.loads.record(towels(customer)))
+  for _ in 0..12 { _ = lena.send(Server.loads.record_empty()) }
+  if load_of(lena, number).status == :held { decide_on(lena, [number], :release) }
+  _ = deliver(lena, [number])
 }
 
 fn make_corrections(lena: TestClient) {

@@ -13,6 +13,7 @@ import ./people
 import ./reset
 import ./rewashing
 import ./sample
+import ./sending
 import ./shifts
 import ./state { database }
 import ./tracing
@@ -36,6 +37,7 @@ pub fn add(edit router: backend.Router) {
   reset.add_routes(edit router)
   rewashing.add_routes(edit router)
   sample.add_routes(edit router)
+  sending.add_routes(edit router)
   shifts.add_routes(edit router)
   tracing.add_routes(edit router)
   backend.add_sign_out(edit router, database)

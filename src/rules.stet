@@ -8,7 +8,7 @@ pub State is saved_state.Stored {
   staff_role = Role.lead.rank  // The lowest rank for an export that takes `Staff`.
 
   fn rules(before: State, after: State, edit tx: saved_state.Tx) {
-    State { names, loads, faults, decisions, shifts } = after
+    State { names, loads, faults, decisions, shifts, deliveries, sendings } = after
     role = roles.with_rank(tx.role)
     is_lead = role == :lead
 
@@ -33,6 +33,14 @@ pub State is saved_state.Stored {
       tx.keeps_rule("only a lead releases a load or orders a rewash", same_decisions or is_lead)
     proved require decisions_by_leads
 
+    same_deliveries = deliveries.all_changes(before.deliveries, (_, _, _) => false)
+      and sendings.all_changes(before.sendings, (_, _, _) => false)
+    deliveries_by_operators = tx.keeps_rule(
+      "only operators and leads send loads or mark them returned",
+      same_deliveries or is_lead or role == :operator,
+    )
+    proved require deliveries_by_operators
+
     same_shifts = shifts.all_changes(before.shifts, (_, _, _) => false)
     may_start_shift = is_lead or before.is_shift_due(tx.now)
     handovers_by_leads =
@@ -51,6 +59,14 @@ pub State is saved_state.Stored {
     in_own_name =
       tx.keeps_rule("nobody writes in someone else's name", is_all_by(before, after, tx.user_id))
     proved require in_own_name
+
+    are_as_sent = deliveries.all_old_rows(before.deliveries, _ => false)
+      and sendings.all_changes(before.sendings, (key, was, now) => {
+        is_as_sent(was, now, is_new_delivery(before, after, key.1), tx.user_id)
+      })
+
+    deliveries_stay = tx.keeps_rule("no delivery or return is changed or erased", are_as_sent)
+    proved require deliveries_stay
 
     // Otherwise a correction could give a rewash a weight of its own, which would count twice.
     has_same_rewashes = loads.all_changes(before.loads, (_, was, now) => {
@@ -124,6 +140,11 @@ pub State is saved_state.Stored {
         and meaning.is_sound(before) {
       meaning.kept_back_linen_stays(before, after)
     }
+
+    // The sample is a whole shift in one change, with a fault that's found after a delivery.
+    sends_only_ready =
+      before.loads.size() == 0 or same_deliveries or sends_ready_loads(before, after)
+    tx.guard_rule("only a load that's ready is sent", sends_only_ready)
   }
 }
 
@@ -137,6 +158,24 @@ fn is_all_by(before: State, after: State, writer: Str) -> Bool {
     and after.faults.all_changes(before.faults, (_, was, now) => is_old_or_by(was, now, writer))
     and after.decisions.all_new_values(before.decisions, made => made.stamp.by, id => id == writer)
     and after.shifts.all_new_values(before.shifts, shift => shift.started.by, id => id == writer)
+    and after.deliveries.all_new_values(
+      before.deliveries,
+      sent => sent.stamp.by,
+      id => id == writer,
+    )
+}
+
+fn is_new_delivery(before: State, after: State, number: Int) -> Bool {
+  after.deliveries.has(number) and not before.deliveries.has(number)
+}
+
+// A load joins a delivery only as that's made. All that can then be added is one return, in
+// `writer`'s name.
+fn is_as_sent(was: Sending?, now: Sending?, is_new: Bool, writer: Str) -> Bool {
+  sent = now else return false
+  is_own = sent.return_made is none or sent.return_made?.stamp.by == writer
+  earlier = was else return is_new and is_own
+  earlier.return_made is none and sent.linen == earlier.linen and is_own
 }
 
 fn is_old_or_by<T>(was: Record<T>?, now: Record<T>?, writer: Str) -> Bool {
@@ -205,5 +244,15 @@ fn has_same_linen(before: State, after: State, load: Int) -> Bool {
   claim result == meaning.keeps_its_linen(before.loads, after.loads, load)
 
   was = before.linen_of(load) else return true
-  after.linen_of(load) is some(now) and now.is_like(was) and now.weight == was.weight
+  after.linen_of(load) is some(now) and now.is_same_as(was)
+}
+
+fn sends_ready_loads(before: State, after: State) -> Bool {
+  var sent = List<Int>()
+  _ = after.sendings.all_changes(before.sendings, (key, was, _) => {
+    if was is none { sent.push(key.0) }
+    true
+  })
+
+  sent.is_empty() or sending.ready_among(before, sent) == sent
 }

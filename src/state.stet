@@ -5,12 +5,13 @@ import calls
 import server/members
 import server/saved_state
 import server/store
-import ../share/fault { Fault }
-import ../share/linen { Linen }
+import ../share/fault { Fault, Remark }
+import ../share/linen { Customer, Linen }
 import ../share/roles { Role }
 import ./meaning
 import ./records { Record, Stamp }
 import ./rewashing
+import ./sending
 import ./standing { Cause, Verdict }
 import ./survey { Survey }
 
@@ -53,6 +54,24 @@ pub type Note = Text where it.char_count() <= 300, "Keep the note to 300 charact
 
 pub data Decision { verdict: Verdict, note: Note, stamp: Stamp }
 
+// Its loads are its rows in `State.sendings`.
+pub data Delivery { customer: Customer, note: Note, stamp: Stamp }
+
+pub data Return { reason: Remark, stamp: Stamp }
+
+// One load on one delivery, with its linen as it was sent. It's away until it has a return.
+pub data Sending { linen: Linen, return_made: Return? = none }
+
+// `away` goes by the load's number.
+pub data SendingIndexes { away: store.Index<Int>, delivery: store.Index<Int> }
+
+pub SendingIndexes is store.Indexes<(Int, Int), Sending> {
+  fn add_keys(edit self, key: (Int, Int), sent: Sending) {
+    @delivery.add(key.1)
+    if sent.return_made is none { @away.add_unique(key.0) }
+  }
+}
+
 // A shift lasts until the next one starts. `handover` is none if it began by itself.
 pub data Shift { started: Stamp, handover: Note? }
 
@@ -63,12 +82,15 @@ const longest_shift = 24h
 pub type State {
   // By user id. Show these to others, and not email addresses.
   pub names: store.Table<Text, UserName> = store.Table(),
-  // Loads, faults and shifts are each kept by their numbers, which count up from 1.
+  // Loads, faults, shifts and deliveries are each kept by their numbers, which count up from 1.
   pub loads: store.Table<Int, Record<Entry>, store.InMemory, LoadIndexes> = store.Table(),
   pub faults: store.Table<Int, Record<Fault>> = store.Table(),
   pub shifts: store.Table<Int, Shift> = store.Table(),
+  pub deliveries: store.Table<Int, Delivery> = store.Table(),
   // By the load's number, and then by how many decisions it had before.
   pub decisions: store.Table<(Int, Int), Decision> = store.Table(),
+  // By the load's number, and then by the delivery's.
+  pub sendings: store.Table<(Int, Int), Sending, store.InMemory, SendingIndexes> = store.Table(),
 }
 
 pub State is store.Tables
@@ -126,6 +148,16 @@ pub fn State.rewashed_as(self, number: Int) -> Int? {
 
   @loads.find(it => it.rewash_of, number)?.0
 }
+
+// The number under which a load's linen last went in, which is its own unless it was rewashed.
+pub fn State.latest_trip_of(self, number: Int) -> Int {
+  var latest = number
+  while @rewashed_as(latest) is some(again) { latest = again }
+  latest
+}
+
+// The delivery that a load is away on, if any.
+pub fn State.away_on(self, load: Int) -> Int? { @sendings.find(it => it.away, load)?.0.1 }
 
 pub fn State.fault(self, number: Int) -> Record<Fault> {
   @faults.get(number) else fail calls.not_found("There's no fault {number}.")

@@ -211,6 +211,79 @@ test "only a lead changes linen that's held or waiting for a rewash" {
     == (role == :lead or not is_kept_back)
 }
 
+// ## Deliveries
+
+// Saves a delivery of one load, with none of the checks that sending makes.
+fn put_on_delivery(edit db: State, load: Int, user_id: Str) {
+  number = db.deliveries.size() + 1
+  stamp = Stamp { by: user_id, at: Moment.epoch() }
+  db.deliveries.insert(number, Delivery { customer: "Harbor Hotel", note: "", stamp })
+  db.sendings.insert((load, number), sent_towels)
+}
+
+const sent_towels = Sending {
+  linen: Linen { customer: "Harbor Hotel", kind: :towels, weight: 50.0 },
+}
+
+fn returned_by(user_id: Str) -> Sending {
+  stamp = Stamp { by: user_id, at: Moment.epoch() }
+  Sending { ..sent_towels, return_made: Return { reason: "Recalled", stamp } }
+}
+
+// Only the first few loads are out, and there's no fault.
+fn clean_log(out: Int) -> State {
+  var db = log_of(12 + out)
+  db.faults.remove(1)
+  db
+}
+
+test "only operators and leads send loads or mark them returned, and in their own names" {
+  (role, name) = (each(Role.operator, Role.engineer, Role.lead), each("ann", "bo"))
+  is_fair = role != :engineer and name == "bo"
+  var before = clean_log(2)
+  put_on_delivery(edit before, 1, "ann")
+  expect is_allowed_from(before, "bo", role, db => put_on_delivery(edit db, 2, name)) == is_fair
+  expect is_allowed_from(before, "bo", role, db => db.sendings.put((1, 1), returned_by(name)))
+    == is_fair
+}
+
+test "no delivery or return is changed or erased" {
+  var before = clean_log(3), lighter = sent_towels
+  put_on_delivery(edit before, 1, "bo")
+  put_on_delivery(edit before, 2, "bo")
+  before.sendings.put((2, 2), returned_by("ann"))
+  lighter.linen.weight = 45.0
+  forgery = each(1..=8)
+  expect not is_allowed_from(before, "bo", :lead, db => match forgery {
+    1 => db.deliveries.remove(1)
+    2 => {
+      _ = db.deliveries.update(1, sent => { sent.customer = "Birch" })
+    }
+    3 => db.sendings.remove((1, 1))
+    4 => db.sendings.put((1, 1), lighter)
+    5 => db.sendings.put((3, 1), sent_towels)
+    6 => db.sendings.put((3, 3), sent_towels)
+    7 => db.sendings.put((2, 2), sent_towels)
+    else => db.sendings.put((2, 2), returned_by("bo"))
+  })
+}
+
+// Load 1 is held, 2 is waiting for a rewash, 3 is ready, and 4 is in the tunnel.
+test "only a load that's ready is sent" {
+  var before = State {}, blip = fault_by("ed"), load = load_by("ann")
+  for number in 1..=15 {
+    load.facts.at = Moment.epoch() + 1m * (number - 1)
+    before.loads.insert(number, load)
+  }
+
+  blip.facts.during.end = Moment.epoch()
+  before.faults.insert(1, blip)
+  before.add_decision(2, rewash_by("lena"))
+  number = each(1..=4)
+  expect is_allowed_from(before, "bo", :lead, db => put_on_delivery(edit db, number, "bo"))
+    == (number == 3)
+}
+
 fn load_by(user_id: Str) -> Record<Entry> {
   at = Moment.epoch()
   towels = Linen { customer: "Harbor Hotel", kind: :towels, weight: 50.0 }

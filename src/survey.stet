@@ -16,6 +16,7 @@ pub data Load {
   linen: Linen?,  // none for an empty pocket
   rewash_of: Int?,
   compartment: Compartment?,  // none once it's out
+  away_on: Int?,  // the delivery's number
   status: Status,
   causes: List<Cause>,  // the faults that touched it
   holds: List<Cause>,   // those that it hasn't been cleared of
@@ -155,6 +156,13 @@ fn Survey.finds_held(self, db: State, number: Int) -> Bool {
   @standing_of(db, number)?.status() == :held
 }
 
+// Whether a load is Washed or Released.
+pub fn Survey.finds_fit(self, db: State, number: Int) -> Bool {
+  proved require @is_of(db.loads, db.faults)
+
+  @standing_of(db, number)?.status() is some(:washed | :released)
+}
+
 // Every hold, as the number of the load and of the fault that holds it.
 pub fn Survey.holds(self, db: State) -> List<(Int, Int)> {
   proved require @is_of(db.loads, db.faults)
@@ -228,6 +236,7 @@ pub fn Survey.load(self, db: State, number: Int) -> Load {
     linen: db.linen_of(number),
     rewash_of: entry.contents.rewash_of(),
     compartment: @compartment_of(db, number),
+    away_on: db.away_on(number),
     status: stands?.status() else if record.strike is none { :empty } else { :struck },
     causes: stands?.causes else [],
     holds: stands?.holds() else [],

@@ -21,8 +21,7 @@ pub fn of(db: State, known: Survey, numbers: [Int]) -> List<Tally> {
 fn line_of(db: State, known: Survey, number: Int) -> Line {
   proved require known.is_of(db.loads, db.faults)
 
-  var latest = number
-  while db.rewashed_as(latest) is some(again) { latest = again }
+  latest = db.latest_trip_of(number)
   Line {
     contents: db.load(number).facts.contents,
     outcome: known.load(db, latest).status,
