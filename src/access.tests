@@ -14,7 +14,7 @@ import ./people { engineer, invited, lead, operator }
 import ./reset
 import ./rewashing
 import ./sample
-import ./sending { deliver, load_of }
+import ./sending { deliver, load_of, return_from }
 import ./shifts
 import ./tracing
 
@@ -62,7 +62,7 @@ fn have_ann_work(lena: TestClient, mailbox: Str) -> Reply {
   _ = ann.send(Server.loads.record(towels("Alder")))
   _ = ann.send(Server.faults.record(dry_pump(1, "08:00", none)))
   decide_on(ann, [39], :release)
-  _ = deliver(ann, [27])
+  return_from(ann, 27, deliver(ann, [27]))
   ann.send(Server.shifts.hand_over(Seen.of(1), ""))
 
   // Everyone starts with the same password, so the outsiders could otherwise sign in as her.
@@ -146,6 +146,7 @@ fn send_a_load(lena: TestClient, customer: Str) {
   number = lena.send(Server.loads.record(towels(customer)))
   for _ in 0..12 { _ = lena.send(Server.loads.record_empty()) }
   if load_of(lena, number).status == :held { decide_on(lena, [number], :release) }
+  return_from(lena, number, deliver(lena, [number]))
   _ = deliver(lena, [number])
 }
 

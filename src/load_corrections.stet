@@ -1,6 +1,6 @@
 // Putting the log of loads right: a wrong detail, a load that was missed, or one entered twice.
 // Unless it's the lead's, `State.rules` refuses any of these that would lift a hold, change
-// linen that's held or waiting for a rewash, or move a rewash to before it was ordered.
+// linen that's held, waiting for a rewash or away, or move a rewash to before it was ordered.
 import calls { Edit, Seen }
 import server/backend { Tx }
 import ../share/fault { Remark }
@@ -9,6 +9,7 @@ import ./access
 import ./loads
 import ./records { Record }
 import ./rewashing
+import ./sending
 import ./state { Entry, State }
 
 // What can be corrected. A rewash or an empty pocket has no linen of its own.
@@ -31,7 +32,7 @@ export mutation correct(
   is_moved = details.at != load.facts.at
   if is_moved { records.check_past(details.at, tx.now, field: "at") }
   load.correct(with_details(load.facts, details), reason, stamp)
-  if is_moved { check_rewash_order(db, number, load) }
+  if is_moved { check_new_order(db, number, load) }
   db.loads.put(number, load)
   details
 }
@@ -45,11 +46,19 @@ fn with_details(entry: Entry, details: Details) -> Entry {
   }
 }
 
-// Refuses a load's new record if saving it would make a rewash early.
-fn check_rewash_order(db: State, number: Int, load: Record<Entry>) {
-  if rewashing.made_early(db, with_load(copy db, number, load)) is some((again, earlier)) {
+// Refuses a load's new record if saving it would make a rewash early, or put an away load back in
+// the tunnel.
+fn check_new_order(db: State, number: Int, load: Record<Entry>) {
+  after = with_load(copy db, number, load)
+  if rewashing.made_early(db, after) is some((again, earlier)) {
     fail calls.invalid(
       "Load {again} is a rewash of load {earlier}, and would go in before that was out. Add any missed loads first."
+    )
+  }
+
+  if sending.away_inside(after) is some(away) {
+    fail calls.invalid(
+      "Load {away} is away, and that would put it back in the tunnel. Add any missed loads first."
     )
   }
 }
@@ -74,8 +83,12 @@ export mutation strike_out(
     fail calls.invalid("The shift lead has ordered this load rewashed, so it can't be struck out.")
   }
 
+  if db.away_on(number) is some(delivery) {
+    fail calls.invalid("Load {number} is away on delivery {delivery}, so it can't be struck out.")
+  }
+
   load.strike_out(reason, stamp)
-  check_rewash_order(db, number, load)
+  check_new_order(db, number, load)
   db.loads.put(number, load)
 }
 

@@ -43,7 +43,7 @@ pub fn waiting_numbers(db: State) -> List<Int> {
 
 // Records that a load has gone in again, and returns the number that it has this time.
 export mutation feed(edit db: State, edit tx: Tx, number: Int) -> Int {
-  // A load can go back in just when it's waiting to, and is out of the tunnel.
+  // A load can go back in just when it's waiting to, is out of the tunnel, and isn't away.
   claim if meaning.is_sound(old db) and roles.with_rank(tx.role) is :operator | :lead {
     succeeds == (is_waiting(old db, number) and meaning.is_out(old db.loads, number))
   }
@@ -66,6 +66,12 @@ fn check_is_ready(db: State, number: Int) {
 
   if tunnel.compartment_of(timeline.inside(db), number) is some(compartment) {
     fail calls.invalid("Load {number} is still in compartment {compartment}.")
+  }
+
+  if db.away_on(number) is some(delivery) {
+    fail calls.invalid(
+      "Load {number} is away on delivery {delivery}, so it can't go back in until it's returned."
+    )
   }
 }
 

@@ -145,6 +145,21 @@ pub State is saved_state.Stored {
     sends_only_ready =
       before.loads.size() == 0 or same_deliveries or sends_ready_loads(before, after)
     tx.guard_rule("only a load that's ready is sent", sends_only_ready)
+
+    // A correction and a rewash look first, since their messages name the load.
+    is_outside = sending.away_inside(after) is none
+    tx.guard_rule("no linen is both away and in the tunnel", is_outside)
+    tx.guard_rule(
+      "an away load isn't struck out, and doesn't go in again",
+      leaves_away_loads(before, after),
+    )
+
+    may_relabel_away = is_lead or same_contents or keeps_away_linen(before, after)
+    tx.guard_rule(
+      "only a lead changes linen that's away",
+      may_relabel_away,
+      message: "This linen is away on a delivery, so only the shift lead can change its customer, kind or weight. Ask them to make this change.",
+    )
   }
 }
 
@@ -255,4 +270,19 @@ fn sends_ready_loads(before: State, after: State) -> Bool {
   })
 
   sent.is_empty() or sending.ready_among(before, sent) == sent
+}
+
+fn leaves_away_loads(before: State, after: State) -> Bool {
+  after.loads.all_changes(before.loads, (number, _, now) => {
+    load = now else return false
+    if load.strike is not none { return after.away_on(number) is none }
+    earlier = load.facts.contents.rewash_of() else return true
+    after.away_on(earlier) is none
+  })
+}
+
+fn keeps_away_linen(before: State, after: State) -> Bool {
+  after.loads.all_changes(before.loads, (number, _, _) => {
+    before.away_on(before.latest_trip_of(number)) is none or has_same_linen(before, after, number)
+  })
 }

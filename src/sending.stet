@@ -1,10 +1,11 @@
-// Sending linen to its customer.
+// Sending linen to its customer, and marking it returned.
 import calls
 import server/backend { Tx }
+import ../share/fault { Remark }
 import ../share/linen { Linen, customer_key }
 import ./access
 import ./records { Stamp }
-import ./state { Delivery, Note, Sending, State }
+import ./state { Delivery, Note, Return, Sending, State }
 import ./survey { Survey }
 import ./timeline
 
@@ -15,6 +16,11 @@ pub data Tick { key number: Int, linen: Linen }
 // earlier build let a rewash go in before its load was out.
 fn linen_inside(db: State) -> List<Int> {
   timeline.inside(db).map(push => db.latest_trip_of(push.load))
+}
+
+// A load that's away, though this log has its linen in the tunnel.
+pub fn away_inside(db: State) -> Int? {
+  linen_inside(db).first_where(number => db.away_on(number) is not none)
 }
 
 // Those of these loads that are ready to be sent, in the same order.
@@ -75,4 +81,23 @@ fn why_not_ready(db: State, number: Int) -> Text {
 
 fn refusal(load: Int, reason: Str) -> calls.CallError {
   calls.invalid("Load {load} {reason}, so nothing was sent.")
+}
+
+// It names the delivery, so that a page that was left open can't end a later one.
+export mutation mark_returned(
+  edit db: State,
+  edit tx: Tx,
+  load: Int,
+  delivery: Int,
+  reason: Remark,
+) {
+  stamp = access.permit(tx, :deliver)
+  var sent = db.sendings.get((load, delivery))
+    else fail calls.not_found("Load {load} wasn't on delivery {delivery}.")
+  if sent.return_made is not none {
+    fail calls.invalid("Load {load} has already been returned from delivery {delivery}.")
+  }
+
+  sent.return_made = Return { reason, stamp }
+  db.sendings.put((load, delivery), sent)
 }

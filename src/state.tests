@@ -284,6 +284,39 @@ test "only a load that's ready is sent" {
     == (number == 3)
 }
 
+test "an away load isn't struck out, put back in the tunnel or fed in again" {
+  var before = clean_log(1), again = load_by("bo")
+  put_on_delivery(edit before, 1, "bo")
+  before.add_decision(1, rewash_by("bo"))
+  again.facts.contents = :rewash(1)
+  (change, is_returned) = (each(1..=4), each(false, true))
+  if is_returned { before.sendings.put((1, 1), returned_by("bo")) }
+  is_saved = is_allowed_from(before, "bo", :lead, db => match change {
+    1 => {
+      _ = db.loads.update(1, load => load.strike_out("Oops", again.recorded))
+    }
+    2 => {
+      _ = db.loads.update(13, load => load.strike_out("Oops", again.recorded))
+    }
+    3 => db.loads.put(14, again)
+    else => {
+      db.loads.put(14, again)
+      for number in 15..=26 { db.loads.put(number, load_by("bo")) }
+    }
+  })
+
+  expect is_saved == is_returned
+}
+
+test "only a lead changes linen that's away" {
+  var before = clean_log(1), load = load_by("ann")
+  put_on_delivery(edit before, 1, "ann")
+  birch = Linen { customer: "Birch", kind: :towels, weight: 50.0 }
+  load.correct(Entry { ..load.facts, contents: :linen(birch) }, "Wrong tag", load.recorded)
+  role = each(Role.operator, Role.lead)
+  expect is_allowed_from(before, "ann", role, db => db.loads.put(1, load)) == (role == :lead)
+}
+
 fn load_by(user_id: Str) -> Record<Entry> {
   at = Moment.epoch()
   towels = Linen { customer: "Harbor Hotel", kind: :towels, weight: 50.0 }
