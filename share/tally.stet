@@ -1,7 +1,8 @@
 // One customer's weight, by what has become of it.
 import ./linen { Kilos }
 
-// `rewashed` is how much has gone in more than once. It's also in one of the other four.
+// `rewashed` is how much has gone in more than once, and `sent` how much is away now. That linen is
+// also in one of the other four.
 pub data Tally {
   customer: Text,
   washing: Kilos = 0.0,
@@ -9,6 +10,7 @@ pub data Tally {
   to_rewash: Kilos = 0.0,
   washed: Kilos = 0.0,
   rewashed: Kilos = 0.0,
+  sent: Kilos = 0.0,
 }
 
 pub fn Tally.total(self) -> Kilos { @washing + @held + @to_rewash + @washed }

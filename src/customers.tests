@@ -54,7 +54,7 @@ test "a name that's corrected to another spelling of a customer is that customer
     }
 
     tab.visit("/")
-    expect rows(tab, ".totals", 7) == ["Harbor Hotel | – | – | 90.0 | – | 90.0 | –"]
+    expect rows(tab, ".totals", 8) == ["Harbor Hotel | – | – | 90.0 | – | 90.0 | – | –"]
     expect rows(tab, ".log", 7)[0]
       == "#2 | 10:03 AM | harbor hotel Was Birch | Towels | 40.0 | Held | ann"
   })
@@ -115,10 +115,10 @@ test "a curly apostrophe or a doubled space doesn't make a second customer" {
     lena = run_hotel_hour()
     names: List<Customer> = ["St Mary's", "St Mary’s", "St  Mary's", "St Marys"]
     for name in names { _ = lena.send(Server.loads.record(towels(name, 10.0))) }
-    expect rows(lena.open_tab("/"), ".totals", 7) == [
-      "Harbor Hotel | 400.0 | 500.0 | 100.0 | – | 1000.0 | –",
-      "St Mary's | 30.0 | – | – | – | 30.0 | –",
-      "St Marys | 10.0 | – | – | – | 10.0 | –",
+    expect rows(lena.open_tab("/"), ".totals", 8) == [
+      "Harbor Hotel | 400.0 | 500.0 | 100.0 | – | 1000.0 | – | –",
+      "St Mary's | 30.0 | – | – | – | 30.0 | – | –",
+      "St Marys | 10.0 | – | – | – | 10.0 | – | –",
     ]
   })
 }
@@ -174,8 +174,8 @@ test "every list and filter has each customer once, with all of their loads" (ty
       lena.send(Server.loads.customers()),
       lena.send(Server.tracing.preview(1, fault.during)).customers,
       lena.send(Server.tracing.faults(none)).faults[0].reach.customers,
-      rows(tab, ".totals", 7),
-      rows(lena.open_tab("/faults/1"), ".totals", 7),
+      rows(tab, ".totals", 8),
+      rows(lena.open_tab("/faults/1"), ".totals", 8),
     ]
     for names in lists { expect names.map(name => whose(name)).sorted() == present }
 

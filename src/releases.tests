@@ -63,8 +63,8 @@ test "a released load is held again for another customer, but not for capitals o
     relabel(ann, 1, towels("Birch Hospital"))
     relabel(ann, 2, towels("harbor hotel", 48.0))
     expect held_numbers(lena) == [1]
-    expect rows(lena.open_tab("/"), ".totals", 7)[0]
-      == "Birch Hospital | – | – | 50.0 | – | 50.0 | –"
+    expect rows(lena.open_tab("/"), ".totals", 8)[0]
+      == "Birch Hospital | – | – | 50.0 | – | 50.0 | – | –"
   })
 }
 

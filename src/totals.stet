@@ -6,7 +6,7 @@ import ./state { Contents, State }
 import ./survey { Survey }
 
 // A load, with the status of its linen's latest trip through the tunnel.
-data Line { contents: Contents, outcome: Status, went_in_again: Bool }
+data Line { contents: Contents, outcome: Status, went_in_again: Bool, is_away: Bool }
 
 // The tallies of the linen that first went in as these loads, by customer from A to Z.
 pub fn of(db: State, known: Survey, numbers: [Int]) -> List<Tally> {
@@ -22,10 +22,12 @@ fn line_of(db: State, known: Survey, number: Int) -> Line {
   proved require known.is_of(db.loads, db.faults)
 
   latest = db.latest_trip_of(number)
+  trip = known.load(db, latest)
   Line {
     contents: db.load(number).facts.contents,
-    outcome: known.load(db, latest).status,
+    outcome: trip.status,
     went_in_again: latest != number,
+    is_away: trip.away_on is not none,
   }
 }
 
@@ -88,12 +90,19 @@ fn add_up(lines: [Line]) -> Map<Text, Tally> {
       == lines.sum(line => if line.went_in_again { brought_in(line, customer) } else { 0 })
   }
 
+  // Their sent weight is all of their linen that's away.
+  claim every customer: Text {
+    (result.get(customer)?.sent.units else 0)
+      == lines.sum(line => if line.is_away { brought_in(line, customer) } else { 0 })
+  }
+
   var sums = Map<Text, Tally>()
   for line in lines {
     :linen(load) = line.contents else continue
     edit sum = sums.get_or_insert(customer_key(load.customer), Tally { customer: load.customer })
     add(edit sum, load.weight, line.outcome)
     if line.went_in_again { sum.rewashed += load.weight }
+    if line.is_away { sum.sent += load.weight }
   }
 
   sums

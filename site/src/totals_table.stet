@@ -13,13 +13,14 @@ data Row {
   to_rewash: Kilos,
   total: Kilos,
   rewashed: Kilos,
+  sent: Kilos,
 }
 
 Row is fields.Fields
 
 fn Row.of(sum: Tally) -> Row {
-  Tally { customer, washing, held, to_rewash, washed, rewashed } = sum
-  Row { customer, washing, washed, held, to_rewash, total: sum.total(), rewashed }
+  Tally { customer, washing, held, to_rewash, washed, rewashed, sent } = sum
+  Row { customer, washing, washed, held, to_rewash, total: sum.total(), rewashed, sent }
 }
 
 pub view TotalsTable(tallies: List<Tally>) {
@@ -31,6 +32,7 @@ pub view TotalsTable(tallies: List<Tally>) {
     column("to_rewash", "To rewash", sortable: false),
     column("total", "Total", sortable: false),
     column("rewashed", "Rewashed", sortable: false),
+    column("sent", "Sent", sortable: false),
   ]
   live table = data_table.table(tallies.map(Row.of), row => row.customer, @columns)
 
@@ -60,7 +62,8 @@ pub view TotalsTable(tallies: List<Tally>) {
     <data_table.Footer table={@table} label="Pages of customers"/>
   }
   <small class="muted">
-    "Linen counts once, however often it's washed. “Rewashed” is how much of it went round again."
+    "Linen counts once, however often it's washed. “Rewashed” is how much of it went round again, "
+    "and “Sent” how much is away now."
   </small>
 }
 
