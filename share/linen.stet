@@ -53,3 +53,13 @@ pub fn Linen.is_like(self, other: Linen) -> Bool {
 
 // Whether the other differs at most in how its customer is written.
 pub fn Linen.is_same_as(self, other: Linen) -> Bool { @is_like(other) and @weight == other.weight }
+
+// Some loads, counted and weighed together.
+pub data Amount { loads: Int = 0, weight: Kilos = 0.0 }
+
+pub fn Amount.of(some_linen: [Linen]) -> Amount {
+  Amount {
+    loads: some_linen.size,
+    weight: Kilos.units(some_linen.sum(linen => linen.weight.units)),
+  }
+}

@@ -68,6 +68,11 @@ form.entry > .form-error { flex-basis: 100% }
 .reports li { overflow-wrap: anywhere }
 .reports small { display: block; color: var(--muted-foreground) }
 
+/* A load that has come back, in a delivery's table. */
+.returned { display: grid; overflow-wrap: anywhere }
+.returned small { color: var(--muted-foreground) }
+.returned q { font-style: italic }
+
 /* A load's way through the tunnel. */
 .stops { display: grid; gap: 2px; padding: 0; list-style: none; font-variant-numeric: tabular-nums }
 .stops li { display: flex; flex-wrap: wrap; gap: 0 .75rem; margin: 0; padding: .375rem .75rem; border-radius: var(--radius); background: var(--muted) }

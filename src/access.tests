@@ -62,7 +62,7 @@ fn have_ann_work(lena: TestClient, mailbox: Str) -> Reply {
   _ = ann.send(Server.loads.record(towels("Alder")))
   _ = ann.send(Server.faults.record(dry_pump(1, "08:00", none)))
   decide_on(ann, [39], :release)
-  return_from(ann, 27, deliver(ann, [27]))
+  return_from(ann, 22, deliver(ann, [22]))
   ann.send(Server.shifts.hand_over(Seen.of(1), ""))
 
   // Everyone starts with the same password, so the outsiders could otherwise sign in as her.
@@ -95,7 +95,7 @@ const for_visitors = "/_calls/account/sign_in /_calls/reset/* /_calls/session /_
 const for_everyone = """
   {for_visitors} /_calls/account/* /_calls/board/* /_calls/tracing/* /_calls/holds/held
   /_calls/holds/reports /_calls/load_file/* /_calls/loads/customers /_calls/rewashing/waiting
-  /_calls/shifts/list /_calls/shifts/current /_calls/shifts/one
+  /_calls/shifts/list /_calls/shifts/current /_calls/shifts/one /_calls/deliveries/*
   """
 
 const for_operators =
@@ -126,7 +126,8 @@ fn set_up_crew(name: Str) -> Customer {
   }
 }
 
-// The tests can't make up a decision, a delivery or a correction that works, so these show them some.
+// The tests can't make up a decision, a delivery or a correction that works, so these show them
+// some.
 fn rewash_a_load(lena: TestClient, customer: Str) {
   number = lena.send(Server.loads.record(towels(customer)))
   went_in = details_of(lena, number).at

@@ -1,6 +1,7 @@
 // All that's known about one load.
 import ../share/span { Span }
 import ../share/washer { Compartment, compartment_count }
+import ./deliveries { Outing }
 import ./history { History, Signature }
 import ./load_corrections { Details }
 import ./standing { Verdict }
@@ -18,6 +19,7 @@ pub data LoadFile {
   rewashed_as: Int?,
   stops: List<Stop>,
   decisions: List<SignedDecision>,
+  outings: List<Outing>,
   history: History<Details>,
 }
 
@@ -32,6 +34,7 @@ export query open(db: State, number: Int) -> LoadFile {
       note: made.note,
       signed: Signature.of(db, made.stamp),
     }),
+    outings: deliveries.outings_of(db, number),
     history: history.of(db, db.load(number), Details.of),
   }
 }

@@ -4,6 +4,7 @@ import server/http
 import ./account
 import ./account_mail
 import ./board
+import ./deliveries
 import ./faults
 import ./holds
 import ./load_corrections
@@ -28,6 +29,7 @@ pub fn config() -> http.Config {
 pub fn add(edit router: backend.Router) {
   account.add_routes(edit router)
   board.add_routes(edit router)
+  deliveries.add_routes(edit router)
   faults.add_routes(edit router)
   holds.add_routes(edit router)
   load_corrections.add_routes(edit router)

@@ -16,7 +16,7 @@ pub data Load {
   linen: Linen?,  // none for an empty pocket
   rewash_of: Int?,
   compartment: Compartment?,  // none once it's out
-  away_on: Int?,  // the delivery's number
+  away_on: Int?,              // the delivery's number
   status: Status,
   causes: List<Cause>,  // the faults that touched it
   holds: List<Cause>,   // those that it hasn't been cleared of

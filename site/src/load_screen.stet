@@ -9,7 +9,8 @@ import ./decision_list { DecisionList }
 import ./history_list { HistoryList }
 import ./layout { Shell }
 import ./load_forms { LoadCorrectionButtons }
-import ./load_table { Holds, StatusBadge }
+import ./load_table { Holds, Place, StatusBadge }
+import ./returning { OutingList }
 import ./words
 
 view LoadScreen(number: Int) at "/loads/{number}" in Shell {
@@ -54,6 +55,9 @@ view LoadScreen(number: Int) at "/loads/{number}" in Shell {
             may_decide={@me.duties.has(:decide)}
           />
         }
+        if not @file.outings.is_empty() {
+          <OutingList load={@load} outings={@file.outings} may_deliver={@me.duties.has(:deliver)}/>
+        }
       </section>
     </div>
   </main>
@@ -65,7 +69,7 @@ view Summary(load: Load, rewashed_as: Int?) {
     if not load.holds.is_empty() { " by " <Holds load={load}/> }
     if rewashed_as is some(later) { " as " <a href="/loads/{later}">"load {later}"</a> }
     if load.linen is some(linen) { " · {linen.kind.label}, {words.kilos(linen.weight)}" }
-    if load.status != :struck { " · {words.place(load.compartment)}" }
+    if load.status != :struck { " · " <Place load={load}/> }
     if load.rewash_of is some(earlier) {
       " · Rewash of " <a href="/loads/{earlier}">"load {earlier}"</a>
     }

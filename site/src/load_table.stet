@@ -29,7 +29,7 @@ fn Row.of(load: Load) -> Row {
     customer: customer_key(load.linen?.customer else ""),
     kind: load.linen?.kind.label else "",
     weight: load.linen?.weight,
-    place: words.place(load.compartment),
+    place: words.place(load),
     status: load.status.label,
     load,
   }
@@ -83,6 +83,7 @@ pub view LoadTable(loads: List<Load>, label: Str, empty: Str, may_decide: Bool) 
         "number" => <a href="/loads/{row.number}">"#{row.number}"</a>
         "at" => "{words.day_and_time(row.at)}"
         "customer" => "{row.load.linen?.customer else ""}"
+        "place" => <Place load={row.load}/>
         "status" => <StatusBadge status={row.load.status}/>
         "holds" => <Holds load={row.load}/>
         else => "{@table.cell_text(row, field)}"
@@ -93,6 +94,14 @@ pub view LoadTable(loads: List<Load>, label: Str, empty: Str, may_decide: Bool) 
 }
 
 pub view StatusBadge(status: Status) { <span class="badge {status.tone}">{status.label}</span> }
+
+pub view Place(load: Load) {
+  if load.away_on is some(delivery) {
+    <a href="/deliveries/{delivery}">{words.place(load)}</a>
+  } else {
+    {words.place(load)}
+  }
+}
 
 pub view Holds(load: Load) {
   for i, cause in load.holds {

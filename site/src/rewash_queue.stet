@@ -24,6 +24,11 @@ view QueuedLoad(load: Load, may_feed: Bool) {
     </div>
     if load.compartment is some(compartment) {
       <small class="muted">"Still in compartment {compartment}"</small>
+    } else if load.away_on is some(delivery) {
+      <small class="muted">
+        "Away on " <a href="/deliveries/{delivery}">"delivery {delivery}"</a>
+        ". It can't go in until it's returned."
+      </small>
     } else if may_feed {
       <button aria-label="Feed load {load.number} back in" on.click={await feed(load.number)}>
         <Icon name={icons.rotate_ccw}/>

@@ -1,14 +1,14 @@
 // How weights, times and places are written on every screen.
 import locale
 import ../../share/fault { Fault }
-import ../../share/linen { Kilos, Linen }
+import ../../share/linen { Amount, Kilos, Linen }
 import ../../share/span { Span }
-import ../../share/washer { Compartment }
 import ../../src/survey { Load }
 
 pub fn figure(weight: Kilos) -> Text { locale.number(weight, decimals: 1) }
 pub fn kilos(weight: Kilos) -> Text { "{figure(weight)} kg" }
 pub fn loads(count: Int) -> Text { count.with_noun("load", "loads") }
+pub fn amount(sum: Amount) -> Text { "{loads(sum.loads)}, {kilos(sum.weight)}" }
 
 pub fn weight_of(some_loads: [Load]) -> Text {
   kilos(Kilos.units(some_loads.sum(load => load.linen?.weight.units else 0)))
@@ -23,8 +23,9 @@ pub fn period(during: Span) -> Text {
   "{start} to {if is_same_day(during.start, end) { locale.moment_time(end) } else { day_and_time(end) }}"
 }
 
-pub fn place(compartment: Compartment?) -> Text {
-  if compartment is some(number) { "Compartment {number}" } else { "Out" }
+pub fn place(load: Load) -> Text {
+  if load.away_on is some(delivery) { return "Delivery {delivery}" }
+  if load.compartment is some(number) { "Compartment {number}" } else { "Out" }
 }
 
 pub fn circumstances(report: Fault) -> Text {

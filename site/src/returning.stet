@@ -1,0 +1,61 @@
+// A load's deliveries and returns, and the dialog that marks it returned.
+import widgets/dialog { AlertDialog }
+import widgets/toasts
+import ../../src/deliveries { Outing, SignedReturn }
+import ../../src/sending
+import ../../src/survey { Load }
+import ./history_list { Signed }
+import ./layout { Field }
+
+// The oldest comes first.
+pub view OutingList(load: Load, outings: List<Outing>, may_deliver: Bool) {
+  var returning_from: Int? = none
+
+  <h2>"Deliveries"</h2>
+  <ol class="history outings">
+    for outing in outings {
+      <li>
+        <Signed verb="Sent" signature={outing.signed}/>
+        <span>
+          <a href="/deliveries/{outing.delivery}">"Delivery {outing.delivery}"</a>
+          " to {outing.customer}"
+        </span>
+      </li>
+      if outing.return_made is some(made) { <li><Returned made={made}/></li> }
+    }
+  </ol>
+  if may_deliver and load.away_on is some(delivery) {
+    <div><button on.click={@returning_from = delivery}>"Mark returned"</button></div>
+  }
+  if @returning_from is some(delivery) {
+    <ReturnDialog load={load.number} delivery={delivery} on.close={@returning_from = none}/>
+  }
+}
+
+pub view Returned(made: SignedReturn) {
+  <Signed verb="Returned" signature={made.signed}/>" "<q>{made.reason}</q>
+}
+
+// Keep this open even once the load is no longer away, so that someone who was overtaken is told
+// so.
+pub view ReturnDialog(load: Int, delivery: Int, on.close) {
+  <AlertDialog aria-label="A return" on.close={on.close()}>
+    <form
+      on.submit={
+        await Server.sending.mark_returned(load, delivery, form)
+        toasts.show("Load {load} is marked returned.", kind: :success)
+        await on.close()
+      }
+    >
+      <h2>"Is load {load} back from delivery {delivery}?"</h2>
+      <p>
+        "Do this once it's here, or if it never left. Any hold or order to rewash still stands."
+      </p>
+      <Field label="Reason" name="reason" required autocomplete="off"/>
+      <footer>
+        <button type="button" on.click={on.close()}>"Cancel"</button>
+        <button class="primary">"Mark it returned"</button>
+      </footer>
+    </form>
+  </AlertDialog>
+}
