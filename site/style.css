@@ -68,6 +68,17 @@ form.entry > .form-error { flex-basis: 100% }
 .reports li { overflow-wrap: anywhere }
 .reports small { display: block; color: var(--muted-foreground) }
 
+/* The ready loads have the customers beside them where there's room, and otherwise above them. */
+.shelf { display: grid; grid-template-columns: minmax(0, 1fr); align-items: start; gap: 2rem }
+@media (min-width: 1000px) { .shelf { grid-template-columns: minmax(0, 1fr) minmax(0, 2fr) } }
+.stocks button { text-align: start; white-space: normal; overflow-wrap: anywhere }
+.stocks tr:has([aria-pressed=true]), .ready tr:has(:checked) { --row-background: var(--selected) }
+
+/* The label gives a finger room around the box. */
+.ready label { display: inline-flex; margin: -.625rem .25rem -.625rem -.625rem; padding: .75rem; vertical-align: middle }
+.ready input { width: 1.25rem; height: 1.25rem; margin: 0 }
+.ticks { max-height: 40vh; overflow-y: auto }
+
 /* A load that has come back, in a delivery's table. */
 .returned { display: grid; overflow-wrap: anywhere }
 .returned small { color: var(--muted-foreground) }

@@ -11,6 +11,7 @@ import ./load_corrections
 import ./load_file
 import ./loads
 import ./people
+import ./ready
 import ./reset
 import ./rewashing
 import ./sample
@@ -36,6 +37,7 @@ pub fn add(edit router: backend.Router) {
   load_file.add_routes(edit router)
   loads.add_routes(edit router)
   people.add_routes(edit router)
+  ready.add_routes(edit router)
   reset.add_routes(edit router)
   rewashing.add_routes(edit router)
   sample.add_routes(edit router)

@@ -3,6 +3,7 @@ import calls { CallError }
 import site
 import ./account_screen
 import ./board_screen
+import ./deliveries_screen
 import ./delivery_screen
 import ./fault_screen
 import ./faults_screen

@@ -38,6 +38,9 @@ pub view Shell(children: view()) in Layout {
           if not @held.is_empty() { <span class="badge danger count">"{@held.size}"</span> }
         </NavLink>
         <NavLink section="faults" href="/faults"><Icon name={icons.wrench}/>"Faults"</NavLink>
+        <NavLink section="deliveries" href="/deliveries">
+          <Icon name={icons.truck}/>"Deliveries"
+        </NavLink>
         <NavLink section="shifts" href="/shifts">
           <Icon name={icons.clipboard_list}/>"Shifts"
         </NavLink>

@@ -1,0 +1,49 @@
+// The linen that's ready to be sent. There can be years of it, so its loads go a page at a time.
+import extra/data_table { Query, ServerPage }
+import ../share/linen { Amount, Linen, customer_key }
+import ./sending
+import ./state { State }
+
+pub data ReadyLoad { number: Int, at: Moment, linen: Linen }
+
+// All that's ready for one customer. `id` is the key that all of their spellings share.
+pub data Stock { id: Text, customer: Text, amount: Amount }
+
+// The customers go from A to Z, and the newest load comes first.
+pub data Shelf { stocks: List<Stock>, page: ServerPage<ReadyLoad> }
+
+// The page has the loads of the stock whose id is `chosen`, or everyone's if that's "".
+export query shelf(db: State, chosen: Text, page: Int, page_size: Int) -> Shelf {
+  var stocks = Map<Text, Stock>(), shown = List<Int>()
+  var ids = Map<Text, Text>()  // by spelling, since a key is slow to work out
+  for number in ready_numbers(db) {
+    linen = linen_of(db, number)
+    id = ids.get(linen.customer) else customer_key(linen.customer)
+    if not ids.has(linen.customer) { ids[linen.customer] = id }
+    edit stock = stocks.get_or_insert(id, Stock { id, customer: linen.customer, amount: Amount {} })
+    stock.amount.loads += 1
+    stock.amount.weight += linen.weight
+    if chosen == "" or id == chosen { shown.push(number) }
+  }
+
+  ServerPage { rows, total, query } = Query { page, page_size }.page_of(shown)
+  loads = rows.map(number => ReadyLoad {
+    number,
+    at: db.load(number).facts.at,
+    linen: linen_of(db, number),
+  })
+
+  Shelf {
+    stocks: stocks.values().sorted_by(stock => stock.id),
+    page: ServerPage { rows: loads, total, query },
+  }
+}
+
+// The newest comes first.
+fn ready_numbers(db: State) -> List<Int> {
+  sending.ready_among(db, db.loads.all_by(it => it.order).reversed().keys())
+}
+
+fn linen_of(db: State, number: Int) -> Linen {
+  db.linen_of(number) else panic("a load that's ready has linen")
+}
