@@ -12,6 +12,7 @@ import ./load_file
 import ./loads
 import ./people
 import ./ready
+import ./recalls
 import ./reset
 import ./rewashing
 import ./sample
@@ -38,6 +39,7 @@ pub fn add(edit router: backend.Router) {
   loads.add_routes(edit router)
   people.add_routes(edit router)
   ready.add_routes(edit router)
+  recalls.add_routes(edit router)
   reset.add_routes(edit router)
   rewashing.add_routes(edit router)
   sample.add_routes(edit router)

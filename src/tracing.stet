@@ -8,6 +8,7 @@ import ../share/washer { Compartment }
 import ./faults { through_last_minute }
 import ./history { History }
 import ./meaning
+import ./recalls { Recall }
 import ./records { Record }
 import ./standing { Cause }
 import ./state { State }
@@ -15,7 +16,7 @@ import ./survey { Load, Survey }
 import ./totals
 
 // How much linen a fault touched, and whose.
-pub data Reach { loads: Int, held: Int, customers: List<Text> }
+pub data Reach { loads: Int, held: Int, away: Int, customers: List<Text> }
 
 pub data TracedFault { key number: Int, report: Fault, is_struck: Bool, reach: Reach }
 
@@ -27,7 +28,12 @@ const page_size = 50
 fn Reach.of(loads: [Load]) -> Reach {
   names = loads.filter_map(load => load.linen?.customer)
   customers = distinct_customers(names).values().map(name => Text(name))
-  Reach { loads: loads.size, held: loads.count(load => load.status == :held), customers }
+  Reach {
+    loads: loads.size,
+    held: loads.count(load => load.status == :held),
+    away: loads.count(load => load.away_on is not none),
+    customers,
+  }
 }
 
 fn loads_touched(db: State, known: Survey, saved: Record<Fault>) -> List<Load> {
@@ -66,7 +72,12 @@ export query faults(db: State, before: Text?) -> FaultPage {
 }
 
 // All that's known about one fault.
-pub data FaultFile { history: History<Fault>, loads: List<Load>, tallies: List<Tally> }
+pub data FaultFile {
+  history: History<Fault>,
+  loads: List<Load>,
+  tallies: List<Tally>,
+  recalls: List<Recall>,
+}
 
 export query fault_file(db: State, number: Int) -> FaultFile {
   // It has every load of linen that the fault touched, and no other.
@@ -88,6 +99,7 @@ export query fault_file(db: State, number: Int) -> FaultFile {
     history: history.of(db, saved, report => report),
     loads,
     tallies: totals.of(db, known, first_washes),
+    recalls: recalls.among(db, loads),
   }
 }
 

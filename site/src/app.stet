@@ -11,6 +11,7 @@ import ./holds_screen
 import ./layout { Layout }
 import ./load_screen
 import ./people_screen
+import ./recalls_screen
 import ./reset_screens
 import ./shift_screens
 import ./sign_in { SignInForm }

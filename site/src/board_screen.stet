@@ -1,9 +1,11 @@
 // The first screen: the tunnel as it is now, above this shift's log.
 import icons { Icon }
 import widgets/dialog
+import ../../share/linen { Amount }
 import ../../src/account
 import ../../src/board
 import ../../src/holds
+import ../../src/recalls
 import ../../src/rewashing
 import ../../src/sample
 import ../../src/shifts
@@ -28,6 +30,7 @@ view BoardScreen() at "/" in Shell {
   live ongoing = await Server.tracing.ongoing()
   live held = await Server.holds.held()
   live to_rewash = await Server.rewashing.waiting()
+  live to_recall = await Server.recalls.amount()
   live log = await Server.shifts.current()
   live may_feed = @me.duties.has(:log_loads)
 
@@ -51,6 +54,7 @@ view BoardScreen() at "/" in Shell {
     if @may_feed { <EntryForm/> }
     <FutureLoads/>
     <div class="alerts">
+      if @to_recall.loads > 0 { <RecallWarning amount={@to_recall}/> }
       if not @held.is_empty() { <HeldLoads loads={@held}/> }
       for fault in @ongoing { <OngoingFault fault={fault}/> }
       if @log is some(log) { <HandoverNote shift={log.heading}/> }
@@ -69,6 +73,16 @@ view BoardScreen() at "/" in Shell {
       <EmptyLog may_load_sample={@me.duties.has(:load_sample)}/>
     }
   </main>
+}
+
+view RecallWarning(amount: Amount) {
+  <a class="alert danger recall" href="/recalls">
+    <Icon name={icons.truck}/>
+    <span>
+      <b>"{words.loads(amount.loads)} to recall: "</b>
+      "{words.kilos(amount.weight)} that has to come back"
+    </span>
+  </a>
 }
 
 view HeldLoads(loads: List<Load>) {

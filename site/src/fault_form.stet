@@ -126,7 +126,12 @@ view Preview(compartment: Compartment, during: Span, is_until_given: Bool) {
     match @reach {
       none => "Tracing…"
       some(found) if found.loads == 0 => "No linen was in that compartment then."
-      some(found) => "This touches {words.loads(found.loads)}, for {locale.list(found.customers)}."
+      some(found) => {
+        "This touches {words.loads(found.loads)}, for {locale.list(found.customers)}."
+        if found.away > 0 {
+          " {words.loads(found.away)} {if found.away == 1 { "is" } else { "are" }} away."
+        }
+      }
     }
   </p>
 }

@@ -5,6 +5,7 @@ import ./fault_corrections { FaultCorrectionButtons }
 import ./history_list { HistoryList }
 import ./layout { Shell }
 import ./load_table { LoadTable }
+import ./recalls_screen { RecallList }
 import ./totals_table { TotalsTable }
 import ./words
 
@@ -28,6 +29,9 @@ view FaultScreen(number: Int) at "/faults/{number}" in Shell {
         }
       </div>
     </header>
+    if not @file.recalls.is_empty() {
+      <section><h2>"To recall"</h2><RecallList recalls={@file.recalls}/></section>
+    }
     if not @file.tallies.is_empty() {
       <section><h2>"Whose linen it touched"</h2><TotalsTable tallies={@file.tallies}/></section>
     }

@@ -9,7 +9,7 @@ import ./decision_list { DecisionList }
 import ./history_list { HistoryList }
 import ./layout { Shell }
 import ./load_forms { LoadCorrectionButtons }
-import ./load_table { Holds, Place, StatusBadge }
+import ./load_table { FaultLinks, Place, StatusBadge }
 import ./returning { OutingList }
 import ./words
 
@@ -66,7 +66,7 @@ view LoadScreen(number: Int) at "/loads/{number}" in Shell {
 view Summary(load: Load, rewashed_as: Int?) {
   <p class="summary">
     <StatusBadge status={load.status}/>
-    if not load.holds.is_empty() { " by " <Holds load={load}/> }
+    if not load.holds.is_empty() { " by " <FaultLinks causes={load.holds}/> }
     if rewashed_as is some(later) { " as " <a href="/loads/{later}">"load {later}"</a> }
     if load.linen is some(linen) { " · {linen.kind.label}, {words.kilos(linen.weight)}" }
     if load.status != :struck { " · " <Place load={load}/> }

@@ -5,6 +5,7 @@ import unicode
 import extra/data_table { FilterOption, column }
 import ../../share/linen { Customer, Kilos, customer_key, distinct_customers }
 import ../../share/status { Status }
+import ../../src/standing { Cause }
 import ../../src/survey { Load }
 import ./deciding { DecisionButtons }
 import ./words
@@ -85,7 +86,7 @@ pub view LoadTable(loads: List<Load>, label: Str, empty: Str, may_decide: Bool) 
         "customer" => "{row.load.linen?.customer else ""}"
         "place" => <Place load={row.load}/>
         "status" => <StatusBadge status={row.load.status}/>
-        "holds" => <Holds load={row.load}/>
+        "holds" => <FaultLinks causes={row.load.holds}/>
         else => "{@table.cell_text(row, field)}"
       }
     }
@@ -103,8 +104,8 @@ pub view Place(load: Load) {
   }
 }
 
-pub view Holds(load: Load) {
-  for i, cause in load.holds {
+pub view FaultLinks(causes: List<Cause>) {
+  for i, cause in causes {
     if i > 0 { ", " }
     <a href="/faults/{cause.fault}">"Fault {cause.fault}"</a>
   }

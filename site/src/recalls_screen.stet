@@ -1,0 +1,98 @@
+// The linen that has to come back, by the customer that it was delivered to.
+import fields
+import extra/data_table { column }
+import ../../share/linen { Amount, Kilos, customer_key }
+import ../../src/recalls { Recall }
+import ./layout { Shell }
+import ./load_table { FaultLinks, StatusBadge }
+import ./words
+
+view RecallsScreen() at "/recalls" in Shell {
+  live found = await Server.recalls.all()
+
+  <title>"To recall"</title>
+  <main class="flow">
+    <hgroup>
+      <h1>"To recall"</h1>
+      <p>
+        "These are away, and are held or waiting for a rewash. Mark each returned once it's back."
+      </p>
+    </hgroup>
+    if @found.is_empty() { <p class="empty">"Nothing is to recall."</p> }
+    <RecallList recalls={@found}/>
+  </main>
+}
+
+// This keeps the order of the list.
+fn by_customer(found: [Recall]) -> Map<Text, List<Recall>> {
+  var groups = Map<Text, List<Recall>>()
+  for recall in found {
+    groups.get_or_insert(customer_key(recall.customer), []).push(recall)
+  }
+
+  groups
+}
+
+pub view RecallList(recalls: List<Recall>) {
+  live groups = by_customer(recalls)
+
+  for _, theirs in @groups { <CustomerRecalls recalls={theirs}/> }
+}
+
+data Row {
+  number: Int,
+  delivery: Int,
+  at: Moment,
+  kind: Text,
+  weight: Kilos,
+  status: Text,
+  recall: Recall,
+}
+
+Row is fields.Fields
+
+fn Row.of(recall: Recall) -> Row {
+  Row {
+    number: recall.load.number,
+    delivery: recall.delivery,
+    at: recall.at,
+    kind: recall.sent.kind.label,
+    weight: recall.sent.weight,
+    status: recall.load.status.label,
+    recall,
+  }
+}
+
+view CustomerRecalls(recalls: List<Recall>) {
+  live customer = recalls.first()?.customer else ""
+  live amount = Amount.of(recalls.map(recall => recall.sent))
+  live columns = [
+    column("number", "Load"),
+    column("delivery", "Delivery"),
+    column("at", "Sent"),
+    column("kind", "Linen"),
+    column("weight", "kg"),
+    column("status", "Status", cell_class: "card-top"),
+    column("causes", "Touched by", cell_class: "wrap", has_data: false),
+  ]
+  live table = data_table.table(recalls.map(Row.of), row => "{row.number}", @columns)
+
+  <div class="stack recalls">
+    <h3>"{@customer} " <small class="muted">{words.amount(@amount)}</small></h3>
+    <data_table.Table table={@table} label="To recall from {@customer}">
+      view cell(row, field) {
+        match field {
+          "number" => <a href="/loads/{row.number}">"#{row.number}"</a>
+          "delivery" => <a href="/deliveries/{row.delivery}">"Delivery {row.delivery}"</a>
+          "at" => "{words.day_and_time(row.at)}"
+          "status" => <StatusBadge status={row.recall.load.status}/>
+          "causes" => <FaultLinks causes={row.recall.load.causes}/>
+          else => "{@table.cell_text(row, field)}"
+        }
+      }
+    </data_table.Table>
+    if @table.page_count > 1 {
+      <data_table.Footer table={@table} label="Pages for {@customer}"/>
+    }
+  </div>
+}
