@@ -8,6 +8,14 @@
   .shell > header { padding-inline: max(2.5rem, 50% - 45.5rem) }
   nav .count { border-radius: 1rem; font-weight: 600; color: var(--destructive-foreground); background: var(--destructive-fill) }
 }
+
+/* An upright tablet has no room in the bar for icons or a name, nor for wide gaps between columns. */
+@media (min-width: 800px) and (max-width: 1099px) {
+  .shell > header nav svg, .account .wide-only { display: none }
+}
+@media (min-width: 700px) and (max-width: 1099px) {
+  .loads tr > * { min-width: 0; padding-inline: .375rem }
+}
 .account { display: flex; align-items: center; gap: .5rem; color: inherit; text-decoration: none; line-height: 1.15 }
 .account small { display: block; color: var(--muted-foreground) }
 
@@ -74,10 +82,12 @@ form.entry > .form-error { flex-basis: 100% }
 .stocks button { text-align: start; white-space: normal; overflow-wrap: anywhere }
 .stocks tr:has([aria-pressed=true]), .ready tr:has(:checked) { --row-background: var(--selected) }
 
+.ready tr > :first-child { text-align: start }
+
 /* The label gives a finger room around the box. */
 .ready label { display: inline-flex; margin: -.625rem .25rem -.625rem -.625rem; padding: .75rem; vertical-align: middle }
 .ready input { width: 1.25rem; height: 1.25rem; margin: 0 }
-.ticks { max-height: 40vh; overflow-y: auto }
+.ticks { max-height: 40vh; margin-block: 0; overflow-y: auto }
 
 /* A load that has come back, in a delivery's table. */
 .returned { display: grid; overflow-wrap: anywhere }

@@ -22,7 +22,7 @@ test "an operator ticks one customer's ready loads, and sends them once, whateve
     expect tab.is_disabled("Send") and tab.is_visible("Nothing has been sent.")
     for number in 1..=3 { tab.click("Tick load {number}") }
     expect tab.is_disabled("Tick load 5") and not tab.is_disabled("Tick load 4")
-    expect tab.is_visible("3 loads, 150.0 kg ticked")
+    expect tab.is_visible("3 loads, 150.0 kg for Harbor Hotel")
     tab.click("Send")
     expect tab.is_visible("Send to Harbor Hotel?")
     tab.type("Note (optional)", "Back door")

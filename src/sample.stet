@@ -1,5 +1,6 @@
 // A made-up shift that ends just now, for trying the app. A drop in temperature has been dealt
-// with, and a dry dosing pump has left most of its loads waiting for the lead.
+// with, and a dry dosing pump has left most of its loads waiting for the lead. Two of those had
+// already been sent, and are to recall.
 import calls
 import server/backend { Tx }
 import ../share/fault { Fault }
@@ -8,8 +9,9 @@ import ../share/span { Span }
 import ./access
 import ./meaning { Loads, has_linen, latest_verdict }
 import ./records { Stamp }
+import ./sending { Tick }
 import ./standing { Clearance, Facts }
-import ./state { Contents, Decision, Entry, State }
+import ./state { Contents, Decision, Entry, Note, State }
 
 const load_count = 54
 const length = 162m
@@ -36,6 +38,7 @@ export mutation load(edit db: State, edit tx: Tx) {
   add_loads(edit db, start)
   add_slips(edit db, start)
   add_cold_wash(edit db, start)
+  add_deliveries(edit db, start)
   add_dry_pump(edit db, start)
 }
 
@@ -128,6 +131,19 @@ fn add_cold_wash(edit db: State, start: Stamp) {
   for number in [8, 9] {
     db.add_decision(number, Decision { verdict: :rewash, note: "Not disinfected", stamp })
   }
+}
+
+// The last one leaves a minute before the dry pump is found.
+fn add_deliveries(edit db: State, start: Stamp) {
+  send(edit db, [1, 2, 13, 14, 15, 16], "Morning van", later(start, 90m))
+  send(edit db, [3, 4, 10, 17, 18, 24], "", later(start, 110m))
+  send(edit db, [11, 12, 25, 26, 39, 40], "Collected by the spa", later(start, 154m))
+}
+
+fn send(edit db: State, numbers: [Int], note: Note, stamp: Stamp) {
+  ticks =
+    numbers.map(number => Tick { number, linen: db.linen_of(number) else panic("it has linen") })
+  _ = sending.add_delivery(edit db, ticks, note, stamp)
 }
 
 // This touches loads 38 to 45, of which the last three are still in the tunnel.

@@ -57,10 +57,10 @@ pub view ReadyTable(
     if may_deliver {
       <div class="row end">
         <small class="muted ticked" role="status">
-          if @ticks.is_empty() {
-            "Tick one customer's loads."
+          if @ticks.first() is some(first) {
+            "{amount_of(@ticks)} for {first.linen.customer}"
           } else {
-            "{amount_of(@ticks)} ticked"
+            "Tick one customer's loads."
           }
         </small>
         <button class="ghost" disabled={@ticks.is_empty()} on.click={@ticks.clear()}>
