@@ -70,7 +70,8 @@ fn why_not_ready(db: State, number: Int) -> Text {
   load = Survey(db).load(db, number)
   if load.away_on is some(delivery) { return "is already away on delivery {delivery}" }
   match load.status {
-    :washing | :washed | :released => "is still in the tunnel"
+    :washing => "is still in the tunnel"
+    :washed | :released => "is in the tunnel under an earlier number"
     :held => "is held"
     :to_rewash => "is waiting for a rewash"
     :rewashed => "has gone back in, as load {db.latest_trip_of(number)}"

@@ -4,17 +4,21 @@
 import calls { Edit, Seen }
 import server/saved_state
 import ../share/fault { Fault, FaultKind, Remark }
-import ../share/linen { Kilos, LinenKind, Weight }
+import ../share/linen { Amount, Kilos, LinenKind, Weight }
 import ../share/roles { Role }
 import ../share/tally { Tally }
 import ./board
+import ./deliveries
 import ./faults
 import ./holds { Choice, Review, case_of }
 import ./load_corrections { Details }
 import ./load_file
 import ./loads { towels }
+import ./ready
+import ./recalls { Recall }
 import ./records { Stamp }
 import ./rewashing
+import ./sending { Tick }
 import ./shifts
 import ./standing { Clearance }
 import ./state { Decision }
@@ -37,8 +41,8 @@ table Wording | text: Remark {
 }
 
 // A u8 picks one of the loads or faults that the step could apply to. Few loads have to do with a
-// rewash or a decision, so a step can ask for one of those.
-type Which = anyone(u8) | going_round(u8) | decided(u8)
+// rewash, a decision or a delivery, so a step can ask for one of those.
+type Which = anyone(u8) | going_round(u8) | decided(u8) | sent(u8)
 
 type Step =
   | feed(Count, Gap)
@@ -64,6 +68,10 @@ type Step =
   | take_back(u8)
   | feed_again(u8)
   | try_to_feed(Which)
+  | send(u8, Count)
+  | tick(Which)
+  | send_ticked
+  | mark_returned(u8)
 
 table usual_role(step: Step) -> Role {
   :decide(_, _) or :take_back(_) or :hand_over => :lead
@@ -79,6 +87,9 @@ data Sight { report: ModelFault, linen: Linen }
 
 // A decision that the lead has yet to confirm.
 data Dialog { load: ModelLoad, sights: Map<Int, Sight>, seen: Seen<Review> }
+
+// A load on a delivery, with its linen as it was then.
+data ModelSending { delivery: Int, at: Int, load: Int, linen: Linen, is_back: Bool = false }
 
 data ModelLoad {
   number: Int,
@@ -130,6 +141,8 @@ data Model {
   relabeled: Map<Int, Linen> = Map(),  // by lot
   shifts: List<Int> = [],              // when each began
   dialog: Dialog? = none,
+  sent: List<ModelSending> = [],
+  ticks: List<Tick> = [],
 }
 
 const forever = 1_000_000
@@ -198,7 +211,32 @@ fn Model.status(self, run: Replay, load: ModelLoad) -> Status {
 }
 
 fn Model.may_go_back_in(self, run: Replay, load: ModelLoad) -> Bool {
-  @status(run, load) == :to_rewash and not run.slots.has(some(load.number))
+  @status(run, load) == :to_rewash
+    and not run.slots.has(some(load.number))
+    and @away_on(load.number) is none
+}
+
+fn Model.away_on(self, number: Int) -> Int? {
+  @sent.first_where(it => it.load == number and not it.is_back)?.delivery
+}
+
+fn Model.is_lot_away(self, lot: Int) -> Bool {
+  @sent.any(it => not it.is_back and @loads[it.load - 1].lot == lot)
+}
+
+fn Model.lots_inside(self, run: Replay) -> List<Int> {
+  run.slots.filter_map(slot => @loads[(try slot) - 1].lot)
+}
+
+fn Model.keeps_away_linen_out(self) -> Bool {
+  not @lots_inside(@replay()).any(lot => @is_lot_away(lot))
+}
+
+fn Model.is_ready(self, run: Replay, load: ModelLoad) -> Bool {
+  lot = load.lot else return false
+  @status(run, load) is :washed | :released
+    and not @is_lot_away(lot)
+    and not @lots_inside(run).has(lot)
 }
 
 // Each load that's held, once for each fault that holds it.
@@ -230,6 +268,7 @@ fn Model.choose(self, which: Which) -> Int? {
     :anyone(n) => @pick(n, _ => true)
     :going_round(n) => @pick(n, load => load.must_rewash or load.repeats is not none)
     :decided(n) => @pick(n, load => load.decisions > 0)
+    :sent(n) => @pick(n, load => load.lot is some(lot) and @is_lot_away(lot))
   }
 }
 
@@ -300,15 +339,19 @@ fn move(edit db: State, edit model: Model, number: Int, ago: Int) {
   var moved = copy model
   at = model.typed(ago)
   moved.loads[number - 1].at = at
-  is_moved = is_saved(moved.keeps_rewashes_in_order(model), () => {
+  is_moved = is_saved(moved.keeps_rewashes_in_order(model) and moved.keeps_away_linen_out(), () => {
     correct_load(edit db, model, number, details => { details.at = moment(at) })
   })
 
   if is_moved { model = moved }
 }
 
+// No earlier build has deliveries, so none can have put away linen in the tunnel.
 fn move_unchecked(edit db: State, edit model: Model, number: Int, ago: Int) {
-  model.loads[number - 1].at = model.typed(ago)
+  var moved = copy model
+  moved.loads[number - 1].at = model.typed(ago)
+  if not moved.keeps_away_linen_out() { return }
+  model = moved
   var load = db.load(number), entry = copy load.facts
   entry.at = moment(model.typed(ago))
   load.correct(entry, "Checked", Stamp { by: "lena", at: moment(model.now) })
@@ -329,7 +372,10 @@ fn strike(edit db: State, edit model: Model, number: Int) {
   seen = Seen.of(load_file.open(db, number).history.facts)
   var struck = copy model
   struck.loads[number - 1].is_struck = true
-  is_allowed = not model.loads[number - 1].must_rewash and struck.keeps_rewashes_in_order(model)
+  is_allowed = not model.loads[number - 1].must_rewash
+    and model.away_on(number) is none
+    and struck.keeps_rewashes_in_order(model)
+    and struck.keeps_away_linen_out()
   if is_saved(
     is_allowed,
     () => load_corrections.strike_out(edit db, edit tx, number, seen, "Twice"),
@@ -385,6 +431,45 @@ fn feed_again(edit db: State, edit model: Model, number: Int) {
   if is_saved(is_ready, () => { _ = rewashing.feed(edit db, edit tx, number) }) {
     model.add(model.now, load.lot, repeats: number)
   }
+}
+
+fn tick(edit model: Model, number: Int) {
+  model.ticks.push(Tick { number, linen: model.linen(model.loads[number - 1].lot else number) })
+}
+
+fn send_ticked(edit db: State, edit model: Model) {
+  (ticks, run) = (replace(edit model.ticks, []), model.replay())
+  is_fair = Set.of(ticks.map(it => it.linen.customer)).size == 1
+    and Set.of(ticks.map(it => it.number)).size == ticks.size
+    and ticks.all(it => {
+      load = model.loads[it.number - 1]
+      model.is_ready(run, load) and load.lot.map(lot => model.linen(lot)) == it.linen
+    })
+
+  // The store takes back the edits of a mutation that fails.
+  var tx = model.tx(), draft = copy db
+  delivery = (model.sent.last()?.delivery else 0) + 1
+  if is_saved(is_fair, () => {
+    number = sending.send(edit draft, edit tx, ticks, "")
+    expect number == delivery
+  }) {
+    for it in ticks.sorted_by(it => it.number) {
+      model.sent.push(ModelSending { delivery, at: model.now, load: it.number, linen: it.linen })
+    }
+
+    db = draft
+  }
+}
+
+fn mark_returned(edit db: State, edit model: Model, which: u8) {
+  if model.sent.is_empty() { return }
+  var tx = model.tx()
+  edit sent = model.sent[Int(which) % model.sent.size]
+  _ = is_saved(not sent.is_back, () => {
+    sending.mark_returned(edit db, edit tx, sent.load, sent.delivery, "Recalled")
+  })
+
+  sent.is_back = true
 }
 
 fn take_step(edit db: State, edit model: Model, step: Step) {
@@ -508,6 +593,20 @@ fn take_step(edit db: State, edit model: Model, step: Step) {
       number = model.pick(which, load => model.may_go_back_in(run, load)) else return
       feed_again(edit db, edit model, number)
     }
+    :send(which, count) => {
+      first = model.pick(which, load => model.is_ready(run, load)) else return
+      customer = model.loads[first - 1].lot.map(lot => model.linen(lot).customer)
+      theirs = model.loads[first - 1..].filter(load => {
+        model.is_ready(run, load) and load.lot.map(lot => model.linen(lot).customer) == customer
+      })
+
+      model.ticks.clear()
+      for load in theirs[..min(count, theirs.size)] { tick(edit model, load.number) }
+      send_ticked(edit db, edit model)
+    }
+    :tick(which) => tick(edit model, model.choose(which) else return)
+    :send_ticked => send_ticked(edit db, edit model)
+    :mark_returned(which) => mark_returned(edit db, edit model, which)
   }
 }
 
@@ -524,6 +623,7 @@ fn Model.tallies(self, run: Replay, lots: [Int]) -> List<Tally> {
       if stands == :to_rewash { sum.to_rewash += weight }
       if stands is :washed | :released { sum.washed += weight }
       if trips.size > 1 { sum.rewashed += weight }
+      if @is_lot_away(lot) { sum.sent += weight }
     }
   }
 
@@ -540,6 +640,7 @@ data Shown {
   linen: Linen?,
   rewash_of: Int?,
   compartment: Int?,
+  away_on: Int?,
   status: Status,
   touched_by: List<Int>,
 }
@@ -551,6 +652,7 @@ fn Shown.of(load: Load) -> Shown {
     linen: load.linen,
     rewash_of: load.rewash_of,
     compartment: load.compartment.map(it => Int(it)),
+    away_on: load.away_on,
     status: load.status,
     touched_by: load.causes.map(cause => cause.fault),
   }
@@ -564,6 +666,7 @@ fn Model.show(self, run: Replay, chosen: [ModelLoad]) -> List<Shown> {
     linen: load.lot.map(lot => @linen(lot)),
     rewash_of: load.repeats,
     compartment: run.slots.find(some(load.number)).map(slot => slot + 1),
+    away_on: @away_on(load.number),
     status: @status(run, load),
     touched_by: if load.lot is none { [] } else { @faults_met(run, load.number).map(id => id + 1) },
   })
@@ -581,6 +684,63 @@ fn expect_agreement(db: State, model: Model) {
 
   expect_same_shifts(db, model, run)
   expect_same_faults(db, model, run)
+  expect_same_shelf(db, model, run)
+  expect_same_deliveries(db, model, run)
+}
+
+fn amount_of(some_linen: [Linen]) -> Amount {
+  var sum = Amount {}
+  for linen in some_linen {
+    sum = Amount { loads: sum.loads + 1, weight: sum.weight + linen.weight }
+  }
+
+  sum
+}
+
+fn expect_same_shelf(db: State, model: Model, run: Replay) {
+  loads = model.show(run, model.loads.filter(load => model.is_ready(run, load))).reversed()
+  shelf = ready.shelf(db, "", 1, 1000)
+  expect shelf.page.rows.map(it => (it.number, it.at, some(it.linen)))
+    == loads.map(it => (it.number, it.at, it.linen))
+  expect shelf.stocks.map(stock => stock.customer)
+    == customers
+      .filter(name => loads.any(load => load.linen?.customer == name))
+      .map(name => Text(name))
+  for stock in shelf.stocks {
+    theirs = loads.filter(load => load.linen?.customer == stock.customer)
+    expect stock.amount == amount_of(theirs.filter_map(load => load.linen))
+    expect ready.shelf(db, stock.id, 1, 1000).page.rows.map(it => it.number)
+      == theirs.map(it => it.number)
+  }
+}
+
+// In the order of the list.
+fn Model.to_recall(self, run: Replay) -> List<ModelSending> {
+  @sent
+    .filter(it => not it.is_back and @status(run, @loads[it.load - 1]) is :held | :to_rewash)
+    .sorted_by(it => it.linen.customer)
+}
+
+fn expect_same_recalls(found: [Recall], expected: [ModelSending]) {
+  expect found.map(it => (it.load.number, it.delivery, it.at, it.customer, it.sent))
+    == expected.map(it => (it.load, it.delivery, moment(it.at), Text(it.linen.customer), it.linen))
+}
+
+fn expect_same_deliveries(db: State, model: Model, run: Replay) {
+  expect_same_recalls(recalls.all(db), model.to_recall(run))
+  expect recalls.amount(db) == amount_of(model.to_recall(run).map(it => it.linen))
+
+  count = model.sent.last()?.delivery else 0
+  expect deliveries.list(db, none).dockets.map(it => it.number)
+    == List.filled_by(min(count, 25), i => count - i)
+  for number in 1..=count {
+    (file, lines) = (deliveries.open(db, number), model.sent.filter(it => it.delivery == number))
+    expect file.docket.customer == lines[0].linen.customer
+    expect file.docket.signed.at == moment(lines[0].at)
+    expect file.docket.amount == amount_of(lines.map(it => it.linen))
+    expect file.loads.map(it => (it.sent, it.return_made is not none, Shown.of(it.load)))
+      == lines.map(it => (it.linen, it.is_back, model.show(run, [model.loads[it.load - 1]])[0]))
+  }
 }
 
 fn expect_same_shifts(db: State, model: Model, run: Replay) {
@@ -611,7 +771,12 @@ fn expect_same_faults(db: State, model: Model, run: Replay) {
     tallies = model.tallies(run, met.filter_map(load => load.lot))
     expect file.loads.map(Shown.of) == model.show(run, met)
     expect file.tallies == tallies
+    expect_same_recalls(
+      file.recalls,
+      model.to_recall(run).filter(it => met.any(load => load.number == it.load)),
+    )
     expect traced.reach.loads == met.size
+    expect traced.reach.away == met.count(load => model.away_on(load.number) is not none)
     expect traced.reach.held == met.count(load => model.status(run, load) == :held)
     expect traced.reach.customers.sorted() == tallies.map(sum => sum.customer)
   }
@@ -664,6 +829,11 @@ fn refusal(before: Model, after: Model, role: Role) -> Text? {
   kept_back = before.loads.filter(load => before.status(run, load) is :held | :to_rewash)
   if kept_back.any(load => load.lot is some(lot) and before.linen(lot) != after.linen(lot)) {
     return "only the shift lead can change its customer, kind or weight"
+  }
+
+  lots = before.loads.filter_map(load => load.lot)
+  if lots.any(lot => before.is_lot_away(lot) and before.linen(lot) != after.linen(lot)) {
+    return "This linen is away on a delivery"
   }
 
   none
@@ -898,4 +1068,74 @@ test "a load's weight counts in one shift, even if the clock is set back between
   logs = List.filled_by(db.shifts.size(), i => shifts.one(db, i + 1))
   expect logs.flat_map(log => log.loads.map(logged => logged.load.number)) == [1, 2, 3]
   expect logs.sum(log => log.tallies.sum(sum => sum.total().units)) == 301 + 302 + 303
+}
+
+// ## Deliveries
+
+// Loads 1, 4 and 7 are away on delivery 1, and 2 on delivery 2. Loads 1 and 4 are held, 7 has been
+// released, and 2 is waiting for a rewash. Load 3 went round again as load 21, which has only just
+// come out, and is away on delivery 3.
+const after_deliveries: List<Step> = [
+  :feed(13, 1),
+  :feed(7, 1),
+  :send(0, 3),
+  :send(0, 1),
+  :fault(1, 6, 2),
+  :decide(1, :rewash),
+  :decide(1, :rewash),
+  :decide(4, :release),
+  :feed_again(0),
+  :feed(12, 1),
+  :tick(:anyone(20)),
+  :send_ticked,
+]
+
+test "they agree on what's ready, away and to recall, and on who may change it" (steps: Steps) {
+  set_time_limit(5m)
+  var db = State {}, model = Model {}
+  for step in after_deliveries { take_step(edit db, edit model, step) }
+  expect model.sent.map(it => it.load) == [1, 4, 7, 2, 21] and model.loads[20].repeats == 3
+  expect model.to_recall(model.replay()).map(it => it.load) == [1, 4, 2]
+  for step in steps {
+    take_checked_step(edit db, edit model, step, usual_role(step))
+  }
+
+  expect_agreement(db, model)
+}
+
+test "they agree on each change to linen that's away or has come back, on each of its trips" {
+  set_time_limit(3m)
+  var db = State {}, model = Model {}
+  for step in after_deliveries { take_step(edit db, edit model, step) }
+  n: u8 = each(0, 1, 2, 3, 6, 20, 32)
+  which = Which.anyone(n)
+  if each(false, true) {
+    for sent in 0..5 { take_step(edit db, edit model, :mark_returned(u8(sent))) }
+  }
+
+  change = each(
+    Step.relabel(which, 2, none, none),
+    Step.relabel(which, none, none, 12.5),
+    Step.move(which, 0),
+    Step.move(which, 30),
+    Step.strike(which),
+    Step.try_to_feed(which),
+  )
+  take_checked_step(edit db, edit model, change, each(Role.operator, Role.lead))
+  for step in [Step.tick(which), Step.send_ticked] { take_step(edit db, edit model, step) }
+  expect_agreement(db, model)
+}
+
+// An earlier build let load 1 be moved behind its own rewash, load 14.
+test "a rewash isn't away while the log has its earlier trip in the tunnel" {
+  var db = State {}, model = Model {}
+  early: List<Step> = [:feed(12, minute), :empty(minute), :move_unchecked(:anyone(0), 0)]
+  sending_it: List<Step> = [:tick(:anyone(13)), :send_ticked]
+  for step in busy_start + early + sending_it { take_step(edit db, edit model, step) }
+  expect load_file.open(db, 14).load.status == :washed and db.deliveries.size() == 0
+  expect_agreement(db, model)
+
+  take_step(edit db, edit model, :feed(12, minute))
+  for step in sending_it + [:move(:anyone(0), 0)] { take_step(edit db, edit model, step) }
+  expect db.away_on(14) == 1 and load_file.open(db, 1).load.compartment is none
 }
