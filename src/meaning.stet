@@ -1,5 +1,6 @@
 // What the spec's words mean, in terms of the saved rows. Only claims use these. They read the
 // whole log, with no index, and share only `customer_key` with the queries that they judge.
+part proofs/deliveries
 part proofs/holds
 part proofs/order
 part proofs/rewashes
@@ -11,12 +12,13 @@ import ../share/span { Span }
 import ../share/washer { Compartment }
 import ./records { Record }
 import ./standing { Cause, Clearance, Facts, Verdict, grants }
-import ./state { Decision, Entry, LoadIndexes, State }
+import ./state { Decision, Entry, LoadIndexes, Sending, SendingIndexes, State }
 import ./tunnel { Push }
 
 pub type Loads = store.Table<Int, Record<Entry>, store.InMemory, LoadIndexes>
 pub type Faults = store.Table<Int, Record<Fault>>
 pub type Decisions = store.Table<(Int, Int), Decision>
+pub type Sendings = store.Table<(Int, Int), Sending, store.InMemory, SendingIndexes>
 
 // ## The tunnel
 
@@ -278,3 +280,98 @@ pub spec fn is_sound(db: State) -> Bool {
 }
 
 pub proof fn a_new_log_is_sound() { claim is_sound(State {}) }
+
+// ## Deliveries
+
+pub spec fn is_away_on(sendings: Sendings, load: Int, delivery: Int) -> Bool {
+  sendings.row((load, delivery)) is some(sent) and sent.return_made is none
+}
+
+pub spec fn is_away(sendings: Sendings, load: Int) -> Bool {
+  any delivery: Int { is_away_on(sendings, load, delivery) }
+}
+
+// Two loads are trips of the same linen just if they have the same first wash.
+pub spec fn first_wash(loads: Loads, number: Int) -> Int {
+  decreases max(0, number)
+  claim min(number, 1) <= result <= number
+
+  match loads.row(number)?.facts.contents {
+    some(:rewash(earlier)) if 0 < earlier < number => first_wash(loads, earlier)
+    else => number
+  }
+}
+
+pub spec fn is_latest_trip(loads: Loads, load: Int) -> Bool {
+  has_linen(loads, load) and not went_in_again(loads, load)
+}
+
+// Whether a load's linen is in the tunnel, on whichever trip.
+pub spec fn is_linen_inside(loads: Loads, load: Int) -> Bool {
+  opaque
+  any trip: Int {
+    first_wash(loads, trip) == first_wash(loads, load) and not is_out(loads, trip)
+  }
+}
+
+pub spec fn is_ready(db: State, load: Int) -> Bool {
+  opaque
+  has_linen(db.loads, load)
+    and is_out(db.loads, load)
+    and not is_linen_inside(db.loads, load)
+    and not is_held(db, load)
+    and not is_ordered_rewashed(db, load)
+    and not is_away(db.sendings, load)
+}
+
+pub spec fn sends_only_ready_loads(before: State, after: State) -> Bool {
+  every key: (Int, Int) {
+    if after.sendings.row(key) is not none and before.sendings.row(key) is none {
+      is_ready(before, key.0)
+    }
+  }
+}
+
+pub spec fn is_to_recall(db: State, load: Int) -> Bool {
+  opaque
+  is_away(db.sendings, load) and (is_held(db, load) or is_waiting(db, load))
+}
+
+pub spec fn no_away_linen_is_inside(db: State) -> Bool {
+  every load: Int {
+    if is_away(db.sendings, load) { not is_linen_inside(db.loads, load) }
+  }
+}
+
+pub spec fn away_linen_stays(before: State, after: State) -> Bool {
+  opaque
+  every load: Int {
+    if is_away(before.sendings, load) { keeps_its_linen(before.loads, after.loads, load) }
+  }
+}
+
+// An away load is on one delivery, isn't struck out, and hasn't gone in again. That's so of a new
+// log, and rules.stet proves that every change leaves it so.
+pub spec fn has_sound_deliveries(db: State) -> Bool {
+  every load: Int {
+    every delivery: Int {
+      if is_away_on(db.sendings, load, delivery) {
+        is_latest_trip(db.loads, load) and every other: Int {
+          if is_away_on(db.sendings, load, other) { other == delivery }
+        }
+      }
+    }
+  }
+}
+
+pub proof fn a_new_log_has_sound_deliveries() { claim has_sound_deliveries(State {}) }
+
+// Linen is never away on two deliveries at once, even under two numbers.
+pub proof fn linen_is_away_once(db: State, load: Int, delivery: Int, trip: Int, other: Int) {
+  require is_sound(db) and has_sound_deliveries(db)
+  require is_away_on(db.sendings, load, delivery) and is_away_on(db.sendings, trip, other)
+  require first_wash(db.loads, load) == first_wash(db.loads, trip)
+  claim load == trip and delivery == other
+
+  linen_has_one_latest_trip(db, load, trip)
+}

@@ -1,8 +1,10 @@
 // The linen that's ready to be sent. There can be years of it, so its loads go a page at a time.
 import extra/data_table { Query, ServerPage }
 import ../share/linen { Amount, Linen, customer_key }
+import ./meaning
 import ./sending
 import ./state { State }
+import ./timeline
 
 pub data ReadyLoad { number: Int, at: Moment, linen: Linen }
 
@@ -41,7 +43,11 @@ export query shelf(db: State, chosen: Text, page: Int, page_size: Int) -> Shelf 
 
 // The newest comes first.
 fn ready_numbers(db: State) -> List<Int> {
-  sending.ready_among(db, db.loads.all_by(it => it.order).reversed().keys())
+  claim if meaning.is_sound(db) {
+    every load: Int { result.has(load) == meaning.is_ready(db, load) }
+  }
+
+  sending.ready_among(db, timeline.newest_first(db.loads))
 }
 
 fn linen_of(db: State, number: Int) -> Linen {

@@ -45,7 +45,10 @@ pub fn waiting_numbers(db: State) -> List<Int> {
 export mutation feed(edit db: State, edit tx: Tx, number: Int) -> Int {
   // A load can go back in just when it's waiting to, is out of the tunnel, and isn't away.
   claim if meaning.is_sound(old db) and roles.with_rank(tx.role) is :operator | :lead {
-    succeeds == (is_waiting(old db, number) and meaning.is_out(old db.loads, number))
+    succeeds
+      == (is_waiting(old db, number)
+        and meaning.is_out(old db.loads, number)
+        and not meaning.is_away(old db.sendings, number))
   }
 
   claim if succeeds { meaning.repeats(db.loads, result, number) }

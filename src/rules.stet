@@ -79,6 +79,11 @@ pub State is saved_state.Stored {
     // Linen goes round again only on the lead's order, and once for each. It's checked below too.
     proved require if not tx.skips_proof and meaning.is_sound(before) { meaning.is_sound(after) }
 
+    // An away load is on one delivery, isn't struck out, and doesn't go in again. That's checked
+    // too.
+    spec was_sound = meaning.is_sound(before) and meaning.has_sound_deliveries(before)
+    proved require if not tx.skips_proof and was_sound { meaning.has_sound_deliveries(after) }
+
     // ## Checked at every change
 
     same_names = names.all_changes(before.names, (_, _, _) => false)
@@ -142,24 +147,38 @@ pub State is saved_state.Stored {
     }
 
     // The sample is a whole shift in one change, with a fault that's found after a delivery.
-    sends_only_ready =
-      before.loads.size() == 0 or same_deliveries or sends_ready_loads(before, after)
+    sends_nothing = sendings.all_changes(before.sendings, (_, was, _) => was is not none)
+    sends_only_ready = before.loads.size() == 0 or sends_nothing or sends_ready_loads(before, after)
     tx.guard_rule("only a load that's ready is sent", sends_only_ready)
+    proved require if not tx.skips_proof
+        and sends_only_ready
+        and before.loads.size() > 0
+        and meaning.is_sound(before) {
+      meaning.sends_only_ready_loads(before, after)
+    }
 
     // A correction and a rewash look first, since their messages name the load.
     is_outside = sending.away_inside(after) is none
     tx.guard_rule("no linen is both away and in the tunnel", is_outside)
+    proved require if not tx.skips_proof and is_outside and was_sound {
+      meaning.no_away_linen_is_inside(after)
+    }
+
     tx.guard_rule(
       "an away load isn't struck out, and doesn't go in again",
       leaves_away_loads(before, after),
     )
 
-    may_relabel_away = is_lead or same_contents or keeps_away_linen(before, after)
+    may_relabel_away = is_lead or keeps_away_linen(before, after)
     tx.guard_rule(
       "only a lead changes linen that's away",
       may_relabel_away,
       message: "This linen is away on a delivery, so only the shift lead can change its customer, kind or weight. Ask them to make this change.",
     )
+
+    proved require if not tx.skips_proof and may_relabel_away and not is_lead and was_sound {
+      meaning.away_linen_stays(before, after)
+    }
   }
 }
 
@@ -263,13 +282,13 @@ fn has_same_linen(before: State, after: State, load: Int) -> Bool {
 }
 
 fn sends_ready_loads(before: State, after: State) -> Bool {
-  var sent = List<Int>()
-  _ = after.sendings.all_changes(before.sendings, (key, was, _) => {
-    if was is none { sent.push(key.0) }
-    true
-  })
+  claim if result and meaning.is_sound(before) and after.sendings.has_same_origin(before.sendings) {
+    meaning.sends_only_ready_loads(before, after)
+  }
 
-  sent.is_empty() or sending.ready_among(before, sent) == sent
+  sent = after.sendings.all_by(it => it.delivery).after(before.deliveries.size()).keys()
+  ready = Set.of(sending.ready_among(before, sent.map(key => key.0)))
+  after.sendings.all_changes(before.sendings, (key, was, _) => was is not none or ready.has(key.0))
 }
 
 fn leaves_away_loads(before: State, after: State) -> Bool {
@@ -282,7 +301,86 @@ fn leaves_away_loads(before: State, after: State) -> Bool {
 }
 
 fn keeps_away_linen(before: State, after: State) -> Bool {
-  after.loads.all_changes(before.loads, (number, _, _) => {
-    before.away_on(before.latest_trip_of(number)) is none or has_same_linen(before, after, number)
+  spec is_fair = meaning.is_sound(before)
+    and meaning.has_sound_deliveries(before)
+    and meaning.keeps_rewashes(before.loads, after.loads)
+    and after.loads.has_same_origin(before.loads)
+  claim if is_fair and result { meaning.away_linen_stays(before, after) }
+
+  is_kept = changed_loads(before, after).all(number => is_same_if_away(before, after, number))
+  prove every number: Int {
+    if is_fair and is_kept and before.loads.row(number) != after.loads.row(number) {
+      stays_if_away(before, after, number)
+    }
+  }
+
+  prove every load: Int {
+    if is_fair and is_kept and meaning.is_away(before.sendings, load) {
+      meaning.keeps_its_linen(before.loads, after.loads, load)
+    }
+  } by {
+    if is_fair and is_kept and meaning.is_away(before.sendings, load) {
+      first = meaning.first_wash(before.loads, load)
+      meaning.a_first_wash_has_its_own_linen(before, load)
+      meaning.linen_follows_its_first_wash(before, after, load)
+      prove meaning.first_wash(before.loads, first) == first
+      prove meaning.keeps_its_linen(before.loads, after.loads, first)
+    }
+  }
+
+  is_kept
+}
+
+fn changed_loads(before: State, after: State) -> Set<Int> {
+  claim if after.loads.has_same_origin(before.loads) {
+    every number: Int {
+      result.has(number) or before.loads.row(number) == after.loads.row(number)
+    }
+  }
+
+  var numbers = Set<Int>()
+  _ = after.loads.all_changes(before.loads, (number, _, _) => {
+    _ = numbers.add(number)
+    true
   })
+
+  // A proof doesn't know which rows a closure is called on, so this checks that.
+  if not after.loads.all_changes(before.loads, (number, _, _) => numbers.has(number)) {
+    panic("a changed load was left out")
+  }
+
+  numbers
+}
+
+// A load keeps its linen if that's away, on whichever trip.
+spec fn stays_if_away(before: State, after: State, number: Int) -> Bool {
+  opaque
+  if meaning.is_sound(before)
+      and meaning.has_sound_deliveries(before)
+      and meaning.has_linen(before.loads, number) {
+    every trip: Int {
+      if meaning.is_away(before.sendings, trip)
+          and meaning.first_wash(before.loads, trip) == meaning.first_wash(before.loads, number) {
+        meaning.keeps_its_linen(before.loads, after.loads, number)
+      }
+    }
+  }
+}
+
+fn is_same_if_away(before: State, after: State, number: Int) -> Bool {
+  claim if result { stays_if_away(before, after, number) }
+
+  latest = before.latest_trip_of(number)
+  prove every trip: Int {
+    if meaning.is_sound(before)
+        and meaning.has_linen(before.loads, number)
+        and meaning.is_latest_trip(before.loads, trip)
+        and meaning.first_wash(before.loads, trip) == meaning.first_wash(before.loads, number) {
+      trip == latest
+    }
+  } by {
+    meaning.linen_has_one_latest_trip(before, trip, latest)
+  }
+
+  before.away_on(latest) is none or has_same_linen(before, after, number)
 }

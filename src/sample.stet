@@ -7,7 +7,7 @@ import ../share/fault { Fault }
 import ../share/linen { Customer, Kilos, Linen, LinenKind }
 import ../share/span { Span }
 import ./access
-import ./meaning { Loads, has_linen, latest_verdict }
+import ./meaning { Loads, has_linen, has_sound_deliveries, is_sound, latest_verdict }
 import ./records { Stamp }
 import ./sending { Tick }
 import ./standing { Clearance, Facts }
@@ -61,13 +61,39 @@ spec fn suits_its_number(number: Int, contents: Contents) -> Bool {
   }
 }
 
+// Every load and every shift is in `writer`'s name.
+spec fn is_log_of(db: State, writer: Str) -> Bool {
+  (every number: Int {
+    if db.loads.row(number) is some(load) { load.is_all_by(writer) }
+  })
+    and every number: Int {
+      if db.shifts.row(number) is some(shift) { shift.started.by == writer }
+    }
+}
+
+// Any fault or decision that has changed is new, and is in `writer`'s name.
+spec fn only_adds_as(before: State, after: State, writer: Str) -> Bool {
+  (every number: Int {
+    after.faults.row(number) == before.faults.row(number)
+      or (before.faults.row(number) is none
+        and after.faults.row(number) is some(report)
+        and report.is_all_by(writer))
+  })
+    and every key: (Int, Int) {
+      after.decisions.row(key) == before.decisions.row(key)
+        or (before.decisions.row(key) is none and after.decisions.row(key)?.stamp.by == writer)
+    }
+}
+
 // A load goes in about every three minutes.
 fn add_loads(edit db: State, start: Stamp) {
   proved require db.loads.size() == 0
   claim suits_the_orders(db.loads, load_count)
+  claim if is_log_of(old db, start.by) { is_log_of(db, start.by) }
 
   for number in 1..load_count + 1 {
     invariant suits_the_orders(db.loads, number - 1)
+    invariant if is_log_of(old db, start.by) { is_log_of(db, start.by) }
 
     stamp = later(start, 3m * (number - 1) + 1s * (5 + number * 17 % 40))
     _ = db.add_load(Entry { at: stamp.at, contents: contents_of(number) }, stamp)
@@ -93,6 +119,7 @@ fn contents_of(number: Int) -> Contents {
 fn add_slips(edit db: State, start: Stamp) {
   proved require suits_the_orders(db.loads, load_count)
   claim if succeeds { suits_the_orders(db.loads, load_count + 1) }
+  claim if succeeds and is_log_of(old db, start.by) { is_log_of(db, start.by) }
 
   var misread = db.load(51)
   if misread.facts.contents.own_linen() is some(was) {
@@ -109,6 +136,8 @@ fn add_slips(edit db: State, start: Stamp) {
 
 // This touches loads 7 to 9.
 fn add_cold_wash(edit db: State, start: Stamp) {
+  claim if is_log_of(old db, start.by) { is_log_of(db, start.by) }
+  claim only_adds_as(old db, db, start.by)
   claim every number: Int {
     (latest_verdict(db.decisions, number) is some(:rewash))
       == (number is 8 | 9
@@ -129,12 +158,19 @@ fn add_cold_wash(edit db: State, start: Stamp) {
   })
 
   for number in [8, 9] {
+    invariant only_adds_as(old db, db, start.by)
+
     db.add_decision(number, Decision { verdict: :rewash, note: "Not disinfected", stamp })
   }
 }
 
 // The last one leaves a minute before the dry pump is found.
 fn add_deliveries(edit db: State, start: Stamp) {
+  claim if succeeds { sending.only_adds_deliveries(old db, db, start.by) }
+  claim if succeeds and is_sound(old db) and has_sound_deliveries(old db) {
+    has_sound_deliveries(db)
+  }
+
   send(edit db, [1, 2, 13, 14, 15, 16], "Morning van", later(start, 90m))
   send(edit db, [3, 4, 10, 17, 18, 24], "", later(start, 110m))
   send(edit db, [11, 12, 25, 26, 39, 40], "Collected by the spa", later(start, 154m))
@@ -148,6 +184,9 @@ fn send(edit db: State, numbers: [Int], note: Note, stamp: Stamp) {
 
 // This touches loads 38 to 45, of which the last three are still in the tunnel.
 fn add_dry_pump(edit db: State, start: Stamp) {
+  claim if is_log_of(old db, start.by) { is_log_of(db, start.by) }
+  claim only_adds_as(old db, db, start.by)
+
   during = Span { start: start.at + 119m, end: start.at + 140m }
   report = Fault { compartment: 3, kind: :dosing, description: "Detergent pump ran dry", during }
   _ = db.add_fault(report, later(start, 155m))

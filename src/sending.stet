@@ -4,6 +4,7 @@ import server/backend { Tx }
 import ../share/fault { Remark }
 import ../share/linen { Linen, customer_key }
 import ./access
+import ./meaning { Loads }
 import ./records { Stamp }
 import ./state { Delivery, Note, Return, Sending, State }
 import ./survey { Survey }
@@ -12,23 +13,86 @@ import ./timeline
 // A load as the sender saw it when they ticked it.
 pub data Tick { key number: Int, linen: Linen }
 
+// Whether these are the latest trips of just the linen that's in the tunnel.
+spec fn lists_linen_inside(inside: [Int], loads: Loads) -> Bool {
+  opaque
+  every load: Int {
+    if meaning.is_latest_trip(loads, load) {
+      inside.has(load) == meaning.is_linen_inside(loads, load)
+    }
+  }
+}
+
 // The latest trip of all the linen that's in the tunnel. Those are the loads inside, unless an
 // earlier build let a rewash go in before its load was out.
 fn linen_inside(db: State) -> List<Int> {
-  timeline.inside(db).map(push => db.latest_trip_of(push.load))
+  claim if meaning.is_sound(db) { lists_linen_inside(result, db.loads) }
+
+  pushes = timeline.inside(db)
+  latest = pushes.map(push => db.latest_trip_of(push.load))
+  prove every trip: Int {
+    pushes.any(push => push.load == trip) == not meaning.is_out(db.loads, trip)
+  }
+
+  prove every push in pushes { meaning.is_logged(db.loads, push) }
+  prove every other in latest {
+    db.loads.row(other) is some(row)
+      and row.strike is none
+      and not meaning.went_in_again(db.loads, other)
+  }
+
+  prove every load: Int {
+    every other in latest {
+      if meaning.is_sound(db)
+          and meaning.is_latest_trip(db.loads, load)
+          and meaning.first_wash(db.loads, load) == meaning.first_wash(db.loads, other) {
+        load == other
+      }
+    }
+  } by {
+    meaning.a_first_wash_has_its_own_linen(db, load)
+    meaning.linen_has_one_latest_trip(db, load, other)
+  }
+
+  latest
 }
 
 // A load that's away, though this log has its linen in the tunnel.
 pub fn away_inside(db: State) -> Int? {
+  claim if meaning.is_sound(db) and meaning.has_sound_deliveries(db) {
+    if result is some(load) {
+      meaning.is_away(db.sendings, load) and meaning.is_linen_inside(db.loads, load)
+    } else {
+      meaning.no_away_linen_is_inside(db)
+    }
+  }
+
   linen_inside(db).first_where(number => db.away_on(number) is not none)
 }
 
 // Those of these loads that are ready to be sent, in the same order.
 pub fn ready_among(db: State, numbers: [Int]) -> List<Int> {
+  claim if meaning.is_sound(db) {
+    every load: Int {
+      result.has(load) == (numbers.has(load) and meaning.is_ready(db, load))
+    }
+  }
+
   (known, inside) = (Survey(db), linen_inside(db))
-  numbers.filter(number => {
-    db.away_on(number) is none and known.finds_fit(db, number) and not inside.has(number)
-  })
+  var ready = List<Int>()
+  for number in numbers {
+    if is_ready(db, known, inside, number) { ready.push(number) }
+  }
+
+  ready
+}
+
+fn is_ready(db: State, known: Survey, inside: [Int], number: Int) -> Bool {
+  proved require known.is_of(db.loads, db.faults)
+  proved require if meaning.is_sound(db) { lists_linen_inside(inside, db.loads) }
+  claim if meaning.is_sound(db) { result == meaning.is_ready(db, number) }
+
+  db.away_on(number) is none and known.finds_fit(db, number) and not inside.has(number)
 }
 
 // Sends all of these loads, or none of them. Returns the delivery's number.
@@ -36,7 +100,47 @@ export mutation send(edit db: State, edit tx: Tx, ticks: List<Tick>, note: Note)
   add_delivery(edit db, ticks, note, access.permit(tx, :deliver))
 }
 
+// Nothing has changed, but for new deliveries in `sender`'s name.
+pub spec fn only_adds_deliveries(before: State, after: State, sender: Str) -> Bool {
+  identical(after, State { ..before, deliveries: after.deliveries, sendings: after.sendings })
+    and (every number: Int {
+      after.deliveries.row(number) == before.deliveries.row(number)
+        or (before.deliveries.row(number) is none
+          and after.deliveries.row(number)?.stamp.by == sender)
+    })
+    and every key: (Int, Int) {
+      after.sendings.row(key) == before.sendings.row(key)
+        or (before.sendings.row(key) is none
+          and after.sendings.row(key)?.return_made is none
+          and before.deliveries.row(key.1) is none
+          and after.deliveries.row(key.1) is not none)
+    }
+}
+
 pub fn add_delivery(edit db: State, ticks: [Tick], note: Note, stamp: Stamp) -> Int {
+  claim if succeeds and meaning.is_sound(old db) { meaning.sends_only_ready_loads(old db, db) }
+  claim if succeeds and meaning.is_sound(old db) and meaning.has_sound_deliveries(old db) {
+    meaning.has_sound_deliveries(db)
+  }
+
+  // The delivery has each load that was ticked, with its linen as it stands and as it was ticked.
+  claim if succeeds {
+    every tick in ticks {
+      db.sendings.row((tick.number, result)) is some(sent)
+        and sent.return_made is none
+        and sent.linen == meaning.linen_of(db.loads, tick.number)
+        and meaning.is_same_customer(sent.linen, tick.linen)
+        and (sent.linen.kind, sent.linen.weight) == (tick.linen.kind, tick.linen.weight)
+    }
+  }
+
+  claim if succeeds { only_adds_deliveries(old db, db, stamp.by) }
+
+  // It sends no other load.
+  claim every key: (Int, Int) {
+    ticks.any(tick => tick.number == key.0) or db.sendings.row(key) == (old db.sendings).row(key)
+  }
+
   check_ticks(db, ticks)
   delivery = db.deliveries.size() + 1
   customer = sent_linen(db, ticks[0]).customer
@@ -50,10 +154,18 @@ pub fn add_delivery(edit db: State, ticks: [Tick], note: Note, stamp: Stamp) -> 
 }
 
 fn check_ticks(db: State, ticks: [Tick]) {
+  claim if succeeds { ticks.size > 0 }
+  claim if succeeds and meaning.is_sound(db) {
+    every tick in ticks { meaning.is_ready(db, tick.number) }
+  }
+
   first = ticks.first() else fail calls.invalid("Tick at least one load.")
-  ready = Set.of(ready_among(db, ticks.map(tick => tick.number)))
+  (known, inside) = (Survey(db), linen_inside(db))
   for tick in ticks {
-    if not ready.has(tick.number) { fail refusal(tick.number, why_not_ready(db, tick.number)) }
+    if not is_ready(db, known, inside, tick.number) {
+      fail refusal(tick.number, why_not_ready(db, tick.number))
+    }
+
     if customer_key(tick.linen.customer) != customer_key(first.linen.customer) {
       fail refusal(tick.number, "is for another customer than load {first.number}")
     }

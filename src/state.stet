@@ -151,13 +151,37 @@ pub fn State.rewashed_as(self, number: Int) -> Int? {
 
 // The number under which a load's linen last went in, which is its own unless it was rewashed.
 pub fn State.latest_trip_of(self, number: Int) -> Int {
+  claim not meaning.went_in_again(@loads, result)
+  claim result == number or meaning.has_linen(@loads, result)
+  claim if meaning.is_sound(self) {
+    meaning.first_wash(@loads, result) == meaning.first_wash(@loads, number)
+      and meaning.has_linen(@loads, result) == meaning.has_linen(@loads, number)
+  }
+
   var latest = number
-  while @rewashed_as(latest) is some(again) { latest = again }
+  while @rewashed_as(latest) is some(again) {
+    invariant latest == number or meaning.has_linen(@loads, latest)
+    invariant if meaning.is_sound(self) {
+      meaning.first_wash(@loads, latest) == meaning.first_wash(@loads, number)
+        and meaning.has_linen(@loads, latest) == meaning.has_linen(@loads, number)
+    }
+
+    latest = again
+  }
+
   latest
 }
 
 // The delivery that a load is away on, if any.
-pub fn State.away_on(self, load: Int) -> Int? { @sendings.find(it => it.away, load)?.0.1 }
+pub fn State.away_on(self, load: Int) -> Int? {
+  claim every delivery: Int {
+    (result == delivery) == meaning.is_away_on(@sendings, load, delivery)
+  }
+
+  claim (result is not none) == meaning.is_away(@sendings, load)
+
+  @sendings.find(it => it.away, load)?.0.1
+}
 
 pub fn State.fault(self, number: Int) -> Record<Fault> {
   @faults.get(number) else fail calls.not_found("There's no fault {number}.")

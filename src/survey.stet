@@ -29,6 +29,15 @@ pub spec fn Load.has_true_holds(self, db: State) -> Bool {
     and every cause: Cause { @holds.has(cause) == is_held_by(db, @number, cause) }
 }
 
+// Whether this says what the log does about the load's delivery, and whether it has to come back.
+pub spec fn Load.has_true_recall(self, db: State) -> Bool {
+  opaque
+  (@away_on is not none and @status is :held | :to_rewash) == meaning.is_to_recall(db, @number)
+    and every delivery: Int {
+      (@away_on == delivery) == meaning.is_away_on(db.sendings, @number, delivery)
+    }
+}
+
 // What it takes to describe any load, gathered once for a whole query.
 pub type Survey {
   pub readonly inside: List<Push>,
@@ -159,6 +168,11 @@ fn Survey.finds_held(self, db: State, number: Int) -> Bool {
 // Whether a load is Washed or Released.
 pub fn Survey.finds_fit(self, db: State, number: Int) -> Bool {
   proved require @is_of(db.loads, db.faults)
+  claim result
+    == (has_linen(db.loads, number)
+      and meaning.is_out(db.loads, number)
+      and not is_held(db, number)
+      and not meaning.is_ordered_rewashed(db, number))
 
   @standing_of(db, number)?.status() is some(:washed | :released)
 }
@@ -208,6 +222,7 @@ pub fn Survey.load(self, db: State, number: Int) -> Load {
     }
   }
 
+  claim if succeeds { result.has_true_recall(db) }
   claim if succeeds { result.linen == meaning.linen_of(db.loads, number) }
   claim if succeeds and meaning.is_sound(db) and db.loads.row(number)?.strike is none {
     (result.linen is not none) == has_linen(db.loads, number)
@@ -252,6 +267,10 @@ pub fn Survey.linen_in(self, db: State, compartment: Compartment, during: Span) 
       result.any(load => load.number == number)
         == (has_linen(db.loads, number) and meaning.sat_in(db.loads, number, compartment, during))
     }
+  }
+
+  claim if succeeds {
+    every load in result { load.has_true_recall(db) }
   }
 
   touched(db, compartment, during)

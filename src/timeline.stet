@@ -39,6 +39,15 @@ pub fn starting_with(db: State, first: Push) -> List<Push> {
   following.limit(compartment_count + 1).map(row => Push { at: row.walk_key().0, load: row.key() })
 }
 
+// The numbers of all the loads that aren't struck out.
+pub fn newest_first(loads: Loads) -> List<Int> {
+  claim every load: Int {
+    if loads.row(load) is some(record) and record.strike is none { result.has(load) }
+  }
+
+  loads.all_by(it => it.order).reversed().keys()
+}
+
 // Whether a load had left the tunnel before another went in.
 pub fn was_out_before(db: State, load: Int, other: Int) -> Bool {
   claim result == meaning.was_out_before(db.loads, load, other)

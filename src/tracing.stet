@@ -38,6 +38,9 @@ fn Reach.of(loads: [Load]) -> Reach {
 
 fn loads_touched(db: State, known: Survey, saved: Record<Fault>) -> List<Load> {
   proved require known.is_of(db.loads, db.faults)
+  claim if succeeds {
+    every load in result { load.has_true_recall(db) }
+  }
 
   if saved.strike is not none { return [] }
   known.linen_in(db, saved.facts.compartment, saved.facts.during)
@@ -87,6 +90,14 @@ export query fault_file(db: State, number: Int) -> FaultFile {
       result.loads.any(shown => shown.number == load)
         == (meaning.has_linen(db.loads, load)
           and meaning.was_touched(db.loads, db.faults, load, cause))
+    }
+  }
+
+  // Its recalls are just those among them.
+  claim if succeeds {
+    every load: Int {
+      result.recalls.any(recall => recall.load.number == load)
+        == (result.loads.any(shown => shown.number == load) and meaning.is_to_recall(db, load))
     }
   }
 
