@@ -35,7 +35,7 @@ def linen(number):
 def time_screens(title, ready, to_recall):
     print(title)
     shelf = timed("ready/shelf", chosen="", page=1, page_size=10)
-    assert shelf["page"]["total"] == sum(stock["amount"]["loads"] for stock in shelf["stocks"]) == ready
+    assert shelf["total"] == sum(stock["amount"]["loads"] for stock in shelf["stocks"]) == ready
     assert timed("recalls/amount")["loads"] == len(timed("recalls/all")) == to_recall
     for name in ["deliveries/list", "holds/held", "board/compartments"]:
         timed(name)

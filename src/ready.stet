@@ -1,5 +1,4 @@
 // The linen that's ready to be sent. There can be years of it, so its loads go a page at a time.
-import extra/data_table { Query, ServerPage }
 import ../share/linen { Amount, Linen, customer_key }
 import ./meaning
 import ./sending
@@ -11,11 +10,14 @@ pub data ReadyLoad { number: Int, at: Moment, linen: Linen }
 // All that's ready for one customer. `id` is the key that all of their spellings share.
 pub data Stock { id: Text, customer: Text, amount: Amount }
 
-// The customers go from A to Z, and the newest load comes first.
-pub data Shelf { stocks: List<Stock>, page: ServerPage<ReadyLoad> }
+// The customers go from A to Z, and the newest load comes first. `loads` is a page, out of `total`.
+pub data Shelf { stocks: List<Stock>, loads: List<ReadyLoad>, total: Int }
+
+pub type PageNumber = Int where it >= 1
+pub type PageSize = Int where 1 <= it <= 1000
 
 // The page has the loads of the stock whose id is `chosen`, or everyone's if that's "".
-export query shelf(db: State, chosen: Text, page: Int, page_size: Int) -> Shelf {
+export query shelf(db: State, chosen: Text, page: PageNumber, page_size: PageSize) -> Shelf {
   var stocks = Map<Text, Stock>(), shown = List<Int>()
   var ids = Map<Text, Text>()  // by spelling, since a key is slow to work out
   for number in ready_numbers(db) {
@@ -28,17 +30,16 @@ export query shelf(db: State, chosen: Text, page: Int, page_size: Int) -> Shelf 
     if chosen == "" or id == chosen { shown.push(number) }
   }
 
-  ServerPage { rows, total, query } = Query { page, page_size }.page_of(shown)
-  loads = rows.map(number => ReadyLoad {
-    number,
-    at: db.load(number).facts.at,
-    linen: linen_of(db, number),
-  })
+  loads = page_of(shown, page, page_size)
+    .map(number => ReadyLoad { number, at: db.load(number).facts.at, linen: linen_of(db, number) })
 
-  Shelf {
-    stocks: stocks.values().sorted_by(stock => stock.id),
-    page: ServerPage { rows: loads, total, query },
-  }
+  Shelf { stocks: stocks.values().sorted_by(stock => stock.id), loads, total: shown.size }
+}
+
+// Pages count from 1. The list shrinks as loads are sent, so one that's past its end is the last.
+fn page_of(numbers: [Int], page: PageNumber, size: PageSize) -> List<Int> {
+  start = min(page - 1, max(0, numbers.size - 1) / size) * size
+  numbers[start..min(start + size, numbers.size)]
 }
 
 // The newest comes first.

@@ -96,13 +96,14 @@ test "every ready load and every delivery can be reached, and ticks last from pa
   })
 }
 
-test "the list of ready loads answers whatever page is asked for" {
+test "the list of ready loads has a page to show, whatever the address asks for" {
   play(() => {
-    lena = run_two_customers()
+    tab = run_two_customers().open_tab("/deliveries?page=2&page_size=3")
+    expect listed(tab) == ["#5", "#4", "#3"]
     for page in [Int.min_value(), 0, 9, Int.max_value()] {
-      for size in [Int.min_value(), 0, 3, Int.max_value()] {
-        found = lena.send(Server.ready.shelf("", page, size)).page
-        expect found.total == 8 and not found.rows.is_empty()
+      for size in [Int.min_value(), 0, 4, Int.max_value()] {
+        tab.visit("/deliveries?page={page}&page_size={size}")
+        expect listed(tab).size == if size == 4 { 4 } else { 8 }
       }
     }
   })

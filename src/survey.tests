@@ -700,7 +700,7 @@ fn amount_of(some_linen: [Linen]) -> Amount {
 fn expect_same_shelf(db: State, model: Model, run: Replay) {
   loads = model.show(run, model.loads.filter(load => model.is_ready(run, load))).reversed()
   shelf = ready.shelf(db, "", 1, 1000)
-  expect shelf.page.rows.map(it => (it.number, it.at, some(it.linen)))
+  expect shelf.loads.map(it => (it.number, it.at, some(it.linen)))
     == loads.map(it => (it.number, it.at, it.linen))
   expect shelf.stocks.map(stock => stock.customer)
     == customers
@@ -709,7 +709,7 @@ fn expect_same_shelf(db: State, model: Model, run: Replay) {
   for stock in shelf.stocks {
     theirs = loads.filter(load => load.linen?.customer == stock.customer)
     expect stock.amount == amount_of(theirs.filter_map(load => load.linen))
-    expect ready.shelf(db, stock.id, 1, 1000).page.rows.map(it => it.number)
+    expect ready.shelf(db, stock.id, 1, 1000).loads.map(it => it.number)
       == theirs.map(it => it.number)
   }
 }

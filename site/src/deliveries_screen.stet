@@ -4,7 +4,7 @@ import extra/data_table { Query, column }
 import ../../share/linen { Kilos }
 import ../../src/account
 import ../../src/deliveries { Docket }
-import ../../src/ready { Stock }
+import ../../src/ready { PageNumber, PageSize, Stock }
 import ./history_list { Signed }
 import ./layout { Shell }
 import ./ready_table { ReadyTable }
@@ -12,8 +12,8 @@ import ./words
 
 view DeliveriesScreen(
   edit customer: Text = "",
-  edit page: Int = 1,
-  edit page_size: Int = 10,
+  edit page: PageNumber = 1,
+  edit page_size: PageSize = 10,
   before: Text? = none,
 ) at "/deliveries" in Shell {
   live me = await Server.account.me()
@@ -39,7 +39,8 @@ view DeliveriesScreen(
       </div>
       <div class="stack">
         <ReadyTable
-          found={@shelf.page}
+          loads={@shelf.loads}
+          total={@shelf.total}
           query={Query { page: @page, page_size: @page_size }}
           may_deliver={@me.duties.has(:deliver)}
           on.query={(@page, @page_size) = (value.page, value.page_size)}

@@ -1,7 +1,7 @@
 // A page of the loads that are ready, from which someone ticks one customer's to send.
 import fields
 import icons { Icon }
-import extra/data_table { Query, ServerPage, column }
+import extra/data_table { Query, column }
 import widgets/dialog { AlertDialog }
 import widgets/toasts
 import ../../share/linen { Amount, Kilos, Linen, customer_key }
@@ -20,7 +20,8 @@ fn Row.of(load: ReadyLoad) -> Row {
 }
 
 pub view ReadyTable(
-  found: ServerPage<ReadyLoad>,
+  loads: List<ReadyLoad>,
+  total: Int,
   query: Query,
   may_deliver: Bool,
   on.query: Query,
@@ -38,12 +39,11 @@ pub view ReadyTable(
     column("weight", "kg", sortable: false),
   ]
   live table = data_table.table(
-    found.rows.map(Row.of),
+    loads.map(Row.of),
     row => "{row.number}",
     @columns,
     query,
-    server_total: found.total,
-    is_loading: found.query != query,
+    server_total: total,
     on.query: on.query(value),
   )
 
@@ -100,7 +100,7 @@ pub view ReadyTable(
       }
     }
   </data_table.Table>
-  if found.total > 0 { <data_table.Footer table={@table} label="Pages of loads"/> }
+  if total > 0 { <data_table.Footer table={@table} label="Pages of loads"/> }
   if @is_sending {
     <SendDialog
       ticks={@ticks}
