@@ -11,6 +11,7 @@ import ./load_corrections { details_of, strike }
 import ./loads { towels }
 import ./main { play }
 import ./people { engineer, invited, lead, operator }
+import ./ready
 import ./reset
 import ./rewashing
 import ./sample
@@ -49,6 +50,7 @@ test "only a lead can tell what someone's email address is" with scenarios {
       // The log has six faults.
       for fault in 1..=7 { _ = outsider.post_call(Server.holds.reports([fault])) }
       try_previews(outsider)
+      try_shelves(outsider)
     }
   })
 }
@@ -86,6 +88,14 @@ fn try_previews(outsider: TestClient) {
         )
       }
     }
+  }
+}
+
+// So has the list of ready loads. These reach all of it, its last page, and one customer's part.
+fn try_shelves(outsider: TestClient) {
+  for chosen in ["", "alder", "oakfield care home", "ann@example.com"] {
+    _ = outsider.post_call(Server.ready.shelf(chosen, 1, 1000))
+    _ = outsider.post_call(Server.ready.shelf(chosen, 1000, 1))
   }
 }
 
