@@ -59,7 +59,7 @@ src/survey.tests plays made-up shifts through the mutations and through a plain 
 - src/tunnel.stet says where each load was, src/standing.stet when one is held, and src/totals.stet adds up the weights. src/proofs/ has the lemmas.
 - src/sending.stet sends loads and marks them returned. src/ready.stet, src/deliveries.stet and src/recalls.stet list what's ready, what has gone and what has to come back.
 - No position, hold or recall is saved. src/survey.stet works them out for each query, which is why a backdated fault takes effect at once. The cost grows with the number of faults, releases and rewashes. With 100,000 loads, 1,000 faults, 10,000 releases and 2,000 rewashes, the list of holds took about 55 ms, an operator's correction about 120 ms, and previewing a fault that touched every load about 600 ms.
-- The ready loads and the deliveries reach the page a few at a time. With 20,000 loads ready or away, the Deliveries screen's queries took about 40 ms. If a fault holds all 20,000, the recalls take about 350 ms, as they're sent whole, like the holds. slow/many_loads.py measures those.
+- The ready loads and the deliveries reach the page a few at a time. With 20,000 loads ready or away, the Deliveries screen's queries took 40 to 80 ms. If a fault holds all 20,000, the recalls take about half a second, as they're sent whole, like the holds. slow/many_loads.py measures those.
 - site/src/ is the page, and share/ has the types that both sides use.
 
 The page uses Stet's look, data table, dialogs, toasts, menus, combobox, avatars and icons. It leaves out tabs, since each screen has its own address, and tooltips and shortcuts, since they don't help on a touch screen by the washer. The ready loads have their own tick boxes, since the table's selection forgets a row that leaves the list, and the rest of a delivery would then go without it. The strip is drawn by hand, as no part is like it.
