@@ -1,7 +1,7 @@
 # Notes
 
 ## Open questions
-There are none.
+- Should an operator be able to tick "Wash it again"? Operators mark loads returned, but SPEC.md says that only the lead may order a rewash, so only the lead has the box and the button. An operator's return leaves a stained load ready unless the lead has ordered its rewash, so their dialog says to ask the lead first.
 
 ## Rules that always hold
 Who may do what:
@@ -9,7 +9,7 @@ Who may do what:
 - Everyone who is signed in sees the same tunnel, log, holds, deliveries, recalls and totals. Only a lead sees people's email addresses.
 - Only operators and leads record or correct loads, send them, or mark them returned.
 - Only engineers and leads record or correct faults.
-- Only a lead releases a load, orders a rewash, hands over a shift, loads the sample or manages people.
+- Only a lead releases a load, orders a rewash, hands over a shift, loads the sample or manages people. "Wash it again" is such an order, so anyone else's return that would make one is refused whole.
 - Only the lead changes the customer, kind or weight of linen that's held, waiting for a rewash or away, on whichever trip. An operator is told to ask the lead, and can still respell the same customer.
 - Only the lead moves a rewash to before it was ordered, since an order is sometimes spoken first and logged later.
 - Nobody writes in someone else's name.
@@ -35,12 +35,13 @@ Customers and weights:
 - Rewashing never counts a customer's weight twice.
 
 Deliveries and recalls:
-- Linen is sent only when it's out of the tunnel, isn't held, and isn't waiting for a rewash.
+- Linen is sent only when it's out of the tunnel, isn't held, and isn't waiting for a rewash. Linen that's waiting is never ready, under any of its numbers.
 - Linen is never away on two deliveries at once, or both away and in the tunnel. So an away load can't go back in, and any change that would put it back in the tunnel is refused, even the lead's. The refusal names that load.
 - Nobody strikes out an away load.
 - A delivery is saved whole or not at all, and is never changed or erased. Nor is a return.
+- A return and the rewash that's ticked with it are both saved, or neither is.
 - The recalls are exactly the away loads that are held or waiting for a rewash, whatever made them so.
-- Sending or returning changes no load's status, and no weight but "Sent". So a return ends a recall, but never a hold or an order.
+- Sending, or a return that isn't ticked "Wash it again", changes no load's status, and no weight but "Sent". So such a return ends a recall, but never a hold or an order.
 
 ## Other rules that a user would notice
 - The tunnel has 12 compartments, and a load weighs from 0.1 to 100 kg.
@@ -55,8 +56,10 @@ Deliveries and recalls:
 - A release lapses if its fault's compartment, kind or wording differs from what the lead was shown, or it starts earlier or ends later. It outlasts a shorter fault, "It's fixed now", a load's corrected weight or time, and another way of writing the same customer. A rewash's release lapses with its first wash's customer or kind of linen.
 - A fault is compared with the load's latest release from it, so putting those facts back lifts the hold, which only the lead may do. A release lasts through a later one from another fault, even if its own fault doesn't touch the load just then.
 - An order to rewash clears a load of every fault. It can go back in once it's out and isn't away, and gets a new number, under which it can be held again.
+- "Wash it again" on a load's screen orders a rewash with a reason, and needs no fault. It's refused just if the load isn't Washed or Released when it's confirmed. An away load stays away, and is then to recall.
+- A return's "Wash it again" box starts unticked. Ticking it also orders a rewash, with the return's name, time and reason, even if the load is held. A load that's already waiting is just returned.
 - A load is out once 12 more have gone in, so its rewash can't be the one that pushes it out. An order's time is exact, so an operator can't move a rewash to 10:00 if it was ordered at 10:00:30.
-- The lead can take back a decision until the rewash has gone in. Every fault that touched the load then holds it, even one from an earlier release. A load can't be struck out while it has an order to rewash.
+- The lead can take back a decision until the rewash has gone in. Every fault that touched the load then holds it, even one from an earlier release, and if none did, it's Washed. A return stays saved when its rewash is taken back. A load can't be struck out while it has an order to rewash.
 - A decision on several loads is saved for all of them or none, and for none if one has changed since the lead chose it, or a fault has changed in a way that would make a release lapse. Its dialog shows each fault's wording and times.
 - The lead ends a shift by starting the next. If nobody has after 24 hours, the next load or fault does. A load from the very instant of a handover is in the new shift, and one from before the first shift is in that. A missed load goes in the shift that its time is in, even if it's the entry that starts the next.
 - A fault is in the log of each shift that it overlaps, and of the one that recorded it, but of none that began after it was struck out.
@@ -70,6 +73,8 @@ Deliveries and recalls:
 - A ticked load stays ticked, as it was, until it's sent or unticked, even if it leaves the list.
 - A delivery shows its customer, kinds and weights as they were sent, whatever is corrected later. So do the recalls and the board's warning of them. Recalls go by that customer from A to Z, and then by delivery.
 - A fault's recalls are those among the loads that it touched, even if it's another fault that holds one. Its preview counts the loads that it touches and that are away, and says nothing of that if none is. Neither follows a load to its rewash.
+- Each row of the recalls, on a fault's screen too, has a button that marks its load returned.
+- On a tablet that's 768 pixels wide, the ready loads, the holds, the recalls and a delivery's loads have one row for each load, under one line of headings.
 - "Sent" is how much of a shift's or a fault's linen is away now, on whichever trip, by its details as corrected. It adds nothing to the total.
 - A new load takes its customer's latest spelling from the last 1,000 loads. A correction is saved as it's typed, so capitals can be put right. Each load shows its own spelling, and a list of customers shows that of the first load it covers.
 - The sample can only go into an empty log, is in the lead's name, and can't be removed.
