@@ -46,6 +46,7 @@ test "only a lead can tell what someone's email address is" with scenarios {
         Server.holds.decide(Seen.of(Review { cases: [], faults: Map() }), :release, "")
       )
       _ = outsider.post_call(Server.rewashing.feed(1))
+      _ = outsider.post_call(Server.rewashing.order(5, "Stained"))
 
       // The log has six faults.
       for fault in 1..=7 { _ = outsider.post_call(Server.holds.reports([fault])) }
@@ -126,7 +127,7 @@ fn set_up_crew(name: Str) -> Customer {
     staff: [lena],
     staff_only: [
       "/_calls/people/*", "/_calls/holds/decide", "/_calls/holds/take_back",
-      "/_calls/shifts/hand_over", "/_calls/sample/*",
+      "/_calls/rewashing/order", "/_calls/shifts/hand_over", "/_calls/sample/*",
     ],
     refused: [
       (signed_out, "/_calls/* except {for_visitors}"),
@@ -160,6 +161,8 @@ fn send_a_load(lena: TestClient, customer: Str) {
   if load_of(lena, number).status == :held { decide_on(lena, [number], :release) }
   return_from(lena, number, deliver(lena, [number]))
   _ = deliver(lena, [number])
+  lena.send(Server.rewashing.order(number, "Stained"))
+  take_back_decision(lena, number)
 }
 
 fn make_corrections(lena: TestClient) {

@@ -1,10 +1,11 @@
 // Sending linen round again, once the lead has ordered it.
 import calls
 import server/backend { Tx }
+import ../share/fault { Remark }
 import ../share/roles
 import ./access
 import ./meaning { is_waiting }
-import ./state { Entry, State }
+import ./state { Decision, Entry, State }
 import ./survey { Load, Survey }
 import ./timeline
 import ./tunnel
@@ -39,6 +40,17 @@ pub fn waiting_numbers(db: State) -> List<Int> {
   }
 
   numbers
+}
+
+// For a stain, which needs no fault. A held load is for `holds.decide`, where the lead reads what
+// holds it.
+export mutation order(edit db: State, edit tx: Tx, number: Int, reason: Remark) {
+  stamp = access.permit(tx, :decide)
+  if not Survey(db).finds_fit(db, number) {
+    fail calls.invalid("Load {number} is no longer Washed or Released, so nothing was saved.")
+  }
+
+  db.add_decision(number, Decision { verdict: :rewash, note: reason, stamp })
 }
 
 // Records that a load has gone in again, and returns the number that it has this time.

@@ -1,4 +1,4 @@
-// The lead's two buttons, and the dialog that says just what they're about to do.
+// The lead's buttons, and the dialogs that say just what they're about to do.
 import calls { Seen }
 import icons { Icon }
 import locale
@@ -6,6 +6,7 @@ import widgets/dialog { AlertDialog }
 import widgets/toasts
 import ../../share/fault { Fault }
 import ../../src/holds { Case, Choice, Review }
+import ../../src/rewashing
 import ../../src/survey { Load }
 import ./layout { Field }
 import ./words
@@ -88,4 +89,39 @@ view DecisionDialog(proposal: Proposal, on.close, on.decide) {
 
 fn faults_holding(loads: [Load]) -> List<Int> {
   Map.of(loads.flat_map(load => load.holds), cause => (cause.fault, ())).keys()
+}
+
+// For a load that nothing holds. Its dialog outlasts the button too.
+pub view WashAgainButton(load: Load) {
+  var is_open = false
+
+  if load.status is :washed | :released {
+    <button on.click={@is_open = true}><Icon name={icons.rotate_ccw}/>"Wash it again"</button>
+  }
+  if @is_open { <WashAgainDialog load={load} on.close={@is_open = false}/> }
+}
+
+view WashAgainDialog(load: Load, on.close) {
+  <AlertDialog aria-label="A rewash" on.close={on.close()}>
+    <form
+      on.submit={
+        await Server.rewashing.order(load.number, form)
+        toasts.show("Load {load.number} is waiting for a rewash.", kind: :success)
+        await on.close()
+      }
+    >
+      <h2>"Wash load {load.number} again?"</h2>
+      <p>
+        "It joins the waiting list for a rewash."
+        if load.away_on is some(delivery) {
+          " It's away on delivery {delivery}, so it will be to recall."
+        }
+      </p>
+      <Field label="Reason" name="reason" required autocomplete="off"/>
+      <footer>
+        <button type="button" on.click={on.close()}>"Cancel"</button>
+        <button class="primary">"Order the rewash"</button>
+      </footer>
+    </form>
+  </AlertDialog>
 }

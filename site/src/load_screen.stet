@@ -4,7 +4,7 @@ import ../../share/washer { zone_of }
 import ../../src/account
 import ../../src/load_file { Stop }
 import ../../src/survey { Load }
-import ./deciding { DecisionButtons }
+import ./deciding { DecisionButtons, WashAgainButton }
 import ./decision_list { DecisionList }
 import ./history_list { HistoryList }
 import ./layout { Shell }
@@ -31,6 +31,7 @@ view LoadScreen(number: Int) at "/loads/{number}" in Shell {
         }
         if @me.duties.has(:decide) {
           <DecisionButtons loads={[@load]} is_shown={@load.status == :held}/>
+          <WashAgainButton load={@load}/>
         }
       </div>
     </header>

@@ -1,0 +1,167 @@
+// Washing a load again when no fault holds it.
+import test_tabs { BrowserTab, css }
+import server/scenarios { TestClient, wait }
+import ./faults { dry_pump }
+import ./holds { decide_on, take_back_decision }
+import ./main { play }
+import ./people { engineer, invited }
+import ./races { race }
+import ./ready
+import ./recalls { recalled }
+import ./rewashing
+import ./screens { rows }
+import ./sending { load_of, record_pump_fault, send_first_three, tick }
+import ./loads
+
+with scenarios, test_tabs
+
+fn waiting(viewer: TestClient) -> List<Int> {
+  viewer.send(Server.rewashing.waiting()).map(load => load.number)
+}
+
+fn is_ready(viewer: TestClient, number: Int) -> Bool {
+  viewer.send(Server.ready.shelf("", 1, 1000)).loads.any(load => load.number == number)
+}
+
+// Washing, Washed, Held, To rewash, Total, Rewashed and Sent.
+fn harbor_kilos(viewer: TestClient) -> Text {
+  row = rows(viewer.open_tab("/"), ".totals", 8)[1]
+  row.strip_prefix("Harbor Hotel | ") else panic("Harbor Hotel comes second")
+}
+
+fn wash_again(tab: BrowserTab, reason: Str) {
+  tab.click("Wash it again")
+  tab.type("Reason", reason)
+  tab.click("Order the rewash")
+}
+
+// ## The button on a load's screen
+
+test "a rewash needs a reason, stops a delivery that was ticked, and can be taken back" {
+  play(() => {
+    (lena, ann) = send_first_three()
+    (office, floor) = (lena.open_tab("/loads/4"), ann.open_tab("/deliveries"))
+    floor.click("Tick load 4")
+    wash_again(office, each("", "  "))
+    expect load_of(ann, 4).status == :washed
+    office.type("Reason", "Rust marks")
+    office.click("Order the rewash")
+    expect office.texts(css(".decisions li > *"))
+      == ["Rewash ordered by lena, Mar 1, 10:00 AM", "Rust marks"]
+    expect waiting(ann) == [4] and not is_ready(ann, 4) and not office.is_visible("Wash it again")
+
+    floor.click("Send")
+    floor.click("Send 1 load")
+    expect floor.has_text(css("dialog"), "Load 4 is waiting for a rewash, so nothing was sent.")
+    office.click("Take back the decision")
+    office.click("Take it back")
+    expect load_of(ann, 4).status == :washed and is_ready(ann, 4) and waiting(ann).is_empty()
+  })
+}
+
+test "only a Washed or Released load has the button, and only the lead may use it" {
+  play(() => {
+    (lena, ann) = send_first_three()
+    record_pump_fault(lena)
+    decide_on(lena, [4, 5], :rewash)
+    _ = (ann.send(Server.rewashing.feed(5)), ann.send(Server.loads.record_empty()))
+
+    // These are held, waiting, rewashed, in the tunnel and an empty pocket.
+    for number in [3, 4, 5, 11, 22] {
+      expect not lena.open_tab("/loads/{number}").is_visible("Wash it again")
+      expect lena.send(Server.rewashing.order(number, "Stained")) fails e
+        and e.message == "Load {number} is no longer Washed or Released, so nothing was saved."
+    }
+
+    for member in [ann, engineer("ed")] {
+      expect not member.open_tab("/loads/6").is_visible("Wash it again")
+      expect member.send(Server.rewashing.order(6, "Stained")) fails e and e.kind is :forbidden
+    }
+
+    expect waiting(ann) == [4]
+  })
+}
+
+test "a load that's in the tunnel can't be washed again, even if it's been released" {
+  play(() => {
+    (lena, _) = send_first_three()
+    if each(false, true) {
+      _ = lena.send(Server.faults.record(dry_pump(1, "09:25", "09:25")))
+      decide_on(lena, [9], :release)
+    }
+
+    expect not lena.open_tab("/loads/9").is_visible("Wash it again")
+    expect lena.send(Server.rewashing.order(9, "Stained")) fails e and e.kind is :invalid
+    expect load_of(lena, 9).status == :washing
+  })
+}
+
+test "an away load that's to be washed again is to recall, and can't go in yet" {
+  play(() => {
+    (lena, ann) = send_first_three()
+    wash_again(lena.open_tab("/loads/1"), "The hotel phoned")
+    tab = ann.open_tab("/")
+    expect tab.texts(css(".recall")) == ["1 load to recall: 50.0 kg that has to come back"]
+    tab.click(css(".recall"))
+    expect tab.texts(css(".recalls h3")) == ["Harbor Hotel 1 load, 50.0 kg"]
+    expect rows(tab, ".recalls", 7)
+      == ["#1 | Delivery 1 | Mar 1, 10:00 AM | Towels | 50.0 | To rewash | "]
+    expect ann.send(Server.rewashing.feed(1)) fails e
+      and e.message == "Load 1 is away on delivery 1, so it can't go back in until it's returned."
+    take_back_decision(lena, 1)
+    expect recalled(ann).is_empty() and load_of(ann, 1).away_on == 1
+  })
+}
+
+test "a released load can be washed again, and is held if that's taken back" {
+  play(() => {
+    (lena, ann) = send_first_three()
+    record_pump_fault(lena)
+    decide_on(lena, [4], :release)
+    wash_again(lena.open_tab("/loads/4"), "Stained")
+    expect harbor_kilos(ann) == "– | 100.0 | 50.0 | 50.0 | 200.0 | – | 150.0"
+    take_back_decision(lena, 4)
+    expect load_of(ann, 4).status == :held
+  })
+}
+
+test "a load that's held while the lead types a reason stays held" {
+  play(() => {
+    (lena, ann) = send_first_three()
+    tab = lena.open_tab("/loads/5")
+    tab.click("Wash it again")
+    tab.type("Reason", "Stained")
+    record_pump_fault(lena)
+    wait(2s)
+    tab.click("Order the rewash")
+    expect tab.has_text(css("dialog"), "Load 5 is no longer Washed or Released")
+    expect load_of(ann, 5).status == :held and waiting(ann).is_empty()
+  })
+}
+
+test "when two leads wash a load again at once, there's one order" {
+  play(() => {
+    leads = [send_first_three().0, invited("max", :lead).0]
+    replies = race(2, i => leads[i].post_call(Server.rewashing.order(4, "Stained")))
+    expect replies.count(reply => reply.status() == 200) == 1
+    expect load_of(leads[0], 4).decisions == 1
+  })
+}
+
+test "a load that's sent as its rewash is ordered is kept back, or else is to recall" {
+  play(() => {
+    (lena, ann) = send_first_three()
+    ticks = tick(ann, [4])
+    replies = race(2, i => match i {
+      0 => ann.post_call(Server.sending.send(ticks, ""))
+      else => lena.post_call(Server.rewashing.order(4, "Stained"))
+    })
+
+    expect waiting(ann) == [4]
+    if replies[0].status() == 200 {
+      expect recalled(ann) == [4]
+    } else {
+      expect replies[0].contains("Load 4 is waiting for a rewash") and recalled(ann).is_empty()
+    }
+  })
+}
