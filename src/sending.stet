@@ -6,7 +6,7 @@ import ../share/linen { Linen, customer_key }
 import ./access
 import ./meaning { Loads }
 import ./records { Stamp }
-import ./state { Delivery, Note, Return, Sending, State }
+import ./state { Decision, Delivery, Note, Return, Sending, State }
 import ./survey { Survey }
 import ./timeline
 
@@ -203,6 +203,7 @@ export mutation mark_returned(
   load: Int,
   delivery: Int,
   reason: Remark,
+  wash_again: Bool = false,
 ) {
   stamp = access.permit(tx, :deliver)
   var sent = db.sendings.get((load, delivery))
@@ -211,6 +212,20 @@ export mutation mark_returned(
     fail calls.invalid("Load {load} has already been returned from delivery {delivery}.")
   }
 
+  if wash_again and needs_order(db, load) {
+    ordered = access.permit(tx, :decide)
+    db.add_decision(load, Decision { verdict: :rewash, note: reason, stamp: ordered })
+  }
+
   sent.return_made = Return { reason, stamp }
   db.sendings.put((load, delivery), sent)
+}
+
+// Whether an away load has yet to join the waiting list.
+fn needs_order(db: State, load: Int) -> Bool {
+  match Survey(db).load(db, load).status {
+    :washed | :released | :held => true
+    :to_rewash => false
+    :washing | :rewashed | :empty | :struck => panic("that isn't how any away load stands")
+  }
 }

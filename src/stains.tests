@@ -1,6 +1,7 @@
 // Washing a load again when no fault holds it.
 import test_tabs { BrowserTab, css }
-import server/scenarios { TestClient, wait }
+import server/scenarios { TestClient, kill, start, wait }
+import ../share/status { Status }
 import ./faults { dry_pump }
 import ./holds { decide_on, take_back_decision }
 import ./main { play }
@@ -10,8 +11,9 @@ import ./ready
 import ./recalls { recalled }
 import ./rewashing
 import ./screens { rows }
-import ./sending { load_of, record_pump_fault, send_first_three, tick }
+import ./sending { deliver, load_of, record_pump_fault, return_from, send_first_three, tick }
 import ./loads
+import ./load_file
 
 with scenarios, test_tabs
 
@@ -163,5 +165,152 @@ test "a load that's sent as its rewash is ordered is kept back, or else is to re
     } else {
       expect replies[0].contains("Load 4 is waiting for a rewash") and recalled(ann).is_empty()
     }
+  })
+}
+
+// ## The box on a return
+
+const box = css("dialog [type=checkbox]")
+
+// The dialog has to be open.
+fn return_ticked(tab: BrowserTab, reason: Str) {
+  expect tab.name_of(box) == "Wash it again" and not tab.is_checked(box)
+  tab.click(box)
+  tab.type("Reason", reason)
+  tab.click("Mark it returned")
+}
+
+test "a ticked return joins the waiting list once, whatever the network does, and outlasts a restart" {
+  play(() => {
+    (lena, ann) = send_first_three()
+    tab = lena.open_tab("/deliveries/1")
+    tab.click("Mark returned: load 2")
+    tab.set_network(each(:ok, :lost_reply(1), :repeat(5s)))
+    return_ticked(tab, "Stained")
+    wait(45s)
+    if each(false, true) {
+      kill()
+      start([])
+    }
+
+    expect waiting(ann) == [2] and not is_ready(ann, 2) and recalled(ann).is_empty()
+    expect harbor_kilos(ann) == "– | 150.0 | – | 50.0 | 200.0 | – | 100.0"
+    expect ann.open_tab("/deliveries/1").has_text(css("hgroup"), "3 loads, 150.0 kg")
+    screen = ann.open_tab("/loads/2")
+    expect screen.texts(css(".outings li > *"))[2..]
+      == ["Returned by lena, Mar 1, 10:00 AM", "Stained"]
+    expect screen.texts(css(".decisions li > *"))
+      == ["Rewash ordered by lena, Mar 1, 10:00 AM", "Stained"]
+  })
+}
+
+test "linen that comes back stained twice is weighed once" {
+  play(() => {
+    (lena, ann) = send_first_three()
+    lena.send(Server.sending.mark_returned(2, 1, "Stained", wash_again: true))
+    expect ann.send(Server.rewashing.feed(2)) == 21
+    for _ in 0..12 { _ = ann.send(Server.loads.record_empty()) }
+    expect deliver(ann, [21]) == 2
+    expect harbor_kilos(ann) == "– | 200.0 | – | – | 200.0 | 50.0 | 150.0"
+    tab = lena.open_tab("/loads/21")
+    tab.click("Mark returned")
+    return_ticked(tab, "Still stained")
+    expect ann.send(Server.rewashing.feed(21)) == 34
+    expect harbor_kilos(ann) == "50.0 | 150.0 | – | – | 200.0 | 50.0 | 100.0"
+  })
+}
+
+test "a ticked return that's refused orders nothing" {
+  play(() => {
+    (lena, ann) = send_first_three()
+    tab = lena.open_tab("/loads/2")
+    tab.click("Mark returned")
+    return_ticked(tab, each("", "  "))
+    expect load_of(ann, 2).away_on == 1 and load_of(ann, 2).status == :washed
+    return_from(ann, 2, 1)
+    wait(2s)
+    tab.type("Reason", "Stained")
+    tab.click("Mark it returned")
+    expect tab.has_text(css("dialog"), "Load 2 has already been returned from delivery 1.")
+    expect load_of(ann, 2).status == :washed and is_ready(ann, 2) and waiting(ann).is_empty()
+  })
+}
+
+test "the box starts unticked each time, and an unticked return orders nothing" {
+  play(() => {
+    (lena, ann) = send_first_three()
+    tab = lena.open_tab("/deliveries/1")
+    tab.click("Mark returned: load 2")
+    tab.click(box)
+    tab.type("Reason", "Stained")
+    if each(false, true) { tab.click("Cancel") } else { tab.reload() }
+    number = each(2, 3)
+    tab.click("Mark returned: load {number}")
+    expect not tab.is_checked(box)
+    tab.type("Reason", "Ticked by mistake")
+    tab.click("Mark it returned")
+    expect is_ready(ann, number) and waiting(ann).is_empty()
+  })
+}
+
+test "a return stays saved when its rewash is taken back, and any fault holds the load again" {
+  play(() => {
+    (lena, ann) = send_first_three()
+    was = each(Status.washed, Status.held, Status.released)
+    if was != :washed { record_pump_fault(lena) }
+    if was == :released { decide_on(lena, [3], :release) }
+    lena.send(Server.sending.mark_returned(3, 1, "Stained", wash_again: true))
+    expect waiting(ann) == [3]
+    take_back_decision(lena, 3)
+    file = ann.send(Server.load_file.open(3))
+    expect file.load.status == if was == :washed { :washed } else { :held }
+    expect file.load.away_on is none and file.outings[0].return_made?.reason == "Stained"
+  })
+}
+
+test "an operator's return can't order a rewash, but is saved if the lead has ordered one" {
+  play(() => {
+    (lena, ann) = send_first_three()
+    for (screen, button) in [
+      ("/loads/2", "Mark returned"),
+      ("/deliveries/1", "Mark returned: load 2"),
+    ] {
+      tab = ann.open_tab(screen)
+      tab.click(button)
+      expect tab.count(box) == 0 and tab.has_text(css("dialog"), "ask the shift lead")
+    }
+
+    expect ann.send(Server.sending.mark_returned(2, 1, "Stained", wash_again: true)) fails e
+      and e.message == "Only the shift lead can release a load or order a rewash."
+    expect load_of(ann, 2).away_on == 1 and waiting(ann).is_empty()
+
+    lena.send(Server.rewashing.order(2, "Stained"))
+    ann.send(Server.sending.mark_returned(2, 1, "Stained", wash_again: true))
+    expect load_of(ann, 2).away_on is none and load_of(ann, 2).decisions == 1
+  })
+}
+
+test "a return and its rewash are both saved or neither is, even if the server crashes" {
+  play(() => {
+    (lena, ann) = send_first_three()
+    reply = simulate(
+      () => lena.post_call(Server.sending.mark_returned(2, 1, "Stained", wash_again: true))
+    )
+    load = load_of(ann, 2)
+    if reply.end == :status(200) { expect load.away_on is none }
+    expect load.status == if load.away_on is none { :to_rewash } else { :washed }
+  })
+}
+
+test "when a ticked return and a plain one are made at once, just one is saved" {
+  play(() => {
+    (lena, ann) = send_first_three()
+    crew = [lena, ann]
+    replies = race(
+      2,
+      i => crew[i].post_call(Server.sending.mark_returned(2, 1, "Back", wash_again: i == 0)),
+    )
+    expect replies.count(reply => reply.status() == 200) == 1
+    expect load_of(ann, 2).status == if replies[0].status() == 200 { :to_rewash } else { :washed }
   })
 }

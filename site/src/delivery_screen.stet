@@ -2,6 +2,7 @@
 import fields
 import extra/data_table { column }
 import ../../share/linen { Kilos }
+import ../../src/access { Duty }
 import ../../src/account
 import ../../src/deliveries { SentLoad }
 import ./history_list { Signed }
@@ -38,12 +39,12 @@ view DeliveryScreen(number: Int) at "/deliveries/{number}" in Shell {
       if not @docket.note.is_blank() { <p><q>{@docket.note}</q></p> }
     </hgroup>
     <div class="stack">
-      <SentTable delivery={number} loads={@file.loads} may_deliver={@me.duties.has(:deliver)}/>
+      <SentTable delivery={number} loads={@file.loads} duties={@me.duties}/>
     </div>
   </main>
 }
 
-view SentTable(delivery: Int, loads: List<SentLoad>, may_deliver: Bool) {
+view SentTable(delivery: Int, loads: List<SentLoad>, duties: List<Duty>) {
   var returning: Int? = none
   live columns = [
     column("number", "Load"),
@@ -63,7 +64,7 @@ view SentTable(delivery: Int, loads: List<SentLoad>, may_deliver: Bool) {
         "place" => if row.line.load.status != :struck { <Place load={row.line.load}/> }
         "return" => if row.line.return_made is some(made) {
           <div class="returned"><Returned made={made}/></div>
-        } else if may_deliver {
+        } else if duties.has(:deliver) {
           <button aria-label="Mark returned: load {row.number}" on.click={@returning = row.number}>
             "Mark returned"
           </button>
@@ -74,6 +75,6 @@ view SentTable(delivery: Int, loads: List<SentLoad>, may_deliver: Bool) {
   </data_table.Table>
   <data_table.Footer table={@table}/>
   if @returning is some(load) {
-    <ReturnDialog load={load} delivery={delivery} on.close={@returning = none}/>
+    <ReturnDialog load={load} delivery={delivery} may_decide={duties.has(:decide)} on.close={@returning = none}/>
   }
 }

@@ -57,7 +57,7 @@ view LoadScreen(number: Int) at "/loads/{number}" in Shell {
           />
         }
         if not @file.outings.is_empty() {
-          <OutingList load={@load} outings={@file.outings} may_deliver={@me.duties.has(:deliver)}/>
+          <OutingList load={@load} outings={@file.outings} duties={@me.duties}/>
         }
       </section>
     </div>

@@ -1,6 +1,8 @@
 // A load's deliveries and returns, and the dialog that marks it returned.
 import widgets/dialog { AlertDialog }
 import widgets/toasts
+import ../../share/fault { Remark }
+import ../../src/access { Duty }
 import ../../src/deliveries { Outing, SignedReturn }
 import ../../src/sending
 import ../../src/survey { Load }
@@ -8,7 +10,7 @@ import ./history_list { Signed }
 import ./layout { Field }
 
 // The oldest comes first.
-pub view OutingList(load: Load, outings: List<Outing>, may_deliver: Bool) {
+pub view OutingList(load: Load, outings: List<Outing>, duties: List<Duty>) {
   var returning_from: Int? = none
 
   <h2>"Deliveries"</h2>
@@ -24,11 +26,11 @@ pub view OutingList(load: Load, outings: List<Outing>, may_deliver: Bool) {
       if outing.return_made is some(made) { <li><Returned made={made}/></li> }
     }
   </ol>
-  if may_deliver and load.away_on is some(delivery) {
+  if duties.has(:deliver) and load.away_on is some(delivery) {
     <div><button on.click={@returning_from = delivery}>"Mark returned"</button></div>
   }
   if @returning_from is some(delivery) {
-    <ReturnDialog load={load.number} delivery={delivery} on.close={@returning_from = none}/>
+    <ReturnDialog load={load.number} delivery={delivery} may_decide={duties.has(:decide)} on.close={@returning_from = none}/>
   }
 }
 
@@ -38,20 +40,27 @@ pub view Returned(made: SignedReturn) {
 
 // Keep this open even once the load is no longer away, so that someone who was overtaken is told
 // so.
-pub view ReturnDialog(load: Int, delivery: Int, on.close) {
+pub view ReturnDialog(load: Int, delivery: Int, may_decide: Bool, on.close) {
+  var wash_again = false
+
+  fn save(reason: Remark) {
+    await Server.sending.mark_returned(load, delivery, reason, wash_again: @wash_again)
+    toasts.show("Load {load} is marked returned.", kind: :success)
+    await on.close()
+  }
+
   <AlertDialog aria-label="A return" on.close={on.close()}>
-    <form
-      on.submit={
-        await Server.sending.mark_returned(load, delivery, form)
-        toasts.show("Load {load} is marked returned.", kind: :success)
-        await on.close()
-      }
-    >
+    <form on.submit={await save(form)}>
       <h2>"Is load {load} back from delivery {delivery}?"</h2>
       <p>
         "Do this once it's here, or if it never left. Any hold or order to rewash still stands."
       </p>
       <Field label="Reason" name="reason" required autocomplete="off"/>
+      if may_decide {
+        <label><input type="checkbox" checked={edit @wash_again}/> "Wash it again"</label>
+      } else {
+        <p class="muted">"If it needs washing again, ask the shift lead to order that first."</p>
+      }
       <footer>
         <button type="button" on.click={on.close()}>"Cancel"</button>
         <button class="primary">"Mark it returned"</button>
