@@ -14,7 +14,7 @@
   .shell > header nav svg, .account .wide-only { display: none }
 }
 @media (min-width: 700px) and (max-width: 1099px) {
-  .loads tr > * { min-width: 0; padding-inline: .375rem }
+  :is(.loads, .recalls) tr > * { min-width: 0; padding-inline: .375rem }
 }
 .account { display: flex; align-items: center; gap: .5rem; color: inherit; text-decoration: none; line-height: 1.15 }
 .account small { display: block; color: var(--muted-foreground) }

@@ -6,8 +6,9 @@ import ./load_corrections { relabel }
 import ./loads { towels }
 import ./main { play }
 import ./people { engineer }
-import ./screens { rows }
-import ./sending { deliver, record_pump_fault, return_from, rewash_load_three, send_first_three }
+import ./sending {
+  deliver, load_of, record_pump_fault, return_from, rewash_load_three, send_first_three,
+}
 import ./tracing
 
 with scenarios, test_tabs
@@ -16,9 +17,10 @@ pub fn recalled(viewer: TestClient) -> List<Int> {
   viewer.send(Server.recalls.all()).map(recall => recall.load.number)
 }
 
-// Each customer's heading, and then all the rows.
+// Each customer's heading, and then all the rows, without the buttons that some people have.
 fn listing(tab: BrowserTab) -> List<Text> {
-  tab.texts(css(".recalls h3")) + rows(tab, ".recalls", 7)
+  cells = tab.texts(css(".recalls tbody :is(td, th):not(:has(button))"))
+  tab.texts(css(".recalls h3")) + cells.chunks(7).map(row => row.join(" | "))
 }
 
 const load_three: List<Text> = [
@@ -116,5 +118,38 @@ test "recalls go by customer from A to Z, however each was written, and a fault 
     ]
     expect ann.open_tab("/faults/2").texts(css(".recalls h3")) == ["Harbor Hotel 2 loads, 100.0 kg"]
     expect ann.open_tab("/").has_text(css(".recall"), "4 loads to recall: 192.5 kg")
+  })
+}
+
+test "each row has a button that marks its own load returned, but not for an engineer" {
+  play(() => {
+    (lena, ann) = send_first_three()
+    _ = (deliver(ann, [4]), deliver(ann, [5]))
+    record_pump_fault(lena)
+    screen = each("/recalls", "/faults/1")
+    expect engineer("ed").open_tab(screen).count(css(".recalls tbody button")) == 0
+    tab = ann.open_tab(screen)
+    expect tab.count(css(".recalls tbody button")) == 3
+    tab.click("Mark returned: load 4")
+    expect tab.is_visible("Is load 4 back from delivery 2?") and not tab.is_visible("Wash it again")
+    tab.type("Reason", "Recalled")
+    tab.click("Mark it returned")
+    expect recalled(ann) == [5, 3] and load_of(ann, 4).status == :held
+    expect tab.count(css(".recalls tbody button")) == 2 and tab.count(css("dialog")) == 0
+  })
+}
+
+test "someone who is overtaken in returning the last recall is told so" {
+  play(() => {
+    (lena, ann) = send_first_three()
+    record_pump_fault(lena)
+    tab = lena.open_tab(each("/recalls", "/faults/1"))
+    tab.click("Mark returned: load 3")
+    expect tab.is_visible("Wash it again")
+    return_from(ann, 3, 1)
+    wait(2s)
+    tab.type("Reason", "Recalled")
+    tab.click("Mark it returned")
+    expect tab.has_text(css("dialog"), "Load 3 has already been returned from delivery 1.")
   })
 }

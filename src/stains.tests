@@ -106,8 +106,8 @@ test "an away load that's to be washed again is to recall, and can't go in yet" 
     expect tab.texts(css(".recall")) == ["1 load to recall: 50.0 kg that has to come back"]
     tab.click(css(".recall"))
     expect tab.texts(css(".recalls h3")) == ["Harbor Hotel 1 load, 50.0 kg"]
-    expect rows(tab, ".recalls", 7)
-      == ["#1 | Delivery 1 | Mar 1, 10:00 AM | Towels | 50.0 | To rewash | "]
+    expect rows(tab, ".recalls", 8)
+      == ["#1 | Delivery 1 | Mar 1, 10:00 AM | Towels | 50.0 | To rewash |  | Mark returned"]
     expect ann.send(Server.rewashing.feed(1)) fails e
       and e.message == "Load 1 is away on delivery 1, so it can't go back in until it's returned."
     take_back_decision(lena, 1)
@@ -250,6 +250,21 @@ test "the box starts unticked each time, and an unticked return orders nothing" 
     tab.type("Reason", "Ticked by mistake")
     tab.click("Mark it returned")
     expect is_ready(ann, number) and waiting(ann).is_empty()
+  })
+}
+
+test "a ticked return of a load that's already waiting orders no second rewash" {
+  play(() => {
+    (lena, ann) = send_first_three()
+    tab = lena.open_tab("/loads/1")
+    wash_again(tab, "The hotel phoned")
+    tab.visit("/recalls")
+    tab.click("Mark returned: load 1")
+    return_ticked(tab, "Stained")
+    expect tab.is_visible("Nothing is to recall.") and waiting(ann) == [1]
+    tab.visit("/loads/1")
+    expect tab.texts(css(".decisions li > *"))
+      == ["Rewash ordered by lena, Mar 1, 10:00 AM", "The hotel phoned"]
   })
 }
 

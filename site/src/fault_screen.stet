@@ -1,11 +1,13 @@
 // One fault, and all the linen that it touched.
 import ../../src/account
+import ../../src/recalls { Recall }
 import ../../src/tracing
 import ./fault_corrections { FaultCorrectionButtons }
 import ./history_list { HistoryList }
 import ./layout { Shell }
 import ./load_table { LoadTable }
 import ./recalls_screen { RecallList }
+import ./returning { ReturnDialog }
 import ./totals_table { TotalsTable }
 import ./words
 
@@ -13,6 +15,7 @@ view FaultScreen(number: Int) at "/faults/{number}" in Shell {
   live me = await Server.account.me()
   live file = await Server.tracing.fault_file(number)
   live report = @file.history.facts
+  var returning: Recall? = none
 
   <title>"Fault {number}"</title>
   <main class="flow">
@@ -30,7 +33,10 @@ view FaultScreen(number: Int) at "/faults/{number}" in Shell {
       </div>
     </header>
     if not @file.recalls.is_empty() {
-      <section><h2>"To recall"</h2><RecallList recalls={@file.recalls}/></section>
+      <section>
+        <h2>"To recall"</h2>
+        <RecallList recalls={@file.recalls} may_deliver={@me.duties.has(:deliver)} on.mark={@returning = value}/>
+      </section>
     }
     if not @file.tallies.is_empty() {
       <section><h2>"Whose linen it touched"</h2><TotalsTable tallies={@file.tallies}/></section>
@@ -51,4 +57,12 @@ view FaultScreen(number: Int) at "/faults/{number}" in Shell {
       </HistoryList>
     </section>
   </main>
+  if @returning is some(recall) {
+    <ReturnDialog
+      load={recall.load.number}
+      delivery={recall.delivery}
+      may_decide={@me.duties.has(:decide)}
+      on.close={@returning = none}
+    />
+  }
 }

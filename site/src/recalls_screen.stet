@@ -2,13 +2,17 @@
 import fields
 import extra/data_table { column }
 import ../../share/linen { Amount, Kilos, customer_key }
+import ../../src/account
 import ../../src/recalls { Recall }
 import ./layout { Shell }
 import ./load_table { FaultLinks, StatusBadge }
+import ./returning { ReturnDialog }
 import ./words
 
 view RecallsScreen() at "/recalls" in Shell {
+  live me = await Server.account.me()
   live found = await Server.recalls.all()
+  var returning: Recall? = none
 
   <title>"To recall"</title>
   <main class="flow">
@@ -19,8 +23,16 @@ view RecallsScreen() at "/recalls" in Shell {
       </p>
     </hgroup>
     if @found.is_empty() { <p class="empty">"Nothing is to recall."</p> }
-    <RecallList recalls={@found}/>
+    <RecallList recalls={@found} may_deliver={@me.duties.has(:deliver)} on.mark={@returning = value}/>
   </main>
+  if @returning is some(recall) {
+    <ReturnDialog
+      load={recall.load.number}
+      delivery={recall.delivery}
+      may_decide={@me.duties.has(:decide)}
+      on.close={@returning = none}
+    />
+  }
 }
 
 // This keeps the order of the list.
@@ -33,10 +45,11 @@ fn by_customer(found: [Recall]) -> Map<Text, List<Recall>> {
   groups
 }
 
-pub view RecallList(recalls: List<Recall>) {
+// The screen draws the dialog for `on.mark`, since that has to outlast this list.
+pub view RecallList(recalls: List<Recall>, may_deliver: Bool, on.mark: Recall) {
   live groups = by_customer(recalls)
 
-  for _, theirs in @groups { <CustomerRecalls recalls={theirs}/> }
+  for _, theirs in @groups { <CustomerRecalls recalls={theirs} may_deliver={may_deliver} on.mark={on.mark(value)}/> }
 }
 
 data Row {
@@ -63,7 +76,7 @@ fn Row.of(recall: Recall) -> Row {
   }
 }
 
-view CustomerRecalls(recalls: List<Recall>) {
+view CustomerRecalls(recalls: List<Recall>, may_deliver: Bool, on.mark: Recall) {
   live customer = recalls.first()?.customer else ""
   live amount = Amount.of(recalls.map(recall => recall.sent))
   live columns = [
@@ -74,7 +87,8 @@ view CustomerRecalls(recalls: List<Recall>) {
     column("weight", "kg"),
     column("status", "Status", cell_class: "card-top"),
     column("causes", "Touched by", cell_class: "wrap", has_data: false),
-  ]
+    column("return", "Return", has_data: false),
+  ].filter(it => may_deliver or it.field != "return")
   live table = data_table.table(recalls.map(Row.of), row => "{row.number}", @columns)
 
   <div class="stack recalls">
@@ -87,6 +101,9 @@ view CustomerRecalls(recalls: List<Recall>) {
           "at" => "{words.day_and_time(row.at)}"
           "status" => <StatusBadge status={row.recall.load.status}/>
           "causes" => <FaultLinks causes={row.recall.load.causes}/>
+          "return" => <button aria-label="Mark returned: load {row.number}" on.click={on.mark(row.recall)}>
+            "Mark returned"
+          </button>
           else => "{@table.cell_text(row, field)}"
         }
       }
