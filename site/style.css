@@ -13,8 +13,13 @@
 @media (min-width: 800px) and (max-width: 1099px) {
   .shell > header nav svg, .account .wide-only { display: none }
 }
-@media (min-width: 700px) and (max-width: 1099px) {
+@media (min-width: 768px) and (max-width: 1099px) {
   :is(.loads, .recalls) tr > * { min-width: 0; padding-inline: .375rem }
+  :is(.loads, .recalls, .ready) .wrap { overflow-wrap: anywhere }
+  :is(.loads, .recalls) td a { white-space: nowrap }
+
+  /* A touch screen would otherwise get larger text. */
+  :is(.loads, .recalls) td, .recalls td button { font-size: .875rem }
 }
 .account { display: flex; align-items: center; gap: .5rem; color: inherit; text-decoration: none; line-height: 1.15 }
 .account small { display: block; color: var(--muted-foreground) }

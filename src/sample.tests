@@ -1,9 +1,12 @@
-import test_tabs { css }
-import server/scenarios
+import test_tabs { BrowserTab, css, open_blank_tab }
+import server/scenarios { TestClient, wait }
 import ./holds { held_numbers }
+import ./load_corrections { relabel }
+import ./loads { towels }
 import ./main { play }
 import ./people { lead, operator }
 import ./recalls { recalled }
+import ./rewashing
 
 with scenarios, test_tabs
 
@@ -54,10 +57,69 @@ test "no figure is cut off, on a phone, a tablet or a laptop" {
     ]
     for (screen, table) in screens {
       tab.visit(screen)
-      for width in [390, 820, 1024, 1280] {
+      for width in [390, 768, 820, 1024, 1280] {
         tab.resize(width, 900)
         for part in ["html", table] { expect not tab.overflows_horizontally(css(part)) }
       }
+    }
+  })
+}
+
+// Each screen, its table, and how many of the sample's loads that has.
+const tablet_tables: List<(Text, Text, Int)> = [
+  ("/deliveries", ".ready", 10),
+  ("/holds", ".loads", 7),
+  ("/recalls", ".recalls > div", 2),
+  ("/deliveries/3", ".sent", 6),
+]
+
+// The sample is loaded when dates and times are at their longest. A touch screen has larger text.
+fn sample_on_a_tablet() -> (TestClient, BrowserTab) {
+  wait(24h * 23 + 4h)
+  lena = lead()
+  lena.send(Server.sample.load())
+  lena.open_tab("/").close()  // This signs her browser in.
+  tab = open_blank_tab(browser: "lena")
+  if each(false, true) { tab.add_touch_screen() }
+  tab.resize(768, 1024)
+  (lena, tab)
+}
+
+// Whether the cells of a table's row are side by side, and no taller than a button.
+fn is_one_line(tab: BrowserTab, row: Str) -> Bool {
+  cells = tab.bounding_boxes(css("{row} > *"))
+  cells.size >= 5 and cells.all(cell => cell.y == cells[0].y and 20.0 < cell.height < 60.0)
+}
+
+test "on an upright tablet, each load has one row under one line of headings" {
+  set_time_limit(2m)
+  play(() => {
+    (_, tab) = sample_on_a_tablet()
+    for (screen, table, count) in tablet_tables {
+      tab.visit(screen)
+      expect tab.count(css("{table} tbody tr")) == count and is_one_line(tab, "{table} thead tr")
+      for row in 1..=count { expect is_one_line(tab, "{table} tbody tr:nth-child({row})") }
+      for part in ["html", table] { expect not tab.overflows_horizontally(css(part)) }
+
+      // A phone still has cards.
+      tab.resize(390, 800)
+      expect not is_one_line(tab, "{table} tbody tr:first-child")
+      tab.resize(768, 1024)
+      expect is_one_line(tab, "{table} tbody tr:first-child")
+    }
+  })
+}
+
+test "on an upright tablet, the longest name and reason cut nothing off" {
+  set_time_limit(2m)
+  play(() => {
+    (lena, tab) = sample_on_a_tablet()
+    for number in [37, 41] { relabel(lena, number, towels("W".repeat(60), 100.0)) }
+    lena.send(Server.sending.mark_returned(11, 3, "W".repeat(300), wash_again: true))
+    lena.send(Server.rewashing.order(12, "Stained"))
+    for (screen, table, _) in tablet_tables {
+      tab.visit(screen)
+      for part in ["html", table] { expect not tab.overflows_horizontally(css(part)) }
     }
   })
 }
@@ -67,8 +129,17 @@ test "no screen breaks when the lead clicks and types at random" {
   play(() => {
     lena = lead()
     lena.send(Server.sample.load())
-    screen =
-      each("/", "/holds", "/faults/2", "/loads/38", "/loads/48", "/deliveries", "/deliveries/3")
+    screen = each(
+      "/",
+      "/holds",
+      "/faults/2",
+      "/loads/12",
+      "/loads/38",
+      "/loads/48",
+      "/deliveries",
+      "/deliveries/3",
+      "/recalls",
+    )
     lena.open_tab(screen).run_random_steps(40)
   })
 }

@@ -56,7 +56,7 @@ view SentTable(delivery: Int, loads: List<SentLoad>, duties: List<Duty>) {
   ]
   live table = data_table.table(loads.map(Row.of), row => "{row.number}", @columns)
 
-  <data_table.Table table={@table} label="Loads sent" class="sent">
+  <data_table.Table table={@table} label="Loads sent" cards={layout.needs_cards} class="sent">
     view cell(row, field) {
       match field {
         "number" => <a href="/loads/{row.number}">"#{row.number}"</a>

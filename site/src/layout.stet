@@ -8,6 +8,11 @@ import ../../src/account
 import ../../src/holds
 import ./sign_in { SignInAgain }
 
+// Left to itself, a data table would draw its rows as cards on an upright tablet too.
+pub var needs_cards = is_narrower_than_a_tablet()
+
+fn is_narrower_than_a_tablet() -> Bool { Window.size().0 < 768 }
+
 // Goes around every screen.
 pub view Layout(children: view()) {
   <title>"Tunnel log"</title>
@@ -26,6 +31,12 @@ pub view Shell(children: view()) in Layout {
   live held = await Server.holds.held()
 
   task live { await Server.follow_changes() }
+  task width {
+    loop {
+      @needs_cards = is_narrower_than_a_tablet()
+      await Window.wait_for(["resize"])
+    }
+  }
 
   <div class="shell">
     <header>

@@ -8,6 +8,7 @@ import ../../share/status { Status }
 import ../../src/standing { Cause }
 import ../../src/survey { Load }
 import ./deciding { DecisionButtons }
+import ./layout
 import ./words
 
 data Row {
@@ -78,7 +79,7 @@ pub view LoadTable(loads: List<Load>, label: Str, empty: Str, may_decide: Bool) 
       />
     }
   </div>
-  <data_table.Table table={@table} label={label} empty={empty} class="loads">
+  <data_table.Table table={@table} label={label} empty={empty} cards={layout.needs_cards} class="loads">
     view cell(row, field) {
       match field {
         "number" => <a href="/loads/{row.number}">"#{row.number}"</a>

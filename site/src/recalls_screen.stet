@@ -93,7 +93,7 @@ view CustomerRecalls(recalls: List<Recall>, may_deliver: Bool, on.mark: Recall) 
 
   <div class="stack recalls">
     <h3>"{@customer} " <small class="muted">{words.amount(@amount)}</small></h3>
-    <data_table.Table table={@table} label="To recall from {@customer}">
+    <data_table.Table table={@table} label="To recall from {@customer}" cards={layout.needs_cards}>
       view cell(row, field) {
         match field {
           "number" => <a href="/loads/{row.number}">"#{row.number}"</a>
