@@ -176,6 +176,7 @@ const box = css("dialog [type=checkbox]")
 fn return_ticked(tab: BrowserTab, reason: Str) {
   expect tab.name_of(box) == "Wash it again" and not tab.is_checked(box)
   tab.click(box)
+  expect tab.has_text(css("dialog"), "It will wait for a rewash, in place of any hold.")
   tab.type("Reason", reason)
   tab.click("Mark it returned")
 }

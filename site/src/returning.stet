@@ -53,7 +53,12 @@ pub view ReturnDialog(load: Int, delivery: Int, may_decide: Bool, on.close) {
     <form on.submit={await save(form)}>
       <h2>"Is load {load} back from delivery {delivery}?"</h2>
       <p>
-        "Do this once it's here, or if it never left. Any hold or order to rewash still stands."
+        "Do this once it's here, or if it never left. "
+        if @wash_again {
+          "It will wait for a rewash, in place of any hold."
+        } else {
+          "Any hold or order to rewash still stands."
+        }
       </p>
       <Field label="Reason" name="reason" required autocomplete="off"/>
       if may_decide {
