@@ -72,10 +72,13 @@ type Step =
   | tick(Which)
   | send_ticked
   | mark_returned(u8)
+  | return_stained(u8)
+  | wash_again(Which)
 
 table usual_role(step: Step) -> Role {
   :decide(_, _) or :take_back(_) or :hand_over => :lead
   :open_dialog(_) or :confirm(_)               => :lead
+  :return_stained(_) or :wash_again(_)         => :lead
   :start_later(_, _) or :reword(_, _)          => :engineer
   :fault(_, _, _) or :give_until(_, _) or :start_earlier(_, _) => :engineer
   :reclassify(_, _, _) or :mark_fixed(_) or :strike_fault(_) => :engineer
@@ -461,15 +464,40 @@ fn send_ticked(edit db: State, edit model: Model) {
   }
 }
 
-fn mark_returned(edit db: State, edit model: Model, which: u8) {
+fn mark_returned(edit db: State, edit model: Model, which: u8, is_ticked: Bool) {
   if model.sent.is_empty() { return }
   var tx = model.tx()
   edit sent = model.sent[Int(which) % model.sent.size]
-  _ = is_saved(not sent.is_back, () => {
-    sending.mark_returned(edit db, edit tx, sent.load, sent.delivery, "Recalled")
+  is_returned = is_saved(not sent.is_back, () => {
+    sending.mark_returned(
+      edit db,
+      edit tx,
+      sent.load,
+      sent.delivery,
+      "Recalled",
+      wash_again: is_ticked,
+    )
   })
 
   sent.is_back = true
+  number = sent.load
+  if is_returned and is_ticked and not model.loads[number - 1].must_rewash {
+    model.put_on_waiting_list(number)
+  }
+}
+
+fn wash_again(edit db: State, edit model: Model, number: Int) {
+  var tx = model.tx()
+  is_clean = model.status(model.replay(), model.loads[number - 1]) is :washed | :released
+  if is_saved(is_clean, () => rewashing.order(edit db, edit tx, number, "Stained")) {
+    model.put_on_waiting_list(number)
+  }
+}
+
+fn Model.put_on_waiting_list(edit self, number: Int) {
+  edit load = @loads[number - 1]
+  (load.must_rewash, load.last_decided) = (true, @now)
+  load.decisions += 1
 }
 
 fn take_step(edit db: State, edit model: Model, step: Step) {
@@ -585,7 +613,8 @@ fn take_step(edit db: State, edit model: Model, step: Step) {
     }
     :confirm(choice) => confirm(edit db, edit model, choice)
     :take_back(which) => {
-      number = model.pick(which, load => not load.cleared_of.is_empty()) else return
+      number =
+        model.pick(which, load => load.must_rewash or not load.cleared_of.is_empty()) else return
       take_back(edit db, edit model, number)
     }
     :try_to_feed(which) => feed_again(edit db, edit model, model.choose(which) else return)
@@ -606,7 +635,9 @@ fn take_step(edit db: State, edit model: Model, step: Step) {
     }
     :tick(which) => tick(edit model, model.choose(which) else return)
     :send_ticked => send_ticked(edit db, edit model)
-    :mark_returned(which) => mark_returned(edit db, edit model, which)
+    :mark_returned(which) => mark_returned(edit db, edit model, which, false)
+    :return_stained(which) => mark_returned(edit db, edit model, which, true)
+    :wash_again(which) => wash_again(edit db, edit model, model.choose(which) else return)
   }
 }
 
@@ -1124,6 +1155,34 @@ test "they agree on each change to linen that's away or has come back, on each o
   take_checked_step(edit db, edit model, change, each(Role.operator, Role.lead))
   for step in [Step.tick(which), Step.send_ticked] { take_step(edit db, edit model, step) }
   expect_agreement(db, model)
+}
+
+test "they agree on washing each kind of load again, and on what can follow" {
+  set_time_limit(3m)
+  var db = State {}, model = Model {}
+  for step in after_deliveries { take_step(edit db, edit model, step) }
+
+  // Each load that has been sent, with its place among those, and then a rewashed load, a ready
+  // one and one in the tunnel.
+  (number, place): (u8, u8) = each((1, 0), (7, 2), (2, 3), (21, 4), (3, 0), (20, 0), (33, 0))
+  which = Which.anyone(number - 1)
+  asking: List<Step> = each(
+    [:wash_again(which)],
+    [:return_stained(place)],
+    [:wash_again(which), :return_stained(place)],
+  )
+  sequel: List<Step> = each(
+    [:tick(which), :send_ticked],
+    [:try_to_feed(which)],
+    [:strike(which)],
+    [:take_back(0)],
+    [:take_back(3)],
+  )
+  for step in asking + sequel {
+    take_checked_step(edit db, edit model, step, usual_role(step))
+    expect_agreement(db, model)
+    expect load_file.open(db, number).decisions.size == model.loads[number - 1].decisions
+  }
 }
 
 // An earlier build let load 1 be moved behind its own rewash, load 14.
