@@ -98,7 +98,9 @@ pub view WashAgainButton(load: Load) {
   if load.status is :washed | :released {
     <button on.click={@is_open = true}><Icon name={icons.rotate_ccw}/>"Wash it again"</button>
   }
-  if @is_open { <WashAgainDialog load={load} on.close={@is_open = false}/> }
+  if @is_open {
+    <WashAgainDialog load={load} on.close={@is_open = false}/>
+  }
 }
 
 view WashAgainDialog(load: Load, on.close) {

@@ -75,6 +75,11 @@ view SentTable(delivery: Int, loads: List<SentLoad>, duties: List<Duty>) {
   </data_table.Table>
   <data_table.Footer table={@table}/>
   if @returning is some(load) {
-    <ReturnDialog load={load} delivery={delivery} may_decide={duties.has(:decide)} on.close={@returning = none}/>
+    <ReturnDialog
+      load={load}
+      delivery={delivery}
+      may_decide={duties.has(:decide)}
+      on.close={@returning = none}
+    />
   }
 }

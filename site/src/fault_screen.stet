@@ -35,7 +35,11 @@ view FaultScreen(number: Int) at "/faults/{number}" in Shell {
     if not @file.recalls.is_empty() {
       <section>
         <h2>"To recall"</h2>
-        <RecallList recalls={@file.recalls} may_deliver={@me.duties.has(:deliver)} on.mark={@returning = value}/>
+        <RecallList
+          recalls={@file.recalls}
+          may_deliver={@me.duties.has(:deliver)}
+          on.mark={@returning = value}
+        />
       </section>
     }
     if not @file.tallies.is_empty() {

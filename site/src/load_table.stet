@@ -79,7 +79,13 @@ pub view LoadTable(loads: List<Load>, label: Str, empty: Str, may_decide: Bool) 
       />
     }
   </div>
-  <data_table.Table table={@table} label={label} empty={empty} cards={layout.needs_cards} class="loads">
+  <data_table.Table
+    table={@table}
+    label={label}
+    empty={empty}
+    cards={layout.needs_cards}
+    class="loads"
+  >
     view cell(row, field) {
       match field {
         "number" => <a href="/loads/{row.number}">"#{row.number}"</a>

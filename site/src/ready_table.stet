@@ -72,7 +72,13 @@ pub view ReadyTable(
       </div>
     }
   </div>
-  <data_table.Table table={@table} label="Ready loads" empty="No load is ready." cards={layout.needs_cards} class="ready">
+  <data_table.Table
+    table={@table}
+    label="Ready loads"
+    empty="No load is ready."
+    cards={layout.needs_cards}
+    class="ready"
+  >
     view cell(row, field) {
       match field {
         "number" => {

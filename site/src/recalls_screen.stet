@@ -23,7 +23,11 @@ view RecallsScreen() at "/recalls" in Shell {
       </p>
     </hgroup>
     if @found.is_empty() { <p class="empty">"Nothing is to recall."</p> }
-    <RecallList recalls={@found} may_deliver={@me.duties.has(:deliver)} on.mark={@returning = value}/>
+    <RecallList
+      recalls={@found}
+      may_deliver={@me.duties.has(:deliver)}
+      on.mark={@returning = value}
+    />
   </main>
   if @returning is some(recall) {
     <ReturnDialog
@@ -49,7 +53,9 @@ fn by_customer(found: [Recall]) -> Map<Text, List<Recall>> {
 pub view RecallList(recalls: List<Recall>, may_deliver: Bool, on.mark: Recall) {
   live groups = by_customer(recalls)
 
-  for _, theirs in @groups { <CustomerRecalls recalls={theirs} may_deliver={may_deliver} on.mark={on.mark(value)}/> }
+  for _, theirs in @groups {
+    <CustomerRecalls recalls={theirs} may_deliver={may_deliver} on.mark={on.mark(value)}/>
+  }
 }
 
 data Row {
@@ -101,7 +107,10 @@ view CustomerRecalls(recalls: List<Recall>, may_deliver: Bool, on.mark: Recall) 
           "at" => "{words.day_and_time(row.at)}"
           "status" => <StatusBadge status={row.recall.load.status}/>
           "causes" => <FaultLinks causes={row.recall.load.causes}/>
-          "return" => <button aria-label="Mark returned: load {row.number}" on.click={on.mark(row.recall)}>
+          "return" => <button
+            aria-label="Mark returned: load {row.number}"
+            on.click={on.mark(row.recall)}
+          >
             "Mark returned"
           </button>
           else => "{@table.cell_text(row, field)}"

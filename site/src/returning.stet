@@ -30,7 +30,12 @@ pub view OutingList(load: Load, outings: List<Outing>, duties: List<Duty>) {
     <div><button on.click={@returning_from = delivery}>"Mark returned"</button></div>
   }
   if @returning_from is some(delivery) {
-    <ReturnDialog load={load.number} delivery={delivery} may_decide={duties.has(:decide)} on.close={@returning_from = none}/>
+    <ReturnDialog
+      load={load.number}
+      delivery={delivery}
+      may_decide={duties.has(:decide)}
+      on.close={@returning_from = none}
+    />
   }
 }
 
