@@ -10,7 +10,7 @@ import ../share/fault { Fault }
 import ../share/linen { Linen, customer_key }
 import ../share/span { Span }
 import ../share/washer { Compartment }
-import ./records { Record }
+import ./records { Record, Stamp }
 import ./standing { Cause, Clearance, Facts, Verdict, grants }
 import ./state { Decision, Entry, LoadIndexes, Sending, SendingIndexes, State }
 import ./tunnel { Push }
@@ -228,6 +228,23 @@ pub spec fn is_waiting(db: State, load: Int) -> Bool {
   is_ordered_rewashed(db, load) and not went_in_again(db.loads, load)
 }
 
+// Whether a load has gained this order to rewash, and no other decision has been made or changed.
+pub spec fn adds_order(
+  before: Decisions,
+  after: Decisions,
+  load: Int,
+  reason: Str,
+  stamp: Stamp,
+) -> Bool {
+  count = before.count_in(:under(load))
+  count <= Int.max_value()
+    and after.row((load, count)) is some(made)
+    and made.verdict is :rewash
+    and made.note == reason
+    and made.stamp == stamp
+    and every key: (Int, Int) { key == (load, count) or after.row(key) == before.row(key) }
+}
+
 pub spec fn keeps_its_linen(before: Loads, after: Loads, load: Int) -> Bool {
   opaque
   if linen_of(before, load) is some(was) {
@@ -322,6 +339,15 @@ pub spec fn is_ready(db: State, load: Int) -> Bool {
     and not is_held(db, load)
     and not is_ordered_rewashed(db, load)
     and not is_away(db.sendings, load)
+}
+
+// Linen that's waiting to be washed again is never ready to send, under any of its numbers.
+pub proof fn waiting_linen_is_never_ready(db: State, load: Int, trip: Int) {
+  require is_sound(db) and is_waiting(db, load)
+  require first_wash(db.loads, load) == first_wash(db.loads, trip)
+  claim not is_ready(db, trip)
+
+  linen_has_one_latest_trip(db, load, trip)
 }
 
 pub spec fn sends_only_ready_loads(before: State, after: State) -> Bool {

@@ -5,6 +5,7 @@ import ../share/fault { Remark }
 import ../share/roles
 import ./access
 import ./meaning { is_waiting }
+import ./records { Stamp }
 import ./state { Decision, Entry, State }
 import ./survey { Load, Survey }
 import ./timeline
@@ -45,6 +46,27 @@ pub fn waiting_numbers(db: State) -> List<Int> {
 // For a stain, which needs no fault. A held load is for `holds.decide`, where the lead reads what
 // holds it.
 export mutation order(edit db: State, edit tx: Tx, number: Int, reason: Remark) {
+  // The lead can give this order just when the load is Washed or Released.
+  claim succeeds
+    == (roles.with_rank(tx.role) == :lead
+      and meaning.has_linen(old db.loads, number)
+      and meaning.is_out(old db.loads, number)
+      and not meaning.is_held(old db, number)
+      and not meaning.is_ordered_rewashed(old db, number))
+
+  claim if succeeds {
+    meaning.adds_order(old db.decisions, db.decisions, number, reason, Stamp {
+      by: tx.user_id,
+      at: tx.now,
+    })
+  }
+
+  // The load is then waiting, and has to come back if it has gone out.
+  claim if succeeds and meaning.is_sound(old db) {
+    is_waiting(db, number)
+      and meaning.is_to_recall(db, number) == meaning.is_away(old db.sendings, number)
+  }
+
   stamp = access.permit(tx, :decide)
   if not Survey(db).finds_fit(db, number) {
     fail calls.invalid("Load {number} is no longer Washed or Released, so nothing was saved.")

@@ -205,6 +205,27 @@ export mutation mark_returned(
   reason: Remark,
   wash_again: Bool = false,
 ) {
+  // A return and the rewash that's ticked with it are both saved, or neither is.
+  spec signed = Stamp { by: (old tx).user_id, at: (old tx).now }
+  claim if fails { identical(db, old db) }
+  claim if succeeds {
+    db.sendings.row((load, delivery))?.return_made == Return { reason, stamp: signed }
+  }
+
+  claim if succeeds and wash_again and not meaning.is_waiting(old db, load) {
+    meaning.adds_order(old db.decisions, db.decisions, load, reason, signed)
+  }
+
+  // Any other return decides nothing.
+  claim if not wash_again or meaning.is_waiting(old db, load) {
+    identical(db.decisions, old db.decisions)
+  }
+
+  // Linen that came back stained can't go out on the next van.
+  claim if succeeds and wash_again and meaning.is_sound(old db) {
+    meaning.is_waiting(db, load) and not meaning.is_ready(db, load)
+  }
+
   stamp = access.permit(tx, :deliver)
   var sent = db.sendings.get((load, delivery))
     else fail calls.not_found("Load {load} wasn't on delivery {delivery}.")
@@ -215,6 +236,7 @@ export mutation mark_returned(
   if wash_again and needs_order(db, load) {
     ordered = access.permit(tx, :decide)
     db.add_decision(load, Decision { verdict: :rewash, note: reason, stamp: ordered })
+    prove meaning.adds_order(old db.decisions, db.decisions, load, reason, signed)
   }
 
   sent.return_made = Return { reason, stamp }
@@ -223,6 +245,10 @@ export mutation mark_returned(
 
 // Whether an away load has yet to join the waiting list.
 fn needs_order(db: State, load: Int) -> Bool {
+  claim if succeeds {
+    meaning.has_linen(db.loads, load) and result != meaning.is_waiting(db, load)
+  }
+
   match Survey(db).load(db, load).status {
     :washed | :released | :held => true
     :to_rewash => false
