@@ -53,11 +53,15 @@ def run():
     time_screens(f"{count} loads away", 0, 0)
     timed("deliveries/open", number=1)
     timed("sending/mark_returned", load=1, delivery=1, reason="Ticked by mistake")
+    timed("rewashing/order", number=2, reason="é" * 300)
 
     since = {"start": call("load_file/open", number=1)["load"]["at"]}
     call("faults/record", report={"compartment": 1, "kind": "dosing", "description": "Dry", "during": since})
     time_screens("A fault that touched them all", 0, count - 1)
     assert len(timed("tracing/fault_file", number=1)["recalls"]) == count - 1
+    for load in [2, 3]:  # One is already waiting, and the other is held.
+        timed("sending/mark_returned", load=load, delivery=load, reason="é" * 300, wash_again=True)
+    assert [load["number"] for load in timed("rewashing/waiting")] == [2, 3]
 
 
 with tempfile.TemporaryDirectory() as folder:
