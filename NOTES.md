@@ -74,7 +74,7 @@ Deliveries and recalls:
 - A delivery shows its customer, kinds and weights as they were sent, whatever is corrected later. So do the recalls and the board's warning of them. Recalls go by that customer from A to Z, and then by delivery.
 - A fault's recalls are those among the loads that it touched, even if it's another fault that holds one. Its preview counts the loads that it touches and that are away, and says nothing of that if none is. Neither follows a load to its rewash.
 - Each row of the recalls, on a fault's screen too, has a button that marks its load returned.
-- On a tablet that's 768 pixels wide, the ready loads, the holds, the recalls and a delivery's loads have one row for each load, under one line of headings.
+- On a tablet that's 768 pixels wide, the ready loads, the holds, the recalls and a delivery's loads have one row for each load, under one line of headings. So do a fault's loads. A long name or reason wraps within its row, and a narrower screen has cards.
 - "Sent" is how much of a shift's or a fault's linen is away now, on whichever trip, by its details as corrected. It adds nothing to the total.
 - A new load takes its customer's latest spelling from the last 1,000 loads. A correction is saved as it's typed, so capitals can be put right. Each load shows its own spelling, and a list of customers shows that of the first load it covers.
 - The sample can only go into an empty log, is in the lead's name, and can't be removed.
