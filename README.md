@@ -17,43 +17,46 @@ If the server's clock has been ahead and is put right, new loads keep the future
 Open http://127.0.0.1:8081, and sign in with those as the first shift lead. An empty log offers to load a sample shift. Invite the crew on the People screen: `stet run` prints the mail that it would send. It needs Node 22.15 or later. Before a change lands, run `stet prove --thorough` and `stet test --thorough --scripts`.
 
 ## What's proved, and what's only tested
-| Proved | Where the proof stops, and tests take over |
-|-|-|
-| Only operators and leads log loads, send them or mark them returned, only engineers and leads log faults, and only a lead releases a load, orders a rewash or ends a shift early, whatever the mutation | Signing in, and who has which role |
-| Nothing is erased, a correction keeps the original, and nobody writes in someone else's name, whatever the mutation | That the screens show the original, and the right person's name |
-| Each load pushes the others one along. The strip, and each load's compartment, are what the whole log says, by time and then by number | The times that a load's own screen gives for each compartment |
-| A load is held exactly when it sat in a fault's compartment during it, and the lead's latest decision hasn't cleared it of that fault. That's proved from the saved rows, for each load that a query describes. The list of holds has just those loads, and a fault's screen has just the loads that it touched | That the queries answer at all, the order of their lists and that no load is in one twice, whose linen a screen says it is, and the counts in the list of faults and the preview |
-| A load is washed or released just when it's out, isn't held, and has no order to rewash. With an order, it's to rewash until it has gone back in, and then it's rewashed | Telling an empty pocket from a struck entry |
-| A decision on held loads, by Release or Rewash, clears the loads that it's about, and ends no hold that the lead wasn't shown. The function that makes a release adds just the faults that it's given, and keeps what the last release said of any other | That a fair decision is accepted, that it's saved as the lead chose, and taking it back |
-| "Wash it again" on a load's screen is accepted just when a lead asks and the load is Washed or Released. It saves an order with their name, the time and the reason. The load is then waiting, and is to recall just if it's away | Who is shown the button, what the load's screen shows, and taking it back |
-| A return and the rewash that's ticked with it are both saved or neither is, with the same name, time and reason. The load is then waiting, whatever held it. A return that's unticked, or whose load is already waiting, makes no decision | That a fair return is accepted, that the page sends the tick, and that a crash keeps the two together |
-| Linen that's waiting to be washed again is never ready, under any of its numbers, so sending refuses it | That the Deliveries screen shows the list of ready loads as it's worked out |
-| A release is saved with the faults and the linen that the lead's page sent. It clears a load just while its fault has the same compartment, kind and wording, starts no earlier and ends no later, and the load has the same customer and kind of linen. One that an earlier build saved goes by the fault's compartment and kind alone | That the page sends what it showed, and which names are one customer |
-| Linen goes round again only on the lead's order, and once for each, whatever the mutation. The waiting list has just the loads that are yet to, and one can go back in exactly when it's out and isn't away | The proof starts from an empty log. Rows that an earlier build saved were checked as they were written, and aren't checked again |
-| A customer's totals count each load that they're given once, in the column for how it stands, and a rewash adds nothing. "Sent" is just those of them that are away. No correction gives a rewash a weight of its own | Picking a shift's or a fault's loads, and following each to its latest rewash |
-| Sending saves only loads that are ready: out of the tunnel on every trip, not held, not ordered rewashed and not away. It saves each load that was ticked and no other, with the customer, kind and weight that it has and was ticked with. The function that lists the ready loads has just those | That a fair delivery is accepted, that it has one customer, its number, time and note, and that the page sends what was ticked. Adding up, ordering and paging the ready loads |
-| Linen is never away on two deliveries at once, even under two numbers. An away load isn't struck out, and doesn't go in again. No delivery or return is changed or erased. All of that holds whatever the mutation | What a delivery's screen and a load's screen show |
-| The list of recalls has just the away loads that are held or waiting for a rewash, each with its delivery, that delivery's customer and time, and its linen as it was sent. A fault's screen has just those that it touched | The list's order, each customer's kilos, and the board's count and kilos |
-| The list of future loads has just those that aren't struck out and are more than a minute ahead of the server's clock | That the board and the fault form show it, and keep it up to date |
-| An Until covers the whole of its minute up to when it's saved, and none of the next | That a new fault, a correction and the preview use that function, and that an Until that's left alone stays exact |
-| Names with the same `customer_key` are one customer in the adding up and in the function that lists customers | That names have the same key just if they differ only in capitals, spacing or the shape of an apostrophe, and that each screen's lists and filters agree |
+The proofs are about the server, and start from what was saved. These gaps go for every rule below:
+- **Everything on the page is only tested:** what a screen shows and in what order, who gets each button, and that a form sends what the person saw and chose.
+- **It's only tested that a load, a fault or a correction is saved as it was given,** and with the right time. A proved hold is only as right as the times in the log.
+- **It's only tested which names are one customer.** The rules and the totals are proved to match names in one way, but not that this ignores just capitals, spacing and the shape of an apostrophe.
+- **It's mostly only tested that a fair request is accepted.** That's proved of the "Wash it again" button and of feeding a rewash back in, apart from the checks below the table.
+- The proofs follow a log from empty. Rows that an earlier build saved were checked as they were written, and aren't checked again.
 
-These are checked at every change, which isn't saved if it breaks one:
-- No fault's hold on a load ends except by a lead's hand. An honest correction can try to end one, so this check is what refuses it. It's proved that every change that passes keeps each hold, unless it's a lead's, and that the comparison fails only if a hold would end. That the store then refuses the change is tested.
-- Only the lead changes the customer, kind or weight of linen that's held or waiting for a rewash, on whichever trip. It's proved in the same way that every change that passes leaves those alone, unless it's a lead's, and that the comparison fails only if one would change.
-- No change puts a rewash in the tunnel before its load is out. It's proved that every change that passes makes no rewash early that wasn't, and that the comparison fails only if one would be.
-- No linen is both away and in the tunnel, on whichever trip. It's proved that every change that passes leaves none so, and that the check finds only a load that is. That the refusal names it is tested.
-- Whatever the mutation, only a load that's ready is sent. It's proved that every change that passes sends no other, unless the log was empty, as it is for the sample. The sample sends its loads as an operator does, before its last fault is found.
-- Only the lead changes the customer, kind or weight of linen that's away, on whichever trip. It's proved that every change that passes leaves those alone, unless it's a lead's. That a respelling or a new time passes is tested.
-- Only a lead moves a rewash to before it was ordered, and only a lead names people. These two checks are only tested.
+| Proved | Only tested |
+|-|-|
+| Only operators and leads log loads, send them or mark them returned. Only engineers and leads log faults. Only a lead releases a load, orders a rewash or ends a shift early | Signing in, and who has which role |
+| Nothing is erased, a correction keeps the original, and nobody writes from someone else's account | Which name is shown for an account |
+| Each load pushes the others one along. The strip, and each load's compartment, follow the log by time and then by number | The times that a load's screen gives for each compartment |
+| A load is held exactly when it sat in a fault's compartment during it, and the lead's latest decision hasn't cleared it of that fault. The list of holds has just those loads, and a fault's screen has just those that it touched | That no load is listed twice, and the customers and counts in the list of faults and the preview |
+| A fault's Until covers the whole of its minute, up to when it's saved, and none of the next | That a new fault, a correction and the preview all go by this, and that an Until that's left alone stays exact |
+| A load is Washed or Released just when it's out, isn't held, and has no order to rewash. With an order, it's To rewash until it goes back in, and then Rewashed | Telling an empty pocket from a struck entry |
+| Release or Rewash ends the holds on the loads that the lead chose, and no hold that they weren't shown | That it's saved as a release or a rewash, as they chose, and taking any decision back |
+| A release covers just the facts that the lead was shown. The fault must still have the same compartment, kind and wording, start no earlier and end no later. The load must still have the same customer and kind of linen. A release from an earlier build goes by the compartment and kind alone | |
+| "Wash it again" on a load's screen is accepted just when a lead gives a reason and the load is Washed or Released. It saves their name, the time and the reason. The load is then waiting, and is to recall if it's away | |
+| A return and the rewash that's ticked with it are both saved or neither is, with the same name, time and reason. The load is then waiting. A return orders nothing if it's unticked, or its load is already waiting | That a crash keeps the two together |
+| Linen goes round again only on the lead's order, and once for each order. The waiting list has just the loads that have yet to, and one can go back in exactly when it's out and isn't away | |
+| Adding up a customer's kilos counts each load once, in one column, and a rewash adds nothing. No correction gives a rewash a weight of its own | What goes into the sums: which loads are a shift's or a fault's, how each one's latest trip stands, and whether it counts as Rewashed or Sent. The Total column, and the kilos of all customers together |
+| Only ready loads are sent: those that are out of the tunnel, and aren't held, ordered rewashed or away. Linen that's waiting to be washed again is never ready, under any of its numbers. The server finds just the ready loads | Each customer's ready kilos, and the filter and pages of the ready loads |
+| A delivery has each load that was ticked and no other, with the customer, kind and weight that were ticked. No delivery or return is changed or erased | That a delivery has one customer, and its number, time and note |
+| Linen is never away on two deliveries at once, even under two numbers. An away load isn't struck out, and doesn't go in again | |
+| The recalls are just the away loads that are held or waiting for a rewash, each with its delivery and its details as it was sent. A fault's screen has just those that it touched | Each customer's kilos to recall, and the board's count and kilos |
+| The list of future loads has just those that aren't struck out and are more than a minute ahead of the server's clock | |
+
+The next rules are checked at every change, which isn't saved if it breaks one. It's proved that the checks catch every such change. That the change is then refused, and what the refusal says, are tested.
+- No fault's hold on a load ends except by a lead's hand.
+- Only the lead changes the customer, kind or weight of linen while it's held, waiting for a rewash or away. An operator can once it's none of those, as when its rewash has gone in, and the change stays if they then strike that rewash out.
+- No change puts a rewash in the tunnel before its load is out.
+- Linen that's away now isn't in the tunnel now. Past times aren't compared, so a correction can move a rewash to a time when its linen was away.
+- Only a load that's ready is sent, whatever code sends it. The sample skips this check, but sends its loads as an operator does.
 
 These are only tested:
-- A load, a fault or a correction is saved as it was given, and with the right time. What's proved about holds and weights starts from what was saved.
-- Simultaneous entries get one order, and a lost reply or a crash doesn't add a load twice.
-- A decision that races another, a new fault or its rewash ends as if one of them had come first.
-- Two deliveries or two returns of one load, or a delivery and a strike or an order to rewash, end as if one had come first, and a lost reply or a crash doesn't send a load twice.
+- Only a lead moves a rewash to before it was ordered, and only a lead names people. Both are checked at every change too.
+- Simultaneous entries get one order, and a lost reply or a crash doesn't add or send a load twice.
+- When two people act on a load at once, it ends as if one had come first. The tests race decisions, new faults, rewashes, deliveries, returns and strikes.
 - A visitor sees none of the log, and only a lead sees email addresses.
-- Shifts, the limits on a typed time, and everything about the page.
+- Which shift a load or a fault is in, when a shift starts, and the limits on a typed time.
 
 src/meaning.stet says what "held" and the other words mean, so read it, and `grants` in src/standing.stet, to see just what's proved. The proofs take the store's word for how it keeps and walks its rows. They don't have its word that an index has each load only once, so src/timeline.stet checks that as it reads.
 
