@@ -42,3 +42,36 @@ I saw each of these. They may be as you want them, but each could hurt someone.
 - **An operator can move a rewash to a time when its linen was away.** Load 1 was ordered rewashed at 10:00, while it was away. It was returned and fed back in at 10:42, and an operator then moved that to 10:02. It was Washed at once, and was sent. Should that be refused, or be the lead's to do, like a move to before the order?
 - **An operator can change waiting linen in three steps.** They fed load 4 back in, corrected it to another customer and 5.0 kg, and struck the rewash out. It was then waiting with the new details, though only the lead may change waiting linen. Each step is in the log, in their name.
 - **The warning of future loads goes by itself, and a load that a fault missed is then Washed.** A wrong clock gave 11:00 to load 22, which went in at 10:03. A fault in compartment 1 from 10:04 to 10:05 held load 20 and not load 22. After 11:00 there was no warning, and load 22 was Washed. README.md gives this limit.
+
+## 2027-01-08, at 69f97a8
+
+A second review of the same code, looking where the first didn't. I found two more bugs. The first lets linen that a fault touched be sent, and the second is small. I didn't try the four above again.
+
+**What I tried.** I drove the built server from Chromium.
+- Data that four earlier builds saved (45d6fb5, 7bd5aca, 0b4d0a6 and 302d02d), with their pages left open over the upgrade. Every load and hold was kept, and an old page either saved or said to reload. A build from before deliveries refused a log that had some, and harmed nothing.
+- Devices with a wrong clock, other zones, the hour that spring skips, and weights typed in German, French and Arabic.
+- Accounts: two leads demoting each other at once 150 times, which always left one, links that were replaced or withdrawn, a new ADMIN_EMAIL, and signing out with two tabs open.
+- A half-typed Until, "It's fixed now" during someone else's correction, two corrections of one load, the log's search, and filtering the holds with some ticked.
+- Releasing 12,000 held loads at once from the page, which took about a second.
+- A network with a delay of 1.2 seconds. Of 12 quick presses of "Empty pocket", 5 were saved, since a page drops a press while it's saving.
+
+I didn't try a backup, or a real mail relay.
+
+### Bugs, worst first
+
+**1. On a device whose clock is slow, "Set it to now" ends a fault early, and linen that it touched can be sent.**
+- Input: the log in the ticket's cases, at 10:00 by the server's clock, which is right. The engineer's tablet is five minutes slow. They record a dosing fault in compartment 1 from 9:50, and press "Set it to now". An operator or the lead then records 12 empty pockets, and sends load 20.
+- Right answer: loads 17 to 20 are held, as they are from a tablet with the right time, or else the engineer is warned. Load 20 had been in compartment 1 since 9:57, and was still there when they said that the fault lasted until now. SPEC.md holds every load that sat in the compartment during a fault.
+- What it did: it filled in 9:55, gave no warning, and held only loads 17 to 19. Load 20 was sent. README.md and NOTES.md warn only of the server's clock.
+- On a tablet that's five minutes fast, the same button fills in 10:05, and the fault is refused with "That time hasn't come yet."
+
+**2. A customer whose name starts with an accented letter is listed after Z.**
+- Input: one load each for "Eden Inn", "École Pasteur" and "Zenith Spa". Push them out, and open Deliveries. Then send each, record a fault that touches all three, and open the recalls.
+- Right answer: École Pasteur, Eden Inn, Zenith Spa, as the holds' Customer filter has them. NOTES.md says that both screens list customers from A to Z.
+- What it did: Eden Inn, Zenith Spa, École Pasteur, on both screens and in the board's kilos.
+
+### For the owner to decide
+I saw each of these. They may be as you want them, but each could hurt someone.
+- **A disabled lead can get back in by an invitation that they sent.** Bo, a lead, invited another address as a lead, and Lena then disabled Bo. The link still worked, and made a new lead. Should disabling someone end their open invitations? Until then, whoever disables a lead has to withdraw those by hand.
+- **A release from an earlier build outlasts a worse fault, and that load can now be sent.** Load 1 was released from "Pump low" under 7bd5aca. After the upgrade, an engineer corrected that to "Pump dry". Load 1 stayed Released, and an operator sent it. You asked for those releases to keep the old rule, but that was before deliveries, and the load's screen doesn't say that its release is of the old kind.
+- **A pasted name with an invisible mark is a second customer.** "Harbor Hotel" with a left-to-right mark (U+200E) at its end, which copied text can carry, got its own row on the Deliveries screen, and the two rows look the same. NOTES.md doesn't list such marks among what's ignored.
