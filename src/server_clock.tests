@@ -1,0 +1,76 @@
+// A form's times come from the server's clock, whatever the device's says.
+import test_tabs { BrowserTab, css }
+import server/scenarios { host }
+import ./faults { begin_fault, clock, wait_until }
+import ./holds { held_numbers }
+import ./loads { towels }
+import ./main { play }
+import ./people { engineer }
+import ./sending { deliver, send_first_three }
+
+with scenarios, test_tabs
+
+fn move_tablet_clock(by: Duration) { host("tablet").move_clock(by) }
+
+// A page reads the clock of the machine that its steps are taken on.
+fn on_tablet(steps: fn()) { host("tablet").run_function(steps) }
+
+test "a fault that's set to now holds the load that's there, on a slow or a fast tablet" {
+  play(() => {
+    ((_, ann), ed) = (send_first_three(), engineer("ed"))
+    move_tablet_clock(each(-5m, 5m))
+    tab = ed.open_tab("/")
+    on_tablet(() => {
+      tab.click("Record a fault")
+      expect tab.value("From") == "2027-03-01T10:00"
+      tab.click("Cancel")
+      begin_fault(tab, "1 · Pre-wash", "09:50")
+      tab.click("Set it to now")
+      expect tab.value("Until") == "2027-03-01T10:00"
+      expect tab.texts(css(".preview")) == ["This touches 4 loads, for Birch Hospital."]
+      tab.click("Record fault")
+    })
+
+    expect held_numbers(ann) == [17, 18, 19, 20]
+    for _ in 0..12 { _ = ann.send(Server.loads.record_empty()) }
+    expect deliver(ann, [20]) fails e and e.message == "Load 20 is held, so nothing was sent."
+  })
+}
+
+test "a missed load opens at the server's time, on a slow or a fast tablet" {
+  play(() => {
+    tab = send_first_three().1.open_tab("/")
+    move_tablet_clock(each(-5m, 5m))
+    on_tablet(() => tab.click("Add a missed load"))
+    expect tab.value("Went in at") == "2027-03-01T10:00"
+  })
+}
+
+test "a typed Until is saved as typed, and a correction that was left open is set to now" {
+  play(() => {
+    ((_, ann), ed) = (send_first_three(), engineer("ed"))
+    move_tablet_clock(each(0m, -5m, 5m))
+    tab = ed.open_tab("/")
+    on_tablet(() => {
+      begin_fault(tab, "1 · Pre-wash", "09:50")
+      tab.type("Until", "2027-03-01T09:55")
+      tab.click("Record fault")
+      tab.visit("/faults/1")
+      tab.click("Correct")
+    })
+
+    expect held_numbers(ann) == [17, 18, 19]
+    move_tablet_clock(-10m)
+    wait_until(clock("10:03"))
+    _ = ann.send(Server.loads.record(towels("Birch Hospital")))
+    wait_until(clock("10:04"))
+    on_tablet(() => {
+      tab.click("Set it to now")
+      expect tab.value("Until") == "2027-03-01T10:04"
+      tab.type("Reason", "It went on longer")
+      tab.click("Save correction")
+    })
+
+    expect held_numbers(ann) == [17, 18, 19, 20, 21]
+  })
+}
