@@ -13,6 +13,8 @@ limits src/main.stet
 // The sites that the page may load from or send to. It checks each address against this as it runs (stet doc NEEDS, Pages).
 limits site
   may connect to self
+  // A device's clock can be wrong, and a time from it could let linen that a fault touched go out.
+  nobody may use Clock.now
 
 ui site/
 shared share/  // Both the server and the page may import these files, so anyone can read them.
