@@ -20,6 +20,7 @@ The log:
 - Nothing is ever erased. A correction keeps the original visible, with who changed it, when and why.
 
 Holds:
+- A device's clock never changes which loads a fault holds.
 - A load is held exactly when it sat in a compartment during a fault there, and the lead hasn't cleared it of that fault.
 - A load that sat in a fault's compartment during a minute that the engineer gave for it, before they saved it, is held until the lead clears it.
 - A shared instant counts as overlapping, so a load that leaves a compartment at 10:00:00 is held by a fault there from 10:00:00.
@@ -49,6 +50,7 @@ Deliveries and recalls:
 - While any load or empty pocket that isn't struck out is more than a minute ahead of the server's clock, the board and the fault form warn everyone. They name those loads, and say that faults can miss them until their times are corrected.
 - An empty pocket pushes the others along, and is never held. A struck entry pushes nothing, and can't be brought back.
 - A time that's typed is a whole minute, and can't be in the future, or a year ago or more, which catches a mistyped year. Correcting either of a fault's times checks both. Times show in the device's zone.
+- Every time that a form fills in or chooses goes by the server's clock, which it asks for at that moment. So a new fault or a missed load opens only once the server has answered, and a fault can't be saved while "Set it to now" is waiting.
 - When the clocks go back, a form asks which time round a repeated time was. Unless it's told, Until is the later one if that has come, and any other time is the earlier one.
 - From means the start of its minute. An Until that's given on the form, typed or by "Set it to now", covers the whole of its minute, but never reaches past the moment when it's saved. It doesn't cover the first instant of the next minute, and shows as the minute that was given. This goes for a new fault, a correction and the preview.
 - "It's fixed now" ends a fault at that exact moment. A saved fault keeps its exact end until a correction gives an Until, even if that's the same minute again.

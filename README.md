@@ -10,6 +10,8 @@ A stained load can be washed again with no fault. The lead ticks "Wash it again"
 
 A release covers only the facts that the lead was shown. If its fault is made longer or is described differently, or the load gets another customer or kind of linen, the load is held again. Mending a typo in a fault's wording counts too, as does one that makes a name another customer's.
 
+A form's own times, such as "Set it to now", come from the server, so a tablet's clock doesn't matter. package.stet forbids the page to read it. A browser's own date picker still opens at the device's time, and what's picked there counts as typed.
+
 If the server's clock has been ahead and is put right, new loads keep the future time, and a fault can miss them. The board and the fault form name any load that's more than a minute in the future, until its time is corrected. A wrong time that has already passed can't be noticed, and the warning goes once a load's time comes, whether or not it was corrected.
 
     ADMIN_NAME=Lena ADMIN_EMAIL=lena@example.com ADMIN_PASSWORD=choose-your-own stet run --watch

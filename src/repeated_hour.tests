@@ -9,6 +9,7 @@ import ./load_corrections { Details, details_of }
 import ./loads { towels }
 import ./main { play }
 import ./people { lead }
+import ./server_clock { move_tablet_clock, on_tablet }
 
 with scenarios, test_tabs
 
@@ -49,6 +50,23 @@ test "an Until is the first time round while the second is still to come" {
     tab.type("Until", "2027-04-04T02:15")
     tab.click("Record fault")
     expect report_of(lead(), 1).during.end?.round_down(1m) == moment("2027-04-04T02:15:00+11:00")
+  })
+}
+
+test "the server's clock says whether an Until's second time round has come, and not the device's" {
+  set_time_limit(2m)
+  offset = each("+11:00", "+10:00")
+  play(() => {
+    wait_until(moment("2027-04-04T02:30:00{offset}"))
+    tab = lead_in("Australia/Sydney")
+    move_tablet_clock(each(-1h, 1h))
+    on_tablet(() => {
+      begin_fault(tab, "1 · Pre-wash", "02:12")
+      tab.type("Until", "2027-04-04T02:15")
+      tab.click("Record fault")
+    })
+
+    expect report_of(lead(), 1).during.end?.round_down(1m) == moment("2027-04-04T02:15:00{offset}")
   })
 }
 

@@ -17,6 +17,7 @@ import ./reset
 import ./rewashing
 import ./sample
 import ./sending
+import ./server_clock
 import ./shifts
 import ./state { database }
 import ./tracing
@@ -44,6 +45,7 @@ pub fn add(edit router: backend.Router) {
   rewashing.add_routes(edit router)
   sample.add_routes(edit router)
   sending.add_routes(edit router)
+  server_clock.add_routes(edit router)
   shifts.add_routes(edit router)
   tracing.add_routes(edit router)
   backend.add_sign_out(edit router, database)

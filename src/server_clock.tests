@@ -1,7 +1,7 @@
 // A form's times come from the server's clock, whatever the device's says.
 import test_tabs { BrowserTab, css }
-import server/scenarios { host }
-import ./faults { begin_fault, clock, wait_until }
+import server/scenarios { host, wait }
+import ./faults { begin_fault, clock, report_of, wait_until }
 import ./holds { held_numbers }
 import ./loads { towels }
 import ./main { play }
@@ -10,10 +10,10 @@ import ./sending { deliver, send_first_three }
 
 with scenarios, test_tabs
 
-fn move_tablet_clock(by: Duration) { host("tablet").move_clock(by) }
+pub fn move_tablet_clock(by: Duration) { host("tablet").move_clock(by) }
 
 // A page reads the clock of the machine that its steps are taken on.
-fn on_tablet(steps: fn()) { host("tablet").run_function(steps) }
+pub fn on_tablet(steps: fn()) { host("tablet").run_function(steps) }
 
 test "a fault that's set to now holds the load that's there, on a slow or a fast tablet" {
   play(() => {
@@ -72,5 +72,39 @@ test "a typed Until is saved as typed, and a correction that was left open is se
     })
 
     expect held_numbers(ann) == [17, 18, 19, 20, 21]
+  })
+}
+
+test "a fault isn't saved with its old Until while the server's time is on its way" {
+  play(() => {
+    (lena, _) = send_first_three()
+    tab = lena.open_tab("/")
+    begin_fault(tab, "1 · Pre-wash", "09:50")
+    if each(false, true) { tab.type("Until", "2027-03-01T09:55") }
+    tab.set_network(:late_request(3s), only: "this_minute")
+    tab.click("Set it to now")
+    tab.click("Record fault")
+    expect tab.is_visible("Wait for the time to be filled in.")
+    tab.set_network(:ok)
+    wait(10s)
+    expect held_numbers(lena).is_empty() and tab.value("Until") == "2027-03-01T10:00"
+    expect not tab.is_visible("Wait for the time to be filled in.")
+    tab.click("Record fault")
+    expect held_numbers(lena) == [17, 18, 19, 20]
+  })
+}
+
+test "an Until that's typed while the server's time is on its way is saved as typed" {
+  play(() => {
+    (lena, _) = send_first_three()
+    tab = lena.open_tab("/")
+    begin_fault(tab, "1 · Pre-wash", "09:50")
+    tab.set_network(:late_request(3s), only: "this_minute")
+    tab.click("Set it to now")
+    tab.type("Until", "2027-03-01T09:55")
+    tab.set_network(:ok)
+    wait(10s)
+    tab.click("Record fault")
+    expect report_of(lena, 1).during.end?.round_down(1m) == clock("09:55")
   })
 }

@@ -9,6 +9,7 @@ import ../../share/span { Span }
 import ../../share/washer { Compartment, compartment_count, zone_of }
 import ../../src/account
 import ../../src/faults
+import ../../src/server_clock
 import ../../src/tracing
 import ./future_loads { FutureLoads }
 import ./layout { Field }
@@ -18,17 +19,18 @@ import ./words
 // This draws nothing for someone who may not record faults.
 pub view RecordFaultButton() {
   live me = Server.account.me()
-  var is_open = false
+  var opened: Moment? = none
 
   if @me is some(me) and me.duties.has(:log_faults) {
-    <button on.click={@is_open = true}><Icon name={icons.wrench}/>"Record a fault"</button>
+    <button on.click={@opened = await Server.server_clock.this_minute()}>
+      <Icon name={icons.wrench}/>"Record a fault"
+    </button>
   }
-  if @is_open { <NewFaultDialog on.close={@is_open = false}/> }
+  if @opened is some(opened) { <NewFaultDialog opened={opened} on.close={@opened = none}/> }
 }
 
-view NewFaultDialog(on.close) {
-  var opened = Clock.now().round_down(1m)
-  var draft = Draft<Fault>.blank().preset((edit new) => new.during.start.set(@opened))
+view NewFaultDialog(opened: Moment, on.close) {
+  var draft = Draft<Fault>.blank().preset((edit new) => new.during.start.set(opened))
 
   <AlertDialog aria-label="New fault" on.close={on.close()}>
     <form
@@ -56,18 +58,29 @@ pub view FaultFields(edit draft: Draft<Fault>, saved_end: Moment? = none) {
   live end = @draft.during.end.value()
   live is_until_given = @end != saved_end or @end == @given_end
 
-  fn set_to_now() {
-    @draft.during.end.set(Clock.now().round_down(1m))
-    @given_end = @end
+  fn give_until(at: Moment) {
+    @draft.during.end.set(at)
+    @given_end = at
   }
 
-  // If that time has come twice, the later one is safer, since it holds more.
-  fn take_typed_until() {
-    if @end is some(end) and Twice.of(end) is some(twice) and twice.second <= Clock.now() {
-      @draft.during.end.set(twice.second)
-    }
+  action set_to_now() {
+    restart if running
 
+    take_typed_until.stop()
+    give_until(await Server.server_clock.this_minute())
+  }
+
+  // If that time comes twice, the later one is safer, since it holds more. So it stands until the
+  // server says that it hasn't come.
+  action take_typed_until() {
+    restart if running
+
+    set_to_now.stop()
     @given_end = @end
+    twice = Twice.of(@end else return) else return
+    give_until(twice.second)
+    now = await Server.server_clock.this_minute()
+    if now < twice.second { give_until(twice.first) }
   }
 
   <FutureLoads/>
@@ -96,6 +109,7 @@ pub view FaultFields(edit draft: Draft<Fault>, saved_end: Moment? = none) {
       label="Until"
       type="datetime-local"
       value={edit @draft.during.end}
+      form-problem={if set_to_now.running { "Wait for the time to be filled in." }}
       on.change={take_typed_until()}
     />
   </div>

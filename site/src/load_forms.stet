@@ -5,6 +5,7 @@ import icons { Icon }
 import widgets/dialog { AlertDialog }
 import widgets/toasts
 import ../../src/load_corrections { Details }
+import ../../src/server_clock
 import ./entry_form { LinenOptions }
 import ./history_list { StrikeDialog }
 import ./layout { Field }
@@ -54,18 +55,17 @@ view CorrectionDialog(number: Int, details: Details, on.close) {
 }
 
 pub view MissedLoadButton() {
-  var is_open = false
+  var opened: Moment? = none
 
-  <button class="ghost" on.click={@is_open = true}>
+  <button class="ghost" on.click={@opened = await Server.server_clock.this_minute()}>
     <Icon name={icons.clock}/>"Add a missed load"
   </button>
-  if @is_open { <MissedLoadDialog on.close={@is_open = false}/> }
+  if @opened is some(opened) { <MissedLoadDialog opened={opened} on.close={@opened = none}/> }
 }
 
-view MissedLoadDialog(on.close) {
-  var opened = Clock.now().round_down(1m)
+view MissedLoadDialog(opened: Moment, on.close) {
   var draft = Draft<Details>.blank().preset((edit new) => {
-    new.at.set(@opened)
+    new.at.set(opened)
     new.linen.switch(true)
     new.linen.kind.set(:sheets)
   })
