@@ -5,6 +5,7 @@ import ../share/roles { Role }
 import ./account { mailed_code, signed_in }
 import ./main { play }
 import ./people { invited, lead }
+import ./races { race }
 import ./reset
 
 with scenarios
@@ -62,5 +63,89 @@ test "a lead who is disabled or demoted loses their open invitations, for good" 
 
     expect signed_in("c").send(Server.account.me()).name == "Crew c"
     expect joins_by(newer) and joins_by(invite(lena, "a", :operator))
+  })
+}
+
+// ## Any order of invitations, and of changes to their senders
+
+// Lena makes the changes, so she's a lead throughout.
+type Deputy = bo | cy
+type Guest = a | b | c
+
+type Step =
+  | invite(Deputy?, Guest, Role)  // by Lena, if there's no deputy
+  | accept(Guest)
+  | set_role(Deputy, Role)
+  | set_disabled(Deputy, Bool)
+  | restart
+
+type Steps = List<Step> where 4 <= it.size <= 10
+
+// The latest link that someone was sent.
+data Link { code: Text, sender: Deputy?, is_open: Bool = true }
+
+data Account { role: Role = :lead, is_disabled: Bool = false }
+
+fn Account.is_in_office(self) -> Bool { @role == :lead and not @is_disabled }
+
+test "a link works just if its last sender has been a lead ever since" (steps: Steps) {
+  set_time_limit(5m)
+  play(() => {
+    lena = lead()
+    ids = Map.of(Deputy.all, deputy => (deputy, invited(deputy.name, :lead).1))
+    var accounts = Map.of(Deputy.all, deputy => (deputy, Account {}))
+    var links = Map<Guest, Link>(), joined = List<Guest>()
+    opening: List<Step> = [:invite(:bo, :a, :lead), :invite(:cy, :b, :operator)]
+    for step in opening + steps + Guest.all.map(guest => Step.accept(guest)) {
+      match step {
+        :invite(sender, guest, role) => {
+          if joined.has(guest) { continue }
+          if sender is some(deputy) and not accounts[deputy].is_in_office() { continue }
+          code = invite(signed_in(sender?.name else "lena"), guest.name, role)
+          links[guest] = Link { code, sender }
+        }
+        :accept(guest) => {
+          link = links.swap_remove(guest) else continue
+          expect joins_by(link.code) == link.is_open
+          if link.is_open { joined.push(guest) }
+        }
+        :set_role(deputy, role) => {
+          _ = lena.send(Server.people.set_role(ids[deputy], role))
+          accounts[deputy].role = role
+        }
+        :set_disabled(deputy, is_disabled) => {
+          _ = lena.send(Server.people.set_disabled(ids[deputy], is_disabled))
+          accounts[deputy].is_disabled = is_disabled
+        }
+        :restart => {
+          kill()
+          start([])
+        }
+      }
+
+      for _, edit link in links {
+        if link.sender is some(deputy) and not accounts[deputy].is_in_office() {
+          link.is_open = false
+        }
+      }
+
+      guests = Guest.all.filter(guest => joined.has(guest) or links.get(guest)?.is_open == true)
+      expect listed(lena) == (guests.map(guest => Text(guest.name)) + ["bo", "cy", "lena"]).sorted()
+    }
+  })
+}
+
+test "an invitation that's sent as its sender loses their place doesn't outlast that" {
+  is_demoted = each(false, true)
+  play(() => {
+    (lena, (bo, bo_id)) = (lead(), invited("bo", :lead))
+    replies = race(2, i => match i {
+      0 => bo.post_call(Server.people.invite("Al", "a@example.com", :lead))
+      _ if is_demoted => lena.post_call(Server.people.set_role(bo_id, :operator))
+      else => lena.post_call(Server.people.set_disabled(bo_id, true))
+    })
+
+    expect replies[0].status() is 200 | 401 | 403 and replies[1].status() == 200
+    expect listed(lena) == ["bo", "lena"]
   })
 }
