@@ -2,10 +2,12 @@
 
 ## Open questions
 - Should an operator be able to tick "Wash it again"? Operators mark loads returned, but SPEC.md says that only the lead may order a rewash, so only the lead has the box and the button. An operator's return leaves a stained load ready unless the lead has ordered its rewash, so their dialog says to ask the lead first.
+- Should invitations be withdrawn for a lead who was disabled or demoted before senders were recorded? Nothing says which were theirs, so they stay open until a lead is next disabled or demoted, they're withdrawn by hand, or their week is up.
 
 ## Rules that always hold
 Who may do what:
 - Nobody sees any of the log without signing in, and nobody joins without the lead's invitation.
+- Nobody joins by an invitation whose sender has since been disabled or demoted.
 - Everyone who is signed in sees the same tunnel, log, holds, deliveries, recalls and totals. Only a lead sees people's email addresses.
 - Only operators and leads record or correct loads, send them, or mark them returned.
 - Only engineers and leads record or correct faults.
@@ -79,4 +81,6 @@ Deliveries and recalls:
 - On a tablet that's 768 pixels wide, the ready loads, the holds, the recalls and a delivery's loads have one row for each load, under one line of headings. So do a fault's loads. A long name or reason wraps within its row, and a narrower screen has cards.
 - "Sent" is how much of a shift's or a fault's linen is away now, on whichever trip, by its details as corrected. It adds nothing to the total.
 - A new load takes its customer's latest spelling from the last 1,000 loads. A correction is saved as it's typed, so capitals can be put right. Each load shows its own spelling, and a list of customers shows that of the first load it covers.
+- Disabling or demoting a lead withdraws every unaccepted invitation that they sent, for any role, and says how many. Restoring the lead brings none back, and people who have joined stay.
+- An invitation belongs to whoever sent it last. One that an earlier build sent is withdrawn when any lead is disabled or demoted. Someone who has only been invited as a lead doesn't count as one for that.
 - The sample can only go into an empty log, is in the lead's name, and can't be removed.

@@ -55,6 +55,7 @@ The next rules are checked at every change, which isn't saved if it breaks one. 
 
 These are only tested:
 - Only a lead moves a rewash to before it was ordered, and only a lead names people. Both are checked at every change too.
+- Nobody joins by an invitation whose sender has since been disabled or demoted. It's also checked at every change that each open invitation's sender, if that's known, is still a lead.
 - Simultaneous entries get one order, and a lost reply or a crash doesn't add or send a load twice.
 - When two people act on a load at once, it ends as if one had come first. The tests race decisions, new faults, rewashes, deliveries, returns and strikes.
 - A visitor sees none of the log, and only a lead sees email addresses.
@@ -82,5 +83,5 @@ For a hosting service, run `stet release --verify --target x86_64-linux-gnu` and
 - HOST=0.0.0.0 serves other machines, and PORT is 8080 by default. HOSTS lists the names that people call it by, separated by commas, such as notes.example.com or a router's nas.lan or nas.fritz.box. The server refuses any other, apart from an address or a local name such as localhost.
 - STET_BEHIND_PROXY=https says that a proxy in front of it handles TLS. With no proxy, as on a local network, set it to `none`. Passwords and cookies then travel unencrypted.
 - DATA is the folder that it saves in, which has to be on a disk that lasts. After the first start, set DATA_THERE=1, so that it won't start empty if that disk is missing. Back it up with `out/backup --from FOLDER --to NEW_FOLDER`, and never with cp.
-- ADMIN_EMAIL and ADMIN_PASSWORD add a shift lead, and ADMIN_NAME is their name in the log. Use an address that's yours, since its mail can reset the password. If no lead can sign in, a new address adds another. Any lead can demote or disable the rest.
+- ADMIN_EMAIL and ADMIN_PASSWORD add a shift lead, and ADMIN_NAME is their name in the log. Use an address that's yours, since its mail can reset the password. If no lead can sign in, a new address adds another. Any lead can demote or disable the rest, which withdraws their open invitations. Earlier builds didn't record who sent one, so after upgrading, withdraw any on the People screen that a former lead may have sent.
 - SMTP is the mail relay's HOST:PORT, and SMTP_LOGIN is user:password@HOST if it needs a login. MAIL_FROM is the sender's address, and SITE_URL is where a mail's links lead.

@@ -118,7 +118,7 @@ fn set_up_crew(name: Str) -> Customer {
   signed_out = operator("old-{name}")
   expect signed_out.post("/_calls/sign_out", "").status() == 204
   (leaver, leaver_id) = invited("left-{name}", :lead)
-  lena.send(Server.people.set_disabled(leaver_id, true))
+  _ = lena.send(Server.people.set_disabled(leaver_id, true))
   rewash_a_load(lena, "Hotel {name}")
   send_a_load(lena, "Hotel {name}")
   make_corrections(lena)

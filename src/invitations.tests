@@ -1,12 +1,15 @@
 // Nobody joins by an invitation whose sender has since been disabled or demoted.
 import test_tabs { css }
+import server/rules
+import server/saved_state
 import server/scenarios { TestClient, anonymous, checkpoint, kill, start, wait }
 import ../share/roles { Role }
 import ./account { mailed_code, signed_in }
 import ./main { play }
-import ./people { invited, lead }
+import ./people { id_of, invited, lead }
 import ./races { race }
 import ./reset
+import ./state { database }
 
 with scenarios
 
@@ -63,6 +66,60 @@ test "a lead who is disabled or demoted loses their open invitations, for good" 
 
     expect signed_in("c").send(Server.account.me()).name == "Crew c"
     expect joins_by(newer) and joins_by(invite(lena, "a", :operator))
+  })
+}
+
+test "the count is of a lead's open invitations, whatever has been done to those invited" {
+  play(() => {
+    (lena, (bo, bo_id), (_, ann_id)) = (lead(), invited("bo", :lead), invited("ann", :operator))
+    for name in ["a", "b", "c"] { _ = invite(bo, name, :lead) }
+    expect lena.send(Server.people.set_disabled(id_of(lena, "a"), true)) is none
+    lena.send(Server.people.withdraw(id_of(lena, "b")))
+    expect is_sent_a_reset_link("c")
+    expect lena.send(Server.people.set_disabled(ann_id, true)) is none
+    expect lena.send(Server.people.set_role(bo_id, :lead)) is none
+    expect lena.send(Server.people.set_disabled(bo_id, true)) == 2
+    expect lena.send(Server.people.set_role(bo_id, :operator)) == 0
+    expect listed(lena) == ["ann", "bo", "lena"]
+  })
+}
+
+// Leaves the open invitations as an earlier build saved them.
+fn forget_senders() {
+  kill()
+  with saved_state.Store = database.open_in("data", state.store_options) {
+    database.change(rules.no_caller(), (db, _) => {
+      for id in db.inviters.all().keys() { db.inviters.remove(id) }
+    })
+
+    database.close()
+  }
+
+  start([])
+}
+
+test "an earlier build's invitations work until any lead is disabled or demoted" {
+  is_demoted = each(false, true)
+  play(() => {
+    (lena, (_, bo_id), (_, ann_id)) = (lead(), invited("bo", :lead), invited("ann", :engineer))
+    codes = ["a", "b", "c", "d"].map(name => invite(lena, name, :lead))
+    forget_senders()
+
+    // Ann, and those who have only been invited, can't have sent any.
+    _ = lena.send(Server.people.set_role(ann_id, :operator))
+    _ = lena.send(Server.people.set_disabled(ann_id, true))
+    _ = lena.send(Server.people.set_role(id_of(lena, "b"), :operator))
+    newer = invite(lena, "d", :operator)
+    expect joins_by(codes[0])
+
+    count = if is_demoted {
+      lena.send(Server.people.set_role(bo_id, :engineer))
+    } else {
+      lena.send(Server.people.set_disabled(bo_id, true))
+    }
+
+    expect count == 2 and not joins_by(codes[1]) and not joins_by(codes[2]) and joins_by(newer)
+    expect listed(lena) == ["a", "ann", "bo", "d", "lena"]
   })
 }
 

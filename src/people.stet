@@ -65,6 +65,7 @@ Invitation is backend.Change {
     member = password_reset.invite(edit tx, @email, members.as_staff(staff), database)
     members.set_role(edit tx, member.id, @role.rank, members.as_staff(staff), database)
     db.names.put(member.id, @name)
+    db.inviters.put(member.id, staff.id)
   }
 }
 
@@ -72,23 +73,46 @@ Invitation is backend.Change {
 export mutation withdraw(staff: Staff, edit db: State, edit tx: Tx, id: Text) {
   members.withdraw_invitation(edit tx, id, members.as_staff(staff), database)
   db.names.remove(id)
+  db.inviters.remove(id)
 }
 
-export mutation set_role(staff: Staff, edit _db: State, edit tx: Tx, id: Text, role: Role) {
+// If this demotes a lead, it returns how many invitations were withdrawn.
+export mutation set_role(staff: Staff, edit db: State, edit tx: Tx, id: Text, role: Role) -> Int? {
+  is_demoted = has_joined_as_lead(tx, id) and role != :lead
   members.set_role(edit tx, id, role.rank, members.as_staff(staff), database)
+  if is_demoted { withdraw_sent_by(staff, edit db, edit tx, id) } else { none }
 }
 
-// For someone who has left. They're signed out and can't sign in, and their rows stay.
+// For someone who has left. They're signed out and can't sign in, and their rows stay. If this
+// disables a lead, it returns how many invitations were withdrawn.
 export mutation set_disabled(
   staff: Staff,
-  edit _db: State,
+  edit db: State,
   edit tx: Tx,
   id: Text,
   is_disabled: Bool,
-) {
-  if is_disabled {
-    members.disable(edit tx, id, members.as_staff(staff), database)
-  } else {
+) -> Int? {
+  if not is_disabled {
     members.enable(edit tx, id, members.as_staff(staff), database)
+    return none
   }
+
+  members.disable(edit tx, id, members.as_staff(staff), database)
+  if has_joined_as_lead(tx, id) { withdraw_sent_by(staff, edit db, edit tx, id) } else { none }
+}
+
+fn has_joined_as_lead(tx: Tx, id: Str) -> Bool {
+  tx.members.get(id) is some(member)
+    and roles.with_rank(member.role) == :lead
+    and not member.invited
+}
+
+// Returns how many there were. An invitation with no known sender may be theirs, so it goes too.
+fn withdraw_sent_by(staff: Staff, edit db: State, edit tx: Tx, lead: Text) -> Int {
+  theirs = tx.members.list().items.filter(member => {
+    member.invited and (db.inviters.get(member.id) else lead) == lead
+  })
+
+  for member in theirs { withdraw(staff, edit db, edit tx, member.id) }
+  theirs.size
 }

@@ -17,7 +17,7 @@ pub fn invited(name: Str, role: Role) -> (TestClient, Text) {
   (signed_in(name), id_of(lena, name))
 }
 
-fn id_of(staff: TestClient, name: Str) -> Text {
+pub fn id_of(staff: TestClient, name: Str) -> Text {
   everyone = staff.send(Server.people.list())
   copy (everyone.first_where(it => it.email == "{name}@example.com") else panic("not listed")).id
 }
@@ -55,7 +55,7 @@ test "operators and engineers can't invite anyone, or make themselves the lead" 
 test "a lead can disable another, even the first, but not themselves" with scenarios {
   play(() => {
     ((ann, ann_id), first) = (invited("ann", :lead), lead())
-    ann.send(Server.people.set_disabled(id_of(ann, "lena"), true))
+    _ = ann.send(Server.people.set_disabled(id_of(ann, "lena"), true))
     expect first.send(Server.people.list()) fails e and e.kind is :signed_out
     expect ann.send(Server.people.set_disabled(ann_id, true)) fails e and e.kind is :forbidden
   })

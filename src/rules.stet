@@ -8,7 +8,7 @@ pub State is saved_state.Stored {
   staff_role = Role.lead.rank  // The lowest rank for an export that takes `Staff`.
 
   fn rules(before: State, after: State, edit tx: saved_state.Tx) {
-    State { names, loads, faults, decisions, shifts, deliveries, sendings } = after
+    State { names, inviters, loads, faults, decisions, shifts, deliveries, sendings } = after
     role = roles.with_rank(tx.role)
     is_lead = role == :lead
 
@@ -88,6 +88,13 @@ pub State is saved_state.Stored {
 
     same_names = names.all_changes(before.names, (_, _, _) => false)
     tx.guard_rule("only a lead names people", same_names or is_lead)
+    tx.guard_rule(
+      "no invitation outlasts its sender's time as a lead",
+      inviters.all().to_list().all(((id, sender)) => {
+        tx.members.get(id)?.invited != true or is_acting_lead(tx.members.get(sender))
+      }),
+    )
+
     tx.guard_rule(
       "linen goes round again only on the lead's order",
       rewashes_are_ordered(before, after),
@@ -180,6 +187,10 @@ pub State is saved_state.Stored {
       meaning.away_linen_stays(before, after)
     }
   }
+}
+
+fn is_acting_lead(member: members.Member?) -> Bool {
+  member is some(found) and roles.with_rank(found.role) == :lead and not found.disabled
 }
 
 fn is_kept<T: Equal>(was: Record<T>?, now: Record<T>?, writer: Str) -> Bool {

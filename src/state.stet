@@ -82,6 +82,8 @@ const longest_shift = 24h
 pub type State {
   // By user id. Show these to others, and not email addresses.
   pub names: store.Table<Text, UserName> = store.Table(),
+  // Who last sent each open invitation, by the invited person's id. An earlier build's have no row.
+  pub inviters: store.Table<Text, Text> = store.Table(),
   // Loads, faults, shifts and deliveries are each kept by their numbers, which count up from 1.
   pub loads: store.Table<Int, Record<Entry>, store.InMemory, LoadIndexes> = store.Table(),
   pub faults: store.Table<Int, Record<Fault>> = store.Table(),

@@ -29,6 +29,19 @@ test "only a lead names people" {
   expect is_allowed("ann", role, db => db.names.put("ann", "Ann")) == (role == :lead)
 }
 
+test "no invitation outlasts its sender's time as a lead" {
+  var tx = saved_state.fake_tx("lena", Moment.epoch(), Role.lead.rank), db = State {}
+  (role, is_disabled) = (each(Role.engineer, Role.lead), each(false, true))
+  anyone = members.allowed_by_app()
+  sender = members.add_account(edit tx, "bo@example.com", members.no_password(), database)
+  guest = members.add_account(edit tx, "al@example.com", members.no_password(), database)
+  db.inviters.put(guest.id, sender.id)
+  members.set_role(edit tx, sender.id, role.rank, anyone, database)
+  if is_disabled { members.disable(edit tx, sender.id, anyone, database) }
+  saved_state.run_rules(db, db, edit tx)
+  expect (tx.broken_rule is none) == (role == :lead and not is_disabled)
+}
+
 test "only operators and leads log loads" {
   role = each(Role.operator, Role.engineer, Role.lead)
   expect is_allowed("bo", role, db => db.loads.put(2, load_by("bo"))) == (role != :engineer)

@@ -1,6 +1,7 @@
 // The lead's list of accounts. For anyone else the query is refused, and they get the error page.
 import avatar { Avatar }
 import widgets/menus { Menu, MenuItem }
+import widgets/toasts
 import ../../share/roles { Role }
 import ../../src/people { Person }
 import ./layout { Field, Shell }
@@ -62,15 +63,20 @@ view PersonMenu(person: Person) {
   <Menu class="small" aria-label="Change {person.email}">
     view label() { "Change" }
     for role in Role.all if role != person.role {
-      <MenuItem on.click={await Server.people.set_role(person.id, role)}>
+      <MenuItem on.click={say_withdrawn(await Server.people.set_role(person.id, role))}>
         "Make {role.label.lower_ascii()}"
       </MenuItem>
     }
-    <MenuItem on.click={await Server.people.set_disabled(person.id, not person.is_disabled)}>
+    <MenuItem on.click={say_withdrawn(await Server.people.set_disabled(person.id, not person.is_disabled))}>
       if person.is_disabled { "Enable" } else { "Disable" }
     </MenuItem>
     if person.is_invited {
       <MenuItem on.click={await Server.people.withdraw(person.id)}>"Withdraw invitation"</MenuItem>
     }
   </Menu>
+}
+
+fn say_withdrawn(invitations: Int?) {
+  count = invitations else return
+  toasts.show("{count.with_noun("invitation was", "invitations were")} withdrawn.")
 }
