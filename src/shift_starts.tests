@@ -1,0 +1,130 @@
+// A shift that began while the server's clock was ahead, and correcting when a shift started.
+import calls { Seen }
+import test_tabs { BrowserTab, css }
+import server/scenarios { TestClient, move_clock, wait }
+import ./account { signed_in }
+import ./faults { clock, wait_until }
+import ./load_corrections { move_to }
+import ./loads { towels }
+import ./main { play }
+import ./people { engineer, lead }
+import ./screens { rows }
+import ./sending { send_first_three }
+import ./shifts
+
+with scenarios, test_tabs
+
+fn record_load(member: TestClient) {
+  _ = member.send(Server.loads.record(towels("Birch Hospital")))
+}
+
+fn loads_of(viewer: TestClient, shift: Int) -> List<Int> {
+  viewer.send(Server.shifts.one(shift)).loads.map(logged => logged.load.number)
+}
+
+// Returns the board's warning, once the page has caught up.
+fn warning(tab: BrowserTab) -> List<Text> {
+  wait(3s)
+  tab.texts(css(".future-shifts"))
+}
+
+// The dialog has to be open.
+fn save_start(tab: BrowserTab, start: Str, reason: Str = "The clock was wrong") {
+  tab.type("Started at", "2027-03-01T{start}")
+  tab.type("Reason", reason)
+  tab.click("Save correction")
+}
+
+// Load 21 starts shift 2 on March 31. At 10:03 on March 1 it's corrected, and load 22 goes in.
+fn start_shift_next_month() -> (TestClient, TestClient) {
+  _ = send_first_three()
+  move_clock(24h * 30)
+  record_load(signed_in("ann"))  // No session lasts that long.
+  move_clock(-24h * 30)
+  wait_until(clock("10:03"))
+  (lena, ann) = (lead(), signed_in("ann"))
+  move_to(lena, 21, clock("10:00"))
+  record_load(ann)
+  (lena, ann)
+}
+
+test "everyone is warned of a shift that starts in the future, and it can't be handed over" {
+  play(() => {
+    (lena, ann) = start_shift_next_month()
+    for member in [lena, ann, engineer("ed")] {
+      expect warning(member.open_tab("/")) == [
+        "Shift 2 starts in the future. New loads are missing from this log and its kilos until the shift lead corrects its start.",
+      ]
+    }
+
+    expect lena.send(Server.shifts.hand_over(Seen.of(2), "")) fails e
+      and e.message == "Shift 2 starts in the future. Correct its start before you hand over."
+  })
+}
+
+test "the lead corrects a shift's start, and the log, the kilos and the 24 hours go by that" {
+  set_time_limit(2m)
+  play(() => {
+    (lena, ann) = start_shift_next_month()
+    (floor, office) = (ann.open_tab("/"), lena.open_tab("/shifts/2"))
+    office.click("Correct its start")
+    for (start, reason, refusal) in [
+      ("10:01", " ", "Write a few words, in up to 300 characters."),
+      ("08:59", "Wrong", "Shift 2 can't start before shift 1 does."),
+      ("10:30", "Wrong", "That time hasn't come yet."),
+    ] {
+      save_start(office, start, reason: reason)
+      expect office.has_text(css("dialog"), refusal) and warning(floor).size == 1
+    }
+
+    save_start(office, "10:01")
+    expect warning(floor).is_empty() and floor.is_visible("Shift 2, since Mar 1, 10:01 AM")
+    expect floor.texts(css(".log tbody a")) == ["#22"]
+    expect rows(floor, ".totals", 8) == ["Birch Hospital | 50.0 | – | – | – | 50.0 | – | –"]
+    expect loads_of(ann, 1) == List.filled_by(21, i => i + 1)
+
+    floor.visit("/shifts/2")
+    expect not floor.is_visible("Correct its start")
+    expect floor.texts(css(".history li > *")) == [
+      "Recorded by ann, Mar 31, 10:00 AM",
+      "Started Mar 31, 10:00 AM",
+      "Corrected by lena, Mar 1, 10:03 AM",
+      "Started Mar 1, 10:01 AM",
+      "The clock was wrong",
+    ]
+
+    for tab in [floor, office] { tab.close() }
+    for at in [clock("10:00") + 24h, clock("10:02") + 24h] {
+      wait_until(at)
+      record_load(ann)
+    }
+
+    expect loads_of(ann, 2) == [22, 23] and loads_of(ann, 3) == [24]
+  })
+}
+
+test "a start can still be corrected once its warning has gone, and its shift has ended" {
+  set_time_limit(2m)
+  play(() => {
+    (lena, ann) = send_first_three()
+    move_clock(1h)
+    lena.send(Server.shifts.hand_over(Seen.of(1), "Watch the alkali"))
+    move_clock(-1h)
+    wait_until(clock("10:03"))
+    record_load(ann)
+    floor = ann.open_tab("/")
+    expect warning(floor).size == 1
+    wait_until(clock("11:30"))
+    expect warning(floor).is_empty() and loads_of(ann, 1).has(21)
+    lena.send(Server.shifts.hand_over(Seen.of(2), ""))
+
+    wait_until(clock("11:35"))
+    office = lena.open_tab("/shifts/2")
+    office.click("Correct its start")
+    save_start(office, "11:31")
+    expect office.has_text(css("dialog"), "Shift 2 can't start after shift 3 does.")
+    save_start(office, "10:01")
+    expect [1, 2, 3].filter(shift => loads_of(ann, shift).has(21)) == [2]
+    expect office.is_visible("Handover from lena: Watch the alkali")
+  })
+}
