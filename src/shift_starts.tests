@@ -128,3 +128,38 @@ test "a start can still be corrected once its warning has gone, and its shift ha
     expect office.is_visible("Handover from lena: Watch the alkali")
   })
 }
+
+type Hours = Int where 0 <= it <= 60
+type Step = clock_ahead_by(Hours) | record | hand_over
+type Steps = List<Step> where 4 <= it.size <= 8
+
+test "whatever the server's clock does, a new load is in the board's log or the board says why" (
+  steps: Steps,
+) {
+  set_time_limit(3m)
+  play(() => {
+    lena = lead()
+    record_load(lena)
+    var ahead = 0
+    for step in steps + [Step.clock_ahead_by(0)] {
+      match step {
+        :clock_ahead_by(hours) => {
+          move_clock(1h * (hours - ahead))
+          ahead = hours
+        }
+        :record => record_load(lena)
+        :hand_over => {
+          current = lena.send(Server.shifts.list(none)).shifts[0].number
+          _ = lena.post_call(Server.shifts.hand_over(Seen.of(current), ""))
+        }
+      }
+    }
+
+    wait(2m)
+    number = lena.send(Server.loads.record_empty())
+    tab = lena.open_tab("/")
+    future = lena.send(Server.shifts.list(none)).shifts.filter(it => it.during.start > Clock.now())
+    expect tab.texts(css(".log tbody a")).has("#{number}") or not warning(tab).is_empty()
+    expect tab.texts(css(".future-shifts a")) == future.reversed().map(it => "Shift {it.number}")
+  })
+}

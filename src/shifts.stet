@@ -102,6 +102,11 @@ fn faults_in(db: State, shift: Span) -> List<LoggedFault> {
 
 // Ends the shift that the lead is looking at, and starts the next.
 export mutation hand_over(edit db: State, edit tx: Tx, ending: Seen<Int>, note: Note) {
+  // The lead is never left with a shift that new loads don't go into.
+  claim if succeeds {
+    db.shifts.row(db.shifts.size()) is some(next) and next.started.at <= tx.now + 1m
+  }
+
   started = access.permit(tx, :hand_over)
   ending.check_unchanged(db.shifts.size(), message: "That shift has already been handed over.")
   db.start_shift(Shift { started, handover: note })
