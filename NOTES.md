@@ -66,6 +66,7 @@ Deliveries and recalls:
 - The lead can take back a decision until the rewash has gone in. Every fault that touched the load then holds it, even one from an earlier release, and if none did, it's Washed. A return stays saved when its rewash is taken back. A load can't be struck out while it has an order to rewash.
 - A decision on several loads is saved for all of them or none, and for none if one has changed since the lead chose it, or a fault has changed in a way that would make a release lapse. Its dialog shows each fault's wording and times.
 - The lead ends a shift by starting the next. If nobody has after 24 hours, the next load or fault does. A load from the very instant of a handover is in the new shift, and one from before the first shift is in that. A missed load goes in the shift that its time is in, even if it's the entry that starts the next.
+- While a shift starts more than a minute ahead of the server's clock, the board warns everyone, naming it, and a handover is refused.
 - A fault is in the log of each shift that it overlaps, and of the one that recorded it, but of none that began after it was struck out.
 - Linen is weighed in the shift in which it first went in, by how its latest trip stands. So an earlier shift's totals can still change, and "Kilos this shift" leaves out an earlier shift's linen, even if that's still held or is rewashed in this one.
 - A fault's count of held loads, and its totals, go by how each of its loads stands, even if it's another fault that holds one.

@@ -41,3 +41,12 @@ export query future_loads(db: State, now: Now) -> List<Int> {
 
   db.loads.all_by(it => it.order).after(now + 1m).keys()
 }
+
+// The shifts whose starts are over a minute away, the earliest first. New loads miss those.
+export query future_shifts(db: State, now: Now) -> List<Int> {
+  claim succeeds and every number: Int {
+    result.has(number) == (db.shifts.row(number) is some(shift) and shift.started.at > now + 1m)
+  }
+
+  db.shifts.all().keys().filter(number => db.shifts.read(number, it => it.started.at > now + 1m) == true)
+}

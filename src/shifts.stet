@@ -6,6 +6,7 @@ import ../share/fault { Fault }
 import ../share/span { Span }
 import ../share/tally { Tally }
 import ./access
+import ./board
 import ./history { History, Signature }
 import ./load_corrections { Details }
 import ./state { Note, Shift, State }
@@ -109,5 +110,11 @@ export mutation hand_over(edit db: State, edit tx: Tx, ending: Seen<Int>, note: 
 
   started = access.permit(tx, :hand_over)
   ending.check_unchanged(db.shifts.size(), message: "That shift has already been handed over.")
+  if board.future_shifts(db, tx.now).first() is some(number) {
+    fail calls.invalid(
+      "Shift {number} starts in the future. Correct its start before you hand over."
+    )
+  }
+
   db.start_shift(Shift { started, handover: note })
 }

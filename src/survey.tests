@@ -500,6 +500,17 @@ fn Model.put_on_waiting_list(edit self, number: Int) {
   load.decisions += 1
 }
 
+fn hand_over(edit db: State, edit model: Model) {
+  var tx = model.tx()
+  is_on_time = model.shifts.all(start => start - model.now <= minute)
+  if is_saved(
+    is_on_time,
+    () => shifts.hand_over(edit db, edit tx, Seen.of(model.shifts.size), ""),
+  ) {
+    model.shifts.push(max(model.now, model.shifts.last() else model.now))
+  }
+}
+
 fn take_step(edit db: State, edit model: Model, step: Step) {
   var tx = model.tx()
   run = model.replay()
@@ -509,10 +520,7 @@ fn take_step(edit db: State, edit model: Model, step: Step) {
     }
     :empty(gap) => feed(edit db, edit model, gap, false)
     :stand_for_a_day => model.now += day
-    :hand_over => {
-      shifts.hand_over(edit db, edit tx, Seen.of(model.shifts.size), "")
-      model.shifts.push(model.now)
-    }
+    :hand_over => hand_over(edit db, edit model)
     :missed(ago) => {
       lot = model.loads.size + 1
       _ = load_corrections.add_missed(edit db, edit tx, Details {
@@ -1091,11 +1099,13 @@ test "a load goes in behind the others even if the server's clock has been set b
 
 test "a load's weight counts in one shift, even if the clock is set back between two handovers" {
   var db = State {}, model = Model {}
-  for change in [0, 10 * minute, -20 * minute] {
+  set_back = each(minute, minute + 1, 20 * minute)
+  for change in [0, 10 * minute, -set_back] {
     feed(edit db, edit model, change, true)
     take_step(edit db, edit model, :hand_over)
   }
 
+  expect db.shifts.size() == if set_back == minute { 4 } else { 3 }
   logs = List.filled_by(db.shifts.size(), i => shifts.one(db, i + 1))
   expect logs.flat_map(log => log.loads.map(logged => logged.load.number)) == [1, 2, 3]
   expect logs.sum(log => log.tallies.sum(sum => sum.total().units)) == 301 + 302 + 303

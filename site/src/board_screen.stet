@@ -14,6 +14,7 @@ import ../../src/tracing { TracedFault }
 import ./entry_form { EntryForm }
 import ./fault_form { RecordFaultButton }
 import ./future_loads { FutureLoads }
+import ./future_shifts { FutureShifts }
 import ./handover { HandoverButton }
 import ./layout { Shell }
 import ./load_forms { MissedLoadButton }
@@ -53,6 +54,7 @@ view BoardScreen() at "/" in Shell {
     <Strip loads={@inside} faulty={@ongoing.map(fault => fault.report.compartment)}/>
     if @may_feed { <EntryForm/> }
     <FutureLoads/>
+    <FutureShifts/>
     <div class="alerts">
       if @to_recall.loads > 0 { <RecallWarning amount={@to_recall}/> }
       if not @held.is_empty() { <HeldLoads loads={@held}/> }
