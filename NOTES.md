@@ -11,7 +11,7 @@ Who may do what:
 - Everyone who is signed in sees the same tunnel, log, holds, deliveries, recalls and totals. Only a lead sees people's email addresses.
 - Only operators and leads record or correct loads, send them, or mark them returned.
 - Only engineers and leads record or correct faults.
-- Only a lead releases a load, orders a rewash, hands over a shift, loads the sample or manages people. "Wash it again" is such an order, so anyone else's return that would make one is refused whole.
+- Only a lead releases a load, orders a rewash, hands over a shift, corrects a shift's start, loads the sample or manages people. "Wash it again" is such an order, so anyone else's return that would make one is refused whole.
 - Only the lead changes the customer, kind or weight of linen that's held, waiting for a rewash or away, on whichever trip. An operator is told to ask the lead, and can still respell the same customer.
 - Only the lead moves a rewash to before it was ordered, since an order is sometimes spoken first and logged later.
 - Nobody writes in someone else's name.
@@ -19,6 +19,7 @@ Who may do what:
 The log:
 - Each load that enters pushes all the others one compartment along.
 - Loads that are entered at the same time get one order, and everybody sees that order.
+- Each load is in exactly one shift.
 - Nothing is ever erased. A correction keeps the original visible, with who changed it, when and why.
 
 Holds:
@@ -67,7 +68,8 @@ Deliveries and recalls:
 - A decision on several loads is saved for all of them or none, and for none if one has changed since the lead chose it, or a fault has changed in a way that would make a release lapse. Its dialog shows each fault's wording and times.
 - The lead ends a shift by starting the next. If nobody has after 24 hours, the next load or fault does. A load from the very instant of a handover is in the new shift, and one from before the first shift is in that. A missed load goes in the shift that its time is in, even if it's the entry that starts the next.
 - While a shift starts more than a minute ahead of the server's clock, the board warns everyone, naming it, and a handover is refused.
-- A fault is in the log of each shift that it overlaps, and of the one that recorded it, but of none that began after it was struck out.
+- The lead can correct any shift's start, with a reason. The new start has the limits of any typed time, and can't be before the previous shift's or after the next one's, so the earliest of several future shifts is corrected first. Logs, kilos and the 24 hours then go by it. The shift keeps its note, and no hold changes.
+- A fault is in the log of each shift that it overlaps, and of the one in which it was recorded, but of none that began after it was struck out. One that was recorded before the first shift's start is always in that shift's log.
 - Linen is weighed in the shift in which it first went in, by how its latest trip stands. So an earlier shift's totals can still change, and "Kilos this shift" leaves out an earlier shift's linen, even if that's still held or is rewashed in this one.
 - A fault's count of held loads, and its totals, go by how each of its loads stands, even if it's another fault that holds one.
 - Released linen counts as washed once it's out. Linen counts as rewashed from when it goes back in.

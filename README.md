@@ -6,13 +6,15 @@ Operators send ready linen from the Deliveries screen, and mark a load returned 
 
 A stained load can be washed again with no fault. The lead ticks "Wash it again" as they mark it returned, or presses that button on a Washed or Released load's screen. **Operators have neither, since only the lead may order a rewash.** So a stained load that an operator marks returned is ready until the lead presses the button, which they can do while it's still away.
 
-**Loads that were saved before deliveries were added count as never sent.** Those that are Washed or Released show as ready, and no fault recalls them, so the paper dockets are still the record of where they went. An earlier build can't open a log that has deliveries, so going back takes a backup.
+**Loads that were saved before deliveries were added count as never sent.** Those that are Washed or Released show as ready, and no fault recalls them, so the paper dockets are still the record of where they went. An earlier build can't open a log that has deliveries, an open invitation or a corrected shift, so going back takes a backup.
 
 A release covers only the facts that the lead was shown. If its fault is made longer or is described differently, or the load gets another customer or kind of linen, the load is held again. Mending a typo in a fault's wording counts too, as does one that makes a name another customer's.
 
 A form's own times, such as "Set it to now", come from the server, so a tablet's clock doesn't matter. package.stet forbids the page to read it. A browser's own date picker still opens at the device's time, and what's picked there counts as typed.
 
 If the server's clock has been ahead and is put right, new loads keep the future time, and a fault can miss them. The board and the fault form name any load that's more than a minute in the future, until its time is corrected. A wrong time that has already passed can't be noticed, and the warning goes once a load's time comes, whether or not it was corrected.
+
+A shift that began meanwhile starts in the future too, so new loads are missing from the board's log and kilos. The board names it, and nobody can hand over, until the lead presses "Correct its start" on that shift's screen. That warning also goes once the time comes, and the start can still be corrected afterward.
 
     ADMIN_NAME=Lena ADMIN_EMAIL=lena@example.com ADMIN_PASSWORD=choose-your-own stet run --watch
 

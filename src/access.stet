@@ -10,6 +10,7 @@ pub table Duty  | refusal: Str {
   log_faults    | "Only an engineer or the shift lead can record or correct a fault."
   decide        | "Only the shift lead can release a load or order a rewash."
   hand_over     | "Only the shift lead can hand over a shift."
+  correct_shift | "Only the shift lead can correct a shift's start."
   load_sample   | "Only the shift lead can load the sample."
   manage_people | "Only the shift lead can manage people."
 }

@@ -16,6 +16,7 @@ import ./reset
 import ./rewashing
 import ./sample
 import ./sending { deliver, load_of, return_from }
+import ./shift_starts { move_start }
 import ./shifts
 import ./tracing
 
@@ -67,6 +68,7 @@ fn have_ann_work(lena: TestClient, mailbox: Str) -> Reply {
   decide_on(ann, [39], :release)
   return_from(ann, 22, deliver(ann, [22]))
   ann.send(Server.shifts.hand_over(Seen.of(1), ""))
+  move_start(ann, 2, clock("08:30"))
 
   // Everyone starts with the same password, so the outsiders could otherwise sign in as her.
   ann.post_call(Server.account.change_password("a-password", "one-of-her-own"))
@@ -127,7 +129,8 @@ fn set_up_crew(name: Str) -> Customer {
     staff: [lena],
     staff_only: [
       "/_calls/people/*", "/_calls/holds/decide", "/_calls/holds/take_back",
-      "/_calls/rewashing/order", "/_calls/shifts/hand_over", "/_calls/sample/*",
+      "/_calls/rewashing/order", "/_calls/shifts/hand_over", "/_calls/shifts/correct_start",
+      "/_calls/sample/*",
     ],
     refused: [
       (signed_out, "/_calls/* except {for_visitors}"),
@@ -178,4 +181,5 @@ fn make_corrections(lena: TestClient) {
   details = details_of(lena, load)
   _ = lena.send(Server.load_corrections.correct(load, Edit.of(details, details), "Checked"))
   strike(lena, load)
+  move_start(lena, 1, clock("06:00"))
 }

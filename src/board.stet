@@ -45,8 +45,8 @@ export query future_loads(db: State, now: Now) -> List<Int> {
 // The shifts whose starts are over a minute away, the earliest first. New loads miss those.
 export query future_shifts(db: State, now: Now) -> List<Int> {
   claim succeeds and every number: Int {
-    result.has(number) == (db.shifts.row(number) is some(shift) and shift.started.at > now + 1m)
+    result.has(number) == (db.shifts.row(number) is some(shift) and shift.start() > now + 1m)
   }
 
-  db.shifts.all().keys().filter(number => db.shifts.read(number, it => it.started.at > now + 1m) == true)
+  db.shifts.all().keys().filter(number => db.start_of_shift(number) is some(at) and at > now + 1m)
 }

@@ -47,10 +47,14 @@ pub State is saved_state.Stored {
       tx.keeps_rule("only a lead ends a shift early", same_shifts or may_start_shift)
     proved require handovers_by_leads
 
+    same_starts = shifts.all_old_rows(before.shifts, _ => false)
+    starts_by_leads = tx.keeps_rule("only a lead corrects a shift's start", same_starts or is_lead)
+    proved require starts_by_leads
+
     is_all_kept = loads.all_changes(before.loads, (_, was, now) => is_kept(was, now, tx.user_id))
       and faults.all_changes(before.faults, (_, was, now) => is_kept(was, now, tx.user_id))
       and decisions.all_old_rows(before.decisions, _ => false)
-      and shifts.all_old_rows(before.shifts, _ => false)
+      and shifts.all_changes(before.shifts, (_, was, now) => is_shift_kept(was, now, tx.user_id))
     nothing_erased =
       tx.keeps_rule("nothing is erased, and a correction keeps the original", is_all_kept)
     proved require nothing_erased
@@ -95,6 +99,12 @@ pub State is saved_state.Stored {
       }),
     )
 
+    // Otherwise a load could be in two shifts.
+    are_shifts_in_order = shifts.all_changes(before.shifts, (number, _, _) => {
+      follows_previous_shift(after, number) and follows_previous_shift(after, number + 1)
+    })
+
+    tx.guard_rule("no shift starts before the one before it", are_shifts_in_order)
     tx.guard_rule(
       "linen goes round again only on the lead's order",
       rewashes_are_ordered(before, after),
@@ -196,6 +206,22 @@ fn is_acting_lead(member: members.Member?) -> Bool {
 fn is_kept<T: Equal>(was: Record<T>?, now: Record<T>?, writer: Str) -> Bool {
   earlier = was else return true
   now is some(record) and record.follows(earlier, writer)
+}
+
+// All that can be added to a shift is corrections, in `writer`'s name.
+fn is_shift_kept(was: Shift?, now: Shift?, writer: Str) -> Bool {
+  shift = now else return false
+  earlier = was else return shift.corrections.is_empty()
+  kept = earlier.corrections.size
+  kept < shift.corrections.size
+    and Shift { ..shift, corrections: shift.corrections[..kept] } == earlier
+    and shift.corrections[kept..].all(correction => correction.stamp.by == writer)
+}
+
+fn follows_previous_shift(db: State, number: Int) -> Bool {
+  previous = db.start_of_shift(number - 1) else return true
+  start = db.start_of_shift(number) else return true
+  previous <= start
 }
 
 fn is_all_by(before: State, after: State, writer: Str) -> Bool {

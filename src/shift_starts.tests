@@ -1,16 +1,17 @@
 // A shift that began while the server's clock was ahead, and correcting when a shift started.
-import calls { Seen }
+import calls { Edit, Seen }
 import test_tabs { BrowserTab, css }
-import server/scenarios { TestClient, move_clock, wait }
+import server/scenarios { TestClient, kill, move_clock, start, wait }
 import ./account { signed_in }
 import ./faults { clock, wait_until }
 import ./load_corrections { move_to }
 import ./loads { towels }
 import ./main { play }
-import ./people { engineer, lead }
+import ./people { engineer, invited, lead }
+import ./races { race }
 import ./screens { rows }
 import ./sending { send_first_three }
-import ./shifts
+import ./shifts { Start }
 
 with scenarios, test_tabs
 
@@ -22,6 +23,11 @@ fn loads_of(viewer: TestClient, shift: Int) -> List<Int> {
   viewer.send(Server.shifts.one(shift)).loads.map(logged => logged.load.number)
 }
 
+pub fn move_start(member: TestClient, shift: Int, at: Moment) {
+  was = member.send(Server.shifts.one(shift)).start.facts
+  _ = member.send(Server.shifts.correct_start(shift, Edit.of(was, Start { at }), "Late"))
+}
+
 // Returns the board's warning, once the page has caught up.
 fn warning(tab: BrowserTab) -> List<Text> {
   wait(3s)
@@ -29,8 +35,8 @@ fn warning(tab: BrowserTab) -> List<Text> {
 }
 
 // The dialog has to be open.
-fn save_start(tab: BrowserTab, start: Str, reason: Str = "The clock was wrong") {
-  tab.type("Started at", "2027-03-01T{start}")
+fn save_start(tab: BrowserTab, time: Str, reason: Str = "The clock was wrong") {
+  tab.type("Started at", "2027-03-01T{time}")
   tab.type("Reason", reason)
   tab.click("Save correction")
 }
@@ -68,12 +74,12 @@ test "the lead corrects a shift's start, and the log, the kilos and the 24 hours
     (lena, ann) = start_shift_next_month()
     (floor, office) = (ann.open_tab("/"), lena.open_tab("/shifts/2"))
     office.click("Correct its start")
-    for (start, reason, refusal) in [
+    for (time, reason, refusal) in [
       ("10:01", " ", "Write a few words, in up to 300 characters."),
       ("08:59", "Wrong", "Shift 2 can't start before shift 1 does."),
       ("10:30", "Wrong", "That time hasn't come yet."),
     ] {
-      save_start(office, start, reason: reason)
+      save_start(office, time, reason: reason)
       expect office.has_text(css("dialog"), refusal) and warning(floor).size == 1
     }
 
@@ -126,6 +132,63 @@ test "a start can still be corrected once its warning has gone, and its shift ha
     save_start(office, "10:01")
     expect [1, 2, 3].filter(shift => loads_of(ann, shift).has(21)) == [2]
     expect office.is_visible("Handover from lena: Watch the alkali")
+  })
+}
+
+test "only the lead corrects a start, to a time that could be right, and that outlasts a restart" {
+  play(() => {
+    (lena, ann) = start_shift_next_month()
+    for member in [ann, engineer("ed")] {
+      expect move_start(member, 2, clock("10:01")) fails e
+        and e.message == "Only the shift lead can correct a shift's start."
+    }
+
+    expect move_start(lena, 1, clock("09:00") - 24h * 365) fails e
+      and e.message == "That's over a year ago. Check the date."
+    for at in ["10:02", "10:01", "10:01"] { move_start(lena, 2, clock(at)) }
+    kill()
+    start([])
+    changes = ann.send(Server.shifts.one(2)).start.changes
+    expect changes.map(it => (it.was.at.round_down(1m), it.became.at))
+      == [(clock("10:00") + 24h * 30, clock("10:02")), (clock("10:02"), clock("10:01"))]
+    lena.send(Server.shifts.hand_over(Seen.of(2), ""))
+    expect ann.send(Server.shifts.one(3)).heading.during.start.round_down(1m) == clock("10:03")
+  })
+}
+
+test "the board names each shift that starts in the future, until its own start is corrected" {
+  play(() => {
+    (lena, ann) = send_first_three()
+    move_clock(1h)
+    for shift in [1, 2] { lena.send(Server.shifts.hand_over(Seen.of(shift), "")) }
+    move_clock(-1h)
+    wait_until(clock("10:03"))
+    floor = ann.open_tab("/")
+    expect warning(floor) == [
+      "Shift 2, Shift 3 start in the future. New loads are missing from this log and its kilos until the shift lead corrects their starts, in that order.",
+    ]
+    move_start(lena, 2, clock("10:01"))
+    expect warning(floor)[0].starts_with("Shift 3 starts in the future.")
+    move_start(lena, 3, clock("10:01"))
+    expect warning(floor).is_empty()
+  })
+}
+
+test "when two leads correct starts at once, and they can't both stand, just one is saved" {
+  other = each(1, 2)
+  play(() => {
+    leads = [start_shift_next_month().0, invited("max", :lead).0]
+    changes = [(2, "10:01"), (other, "10:02")].map(((shift, at)) => {
+      was = leads[0].send(Server.shifts.one(shift)).start.facts
+      (shift, Edit.of(was, Start { at: clock(at) }))
+    })
+
+    replies = race(2, i => {
+      leads[i].post_call(Server.shifts.correct_start(changes[i].0, changes[i].1, "Late"))
+    })
+
+    expect replies.count(reply => reply.status() == 200) == 1
+    expect loads_of(leads[0], 1) + loads_of(leads[0], 2) == List.filled_by(22, i => i + 1)
   })
 }
 

@@ -1,26 +1,31 @@
 // The log, a shift at a time. Shifts only divide it up: the tunnel and its holds carry on across
 // them.
-import calls { Seen }
+import calls { Edit, Seen }
 import server/backend { Tx }
-import ../share/fault { Fault }
+import ../share/fault { Fault, Remark }
 import ../share/span { Span }
 import ../share/tally { Tally }
 import ./access
 import ./board
-import ./history { History, Signature }
+import ./history { Change, History, Signature }
 import ./load_corrections { Details }
-import ./state { Note, Shift, State }
+import ./records
+import ./state { NewStart, Note, Shift, State }
 import ./survey { Load, Survey }
 import ./totals
 
 // `handover` is none if the shift began by itself.
 pub data Heading { key number: Int, during: Span, started_by: Text, handover: Text? }
 
+// What can be corrected.
+pub data Start { at: Moment }
+
 pub data LoggedLoad { load: Load, history: History<Details> }
 pub data LoggedFault { number: Int, history: History<Fault> }
 
 pub data ShiftLog {
   heading: Heading,
+  start: History<Start>,
   loads: List<LoggedLoad>,
   faults: List<LoggedFault>,
   tallies: List<Tally>,
@@ -32,10 +37,10 @@ pub data ShiftPage { shifts: List<Heading>, next: Text? }
 const page_size = 60
 
 fn Heading.of(db: State, number: Int) -> Heading {
-  shift = db.shifts.get(number) else fail calls.not_found("There's no shift {number}.")
+  shift = db.shift(number)
   Heading {
     number,
-    during: Span { start: shift.started.at, end: db.shifts.get(number + 1)?.started.at },
+    during: Span { start: shift.start(), end: db.start_of_shift(number + 1) },
     started_by: Signature.of(db, shift.started).name,
     handover: shift.handover,
   }
@@ -66,10 +71,22 @@ fn log_of(db: State, number: Int) -> ShiftLog {
 
   ShiftLog {
     heading,
+    start: history_of(db, db.shift(number)),
     loads,
-    faults: faults_in(db, heading.during),
+    faults: faults_in(db, heading),
     tallies: totals.of(db, known, numbers),
   }
+}
+
+fn history_of(db: State, shift: Shift) -> History<Start> {
+  var start = Start { at: shift.started.at }, changes = List<Change<Start>>()
+  for correction in shift.corrections {
+    (became, signed) = (Start { at: correction.at }, Signature.of(db, correction.stamp))
+    changes.push(Change { was: start, became, reason: correction.reason, signed })
+    start = became
+  }
+
+  History { facts: start, recorded: Signature.of(db, shift.started), changes, struck: none }
 }
 
 // Each load is in just one shift. The first also has any that were backdated to before it began.
@@ -83,14 +100,17 @@ fn loads_in(db: State, shift: Heading) -> List<Int> {
 }
 
 // A fault shows in each shift that it overlaps, and in the one that recorded it. Nobody can end one
-// that's struck out, so it stops showing after that shift.
-fn faults_in(db: State, shift: Span) -> List<LoggedFault> {
+// that's struck out, so it stops showing after that shift. The first also has any that were
+// recorded before it began.
+fn faults_in(db: State, shift: Heading) -> List<LoggedFault> {
   var found = List<LoggedFault>()
   for row in db.faults.all() {
     saved = row.value()
-    if saved.strike is some(strike) and strike.stamp.at < shift.start { continue }
     recorded = Span { start: saved.recorded.at, end: saved.recorded.at }
-    if shift.overlaps(saved.facts.during) or shift.overlaps(recorded) {
+    is_early = shift.number == 1 and recorded.ends_before(shift.during.start)
+    was_struck = saved.strike is some(strike) and strike.stamp.at < shift.during.start
+    is_in_span = shift.during.overlaps(saved.facts.during) or shift.during.overlaps(recorded)
+    if is_early or (is_in_span and not was_struck) {
       found.push(LoggedFault {
         number: row.key(),
         history: history.of(db, saved, report => report),
@@ -105,7 +125,7 @@ fn faults_in(db: State, shift: Span) -> List<LoggedFault> {
 export mutation hand_over(edit db: State, edit tx: Tx, ending: Seen<Int>, note: Note) {
   // The lead is never left with a shift that new loads don't go into.
   claim if succeeds {
-    db.shifts.row(db.shifts.size()) is some(next) and next.started.at <= tx.now + 1m
+    db.shifts.row(db.shifts.size()) is some(next) and next.start() <= tx.now + 1m
   }
 
   started = access.permit(tx, :hand_over)
@@ -117,4 +137,47 @@ export mutation hand_over(edit db: State, edit tx: Tx, ending: Seen<Int>, note: 
   }
 
   db.start_shift(Shift { started, handover: note })
+}
+
+export mutation correct_start(
+  edit db: State,
+  edit tx: Tx,
+  number: Int,
+  change: Edit<Start>,
+  reason: Remark,
+) -> Start {
+  // The shift then starts at that time, which has come, and is between its neighbors' starts.
+  claim if succeeds {
+    db.shifts.row(number)?.start() == result.at and result.at <= tx.now and every other: Int {
+      if db.shifts.row(other) is some(shift) {
+        (if other == number - 1 { shift.start() <= result.at })
+          and (if other == number + 1 { result.at <= shift.start() })
+      }
+    }
+  }
+
+  // Nothing else changes, so no hold does.
+  claim identical(db, State { ..old db, shifts: db.shifts })
+  claim every other: Int {
+    other == number or db.shifts.row(other) == (old db.shifts).row(other)
+  }
+
+  stamp = access.permit(tx, :correct_shift)
+  var shift = db.shift(number)
+  start = change.over(Start { at: shift.start() })
+  records.check_past(start.at, tx.now, field: "at")
+  if db.start_of_shift(number - 1) is some(previous) and start.at < previous {
+    fail calls.invalid("Shift {number} can't start before shift {number - 1} does.", field: "at")
+  }
+
+  if db.start_of_shift(number + 1) is some(next) and start.at > next {
+    fail calls.invalid("Shift {number} can't start after shift {number + 1} does.", field: "at")
+  }
+
+  if start.at != shift.start() {
+    shift.corrections.push(NewStart { at: start.at, reason, stamp })
+    db.shifts.put(number, shift)
+  }
+
+  start
 }

@@ -72,8 +72,13 @@ pub SendingIndexes is store.Indexes<(Int, Int), Sending> {
   }
 }
 
-// A shift lasts until the next one starts. `handover` is none if it began by itself.
-pub data Shift { started: Stamp, handover: Note? }
+pub data NewStart { at: Moment, reason: Remark, stamp: Stamp }
+
+// A shift lasts until the next one starts. `started` is as it was first recorded, and the oldest
+// correction comes first. `handover` is none if it began by itself.
+pub data Shift { started: Stamp, handover: Note?, corrections: List<NewStart> = [] }
+
+pub fn Shift.start(self) -> Moment { @corrections.last()?.at else @started.at }
 
 // This keeps a shift's log to a size that a screen can show, even if nobody ever hands over.
 const longest_shift = 24h
@@ -231,10 +236,16 @@ pub fn State.add_decision(edit self, load: Int, take decision: Decision) {
   @decisions.insert((load, @decisions.count_under(load)), decision)
 }
 
+pub fn State.shift(self, number: Int) -> Shift {
+  @shifts.get(number) else fail calls.not_found("There's no shift {number}.")
+}
+
+pub fn State.start_of_shift(self, number: Int) -> Moment? { @shifts.read(number, it => it.start()) }
+
 // Shifts stay in order even if the server's clock has been set back, so no load is ever in two.
 pub fn State.start_shift(edit self, take shift: Shift) {
   if @shifts.get(@shifts.size()) is some(last) {
-    shift.started.at = max(shift.started.at, last.started.at)
+    shift.started.at = max(shift.started.at, last.start())
   }
 
   @shifts.insert(@shifts.size() + 1, shift)
@@ -242,12 +253,10 @@ pub fn State.start_shift(edit self, take shift: Shift) {
 
 fn State.is_shift_due(self, now: Moment) -> Bool {
   // A rule and the code both call this, so only this claim would notice a slip in it.
-  claim if @shifts.get(@shifts.size()) is some(current) {
-    result == (now - current.started.at >= 24h)
-  }
+  claim if @shifts.get(@shifts.size()) is some(current) { result == (now - current.start() >= 24h) }
 
   last = @shifts.get(@shifts.size()) else return true
-  now - last.started.at >= longest_shift
+  now - last.start() >= longest_shift
 }
 
 fn State.keep_shift_going(edit self, stamp: Stamp) {

@@ -62,6 +62,46 @@ test "only a lead ends a shift early" {
   expect is_allowed("bo", role, db => db.start_shift(shift_by("bo"))) == (role == :lead)
 }
 
+// Moves a shift's start to so many minutes after the epoch.
+fn correct_shift(edit db: State, number: Int, minutes: Int, user_id: Str) {
+  stamp = Stamp { by: user_id, at: Moment.epoch() }
+  correction = NewStart { at: Moment.epoch() + 1m * minutes, reason: "Late", stamp }
+  _ = db.shifts.update(number, shift => shift.corrections.push(correction))
+}
+
+// The shift has run for over a day, so anyone may start the next.
+test "only a lead corrects a shift's start, in their own name" {
+  (role, name) = (each(Role.operator, Role.engineer, Role.lead), each("ann", "bo"))
+  var before = short_log()
+  correct_shift(edit before, 1, -25 * 60, "lena")
+  expect is_allowed_from(before, "bo", role, db => correct_shift(edit db, 1, 0, name))
+    == (role == :lead and name == "bo")
+}
+
+test "a shift's correction keeps its first start, its note and each earlier correction" {
+  var before = short_log()
+  correct_shift(edit before, 1, -5, "bo")
+  forgery = each(1..=4)
+  expect not is_allowed_from(before, "bo", :lead, db => {
+    correct_shift(edit db, 1, -6, "bo")
+    _ = db.shifts.update(1, shift => match forgery {
+      1 => shift.started.at = Moment.epoch() - 6m
+      2 => shift.handover = "All well"
+      3 => shift.corrections[0].reason = "Early"
+      else => shift.corrections.clear()
+    })
+  })
+}
+
+test "no shift starts before the one before it" {
+  var before = short_log()
+  for number in [2, 3] { before.shifts.insert(number, shift_by("bo")) }
+  correct_shift(edit before, 3, 10, "bo")
+  minutes = each(-1, 0, 10, 11)
+  expect is_allowed_from(before, "bo", :lead, db => correct_shift(edit db, 2, minutes, "bo"))
+    == (0 <= minutes <= 10)
+}
+
 // It takes 13 loads for the first to come out.
 fn log_of(count: Int) -> State {
   var db = short_log()

@@ -19,7 +19,7 @@ import ./recalls { Recall }
 import ./records { Stamp }
 import ./rewashing
 import ./sending { Tick }
-import ./shifts
+import ./shifts { Start }
 import ./standing { Clearance }
 import ./state { Decision }
 import ./tracing
@@ -49,6 +49,7 @@ type Step =
   | empty(Gap)
   | stand_for_a_day
   | hand_over
+  | move_shift(u8, Ago)
   | missed(Ago)
   | move(Which, Ago)
   | move_unchecked(Which, Ago)  // as an earlier build could
@@ -78,6 +79,7 @@ type Step =
 table usual_role(step: Step) -> Role {
   :decide(_, _) or :take_back(_) or :hand_over => :lead
   :open_dialog(_) or :confirm(_)               => :lead
+  :move_shift(_, _)                            => :lead
   :return_stained(_) or :wash_again(_)         => :lead
   :start_later(_, _) or :reword(_, _)          => :engineer
   :fault(_, _, _) or :give_until(_, _) or :start_earlier(_, _) => :engineer
@@ -511,6 +513,17 @@ fn hand_over(edit db: State, edit model: Model) {
   }
 }
 
+fn move_shift(edit db: State, edit model: Model, index: Int, ago: Int) {
+  var tx = model.tx(), starts = copy model.shifts
+  starts[index] = model.typed(ago)
+  change = Edit.of(Start { at: moment(model.shifts[index]) }, Start { at: moment(starts[index]) })
+  if is_saved(starts == starts.sorted(), () => {
+    _ = shifts.correct_start(edit db, edit tx, index + 1, change, "Late")
+  }) {
+    model.shifts = starts
+  }
+}
+
 fn take_step(edit db: State, edit model: Model, step: Step) {
   var tx = model.tx()
   run = model.replay()
@@ -521,6 +534,7 @@ fn take_step(edit db: State, edit model: Model, step: Step) {
     :empty(gap) => feed(edit db, edit model, gap, false)
     :stand_for_a_day => model.now += day
     :hand_over => hand_over(edit db, edit model)
+    :move_shift(which, ago) => move_shift(edit db, edit model, Int(which) % model.shifts.size, ago)
     :missed(ago) => {
       lot = model.loads.size + 1
       _ = load_corrections.add_missed(edit db, edit tx, Details {
@@ -794,7 +808,8 @@ fn expect_same_shifts(db: State, model: Model, run: Replay) {
 
     end = model.shifts.get(i + 1) else forever
     for id, report in model.faults {
-      expect log.faults.any(logged => logged.number == id + 1) == report.is_in_shift(start, end)
+      is_in_log = report.is_in_shift(start, end) or (i == 0 and report.recorded < start)
+      expect log.faults.any(logged => logged.number == id + 1) == is_in_log
     }
   }
 }
@@ -1089,6 +1104,25 @@ test "they agree on a run that's too long for one shift" {
   for step in busy_start + next_day { take_step(edit db, edit model, step) }
   expect db.shifts.size() == 2
   expect_agreement(db, model)
+}
+
+// The shifts began 12, 8 and 4 minutes ago. Each has a fault, and the first's is struck out.
+test "they agree on any two corrections of three shifts' starts" {
+  set_time_limit(3m)
+  var db = State {}, model = Model {}
+  feed(edit db, edit model, 0, true)
+  shift: List<Step> = [:feed(1, minute), :fault(1, 1, 0), :feed(3, minute)]
+  steps = shift + [Step.hand_over] + shift + [Step.strike_fault(0), Step.hand_over] + shift
+  for step in steps { take_step(edit db, edit model, step) }
+  for _ in 0..2 {
+    step = Step.move_shift(each(0, 1, 2), each(0, 4, 5, 8, 12, 13))
+    take_checked_step(edit db, edit model, step, :lead)
+    expect_agreement(db, model)
+    logs = [1, 2, 3].map(number => shifts.one(db, number))
+    expect logs.flat_map(log => log.loads.map(it => it.load.number))
+      == model.loads.map(load => load.number)
+    expect Set.of(logs.flat_map(log => log.faults.map(it => it.number))).size == 3
+  }
 }
 
 test "a load goes in behind the others even if the server's clock has been set back" {

@@ -1,8 +1,11 @@
 // The list of shifts, and the log of any one of them.
 import icons { Icon }
+import ../../src/account
 import ../../src/shifts { Heading }
+import ./history_list { HistoryList }
 import ./layout { Shell }
 import ./log_table { LogTable }
+import ./shift_corrections { ShiftCorrectionButton }
 import ./totals_table { GrandTotals, TotalsTable }
 import ./words
 
@@ -38,12 +41,26 @@ view ShiftsScreen(before: Text? = none) at "/shifts" in Shell {
 }
 
 view ShiftScreen(number: Int) at "/shifts/{number}" in Shell {
+  live me = await Server.account.me()
   live log = await Server.shifts.one(number)
 
   <title>"Shift {number}"</title>
   <main class="flow">
-    <hgroup><h1>"Shift {number}"</h1><p>"On duty {words.period(@log.heading.during)}"</p></hgroup>
+    <header>
+      <hgroup><h1>"Shift {number}"</h1><p>"On duty {words.period(@log.heading.during)}"</p></hgroup>
+      if @me.duties.has(:correct_shift) {
+        <ShiftCorrectionButton number={number} start={@log.start.facts}/>
+      }
+    </header>
     <HandoverNote shift={@log.heading}/>
+    if not @log.start.changes.is_empty() {
+      <section>
+        <h2>"History"</h2>
+        <HistoryList history={@log.start}>
+          view facts(start) { "Started {words.day_and_time(start.at)}" }
+        </HistoryList>
+      </section>
+    }
     <GrandTotals tallies={@log.tallies}/>
     <section><h2>"Kilos by customer"</h2><TotalsTable tallies={@log.tallies}/></section>
     <section><LogTable log={@log}/></section>
