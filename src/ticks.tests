@@ -52,3 +52,60 @@ test "ticks last while an operator looks at loads, but not once they've signed o
     expect not tab.is_checked("Tick load 7") and tab.is_visible("Tick one customer's loads.")
   })
 }
+
+type Ready = Int where 5 <= it <= 8
+type Kilograms = Int where 40 <= it <= 42
+
+table Screen | link: Str {
+  board      | "Tunnel"
+  holds      | "Held"
+  faults     | "Faults"
+  shifts     | "Shifts"
+  people     | "People"
+  account    | "Your account"
+  delivery   | "Delivery 1: Harbor Hotel"
+}
+
+// A visit ends with Back if its Bool is true, and otherwise with a press of "Deliveries".
+type Step = toggle(Ready) | visit(Screen, Bool) | reweigh(Ready, Kilograms, Bool)
+type Steps = List<Step> where 3 <= it.size <= 6
+
+fn come_back(tab: BrowserTab, is_by_back: Bool) {
+  if is_by_back { tab.back() } else { tab.click("Deliveries") }
+}
+
+test "wherever someone goes, the ticks are those that they made, with the weights that they saw" (
+  steps: Steps,
+) {
+  set_time_limit(5m)
+  play(() => {
+    tab = send_first_three().0.open_tab("/deliveries")
+    var weights = Map<Int, Int>(), ticks = Map<Int, Int>()
+    for step in [Step.toggle(5)] + steps {
+      match step {
+        :toggle(number) => {
+          tab.click("Tick load {number}")
+          if ticks.swap_remove(number) is none { ticks[number] = weights.get(number) else 50 }
+        }
+        :visit(screen, is_by_back) => {
+          tab.click(screen.link)
+          come_back(tab, is_by_back)
+        }
+        :reweigh(number, kilos, is_by_back) => {
+          tab.click("#{number}")
+          correct_weight(tab, kilos)
+          weights[number] = kilos
+          come_back(tab, is_by_back)
+        }
+      }
+
+      expect ticked(tab) == ticks.keys().sorted()
+      expect tab.texts(css(".ticked"))[0]
+        == if ticks.is_empty() {
+          "Tick one customer's loads."
+        } else {
+          "{ticks.size.with_noun("load", "loads")}, {ticks.values().sum()}.0 kg for Birch Hospital"
+        }
+    }
+  })
+}
