@@ -77,7 +77,7 @@ Deliveries and recalls:
 - An earlier build could save a rewash that went in before its load was out. Such a rewash isn't ready while the log has that earlier trip in the tunnel, and once it's away, no change may put that trip back in.
 - The Deliveries screen lists customers from A to Z, and ready loads from any shift by when they went in, newest first.
 - A delivery has one or more of one customer's loads and an optional note, and gets the next number from 1, the server's time and the sender's name. It's refused, naming the load, if one is no longer ready, or its customer, kind or weight has changed since it was ticked. Another way of writing the same customer isn't a change.
-- A ticked load stays ticked, as it was, until it's sent or unticked, even if it leaves the list.
+- A ticked load stays ticked, as it was, until it's sent or unticked, even if it leaves the list or that tab visits other screens. Signing out or reloading clears the ticks.
 - A delivery shows its customer, kinds and weights as they were sent, whatever is corrected later. So do the recalls and the board's warning of them. Recalls go by that customer from A to Z, and then by delivery.
 - A fault's recalls are those among the loads that it touched, even if it's another fault that holds one. Its preview counts the loads that it touches and that are away, and says nothing of that if none is. Neither follows a load to its rewash.
 - Each row of the recalls, on a fault's screen too, has a button that marks its load returned.

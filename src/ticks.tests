@@ -1,9 +1,10 @@
 // A delivery's ticks last, as they were made, through visits to other screens.
 import test_tabs { BrowserTab, css }
-import server/scenarios
+import server/scenarios { wait }
 import ./account { sign_in_by_form }
 import ./deliveries
 import ./main { play }
+import ./people { id_of }
 import ./sending { send_first_three }
 
 with scenarios, test_tabs
@@ -50,6 +51,31 @@ test "ticks last while an operator looks at loads, but not once they've signed o
     sign_in_by_form(tab, each("ann", "lena"), "a-password")
     tab.click("Deliveries")
     expect not tab.is_checked("Tick load 7") and tab.is_visible("Tick one customer's loads.")
+  })
+}
+
+test "loads that are sent are unticked, even if the sender leaves before the answer comes" {
+  play(() => {
+    tab = send_first_three().1.open_tab("/")
+    for target in ["Deliveries", "Tick load 5", "Send"] { tab.click(target) }
+    tab.set_network(:lost_reply(1))
+    tab.click("Send 1 load")
+    tab.back()
+    wait(45s)
+    tab.click("Deliveries")
+    expect tab.is_visible("Delivery 2: Birch Hospital") and tab.is_disabled("Send")
+  })
+}
+
+test "someone else who signs in after a session has ended finds nothing ticked" {
+  play(() => {
+    (lena, ann) = send_first_three()
+    tab = ann.open_tab("/deliveries")
+    tab.click("Tick load 5")
+    _ = lena.send(Server.people.set_disabled(id_of(lena, "ann"), true))
+    wait(5s)
+    sign_in_by_form(tab, "lena", "a-password")
+    expect ticked(tab).is_empty() and tab.is_visible("Tick one customer's loads.")
   })
 }
 

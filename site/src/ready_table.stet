@@ -19,6 +19,11 @@ fn Row.of(load: ReadyLoad) -> Row {
   Row { number, at, customer: linen.customer, kind: linen.kind.label, weight: linen.weight, linen }
 }
 
+// The table's own selection would drop a load that stops being ready, and the rest would then go
+// without it. These stay as they were ticked, so that the server can refuse them. They outlast the
+// screen, but not a sign-out, which reloads the page.
+var ticks: List<Tick> = []
+
 pub view ReadyTable(
   loads: List<ReadyLoad>,
   total: Int,
@@ -26,9 +31,6 @@ pub view ReadyTable(
   may_deliver: Bool,
   on.query: Query,
 ) {
-  // The table's own selection would drop a load that stops being ready, and the rest would then go
-  // without it. These stay as they were ticked, so that the server can refuse them.
-  var ticks: List<Tick> = []
   var is_sending = false
   live whose = @ticks.first().map(tick => customer_key(tick.linen.customer))
   live columns = [
