@@ -16,8 +16,7 @@ import ./reset
 import ./rewashing
 import ./sample
 import ./sending { deliver, load_of, return_from }
-import ./shift_starts { move_start }
-import ./shifts
+import ./shifts { move_start }
 import ./tracing
 
 // This finds each export by itself, and fails if one works for a role that it isn't listed for.

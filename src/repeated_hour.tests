@@ -10,6 +10,7 @@ import ./loads { towels }
 import ./main { play }
 import ./people { lead }
 import ./server_clock { move_tablet_clock, on_tablet }
+import ./shifts
 
 with scenarios, test_tabs
 
@@ -107,6 +108,11 @@ test "every time on every form can be either time round" {
       tab.click(if is_new { "Record fault" } else { "Save correction" })
       during = report_of(lena, 1).during
       expect during.start == meant and during.end == meant + 1m - 1us
+
+      begin_correction(tab, "/shifts/1", button: "Correct its start")
+      give(tab, "Started at", typed, is_second)
+      tab.click("Save correction")
+      expect lena.send(Server.shifts.one(1)).start.facts.at == meant
     }
   })
 }
@@ -116,9 +122,9 @@ fn begin_missed_pocket(tab: BrowserTab) {
   tab.click("There was linen in it")
 }
 
-fn begin_correction(tab: BrowserTab, screen: Str) {
+fn begin_correction(tab: BrowserTab, screen: Str, button: Str = "Correct") {
   tab.visit(screen)
-  tab.click("Correct")
+  tab.click(button)
   tab.type("Reason", "The clocks went back")
 }
 

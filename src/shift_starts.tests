@@ -11,7 +11,7 @@ import ./people { engineer, invited, lead }
 import ./races { race }
 import ./screens { rows }
 import ./sending { send_first_three }
-import ./shifts { Start }
+import ./shifts { Start, move_start }
 
 with scenarios, test_tabs
 
@@ -21,11 +21,6 @@ fn record_load(member: TestClient) {
 
 fn loads_of(viewer: TestClient, shift: Int) -> List<Int> {
   viewer.send(Server.shifts.one(shift)).loads.map(logged => logged.load.number)
-}
-
-pub fn move_start(member: TestClient, shift: Int, at: Moment) {
-  was = member.send(Server.shifts.one(shift)).start.facts
-  _ = member.send(Server.shifts.correct_start(shift, Edit.of(was, Start { at }), "Late"))
 }
 
 // Returns the board's warning, once the page has caught up.

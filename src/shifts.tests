@@ -1,6 +1,6 @@
 import calls { Edit }
 import test_tabs { css }
-import server/scenarios { wait }
+import server/scenarios { TestClient, wait }
 import ./faults { clock, dry_pump, report_of, run_morning, wait_until }
 import ./load_corrections { details_of, strike }
 import ./loads { towels }
@@ -9,6 +9,11 @@ import ./people { engineer, lead, operator }
 import ./screens { rows }
 
 with scenarios
+
+pub fn move_start(member: TestClient, shift: Int, at: Moment) {
+  was = member.send(Server.shifts.one(shift)).start.facts
+  _ = member.send(Server.shifts.correct_start(shift, Edit.of(was, Start { at }), "Late"))
+}
 
 test "the log has loads and faults by time, with what was corrected still showing" with test_tabs {
   play(() => {
