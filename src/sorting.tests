@@ -1,11 +1,12 @@
 // A table that's sorted by time has its loads by time and then by number, or exactly the reverse.
 import test_tabs { BrowserTab, css }
-import server/scenarios
+import server/scenarios { wait }
 import ./faults { clock, dry_pump }
 import ./load_corrections { Details }
 import ./loads { towels }
 import ./main { play }
-import ./sending { send_first_three }
+import ./people { lead }
+import ./sending { deliver, send_first_three }
 
 with scenarios, test_tabs
 
@@ -34,5 +35,59 @@ test "loads that share a time go by number in the log, the holds and a fault's l
     expect entries(tab, table).size == if screen == "/" { 23 } else { 4 }
     tab.click(heading)
     expect entries(tab, table)[..4] == ["#23", "#22", "#21", "#20"]
+  })
+}
+
+table Place     | screen: Str | table: Str | heading: Str {
+  board         | "/"         | ".log"     | "Time"
+  shift         | "/shifts/1" | ".log"     | "Time"
+  holds         | "/holds"    | ".loads"   | "Went in"
+  fault_loads   | "/faults/1" | ".loads"   | "Went in"
+  fault_recalls | "/faults/1" | ".recalls" | "Sent"
+  recalls       | "/recalls"  | ".recalls" | "Sent"
+}
+
+// There are few minutes and vans to choose from, so that ties are common.
+type Turn = Int where 0 <= it <= 2
+data Lot { minute: Turn, van: Turn }
+type Lots = List<Lot> where 4 <= it.size <= 11
+
+test "every table that sorts by time goes by time and then by number, or exactly the reverse" (
+  lots: Lots,
+) {
+  set_time_limit(5m)
+  play(() => {
+    lena = lead()
+    for lot in lots {
+      missed = Details { at: clock("08:00") + 1m * lot.minute, linen: towels("Alder") }
+      _ = lena.send(Server.load_corrections.add_missed(missed))
+    }
+
+    for _ in 0..12 { _ = lena.send(Server.loads.record_empty()) }
+    numbers = List.filled_by(lots.size, i => i + 1)
+    for van in 0..=2 {
+      wait(1s)
+      aboard = numbers.filter(number => lots[number - 1].van == van)
+      if not aboard.is_empty() { _ = deliver(lena, aboard.reversed()) }
+    }
+
+    _ = lena.send(Server.faults.record(dry_pump(1, "08:00", "08:02")))
+    tab = lena.open_tab("/")
+    for place in Place.all {
+      var oldest_first = numbers.sorted_by(number => {
+        lot = lots[number - 1]
+        (if place.heading == "Sent" { lot.van } else { lot.minute }, number)
+      })
+
+      if place.table == ".log" {
+        oldest_first.extend(List.filled_by(12, i => lots.size + i + 1))
+      }
+
+      tab.visit(place.screen)
+      for expected in [copy oldest_first, oldest_first.reversed()] {
+        tab.click(css("{place.table} th button", text: place.heading))
+        expect entries(tab, place.table) == expected.map(number => "#{number}")
+      }
+    }
   })
 }
