@@ -50,6 +50,7 @@ Deliveries and recalls:
 ## Other rules that a user would notice
 - The tunnel has 12 compartments, and a load weighs from 0.1 to 100 kg.
 - A load's time is when the server saved it, or the newest load's time if that's later. Loads go by time, and then by number, so one that's added late has a number that's out of turn.
+- A table that's sorted oldest first has its loads by time and then by number, and newest first is exactly the reverse. In the recalls, that's the time when each was sent. In the log, a fault follows the loads of its instant.
 - While any load or empty pocket that isn't struck out is more than a minute ahead of the server's clock, the board and the fault form warn everyone. They name those loads, and say that faults can miss them until their times are corrected.
 - An empty pocket pushes the others along, and is never held. A struck entry pushes nothing, and can't be brought back.
 - A time that's typed is a whole minute, and can't be in the future, or a year ago or more, which catches a mistyped year. Correcting either of a fault's times checks both. Times show in the device's zone.

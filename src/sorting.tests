@@ -38,6 +38,18 @@ test "loads that share a time go by number in the log, the holds and a fault's l
   })
 }
 
+test "the lead's ticks stay with their loads when the holds are sorted" {
+  play(() => {
+    (lena, _) = send_first_three()
+    _ = lena.send(Server.faults.record(dry_pump(1, "09:50", "09:59")))
+    tab = lena.open_tab("/holds")
+    tab.click(css(".loads tbody tr:first-child input"))
+    for _ in 0..2 { tab.click("Went in") }
+    tab.click("Release")
+    expect tab.has_text(css("dialog"), "50.0 kg in #17, held by:")
+  })
+}
+
 table Place     | screen: Str | table: Str | heading: Str {
   board         | "/"         | ".log"     | "Time"
   shift         | "/shifts/1" | ".log"     | "Time"

@@ -9,6 +9,7 @@ import ../../src/standing { Cause }
 import ../../src/survey { Load }
 import ./deciding { DecisionButtons }
 import ./layout
+import ./time_order
 import ./words
 
 data Row {
@@ -50,6 +51,7 @@ fn options_for(customers: Map<Text, Customer>) -> List<FilterOption> {
 pub view LoadTable(loads: List<Load>, label: Str, empty: Str, may_decide: Bool) {
   // A customer who is ticked in the filter keeps their name there, even once their loads have gone.
   var ticked: List<Customer> = []
+  var sort = ""
   live customers = distinct_customers(loads.filter_map(load => load.linen?.customer) + @ticked)
   live columns = [
     column("number", "Load"),
@@ -62,11 +64,14 @@ pub view LoadTable(loads: List<Load>, label: Str, empty: Str, may_decide: Bool) 
     column("holds", "Held by", cell_class: "wrap", has_data: false),
   ]
   live table = data_table.table(
-    loads.map(Row.of),
+    time_order.arrange(loads.map(Row.of), @sort, row => (row.at, row.number)),
     row => "{row.number}",
     @columns,
     selectable: may_decide,
-    on.query: @ticked = value.filter_values("customer").filter_map(key => @customers.get(key)),
+    on.query: {
+      @ticked = value.filter_values("customer").filter_map(key => @customers.get(key))
+      @sort = value.sort
+    },
   )
 
   <div class="row">

@@ -7,6 +7,7 @@ import ../../share/linen { Kilos, tidy_name }
 import ../../src/load_corrections { Details }
 import ../../src/shifts { LoggedFault, LoggedLoad, ShiftLog }
 import ./load_table { StatusBadge }
+import ./time_order
 import ./words
 
 type Subject = load(LoggedLoad) | fault(LoggedFault)
@@ -57,10 +58,19 @@ fn fault_row(logged: LoggedFault) -> Row {
   }
 }
 
+// By time, with loads before faults, and then by number.
+fn place_of(row: Row) -> (Moment, Int, Int) {
+  match row.subject {
+    :load(logged) => (row.at, 0, logged.load.number)
+    :fault(logged) => (row.at, 1, logged.number)
+  }
+}
+
 pub view LogTable(log: ShiftLog) {
-  // The sort is stable, so loads that went in at the same time keep the server's order.
-  live rows =
-    (log.loads.map(load_row) + log.faults.map(fault_row)).sorted_by(row => row.at).reversed()
+  var sort = ""
+  live newest_first =
+    (log.loads.map(load_row) + log.faults.map(fault_row)).sorted_by(place_of).reversed()
+  live rows = time_order.arrange(@newest_first, @sort, place_of)
   live columns = [
     column("id", "Entry", sortable: false),
     column("at", "Time"),
@@ -70,7 +80,7 @@ pub view LogTable(log: ShiftLog) {
     column("status", "Status", filter: true, cell_class: "card-top"),
     column("by", "Logged by", cell_class: "wide-only"),
   ]
-  live table = data_table.table(@rows, row => row.id, @columns)
+  live table = data_table.table(@rows, row => row.id, @columns, on.query: @sort = value.sort)
 
   <div class="row">
     <h2>"Log"</h2>

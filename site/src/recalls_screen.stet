@@ -7,6 +7,7 @@ import ../../src/recalls { Recall }
 import ./layout { Shell }
 import ./load_table { FaultLinks, StatusBadge }
 import ./returning { ReturnDialog }
+import ./time_order
 import ./words
 
 view RecallsScreen() at "/recalls" in Shell {
@@ -83,6 +84,7 @@ fn Row.of(recall: Recall) -> Row {
 }
 
 view CustomerRecalls(recalls: List<Recall>, may_deliver: Bool, on.mark: Recall) {
+  var sort = ""
   live customer = recalls.first()?.customer else ""
   live amount = Amount.of(recalls.map(recall => recall.sent))
   live columns = [
@@ -95,7 +97,8 @@ view CustomerRecalls(recalls: List<Recall>, may_deliver: Bool, on.mark: Recall) 
     column("causes", "Touched by", cell_class: "wrap", has_data: false),
     column("return", "Return", has_data: false),
   ].filter(it => may_deliver or it.field != "return")
-  live table = data_table.table(recalls.map(Row.of), row => "{row.number}", @columns)
+  live rows = time_order.arrange(recalls.map(Row.of), @sort, row => (row.at, row.number))
+  live table = data_table.table(@rows, row => "{row.number}", @columns, on.query: @sort = value.sort)
 
   <div class="stack recalls">
     <h3>"{@customer} " <small class="muted">{words.amount(@amount)}</small></h3>
