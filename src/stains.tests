@@ -237,6 +237,30 @@ test "a ticked return that's refused orders nothing" {
   })
 }
 
+test "a ticked return is refused whole if a fault has held its load since the dialog opened" {
+  (screen, button) = each(("/loads/3", "Mark returned"), ("/deliveries/1", "Mark returned: load 3"))
+  play(() => {
+    (lena, ann) = send_first_three()
+    tab = lena.open_tab(screen)
+    tab.click(button)
+    tab.type("Reason", "Stained")
+    tab.click(box)
+    record_pump_fault(engineer("ed"))
+    wait(2s)
+    tab.click("Mark it returned")
+    expect load_of(ann, 3).away_on == 1 and load_of(ann, 3).status == :held
+    expect recalled(ann) == [3] and waiting(ann).is_empty()
+    expect tab.has_text(css("dialog"), "Load 3 is held by fault 1, which is new or has changed")
+
+    tab.click("Cancel")
+    tab.click(button)
+    expect tab.texts(css("dialog .reports li"))
+      == ["Fault 1: Pump dry Dosing · Compartment 1 · Mar 1, 9:07 AM to 9:13 AM"]
+    return_ticked(tab, "Stained")
+    expect waiting(ann) == [3] and load_of(ann, 3).away_on is none
+  })
+}
+
 test "the box starts unticked each time, and an unticked return orders nothing" {
   play(() => {
     (lena, ann) = send_first_three()
