@@ -26,7 +26,9 @@ pub view RecordFaultButton() {
       <Icon name={icons.wrench}/>"Record a fault"
     </button>
   }
-  if @opened is some(opened) { <NewFaultDialog opened={opened} on.close={@opened = none}/> }
+  if @opened is some(opened) {
+    <NewFaultDialog opened={opened} on.close={@opened = none}/>
+  }
 }
 
 view NewFaultDialog(opened: Moment, on.close) {

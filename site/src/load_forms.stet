@@ -60,7 +60,9 @@ pub view MissedLoadButton() {
   <button class="ghost" on.click={@opened = await Server.server_clock.this_minute()}>
     <Icon name={icons.clock}/>"Add a missed load"
   </button>
-  if @opened is some(opened) { <MissedLoadDialog opened={opened} on.close={@opened = none}/> }
+  if @opened is some(opened) {
+    <MissedLoadDialog opened={opened} on.close={@opened = none}/>
+  }
 }
 
 view MissedLoadDialog(opened: Moment, on.close) {

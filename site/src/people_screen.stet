@@ -67,7 +67,9 @@ view PersonMenu(person: Person) {
         "Make {role.label.lower_ascii()}"
       </MenuItem>
     }
-    <MenuItem on.click={say_withdrawn(await Server.people.set_disabled(person.id, not person.is_disabled))}>
+    <MenuItem
+      on.click={say_withdrawn(await Server.people.set_disabled(person.id, not person.is_disabled))}
+    >
       if person.is_disabled { "Enable" } else { "Disable" }
     </MenuItem>
     if person.is_invited {

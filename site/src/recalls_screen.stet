@@ -98,7 +98,8 @@ view CustomerRecalls(recalls: List<Recall>, may_deliver: Bool, on.mark: Recall) 
     column("return", "Return", has_data: false),
   ].filter(it => may_deliver or it.field != "return")
   live rows = time_order.arrange(recalls.map(Row.of), @sort, row => (row.at, row.number))
-  live table = data_table.table(@rows, row => "{row.number}", @columns, on.query: @sort = value.sort)
+  live table =
+    data_table.table(@rows, row => "{row.number}", @columns, on.query: @sort = value.sort)
 
   <div class="stack recalls">
     <h3>"{@customer} " <small class="muted">{words.amount(@amount)}</small></h3>

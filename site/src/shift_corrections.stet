@@ -10,7 +10,9 @@ pub view ShiftCorrectionButton(number: Int, start: Start) {
   var is_open = false
 
   <button on.click={@is_open = true}><Icon name={icons.pencil}/>"Correct its start"</button>
-  if @is_open { <CorrectionDialog number={number} start={start} on.close={@is_open = false}/> }
+  if @is_open {
+    <CorrectionDialog number={number} start={start} on.close={@is_open = false}/>
+  }
 }
 
 view CorrectionDialog(number: Int, start: Start, on.close) {
