@@ -72,6 +72,7 @@ fn clearance_for(db: State, case: Case, fault: Int, shown: Map<Int, Fault>) -> C
       and (result.compartment, result.kind) == (saved.facts.compartment, saved.facts.kind)
   }
 
+  claim if succeeds { meaning.was_shown(db.faults, fault, shown) }
   claim if succeeds and case.linen == meaning.linen_of(db.loads, case.number) {
     meaning.still_stands(db.loads, db.faults, case.number, result)
   }
@@ -96,6 +97,10 @@ fn verdict_for(
   proved require known.is_of(db.loads, db.faults)
   claim if succeeds {
     every cause: Cause { case.holds.has(cause) == is_held_by(db, case.number, cause) }
+  }
+
+  claim if succeeds {
+    every cause in case.holds { meaning.was_shown(db.faults, cause.fault, shown) }
   }
 
   claim if succeeds and result is not :rewash {
@@ -148,6 +153,7 @@ export mutation decide(
   }
 
   // No hold ends that the lead wasn't shown.
+  claim meaning.ends_only_shown_holds(old db, db, seen.value.faults)
   claim every load: Int {
     every cause: Cause {
       if is_held_by(old db, load, cause) and not is_held_by(db, load, cause) {
@@ -182,6 +188,8 @@ export mutation decide(
 
 // Takes back the latest decision about a load, so that the faults which touched it hold it again.
 export mutation take_back(edit db: State, edit tx: Tx, seen: Seen<Case>) {
+  claim meaning.ends_only_shown_holds(old db, db, Map())
+
   stamp = access.permit(tx, :decide)
   load = Survey(db).load(db, seen.value.number)
   check_unchanged(seen.value, load)

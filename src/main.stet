@@ -11,9 +11,23 @@ import server/config
 import server/earlier_pages
 import server/http
 import server/saved_state
+import ./holds
 import ./people
+import ./rewashing
 import ./routes
+import ./sample
+import ./sending
 import ./state { database }
+
+// Each of these claims `meaning.ends_only_shown_holds`, and so must any that's added. The exception
+// is the sample, which only decides on loads of its own.
+claim never uses state.State.add_decision except [
+  holds.decide,
+  holds.take_back,
+  rewashing.order,
+  sending.mark_returned,
+  sample.load,
+]
 
 fn main() {
   system.private_file_modes()  // so that this machine's other users can't read what it saves

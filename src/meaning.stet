@@ -127,14 +127,17 @@ pub spec fn is_same_customer(a: Linen, b: Linen) -> Bool {
   }
 }
 
-// The fault is within the times that the lead was shown, and is described alike. The load has the
-// same customer and kind of linen.
-pub spec fn is_as_shown(shown: Facts, report: Fault, linen: Linen) -> Bool {
-  was = shown.report
+// The fault is within the times that the lead was shown, and is described alike.
+pub spec fn is_no_worse(report: Fault, was: Fault) -> Bool {
   (report.compartment, report.kind, report.description)
       == (was.compartment, was.kind, was.description)
     and report.during.start >= was.during.start
     and (if was.during.end is some(then) { report.during.end is some(end) and end <= then })
+}
+
+// The load also has the same customer and kind of linen.
+pub spec fn is_as_shown(shown: Facts, report: Fault, linen: Linen) -> Bool {
+  is_no_worse(report, shown.report)
     and is_same_customer(linen, shown.linen)
     and linen.kind == shown.linen.kind
 }
@@ -192,6 +195,23 @@ pub spec fn no_hold_ends(before: State, after: State) -> Bool {
   every fault: Int {
     every load: Int {
       if fault_holds(before, fault, load) { fault_holds(after, fault, load) }
+    }
+  }
+}
+
+// `shown` has the faults that the lead read, by their numbers.
+pub spec fn was_shown(faults: Faults, fault: Int, shown: Map<Int, Fault>) -> Bool {
+  faults.row(fault) is some(report)
+    and shown.get(fault) is some(was)
+    and is_no_worse(report.facts, was)
+}
+
+pub spec fn ends_only_shown_holds(before: State, after: State, shown: Map<Int, Fault>) -> Bool {
+  every load: Int {
+    every cause: Cause {
+      if is_held_by(before, load, cause) and not is_held_by(after, load, cause) {
+        was_shown(before.faults, cause.fault, shown)
+      }
     }
   }
 }

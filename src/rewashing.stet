@@ -61,6 +61,9 @@ export mutation order(edit db: State, edit tx: Tx, number: Int, reason: Remark) 
     })
   }
 
+  // The lead is shown no fault here, so no hold ends.
+  claim meaning.ends_only_shown_holds(old db, db, Map())
+
   // The load is then waiting, and has to come back if it has gone out.
   claim if succeeds and meaning.is_sound(old db) {
     is_waiting(db, number)

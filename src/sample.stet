@@ -67,7 +67,9 @@ spec fn is_log_of(db: State, writer: Str) -> Bool {
     if db.loads.row(number) is some(load) { load.is_all_by(writer) }
   })
     and every number: Int {
-      if db.shifts.row(number) is some(shift) { shift.started.by == writer and shift.corrections.is_empty() }
+      if db.shifts.row(number) is some(shift) {
+        shift.started.by == writer and shift.corrections.is_empty()
+      }
     }
 }
 

@@ -216,6 +216,9 @@ export mutation mark_returned(
     meaning.adds_order(old db.decisions, db.decisions, load, reason, signed)
   }
 
+  // No hold ends that the lead wasn't shown.
+  claim meaning.ends_only_shown_holds(old db, db, Map())
+
   // Any other return decides nothing.
   claim if not wash_again or meaning.is_waiting(old db, load) {
     identical(db.decisions, old db.decisions)
