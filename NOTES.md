@@ -1,7 +1,6 @@
 # Notes
 
 ## Open questions
-- Should an operator be able to tick "Wash it again"? Operators mark loads returned, but SPEC.md says that only the lead may order a rewash, so only the lead has the box and the button. An operator's return leaves a stained load ready unless the lead has ordered its rewash, so their dialog says to ask the lead first.
 - Should invitations be withdrawn for a lead who was disabled or demoted before senders were recorded? Nothing says which were theirs, so they stay open until a lead is next disabled or demoted, they're withdrawn by hand, or their week is up.
 
 ## Rules that always hold
@@ -27,6 +26,7 @@ Holds:
 - A load is held exactly when it sat in a compartment during a fault there, and the lead hasn't cleared it of that fault.
 - A load that sat in a fault's compartment during a minute that the engineer gave for it, before they saved it, is held until the lead clears it.
 - A shared instant counts as overlapping, so a load that leaves a compartment at 10:00:00 is held by a fault there from 10:00:00.
+- No release or order to rewash, however it's made, ends a hold that the lead wasn't shown.
 - A release covers just the faults that the lead was shown, and not one that's found later.
 - A release never covers a longer or differently described fault, or another customer or kind of linen, than the lead was shown. Whoever makes such a correction, the fault holds the load again. Releases that an earlier build saved lapse only with the fault's compartment or kind.
 - A backdated fault holds its loads at once, even those that are already out, or are from an earlier shift.
@@ -64,6 +64,7 @@ Deliveries and recalls:
 - An order to rewash clears a load of every fault. It can go back in once it's out and isn't away, and gets a new number, under which it can be held again.
 - "Wash it again" on a load's screen orders a rewash with a reason, and needs no fault. It's refused just if the load isn't Washed or Released when it's confirmed. An away load stays away, and is then to recall.
 - A return's "Wash it again" box starts unticked. Ticking it also orders a rewash, with the return's name, time and reason, even if the load is held. A load that's already waiting is just returned.
+- The lead's dialog for a return shows each fault that held the load when it opened, with its wording and times. A ticked return is refused whole if the load is held by another fault, or by one that has since changed in a way that would make a release lapse.
 - A load is out once 12 more have gone in, so its rewash can't be the one that pushes it out. An order's time is exact, so an operator can't move a rewash to 10:00 if it was ordered at 10:00:30.
 - The lead can take back a decision until the rewash has gone in. Every fault that touched the load then holds it, even one from an earlier release, and if none did, it's Washed. A return stays saved when its rewash is taken back. A load can't be struck out while it has an order to rewash.
 - A decision on several loads is saved for all of them or none, and for none if one has changed since the lead chose it, or a fault has changed in a way that would make a release lapse. Its dialog shows each fault's wording and times.

@@ -60,7 +60,8 @@ def run():
     time_screens("A fault that touched them all", 0, count - 1)
     assert len(timed("tracing/fault_file", number=1)["recalls"]) == count - 1
     for load in [2, 3]:  # One is already waiting, and the other is held.
-        timed("sending/mark_returned", load=load, delivery=load, reason="é" * 300, wash_again=True)
+        shown = timed("holds/reports_holding", load=load)
+        timed("sending/mark_returned", load=load, delivery=load, reason="é" * 300, wash_again=True, shown=shown)
     assert [load["number"] for load in timed("rewashing/waiting")] == [2, 3]
 
 

@@ -106,9 +106,9 @@ const for_visitors = "/_calls/account/sign_in /_calls/reset/* /_calls/session /_
 
 const for_everyone = """
   {for_visitors} /_calls/account/* /_calls/board/* /_calls/tracing/* /_calls/holds/held
-  /_calls/holds/reports /_calls/load_file/* /_calls/loads/customers /_calls/rewashing/waiting
-  /_calls/shifts/list /_calls/shifts/current /_calls/shifts/one /_calls/deliveries/*
-  /_calls/ready/* /_calls/recalls/* /_calls/server_clock/*
+  /_calls/holds/reports /_calls/holds/reports_holding /_calls/load_file/* /_calls/loads/customers
+  /_calls/rewashing/waiting /_calls/shifts/list /_calls/shifts/current /_calls/shifts/one
+  /_calls/deliveries/* /_calls/ready/* /_calls/recalls/* /_calls/server_clock/*
   """
 
 const for_operators =

@@ -39,6 +39,11 @@ export query reports(db: State, faults: List<Int>) -> Map<Int, Fault> {
   Map.of(faults, number => (number, db.fault(number).facts))
 }
 
+// The same for the faults that hold one load.
+export query reports_holding(db: State, load: Int) -> Map<Int, Fault> {
+  reports(db, Survey(db).load(db, load).holds.map(cause => cause.fault))
+}
+
 fn has_changed(load: Int) -> Text {
   "Load {load} has changed since you chose it, so nothing was saved. Look again."
 }

@@ -1,8 +1,10 @@
 // Washing a load again when no fault holds it.
+import calls { Edit }
 import test_tabs { BrowserTab, css }
 import server/scenarios { TestClient, kill, start, wait }
+import ../share/fault { Fault }
 import ../share/status { Status }
-import ./faults { dry_pump }
+import ./faults { dry_pump, report_of }
 import ./holds { decide_on, take_back_decision }
 import ./main { play }
 import ./people { engineer, invited }
@@ -261,6 +263,51 @@ test "a ticked return is refused whole if a fault has held its load since the di
   })
 }
 
+test "a return's dialog keeps the faults that it opened with, which matter only to a new order" {
+  screen = each("/recalls", "/faults/1")
+  (is_ticked, is_waiting) = each((true, false), (false, false), (true, true))
+  play(() => {
+    (lena, ann) = send_first_three()
+    record_pump_fault(lena)
+    _ = lena.send(Server.faults.record(dry_pump(2, "09:10", "09:10")))
+    tab = lena.open_tab(screen)
+    tab.click("Mark returned: load 3")
+    was = report_of(lena, 2)
+    _ = lena.send(
+      Server.faults.correct(2, Edit.of(was, Fault { ..was, description: "Bleach" }), "Checked")
+    )
+    if is_waiting { decide_on(lena, [3], :rewash) }
+    wait(2s)
+    expect tab.texts(css("dialog .reports li")) == [
+      "Fault 1: Pump dry Dosing · Compartment 1 · Mar 1, 9:07 AM to 9:13 AM",
+      "Fault 2: Pump dry Dosing · Compartment 2 · Mar 1, 9:10 AM to 9:10 AM",
+    ]
+    if is_ticked { tab.click(box) }
+    tab.type("Reason", "Stained")
+    tab.click("Mark it returned")
+    load = load_of(ann, 3)
+    expect load.away_on == if is_ticked and not is_waiting { some(1) } else { none }
+    expect load.status == if is_waiting { :to_rewash } else { :held }
+  })
+}
+
+test "a ticked return that's made as a fault is saved is refused, unless it came first" {
+  play(() => {
+    ((lena, ann), ed) = (send_first_three(), engineer("ed"))
+    replies = race(2, i => match i {
+      0 => lena.post_call(Server.sending.mark_returned(3, 1, "Stained", wash_again: true))
+      else => ed.post_call(Server.faults.record(dry_pump(1, "09:07", "09:13")))
+    })
+
+    if replies[0].status() == 200 {
+      expect waiting(ann) == [3] and recalled(ann).is_empty()
+    } else {
+      expect replies[0].contains("Load 3 is held by fault 1")
+      expect waiting(ann).is_empty() and recalled(ann) == [3]
+    }
+  })
+}
+
 test "the box starts unticked each time, and an unticked return orders nothing" {
   play(() => {
     (lena, ann) = send_first_three()
@@ -299,7 +346,8 @@ test "a return stays saved when its rewash is taken back, and any fault holds th
     was = each(Status.washed, Status.held, Status.released)
     if was != :washed { record_pump_fault(lena) }
     if was == :released { decide_on(lena, [3], :release) }
-    lena.send(Server.sending.mark_returned(3, 1, "Stained", wash_again: true))
+    shown = lena.send(Server.holds.reports_holding(3))
+    lena.send(Server.sending.mark_returned(3, 1, "Stained", wash_again: true, shown: shown))
     expect waiting(ann) == [3]
     take_back_decision(lena, 3)
     file = ann.send(Server.load_file.open(3))

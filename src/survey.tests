@@ -74,6 +74,8 @@ type Step =
   | send_ticked
   | mark_returned(u8)
   | return_stained(u8)
+  | open_return(u8)
+  | confirm_return(Bool)  // whether it's ticked
   | wash_again(Which)
 
 table usual_role(step: Step) -> Role {
@@ -81,6 +83,7 @@ table usual_role(step: Step) -> Role {
   :open_dialog(_) or :confirm(_)               => :lead
   :move_shift(_, _)                            => :lead
   :return_stained(_) or :wash_again(_)         => :lead
+  :open_return(_) or :confirm_return(_)        => :lead
   :start_later(_, _) or :reword(_, _)          => :engineer
   :fault(_, _, _) or :give_until(_, _) or :start_earlier(_, _) => :engineer
   :reclassify(_, _, _) or :mark_fixed(_) or :strike_fault(_) => :engineer
@@ -92,6 +95,9 @@ data Sight { report: ModelFault, linen: Linen }
 
 // A decision that the lead has yet to confirm.
 data Dialog { load: ModelLoad, sights: Map<Int, Sight>, seen: Seen<Review> }
+
+// The same for a return. `place` is the load's among those that have been sent.
+data Returning { place: Int, sights: Map<Int, Sight>, shown: Map<Int, Fault> }
 
 // A load on a delivery, with its linen as it was then.
 data ModelSending { delivery: Int, at: Int, load: Int, linen: Linen, is_back: Bool = false }
@@ -146,6 +152,7 @@ data Model {
   relabeled: Map<Int, Linen> = Map(),  // by lot
   shifts: List<Int> = [],              // when each began
   dialog: Dialog? = none,
+  returning: Returning? = none,
   sent: List<ModelSending> = [],
   ticks: List<Tick> = [],
 }
@@ -185,11 +192,15 @@ fn Model.faults_met(self, run: Replay, number: Int) -> List<Int> {
   List.filled_by(@faults.size, id => id).filter(id => run.met.has((number, id)))
 }
 
+fn ModelFault.is_worse_than(self, was: ModelFault) -> Bool {
+  (@compartment, @kind, @wording) != (was.compartment, was.kind, was.wording)
+    or @start < was.start
+    or @end() > was.end()
+}
+
 fn Model.has_changed_since(self, then: Sight, id: Int, lot: Int) -> Bool {
-  (was, report, linen) = (then.report, @faults[id], @linen(lot))
-  (report.compartment, report.kind, report.wording) != (was.compartment, was.kind, was.wording)
-    or report.start < was.start
-    or report.end() > was.end()
+  linen = @linen(lot)
+  @faults[id].is_worse_than(then.report)
     or linen.customer != then.linen.customer
     or linen.kind != then.linen.kind
 }
@@ -389,11 +400,13 @@ fn strike(edit db: State, edit model: Model, number: Int) {
   }
 }
 
+fn Model.sights(self, number: Int) -> Map<Int, Sight> {
+  linen = @linen(@loads[number - 1].lot else panic("an empty pocket is never held or sent"))
+  Map.of(@faults_holding(number), id => (id, Sight { report: @faults[id], linen }))
+}
+
 fn open_dialog(db: State, edit model: Model, number: Int) {
-  load = model.loads[number - 1]
-  linen = model.linen(load.lot else panic("an empty pocket is never held"))
-  sights =
-    Map.of(model.faults_holding(number), id => (id, Sight { report: model.faults[id], linen }))
+  (load, sights) = (model.loads[number - 1], model.sights(number))
   case = case_of(load_file.open(db, number).load)
   review = Review { cases: [case], faults: holds.reports(db, case.holds.map(cause => cause.fault)) }
   model.dialog = Dialog { load, sights, seen: Seen.of(review) }
@@ -466,11 +479,24 @@ fn send_ticked(edit db: State, edit model: Model) {
   }
 }
 
-fn mark_returned(edit db: State, edit model: Model, which: u8, is_ticked: Bool) {
+fn open_return(db: State, edit model: Model, which: u8) {
   if model.sent.is_empty() { return }
+  place = Int(which) % model.sent.size
+  number = model.sent[place].load
+  shown = holds.reports_holding(db, number)
+  expect shown.keys() == model.faults_holding(number).map(id => id + 1)
+  model.returning = Returning { place, sights: model.sights(number), shown }
+}
+
+fn confirm_return(edit db: State, edit model: Model, is_ticked: Bool) {
+  Returning { place, sights, shown } = model.returning.take() else return
   var tx = model.tx()
-  edit sent = model.sent[Int(which) % model.sent.size]
-  is_returned = is_saved(not sent.is_back, () => {
+  sent = copy model.sent[place]
+  has_read_all = model.faults_holding(sent.load).all(id => {
+    sights.get(id) is some(then) and not model.faults[id].is_worse_than(then.report)
+  })
+
+  is_returned = is_saved(not sent.is_back and (has_read_all or not is_ticked), () => {
     sending.mark_returned(
       edit db,
       edit tx,
@@ -478,13 +504,14 @@ fn mark_returned(edit db: State, edit model: Model, which: u8, is_ticked: Bool) 
       sent.delivery,
       "Recalled",
       wash_again: is_ticked,
+      shown: shown,
     )
   })
 
-  sent.is_back = true
-  number = sent.load
-  if is_returned and is_ticked and not model.loads[number - 1].must_rewash {
-    model.put_on_waiting_list(number)
+  if not is_returned { return }
+  model.sent[place].is_back = true
+  if is_ticked and not model.loads[sent.load - 1].must_rewash {
+    model.put_on_waiting_list(sent.load)
   }
 }
 
@@ -657,8 +684,12 @@ fn take_step(edit db: State, edit model: Model, step: Step) {
     }
     :tick(which) => tick(edit model, model.choose(which) else return)
     :send_ticked => send_ticked(edit db, edit model)
-    :mark_returned(which) => mark_returned(edit db, edit model, which, false)
-    :return_stained(which) => mark_returned(edit db, edit model, which, true)
+    :mark_returned(which) | :return_stained(which) => {
+      open_return(db, edit model, which)
+      confirm_return(edit db, edit model, step is :return_stained(_))
+    }
+    :open_return(which) => open_return(db, edit model, which)
+    :confirm_return(is_ticked) => confirm_return(edit db, edit model, is_ticked)
     :wash_again(which) => wash_again(edit db, edit model, model.choose(which) else return)
   }
 }
@@ -1227,6 +1258,24 @@ test "they agree on washing each kind of load again, and on what can follow" {
     expect_agreement(db, model)
     expect load_file.open(db, number).decisions.size == model.loads[number - 1].decisions
   }
+}
+
+// Load 1 is held, load 7 has been released, load 2 is waiting, and no fault has touched load 21.
+test "they agree on each change that can come while a return is open, and on undoing it" {
+  set_time_limit(3m)
+  var db = State {}, model = Model {}
+  for step in after_deliveries { take_step(edit db, edit model, step) }
+  others: List<Step> = [:fault(2, 30, none), :strike_fault(0), :decide(0, :release), :take_back(0)]
+  changes = changes_of_fact + others
+  change = changes[each(0..changes.size)]
+  meanwhile: List<Step> = each([change], [change, :reword(0, :dry)])
+  for step in [Step.open_return(each(0, 2, 3, 4))]
+      + meanwhile
+      + [Step.confirm_return(each(false, true))] {
+    take_step(edit db, edit model, step)
+  }
+
+  expect_agreement(db, model)
 }
 
 // An earlier build let load 1 be moved behind its own rewash, load 14.

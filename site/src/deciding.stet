@@ -70,14 +70,7 @@ view DecisionDialog(proposal: Proposal, on.close, on.decide) {
       <p>
         "{words.weight_of(@loads)} in {locale.list(@loads.map(load => "#{load.number}"))}, held by:"
       </p>
-      <ul class="reports">
-        for number, report in proposal.faults {
-          <li>
-            "Fault {number}: {report.description} "
-            <small>{words.circumstances(report)}</small>
-          </li>
-        }
-      </ul>
+      <Reports faults={proposal.faults}/>
       <Field label="Note (optional)" name="note" autocomplete="off"/>
       <footer>
         <button type="button" on.click={on.close()}>"Cancel"</button>
@@ -85,6 +78,17 @@ view DecisionDialog(proposal: Proposal, on.close, on.decide) {
       </footer>
     </form>
   </AlertDialog>
+}
+
+pub view Reports(faults: Map<Int, Fault>) {
+  <ul class="reports">
+    for number, report in faults {
+      <li>
+        "Fault {number}: {report.description} "
+        <small>{words.circumstances(report)}</small>
+      </li>
+    }
+  </ul>
 }
 
 fn faults_holding(loads: [Load]) -> List<Int> {

@@ -8,7 +8,7 @@ import ../../src/deliveries { SentLoad }
 import ./history_list { Signed }
 import ./layout { Shell }
 import ./load_table { Place, StatusBadge }
-import ./returning { ReturnDialog, Returned }
+import ./returning { ReturnDialog, Returned, Returning, begin_return }
 import ./words
 
 data Row { number: Int, kind: Text, weight: Kilos, status: Text, line: SentLoad }
@@ -45,7 +45,7 @@ view DeliveryScreen(number: Int) at "/deliveries/{number}" in Shell {
 }
 
 view SentTable(delivery: Int, loads: List<SentLoad>, duties: List<Duty>) {
-  var returning: Int? = none
+  var returning: Returning? = none
   live columns = [
     column("number", "Load"),
     column("kind", "Linen sent"),
@@ -65,7 +65,10 @@ view SentTable(delivery: Int, loads: List<SentLoad>, duties: List<Duty>) {
         "return" => if row.line.return_made is some(made) {
           <div class="returned"><Returned made={made}/></div>
         } else if duties.has(:deliver) {
-          <button aria-label="Mark returned: load {row.number}" on.click={@returning = row.number}>
+          <button
+            aria-label="Mark returned: load {row.number}"
+            on.click={@returning = await begin_return(row.number, delivery, duties)}
+          >
             "Mark returned"
           </button>
         }
@@ -74,12 +77,7 @@ view SentTable(delivery: Int, loads: List<SentLoad>, duties: List<Duty>) {
     }
   </data_table.Table>
   <data_table.Footer table={@table}/>
-  if @returning is some(load) {
-    <ReturnDialog
-      load={load}
-      delivery={delivery}
-      may_decide={duties.has(:decide)}
-      on.close={@returning = none}
-    />
+  if @returning is some(returning) {
+    <ReturnDialog returning={returning} on.close={@returning = none}/>
   }
 }

@@ -1,13 +1,12 @@
 // One fault, and all the linen that it touched.
 import ../../src/account
-import ../../src/recalls { Recall }
 import ../../src/tracing
 import ./fault_corrections { FaultCorrectionButtons }
 import ./history_list { HistoryList }
 import ./layout { Shell }
 import ./load_table { LoadTable }
 import ./recalls_screen { RecallList }
-import ./returning { ReturnDialog }
+import ./returning { ReturnDialog, Returning, begin_return }
 import ./totals_table { TotalsTable }
 import ./words
 
@@ -15,7 +14,7 @@ view FaultScreen(number: Int) at "/faults/{number}" in Shell {
   live me = await Server.account.me()
   live file = await Server.tracing.fault_file(number)
   live report = @file.history.facts
-  var returning: Recall? = none
+  var returning: Returning? = none
 
   <title>"Fault {number}"</title>
   <main class="flow">
@@ -38,7 +37,7 @@ view FaultScreen(number: Int) at "/faults/{number}" in Shell {
         <RecallList
           recalls={@file.recalls}
           may_deliver={@me.duties.has(:deliver)}
-          on.mark={@returning = value}
+          on.mark={@returning = await begin_return(value.load.number, value.delivery, @me.duties)}
         />
       </section>
     }
@@ -61,12 +60,7 @@ view FaultScreen(number: Int) at "/faults/{number}" in Shell {
       </HistoryList>
     </section>
   </main>
-  if @returning is some(recall) {
-    <ReturnDialog
-      load={recall.load.number}
-      delivery={recall.delivery}
-      may_decide={@me.duties.has(:decide)}
-      on.close={@returning = none}
-    />
+  if @returning is some(returning) {
+    <ReturnDialog returning={returning} on.close={@returning = none}/>
   }
 }

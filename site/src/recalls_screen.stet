@@ -6,14 +6,14 @@ import ../../src/account
 import ../../src/recalls { Recall }
 import ./layout { Shell }
 import ./load_table { FaultLinks, StatusBadge }
-import ./returning { ReturnDialog }
+import ./returning { ReturnDialog, Returning, begin_return }
 import ./time_order
 import ./words
 
 view RecallsScreen() at "/recalls" in Shell {
   live me = await Server.account.me()
   live found = await Server.recalls.all()
-  var returning: Recall? = none
+  var returning: Returning? = none
 
   <title>"To recall"</title>
   <main class="flow">
@@ -27,16 +27,11 @@ view RecallsScreen() at "/recalls" in Shell {
     <RecallList
       recalls={@found}
       may_deliver={@me.duties.has(:deliver)}
-      on.mark={@returning = value}
+      on.mark={@returning = await begin_return(value.load.number, value.delivery, @me.duties)}
     />
   </main>
-  if @returning is some(recall) {
-    <ReturnDialog
-      load={recall.load.number}
-      delivery={recall.delivery}
-      may_decide={@me.duties.has(:decide)}
-      on.close={@returning = none}
-    />
+  if @returning is some(returning) {
+    <ReturnDialog returning={returning} on.close={@returning = none}/>
   }
 }
 
@@ -55,7 +50,7 @@ pub view RecallList(recalls: List<Recall>, may_deliver: Bool, on.mark: Recall) {
   live groups = by_customer(recalls)
 
   for _, theirs in @groups {
-    <CustomerRecalls recalls={theirs} may_deliver={may_deliver} on.mark={on.mark(value)}/>
+    <CustomerRecalls recalls={theirs} may_deliver={may_deliver} on.mark={await on.mark(value)}/>
   }
 }
 
@@ -113,7 +108,7 @@ view CustomerRecalls(recalls: List<Recall>, may_deliver: Bool, on.mark: Recall) 
           "causes" => <FaultLinks causes={row.recall.load.causes}/>
           "return" => <button
             aria-label="Mark returned: load {row.number}"
-            on.click={on.mark(row.recall)}
+            on.click={await on.mark(row.recall)}
           >
             "Mark returned"
           </button>

@@ -1,17 +1,29 @@
 // A load's deliveries and returns, and the dialog that marks it returned.
 import widgets/dialog { AlertDialog }
 import widgets/toasts
-import ../../share/fault { Remark }
+import ../../share/fault { Fault, Remark }
 import ../../src/access { Duty }
 import ../../src/deliveries { Outing, SignedReturn }
+import ../../src/holds
 import ../../src/sending
 import ../../src/survey { Load }
+import ./deciding { Reports }
 import ./history_list { Signed }
 import ./layout { Field }
 
+// A return that has yet to be confirmed. `faults` held the load when the button was pressed. If
+// there's more to read by the time that a ticked return is confirmed, the server refuses it.
+pub type Returning { load: Int, delivery: Int, may_decide: Bool, faults: Map<Int, Fault> }
+
+pub fn begin_return(load: Int, delivery: Int, duties: [Duty]) -> Returning {
+  may_decide = duties.has(:decide)
+  faults = if may_decide { await Server.holds.reports_holding(load) } else { Map() }
+  Returning { load, delivery, may_decide, faults }
+}
+
 // The oldest comes first.
 pub view OutingList(load: Load, outings: List<Outing>, duties: List<Duty>) {
-  var returning_from: Int? = none
+  var returning: Returning? = none
 
   <h2>"Deliveries"</h2>
   <ol class="history outings">
@@ -27,15 +39,14 @@ pub view OutingList(load: Load, outings: List<Outing>, duties: List<Duty>) {
     }
   </ol>
   if duties.has(:deliver) and load.away_on is some(delivery) {
-    <div><button on.click={@returning_from = delivery}>"Mark returned"</button></div>
+    <div>
+      <button on.click={@returning = await begin_return(load.number, delivery, duties)}>
+        "Mark returned"
+      </button>
+    </div>
   }
-  if @returning_from is some(delivery) {
-    <ReturnDialog
-      load={load.number}
-      delivery={delivery}
-      may_decide={duties.has(:decide)}
-      on.close={@returning_from = none}
-    />
+  if @returning is some(returning) {
+    <ReturnDialog returning={returning} on.close={@returning = none}/>
   }
 }
 
@@ -45,18 +56,25 @@ pub view Returned(made: SignedReturn) {
 
 // Keep this open even once the load is no longer away, so that someone who was overtaken is told
 // so.
-pub view ReturnDialog(load: Int, delivery: Int, may_decide: Bool, on.close) {
+pub view ReturnDialog(returning: Returning, on.close) {
   var wash_again = false
 
   fn save(reason: Remark) {
-    await Server.sending.mark_returned(load, delivery, reason, wash_again: @wash_again)
+    Returning { load, delivery, faults, .. } = returning
+    await Server.sending.mark_returned(
+      load,
+      delivery,
+      reason,
+      wash_again: @wash_again,
+      shown: faults,
+    )
     toasts.show("Load {load} is marked returned.", kind: :success)
     await on.close()
   }
 
   <AlertDialog aria-label="A return" on.close={on.close()}>
     <form on.submit={await save(form)}>
-      <h2>"Is load {load} back from delivery {delivery}?"</h2>
+      <h2>"Is load {returning.load} back from delivery {returning.delivery}?"</h2>
       <p>
         "Do this once it's here, or if it never left. "
         if @wash_again {
@@ -65,8 +83,12 @@ pub view ReturnDialog(load: Int, delivery: Int, may_decide: Bool, on.close) {
           "Any hold or order to rewash still stands."
         }
       </p>
+      if not returning.faults.is_empty() {
+        <p>"It's held by:"</p>
+        <Reports faults={returning.faults}/>
+      }
       <Field label="Reason" name="reason" required autocomplete="off"/>
-      if may_decide {
+      if returning.may_decide {
         <label><input type="checkbox" checked={edit @wash_again}/> "Wash it again"</label>
       } else {
         <p class="muted">"If it needs washing again, ask the shift lead to order that first."</p>
