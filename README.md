@@ -4,7 +4,7 @@ A shared shift log for a laundry's tunnel washer. Operators record each load as 
 
 Operators send ready linen from the Deliveries screen, and mark a load returned from its own screen, its delivery's or the list of recalls. If a load that's away is held, or is ordered rewashed, the board warns everyone and links to the list of what to recall.
 
-A stained load can be washed again with no fault. The lead ticks "Wash it again" as they mark it returned, or presses that button on a Washed or Released load's screen. **Operators have neither, since only the lead may order a rewash.** So a stained load that an operator marks returned is ready until the lead presses the button, which they can do while it's still away.
+A stained load can be washed again with no fault. The lead ticks "Wash it again" as they mark it returned, or presses that button on a Washed or Released load's screen. **Operators have neither, since only the lead may order a rewash.** So a stained load that an operator marks returned is ready until the lead presses the button, which they can do while it's still away. The lead's dialog for a return shows the faults that hold the load, and a ticked return is refused if there's more to read by the time that it's confirmed.
 
 **Loads that were saved before deliveries were added count as never sent.** Those that are Washed or Released show as ready, and no fault recalls them, so the paper dockets are still the record of where they went. An earlier build can't open a log that has deliveries, an open invitation or a corrected shift, so going back takes a backup.
 
@@ -30,13 +30,14 @@ The proofs are about the server, and start from what was saved. These gaps go fo
 
 | Proved | Only tested |
 |-|-|
-| Only operators and leads log loads, send them or mark them returned. Only engineers and leads log faults. Only a lead releases a load, orders a rewash or ends a shift early | Signing in, and who has which role |
+| Only operators and leads log loads, send them or mark them returned. Only engineers and leads log faults. Only a lead releases a load, orders a rewash, ends a shift early or corrects its start | Signing in, and who has which role |
 | Nothing is erased, a correction keeps the original, and nobody writes from someone else's account | Which name is shown for an account |
 | Each load pushes the others one along. The strip, and each load's compartment, follow the log by time and then by number | The times that a load's screen gives for each compartment |
 | A load is held exactly when it sat in a fault's compartment during it, and the lead's latest decision hasn't cleared it of that fault. The list of holds has just those loads, and a fault's screen has just those that it touched | That no load is listed twice, and the customers and counts in the list of faults and the preview |
 | A fault's Until covers the whole of its minute, up to when it's saved, and none of the next | That a new fault, a correction and the preview all go by this, and that an Until that's left alone stays exact |
 | A load is Washed or Released just when it's out, isn't held, and has no order to rewash. With an order, it's To rewash until it goes back in, and then Rewashed | Telling an empty pocket from a struck entry |
-| Release or Rewash ends the holds on the loads that the lead chose, and no hold that they weren't shown | That it's saved as a release or a rewash, as they chose, and taking any decision back |
+| Release or Rewash ends the holds on the loads that the lead chose, and on no other | That it's saved as a release or a rewash, as they chose, and which holds come back when a decision is taken back |
+| No release or order to rewash, even by a ticked return, ends a hold unless the request has that fault with the same compartment, kind and wording, and times that cover its own. "Wash it again" on a load's screen ends no hold, and nor does taking a decision back. The sample's decisions are left out | That the request has just the faults that the dialog showed, and that those are the ones that held the load when it opened |
 | A release covers just the facts that the lead was shown. The fault must still have the same compartment, kind and wording, start no earlier and end no later. The load must still have the same customer and kind of linen. A release from an earlier build goes by the compartment and kind alone | |
 | "Wash it again" on a load's screen is accepted just when a lead gives a reason and the load is Washed or Released. It saves their name, the time and the reason. The load is then waiting, and is to recall if it's away | |
 | A return and the rewash that's ticked with it are both saved or neither is, with the same name, time and reason. The load is then waiting. A return orders nothing if it's unticked, or its load is already waiting | That a crash keeps the two together |
@@ -47,6 +48,8 @@ The proofs are about the server, and start from what was saved. These gaps go fo
 | Linen is never away on two deliveries at once, even under two numbers. An away load isn't struck out, and doesn't go in again | |
 | The recalls are just the away loads that are held or waiting for a rewash, each with its delivery and its details as it was sent. A fault's screen has just those that it touched | Each customer's kilos to recall, and the board's count and kilos |
 | The list of future loads has just those that aren't struck out and are more than a minute ahead of the server's clock | |
+| The list of future shifts has just those that start more than a minute ahead of the server's clock. No handover starts such a shift | That a handover is refused while there's one |
+| A shift's corrected start isn't in the future, before the previous shift's or after the next one's. Correcting it changes no other shift, and no load, fault or hold | That the logs and kilos then go by it, and that each load is in exactly one shift |
 
 The next rules are checked at every change, which isn't saved if it breaks one. It's proved that the checks catch every such change. That the change is then refused, and what the refusal says, are tested.
 - No fault's hold on a load ends except by a lead's hand.
@@ -56,10 +59,11 @@ The next rules are checked at every change, which isn't saved if it breaks one. 
 - Only a load that's ready is sent, whatever code sends it. The sample skips this check, but sends its loads as an operator does.
 
 These are only tested:
-- Only a lead moves a rewash to before it was ordered, and only a lead names people. Both are checked at every change too.
+- Only a lead moves a rewash to before it was ordered, only a lead names people, and shifts stay in order. All three are checked at every change too.
 - Nobody joins by an invitation whose sender has since been disabled or demoted. It's also checked at every change that each open invitation's sender, if that's known, is still a lead.
 - Simultaneous entries get one order, and a lost reply or a crash doesn't add or send a load twice.
 - When two people act on a load at once, it ends as if one had come first. The tests race decisions, new faults, rewashes, deliveries, returns and strikes.
+- A device's clock changes no time that a form fills in or chooses. The compiler also checks that the page's code never reads it.
 - A visitor sees none of the log, and only a lead sees email addresses.
 - Which shift a load or a fault is in, when a shift starts, and the limits on a typed time.
 
@@ -74,7 +78,7 @@ src/survey.tests plays made-up shifts through the mutations and through a plain 
 - src/sending.stet sends loads and marks them returned. src/ready.stet, src/deliveries.stet and src/recalls.stet list what's ready, what has gone and what has to come back.
 - No position, hold or recall is saved. src/survey.stet works them out for each query, which is why a backdated fault takes effect at once. The cost grows with the number of faults, releases and rewashes. With 100,000 loads, 1,000 faults, 10,000 releases and 2,000 rewashes, the list of holds took about 55 ms, an operator's correction about 120 ms, and previewing a fault that touched every load about 600 ms.
 - The ready loads and the deliveries reach the page a few at a time. With 20,000 loads ready or away, the Deliveries screen's queries took 40 to 80 ms. If a fault holds all 20,000, the recalls take about half a second, as they're sent whole, like the holds. slow/many_loads.py measures those.
-- site/src/ is the page, and share/ has the types that both sides use.
+- site/src/ is the page, and share/ has the types that both sides use. A form gets the time from src/server_clock.stet, and a table that sorts by time passes its rows through site/src/time_order.stet.
 
 The page uses Stet's look, data table, dialogs, toasts, menus, combobox, avatars and icons. It leaves out tabs, since each screen has its own address, and tooltips and shortcuts, since they don't help on a touch screen by the washer. The ready loads have their own tick boxes, since the table's selection forgets a row that leaves the list, and the rest of a delivery would then go without it. The tables of ready, held, recalled and sent loads are told to use cards only below 768 pixels, so that an upright tablet gets rows. The strip is drawn by hand, as no part is like it.
 
