@@ -65,6 +65,7 @@ data Lot { minute: Turn, van: Turn }
 type Lots = List<Lot> where 4 <= it.size <= 11
 
 test "every table that sorts by time goes by time and then by number, or exactly the reverse" (
+  place: Place,
   lots: Lots,
 ) {
   set_time_limit(5m)
@@ -84,22 +85,19 @@ test "every table that sorts by time goes by time and then by number, or exactly
     }
 
     _ = lena.send(Server.faults.record(dry_pump(1, "08:00", "08:02")))
-    tab = lena.open_tab("/")
-    for place in Place.all {
-      var oldest_first = numbers.sorted_by(number => {
-        lot = lots[number - 1]
-        (if place.heading == "Sent" { lot.van } else { lot.minute }, number)
-      })
+    var oldest_first = numbers.sorted_by(number => {
+      lot = lots[number - 1]
+      (if place.heading == "Sent" { lot.van } else { lot.minute }, number)
+    })
 
-      if place.table == ".log" {
-        oldest_first.extend(List.filled_by(12, i => lots.size + i + 1))
-      }
+    if place.table == ".log" {
+      oldest_first.extend(List.filled_by(12, i => lots.size + i + 1))
+    }
 
-      tab.visit(place.screen)
-      for expected in [copy oldest_first, oldest_first.reversed()] {
-        tab.click(css("{place.table} th button", text: place.heading))
-        expect entries(tab, place.table) == expected.map(number => "#{number}")
-      }
+    tab = lena.open_tab(place.screen)
+    for expected in [copy oldest_first, oldest_first.reversed()] {
+      tab.click(css("{place.table} th button", text: place.heading))
+      expect entries(tab, place.table) == expected.map(number => "#{number}")
     }
   })
 }
