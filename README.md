@@ -2,19 +2,7 @@
 
 A shared shift log for a laundry's tunnel washer. Operators record each load as it goes in, and engineers record faults, often afterward. From those two lists it works out what's in each of the 12 compartments, which loads a fault holds, and each customer's weight. The shift lead releases held loads or has them rewashed. NOTES.md has the rules.
 
-Operators send ready linen from the Deliveries screen, and mark a load returned from its own screen, its delivery's or the list of recalls. If a load that's away is held, or is ordered rewashed, the board warns everyone and links to the list of what to recall.
-
-A stained load can be washed again with no fault. The lead ticks "Wash it again" as they mark it returned, or presses that button on a Washed or Released load's screen. **Operators have neither, since only the lead may order a rewash.** So a stained load that an operator marks returned is ready until the lead presses the button, which they can do while it's still away. The lead's dialog for a return shows the faults that hold the load, and a ticked return is refused if there's more to read by the time that it's confirmed.
-
-**Loads that were saved before deliveries were added count as never sent.** Those that are Washed or Released show as ready, and no fault recalls them, so the paper dockets are still the record of where they went. An earlier build can't open a log that has deliveries, an open invitation or a corrected shift, so going back takes a backup.
-
-A release covers only the facts that the lead was shown. If its fault is made longer or is described differently, or the load gets another customer or kind of linen, the load is held again. Mending a typo in a fault's wording counts too, as does one that makes a name another customer's.
-
-A form's own times, such as "Set it to now", come from the server, so a tablet's clock doesn't matter. package.stet forbids the page to read it. A browser's own date picker still opens at the device's time, and what's picked there counts as typed.
-
-If the server's clock has been ahead and is put right, new loads keep the future time, and a fault can miss them. The board and the fault form name any load that's more than a minute in the future, until its time is corrected. A wrong time that has already passed can't be noticed, and the warning goes once a load's time comes, whether or not it was corrected.
-
-A shift that began meanwhile starts in the future too, so new loads are missing from the board's log and kilos. The board names it, and nobody can hand over, until the lead presses "Correct its start" on that shift's screen. That warning also goes once the time comes, and the start can still be corrected afterward.
+Operators send ready linen from the Deliveries screen, and mark a load returned from its own screen, its delivery's or any list of recalls. If a load that's away is held, or is ordered rewashed, the board warns everyone and links to the list of what to recall. A stained load can be washed again with no fault. The lead ticks "Wash it again" as they mark it returned, or presses that button on a Washed or Released load's screen.
 
     ADMIN_NAME=Lena ADMIN_EMAIL=lena@example.com ADMIN_PASSWORD=choose-your-own stet run --watch
 
@@ -53,9 +41,9 @@ The proofs are about the server, and start from what was saved. These gaps go fo
 
 The next rules are checked at every change, which isn't saved if it breaks one. It's proved that the checks catch every such change. That the change is then refused, and what the refusal says, are tested.
 - No fault's hold on a load ends except by a lead's hand.
-- Only the lead changes the customer, kind or weight of linen while it's held, waiting for a rewash or away. An operator can once it's none of those, as when its rewash has gone in, and the change stays if they then strike that rewash out.
+- Only the lead changes the customer, kind or weight of linen while it's held, waiting for a rewash or away.
 - No change puts a rewash in the tunnel before its load is out.
-- Linen that's away now isn't in the tunnel now. Past times aren't compared, so a correction can move a rewash to a time when its linen was away.
+- Linen that's away now isn't in the tunnel now.
 - Only a load that's ready is sent, whatever code sends it. The sample skips this check, but sends its loads as an operator does.
 
 These are only tested:
@@ -71,13 +59,42 @@ src/meaning.stet says what "held" and the other words mean, so read it, and `gra
 
 src/survey.tests plays made-up shifts through the mutations and through a plain model of the tunnel. It compares the strip, the holds, the waiting list, the ready loads, the deliveries, the recalls, and each shift's and each fault's loads and totals. The model also says which changes are refused, and which only a lead may make.
 
+## Limits
+What can be entered:
+- The tunnel has 12 compartments, and a load weighs from 0.1 to 100 kg. A customer's name can have 60 characters, and a note, a reason or a fault's wording can have 300.
+- A time that's typed is a whole minute. It can't be in the future, or a year ago or more, which catches a mistyped year.
+
+Customers' names:
+- Turkish capitals (Işık, IŞIK) or an invisible mark, as pasted text can carry, make a second customer until the name is corrected. A name can even be only such a mark.
+- A name that starts with an accented letter is listed after Z.
+
+Wrong clocks:
+- A time that's typed from a wrong clock is saved as typed. A form's own times, such as "Set it to now", come from the server. But a browser's date picker opens at the device's time, and what's picked there counts as typed.
+- If the server's clock has been ahead and is put right, new loads keep the future time, and a fault can miss them. The board and the fault form name any load that's more than a minute in the future, until its time is corrected. The warning also goes once that time comes, and a wrong time that has already passed can't be noticed.
+- A shift that began meanwhile starts in the future too, so new loads are missing from the board's log and kilos. The board names it, and nobody can hand over, until the lead presses "Correct its start" on that shift's screen. If there are several, correct the earliest first. That warning also goes once the time comes, and the start can still be corrected afterward.
+
+Holds and rewashes:
+- **A stained load that an operator marks returned is ready to send again,** until the lead presses "Wash it again". The lead can do that while it's still away.
+- Mending a typo can hold a released load again. That happens if it's in the fault's wording, or if it makes the name another customer's.
+- Once a load's rewash has gone in, an operator can change its customer, kind or weight. The change stays if they then strike that rewash out, so that the load is waiting again.
+- Only the present is checked for linen that's both away and in the tunnel. So a correction can move a rewash to a past time when its linen was away.
+
+Data from an earlier build:
+- **Loads that were saved before deliveries were added count as never sent.** Those that are Washed or Released show as ready, and no fault recalls them, so the paper dockets are still the record of where they went.
+- **An invitation from a lead who was removed before senders were recorded stays open,** until a lead is next disabled or demoted, it's withdrawn by hand, or its week is up. So after upgrading, look over the invitations on the People screen.
+- A release that doesn't record what the lead was shown lasts as long as its fault keeps the same compartment and kind.
+- An earlier build can't open a log that has deliveries, an open invitation or a corrected shift, so going back takes a backup.
+
+Speed:
+- Each query takes longer as the faults, releases and rewashes add up. With 100,000 loads, 1,000 faults, 10,000 releases and 2,000 rewashes, the list of holds took about 55 ms, an operator's correction about 120 ms, and previewing a fault that touched every load about 600 ms.
+- With 20,000 loads ready or away, the Deliveries screen's queries took 40 to 80 ms. If a fault holds all 20,000, the recalls take about half a second, as they're sent whole, like the holds. slow/many_loads.py measures those.
+
 ## Finding your way
 - src/state.stet is what's saved, src/rules.stet says how it may change, and src/access.stet says who may do what. The whole crew may read every table, so none is private.
 - src/tunnel.stet says where each load was, src/standing.stet when one is held, and src/totals.stet adds up the weights. src/proofs/ has the lemmas.
 - src/rewashing.stet has the waiting list, and the order to wash a stained load again.
 - src/sending.stet sends loads and marks them returned. src/ready.stet, src/deliveries.stet and src/recalls.stet list what's ready, what has gone and what has to come back.
-- No position, hold or recall is saved. src/survey.stet works them out for each query, which is why a backdated fault takes effect at once. The cost grows with the number of faults, releases and rewashes. With 100,000 loads, 1,000 faults, 10,000 releases and 2,000 rewashes, the list of holds took about 55 ms, an operator's correction about 120 ms, and previewing a fault that touched every load about 600 ms.
-- The ready loads and the deliveries reach the page a few at a time. With 20,000 loads ready or away, the Deliveries screen's queries took 40 to 80 ms. If a fault holds all 20,000, the recalls take about half a second, as they're sent whole, like the holds. slow/many_loads.py measures those.
+- No position, hold or recall is saved. src/survey.stet works them out for each query, which is why a backdated fault takes effect at once.
 - site/src/ is the page, and share/ has the types that both sides use. A form gets the time from src/server_clock.stet, and a table that sorts by time passes its rows through site/src/time_order.stet.
 
 The page uses Stet's look, data table, dialogs, toasts, menus, combobox, avatars and icons. It leaves out tabs, since each screen has its own address, and tooltips and shortcuts, since they don't help on a touch screen by the washer. The ready loads have their own tick boxes, since the table's selection forgets a row that leaves the list, and the rest of a delivery would then go without it. The tables of ready, held, recalled and sent loads are told to use cards only below 768 pixels, so that an upright tablet gets rows. The strip is drawn by hand, as no part is like it.
@@ -89,5 +106,5 @@ For a hosting service, run `stet release --verify --target x86_64-linux-gnu` and
 - HOST=0.0.0.0 serves other machines, and PORT is 8080 by default. HOSTS lists the names that people call it by, separated by commas, such as notes.example.com or a router's nas.lan or nas.fritz.box. The server refuses any other, apart from an address or a local name such as localhost.
 - STET_BEHIND_PROXY=https says that a proxy in front of it handles TLS. With no proxy, as on a local network, set it to `none`. Passwords and cookies then travel unencrypted.
 - DATA is the folder that it saves in, which has to be on a disk that lasts. After the first start, set DATA_THERE=1, so that it won't start empty if that disk is missing. Back it up with `out/backup --from FOLDER --to NEW_FOLDER`, and never with cp.
-- ADMIN_EMAIL and ADMIN_PASSWORD add a shift lead, and ADMIN_NAME is their name in the log. Use an address that's yours, since its mail can reset the password. If no lead can sign in, a new address adds another. Any lead can demote or disable the rest, which withdraws their open invitations. Earlier builds didn't record who sent one, so after upgrading, withdraw any on the People screen that a former lead may have sent.
+- ADMIN_EMAIL and ADMIN_PASSWORD add a shift lead, and ADMIN_NAME is their name in the log. Use an address that's yours, since its mail can reset the password. If no lead can sign in, a new address adds another. Any lead can demote or disable the rest, which withdraws their open invitations.
 - SMTP is the mail relay's HOST:PORT, and SMTP_LOGIN is user:password@HOST if it needs a login. MAIL_FROM is the sender's address, and SITE_URL is where a mail's links lead.
