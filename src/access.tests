@@ -4,19 +4,23 @@ import server/scenarios { Reply, TestClient, anonymous, checkpoint, wait }
 import server/two_worlds
 import ../share/span { Span }
 import ../share/washer { compartment_count }
-import ./account { mailed_code, signed_in }
-import ./faults { clock, dry_pump, report_of }
-import ./holds { Review, decide_on, take_back_decision }
-import ./load_corrections { details_of, strike }
-import ./loads { towels }
+import ./account
+import ./faults
+import ./helpers/actions { decide_on, deliver, move_start, return_from, strike, take_back_decision }
+import ./helpers/clocks { clock }
+import ./helpers/crew { engineer, invited, lead, mailed_code, operator, signed_in }
+import ./helpers/facts { dry_pump, towels }
+import ./helpers/queries { details_of, load_of, report_of }
+import ./holds { Review }
+import ./load_corrections
+import ./loads
 import ./main { play }
-import ./people { engineer, invited, lead, operator }
+import ./people
 import ./ready
 import ./reset
 import ./rewashing
 import ./sample
-import ./sending { deliver, load_of, return_from }
-import ./shifts { move_start }
+import ./shifts
 import ./tracing
 
 // This finds each export by itself, and fails if one works for a role that it isn't listed for.

@@ -4,13 +4,17 @@ import calls { Edit }
 import test_tabs { BrowserTab, css }
 import server/scenarios { TestClient, wait }
 import ../share/linen { Customer, Linen }
-import ./faults { begin_fault, clock, dry_pump, run_hotel_hour, run_two_loads }
-import ./holds { decide_on }
-import ./load_corrections { Details, details_of }
-import ./loads { towels }
+import ./faults
+import ./helpers/actions { decide_on }
+import ./helpers/clocks { clock }
+import ./helpers/crew { engineer, lead, operator }
+import ./helpers/facts { dry_pump, towels }
+import ./helpers/logs { run_hotel_hour, run_two_loads }
+import ./helpers/queries { details_of }
+import ./helpers/screens { begin_fault, rows }
+import ./load_corrections { Details }
+import ./loads
 import ./main { play }
-import ./people { engineer, lead, operator }
-import ./screens { rows }
 import ./tracing
 
 with scenarios, test_tabs

@@ -1,12 +1,12 @@
 import test_tabs { css }
 import server/scenarios { kill, start, wait }
-import ./holds { decide_on }
-import ./load_corrections { relabel }
-import ./loads { towels }
+import ./helpers/actions { decide_on, deliver, relabel }
+import ./helpers/crew { engineer }
+import ./helpers/facts { towels }
+import ./helpers/logs { record_pump_fault, rewash_load_three, send_first_three }
+import ./helpers/queries { load_of }
+import ./helpers/screens { rows }
 import ./main { play }
-import ./people { engineer }
-import ./screens { rows }
-import ./sending { deliver, load_of, record_pump_fault, rewash_load_three, send_first_three }
 
 with scenarios, test_tabs
 

@@ -1,79 +1,25 @@
 import test_tabs { BrowserTab, css, open_blank_tab }
-import time
 import server/scenarios { TestClient, becomes_true, wait }
-import ../share/linen { Kilos }
-import ../share/washer { Compartment }
-import ./account { sign_in_by_form }
 import ./board
-import ./holds { decide_on, held_numbers, hold_three }
-import ./load_corrections { Details, move_to }
-import ./loads { towels }
+import ./helpers/actions { decide_on, move_to }
+import ./helpers/clocks { clock, wait_until }
+import ./helpers/crew { engineer, lead, operator }
+import ./helpers/facts { dry_pump, towels }
+import ./helpers/logs { hold_three, run_morning, run_two_loads }
+import ./helpers/queries { held_numbers, report_of }
+import ./helpers/screens { begin_fault, sign_in_by_form }
+import ./holds
+import ./load_corrections { Details }
+import ./loads
 import ./main { play }
-import ./people { engineer, lead, operator }
 import ./sample
 import ./tracing
 
 with scenarios
 
-// A time on the day that every scene is set, such as "10:04".
-pub fn clock(text: Str) -> Moment { time.parse("2027-03-01T{text}:00Z") else panic("not a time") }
-
-pub fn wait_until(at: Moment) { wait(at - Clock.now()) }
-
-// Feeds a load every two minutes: load 1 at 10:00:30, load 2 at 10:02:30, and so on. Load n weighs
-// 40 + n kg. They're for Alder, Birch and Cedar in turn.
-pub fn run_morning(feeder: TestClient, count: Int) {
-  customers = ["Alder", "Birch", "Cedar"]
-  for i in 0..count {
-    wait_until(clock("10:00") + 30s + 2m * i)
-    _ = feeder.send(Server.loads.record(towels(customers[i % 3], Kilos.units(410 + 10 * i))))
-  }
-}
-
-// Feeds Harbor Hotel's 50 kg at 10:00:00, and Birch's 40 kg at 10:03:05.
-pub fn run_two_loads(feeder: TestClient) {
-  wait_until(clock("10:00"))
-  _ = feeder.send(Server.loads.record(towels("Harbor Hotel", 50.0)))
-  wait_until(clock("10:03") + 5s)
-  _ = feeder.send(Server.loads.record(towels("Birch", 40.0)))
-}
-
-// Leaves a log at 10:00 in which loads 1 to 20 went in every three minutes from 9:00, each with 50
-// kg of Harbor Hotel's towels. Fault 1, "Pump low", holds the first two. Returns the lead.
-pub fn run_hotel_hour() -> TestClient {
-  lena = lead()
-  wait_until(clock("10:00"))
-  for i in 0..20 {
-    details = Details { at: clock("09:00") + 3m * i, linen: towels("Harbor Hotel") }
-    _ = lena.send(Server.load_corrections.add_missed(details))
-  }
-
-  low_pump = Fault { ..dry_pump(1, "09:01", "09:04"), description: "Pump low" }
-  _ = lena.send(Server.faults.record(low_pump))
-  lena
-}
-
-pub fn dry_pump(compartment: Compartment, start: Str, end: Str?) -> Fault {
-  during = Span { start: clock(start), end: end.map(text => clock(text)) }
-  Fault { compartment, kind: :dosing, description: "Pump dry", during }
-}
-
-// A fault as it was saved, which has its exact end.
-pub fn report_of(viewer: TestClient, number: Int) -> Fault {
-  viewer.send(Server.tracing.fault_file(number)).history.facts
-}
-
 fn held_inside(viewer: TestClient) -> List<Int> {
   inside = viewer.send(Server.board.compartments())
   inside.filter(load => load?.status == :held).filter_map(load => load?.number).sorted()
-}
-
-pub fn begin_fault(tab: BrowserTab, compartment: Str, start: Str) {
-  tab.click("Record a fault")
-  tab.type("Compartment", compartment)
-  tab.type("Kind", "Dosing")
-  tab.type("What was wrong", "Pump dry")
-  tab.type("From", "2027-03-01T{start}")
 }
 
 fn fill_in_fault(tab: BrowserTab, start: Str, end: Str) {

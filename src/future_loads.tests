@@ -1,11 +1,14 @@
 // Everyone is warned of loads whose times are in the future, since a fault can miss them.
 import test_tabs { BrowserTab, css }
 import server/scenarios { move_clock, wait }
-import ./faults { clock, run_hotel_hour, wait_until }
-import ./load_corrections { details_of, move_to, strike }
-import ./loads { towels }
+import ./helpers/actions { move_to, strike }
+import ./helpers/clocks { clock, wait_until }
+import ./helpers/crew { engineer, lead, operator }
+import ./helpers/facts { towels }
+import ./helpers/logs { run_hotel_hour }
+import ./helpers/queries { details_of }
+import ./loads
 import ./main { play }
-import ./people { engineer, lead, operator }
 
 with scenarios, test_tabs
 

@@ -1,46 +1,18 @@
 import test_tabs { css }
 import server/scenarios { TestClient, becomes_true, kill, start, wait }
-import ./faults { dry_pump, run_morning }
+import ./faults
+import ./helpers/actions { decide_on, look_at, take_back_decision }
+import ./helpers/crew { engineer, invited, lead, operator }
+import ./helpers/facts { dry_pump }
+import ./helpers/logs { hold_three, run_morning }
+import ./helpers/queries { held_numbers }
+import ./helpers/races { race }
+import ./helpers/screens { rows }
 import ./load_file
 import ./main { play }
-import ./people { engineer, invited, lead, operator }
-import ./races { race }
 import ./rewashing
-import ./screens { rows }
 
 with scenarios
-
-// Runs 14 loads, and records a fault that holds 1 and 2, which are out, and 3, which is in the last
-// compartment. Returns the lead.
-pub fn hold_three() -> TestClient {
-  lena = lead()
-  run_morning(lena, 14)
-  _ = lena.send(Server.faults.record(dry_pump(3, "10:05", "10:09")))
-  lena
-}
-
-pub fn held_numbers(viewer: TestClient) -> List<Int> {
-  viewer.send(Server.holds.held()).map(load => load.number)
-}
-
-pub fn case_of(load: Load) -> Case {
-  Case { number: load.number, linen: load.linen, holds: load.holds, decisions: load.decisions }
-}
-
-pub fn look_at(viewer: TestClient, numbers: [Int]) -> Seen<Review> {
-  cases = numbers.map(number => case_of(viewer.send(Server.load_file.open(number)).load))
-  holding = cases.flat_map(case => case.holds.map(cause => cause.fault))
-  Seen.of(Review { cases, faults: viewer.send(Server.holds.reports(holding)) })
-}
-
-pub fn decide_on(lena: TestClient, numbers: [Int], choice: Choice) {
-  lena.send(Server.holds.decide(look_at(lena, numbers), choice, ""))
-}
-
-pub fn take_back_decision(member: TestClient, number: Int) {
-  seen = Seen.of(case_of(member.send(Server.load_file.open(number)).load))
-  member.send(Server.holds.take_back(seen))
-}
 
 test "a release or an order to rewash ends a hold, and outlasts a restart" {
   play(() => {

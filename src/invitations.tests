@@ -4,10 +4,11 @@ import server/rules
 import server/saved_state
 import server/scenarios { TestClient, anonymous, checkpoint, kill, start, wait }
 import ../share/roles { Role }
-import ./account { mailed_code, signed_in }
+import ./account
+import ./helpers/crew { id_of, invited, lead, mailed_code, signed_in }
+import ./helpers/races { race }
 import ./main { play }
-import ./people { id_of, invited, lead }
-import ./races { race }
+import ./people
 import ./reset
 import ./state { database }
 

@@ -1,37 +1,17 @@
 import server/scenarios { TestClient, wait }
 import ../share/fault { Fault }
 import ../share/span { Span }
-import ./faults { clock, dry_pump, report_of, run_hotel_hour, run_morning }
-import ./holds { decide_on, held_numbers, hold_three }
-import ./load_file
-import ./loads { numbers_inside, towels }
+import ./faults
+import ./helpers/actions { decide_on, move_to, relabel, strike }
+import ./helpers/clocks { clock }
+import ./helpers/crew { lead, operator }
+import ./helpers/facts { dry_pump, towels }
+import ./helpers/logs { hold_three, run_hotel_hour, run_morning }
+import ./helpers/queries { details_of, held_numbers, numbers_inside, report_of }
 import ./main { play }
-import ./people { lead, operator }
 import ./rewashing
 
 with scenarios
-
-pub fn details_of(viewer: TestClient, number: Int) -> Details {
-  viewer.send(Server.load_file.open(number)).history.facts
-}
-
-pub fn strike(member: TestClient, number: Int) {
-  seen = Seen.of(details_of(member, number))
-  member.send(Server.load_corrections.strike_out(number, seen, "Entered twice"))
-}
-
-pub fn move_to(member: TestClient, number: Int, at: Moment) {
-  was = details_of(member, number)
-  _ = member.send(
-    Server.load_corrections.correct(number, Edit.of(was, Details { ..was, at }), "Late")
-  )
-}
-
-pub fn relabel(member: TestClient, number: Int, linen: Linen) {
-  was = details_of(member, number)
-  change = Edit.of(was, Details { ..was, linen })
-  _ = member.send(Server.load_corrections.correct(number, change, "Wrong tag"))
-}
 
 test "a missed load, a wrong time and a double entry each put the tunnel right" {
   play(() => {

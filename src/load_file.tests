@@ -1,11 +1,9 @@
 import test_tabs { css }
 import server/scenarios
-import ./faults { run_morning }
-import ./holds { hold_three }
-import ./load_corrections { details_of }
-import ./loads { numbers_inside }
+import ./helpers/crew { engineer, operator }
+import ./helpers/logs { hold_three, run_morning }
+import ./helpers/queries { details_of, numbers_inside }
 import ./main { play }
-import ./people { engineer, operator }
 
 with scenarios, test_tabs
 

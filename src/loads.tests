@@ -1,21 +1,13 @@
 import test_tabs { css }
 import server/scenarios { TestClient, anonymous, becomes_true, kill, start }
-import ../share/linen { Customer, Weight }
 import ./board
+import ./helpers/crew { engineer, operator }
+import ./helpers/facts { towels }
+import ./helpers/queries { numbers_inside }
+import ./helpers/races { race }
 import ./main { play }
-import ./people { engineer, operator }
-import ./races { race }
 
 with scenarios
-
-pub fn towels(customer: Customer, weight: Weight = 50.0) -> Linen {
-  Linen { customer, kind: :towels, weight }
-}
-
-// The loads in the tunnel, from the first compartment on.
-pub fn numbers_inside(viewer: TestClient) -> List<Int> {
-  viewer.send(Server.board.compartments()).filter_map(load => load?.number)
-}
 
 test "loads that are entered at the same time get one order, which everybody sees" {
   play(() => {

@@ -1,6 +1,6 @@
 // Scenes run the real main on a simulated network, disk and clock.
 import server/scenarios
-import ./people { engineer, lead, operator }  // so that stet eval has them
+import ./helpers/crew { engineer, lead, operator }  // so that stet eval has them
 
 // Starts the server and runs a scene. Lena is its first shift lead.
 pub fn play(scene: fn()) {

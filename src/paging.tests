@@ -1,11 +1,12 @@
 // A table may be in pages, but it mustn't hide a row, even as other people make it shorter.
 import test_tabs { BrowserTab, css }
 import server/scenarios { wait }
-import ./faults { dry_pump }
-import ./load_corrections { strike }
-import ./loads { towels }
+import ./faults
+import ./helpers/actions { strike }
+import ./helpers/crew { lead }
+import ./helpers/facts { dry_pump, towels }
+import ./loads
 import ./main { play }
-import ./people { lead }
 
 with scenarios, test_tabs
 

@@ -1,26 +1,9 @@
 import test_tabs { open_tab }
 import server/scenarios { TestClient, anonymous, checkpoint }
-import ./account { mailed_code, signed_in }
+import ./helpers/crew { id_of, invited, lead, mailed_code, signed_in }
 import ./main { play }
 import ./people
 import ./reset
-
-pub fn lead() -> TestClient { signed_in("lena") }
-pub fn operator(name: Str) -> TestClient { invited(name, :operator).0 }
-pub fn engineer(name: Str) -> TestClient { invited(name, :engineer).0 }
-
-// Returns someone whom the lead has invited, and their account's id.
-pub fn invited(name: Str, role: Role) -> (TestClient, Text) {
-  (lena, since) = (lead(), checkpoint())
-  lena.send(Server.people.invite(name, "{name}@example.com", role))
-  anonymous().send(Server.reset.set_password(mailed_code(name, since), "a-password"))
-  (signed_in(name), id_of(lena, name))
-}
-
-pub fn id_of(staff: TestClient, name: Str) -> Text {
-  everyone = staff.send(Server.people.list())
-  copy (everyone.first_where(it => it.email == "{name}@example.com") else panic("not listed")).id
-}
 
 test "a lead invites someone as a lead, demotes them, and disables them" with scenarios, test_tabs {
   play(() => {

@@ -1,12 +1,13 @@
 import test_tabs { BrowserTab, css }
 import server/scenarios { wait }
-import ./load_corrections { relabel }
-import ./loads { towels }
-import ./main { play }
-import ./people { engineer, lead, operator }
-import ./screens { rows }
-import ./sending { deliver, record_pump_fault, run_two_customers, send_first_three }
 import ./deliveries
+import ./helpers/actions { deliver, relabel }
+import ./helpers/crew { engineer, lead, operator }
+import ./helpers/facts { towels }
+import ./helpers/logs { record_pump_fault, run_two_customers, send_first_three }
+import ./helpers/screens { rows }
+import ./loads
+import ./main { play }
 
 with scenarios, test_tabs
 

@@ -1,21 +1,16 @@
 import test_tabs { BrowserTab, css }
 import server/scenarios { TestClient, wait }
-import ./faults { begin_fault, dry_pump }
-import ./holds { decide_on, held_numbers, take_back_decision }
-import ./load_corrections { relabel }
-import ./loads { towels }
+import ./faults
+import ./helpers/actions { decide_on, deliver, relabel, return_from, take_back_decision }
+import ./helpers/crew { engineer }
+import ./helpers/facts { dry_pump, towels }
+import ./helpers/logs { record_pump_fault, rewash_load_three, send_first_three }
+import ./helpers/queries { held_numbers, load_of, recalled }
+import ./helpers/screens { begin_fault }
 import ./main { play }
-import ./people { engineer }
-import ./sending {
-  deliver, load_of, record_pump_fault, return_from, rewash_load_three, send_first_three,
-}
 import ./tracing
 
 with scenarios, test_tabs
-
-pub fn recalled(viewer: TestClient) -> List<Int> {
-  viewer.send(Server.recalls.all()).map(recall => recall.load.number)
-}
 
 // Each customer's heading, and then all the rows, without the buttons that some people have.
 fn listing(tab: BrowserTab) -> List<Text> {

@@ -3,14 +3,17 @@ import calls { Edit }
 import test_tabs { css }
 import server/scenarios { TestClient, wait }
 import ../share/fault { Fault }
-import ./faults { clock, report_of, run_hotel_hour }
-import ./holds { decide_on, held_numbers, look_at }
-import ./load_corrections { relabel }
-import ./loads { towels }
+import ./faults
+import ./helpers/actions { decide_on, look_at, relabel }
+import ./helpers/clocks { clock }
+import ./helpers/crew { engineer, operator }
+import ./helpers/facts { towels }
+import ./helpers/logs { run_hotel_hour }
+import ./helpers/queries { held_numbers, report_of }
+import ./helpers/races { race }
+import ./helpers/screens { rows }
+import ./holds
 import ./main { play }
-import ./people { engineer, operator }
-import ./races { race }
-import ./screens { rows }
 
 with scenarios, test_tabs
 

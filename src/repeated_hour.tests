@@ -2,14 +2,13 @@
 import test_tabs { BrowserTab, open_blank_tab }
 import time
 import server/scenarios
-import ./account { sign_in_by_form }
-import ./faults { begin_fault, report_of, wait_until }
-import ./holds { held_numbers }
-import ./load_corrections { Details, details_of }
-import ./loads { towels }
+import ./helpers/clocks { move_tablet_clock, on_tablet, wait_until }
+import ./helpers/crew { lead }
+import ./helpers/facts { towels }
+import ./helpers/queries { details_of, held_numbers, report_of }
+import ./helpers/screens { begin_fault, sign_in_by_form }
+import ./load_corrections { Details }
 import ./main { play }
-import ./people { lead }
-import ./server_clock { move_tablet_clock, on_tablet }
 import ./shifts
 
 with scenarios, test_tabs

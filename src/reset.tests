@@ -1,8 +1,9 @@
 import test_tabs { open_tab }
 import server/scenarios { anonymous, checkpoint }
-import ./account { mailed_code, sign_in_by_form }
+import ./account
+import ./helpers/crew { mailed_code, operator }
+import ./helpers/screens { sign_in_by_form }
 import ./main { play }
-import ./people { operator }
 
 test "a mailed link replaces a forgotten password, and works once" with scenarios, test_tabs {
   play(() => {

@@ -1,14 +1,18 @@
 import calls { Seen }
 import test_tabs { css }
 import server/scenarios { TestClient, wait }
-import ./faults { clock, dry_pump, run_hotel_hour, wait_until }
-import ./holds { case_of, decide_on, held_numbers, hold_three }
-import ./load_corrections { Details, details_of, move_to, strike }
+import ./faults
+import ./helpers/actions { case_of, decide_on, move_to, strike }
+import ./helpers/clocks { clock, wait_until }
+import ./helpers/crew { engineer, operator }
+import ./helpers/facts { dry_pump }
+import ./helpers/logs { hold_three, run_hotel_hour }
+import ./helpers/queries { details_of, held_numbers, numbers_inside }
+import ./helpers/races { race }
+import ./holds
+import ./load_corrections { Details }
 import ./load_file
-import ./loads { numbers_inside }
 import ./main { play }
-import ./people { engineer, operator }
-import ./races { race }
 
 with scenarios
 

@@ -1,11 +1,10 @@
 import test_tabs { BrowserTab, css, open_blank_tab }
 import server/scenarios { TestClient, wait }
-import ./holds { held_numbers }
-import ./load_corrections { relabel }
-import ./loads { towels }
+import ./helpers/actions { relabel }
+import ./helpers/crew { lead, operator }
+import ./helpers/facts { towels }
+import ./helpers/queries { held_numbers, recalled }
 import ./main { play }
-import ./people { lead, operator }
-import ./recalls { recalled }
 import ./rewashing
 
 with scenarios, test_tabs

@@ -1,72 +1,17 @@
 import server/scenarios { TestClient, wait }
-import ./faults { clock, dry_pump, wait_until }
-import ./holds { decide_on }
-import ./load_corrections { Details, details_of, move_to, relabel, strike }
-import ./load_file
-import ./loads { towels }
+import ./faults
+import ./helpers/actions { decide_on, deliver, move_to, relabel, return_from, strike, tick }
+import ./helpers/clocks { clock }
+import ./helpers/crew { engineer, operator }
+import ./helpers/facts { dry_pump, towels }
+import ./helpers/logs { record_pump_fault, rewash_load_three, send_first_three }
+import ./helpers/queries { details_of, load_of }
+import ./helpers/races { race }
+import ./load_corrections { Details }
 import ./main { play }
-import ./people { engineer, lead, operator }
-import ./races { race }
 import ./rewashing
 
 with scenarios
-
-// Leaves a log at 10:00 in which loads 1 to 20 went in every three minutes from 9:00, each with 50
-// kg of towels. The first four are Harbor Hotel's, and the rest Birch Hospital's. Returns the lead.
-pub fn run_two_customers() -> TestClient {
-  lena = lead()
-  wait_until(clock("10:00"))
-  for i in 0..20 {
-    linen = if i < 4 { towels("Harbor Hotel") } else { towels("Birch Hospital") }
-    details = Details { at: clock("09:00") + 3m * i, linen }
-    _ = lena.send(Server.load_corrections.add_missed(details))
-  }
-
-  lena
-}
-
-// Ann, an operator, then sends loads 1 to 3 as delivery 1. Returns the lead and Ann.
-pub fn send_first_three() -> (TestClient, TestClient) {
-  (lena, ann) = (run_two_customers(), operator("ann"))
-  expect deliver(ann, [1, 2, 3]) == 1
-  (lena, ann)
-}
-
-// This touches loads 3, 4 and 5.
-pub fn record_pump_fault(member: TestClient) {
-  _ = member.send(Server.faults.record(dry_pump(1, "09:07", "09:13")))
-}
-
-pub fn load_of(viewer: TestClient, number: Int) -> survey.Load {
-  viewer.send(Server.load_file.open(number)).load
-}
-
-pub fn tick(viewer: TestClient, numbers: [Int]) -> List<Tick> {
-  numbers.map(number => Tick {
-    number,
-    linen: load_of(viewer, number).linen else panic("an empty pocket has no box to tick"),
-  })
-}
-
-pub fn deliver(member: TestClient, numbers: [Int]) -> Int {
-  member.send(Server.sending.send(tick(member, numbers), ""))
-}
-
-pub fn return_from(member: TestClient, load: Int, delivery: Int) {
-  member.send(Server.sending.mark_returned(load, delivery, "Ticked by mistake"))
-}
-
-// After the pump fault, load 3 comes back and is rewashed as load 21, which comes out. Returns the
-// lead and Ann.
-pub fn rewash_load_three() -> (TestClient, TestClient) {
-  (lena, ann) = send_first_three()
-  record_pump_fault(lena)
-  decide_on(lena, [3], :rewash)
-  return_from(ann, 3, 1)
-  expect ann.send(Server.rewashing.feed(3)) == 21
-  for _ in 0..12 { _ = ann.send(Server.loads.record_empty()) }
-  (lena, ann)
-}
 
 // Each of the first eight loads that's away, with its delivery.
 fn away(viewer: TestClient) -> List<(Int, Int)> {

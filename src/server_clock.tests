@@ -1,19 +1,17 @@
 // A form's times come from the server's clock, whatever the device's says.
 import test_tabs { BrowserTab, css }
 import server/scenarios { host, wait }
-import ./faults { begin_fault, clock, report_of, wait_until }
-import ./holds { held_numbers }
-import ./loads { towels }
+import ./helpers/actions { deliver }
+import ./helpers/clocks { clock, move_tablet_clock, on_tablet, wait_until }
+import ./helpers/crew { engineer }
+import ./helpers/facts { towels }
+import ./helpers/logs { send_first_three }
+import ./helpers/queries { held_numbers, report_of }
+import ./helpers/screens { begin_fault }
+import ./loads
 import ./main { play }
-import ./people { engineer }
-import ./sending { deliver, send_first_three }
 
 with scenarios, test_tabs
-
-pub fn move_tablet_clock(by: Duration) { host("tablet").move_clock(by) }
-
-// A page reads the clock of the machine that its steps are taken on.
-pub fn on_tablet(steps: fn()) { host("tablet").run_function(steps) }
 
 test "a fault that's set to now holds the load that's there, on a slow or a fast tablet" {
   play(() => {

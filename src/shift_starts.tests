@@ -2,16 +2,16 @@
 import calls { Edit, Seen }
 import test_tabs { BrowserTab, css }
 import server/scenarios { TestClient, kill, move_clock, start, wait }
-import ./account { signed_in }
-import ./faults { clock, wait_until }
-import ./load_corrections { move_to }
-import ./loads { towels }
+import ./helpers/actions { move_start, move_to }
+import ./helpers/clocks { clock, wait_until }
+import ./helpers/crew { engineer, invited, lead, signed_in }
+import ./helpers/facts { towels }
+import ./helpers/logs { send_first_three }
+import ./helpers/races { race }
+import ./helpers/screens { rows }
+import ./loads
 import ./main { play }
-import ./people { engineer, invited, lead }
-import ./races { race }
-import ./screens { rows }
-import ./sending { send_first_three }
-import ./shifts { Start, move_start }
+import ./shifts { Start }
 
 with scenarios, test_tabs
 

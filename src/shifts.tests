@@ -1,19 +1,19 @@
 import calls { Edit }
 import test_tabs { css }
 import server/scenarios { TestClient, wait }
-import ./faults { clock, dry_pump, report_of, run_morning, wait_until }
-import ./load_corrections { details_of, strike }
-import ./loads { towels }
+import ./faults
+import ./helpers/actions { strike }
+import ./helpers/clocks { clock, wait_until }
+import ./helpers/crew { engineer, lead, operator }
+import ./helpers/facts { dry_pump, towels }
+import ./helpers/logs { run_morning }
+import ./helpers/queries { details_of, report_of }
+import ./helpers/screens { rows }
+import ./load_corrections
+import ./loads
 import ./main { play }
-import ./people { engineer, lead, operator }
-import ./screens { rows }
 
 with scenarios
-
-pub fn move_start(member: TestClient, shift: Int, at: Moment) {
-  was = member.send(Server.shifts.one(shift)).start.facts
-  _ = member.send(Server.shifts.correct_start(shift, Edit.of(was, Start { at }), "Late"))
-}
 
 test "the log has loads and faults by time, with what was corrected still showing" with test_tabs {
   play(() => {

@@ -1,12 +1,15 @@
 // A table that's sorted by time has its loads by time and then by number, or exactly the reverse.
 import test_tabs { BrowserTab, css }
 import server/scenarios { wait }
-import ./faults { clock, dry_pump }
+import ./faults
+import ./helpers/actions { deliver }
+import ./helpers/clocks { clock }
+import ./helpers/crew { lead }
+import ./helpers/facts { dry_pump, towels }
+import ./helpers/logs { send_first_three }
 import ./load_corrections { Details }
-import ./loads { towels }
+import ./loads
 import ./main { play }
-import ./people { lead }
-import ./sending { deliver, send_first_three }
 
 with scenarios, test_tabs
 

@@ -4,18 +4,21 @@ import test_tabs { BrowserTab, css }
 import server/scenarios { TestClient, kill, start, wait }
 import ../share/fault { Fault }
 import ../share/status { Status }
-import ./faults { dry_pump, report_of }
-import ./holds { decide_on, take_back_decision }
-import ./main { play }
-import ./people { engineer, invited }
-import ./races { race }
-import ./ready
-import ./recalls { recalled }
-import ./rewashing
-import ./screens { rows }
-import ./sending { deliver, load_of, record_pump_fault, return_from, send_first_three, tick }
-import ./loads
+import ./faults
+import ./helpers/actions { decide_on, deliver, return_from, take_back_decision, tick }
+import ./helpers/crew { engineer, invited }
+import ./helpers/facts { dry_pump }
+import ./helpers/logs { record_pump_fault, send_first_three }
+import ./helpers/queries { load_of, recalled, report_of }
+import ./helpers/races { race }
+import ./helpers/screens { rows }
+import ./holds
 import ./load_file
+import ./loads
+import ./main { play }
+import ./ready
+import ./rewashing
+import ./sending
 
 with scenarios, test_tabs
 

@@ -10,10 +10,12 @@ import ../share/tally { Tally }
 import ./board
 import ./deliveries
 import ./faults
-import ./holds { Choice, Review, case_of }
+import ./helpers/actions { case_of }
+import ./helpers/facts { towels }
+import ./holds { Choice, Review }
 import ./load_corrections { Details }
 import ./load_file
-import ./loads { towels }
+import ./loads
 import ./ready
 import ./recalls { Recall }
 import ./records { Stamp }

@@ -1,11 +1,12 @@
 // A delivery's ticks last, as they were made, through visits to other screens.
 import test_tabs { BrowserTab, css }
 import server/scenarios { wait }
-import ./account { sign_in_by_form }
 import ./deliveries
+import ./helpers/crew { id_of }
+import ./helpers/logs { send_first_three }
+import ./helpers/screens { sign_in_by_form }
 import ./main { play }
-import ./people { id_of }
-import ./sending { send_first_three }
+import ./people
 
 with scenarios, test_tabs
 

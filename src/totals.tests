@@ -1,14 +1,17 @@
 import calls { Edit, Seen }
 import test_tabs { css }
 import server/scenarios { TestClient }
-import ./faults { clock, dry_pump, wait_until }
-import ./holds { decide_on, hold_three }
-import ./load_corrections { Details, details_of, relabel, strike }
-import ./loads { towels }
+import ./faults
+import ./helpers/actions { decide_on, deliver, relabel, return_from, strike }
+import ./helpers/clocks { clock, wait_until }
+import ./helpers/facts { dry_pump, towels }
+import ./helpers/logs { hold_three, record_pump_fault, rewash_load_three, send_first_three }
+import ./helpers/queries { details_of }
+import ./helpers/screens { rows }
+import ./load_corrections { Details }
+import ./loads
 import ./main { play }
 import ./rewashing
-import ./screens { rows }
-import ./sending { deliver, record_pump_fault, return_from, rewash_load_three, send_first_three }
 import ./shifts
 
 with scenarios, test_tabs

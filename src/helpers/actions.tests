@@ -1,0 +1,74 @@
+// What someone does to the log, by the calls that the page makes.
+import calls { Edit, Seen }
+import server/scenarios { TestClient }
+import ../../share/linen { Linen }
+import ../holds { Case, Choice, Review }
+import ../load_corrections { Details }
+import ../load_file
+import ../sending { Tick }
+import ../shifts { Start }
+import ../survey { Load }
+import ./queries { details_of, load_of }
+
+// ## Corrections
+
+pub fn strike(member: TestClient, number: Int) {
+  seen = Seen.of(details_of(member, number))
+  member.send(Server.load_corrections.strike_out(number, seen, "Entered twice"))
+}
+
+pub fn move_to(member: TestClient, number: Int, at: Moment) {
+  was = details_of(member, number)
+  _ = member.send(
+    Server.load_corrections.correct(number, Edit.of(was, Details { ..was, at }), "Late")
+  )
+}
+
+pub fn relabel(member: TestClient, number: Int, linen: Linen) {
+  was = details_of(member, number)
+  change = Edit.of(was, Details { ..was, linen })
+  _ = member.send(Server.load_corrections.correct(number, change, "Wrong tag"))
+}
+
+pub fn move_start(member: TestClient, shift: Int, at: Moment) {
+  was = member.send(Server.shifts.one(shift)).start.facts
+  _ = member.send(Server.shifts.correct_start(shift, Edit.of(was, Start { at }), "Late"))
+}
+
+// ## Decisions
+
+pub fn case_of(load: Load) -> Case {
+  Case { number: load.number, linen: load.linen, holds: load.holds, decisions: load.decisions }
+}
+
+pub fn look_at(viewer: TestClient, numbers: [Int]) -> Seen<Review> {
+  cases = numbers.map(number => case_of(viewer.send(Server.load_file.open(number)).load))
+  holding = cases.flat_map(case => case.holds.map(cause => cause.fault))
+  Seen.of(Review { cases, faults: viewer.send(Server.holds.reports(holding)) })
+}
+
+pub fn decide_on(lena: TestClient, numbers: [Int], choice: Choice) {
+  lena.send(Server.holds.decide(look_at(lena, numbers), choice, ""))
+}
+
+pub fn take_back_decision(member: TestClient, number: Int) {
+  seen = Seen.of(case_of(member.send(Server.load_file.open(number)).load))
+  member.send(Server.holds.take_back(seen))
+}
+
+// ## Deliveries
+
+pub fn tick(viewer: TestClient, numbers: [Int]) -> List<Tick> {
+  numbers.map(number => Tick {
+    number,
+    linen: load_of(viewer, number).linen else panic("an empty pocket has no box to tick"),
+  })
+}
+
+pub fn deliver(member: TestClient, numbers: [Int]) -> Int {
+  member.send(Server.sending.send(tick(member, numbers), ""))
+}
+
+pub fn return_from(member: TestClient, load: Int, delivery: Int) {
+  member.send(Server.sending.mark_returned(load, delivery, "Ticked by mistake"))
+}
