@@ -6,7 +6,9 @@ import ../share/span { Span }
 import ../share/washer { compartment_count }
 import ./account
 import ./faults
-import ./helpers/actions { decide_on, deliver, move_start, return_from, strike, take_back_decision }
+import ./helpers/actions {
+  correct_fault, decide_on, deliver, move_start, return_from, run_out, strike, take_back_decision,
+}
 import ./helpers/clocks { clock }
 import ./helpers/crew { engineer, invited, lead, mailed_code, operator, signed_in }
 import ./helpers/facts { dry_pump, towels }
@@ -156,14 +158,14 @@ fn rewash_a_load(lena: TestClient, customer: Str) {
   decide_on(lena, [number], :release)
   take_back_decision(lena, number)
   decide_on(lena, [number], :rewash)
-  for _ in 0..12 { _ = lena.send(Server.loads.record_empty()) }
+  run_out(lena)
   _ = lena.send(Server.rewashing.feed(number))
 }
 
 fn send_a_load(lena: TestClient, customer: Str) {
   wait(1m)
   number = lena.send(Server.loads.record(towels(customer)))
-  for _ in 0..12 { _ = lena.send(Server.loads.record_empty()) }
+  run_out(lena)
   if load_of(lena, number).status == :held { decide_on(lena, [number], :release) }
   return_from(lena, number, deliver(lena, [number]))
   _ = deliver(lena, [number])
@@ -177,7 +179,7 @@ fn make_corrections(lena: TestClient) {
   lena.send(Server.faults.mark_fixed(fixed, Seen.of(ongoing)))
   false_alarm = lena.send(Server.faults.record(dry_pump(12, "08:00", "08:10")))
   past = report_of(lena, false_alarm)
-  _ = lena.send(Server.faults.correct(false_alarm, Edit.of(past, past), "Checked"))
+  correct_fault(lena, false_alarm, _ => {})
   lena.send(Server.faults.strike_out(false_alarm, Seen.of(past), "False alarm"))
 
   load = lena.send(Server.loads.record_empty())

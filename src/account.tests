@@ -1,5 +1,5 @@
-import test_tabs { BrowserTab, open_tab }
-import server/scenarios { Checkpoint, TestClient, anonymous, as_user, becomes_true, last_as_reply }
+import test_tabs { open_tab }
+import server/scenarios
 import ./helpers/crew { operator }
 import ./helpers/screens { sign_in_by_form }
 import ./main { play }

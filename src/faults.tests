@@ -1,7 +1,7 @@
 import test_tabs { BrowserTab, css, open_blank_tab }
 import server/scenarios { TestClient, becomes_true, wait }
 import ./board
-import ./helpers/actions { decide_on, move_to }
+import ./helpers/actions { correct_fault, decide_on, fault_correction, move_to }
 import ./helpers/clocks { clock, wait_until }
 import ./helpers/crew { engineer, lead, operator }
 import ./helpers/facts { dry_pump, towels }
@@ -158,7 +158,7 @@ test "only the lead can shorten or strike out a fault that's holding loads" {
     (lena, ed) = (hold_three(), engineer("ed"))
     was = report_of(ed, 1)
     shorter = Fault { ..was, during: Span { ..was.during, start: clock("10:07") } }
-    shorten = Server.faults.correct(1, Edit.of(was, shorter), "Checked the counter")
+    shorten = fault_correction(ed, 1, report => { report = shorter })
     expect ed.send(shorten) fails e and e.message.starts_with("That would lift a hold")
     expect ed.send(Server.faults.strike_out(1, Seen.of(was), "False alarm")) fails e
       and e.message.starts_with("That would lift a hold")
@@ -187,41 +187,6 @@ test "the list counts only what's still held, and a struck fault touches nothing
     expect tab.is_visible("3 loads for Alder, Birch, and Cedar")
     tab.visit("/")
     expect tab.count(css(".alert.warning, .place.faulty")) == 0
-  })
-}
-
-test "a release doesn't outlast a change to a fault's wording, or to its kind" {
-  play(() => {
-    (lena, ed) = (hold_three(), engineer("ed"))
-    decide_on(lena, [1, 2, 3], :release)
-    was = report_of(ed, 1)
-    reworded = Fault { ..was, description: "Alkali pump dry" }
-    _ = ed.send(Server.faults.correct(1, Edit.of(was, reworded), "Which pump"))
-    expect held_numbers(ed) == [1, 2, 3]
-    decide_on(lena, [1, 2, 3], :release)
-    _ = ed.send(
-      Server.faults.correct(
-        1,
-        Edit.of(reworded, Fault { ..reworded, kind: :temperature }),
-        "It was the steam",
-      )
-    )
-    expect held_numbers(ed) == [1, 2, 3]
-  })
-}
-
-test "a release outlasts a wrong time on its fault, even if the load is released again meanwhile" {
-  play(() => {
-    (lena, ed) = (hold_three(), engineer("ed"))
-    decide_on(lena, [1, 2, 3], :release)
-    right = report_of(ed, 1)
-    wrong = Fault { ..right, during: Span { ..right.during, start: clock("10:07") } }
-    _ = ed.send(Server.faults.correct(1, Edit.of(right, wrong), "Read the chart"))
-    _ = ed.send(Server.faults.record(dry_pump(1, "10:01", "10:01")))
-    expect held_numbers(ed) == [1]
-    decide_on(lena, [1], :release)
-    _ = ed.send(Server.faults.correct(1, Edit.of(wrong, right), "Misread the chart"))
-    expect held_numbers(ed).is_empty()
   })
 }
 
@@ -360,11 +325,10 @@ test "only the lead can end a fault's hold, even on loads that another fault hol
     was = report_of(ed, 1)
     expect ed.send(Server.faults.strike_out(1, Seen.of(was), "False alarm")) fails e
       and e.message.starts_with("That would lift a hold")
-    shorter = Edit.of(was, dry_pump(1, "10:01", "10:02"))
-    expect ed.send(Server.faults.correct(1, shorter, "Checked")) fails e
+    expect correct_fault(ed, 1, report => { report.during.end = clock("10:02") }) fails e
       and e.message.starts_with("That would lift a hold")
 
-    water = ed.send(Server.faults.correct(1, Edit.of(was, Fault { ..was, kind: :water }), "A leak"))
+    water = ed.send(fault_correction(ed, 1, report => { report.kind = :water }))
     expect report_of(ed, 1).kind == :water
     lena.send(Server.faults.strike_out(1, Seen.of(water), "False alarm"))
     held = lena.send(Server.holds.held())

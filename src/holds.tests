@@ -1,14 +1,13 @@
 import test_tabs { css }
-import server/scenarios { TestClient, becomes_true, kill, start, wait }
+import server/scenarios { becomes_true, kill, start, wait }
 import ./faults
 import ./helpers/actions { decide_on, look_at, take_back_decision }
 import ./helpers/crew { engineer, invited, lead, operator }
 import ./helpers/facts { dry_pump }
 import ./helpers/logs { hold_three, run_morning }
-import ./helpers/queries { held_numbers }
+import ./helpers/queries { held_numbers, load_of }
 import ./helpers/races { race }
 import ./helpers/screens { rows }
-import ./load_file
 import ./main { play }
 import ./rewashing
 
@@ -81,7 +80,7 @@ test "when two leads decide on a load at once, just one decision stands" {
     seen = look_at(leads[0], [1])
     replies = race(2, i => leads[i].post_call(Server.holds.decide(seen, Choice.all[i], "")))
     expect replies.count(reply => reply.status() == 200) == 1
-    load = leads[0].send(Server.load_file.open(1)).load
+    load = load_of(leads[0], 1)
     expect load.decisions == 1
     expect load.status == if replies[0].status() == 200 { :released } else { :to_rewash }
   })
@@ -96,7 +95,7 @@ test "a fault that's recorded as a load is released holds it, whichever is saved
       else => ed.post_call(Server.faults.record(dry_pump(1, "10:01", "10:01")))
     })
 
-    holding = lena.send(Server.load_file.open(1)).load.holds.map(cause => cause.fault)
+    holding = load_of(lena, 1).holds.map(cause => cause.fault)
     if replies[0].status() == 200 {
       expect holding == [2]
     } else {

@@ -1,8 +1,8 @@
-import server/scenarios { TestClient, wait }
+import server/scenarios { wait }
 import ../share/fault { Fault }
 import ../share/span { Span }
 import ./faults
-import ./helpers/actions { decide_on, move_to, relabel, strike }
+import ./helpers/actions { decide_on, fault_correction, move_to, relabel, strike }
 import ./helpers/clocks { clock }
 import ./helpers/crew { lead, operator }
 import ./helpers/facts { dry_pump, towels }
@@ -49,7 +49,7 @@ test "every way of typing a time refuses one that's in the future, or over a yea
         Server.load_corrections.correct(1, Edit.of(details, Details { ..details, at }), "Late")
       ),
       lena.post_call(Server.faults.record(report)),
-      lena.post_call(Server.faults.correct(1, Edit.of(was, report), "Checked")),
+      lena.post_call(fault_correction(lena, 1, corrected => { corrected = report })),
     ]
     for reply in replies {
       expect (reply.status() == 200) == (refusal is none)

@@ -1,5 +1,5 @@
 import test_tabs { css }
-import server/scenarios { TestClient, anonymous, becomes_true, kill, start }
+import server/scenarios { anonymous, becomes_true, kill, start }
 import ./board
 import ./helpers/crew { engineer, operator }
 import ./helpers/facts { towels }

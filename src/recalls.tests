@@ -1,5 +1,5 @@
 import test_tabs { BrowserTab, css }
-import server/scenarios { TestClient, wait }
+import server/scenarios { wait }
 import ./faults
 import ./helpers/actions { decide_on, deliver, relabel, return_from, take_back_decision }
 import ./helpers/crew { engineer }

@@ -7,11 +7,10 @@ import ./helpers/clocks { clock, wait_until }
 import ./helpers/crew { engineer, operator }
 import ./helpers/facts { dry_pump }
 import ./helpers/logs { hold_three, run_hotel_hour }
-import ./helpers/queries { details_of, held_numbers, numbers_inside }
+import ./helpers/queries { details_of, held_numbers, load_of, numbers_inside }
 import ./helpers/races { race }
 import ./holds
 import ./load_corrections { Details }
-import ./load_file
 import ./main { play }
 
 with scenarios
@@ -61,13 +60,13 @@ test "an order that's taken back as its rewash goes in is followed or taken back
   play(() => {
     (lena, ann) = (hold_three(), operator("ann"))
     decide_on(lena, [1], :rewash)
-    seen = Seen.of(case_of(lena.send(Server.load_file.open(1)).load))
+    seen = Seen.of(case_of(load_of(lena, 1)))
     replies = race(2, i => match i {
       0 => ann.post_call(Server.rewashing.feed(1))
       else => lena.post_call(Server.holds.take_back(seen))
     })
 
-    status = lena.send(Server.load_file.open(1)).load.status
+    status = load_of(lena, 1).status
     if replies[0].status() == 200 {
       expect replies[1].contains("already gone back in")
       expect status == :rewashed and numbers_inside(ann)[0] == 15

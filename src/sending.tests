@@ -1,4 +1,4 @@
-import server/scenarios { TestClient, wait }
+import server/scenarios { TestClient }
 import ./faults
 import ./helpers/actions { decide_on, deliver, move_to, relabel, return_from, strike, tick }
 import ./helpers/clocks { clock }
@@ -7,7 +7,7 @@ import ./helpers/facts { dry_pump, towels }
 import ./helpers/logs { record_pump_fault, rewash_load_three, send_first_three }
 import ./helpers/queries { details_of, load_of }
 import ./helpers/races { race }
-import ./load_corrections { Details }
+import ./load_corrections
 import ./main { play }
 import ./rewashing
 

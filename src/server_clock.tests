@@ -1,7 +1,7 @@
 // A form's times come from the server's clock, whatever the device's says.
-import test_tabs { BrowserTab, css }
-import server/scenarios { host, wait }
-import ./helpers/actions { deliver }
+import test_tabs { css }
+import server/scenarios { wait }
+import ./helpers/actions { deliver, run_out }
 import ./helpers/clocks { clock, move_tablet_clock, on_tablet, wait_until }
 import ./helpers/crew { engineer }
 import ./helpers/facts { towels }
@@ -30,7 +30,7 @@ test "a fault that's set to now holds the load that's there, on a slow or a fast
     })
 
     expect held_numbers(ann) == [17, 18, 19, 20]
-    for _ in 0..12 { _ = ann.send(Server.loads.record_empty()) }
+    run_out(ann)
     expect deliver(ann, [20]) fails e and e.message == "Load 20 is held, so nothing was sent."
   })
 }

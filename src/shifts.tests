@@ -1,13 +1,13 @@
-import calls { Edit }
+import calls
 import test_tabs { css }
-import server/scenarios { TestClient, wait }
+import server/scenarios { wait }
 import ./faults
-import ./helpers/actions { strike }
+import ./helpers/actions { relabel, strike }
 import ./helpers/clocks { clock, wait_until }
 import ./helpers/crew { engineer, lead, operator }
 import ./helpers/facts { dry_pump, towels }
 import ./helpers/logs { run_morning }
-import ./helpers/queries { details_of, report_of }
+import ./helpers/queries { report_of }
 import ./helpers/screens { rows }
 import ./load_corrections
 import ./loads
@@ -19,14 +19,7 @@ test "the log has loads and faults by time, with what was corrected still showin
   play(() => {
     (ann, ed) = (operator("ann"), engineer("ed"))
     run_morning(ann, 4)
-    was = details_of(ann, 1)
-    _ = ann.send(
-      Server.load_corrections.correct(
-        1,
-        Edit.of(was, Details { ..was, linen: towels("Elm", 14.0) }),
-        "Wrong tag",
-      )
-    )
+    relabel(ann, 1, towels("Elm", 14.0))
     strike(ann, 4)
     _ = ann.send(Server.load_corrections.add_missed(Details { at: clock("09:58"), linen: none }))
     _ = ed.send(Server.faults.record(dry_pump(1, "10:03", "10:04")))

@@ -2,13 +2,12 @@
 import test_tabs { BrowserTab, css }
 import server/scenarios { wait }
 import ./faults
-import ./helpers/actions { deliver }
+import ./helpers/actions { deliver, run_out }
 import ./helpers/clocks { clock }
 import ./helpers/crew { lead }
 import ./helpers/facts { dry_pump, towels }
 import ./helpers/logs { send_first_three }
 import ./load_corrections { Details }
-import ./loads
 import ./main { play }
 
 with scenarios, test_tabs
@@ -79,7 +78,7 @@ test "every table that sorts by time goes by time and then by number, or exactly
       _ = lena.send(Server.load_corrections.add_missed(missed))
     }
 
-    for _ in 0..12 { _ = lena.send(Server.loads.record_empty()) }
+    run_out(lena)
     numbers = List.filled_by(lots.size, i => i + 1)
     for van in 0..=2 {
       wait(1s)

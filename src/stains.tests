@@ -1,15 +1,16 @@
 // Washing a load again when no fault holds it.
-import calls { Edit }
+import calls
 import test_tabs { BrowserTab, css }
 import server/scenarios { TestClient, kill, start, wait }
-import ../share/fault { Fault }
 import ../share/status { Status }
 import ./faults
-import ./helpers/actions { decide_on, deliver, return_from, take_back_decision, tick }
+import ./helpers/actions {
+  correct_fault, decide_on, deliver, return_from, run_out, take_back_decision, tick,
+}
 import ./helpers/crew { engineer, invited }
 import ./helpers/facts { dry_pump }
 import ./helpers/logs { record_pump_fault, send_first_three }
-import ./helpers/queries { load_of, recalled, report_of }
+import ./helpers/queries { load_of, recalled }
 import ./helpers/races { race }
 import ./helpers/screens { rows }
 import ./holds
@@ -215,7 +216,7 @@ test "linen that comes back stained twice is weighed once" {
     (lena, ann) = send_first_three()
     lena.send(Server.sending.mark_returned(2, 1, "Stained", wash_again: true))
     expect ann.send(Server.rewashing.feed(2)) == 21
-    for _ in 0..12 { _ = ann.send(Server.loads.record_empty()) }
+    run_out(ann)
     expect deliver(ann, [21]) == 2
     expect harbor_kilos(ann) == "– | 200.0 | – | – | 200.0 | 50.0 | 150.0"
     tab = lena.open_tab("/loads/21")
@@ -275,10 +276,7 @@ test "a return's dialog keeps the faults that it opened with, which matter only 
     _ = lena.send(Server.faults.record(dry_pump(2, "09:10", "09:10")))
     tab = lena.open_tab(screen)
     tab.click("Mark returned: load 3")
-    was = report_of(lena, 2)
-    _ = lena.send(
-      Server.faults.correct(2, Edit.of(was, Fault { ..was, description: "Bleach" }), "Checked")
-    )
+    correct_fault(lena, 2, report => { report.description = "Bleach" })
     if is_waiting { decide_on(lena, [3], :rewash) }
     wait(2s)
     expect tab.texts(css("dialog .reports li")) == [

@@ -1,24 +1,18 @@
-import calls { Edit, Seen }
+import calls { Seen }
 import test_tabs { css }
-import server/scenarios { TestClient }
+import server/scenarios
 import ./faults
-import ./helpers/actions { decide_on, deliver, relabel, return_from, strike }
+import ./helpers/actions { decide_on, deliver, relabel, return_from, run_out, strike }
 import ./helpers/clocks { clock, wait_until }
 import ./helpers/facts { dry_pump, towels }
 import ./helpers/logs { hold_three, record_pump_fault, rewash_load_three, send_first_three }
-import ./helpers/queries { details_of }
 import ./helpers/screens { rows }
-import ./load_corrections { Details }
 import ./loads
 import ./main { play }
 import ./rewashing
 import ./shifts
 
 with scenarios, test_tabs
-
-fn run_out(feeder: TestClient) {
-  for _ in 0..12 { _ = feeder.send(Server.loads.record_empty()) }
-}
 
 // Alder has 41 + 44 + 47 + 50 + 53 kg, Birch 42 + 45 + 48 + 51 + 54, and Cedar 43 + 46 + 49 + 52.
 // The columns are washing, washed, held, to rewash, the total, rewashed, and sent.
@@ -67,9 +61,7 @@ test "a fault that touches a load and its rewash counts that linen once, as it's
     lena = hold_three()
     decide_on(lena, [1], :rewash)
     _ = lena.send(Server.rewashing.feed(1))
-    was = details_of(lena, 1)
-    change = Edit.of(was, Details { ..was, linen: towels("Elm", 30.0) })
-    _ = lena.send(Server.load_corrections.correct(1, change, "Wrong tag"))
+    relabel(lena, 1, towels("Elm", 30.0))
     _ = lena.send(Server.faults.record(dry_pump(1, "10:00", none)))
     expect rows(lena.open_tab("/faults/2"), ".totals", 8) == [
       "Alder | – | – | 194.0 | – | 194.0 | – | –",

@@ -1,14 +1,21 @@
 // What someone does to the log, by the calls that the page makes.
-import calls { Edit, Seen }
+import calls { Edit, ExportCall, Seen }
 import server/scenarios { TestClient }
+import ../../share/fault { Fault }
 import ../../share/linen { Linen }
+import ../faults
 import ../holds { Case, Choice, Review }
 import ../load_corrections { Details }
-import ../load_file
+import ../loads
 import ../sending { Tick }
 import ../shifts { Start }
 import ../survey { Load }
-import ./queries { details_of, load_of }
+import ./queries { details_of, load_of, report_of }
+
+// Pushes every load out of the tunnel, with empty pockets.
+pub fn run_out(feeder: TestClient) {
+  for _ in 0..12 { _ = feeder.send(Server.loads.record_empty()) }
+}
 
 // ## Corrections
 
@@ -30,6 +37,22 @@ pub fn relabel(member: TestClient, number: Int, linen: Linen) {
   _ = member.send(Server.load_corrections.correct(number, change, "Wrong tag"))
 }
 
+pub fn correct_fault(member: TestClient, number: Int, change: fn(edit Fault)) {
+  _ = member.send(fault_correction(member, number, change))
+}
+
+// The call for that, to send later. It starts from the fault as it stands now.
+pub fn fault_correction(
+  viewer: TestClient,
+  number: Int,
+  change: fn(edit Fault),
+) -> ExportCall<Fault> {
+  was = report_of(viewer, number)
+  var report = copy was
+  change(edit report)
+  Server.faults.correct(number, Edit.of(was, report), "Checked")
+}
+
 pub fn move_start(member: TestClient, shift: Int, at: Moment) {
   was = member.send(Server.shifts.one(shift)).start.facts
   _ = member.send(Server.shifts.correct_start(shift, Edit.of(was, Start { at }), "Late"))
@@ -42,7 +65,7 @@ pub fn case_of(load: Load) -> Case {
 }
 
 pub fn look_at(viewer: TestClient, numbers: [Int]) -> Seen<Review> {
-  cases = numbers.map(number => case_of(viewer.send(Server.load_file.open(number)).load))
+  cases = numbers.map(number => case_of(load_of(viewer, number)))
   holding = cases.flat_map(case => case.holds.map(cause => cause.fault))
   Seen.of(Review { cases, faults: viewer.send(Server.holds.reports(holding)) })
 }
@@ -52,7 +75,7 @@ pub fn decide_on(lena: TestClient, numbers: [Int], choice: Choice) {
 }
 
 pub fn take_back_decision(member: TestClient, number: Int) {
-  seen = Seen.of(case_of(member.send(Server.load_file.open(number)).load))
+  seen = Seen.of(case_of(load_of(member, number)))
   member.send(Server.holds.take_back(seen))
 }
 

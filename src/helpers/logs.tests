@@ -6,7 +6,7 @@ import ../faults
 import ../load_corrections { Details }
 import ../loads
 import ../rewashing
-import ./actions { decide_on, deliver, return_from }
+import ./actions { decide_on, deliver, return_from, run_out }
 import ./clocks { clock, wait_until }
 import ./crew { lead, operator }
 import ./facts { dry_pump, towels }
@@ -39,33 +39,29 @@ pub fn run_two_loads(feeder: TestClient) {
 }
 
 // Leaves a log at 10:00 in which loads 1 to 20 went in every three minutes from 9:00, each with 50
-// kg of Harbor Hotel's towels. Fault 1, "Pump low", holds the first two. Returns the lead.
-pub fn run_hotel_hour() -> TestClient {
+// kg of towels. The first few are Harbor Hotel's, and the rest Birch Hospital's. Returns the lead.
+fn run_hour(hotel_loads: Int) -> TestClient {
   lena = lead()
   wait_until(clock("10:00"))
   for i in 0..20 {
-    details = Details { at: clock("09:00") + 3m * i, linen: towels("Harbor Hotel") }
-    _ = lena.send(Server.load_corrections.add_missed(details))
-  }
-
-  low_pump = Fault { ..dry_pump(1, "09:01", "09:04"), description: "Pump low" }
-  _ = lena.send(Server.faults.record(low_pump))
-  lena
-}
-
-// Leaves a log at 10:00 in which loads 1 to 20 went in every three minutes from 9:00, each with 50
-// kg of towels. The first four are Harbor Hotel's, and the rest Birch Hospital's. Returns the lead.
-pub fn run_two_customers() -> TestClient {
-  lena = lead()
-  wait_until(clock("10:00"))
-  for i in 0..20 {
-    linen = if i < 4 { towels("Harbor Hotel") } else { towels("Birch Hospital") }
+    linen = if i < hotel_loads { towels("Harbor Hotel") } else { towels("Birch Hospital") }
     details = Details { at: clock("09:00") + 3m * i, linen }
     _ = lena.send(Server.load_corrections.add_missed(details))
   }
 
   lena
 }
+
+// That hour with only the hotel's linen. Fault 1, "Pump low", holds the first two loads.
+pub fn run_hotel_hour() -> TestClient {
+  lena = run_hour(20)
+  low_pump = Fault { ..dry_pump(1, "09:01", "09:04"), description: "Pump low" }
+  _ = lena.send(Server.faults.record(low_pump))
+  lena
+}
+
+// That hour with no fault, and with just loads 1 to 4 for the hotel.
+pub fn run_two_customers() -> TestClient { run_hour(4) }
 
 // Ann, an operator, then sends loads 1 to 3 as delivery 1. Returns the lead and Ann.
 pub fn send_first_three() -> (TestClient, TestClient) {
@@ -87,6 +83,6 @@ pub fn rewash_load_three() -> (TestClient, TestClient) {
   decide_on(lena, [3], :rewash)
   return_from(ann, 3, 1)
   expect ann.send(Server.rewashing.feed(3)) == 21
-  for _ in 0..12 { _ = ann.send(Server.loads.record_empty()) }
+  run_out(ann)
   (lena, ann)
 }
