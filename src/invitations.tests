@@ -70,6 +70,25 @@ test "a lead who is disabled or demoted loses their open invitations, for good" 
   })
 }
 
+test "an invitation that's withdrawn by hand isn't counted when its sender is disabled"
+    with test_tabs {
+  play(() => {
+    (lena, (bo, _)) = (lead(), invited("bo", :lead))
+    (a, b) = (invite(bo, "a", :operator), invite(bo, "b", :operator))
+    kill()
+    start([])
+    office = lena.open_tab("/people")
+    for (name, choice) in [("a", "Withdraw invitation"), ("bo", "Disable")] {
+      office.click("Change {name}@example.com")
+      office.click(choice)
+    }
+
+    expect office.is_visible("1 invitation was withdrawn.")
+    expect office.count(css(".list li")) == 2 and listed(lena) == ["bo", "lena"]
+    expect not joins_by(a) and not joins_by(b)
+  })
+}
+
 test "the count is of a lead's open invitations, whatever has been done to those invited" {
   play(() => {
     (lena, (bo, bo_id), (_, ann_id)) = (lead(), invited("bo", :lead), invited("ann", :operator))

@@ -6,7 +6,7 @@ import ./helpers/actions { decide_on, fault_correction, move_to, relabel, strike
 import ./helpers/clocks { clock }
 import ./helpers/crew { lead, operator }
 import ./helpers/facts { dry_pump, towels }
-import ./helpers/logs { hold_three, run_hotel_hour, run_morning }
+import ./helpers/logs { hold_three, run_hotel_hour, run_morning, send_first_three }
 import ./helpers/queries { details_of, held_numbers, numbers_inside, report_of }
 import ./main { play }
 import ./rewashing
@@ -119,5 +119,17 @@ test "a rewash stays after its load, and waits again if it's struck out" {
     expect move_to(lena, 1, clock("11:00")) fails e and e.message.starts_with(too_early)
     strike(lena, again)
     expect lena.send(Server.rewashing.waiting()).map(load => load.number) == [1]
+  })
+}
+
+test "an empty pocket can't be corrected to linen, or be sent" {
+  play(() => {
+    (_, ann) = send_first_three()
+    expect ann.send(Server.loads.record_empty()) == 21
+    linen = towels("Harbor Hotel")
+    expect relabel(ann, 21, linen) fails e
+      and e.message == "That's another kind of load. Strike this one out, and add the right one."
+    expect ann.send(Server.sending.send([sending.Tick { number: 21, linen }], "")) fails e
+      and e.message == "Load 21 is an empty pocket, so nothing was sent."
   })
 }

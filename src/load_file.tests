@@ -1,8 +1,12 @@
 import test_tabs { css }
 import server/scenarios
+import ./faults
+import ./helpers/clocks { clock, wait_until }
 import ./helpers/crew { engineer, operator }
-import ./helpers/logs { hold_three, run_morning }
-import ./helpers/queries { details_of, numbers_inside }
+import ./helpers/facts { dry_pump }
+import ./helpers/logs { hold_three, run_morning, send_first_three }
+import ./helpers/queries { details_of, held_numbers, numbers_inside }
+import ./load_corrections { Details }
 import ./main { play }
 
 with scenarios, test_tabs
@@ -73,5 +77,35 @@ test "an operator adds a load that was missed" {
     tab.click("Add to the log")
     expect numbers_inside(ann) == [2, 3, 1]
     expect tab.texts(css(".pocket"))[1] == "#3 Dogwood Sheets 30.0 kg"
+  })
+}
+
+test "a stay or a fault that goes past midnight shows both of its days" {
+  play(() => {
+    (lena, ann) = send_first_three()
+    midnight = clock("00:00") + 24h
+    wait_until(midnight + 11m)
+    _ = ann.send(Server.load_corrections.add_missed(Details { at: midnight + 10m, linen: none }))
+    expect ann.open_tab("/loads/20").texts(css(".stops li span"))[0]
+      == "9:57:00 AM to 12:10:00 AM on Mar 2"
+
+    var overnight = dry_pump(1, "23:55", none)
+    overnight.during.end = midnight + 5m
+    _ = lena.send(Server.faults.record(overnight))
+    expect held_numbers(ann) == [20]
+    expect ann.open_tab("/faults/1")
+      .is_visible("Dosing · Compartment 1 · Mar 1, 11:55 PM to Mar 2, 12:05 AM")
+  })
+}
+
+test "the address of a fault or a shift that isn't there says so, and leads back to the tunnel" {
+  play(() => {
+    (lena, _) = send_first_three()
+    for kind in ["fault", "shift"] {
+      tab = lena.open_tab("/{kind}s/9")
+      expect tab.is_visible("There's no {kind} 9.")
+      tab.click("Go to the tunnel")
+      expect tab.address() == "/"
+    }
   })
 }

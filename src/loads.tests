@@ -3,6 +3,7 @@ import server/scenarios { anonymous, becomes_true, kill, start }
 import ./board
 import ./helpers/crew { engineer, operator }
 import ./helpers/facts { towels }
+import ./helpers/logs { send_first_three }
 import ./helpers/queries { numbers_inside }
 import ./helpers/races { race }
 import ./main { play }
@@ -88,6 +89,28 @@ test "a weight that can't be right is explained, and isn't saved" with test_tabs
     tab.click("Record load")
     expect tab.is_visible("Enter a weight from 0.1 to 100 kg.")
     expect numbers_inside(ann).is_empty()
+  })
+}
+
+test "a load is saved at the limits of its name and weight, and is refused just past them"
+    with test_tabs {
+  (letters, weight, refusal) = each<(Int, Text, Text?)>(
+    (60, "0.1", none),
+    (60, "100.0", none),
+    (61, "50.0", some("Enter a customer, in up to 60 characters.")),
+    (60, "100.1", some("Enter a weight from 0.1 to 100 kg.")),
+  )
+  play(() => {
+    (_, ann) = send_first_three()
+    (tab, customer) = (ann.open_tab("/"), "a".repeat(letters))
+    tab.type("Customer", customer)
+    tab.type("Weight (kg)", weight)
+    tab.click("Record load")
+    if refusal is some(message) {
+      expect tab.is_visible(message) and numbers_inside(ann)[0] == 20
+    } else {
+      expect tab.texts(css(".pocket"))[0] == "#21 {customer} Sheets {weight} kg"
+    }
   })
 }
 

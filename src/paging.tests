@@ -1,12 +1,16 @@
 // A table may be in pages, but it mustn't hide a row, even as other people make it shorter.
+import calls { Seen }
 import test_tabs { BrowserTab, css }
 import server/scenarios { wait }
 import ./faults
 import ./helpers/actions { strike }
 import ./helpers/crew { lead }
 import ./helpers/facts { dry_pump, towels }
+import ./helpers/logs { send_first_three }
+import ./helpers/screens { begin_fault }
 import ./loads
 import ./main { play }
+import ./shifts
 
 with scenarios, test_tabs
 
@@ -40,5 +44,45 @@ test "every row of every table can be reached, whatever the size of its pages" {
     for number in left + 1..=27 { strike(lena, number) }
     wait(5s)
     for (tab, table, count) in tables { expect reachable_rows(tab, table) == count }
+  })
+}
+
+// The number in each link of a list, such as 7 for "Fault 7: Pump dry".
+fn numbers_listed(tab: BrowserTab) -> List<Int> {
+  tab.texts(css("main .list a")).filter_map(link => link.cut(':').0.cut(' ').1?.to_int())
+}
+
+test "the faults are listed 50 at a time, the newest first" {
+  play(() => {
+    (lena, _) = send_first_three()
+    tab = lena.open_tab("/faults")
+    begin_fault(tab, "12 · Finish", "09:00")
+    tab.type("Until", "2027-03-01T09:05")
+    expect tab.texts(css(".preview")) == ["No linen was in that compartment then."]
+    tab.click("Record fault")
+    for _ in 2..=51 {
+      _ = lena.send(Server.faults.record(dry_pump(12, "09:00", "09:05")))
+    }
+
+    wait(2s)
+    newest = List.filled_by(50, i => 51 - i)
+    expect numbers_listed(tab) == newest
+    tab.click("Older faults")
+    expect numbers_listed(tab) == [1] and tab.is_visible("No linen touched")
+    tab.click("Newest faults")
+    expect numbers_listed(tab) == newest
+  })
+}
+
+test "the shifts are listed 60 at a time, the newest first" {
+  play(() => {
+    (lena, _) = send_first_three()
+    for shift in 1..=60 { lena.send(Server.shifts.hand_over(Seen.of(shift), "")) }
+    (tab, newest) = (lena.open_tab("/shifts"), List.filled_by(60, i => 61 - i))
+    expect numbers_listed(tab) == newest
+    tab.click("Older shifts")
+    expect numbers_listed(tab) == [1]
+    tab.click("Newest shifts")
+    expect numbers_listed(tab) == newest
   })
 }

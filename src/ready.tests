@@ -5,6 +5,7 @@ import ./helpers/actions { deliver, relabel }
 import ./helpers/crew { engineer, lead, operator }
 import ./helpers/facts { towels }
 import ./helpers/logs { record_pump_fault, run_two_customers, send_first_three }
+import ./helpers/queries { load_of }
 import ./helpers/screens { rows }
 import ./loads
 import ./main { play }
@@ -107,5 +108,19 @@ test "the list of ready loads has a page to show, whatever the address asks for"
         expect listed(tab).size == if size == 4 { 4 } else { 8 }
       }
     }
+  })
+}
+
+test "a delivery's note can have 300 characters, and no more" {
+  play(() => {
+    (_, ann) = send_first_three()
+    tab = ann.open_tab("/deliveries")
+    for target in ["Tick load 4", "Send"] { tab.click(target) }
+    tab.type("Note (optional)", "a".repeat(301))
+    tab.click("Send 1 load")
+    expect tab.is_visible("Keep the note to 300 characters.") and load_of(ann, 4).away_on is none
+    tab.type("Note (optional)", "a".repeat(300))
+    tab.click("Send 1 load")
+    expect ann.send(Server.deliveries.open(2)).docket.note == "a".repeat(300)
   })
 }

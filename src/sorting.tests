@@ -6,7 +6,7 @@ import ./helpers/actions { deliver, run_out }
 import ./helpers/clocks { clock }
 import ./helpers/crew { lead }
 import ./helpers/facts { dry_pump, towels }
-import ./helpers/logs { send_first_three }
+import ./helpers/logs { record_pump_fault, send_first_three }
 import ./load_corrections { Details }
 import ./main { play }
 
@@ -101,5 +101,16 @@ test "every table that sorts by time goes by time and then by number, or exactly
       tab.click(css("{place.table} th button", text: place.heading))
       expect entries(tab, place.table) == expected.map(number => "#{number}")
     }
+  })
+}
+
+test "the log, filtered to what's held, is still newest first" {
+  play(() => {
+    (lena, _) = send_first_three()
+    record_pump_fault(lena)
+    tab = lena.open_tab("/")
+    tab.click("Filter by Status")
+    tab.click(css("main .row label", text: "Held 3"))
+    expect entries(tab, ".log") == ["#5", "#4", "#3"]
   })
 }

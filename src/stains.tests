@@ -7,6 +7,7 @@ import ./faults
 import ./helpers/actions {
   correct_fault, decide_on, deliver, return_from, run_out, take_back_decision, tick,
 }
+import ./helpers/clocks { clock }
 import ./helpers/crew { engineer, invited }
 import ./helpers/facts { dry_pump }
 import ./helpers/logs { record_pump_fault, send_first_three }
@@ -289,6 +290,30 @@ test "a return's dialog keeps the faults that it opened with, which matter only 
     load = load_of(ann, 3)
     expect load.away_on == if is_ticked and not is_waiting { some(1) } else { none }
     expect load.status == if is_waiting { :to_rewash } else { :held }
+  })
+}
+
+test "a ticked return is saved if its fault only got shorter, and the load then goes back in" {
+  play(() => {
+    (lena, ann) = send_first_three()
+    record_pump_fault(lena)
+    tab = lena.open_tab("/recalls")
+    tab.click("Mark returned: load 3")
+    tab.type("Reason", "Stained")
+    tab.click(box)
+    correct_fault(lena, 1, report => { report.during.end = clock("09:08") })
+    wait(2s)
+    tab.click("Mark it returned")
+    expect [3, 4, 5].map(number => load_of(ann, number).status) == [:to_rewash, :washed, :washed]
+
+    board = engineer("ed").open_tab("/")
+    expect board.has_text(css(".queue li"), "Ready to go in")
+    expect board.count(css(".queue button")) == 0
+    floor = ann.open_tab("/")
+    floor.click("Feed load 3 back in")
+    expect rows(floor, ".log", 7)[0].contains("Rewash of #3")
+    expect ann.open_tab("/loads/21").has_text(css(".summary"), "Rewash of load 3")
+    expect ann.open_tab("/loads/3").has_text(css(".summary"), "Rewashed as load 21")
   })
 }
 

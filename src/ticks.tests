@@ -3,7 +3,7 @@ import test_tabs { BrowserTab, css }
 import server/scenarios { wait }
 import ./deliveries
 import ./helpers/crew { id_of }
-import ./helpers/logs { send_first_three }
+import ./helpers/logs { record_pump_fault, send_first_three }
 import ./helpers/screens { sign_in_by_form }
 import ./main { play }
 import ./people
@@ -134,5 +134,22 @@ test "wherever someone goes, the ticks are those that they made, with the weight
           "{ticks.size.with_noun("load", "loads")}, {ticks.values().sum()}.0 kg for Birch Hospital"
         }
     }
+  })
+}
+
+test "Clear frees another customer's boxes, and ticks in the holds go with their screen" {
+  play(() => {
+    (lena, _) = send_first_three()
+    tab = lena.open_tab("/deliveries")
+    for box in ["Tick load 5", "Tick load 6"] { tab.click(box) }
+    expect tab.is_disabled("Tick load 4")
+    tab.click("Clear")
+    expect ticked(tab).is_empty() and tab.is_disabled("Send") and not tab.is_disabled("Tick load 4")
+
+    record_pump_fault(lena)
+    tab.visit("/holds")
+    for target in ["Select 3", "Tunnel"] { tab.click(target) }
+    tab.back()
+    expect [3, 4, 5].all(number => not tab.is_checked("Select {number}"))
   })
 }
