@@ -57,7 +57,7 @@ These are only tested:
 
 src/meaning.stet says what "held" and the other words mean, so read it, and `grants` in src/standing.stet, to see just what's proved. The proofs take the store's word for how it keeps and walks its rows. They don't have its word that an index has each load only once, so src/timeline.stet checks that as it reads.
 
-src/survey.tests plays made-up shifts through the mutations and through a plain model of the tunnel. It compares the strip, the holds, the waiting list, the ready loads, the deliveries, the recalls, and each shift's and each fault's loads and totals. The model also says which changes are refused, and which only a lead may make.
+src/model/ plays made-up shifts through the mutations and through a plain model of the program. It compares the strip, the holds, the waiting list, the ready loads, the deliveries, the recalls, and each shift's and each fault's loads and totals. The model also says which changes are refused, and which only a lead may make.
 
 ## Limits
 What can be entered:

@@ -43,11 +43,11 @@ test "the board and the fault form warn of future loads until their times are co
   })
 }
 
-// A step is taken at each tick. A load that's one tick ahead is within a minute, and two is beyond.
-const tick = 40s
+// A step is taken at each beat. A load that's one beat ahead is within a minute, and two is beyond.
+const beat = 40s
 
-type Ticks = Int where 0 <= it <= 6
-type Step = record | record_empty | clock_ahead_by(Ticks) | strike(u8) | put_right(u8) | rest
+type Beats = Int where 0 <= it <= 6
+type Step = record | record_empty | clock_ahead_by(Beats) | strike(u8) | put_right(u8) | rest
 type Steps = List<Step> where 6 <= it.size <= 12
 
 test "the warning names just the loads that are over a minute ahead, as the clock and the log change" (
@@ -59,17 +59,17 @@ test "the warning names just the loads that are over a minute ahead, as the cloc
     wait_until(clock("09:59"))
     tab = lena.open_tab("/")
     opening: List<Step> = [:clock_ahead_by(6), :record, :clock_ahead_by(0)]
-    var ahead = 0, times = Map<Int, Int>()  // the tick of each load that isn't struck out
+    var ahead = 0, times = Map<Int, Int>()  // the beat of each load that isn't struck out
     for i, step in opening + steps {
-      wait_until(clock("10:00") + tick * (i + ahead))
+      wait_until(clock("10:00") + beat * (i + ahead))
       numbers = times.keys()
       next = max(i + ahead, times.values().max() else 0)
       match step {
         :record => times[lena.send(Server.loads.record(towels("Alder")))] = next
         :record_empty => times[lena.send(Server.loads.record_empty())] = next
-        :clock_ahead_by(ticks) => {
-          move_clock(tick * (ticks - ahead))
-          ahead = ticks
+        :clock_ahead_by(beats) => {
+          move_clock(beat * (beats - ahead))
+          ahead = beats
         }
         :strike(which) if not numbers.is_empty() => {
           strike(lena, numbers[Int(which) % numbers.size])
