@@ -10,7 +10,9 @@ import ../standing { Clearance }
 import ../state { Decision, State }
 import ./comparisons { expect_agreement }
 import ./laundry { Model, minute, moment }
-import ./steps { Ago, Step, Which, feed, leads_tx, take_checked_step, take_step, usual_role }
+import ./steps {
+  Ago, Step, Which, feed, leads_tx, take_checked_step, take_step, take_steps, usual_role,
+}
 
 // The model is slow, and this is enough to fill the tunnel many times over.
 type Steps = List<Step> where it.size <= 60
@@ -31,10 +33,8 @@ test "the strip, the holds and the totals agree with a model of the tunnel" (
   set_time_limit(3m)
   var db = State {}, model = Model {}
   feed(edit db, edit model, 0, true)
-  for step in (if is_busy { busy_start + steps } else { steps }) {
-    take_step(edit db, edit model, step)
-  }
-
+  if is_busy { take_steps(edit db, edit model, busy_start) }
+  take_steps(edit db, edit model, steps)
   expect_agreement(db, model)
 }
 
@@ -85,7 +85,7 @@ test "they agree on a backdated fault in each compartment of a full tunnel" {
     :feed(13, 2 * minute),
     :fault(each(1..=12), each(7, 8), 4),
   ]
-  for step in steps { take_step(edit db, edit model, step) }
+  take_steps(edit db, edit model, steps)
   expect_agreement(db, model)
 }
 
@@ -126,7 +126,7 @@ test "they agree on each change to a rewash, to its load, and to a load that's w
     :try_to_feed(:going_round(0)),
     :try_to_feed(which),
   ]
-  for step in busy_start { take_step(edit db, edit model, step) }
+  take_steps(edit db, edit model, busy_start)
   expect model.loads[13].repeats == 1 and model.loads[1].must_rewash
   for step in changes {
     take_step(edit db, edit model, step)
@@ -146,7 +146,7 @@ test "they agree on each move and strike around a rewash, whether or not it's in
     :decide(0, :rewash),
     :feed(2, minute),
   ]
-  for step in opening { take_step(edit db, edit model, step) }
+  take_steps(edit db, edit model, opening)
   take_step(edit db, edit model, :feed_again(0))
   expect model.loads[18].repeats == 1
 
@@ -201,7 +201,7 @@ test "they agree on any two changes of fact, while a release is being confirmed 
 test "a release that an earlier build saved lapses only with its fault's compartment or kind" {
   var db = State {}, model = Model {}
   opening: List<Step> = [:feed(3, 2 * minute), :fault(1, 4, 3)]
-  for step in opening { take_step(edit db, edit model, step) }
+  take_steps(edit db, edit model, opening)
   db.add_decision(1, Decision {
     verdict: :release([Clearance { fault: 1, compartment: 1, kind: :dosing }]),
     note: "",
@@ -211,7 +211,7 @@ test "a release that an earlier build saved lapses only with its fault's compart
   // It's the same after a new release from a second fault.
   if each(false, true) {
     later: List<Step> = [:fault(3, 0, 0), :open_dialog(0)]
-    for step in later { take_step(edit db, edit model, step) }
+    take_steps(edit db, edit model, later)
     var tx = leads_tx(model)
     holds.decide(edit db, edit tx, model.dialog?.seen else panic("it's held"), :release, "")
   }
@@ -226,7 +226,7 @@ test "a release that an earlier build saved lapses only with its fault's compart
 test "they agree on each change of fact once a rewash has been released" {
   var db = State {}, model = Model {}
   released: List<Step> = [:strike_fault(0), :fault(1, 0, none), :decide(2, :release)]
-  for step in busy_start + released { take_step(edit db, edit model, step) }
+  take_steps(edit db, edit model, busy_start + released)
   expect model.loads[13].repeats == 1 and model.loads[13].cleared_of.has(1)
   take_step(edit db, edit model, changes_of_fact[each(0..changes_of_fact.size)])
   expect_agreement(db, model)
@@ -237,7 +237,7 @@ test "they agree on each change of fact once a rewash has been released" {
 test "they agree on a run that's too long for one shift" {
   var db = State {}, model = Model {}
   next_day: List<Step> = [:stand_for_a_day, :feed(3, 2 * minute), :feed_again(0), :missed(20)]
-  for step in busy_start + next_day { take_step(edit db, edit model, step) }
+  take_steps(edit db, edit model, busy_start + next_day)
   expect db.shifts.size() == 2
   expect_agreement(db, model)
 }
@@ -249,7 +249,7 @@ test "they agree on any two corrections of three shifts' starts" {
   feed(edit db, edit model, 0, true)
   shift: List<Step> = [:feed(1, minute), :fault(1, 1, 0), :feed(3, minute)]
   steps = shift + [Step.hand_over] + shift + [Step.strike_fault(0), Step.hand_over] + shift
-  for step in steps { take_step(edit db, edit model, step) }
+  take_steps(edit db, edit model, steps)
   for _ in 0..2 {
     step = Step.move_shift(each(0, 1, 2), each(0, 4, 5, 8, 12, 13))
     take_checked_step(edit db, edit model, step, :lead)
@@ -304,7 +304,7 @@ const after_deliveries: List<Step> = [
 test "they agree on what's ready, away and to recall, and on who may change it" (steps: Steps) {
   set_time_limit(5m)
   var db = State {}, model = Model {}
-  for step in after_deliveries { take_step(edit db, edit model, step) }
+  take_steps(edit db, edit model, after_deliveries)
   expect model.sent.map(it => it.load) == [1, 4, 7, 2, 21] and model.loads[20].repeats == 3
   expect model.to_recall(model.replay()).map(it => it.load) == [1, 4, 2]
   for step in steps {
@@ -317,7 +317,7 @@ test "they agree on what's ready, away and to recall, and on who may change it" 
 test "they agree on each change to linen that's away or has come back, on each of its trips" {
   set_time_limit(3m)
   var db = State {}, model = Model {}
-  for step in after_deliveries { take_step(edit db, edit model, step) }
+  take_steps(edit db, edit model, after_deliveries)
   n: u8 = each(0, 1, 2, 3, 6, 20, 32)
   which = Which.anyone(n)
   if each(false, true) {
@@ -333,14 +333,14 @@ test "they agree on each change to linen that's away or has come back, on each o
     Step.try_to_feed(which),
   )
   take_checked_step(edit db, edit model, change, each(Role.operator, Role.lead))
-  for step in [Step.tick(which), Step.send_ticked] { take_step(edit db, edit model, step) }
+  take_steps(edit db, edit model, [Step.tick(which), Step.send_ticked])
   expect_agreement(db, model)
 }
 
 test "they agree on washing each kind of load again, and on what can follow" {
   set_time_limit(3m)
   var db = State {}, model = Model {}
-  for step in after_deliveries { take_step(edit db, edit model, step) }
+  take_steps(edit db, edit model, after_deliveries)
 
   // Each load that has been sent, with its place among those, and then a rewashed load, a ready
   // one and one in the tunnel.
@@ -369,17 +369,14 @@ test "they agree on washing each kind of load again, and on what can follow" {
 test "they agree on each change that can come while a return is open, and on undoing it" {
   set_time_limit(3m)
   var db = State {}, model = Model {}
-  for step in after_deliveries { take_step(edit db, edit model, step) }
+  take_steps(edit db, edit model, after_deliveries)
   others: List<Step> = [:fault(2, 30, none), :strike_fault(0), :decide(0, :release), :take_back(0)]
   changes = changes_of_fact + others
   change = changes[each(0..changes.size)]
   meanwhile: List<Step> = each([change], [change, :reword(0, :dry)])
-  for step in [Step.open_return(each(0, 2, 3, 4))]
-      + meanwhile
-      + [Step.confirm_return(each(false, true))] {
-    take_step(edit db, edit model, step)
-  }
-
+  take_step(edit db, edit model, :open_return(each(0, 2, 3, 4)))
+  take_steps(edit db, edit model, meanwhile)
+  take_step(edit db, edit model, :confirm_return(each(false, true)))
   expect_agreement(db, model)
 }
 
@@ -388,11 +385,11 @@ test "a rewash isn't away while the log has its earlier trip in the tunnel" {
   var db = State {}, model = Model {}
   early: List<Step> = [:feed(12, minute), :empty(minute), :move_unchecked(:anyone(0), 0)]
   sending_it: List<Step> = [:tick(:anyone(13)), :send_ticked]
-  for step in busy_start + early + sending_it { take_step(edit db, edit model, step) }
+  take_steps(edit db, edit model, busy_start + early + sending_it)
   expect load_file.open(db, 14).load.status == :washed and db.deliveries.size() == 0
   expect_agreement(db, model)
 
   take_step(edit db, edit model, :feed(12, minute))
-  for step in sending_it + [:move(:anyone(0), 0)] { take_step(edit db, edit model, step) }
+  take_steps(edit db, edit model, sending_it + [:move(:anyone(0), 0)])
   expect db.away_on(14) == 1 and load_file.open(db, 1).load.compartment is none
 }

@@ -3,7 +3,7 @@
 import calls { Edit, Seen }
 import server/saved_state
 import ../../share/fault { Fault, FaultKind }
-import ../../share/linen { Linen, LinenKind, Weight }
+import ../../share/linen { LinenKind, Weight }
 import ../../share/roles { Role }
 import ../../share/span { Span }
 import ../../share/washer { Compartment }
@@ -79,147 +79,50 @@ pub table usual_role(step: Step) -> Role {
   else                                         => :operator
 }
 
+// A step does nothing if there's no load or fault for it to apply to.
 pub fn take_step(edit db: State, edit model: Model, step: Step) {
-  var tx = leads_tx(model)
-  run = model.replay()
   match step {
-    :feed(count, gap) => {
-      for _ in 0..count { feed(edit db, edit model, gap, true) }
-    }
-    :empty(gap) => feed(edit db, edit model, gap, false)
     :stand_for_a_day => model.now += day
     :hand_over => hand_over(edit db, edit model)
-    :move_shift(which, ago) => move_shift(edit db, edit model, Int(which) % model.shifts.size, ago)
-    :missed(ago) => {
-      lot = model.loads.size + 1
-      _ = load_corrections.add_missed(edit db, edit tx, Details {
-        at: moment(typed(model, ago)),
-        linen: linen_for(lot),
-      })
+    :move_shift(which, ago) => move_shift(edit db, edit model, which, ago)
 
-      model.add(typed(model, ago), lot)
-    }
-    :move(which, ago) => move(edit db, edit model, choose(model, which) else return, ago)
-    :move_unchecked(which, ago) => {
-      move_unchecked(edit db, edit model, choose(model, which) else return, ago)
-    }
-    :relabel(which, whose, kind, weight) => {
-      number = choose(model, which) else return
-      var label = model.linen(number)
-      if whose is some(customer) { label.customer = customers[customer] }
-      (label.kind, label.weight) = (kind else label.kind, weight else label.weight)
-      relabel(edit db, edit model, number, label)
-    }
-    :strike(which) => strike(edit db, edit model, choose(model, which) else return)
-    :fault(compartment, ago, length) => {
-      start = typed(model, ago)
-      end = length.map(minutes => min(start + minutes * minute, typed(model, 0)))
-      during = Span { start: moment(start), end: end.map(moment) }
-      previewed = tracing.preview(db, tx.now, compartment, during)
-      _ = faults.record(edit db, edit tx, Fault {
-        compartment,
-        kind: :dosing,
-        description: Wording.dry.text,
-        during,
-      })
+    :feed(count, gap) => feed_linen(edit db, edit model, count, gap)
+    :empty(gap) => feed(edit db, edit model, gap, false)
+    :missed(ago) => add_missed(edit db, edit model, ago)
+    :move(which, ago) => move(edit db, edit model, which, ago)
+    :move_unchecked(which, ago) => move_unchecked(edit db, edit model, which, ago)
+    :relabel(which, whose, kind, weight) => relabel(edit db, edit model, which, whose, kind, weight)
+    :strike(which) => strike(edit db, edit model, which)
 
-      model.start_shift_if_due()
-      id = model.faults.size
-      model.faults.push(ModelFault { compartment, start, recorded: model.now })
-      model.faults[id].give_until(end, model.now)
-      met = model.replay().met
-      expect previewed.loads
-        == model.loads.count(load => load.lot is not none and met.has((load.number, id)))
-    }
-    :give_until(which, ago) => {
-      id = pick_fault(model, which) else return
-      end = ago.map(minutes => max(model.faults[id].start, typed(model, minutes)))
-      correct_fault(edit db, model, id, is_until_given: true, report => {
-        report.during.end = end.map(moment)
-      })
+    :fault(compartment, ago, length) => record_fault(edit db, edit model, compartment, ago, length)
+    :give_until(which, ago) => give_until(edit db, edit model, which, ago)
+    :start_earlier(which, minutes) => start_earlier(edit db, edit model, which, minutes)
+    :start_later(which, minutes) => start_later(edit db, edit model, which, minutes)
+    :reword(which, wording) => reword(edit db, edit model, which, wording)
+    :reclassify(which, kind, moved_to) => reclassify(edit db, edit model, which, kind, moved_to)
+    :mark_fixed(which) => mark_fixed(edit db, edit model, which)
+    :strike_fault(which) => strike_fault(edit db, edit model, which)
 
-      model.faults[id].give_until(end, model.now)
-    }
-    :start_earlier(which, minutes) => {
-      id = pick_fault(model, which) else return
-      start = max(0, model.faults[id].start - minutes * minute)
-      correct_fault(edit db, model, id, report => { report.during.start = moment(start) })
-      model.faults[id].start = start
-    }
-    :start_later(which, minutes) => {
-      id = pick_fault(model, which) else return
-      last_minute = min(model.now, model.faults[id].end() / 2) / minute
-      start = min(model.faults[id].start + minutes * minute, last_minute * minute)
-      correct_fault(edit db, model, id, report => { report.during.start = moment(start) })
-      model.faults[id].start = start
-    }
-    :reword(which, wording) => {
-      id = pick_fault(model, which) else return
-      correct_fault(edit db, model, id, report => { report.description = wording.text })
-      model.faults[id].wording = wording
-    }
-    :reclassify(which, kind, moved_to) => {
-      id = pick_fault(model, which) else return
-      correct_fault(edit db, model, id, report => {
-        report.kind = kind
-        if moved_to is some(compartment) { report.compartment = compartment }
-      })
-
-      model.faults[id].kind = kind
-      if moved_to is some(compartment) { model.faults[id].compartment = compartment }
-    }
-    :mark_fixed(which) => {
-      id = pick_fault(model, which) else return
-      if model.faults[id].end_saved != forever { return }
-      faults.mark_fixed(edit db, edit tx, id + 1, Seen.of(db.fault(id + 1).facts))
-      model.faults[id].end_saved = model.now
-    }
-    :strike_fault(which) => {
-      id = pick_fault(model, which) else return
-      seen = Seen.of(db.fault(id + 1).facts)
-      faults.strike_out(edit db, edit tx, id + 1, seen, "False alarm")
-      model.faults[id].struck_at = model.now
-    }
-    :decide(which, choice) => {
-      take_step(edit db, edit model, :open_dialog(which))
-      confirm(edit db, edit model, choice)
-    }
-    :open_dialog(which) => {
-      number = pick(model, which, load => model.status(run, load) == :held) else return
-      open_dialog(db, edit model, number)
-    }
+    :decide(which, choice) => decide(edit db, edit model, which, choice)
+    :open_dialog(which) => open_dialog(db, edit model, which)
     :confirm(choice) => confirm(edit db, edit model, choice)
-    :take_back(which) => {
-      number =
-        pick(model, which, load => load.must_rewash or not load.cleared_of.is_empty()) else return
-      take_back(edit db, edit model, number)
-    }
-    :try_to_feed(which) => feed_again(edit db, edit model, choose(model, which) else return)
-    :feed_again(which) => {
-      number = pick(model, which, load => model.may_go_back_in(run, load)) else return
-      feed_again(edit db, edit model, number)
-    }
-    :send(which, count) => {
-      first = pick(model, which, load => model.is_ready(run, load)) else return
-      customer = model.loads[first - 1].lot.map(lot => model.linen(lot).customer)
-      theirs = model.loads[first - 1..].filter(load => {
-        model.is_ready(run, load) and load.lot.map(lot => model.linen(lot).customer) == customer
-      })
+    :take_back(which) => take_back(edit db, edit model, which)
+    :wash_again(which) => wash_again(edit db, edit model, which)
+    :feed_again(which) => feed_again(edit db, edit model, pick_waiting(model, which))
+    :try_to_feed(which) => feed_again(edit db, edit model, choose(model, which))
 
-      model.ticks.clear()
-      for load in theirs[..min(count, theirs.size)] { tick(edit model, load.number) }
-      send_ticked(edit db, edit model)
-    }
-    :tick(which) => tick(edit model, choose(model, which) else return)
+    :send(which, count) => send(edit db, edit model, which, count)
+    :tick(which) => tick(edit model, choose(model, which))
     :send_ticked => send_ticked(edit db, edit model)
-    :mark_returned(which) | :return_stained(which) => {
-      open_return(db, edit model, which)
-      confirm_return(edit db, edit model, step is :return_stained(_))
-    }
+    :mark_returned(which) => mark_returned(edit db, edit model, which, false)
+    :return_stained(which) => mark_returned(edit db, edit model, which, true)
     :open_return(which) => open_return(db, edit model, which)
     :confirm_return(is_ticked) => confirm_return(edit db, edit model, is_ticked)
-    :wash_again(which) => wash_again(edit db, edit model, choose(model, which) else return)
   }
+}
+
+pub fn take_steps(edit db: State, edit model: Model, steps: [Step]) {
+  for step in steps { take_step(edit db, edit model, step) }
 }
 
 // The step is kept even if the rules would refuse it, as an earlier build may have saved it.
@@ -268,6 +171,11 @@ fn choose(model: Model, which: Which) -> Int? {
   }
 }
 
+fn pick_waiting(model: Model, which: u8) -> Int? {
+  run = model.replay()
+  pick(model, which, load => model.may_go_back_in(run, load))
+}
+
 fn pick_fault(model: Model, which: u8) -> Int? {
   ids = List.filled_by(model.faults.size, id => id).filter(id => model.faults[id].struck_at is none)
   if ids.is_empty() { none } else { ids[Int(which) % ids.size] }
@@ -286,7 +194,8 @@ fn hand_over(edit db: State, edit model: Model) {
   }
 }
 
-fn move_shift(edit db: State, edit model: Model, index: Int, ago: Int) {
+fn move_shift(edit db: State, edit model: Model, which: u8, ago: Int) {
+  index = Int(which) % model.shifts.size
   var tx = leads_tx(model), starts = copy model.shifts
   starts[index] = typed(model, ago)
   change = Edit.of(Start { at: moment(model.shifts[index]) }, Start { at: moment(starts[index]) })
@@ -312,6 +221,18 @@ pub fn feed(edit db: State, edit model: Model, gap: Int, has_linen: Bool) {
   model.add(model.now, if has_linen { lot } else { none })
 }
 
+fn feed_linen(edit db: State, edit model: Model, count: Int, gap: Int) {
+  for _ in 0..count { feed(edit db, edit model, gap, true) }
+}
+
+fn add_missed(edit db: State, edit model: Model, ago: Int) {
+  var tx = leads_tx(model)
+  (at, lot) = (typed(model, ago), model.loads.size + 1)
+  details = Details { at: moment(at), linen: linen_for(lot) }
+  _ = load_corrections.add_missed(edit db, edit tx, details)
+  model.add(at, lot)
+}
+
 fn correct_load(edit db: State, model: Model, number: Int, change: fn(edit Details)) {
   was = load_file.open(db, number).history.facts
   var tx = leads_tx(model), details = copy was
@@ -319,7 +240,8 @@ fn correct_load(edit db: State, model: Model, number: Int, change: fn(edit Detai
   _ = load_corrections.correct(edit db, edit tx, number, Edit.of(was, details), "Checked")
 }
 
-fn move(edit db: State, edit model: Model, number: Int, ago: Int) {
+fn move(edit db: State, edit model: Model, which: Which, ago: Int) {
+  number = choose(model, which) else return
   var moved = copy model
   at = typed(model, ago)
   moved.loads[number - 1].at = at
@@ -331,7 +253,8 @@ fn move(edit db: State, edit model: Model, number: Int, ago: Int) {
 }
 
 // No earlier build has deliveries, so none can have put away linen in the tunnel.
-fn move_unchecked(edit db: State, edit model: Model, number: Int, ago: Int) {
+fn move_unchecked(edit db: State, edit model: Model, which: Which, ago: Int) {
+  number = choose(model, which) else return
   var moved = copy model
   moved.loads[number - 1].at = typed(model, ago)
   if not moved.keeps_away_linen_out() { return }
@@ -343,7 +266,18 @@ fn move_unchecked(edit db: State, edit model: Model, number: Int, ago: Int) {
 }
 
 // Only the load that brought the linen in can say whose it is.
-fn relabel(edit db: State, edit model: Model, number: Int, label: Linen) {
+fn relabel(
+  edit db: State,
+  edit model: Model,
+  which: Which,
+  whose: Whose?,
+  kind: LinenKind?,
+  weight: Weight?,
+) {
+  number = choose(model, which) else return
+  var label = model.linen(number)
+  if whose is some(customer) { label.customer = customers[customer] }
+  (label.kind, label.weight) = (kind else label.kind, weight else label.weight)
   is_relabeled = is_saved(model.loads[number - 1].lot == number, () => {
     correct_load(edit db, model, number, details => { details.linen = label })
   })
@@ -351,7 +285,8 @@ fn relabel(edit db: State, edit model: Model, number: Int, label: Linen) {
   if is_relabeled { model.relabeled[number] = label }
 }
 
-fn strike(edit db: State, edit model: Model, number: Int) {
+fn strike(edit db: State, edit model: Model, which: Which) {
+  number = choose(model, which) else return
   var tx = leads_tx(model)
   seen = Seen.of(load_file.open(db, number).history.facts)
   var struck = copy model
@@ -369,6 +304,31 @@ fn strike(edit db: State, edit model: Model, number: Int) {
 }
 
 // ## Faults
+
+// The preview has to count the loads that the fault then touches.
+fn record_fault(
+  edit db: State,
+  edit model: Model,
+  compartment: Compartment,
+  ago: Int,
+  length: Ago?,
+) {
+  var tx = leads_tx(model)
+  start = typed(model, ago)
+  end = length.map(minutes => min(start + minutes * minute, typed(model, 0)))
+  during = Span { start: moment(start), end: end.map(moment) }
+  previewed = tracing.preview(db, tx.now, compartment, during)
+  report = Fault { compartment, kind: :dosing, description: Wording.dry.text, during }
+  _ = faults.record(edit db, edit tx, report)
+
+  model.start_shift_if_due()
+  id = model.faults.size
+  model.faults.push(ModelFault { compartment, start, recorded: model.now })
+  model.faults[id].give_until(end, model.now)
+  met = model.replay().met
+  expect previewed.loads
+    == model.loads.count(load => load.lot is not none and met.has((load.number, id)))
+}
 
 fn correct_fault(
   edit db: State,
@@ -390,9 +350,80 @@ fn correct_fault(
   )
 }
 
+fn give_until(edit db: State, edit model: Model, which: u8, ago: Ago?) {
+  id = pick_fault(model, which) else return
+  end = ago.map(minutes => max(model.faults[id].start, typed(model, minutes)))
+  correct_fault(edit db, model, id, is_until_given: true, report => {
+    report.during.end = end.map(moment)
+  })
+
+  model.faults[id].give_until(end, model.now)
+}
+
+fn start_earlier(edit db: State, edit model: Model, which: u8, minutes: Int) {
+  id = pick_fault(model, which) else return
+  start = max(0, model.faults[id].start - minutes * minute)
+  correct_fault(edit db, model, id, report => { report.during.start = moment(start) })
+  model.faults[id].start = start
+}
+
+fn start_later(edit db: State, edit model: Model, which: u8, minutes: Int) {
+  id = pick_fault(model, which) else return
+  last_minute = min(model.now, model.faults[id].end() / 2) / minute
+  start = min(model.faults[id].start + minutes * minute, last_minute * minute)
+  correct_fault(edit db, model, id, report => { report.during.start = moment(start) })
+  model.faults[id].start = start
+}
+
+fn reword(edit db: State, edit model: Model, which: u8, wording: Wording) {
+  id = pick_fault(model, which) else return
+  correct_fault(edit db, model, id, report => { report.description = wording.text })
+  model.faults[id].wording = wording
+}
+
+fn reclassify(
+  edit db: State,
+  edit model: Model,
+  which: u8,
+  kind: FaultKind,
+  moved_to: Compartment?,
+) {
+  id = pick_fault(model, which) else return
+  correct_fault(edit db, model, id, report => {
+    report.kind = kind
+    if moved_to is some(compartment) { report.compartment = compartment }
+  })
+
+  model.faults[id].kind = kind
+  if moved_to is some(compartment) { model.faults[id].compartment = compartment }
+}
+
+fn mark_fixed(edit db: State, edit model: Model, which: u8) {
+  id = pick_fault(model, which) else return
+  if model.faults[id].end_saved != forever { return }
+  var tx = leads_tx(model)
+  faults.mark_fixed(edit db, edit tx, id + 1, Seen.of(db.fault(id + 1).facts))
+  model.faults[id].end_saved = model.now
+}
+
+fn strike_fault(edit db: State, edit model: Model, which: u8) {
+  id = pick_fault(model, which) else return
+  var tx = leads_tx(model)
+  seen = Seen.of(db.fault(id + 1).facts)
+  faults.strike_out(edit db, edit tx, id + 1, seen, "False alarm")
+  model.faults[id].struck_at = model.now
+}
+
 // ## Decisions and rewashes
 
-fn open_dialog(db: State, edit model: Model, number: Int) {
+fn decide(edit db: State, edit model: Model, which: u8, choice: Choice) {
+  open_dialog(db, edit model, which)
+  confirm(edit db, edit model, choice)
+}
+
+fn open_dialog(db: State, edit model: Model, which: u8) {
+  run = model.replay()
+  number = pick(model, which, load => model.status(run, load) == :held) else return
   (load, sights) = (model.loads[number - 1], model.sights(number))
   case = case_of(load_file.open(db, number).load)
   review = Review { cases: [case], faults: holds.reports(db, case.holds.map(cause => cause.fault)) }
@@ -418,7 +449,9 @@ fn confirm(edit db: State, edit model: Model, choice: Choice) {
   }
 }
 
-fn take_back(edit db: State, edit model: Model, number: Int) {
+fn take_back(edit db: State, edit model: Model, which: u8) {
+  number =
+    pick(model, which, load => load.must_rewash or not load.cleared_of.is_empty()) else return
   var tx = leads_tx(model)
   seen = Seen.of(case_of(load_file.open(db, number).load))
   is_in_time = model.status(model.replay(), model.loads[number - 1]) != :rewashed
@@ -429,7 +462,8 @@ fn take_back(edit db: State, edit model: Model, number: Int) {
   }
 }
 
-fn wash_again(edit db: State, edit model: Model, number: Int) {
+fn wash_again(edit db: State, edit model: Model, which: Which) {
+  number = choose(model, which) else return
   var tx = leads_tx(model)
   is_clean = model.status(model.replay(), model.loads[number - 1]) is :washed | :released
   if is_saved(is_clean, () => rewashing.order(edit db, edit tx, number, "Stained")) {
@@ -437,18 +471,34 @@ fn wash_again(edit db: State, edit model: Model, number: Int) {
   }
 }
 
-fn feed_again(edit db: State, edit model: Model, number: Int) {
+fn feed_again(edit db: State, edit model: Model, chosen: Int?) {
+  number = chosen else return
   var tx = leads_tx(model)
   load = model.loads[number - 1]
-  is_ready = model.may_go_back_in(model.replay(), load)
-  if is_saved(is_ready, () => { _ = rewashing.feed(edit db, edit tx, number) }) {
+  may_go_in = model.may_go_back_in(model.replay(), load)
+  if is_saved(may_go_in, () => { _ = rewashing.feed(edit db, edit tx, number) }) {
     model.add(model.now, load.lot, repeats: number)
   }
 }
 
 // ## Deliveries and returns
 
-fn tick(edit model: Model, number: Int) {
+// Sends a ready load, with up to `count` in all of its customer's from there on.
+fn send(edit db: State, edit model: Model, which: u8, count: Int) {
+  run = model.replay()
+  first = pick(model, which, load => model.is_ready(run, load)) else return
+  customer = model.loads[first - 1].lot.map(lot => model.linen(lot).customer)
+  theirs = model.loads[first - 1..].filter(load => {
+    model.is_ready(run, load) and load.lot.map(lot => model.linen(lot).customer) == customer
+  })
+
+  model.ticks.clear()
+  for load in theirs[..min(count, theirs.size)] { tick(edit model, load.number) }
+  send_ticked(edit db, edit model)
+}
+
+fn tick(edit model: Model, chosen: Int?) {
+  number = chosen else return
   model.ticks.push(Tick { number, linen: model.linen(model.loads[number - 1].lot else number) })
 }
 
@@ -474,6 +524,11 @@ fn send_ticked(edit db: State, edit model: Model) {
 
     db = draft
   }
+}
+
+fn mark_returned(edit db: State, edit model: Model, which: u8, is_ticked: Bool) {
+  open_return(db, edit model, which)
+  confirm_return(edit db, edit model, is_ticked)
 }
 
 fn open_return(db: State, edit model: Model, which: u8) {
