@@ -1,9 +1,10 @@
 // What everyone watches: the tunnel as it is now.
 import server/backend { Now }
+import ../share/load { Load }
 import ../share/washer { compartment_count }
 import ./meaning
 import ./state { State }
-import ./survey { Load, Survey }
+import ./survey { Survey, has_true_holds }
 import ./tunnel
 
 // What's in each compartment, from the first to the last.
@@ -15,7 +16,7 @@ export query compartments(db: State) -> List<Load?> {
       if i < pushes.size {
         shown is some(load)
           and load.number == pushes[pushes.size - 1 - i].load
-          and load.has_true_holds(db)
+          and has_true_holds(db, load)
       } else {
         shown is none
       }

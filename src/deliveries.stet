@@ -1,9 +1,10 @@
 // The deliveries that have been sent, as they were sent.
 import calls
 import ../share/linen { Amount, Linen }
+import ../share/load { Load }
 import ./history { Signature }
 import ./state { Sending, State }
-import ./survey { Load, Survey }
+import ./survey { Survey }
 
 pub data Docket { key number: Int, customer: Text, amount: Amount, note: Text, signed: Signature }
 

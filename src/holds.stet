@@ -2,16 +2,12 @@
 import calls { Seen }
 import server/backend { Tx }
 import ../share/fault { Fault }
-import ../share/linen { Linen }
+import ../share/load { Case, Cause, Load, faults_holding }
 import ./access
 import ./meaning { is_held, is_held_by, latest_verdict }
-import ./standing { Cause, Clearance, Facts, Verdict, grants }
+import ./standing { Clearance, Facts, Verdict, grants }
 import ./state { Decision, Note, State }
-import ./survey { Load, Survey }
-
-// What a decision about a load depends on. The page sends this back as the lead saw it, so nobody
-// releases a load from a fault that they haven't seen.
-pub data Case { number: Int, linen: Linen?, holds: List<Cause>, decisions: Int }
+import ./survey { Survey, has_true_holds }
 
 // All that the lead was shown for a decision. Many loads can share a fault, so each is here once.
 pub data Review { cases: List<Case>, faults: Map<Int, Fault> }
@@ -27,7 +23,7 @@ export query held(db: State) -> List<Load> {
   }
 
   claim if succeeds {
-    every load in result { load.has_true_holds(db) }
+    every load in result { has_true_holds(db, load) }
   }
 
   known = Survey(db)
@@ -41,7 +37,7 @@ export query reports(db: State, faults: List<Int>) -> Map<Int, Fault> {
 
 // The same for the faults that hold one load.
 export query reports_holding(db: State, load: Int) -> Map<Int, Fault> {
-  reports(db, Survey(db).load(db, load).holds.map(cause => cause.fault))
+  reports(db, faults_holding([Survey(db).load(db, load)]))
 }
 
 fn has_changed(load: Int) -> Text {
@@ -49,14 +45,7 @@ fn has_changed(load: Int) -> Text {
 }
 
 fn check_unchanged(seen: Case, load: Load) {
-  current = Case {
-    number: load.number,
-    linen: load.linen,
-    holds: load.holds,
-    decisions: load.decisions,
-  }
-
-  Seen.of(seen).check_unchanged(current, message: has_changed(load.number))
+  Seen.of(seen).check_unchanged(Case.of(load), message: has_changed(load.number))
 }
 
 // Whether a clearance has the fault and the linen just as the lead was shown them.

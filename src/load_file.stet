@@ -1,4 +1,5 @@
 // All that's known about one load.
+import ../share/load { Load }
 import ../share/span { Span }
 import ../share/washer { Compartment, compartment_count }
 import ./deliveries { Outing }
@@ -6,7 +7,7 @@ import ./history { History, Signature }
 import ./load_corrections { Details }
 import ./standing { Verdict }
 import ./state { State }
-import ./survey { Load, Survey }
+import ./survey { Survey }
 import ./timeline
 import ./tunnel { Push }
 

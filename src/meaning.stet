@@ -8,10 +8,11 @@ part proofs/rewashes
 import server/store
 import ../share/fault { Fault }
 import ../share/linen { Linen, customer_key }
+import ../share/load { Cause }
 import ../share/span { Span }
 import ../share/washer { Compartment }
 import ./records { Record, Stamp }
-import ./standing { Cause, Clearance, Facts, Verdict, grants }
+import ./standing { Clearance, Facts, Verdict, grants }
 import ./state { Decision, Entry, LoadIndexes, Sending, SendingIndexes, State }
 import ./tunnel { Push }
 

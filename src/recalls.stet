@@ -1,9 +1,10 @@
 // The linen that has to come back: each away load that's held or waiting for a rewash.
 import ../share/linen { Amount, Linen, customer_key }
+import ../share/load { Load }
 import ./meaning { is_to_recall }
 import ./rewashing
 import ./state { State }
-import ./survey { Load, Survey }
+import ./survey { Survey, has_true_recall }
 
 // `customer` and `sent` are as they were on the delivery, and `load` is how it stands now.
 pub data Recall { delivery: Int, at: Moment, customer: Text, sent: Linen, load: Load }
@@ -46,7 +47,7 @@ fn numbers(db: State, known: Survey) -> List<Int> {
 
 // Those of these loads that are to recall, in the order of the whole list.
 pub fn among(db: State, loads: [Load]) -> List<Recall> {
-  proved require every load in loads { load.has_true_recall(db) }
+  proved require every load in loads { has_true_recall(db, load) }
   claim every recall in result { recall.is_as_sent(db) }
   claim every number: Int {
     result.any(recall => recall.load.number == number)
@@ -59,7 +60,7 @@ pub fn among(db: State, loads: [Load]) -> List<Recall> {
 }
 
 fn recall_of(db: State, load: Load) -> Recall? {
-  proved require load.has_true_recall(db)
+  proved require has_true_recall(db, load)
   claim (result is not none) == is_to_recall(db, load.number)
   claim if result is some(recall) { recall.load.number == load.number and recall.is_as_sent(db) }
 

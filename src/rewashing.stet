@@ -2,12 +2,13 @@
 import calls
 import server/backend { Tx }
 import ../share/fault { Remark }
+import ../share/load { Load }
 import ../share/roles
 import ./access
 import ./meaning { is_waiting }
 import ./records { Stamp }
 import ./state { Decision, Entry, State }
-import ./survey { Load, Survey }
+import ./survey { Survey }
 import ./timeline
 import ./tunnel
 

@@ -1,8 +1,9 @@
 import calls { Seen }
 import test_tabs { css }
 import server/scenarios { TestClient, wait }
+import ../share/load { Case }
 import ./faults
-import ./helpers/actions { case_of, decide_on, move_to, strike }
+import ./helpers/actions { decide_on, move_to, strike }
 import ./helpers/clocks { clock, wait_until }
 import ./helpers/crew { engineer, operator }
 import ./helpers/facts { dry_pump }
@@ -60,7 +61,7 @@ test "an order that's taken back as its rewash goes in is followed or taken back
   play(() => {
     (lena, ann) = (hold_three(), operator("ann"))
     decide_on(lena, [1], :rewash)
-    seen = Seen.of(case_of(load_of(lena, 1)))
+    seen = Seen.of(Case.of(load_of(lena, 1)))
     replies = race(2, i => match i {
       0 => ann.post_call(Server.rewashing.feed(1))
       else => lena.post_call(Server.holds.take_back(seen))

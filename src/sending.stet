@@ -3,10 +3,10 @@ import calls
 import server/backend { Tx }
 import ../share/fault { Fault, Remark }
 import ../share/linen { Linen, customer_key }
+import ../share/load { Cause }
 import ./access
 import ./meaning { Loads }
 import ./records { Stamp }
-import ./standing { Cause }
 import ./state { Decision, Delivery, Note, Return, Sending, State }
 import ./survey { Survey }
 import ./timeline

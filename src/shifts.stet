@@ -3,6 +3,7 @@
 import calls { Edit, Seen }
 import server/backend { Tx }
 import ../share/fault { Fault, Remark }
+import ../share/load { Load }
 import ../share/span { Span }
 import ../share/tally { Tally }
 import ./access
@@ -11,7 +12,7 @@ import ./history { Change, History, Signature }
 import ./load_corrections { Details }
 import ./records
 import ./state { NewStart, Note, Shift, State }
-import ./survey { Load, Survey }
+import ./survey { Survey }
 import ./totals
 
 // `handover` is none if the shift began by itself.

@@ -1,12 +1,9 @@
 // The rule that says when a load is held.
 import ../share/fault { Fault, FaultKind }
 import ../share/linen { Linen }
+import ../share/load { Cause }
 import ../share/status { Status }
 import ../share/washer { Compartment }
-
-// A fault that touched a load. If the fault turns out to have been somewhere else, or of another
-// kind, that's another cause, and an earlier release doesn't cover it.
-pub data Cause { key fault: Int, compartment: Compartment, kind: FaultKind }
 
 // A fault, and the linen of a load that it holds.
 pub data Facts { report: Fault, linen: Linen }

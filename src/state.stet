@@ -7,12 +7,13 @@ import server/saved_state
 import server/store
 import ../share/fault { Fault, Remark }
 import ../share/linen { Customer, Linen }
+import ../share/load { Cause }
 import ../share/roles { Role }
 import ./meaning
 import ./records { Record, Stamp }
 import ./rewashing
 import ./sending
-import ./standing { Cause, Verdict }
+import ./standing { Verdict }
 import ./survey { Survey }
 
 // A form shows the message that follows each `where`.

@@ -1,40 +1,26 @@
 // Works out from the log how each load stands. None of this is saved, so it can't fall behind.
-import ../share/linen { Linen }
+import ../share/load { Cause, Load }
 import ../share/span { Span }
-import ../share/status { Status }
 import ../share/washer { Compartment }
 import ./meaning { Faults, Loads, has_linen, is_held, is_held_by, was_touched }
-import ./standing { Cause, Standing }
+import ./standing { Standing }
 import ./state { State }
 import ./timeline
 import ./tunnel { Push }
 
-// A load as every screen shows it.
-pub data Load {
-  key number: Int,
-  at: Moment,
-  linen: Linen?,  // none for an empty pocket
-  rewash_of: Int?,
-  compartment: Compartment?,  // none once it's out
-  away_on: Int?,              // the delivery's number
-  status: Status,
-  causes: List<Cause>,  // the faults that touched it
-  holds: List<Cause>,   // those that it hasn't been cleared of
-  decisions: Int,       // how many the lead has made about it
+// Whether what's shown of a load says what the log does about its holds.
+pub spec fn has_true_holds(db: State, load: Load) -> Bool {
+  (load.status == :held) == is_held(db, load.number)
+    and every cause: Cause { load.holds.has(cause) == is_held_by(db, load.number, cause) }
 }
 
-// Whether this says what the log does about the load's holds.
-pub spec fn Load.has_true_holds(self, db: State) -> Bool {
-  (@status == :held) == is_held(db, @number)
-    and every cause: Cause { @holds.has(cause) == is_held_by(db, @number, cause) }
-}
-
-// Whether this says what the log does about the load's delivery, and whether it has to come back.
-pub spec fn Load.has_true_recall(self, db: State) -> Bool {
+// The same for its delivery, and whether it has to come back.
+pub spec fn has_true_recall(db: State, load: Load) -> Bool {
   opaque
-  (@away_on is not none and @status is :held | :to_rewash) == meaning.is_to_recall(db, @number)
+  (load.away_on is not none and load.status is :held | :to_rewash)
+      == meaning.is_to_recall(db, load.number)
     and every delivery: Int {
-      (@away_on == delivery) == meaning.is_away_on(db.sendings, @number, delivery)
+      (load.away_on == delivery) == meaning.is_away_on(db.sendings, load.number, delivery)
     }
 }
 
@@ -208,7 +194,7 @@ fn Survey.holds_on(self, db: State, number: Int) -> List<(Int, Int)> {
 
 pub fn Survey.load(self, db: State, number: Int) -> Load {
   proved require @is_of(db.loads, db.faults)
-  claim if succeeds { result.number == number and result.has_true_holds(db) }
+  claim if succeeds { result.number == number and has_true_holds(db, result) }
   claim if succeeds {
     every cause: Cause {
       result.causes.has(cause)
@@ -222,7 +208,7 @@ pub fn Survey.load(self, db: State, number: Int) -> Load {
     }
   }
 
-  claim if succeeds { result.has_true_recall(db) }
+  claim if succeeds { has_true_recall(db, result) }
   claim if succeeds { result.linen == meaning.linen_of(db.loads, number) }
   claim if succeeds and meaning.is_sound(db) and db.loads.row(number)?.strike is none {
     (result.linen is not none) == has_linen(db.loads, number)
@@ -270,7 +256,7 @@ pub fn Survey.linen_in(self, db: State, compartment: Compartment, during: Span) 
   }
 
   claim if succeeds {
-    every load in result { load.has_true_recall(db) }
+    every load in result { has_true_recall(db, load) }
   }
 
   touched(db, compartment, during)

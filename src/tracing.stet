@@ -2,6 +2,7 @@
 import server/backend { Now }
 import ../share/fault { Fault }
 import ../share/linen { distinct_customers }
+import ../share/load { Cause, Load }
 import ../share/span { Span }
 import ../share/tally { Tally }
 import ../share/washer { Compartment }
@@ -10,9 +11,8 @@ import ./history { History }
 import ./meaning
 import ./recalls { Recall }
 import ./records { Record }
-import ./standing { Cause }
 import ./state { State }
-import ./survey { Load, Survey }
+import ./survey { Survey, has_true_recall }
 import ./totals
 
 // How much linen a fault touched, and whose.
@@ -39,7 +39,7 @@ fn Reach.of(loads: [Load]) -> Reach {
 fn loads_touched(db: State, known: Survey, saved: Record<Fault>) -> List<Load> {
   proved require known.is_of(db.loads, db.faults)
   claim if succeeds {
-    every load in result { load.has_true_recall(db) }
+    every load in result { has_true_recall(db, load) }
   }
 
   if saved.strike is not none { return [] }

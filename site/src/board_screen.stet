@@ -2,6 +2,7 @@
 import icons { Icon }
 import widgets/dialog
 import ../../share/linen { Amount }
+import ../../share/load { Load }
 import ../../src/account
 import ../../src/board
 import ../../src/holds
@@ -9,7 +10,6 @@ import ../../src/recalls
 import ../../src/rewashing
 import ../../src/sample
 import ../../src/shifts
-import ../../src/survey { Load }
 import ../../src/tracing { TracedFault }
 import ./entry_form { EntryForm }
 import ./fault_form { RecordFaultButton }

@@ -5,9 +5,9 @@ import locale
 import widgets/dialog { AlertDialog }
 import widgets/toasts
 import ../../share/fault { Fault }
-import ../../src/holds { Case, Choice, Review }
+import ../../share/load { Case, Load, faults_holding }
+import ../../src/holds { Choice, Review }
 import ../../src/rewashing
-import ../../src/survey { Load }
 import ./layout { Field }
 import ./words
 
@@ -46,10 +46,6 @@ pub view DecisionButtons(loads: List<Load>, is_shown: Bool, on.decide) {
   }
 }
 
-pub fn case_of(load: Load) -> Case {
-  Case { number: load.number, linen: load.linen, holds: load.holds, decisions: load.decisions }
-}
-
 view DecisionDialog(proposal: Proposal, on.close, on.decide) {
   live loads = proposal.loads
   live verb = if proposal.choice == :release { "Release" } else { "Rewash" }
@@ -58,7 +54,7 @@ view DecisionDialog(proposal: Proposal, on.close, on.decide) {
   <AlertDialog aria-label="Decide" on.close={on.close()}>
     <form
       on.submit={
-        review = Review { cases: @loads.map(case_of), faults: proposal.faults }
+        review = Review { cases: @loads.map(Case.of), faults: proposal.faults }
         // allow(unchecked-edit): A proposal is a copy of what the lead read, which no refresh changes.
         await Server.holds.decide(Seen.of(review), proposal.choice, form)
         toasts.show("Your decision is recorded.", kind: :success)
@@ -89,10 +85,6 @@ pub view Reports(faults: Map<Int, Fault>) {
       </li>
     }
   </ul>
-}
-
-fn faults_holding(loads: [Load]) -> List<Int> {
-  Map.of(loads.flat_map(load => load.holds), cause => (cause.fault, ())).keys()
 }
 
 // For a load that nothing holds. Its dialog outlasts the button too.

@@ -2,14 +2,13 @@
 import calls
 import locale
 import widgets/dialog
+import ../../share/load { Case, Load }
 import ../../src/holds
 import ../../src/load_file { SignedDecision }
-import ../../src/survey { Load }
-import ./deciding { case_of }
 import ./history_list { Signed }
 
 pub view DecisionList(load: Load, decisions: List<SignedDecision>, may_decide: Bool) {
-  live decision = calls.deciding_on(case_of(load))
+  live decision = calls.deciding_on(Case.of(load))
   live can_be_undone = decisions.last()?.verdict != :undo and load.status is not :rewashed | :struck
 
   fn take_back() {

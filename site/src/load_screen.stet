@@ -1,9 +1,9 @@
 // One load: how it stands, its way through the tunnel, and all that's been written about it.
 import locale
+import ../../share/load { Load }
 import ../../share/washer { zone_of }
 import ../../src/account
 import ../../src/load_file { Stop }
-import ../../src/survey { Load }
 import ./deciding { DecisionButtons, WashAgainButton }
 import ./decision_list { DecisionList }
 import ./history_list { HistoryList }

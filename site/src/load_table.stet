@@ -4,9 +4,8 @@ import locale
 import unicode
 import extra/data_table { FilterOption, column }
 import ../../share/linen { Customer, Kilos, customer_key, distinct_customers }
+import ../../share/load { Cause, Load }
 import ../../share/status { Status }
-import ../../src/standing { Cause }
-import ../../src/survey { Load }
 import ./deciding { DecisionButtons }
 import ./layout
 import ./time_order

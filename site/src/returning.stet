@@ -2,11 +2,11 @@
 import widgets/dialog { AlertDialog }
 import widgets/toasts
 import ../../share/fault { Fault, Remark }
+import ../../share/load { Load }
 import ../../src/access { Duty }
 import ../../src/deliveries { Outing, SignedReturn }
 import ../../src/holds
 import ../../src/sending
-import ../../src/survey { Load }
 import ./deciding { Reports }
 import ./history_list { Signed }
 import ./layout { Field }

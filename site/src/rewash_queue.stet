@@ -1,8 +1,8 @@
 // The loads that have to go round again, with a button for the operator who feeds each one.
 import icons { Icon }
 import widgets/toasts
+import ../../share/load { Load }
 import ../../src/rewashing
-import ../../src/survey { Load }
 import ./words
 
 pub view RewashQueue(loads: List<Load>, may_feed: Bool) {

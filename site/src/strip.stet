@@ -1,6 +1,6 @@
 // The live strip of the tunnel, with a cell for each compartment.
+import ../../share/load { Load }
 import ../../share/washer { Compartment, compartment_count, zone_of }
-import ../../src/survey { Load }
 import ./words
 
 pub view Strip(loads: List<Load?>, faulty: List<Compartment>) {

@@ -2,8 +2,8 @@
 import locale
 import ../../share/fault { Fault }
 import ../../share/linen { Amount, Kilos, Linen }
+import ../../share/load { Load }
 import ../../share/span { Span }
-import ../../src/survey { Load }
 
 pub fn figure(weight: Kilos) -> Text { locale.number(weight, decimals: 1) }
 pub fn kilos(weight: Kilos) -> Text { "{figure(weight)} kg" }

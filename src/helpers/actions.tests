@@ -3,13 +3,13 @@ import calls { Edit, ExportCall, Seen }
 import server/scenarios { TestClient }
 import ../../share/fault { Fault }
 import ../../share/linen { Linen }
+import ../../share/load { Case, faults_holding }
 import ../faults
-import ../holds { Case, Choice, Review }
+import ../holds { Choice, Review }
 import ../load_corrections { Details }
 import ../loads
 import ../sending { Tick }
 import ../shifts { Start }
-import ../survey { Load }
 import ./queries { details_of, load_of, report_of }
 
 // Pushes every load out of the tunnel, with empty pockets.
@@ -60,14 +60,10 @@ pub fn move_start(member: TestClient, shift: Int, at: Moment) {
 
 // ## Decisions
 
-pub fn case_of(load: Load) -> Case {
-  Case { number: load.number, linen: load.linen, holds: load.holds, decisions: load.decisions }
-}
-
 pub fn look_at(viewer: TestClient, numbers: [Int]) -> Seen<Review> {
-  cases = numbers.map(number => case_of(load_of(viewer, number)))
-  holding = cases.flat_map(case => case.holds.map(cause => cause.fault))
-  Seen.of(Review { cases, faults: viewer.send(Server.holds.reports(holding)) })
+  chosen = numbers.map(number => load_of(viewer, number))
+  shown = viewer.send(Server.holds.reports(faults_holding(chosen)))
+  Seen.of(Review { cases: chosen.map(Case.of), faults: shown })
 }
 
 pub fn decide_on(lena: TestClient, numbers: [Int], choice: Choice) {
@@ -75,7 +71,7 @@ pub fn decide_on(lena: TestClient, numbers: [Int], choice: Choice) {
 }
 
 pub fn take_back_decision(member: TestClient, number: Int) {
-  seen = Seen.of(case_of(load_of(member, number)))
+  seen = Seen.of(Case.of(load_of(member, number)))
   member.send(Server.holds.take_back(seen))
 }
 

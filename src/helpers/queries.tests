@@ -1,12 +1,12 @@
 // What the server says to someone, by the calls that the page makes.
 import server/scenarios { TestClient }
 import ../../share/fault { Fault }
+import ../../share/load { Load }
 import ../board
 import ../holds
 import ../load_corrections { Details }
 import ../load_file
 import ../recalls
-import ../survey { Load }
 import ../tracing
 
 pub fn load_of(viewer: TestClient, number: Int) -> Load {

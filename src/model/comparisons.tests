@@ -1,5 +1,6 @@
 // Compares what each query says with what the model does.
 import ../../share/linen { Amount, Linen }
+import ../../share/load { Load }
 import ../../share/status { Status }
 import ../board
 import ../deliveries
@@ -9,7 +10,6 @@ import ../recalls { Recall }
 import ../rewashing
 import ../shifts
 import ../state { State }
-import ../survey { Load }
 import ../tracing
 import ./laundry { Model, ModelLoad, ModelSending, Replay, customers, forever, moment }
 

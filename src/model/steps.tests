@@ -4,11 +4,11 @@ import calls { Edit, Seen }
 import server/saved_state
 import ../../share/fault { Fault, FaultKind }
 import ../../share/linen { LinenKind, Weight }
+import ../../share/load { Case }
 import ../../share/roles { Role }
 import ../../share/span { Span }
 import ../../share/washer { Compartment }
 import ../faults
-import ../helpers/actions { case_of }
 import ../holds { Choice, Review }
 import ../load_corrections { Details }
 import ../load_file
@@ -425,7 +425,7 @@ fn open_dialog(db: State, edit model: Model, which: u8) {
   run = model.replay()
   number = pick(model, which, load => model.status(run, load) == :held) else return
   (load, sights) = (model.loads[number - 1], model.sights(number))
-  case = case_of(load_file.open(db, number).load)
+  case = Case.of(load_file.open(db, number).load)
   review = Review { cases: [case], faults: holds.reports(db, case.holds.map(cause => cause.fault)) }
   model.dialog = Dialog { load, sights, seen: Seen.of(review) }
 }
@@ -453,7 +453,7 @@ fn take_back(edit db: State, edit model: Model, which: u8) {
   number =
     pick(model, which, load => load.must_rewash or not load.cleared_of.is_empty()) else return
   var tx = leads_tx(model)
-  seen = Seen.of(case_of(load_file.open(db, number).load))
+  seen = Seen.of(Case.of(load_file.open(db, number).load))
   is_in_time = model.status(model.replay(), model.loads[number - 1]) != :rewashed
   if is_saved(is_in_time, () => holds.take_back(edit db, edit tx, seen)) {
     edit load = model.loads[number - 1]
