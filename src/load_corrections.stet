@@ -9,8 +9,8 @@ import ./access
 import ./loads
 import ./records { Record }
 import ./rewashing
-import ./sending
 import ./state { Entry, State }
+import ./whereabouts
 
 // What can be corrected. A rewash or an empty pocket has no linen of its own.
 pub data Details { at: Moment, linen: Linen? }
@@ -56,7 +56,7 @@ fn check_new_order(db: State, number: Int, load: Record<Entry>) {
     )
   }
 
-  if sending.away_inside(after) is some(away) {
+  if whereabouts.away_inside(after) is some(away) {
     fail calls.invalid(
       "Load {away} is away, and that would put it back in the tunnel. Add any missed loads first."
     )

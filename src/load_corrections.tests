@@ -10,6 +10,7 @@ import ./helpers/logs { hold_three, run_hotel_hour, run_morning, send_first_thre
 import ./helpers/queries { details_of, held_numbers, numbers_inside, report_of }
 import ./main { play }
 import ./rewashing
+import ./sending
 
 with scenarios
 

@@ -72,7 +72,7 @@ export mutation order(edit db: State, edit tx: Tx, number: Int, reason: Remark) 
   }
 
   stamp = access.permit(tx, :decide)
-  if not Survey(db).finds_fit(db, number) {
+  if not Survey(db).finds_washed(db, number) {
     fail calls.invalid("Load {number} is no longer Washed or Released, so nothing was saved.")
   }
 
@@ -92,11 +92,11 @@ export mutation feed(edit db: State, edit tx: Tx, number: Int) -> Int {
   claim if succeeds { meaning.repeats(db.loads, result, number) }
 
   stamp = access.permit(tx, :log_loads)
-  check_is_ready(db, number)
+  check_may_go_back_in(db, number)
   db.add_load(Entry { at: timeline.next_time(db, tx.now), contents: :rewash(number) }, stamp)
 }
 
-fn check_is_ready(db: State, number: Int) {
+fn check_may_go_back_in(db: State, number: Int) {
   if db.rewashed_as(number) is some(again) {
     fail calls.invalid("Load {number} has already gone back in, as load {again}.")
   }

@@ -175,7 +175,7 @@ pub State is saved_state.Stored {
     }
 
     // A correction and a rewash look first, since their messages name the load.
-    is_outside = sending.away_inside(after) is none
+    is_outside = whereabouts.away_inside(after) is none
     tx.guard_rule("no linen is both away and in the tunnel", is_outside)
     proved require if not tx.skips_proof and is_outside and was_sound {
       meaning.no_away_linen_is_inside(after)
@@ -324,8 +324,10 @@ fn sends_ready_loads(before: State, after: State) -> Bool {
   }
 
   sent = after.sendings.all_by(it => it.delivery).after(before.deliveries.size()).keys()
-  ready = Set.of(sending.ready_among(before, sent.map(key => key.0)))
-  after.sendings.all_changes(before.sendings, (key, was, _) => was is not none or ready.has(key.0))
+  were_ready = Set.of(ready.among(before, sent.map(key => key.0)))
+  after.sendings.all_changes(before.sendings, (key, was, _) => {
+    was is not none or were_ready.has(key.0)
+  })
 }
 
 fn leaves_away_loads(before: State, after: State) -> Bool {

@@ -5,96 +5,15 @@ import ../share/fault { Fault, Remark }
 import ../share/linen { Linen, customer_key }
 import ../share/load { Cause }
 import ./access
-import ./meaning { Loads }
+import ./meaning
+import ./ready { is_ready, why_not_ready }
 import ./records { Stamp }
 import ./state { Decision, Delivery, Note, Return, Sending, State }
 import ./survey { Survey }
-import ./timeline
+import ./whereabouts { linen_inside }
 
 // A load as the sender saw it when they ticked it.
 pub data Tick { key number: Int, linen: Linen }
-
-// Whether these are the latest trips of just the linen that's in the tunnel.
-spec fn lists_linen_inside(inside: [Int], loads: Loads) -> Bool {
-  opaque
-  every load: Int {
-    if meaning.is_latest_trip(loads, load) {
-      inside.has(load) == meaning.is_linen_inside(loads, load)
-    }
-  }
-}
-
-// The latest trip of all the linen that's in the tunnel. Those are the loads inside, unless an
-// earlier build let a rewash go in before its load was out.
-fn linen_inside(db: State) -> List<Int> {
-  claim if meaning.is_sound(db) { lists_linen_inside(result, db.loads) }
-
-  pushes = timeline.inside(db)
-  latest = pushes.map(push => db.latest_trip_of(push.load))
-  prove every trip: Int {
-    pushes.any(push => push.load == trip) == not meaning.is_out(db.loads, trip)
-  }
-
-  prove every push in pushes { meaning.is_logged(db.loads, push) }
-  prove every other in latest {
-    db.loads.row(other) is some(row)
-      and row.strike is none
-      and not meaning.went_in_again(db.loads, other)
-  }
-
-  prove every load: Int {
-    every other in latest {
-      if meaning.is_sound(db)
-          and meaning.is_latest_trip(db.loads, load)
-          and meaning.first_wash(db.loads, load) == meaning.first_wash(db.loads, other) {
-        load == other
-      }
-    }
-  } by {
-    meaning.a_first_wash_has_its_own_linen(db, load)
-    meaning.linen_has_one_latest_trip(db, load, other)
-  }
-
-  latest
-}
-
-// A load that's away, though this log has its linen in the tunnel.
-pub fn away_inside(db: State) -> Int? {
-  claim if meaning.is_sound(db) and meaning.has_sound_deliveries(db) {
-    if result is some(load) {
-      meaning.is_away(db.sendings, load) and meaning.is_linen_inside(db.loads, load)
-    } else {
-      meaning.no_away_linen_is_inside(db)
-    }
-  }
-
-  linen_inside(db).first_where(number => db.away_on(number) is not none)
-}
-
-// Those of these loads that are ready to be sent, in the same order.
-pub fn ready_among(db: State, numbers: [Int]) -> List<Int> {
-  claim if meaning.is_sound(db) {
-    every load: Int {
-      result.has(load) == (numbers.has(load) and meaning.is_ready(db, load))
-    }
-  }
-
-  (known, inside) = (Survey(db), linen_inside(db))
-  var ready = List<Int>()
-  for number in numbers {
-    if is_ready(db, known, inside, number) { ready.push(number) }
-  }
-
-  ready
-}
-
-fn is_ready(db: State, known: Survey, inside: [Int], number: Int) -> Bool {
-  proved require known.is_of(db.loads, db.faults)
-  proved require if meaning.is_sound(db) { lists_linen_inside(inside, db.loads) }
-  claim if meaning.is_sound(db) { result == meaning.is_ready(db, number) }
-
-  db.away_on(number) is none and known.finds_fit(db, number) and not inside.has(number)
-}
 
 // Sends all of these loads, or none of them. Returns the delivery's number.
 export mutation send(edit db: State, edit tx: Tx, ticks: List<Tick>, note: Note) -> Int {
@@ -177,20 +96,6 @@ fn check_ticks(db: State, ticks: [Tick]) {
 fn sent_linen(db: State, tick: Tick) -> Linen {
   if db.linen_of(tick.number) is some(linen) and linen.is_same_as(tick.linen) { return linen }
   fail refusal(tick.number, "has changed since you ticked it")
-}
-
-fn why_not_ready(db: State, number: Int) -> Text {
-  load = Survey(db).load(db, number)
-  if load.away_on is some(delivery) { return "is already away on delivery {delivery}" }
-  match load.status {
-    :washing => "is still in the tunnel"
-    :washed | :released => "is in the tunnel under an earlier number"
-    :held => "is held"
-    :to_rewash => "is waiting for a rewash"
-    :rewashed => "has gone back in, as load {db.latest_trip_of(number)}"
-    :empty => "is an empty pocket"
-    :struck => "has been struck out"
-  }
 }
 
 fn refusal(load: Int, reason: Str) -> calls.CallError {

@@ -84,10 +84,10 @@ pub fn Standing.status(self) -> Status {
   claim (result == :rewashed) == (@must_rewash and @went_in_again)
 
   // Any other load is washing until it's out of the tunnel, and only then is it washed.
-  spec is_fit = not @must_rewash and every cause in @causes { @is_cleared(cause) }
-  claim (result == :washing) == (is_fit and not @is_out)
-  claim (result == :washed) == (is_fit and @is_out and @causes.is_empty())
-  claim (result == :released) == (is_fit and @is_out and not @causes.is_empty())
+  spec is_in_the_clear = not @must_rewash and every cause in @causes { @is_cleared(cause) }
+  claim (result == :washing) == (is_in_the_clear and not @is_out)
+  claim (result == :washed) == (is_in_the_clear and @is_out and @causes.is_empty())
+  claim (result == :released) == (is_in_the_clear and @is_out and not @causes.is_empty())
 
   if not @holds().is_empty() { return :held }
   if @must_rewash {

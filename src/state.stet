@@ -10,11 +10,12 @@ import ../share/linen { Customer, Linen }
 import ../share/load { Cause }
 import ../share/roles { Role }
 import ./meaning
+import ./ready
 import ./records { Record, Stamp }
 import ./rewashing
-import ./sending
 import ./standing { Verdict }
 import ./survey { Survey }
+import ./whereabouts
 
 // A form shows the message that follows each `where`.
 pub type UserName = Text

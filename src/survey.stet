@@ -151,8 +151,8 @@ fn Survey.finds_held(self, db: State, number: Int) -> Bool {
   @standing_of(db, number)?.status() == :held
 }
 
-// Whether a load is Washed or Released.
-pub fn Survey.finds_fit(self, db: State, number: Int) -> Bool {
+// Whether a load's linen counts as washed, which it does if it's Washed or Released.
+pub fn Survey.finds_washed(self, db: State, number: Int) -> Bool {
   proved require @is_of(db.loads, db.faults)
   claim result
     == (has_linen(db.loads, number)
@@ -214,11 +214,11 @@ pub fn Survey.load(self, db: State, number: Int) -> Load {
     (result.linen is not none) == has_linen(db.loads, number)
   }
 
-  // Linen is fit to go just when it's out of the tunnel, isn't held, and isn't to go round again.
+  // Linen is Washed or Released just when it's out, isn't held, and isn't to go round again.
   spec is_ordered = meaning.is_ordered_rewashed(db, number)
-  spec is_fit = has_linen(db.loads, number) and not is_held(db, number) and not is_ordered
+  spec is_in_the_clear = has_linen(db.loads, number) and not is_held(db, number) and not is_ordered
   claim if succeeds {
-    (result.status is :washed | :released) == (is_fit and meaning.is_out(db.loads, number))
+    (result.status is :washed | :released) == (is_in_the_clear and meaning.is_out(db.loads, number))
   }
 
   spec is_back_in = meaning.went_in_again(db.loads, number)

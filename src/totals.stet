@@ -54,7 +54,7 @@ fn add_up(lines: [Line]) -> Map<Text, Tally> {
     counted(result.get(customer)) == lines.sum(line => brought_in(line, customer))
   }
 
-  // Their washed weight is just the linen that has come out fit to go.
+  // Their washed weight is just the linen that is Washed or Released.
   claim every customer: Text {
     (result.get(customer)?.washed.units else 0)
       == lines.sum(line => if line.outcome is :washed | :released {
