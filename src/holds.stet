@@ -40,6 +40,16 @@ export query reports_holding(db: State, load: Int) -> Map<Int, Fault> {
   reports(db, faults_holding([Survey(db).load(db, load)]))
 }
 
+// The fault as the lead read it. That's none if they weren't shown it, or if it has changed since,
+// unless it has only got shorter. No decision may end that fault's hold then.
+pub fn report_as_shown(db: State, fault: Int, shown: Map<Int, Fault>) -> Fault? {
+  claim (succeeds and result is not none) == meaning.was_shown(db.faults, fault, shown)
+  claim if succeeds and result is not none { result == shown.get(fault) }
+
+  report = try shown.get(fault)
+  if report.covers(db.fault(fault).facts) { report } else { none }
+}
+
 fn has_changed(load: Int) -> Text {
   "Load {load} has changed since you chose it, so nothing was saved. Look again."
 }
@@ -71,9 +81,7 @@ fn clearance_for(db: State, case: Case, fault: Int, shown: Map<Int, Fault>) -> C
     meaning.still_stands(db.loads, db.faults, case.number, result)
   }
 
-  if shown.get(fault) is some(report)
-      and report.covers(db.fault(fault).facts)
-      and case.linen is some(linen) {
+  if report_as_shown(db, fault, shown) is some(report) and case.linen is some(linen) {
     return Clearance.of(fault, Facts { report, linen })
   }
 

@@ -1,10 +1,11 @@
-// Sending linen round again, once the lead has ordered it.
+// Washing linen again: the waiting list, the orders for a stain, and feeding a load back in.
 import calls
 import server/backend { Tx }
-import ../share/fault { Remark }
-import ../share/load { Load }
+import ../share/fault { Fault, Remark }
+import ../share/load { Cause, Load }
 import ../share/roles
 import ./access
+import ./holds { report_as_shown }
 import ./meaning { is_waiting }
 import ./records { Stamp }
 import ./state { Decision, Entry, State }
@@ -77,6 +78,40 @@ export mutation order(edit db: State, edit tx: Tx, number: Int, reason: Remark) 
   }
 
   db.add_decision(number, Decision { verdict: :rewash, note: reason, stamp })
+}
+
+// For an away load whose return is ticked "Wash it again". This ends its holds, so it's refused
+// unless `shown` has each of their faults. A load that's already waiting needs no second order.
+pub fn order_on_return(edit db: State, tx: Tx, load: Int, reason: Remark, shown: Map<Int, Fault>) {
+  holds = holds_to_replace(db, load) else return
+  stamp = access.permit(tx, :decide)
+  for cause in holds {
+    if report_as_shown(db, cause.fault, shown) is none {
+      fail calls.invalid(
+        "Load {load} is held by fault {cause.fault}, which is new or has changed since you opened this, so nothing was saved. Cancel, and look again."
+      )
+    }
+  }
+
+  db.add_decision(load, Decision { verdict: :rewash, note: reason, stamp })
+}
+
+// The holds that an order to rewash an away load would end, or none if it already has that order.
+fn holds_to_replace(db: State, load: Int) -> List<Cause>? {
+  claim if succeeds {
+    meaning.has_linen(db.loads, load) and (result is none) == meaning.is_waiting(db, load)
+  }
+
+  claim if succeeds and result is some(holds) {
+    every cause: Cause { holds.has(cause) == meaning.is_held_by(db, load, cause) }
+  }
+
+  found = Survey(db).load(db, load)
+  match found.status {
+    :washed | :released | :held => found.holds
+    :to_rewash => none
+    :washing | :rewashed | :empty | :struck => panic("that isn't how any away load stands")
+  }
 }
 
 // Records that a load has gone in again, and returns the number that it has this time.

@@ -1,14 +1,16 @@
-// Sending linen to its customer, and marking it returned.
+// Sending linen to its customer. returns.stet takes it back.
+part returns
+
 import calls
 import server/backend { Tx }
 import ../share/fault { Fault, Remark }
 import ../share/linen { Linen, customer_key }
-import ../share/load { Cause }
 import ./access
 import ./meaning
 import ./ready { is_ready, why_not_ready }
 import ./records { Stamp }
-import ./state { Decision, Delivery, Note, Return, Sending, State }
+import ./rewashing
+import ./state { Delivery, Note, Return, Sending, State }
 import ./survey { Survey }
 import ./whereabouts { linen_inside }
 
@@ -100,88 +102,4 @@ fn sent_linen(db: State, tick: Tick) -> Linen {
 
 fn refusal(load: Int, reason: Str) -> calls.CallError {
   calls.invalid("Load {load} {reason}, so nothing was sent.")
-}
-
-// It names the delivery, so that a page that was left open can't end a later one. `shown` has
-// the faults that the lead read before ticking `wash_again`.
-export mutation mark_returned(
-  edit db: State,
-  edit tx: Tx,
-  load: Int,
-  delivery: Int,
-  reason: Remark,
-  wash_again: Bool = false,
-  shown: Map<Int, Fault> = Map(),
-) {
-  // A return and the rewash that's ticked with it are both saved, or neither is.
-  spec signed = Stamp { by: (old tx).user_id, at: (old tx).now }
-  claim if fails { identical(db, old db) }
-  claim if succeeds {
-    db.sendings.row((load, delivery))?.return_made == Return { reason, stamp: signed }
-  }
-
-  claim if succeeds and wash_again and not meaning.is_waiting(old db, load) {
-    meaning.adds_order(old db.decisions, db.decisions, load, reason, signed)
-  }
-
-  // No hold ends that the lead wasn't shown.
-  claim meaning.ends_only_shown_holds(old db, db, shown)
-
-  // Any other return decides nothing.
-  claim if not wash_again or meaning.is_waiting(old db, load) {
-    identical(db.decisions, old db.decisions)
-  }
-
-  // Linen that came back stained can't go out on the next van.
-  claim if succeeds and wash_again and meaning.is_sound(old db) {
-    meaning.is_waiting(db, load) and not meaning.is_ready(db, load)
-  }
-
-  stamp = access.permit(tx, :deliver)
-  var sent = db.sendings.get((load, delivery))
-    else fail calls.not_found("Load {load} wasn't on delivery {delivery}.")
-  if sent.return_made is not none {
-    fail calls.invalid("Load {load} has already been returned from delivery {delivery}.")
-  }
-
-  if wash_again and holds_to_replace(db, load) is some(holds) {
-    ordered = access.permit(tx, :decide)
-    check_were_shown(db, load, holds, shown)
-    db.add_decision(load, Decision { verdict: :rewash, note: reason, stamp: ordered })
-    prove meaning.adds_order(old db.decisions, db.decisions, load, reason, signed)
-  }
-
-  sent.return_made = Return { reason, stamp }
-  db.sendings.put((load, delivery), sent)
-}
-
-// The holds that an order to rewash an away load would end, or none if it already has that order.
-fn holds_to_replace(db: State, load: Int) -> List<Cause>? {
-  claim if succeeds {
-    meaning.has_linen(db.loads, load) and (result is none) == meaning.is_waiting(db, load)
-  }
-
-  claim if succeeds and result is some(holds) {
-    every cause: Cause { holds.has(cause) == meaning.is_held_by(db, load, cause) }
-  }
-
-  found = Survey(db).load(db, load)
-  match found.status {
-    :washed | :released | :held => found.holds
-    :to_rewash => none
-    :washing | :rewashed | :empty | :struck => panic("that isn't how any away load stands")
-  }
-}
-
-// Fails unless each of these faults is as the lead was shown it, or has only got shorter.
-fn check_were_shown(db: State, load: Int, holds: [Cause], shown: Map<Int, Fault>) {
-  claim succeeds == every cause in holds { meaning.was_shown(db.faults, cause.fault, shown) }
-
-  for cause in holds {
-    if shown.get(cause.fault)?.covers(db.fault(cause.fault).facts) != true {
-      fail calls.invalid(
-        "Load {load} is held by fault {cause.fault}, which is new or has changed since you opened this, so nothing was saved. Cancel, and look again."
-      )
-    }
-  }
 }
