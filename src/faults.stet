@@ -7,6 +7,7 @@ import ../share/span { Span }
 import ./access
 import ./records
 import ./state { State }
+import ./typed_times
 
 // Returns the fault's number. Its holds follow from the log, so there's nothing more to save.
 export mutation record(edit db: State, edit tx: Tx, report: Fault) -> Int {
@@ -81,6 +82,6 @@ pub fn through_last_minute(given: Span, now: Now) -> Span {
 }
 
 fn check_times(report: Fault, now: Moment) {
-  records.check_past(report.during.start, now, field: "during.start")
-  if report.during.end is some(end) { records.check_past(end, now, field: "during.end") }
+  typed_times.check_past(report.during.start, now, field: "during.start")
+  if report.during.end is some(end) { typed_times.check_past(end, now, field: "during.end") }
 }

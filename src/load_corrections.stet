@@ -10,6 +10,7 @@ import ./loads
 import ./records { Record }
 import ./rewashing
 import ./state { Entry, State }
+import ./typed_times
 import ./whereabouts
 
 // What can be corrected. A rewash or an empty pocket has no linen of its own.
@@ -30,7 +31,7 @@ export mutation correct(
   var load = db.load(number)
   details = change.over(Details.of(load.facts))
   is_moved = details.at != load.facts.at
-  if is_moved { records.check_past(details.at, tx.now, field: "at") }
+  if is_moved { typed_times.check_past(details.at, tx.now, field: "at") }
   load.correct(with_details(load.facts, details), reason, stamp)
   if is_moved { check_new_order(db, number, load) }
   db.loads.put(number, load)
@@ -96,7 +97,7 @@ export mutation strike_out(
 // from its time. With no linen, it's an empty pocket.
 export mutation add_missed(edit db: State, edit tx: Tx, details: Details) -> Int {
   stamp = access.permit(tx, :log_loads)
-  records.check_past(details.at, tx.now, field: "at")
+  typed_times.check_past(details.at, tx.now, field: "at")
   var entry = Entry { at: details.at, contents: :empty }
   if details.linen is some(missed) {
     entry.contents = :linen(loads.with_usual_spelling(db, missed))

@@ -14,6 +14,7 @@ import ./records
 import ./state { NewStart, Note, Shift, State }
 import ./survey { Survey }
 import ./totals
+import ./typed_times
 
 // `handover` is none if the shift began by itself.
 pub data Heading { key number: Int, during: Span, started_by: Text, handover: Text? }
@@ -166,7 +167,7 @@ export mutation correct_start(
   stamp = access.permit(tx, :correct_shift)
   var shift = db.shift(number)
   start = change.over(Start { at: shift.start() })
-  records.check_past(start.at, tx.now, field: "at")
+  typed_times.check_past(start.at, tx.now, field: "at")
   if db.start_of_shift(number - 1) is some(previous) and start.at < previous {
     fail calls.invalid("Shift {number} can't start before shift {number - 1} does.", field: "at")
   }
