@@ -208,14 +208,12 @@ fn is_kept<T: Equal>(was: Record<T>?, now: Record<T>?, writer: Str) -> Bool {
   now is some(record) and record.follows(earlier, writer)
 }
 
-// All that can be added to a shift is corrections, in `writer`'s name.
+// All that can be added to a shift is corrections to its start, and a new one has none.
 fn is_shift_kept(was: Shift?, now: Shift?, writer: Str) -> Bool {
   shift = now else return false
   earlier = was else return shift.corrections.is_empty()
-  kept = earlier.corrections.size
-  kept < shift.corrections.size
-    and Shift { ..shift, corrections: shift.corrections[..kept] } == earlier
-    and shift.corrections[kept..].all(correction => correction.stamp.by == writer)
+  shift.handover == earlier.handover
+    and shift.start_record().follows(earlier.start_record(), writer)
 }
 
 fn follows_previous_shift(db: State, number: Int) -> Bool {

@@ -8,9 +8,8 @@ import ../share/span { Span }
 import ../share/tally { Tally }
 import ./access
 import ./board
-import ./history { Change, History, Signature }
+import ./history { History, Signature }
 import ./load_corrections { Details }
-import ./records
 import ./state { NewStart, Note, Shift, State }
 import ./survey { Survey }
 import ./totals
@@ -73,22 +72,11 @@ fn log_of(db: State, number: Int) -> ShiftLog {
 
   ShiftLog {
     heading,
-    start: history_of(db, db.shift(number)),
+    start: history.of(db, db.shift(number).start_record(), at => Start { at }),
     loads,
     faults: faults_in(db, heading),
     tallies: totals.of(db, known, numbers),
   }
-}
-
-fn history_of(db: State, shift: Shift) -> History<Start> {
-  var start = Start { at: shift.started.at }, changes = List<Change<Start>>()
-  for correction in shift.corrections {
-    (became, signed) = (Start { at: correction.at }, Signature.of(db, correction.stamp))
-    changes.push(Change { was: start, became, reason: correction.reason, signed })
-    start = became
-  }
-
-  History { facts: start, recorded: Signature.of(db, shift.started), changes, struck: none }
 }
 
 // Each load is in just one shift. The first also has any that were backdated to before it began.

@@ -11,7 +11,7 @@ import ../share/load { Cause }
 import ../share/roles { Role }
 import ./meaning
 import ./ready
-import ./records { Record, Stamp }
+import ./records { Correction, Record, Stamp }
 import ./rewashing
 import ./standing { Verdict }
 import ./survey { Survey }
@@ -74,6 +74,9 @@ pub SendingIndexes is store.Indexes<(Int, Int), Sending> {
   }
 }
 
+// A shift's correction has what the start became, where a `Record`'s has what its facts were.
+// Shifts were saved before they could be corrected, so `started` had to stay as it was, and it also
+// says who began the shift and when. Saved logs have both shapes, so neither can change.
 pub data NewStart { at: Moment, reason: Remark, stamp: Stamp }
 
 // A shift lasts until the next one starts. `started` is as it was first recorded, and the oldest
@@ -81,6 +84,17 @@ pub data NewStart { at: Moment, reason: Remark, stamp: Stamp }
 pub data Shift { started: Stamp, handover: Note?, corrections: List<NewStart> = [] }
 
 pub fn Shift.start(self) -> Moment { @corrections.last()?.at else @started.at }
+
+// The start and its corrections in the shape of any other record, to be shown and checked like one.
+pub fn Shift.start_record(self) -> Record<Moment> {
+  corrections = List.filled_by(@corrections.size, i => Correction {
+    was: if i == 0 { @started.at } else { @corrections[i - 1].at },
+    reason: @corrections[i].reason,
+    stamp: @corrections[i].stamp,
+  })
+
+  Record { facts: @start(), recorded: @started, corrections }
+}
 
 // This keeps a shift's log to a size that a screen can show, even if nobody ever hands over.
 const longest_shift = 24h

@@ -81,13 +81,14 @@ test "only a lead corrects a shift's start, in their own name" {
 test "a shift's correction keeps its first start, its note and each earlier correction" {
   var before = short_log()
   correct_shift(edit before, 1, -5, "bo")
-  forgery = each(1..=4)
+  forgery = each(1..=5)
   expect not is_allowed_from(before, "bo", :lead, db => {
     correct_shift(edit db, 1, -6, "bo")
     _ = db.shifts.update(1, shift => match forgery {
       1 => shift.started.at = Moment.epoch() - 6m
       2 => shift.handover = "All well"
       3 => shift.corrections[0].reason = "Early"
+      4 => shift.corrections[0].at = Moment.epoch() - 4m
       else => shift.corrections.clear()
     })
   })
@@ -219,7 +220,7 @@ test "an earlier correction, strike, decision or shift can't be rewritten or rem
   before.loads.insert(2, corrected)
   before.loads.insert(3, struck)
   before.add_decision(1, rewash_by("bo"))
-  reworded = records.Correction { ..corrected.corrections[0], reason: "Early" }
+  reworded = Correction { ..corrected.corrections[0], reason: "Early" }
   forgery = each(1..=7)
   expect not is_allowed_from(before, "bo", :lead, db => match forgery {
     1 => db.loads.put(2, Record { ..corrected, corrections: [] })
