@@ -83,6 +83,16 @@ export mutation order(edit db: State, edit tx: Tx, number: Int, reason: Remark) 
 // For an away load whose return is ticked "Wash it again". This ends its holds, so it's refused
 // unless `shown` has each of their faults. A load that's already waiting needs no second order.
 pub fn order_on_return(edit db: State, tx: Tx, load: Int, reason: Remark, shown: Map<Int, Fault>) {
+  claim identical(db, State { ..old db, decisions: db.decisions })
+  claim if fails or is_waiting(old db, load) { identical(db.decisions, old db.decisions) }
+  claim if succeeds and meaning.is_sound(old db) { is_waiting(db, load) }
+  claim if succeeds and not is_waiting(old db, load) {
+    meaning.adds_order(old db.decisions, db.decisions, load, reason, Stamp {
+      by: tx.user_id,
+      at: tx.now,
+    })
+  }
+
   holds = holds_to_replace(db, load) else return
   stamp = access.permit(tx, :decide)
   for cause in holds {
