@@ -5,7 +5,6 @@ import server/backend { Now, Tx }
 import ../share/fault { Fault, Remark }
 import ../share/span { Span }
 import ./access
-import ./records
 import ./state { State }
 import ./typed_times
 

@@ -1,5 +1,13 @@
 // What the server saves. rules.stet says how it may change.
 part rules
+part rules/deliveries
+part rules/holds
+part rules/people
+part rules/relabeling
+part rules/rewashes
+part rules/roles
+part rules/shifts
+part rules/writing
 
 import calls
 import server/members
