@@ -15,12 +15,11 @@ import ./entry_form { EntryForm }
 import ./fault_form { RecordFaultButton }
 import ./future_loads { FutureLoads }
 import ./future_shifts { FutureShifts }
-import ./handover { HandoverButton }
+import ./handover { HandoverButton, HandoverNote }
 import ./layout { Shell }
 import ./load_forms { MissedLoadButton }
 import ./log_table { LogTable }
 import ./rewash_queue { RewashQueue }
-import ./shift_screens { HandoverNote }
 import ./strip { Strip }
 import ./totals_table { GrandTotals, TotalsTable }
 import ./words

@@ -7,7 +7,7 @@ import ../../src/account
 import ../../src/deliveries { SentLoad }
 import ./history_list { Signed }
 import ./layout { Shell }
-import ./load_table { Place, StatusBadge }
+import ./load_labels { Place, StatusBadge }
 import ./returning { ReturnDialog, Returned, Returning, begin_return }
 import ./words
 

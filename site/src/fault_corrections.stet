@@ -5,8 +5,8 @@ import icons { Icon }
 import widgets/dialog { AlertDialog }
 import ../../share/fault { Fault }
 import ../../src/faults
+import ./dialogs { StrikeDialog }
 import ./fault_form { FaultFields }
-import ./history_list { StrikeDialog }
 import ./layout { Field }
 
 pub view FaultCorrectionButtons(number: Int, report: Fault) {

@@ -5,7 +5,7 @@ import ./fault_corrections { FaultCorrectionButtons }
 import ./history_list { HistoryList }
 import ./layout { Shell }
 import ./load_table { LoadTable }
-import ./recalls_screen { RecallList }
+import ./recall_list { RecallList }
 import ./returning { ReturnDialog, Returning, begin_return }
 import ./totals_table { TotalsTable }
 import ./words

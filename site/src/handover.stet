@@ -1,8 +1,8 @@
-// Where the lead ends one shift and starts the next.
+// Where the lead ends one shift and starts the next, and the note that they leave.
 import calls { Seen }
 import icons { Icon }
 import widgets/dialog { AlertDialog }
-import ../../src/shifts
+import ../../src/shifts { Heading }
 import ./layout { Field }
 
 pub view HandoverButton(shift: Int) {
@@ -34,4 +34,16 @@ view HandoverDialog(ending: Int, on.close) {
       </footer>
     </form>
   </AlertDialog>
+}
+
+// What the lead left for this shift to read, if anything.
+pub fn handover_of(shift: Heading) -> Text? {
+  note = try shift.handover
+  if note.is_blank() { none } else { "Handover from {shift.started_by}: {note}" }
+}
+
+pub view HandoverNote(shift: Heading) {
+  if handover_of(shift) is some(handover) {
+    <p class="alert handover"><Icon name={icons.sticky_note}/><span>{handover}</span></p>
+  }
 }

@@ -1,8 +1,6 @@
 // How a load or a fault was first recorded, and each thing that has been done to it since.
-import widgets/dialog { AlertDialog }
-import ../../share/fault { Remark }
 import ../../src/history { History, Signature }
-import ./layout { Field }
+import ./layout
 import ./words
 
 pub view HistoryList<T: Owned + Copy + Equal>(history: History<T>, facts: view(T)) {
@@ -36,23 +34,4 @@ view Version(is_current: Bool, children: view()) {
 
 pub view Signed(verb: Str, signature: Signature) {
   <small>"{verb} by {signature.name}, {words.day_and_time(signature.at)}"</small>
-}
-
-pub view StrikeDialog(title: Str, effect: Str, on.strike: Remark, on.close) {
-  fn strike(reason: Remark) {
-    await on.strike(reason)
-    await on.close()
-  }
-
-  <AlertDialog aria-label="Striking out" on.close={on.close()}>
-    <form on.submit={await strike(form)}>
-      <h2>{title}</h2>
-      <p>"{effect} It stays in the log, crossed through. This can't be undone."</p>
-      <Field label="Reason" name="reason" required autocomplete="off"/>
-      <footer>
-        <button type="button" on.click={on.close()}>"Cancel"</button>
-        <button class="danger">"Strike it out"</button>
-      </footer>
-    </form>
-  </AlertDialog>
 }

@@ -6,8 +6,8 @@ import widgets/dialog { AlertDialog }
 import widgets/toasts
 import ../../src/load_corrections { Details }
 import ../../src/server_clock
+import ./dialogs { StrikeDialog }
 import ./entry_form { LinenOptions }
-import ./history_list { StrikeDialog }
 import ./layout { Field }
 import ./repeated_hour { RepeatedHour }
 

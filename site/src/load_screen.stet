@@ -9,7 +9,7 @@ import ./decision_list { DecisionList }
 import ./history_list { HistoryList }
 import ./layout { Shell }
 import ./load_forms { LoadCorrectionButtons }
-import ./load_table { FaultLinks, Place, StatusBadge }
+import ./load_labels { FaultLinks, Place, StatusBadge }
 import ./returning { OutingList }
 import ./words
 

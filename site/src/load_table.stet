@@ -4,10 +4,10 @@ import locale
 import unicode
 import extra/data_table { FilterOption, column }
 import ../../share/linen { Customer, Kilos, customer_key, distinct_customers }
-import ../../share/load { Cause, Load }
-import ../../share/status { Status }
+import ../../share/load { Load }
 import ./deciding { DecisionButtons }
 import ./layout
+import ./load_labels { FaultLinks, Place, StatusBadge }
 import ./time_order
 import ./words
 
@@ -103,21 +103,4 @@ pub view LoadTable(loads: List<Load>, label: Str, empty: Str, may_decide: Bool) 
     }
   </data_table.Table>
   if not loads.is_empty() { <data_table.Footer table={@table}/> }
-}
-
-pub view StatusBadge(status: Status) { <span class="badge {status.tone}">{status.label}</span> }
-
-pub view Place(load: Load) {
-  if load.away_on is some(delivery) {
-    <a href="/deliveries/{delivery}">{words.place(load)}</a>
-  } else {
-    {words.place(load)}
-  }
-}
-
-pub view FaultLinks(causes: List<Cause>) {
-  for i, cause in causes {
-    if i > 0 { ", " }
-    <a href="/faults/{cause.fault}">"Fault {cause.fault}"</a>
-  }
 }

@@ -6,7 +6,7 @@ import extra/data_table { column }
 import ../../share/linen { Kilos, tidy_name }
 import ../../src/load_corrections { Details }
 import ../../src/shifts { LoggedFault, LoggedLoad, ShiftLog }
-import ./load_table { StatusBadge }
+import ./load_labels { StatusBadge }
 import ./time_order
 import ./words
 

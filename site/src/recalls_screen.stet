@@ -1,14 +1,9 @@
 // The linen that has to come back, by the customer that it was delivered to.
-import fields
-import extra/data_table { column }
-import ../../share/linen { Amount, Kilos, customer_key }
 import ../../src/account
-import ../../src/recalls { Recall }
+import ../../src/recalls
 import ./layout { Shell }
-import ./load_table { FaultLinks, StatusBadge }
+import ./recall_list { RecallList }
 import ./returning { ReturnDialog, Returning, begin_return }
-import ./time_order
-import ./words
 
 view RecallsScreen() at "/recalls" in Shell {
   live me = await Server.account.me()
@@ -33,91 +28,4 @@ view RecallsScreen() at "/recalls" in Shell {
   if @returning is some(returning) {
     <ReturnDialog returning={returning} on.close={@returning = none}/>
   }
-}
-
-// This keeps the order of the list.
-fn by_customer(found: [Recall]) -> Map<Text, List<Recall>> {
-  var groups = Map<Text, List<Recall>>()
-  for recall in found {
-    groups.get_or_insert(customer_key(recall.customer), []).push(recall)
-  }
-
-  groups
-}
-
-// The screen draws the dialog for `on.mark`, since that has to outlast this list.
-pub view RecallList(recalls: List<Recall>, may_deliver: Bool, on.mark: Recall) {
-  live groups = by_customer(recalls)
-
-  for _, theirs in @groups {
-    <CustomerRecalls recalls={theirs} may_deliver={may_deliver} on.mark={await on.mark(value)}/>
-  }
-}
-
-data Row {
-  number: Int,
-  delivery: Int,
-  at: Moment,
-  kind: Text,
-  weight: Kilos,
-  status: Text,
-  recall: Recall,
-}
-
-Row is fields.Fields
-
-fn Row.of(recall: Recall) -> Row {
-  Row {
-    number: recall.load.number,
-    delivery: recall.delivery,
-    at: recall.at,
-    kind: recall.sent.kind.label,
-    weight: recall.sent.weight,
-    status: recall.load.status.label,
-    recall,
-  }
-}
-
-view CustomerRecalls(recalls: List<Recall>, may_deliver: Bool, on.mark: Recall) {
-  var sort = ""
-  live customer = recalls.first()?.customer else ""
-  live amount = Amount.of(recalls.map(recall => recall.sent))
-  live columns = [
-    column("number", "Load"),
-    column("delivery", "Delivery"),
-    column("at", "Sent"),
-    column("kind", "Linen"),
-    column("weight", "kg"),
-    column("status", "Status", cell_class: "card-top"),
-    column("causes", "Touched by", cell_class: "wrap", has_data: false),
-    column("return", "Return", has_data: false),
-  ].filter(it => may_deliver or it.field != "return")
-  live rows = time_order.arrange(recalls.map(Row.of), @sort, row => (row.at, row.number))
-  live table =
-    data_table.table(@rows, row => "{row.number}", @columns, on.query: @sort = value.sort)
-
-  <div class="stack recalls">
-    <h3>"{@customer} " <small class="muted">{words.amount(@amount)}</small></h3>
-    <data_table.Table table={@table} label="To recall from {@customer}" cards={layout.needs_cards}>
-      view cell(row, field) {
-        match field {
-          "number" => <a href="/loads/{row.number}">"#{row.number}"</a>
-          "delivery" => <a href="/deliveries/{row.delivery}">"Delivery {row.delivery}"</a>
-          "at" => "{words.day_and_time(row.at)}"
-          "status" => <StatusBadge status={row.recall.load.status}/>
-          "causes" => <FaultLinks causes={row.recall.load.causes}/>
-          "return" => <button
-            aria-label="Mark returned: load {row.number}"
-            on.click={await on.mark(row.recall)}
-          >
-            "Mark returned"
-          </button>
-          else => "{@table.cell_text(row, field)}"
-        }
-      }
-    </data_table.Table>
-    if @table.page_count > 1 {
-      <data_table.Footer table={@table} label="Pages for {@customer}"/>
-    }
-  </div>
 }

@@ -1,7 +1,7 @@
 // The list of shifts, and the log of any one of them.
-import icons { Icon }
 import ../../src/account
-import ../../src/shifts { Heading }
+import ../../src/shifts
+import ./handover { HandoverNote, handover_of }
 import ./history_list { HistoryList }
 import ./layout { Shell }
 import ./log_table { LogTable }
@@ -65,15 +65,4 @@ view ShiftScreen(number: Int) at "/shifts/{number}" in Shell {
     <section><h2>"Kilos by customer"</h2><TotalsTable tallies={@log.tallies}/></section>
     <section><LogTable log={@log}/></section>
   </main>
-}
-
-fn handover_of(shift: Heading) -> Text? {
-  note = try shift.handover
-  if note.is_blank() { none } else { "Handover from {shift.started_by}: {note}" }
-}
-
-pub view HandoverNote(shift: Heading) {
-  if handover_of(shift) is some(handover) {
-    <p class="alert handover"><Icon name={icons.sticky_note}/><span>{handover}</span></p>
-  }
 }
