@@ -2,12 +2,12 @@
 import calls { Seen }
 import icons { Icon }
 import locale
-import widgets/dialog { AlertDialog }
 import widgets/toasts
 import ../../share/fault { Fault }
 import ../../share/load { Case, Load, faults_holding }
 import ../../src/holds { Choice, Review }
 import ../../src/rewashing
+import ./dialogs { FormDialog }
 import ./layout { Field }
 import ./words
 
@@ -51,29 +51,26 @@ view DecisionDialog(proposal: Proposal, on.close, on.decide) {
   live verb = if proposal.choice == :release { "Release" } else { "Rewash" }
   live question = "{@verb} {words.loads(@loads.size)}"
 
-  <AlertDialog aria-label="Decide" on.close={on.close()}>
-    <form
-      on.submit={
-        review = Review { cases: @loads.map(Case.of), faults: proposal.faults }
-        // allow(unchecked-edit): A proposal is a copy of what the lead read, which no refresh changes.
-        await Server.holds.decide(Seen.of(review), proposal.choice, form)
-        toasts.show("Your decision is recorded.", kind: :success)
-        await on.decide()
-        await on.close()
-      }
-    >
-      <h2>"{@question}?"</h2>
-      <p>
-        "{words.weight_of(@loads)} in {locale.list(@loads.map(load => "#{load.number}"))}, held by:"
-      </p>
-      <Reports faults={proposal.faults}/>
-      <Field label="Note (optional)" name="note" autocomplete="off"/>
-      <footer>
-        <button type="button" on.click={on.close()}>"Cancel"</button>
-        <button class="primary">{@question}</button>
-      </footer>
-    </form>
-  </AlertDialog>
+  <FormDialog
+    label="Decide"
+    heading="{@question}?"
+    accept={@question}
+    on.submit={
+      review = Review { cases: @loads.map(Case.of), faults: proposal.faults }
+      // allow(unchecked-edit): A proposal is a copy of what the lead read, which no refresh changes.
+      await Server.holds.decide(Seen.of(review), proposal.choice, form)
+      toasts.show("Your decision is recorded.", kind: :success)
+      await on.decide()
+      await on.close()
+    }
+    on.close={on.close()}
+  >
+    <p>
+      "{words.weight_of(@loads)} in {locale.list(@loads.map(load => "#{load.number}"))}, held by:"
+    </p>
+    <Reports faults={proposal.faults}/>
+    <Field label="Note (optional)" name="note" autocomplete="off"/>
+  </FormDialog>
 }
 
 pub view Reports(faults: Map<Int, Fault>) {
@@ -100,26 +97,23 @@ pub view WashAgainButton(load: Load) {
 }
 
 view WashAgainDialog(load: Load, on.close) {
-  <AlertDialog aria-label="A rewash" on.close={on.close()}>
-    <form
-      on.submit={
-        await Server.rewashing.order(load.number, form)
-        toasts.show("Load {load.number} is waiting for a rewash.", kind: :success)
-        await on.close()
+  <FormDialog
+    label="A rewash"
+    heading="Wash load {load.number} again?"
+    accept="Order the rewash"
+    on.submit={
+      await Server.rewashing.order(load.number, form)
+      toasts.show("Load {load.number} is waiting for a rewash.", kind: :success)
+      await on.close()
+    }
+    on.close={on.close()}
+  >
+    <p>
+      "It joins the waiting list for a rewash."
+      if load.away_on is some(delivery) {
+        " It's away on delivery {delivery}, so it will be to recall."
       }
-    >
-      <h2>"Wash load {load.number} again?"</h2>
-      <p>
-        "It joins the waiting list for a rewash."
-        if load.away_on is some(delivery) {
-          " It's away on delivery {delivery}, so it will be to recall."
-        }
-      </p>
-      <Field label="Reason" name="reason" required autocomplete="off"/>
-      <footer>
-        <button type="button" on.click={on.close()}>"Cancel"</button>
-        <button class="primary">"Order the rewash"</button>
-      </footer>
-    </form>
-  </AlertDialog>
+    </p>
+    <Field label="Reason" name="reason" required autocomplete="off"/>
+  </FormDialog>
 }

@@ -3,21 +3,45 @@ import widgets/dialog { AlertDialog }
 import ../../share/fault { Remark }
 import ./layout { Field }
 
+// A heading, the fields, and Cancel beside the button that saves. Other attributes go to the form.
+pub view FormDialog(
+  label: Str,
+  heading: Str,
+  accept: Str,
+  is_destructive: Bool = false,
+  on.close,
+  children: view(),
+  ...form,
+) {
+  <AlertDialog aria-label={label} on.close={on.close()}>
+    <form ...>
+      <h2>{heading}</h2>
+      children()
+      <footer>
+        <button type="button" on.click={on.close()}>"Cancel"</button>
+        <button class={if is_destructive { "danger" } else { "primary" }}>
+          {accept}
+        </button>
+      </footer>
+    </form>
+  </AlertDialog>
+}
+
 pub view StrikeDialog(title: Str, effect: Str, on.strike: Remark, on.close) {
   fn strike(reason: Remark) {
     await on.strike(reason)
     await on.close()
   }
 
-  <AlertDialog aria-label="Striking out" on.close={on.close()}>
-    <form on.submit={await strike(form)}>
-      <h2>{title}</h2>
-      <p>"{effect} It stays in the log, crossed through. This can't be undone."</p>
-      <Field label="Reason" name="reason" required autocomplete="off"/>
-      <footer>
-        <button type="button" on.click={on.close()}>"Cancel"</button>
-        <button class="danger">"Strike it out"</button>
-      </footer>
-    </form>
-  </AlertDialog>
+  <FormDialog
+    label="Striking out"
+    heading={title}
+    accept="Strike it out"
+    is_destructive
+    on.submit={await strike(form)}
+    on.close={on.close()}
+  >
+    <p>"{effect} It stays in the log, crossed through. This can't be undone."</p>
+    <Field label="Reason" name="reason" required autocomplete="off"/>
+  </FormDialog>
 }

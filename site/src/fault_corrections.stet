@@ -2,10 +2,9 @@
 import calls
 import editing { Draft }
 import icons { Icon }
-import widgets/dialog { AlertDialog }
 import ../../share/fault { Fault }
 import ../../src/faults
-import ./dialogs { StrikeDialog }
+import ./dialogs { FormDialog, StrikeDialog }
 import ./fault_form { FaultFields }
 import ./layout { Field }
 
@@ -38,22 +37,19 @@ pub view FaultCorrectionButtons(number: Int, report: Fault) {
 view CorrectionDialog(number: Int, report: Fault, on.close) {
   var draft = Draft.of(report)
 
-  <AlertDialog aria-label="Correct a fault" on.close={on.close()}>
-    <form
-      edits={edit @draft}
-      key={number}
-      on.submit={
-        await Server.faults.correct(number, form)
-        await on.close()
-      }
-    >
-      <h2>"Correct fault {number}"</h2>
-      <FaultFields draft={edit @draft} saved_end={report.during.end}/>
-      <Field label="Reason" name="reason" required autocomplete="off"/>
-      <footer>
-        <button type="button" on.click={on.close()}>"Cancel"</button>
-        <button class="primary">"Save correction"</button>
-      </footer>
-    </form>
-  </AlertDialog>
+  <FormDialog
+    label="Correct a fault"
+    heading="Correct fault {number}"
+    accept="Save correction"
+    edits={edit @draft}
+    key={number}
+    on.submit={
+      await Server.faults.correct(number, form)
+      await on.close()
+    }
+    on.close={on.close()}
+  >
+    <FaultFields draft={edit @draft} saved_end={report.during.end}/>
+    <Field label="Reason" name="reason" required autocomplete="off"/>
+  </FormDialog>
 }

@@ -2,7 +2,6 @@
 import editing { Draft }
 import icons { Icon }
 import locale
-import widgets/dialog { AlertDialog }
 import widgets/toasts
 import ../../share/fault { Fault, FaultKind }
 import ../../share/span { Span }
@@ -11,6 +10,7 @@ import ../../src/account
 import ../../src/faults
 import ../../src/server_clock
 import ../../src/tracing
+import ./dialogs { FormDialog }
 import ./future_loads { FutureLoads }
 import ./layout { Field }
 import ./repeated_hour { RepeatedHour, Twice }
@@ -34,24 +34,21 @@ pub view RecordFaultButton() {
 view NewFaultDialog(opened: Moment, on.close) {
   var draft = Draft<Fault>.blank().preset((edit new) => new.during.start.set(opened))
 
-  <AlertDialog aria-label="New fault" on.close={on.close()}>
-    <form
-      edits={edit @draft}
-      key={1}
-      on.submit={
-        number = await Server.faults.record(form)
-        toasts.show("Fault {number} is recorded.", kind: :success)
-        await on.close()
-      }
-    >
-      <h2>"New fault"</h2>
-      <FaultFields draft={edit @draft}/>
-      <footer>
-        <button type="button" on.click={on.close()}>"Cancel"</button>
-        <button class="primary">"Record fault"</button>
-      </footer>
-    </form>
-  </AlertDialog>
+  <FormDialog
+    label="New fault"
+    heading="New fault"
+    accept="Record fault"
+    edits={edit @draft}
+    key={1}
+    on.submit={
+      number = await Server.faults.record(form)
+      toasts.show("Fault {number} is recorded.", kind: :success)
+      await on.close()
+    }
+    on.close={on.close()}
+  >
+    <FaultFields draft={edit @draft}/>
+  </FormDialog>
 }
 
 // `saved_end` is the end of the fault that's being corrected, which stays exact if it's left alone.

@@ -1,8 +1,8 @@
 // Where the lead ends one shift and starts the next, and the note that they leave.
 import calls { Seen }
 import icons { Icon }
-import widgets/dialog { AlertDialog }
 import ../../src/shifts { Heading }
+import ./dialogs { FormDialog }
 import ./layout { Field }
 
 pub view HandoverButton(shift: Int) {
@@ -17,23 +17,20 @@ pub view HandoverButton(shift: Int) {
 }
 
 view HandoverDialog(ending: Int, on.close) {
-  <AlertDialog aria-label="Handover" on.close={on.close()}>
-    <form
-      on.submit={
-        // allow(unchecked-edit): This is the shift that was showing when the dialog opened.
-        await Server.shifts.hand_over(Seen.of(ending), form)
-        await on.close()
-      }
-    >
-      <h2>"Hand over shift {ending}"</h2>
-      <p>"The next shift starts with a fresh log and totals. The tunnel and its holds carry on."</p>
-      <Field label="Note for the next shift (optional)" name="note" autocomplete="off"/>
-      <footer>
-        <button type="button" on.click={on.close()}>"Cancel"</button>
-        <button class="primary">"Start the next shift"</button>
-      </footer>
-    </form>
-  </AlertDialog>
+  <FormDialog
+    label="Handover"
+    heading="Hand over shift {ending}"
+    accept="Start the next shift"
+    on.submit={
+      // allow(unchecked-edit): This is the shift that was showing when the dialog opened.
+      await Server.shifts.hand_over(Seen.of(ending), form)
+      await on.close()
+    }
+    on.close={on.close()}
+  >
+    <p>"The next shift starts with a fresh log and totals. The tunnel and its holds carry on."</p>
+    <Field label="Note for the next shift (optional)" name="note" autocomplete="off"/>
+  </FormDialog>
 }
 
 // What the lead left for this shift to read, if anything.

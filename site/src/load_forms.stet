@@ -2,11 +2,10 @@
 import calls
 import editing { Draft }
 import icons { Icon }
-import widgets/dialog { AlertDialog }
 import widgets/toasts
 import ../../src/load_corrections { Details }
 import ../../src/server_clock
-import ./dialogs { StrikeDialog }
+import ./dialogs { FormDialog, StrikeDialog }
 import ./entry_form { LinenOptions }
 import ./layout { Field }
 import ./repeated_hour { RepeatedHour }
@@ -34,24 +33,21 @@ pub view LoadCorrectionButtons(number: Int, details: Details) {
 view CorrectionDialog(number: Int, details: Details, on.close) {
   var draft = Draft.of(details)
 
-  <AlertDialog aria-label="Correct a load" on.close={on.close()}>
-    <form
-      edits={edit @draft}
-      key={number}
-      on.submit={
-        await Server.load_corrections.correct(number, form)
-        await on.close()
-      }
-    >
-      <h2>"Correct load {number}"</h2>
-      <DetailFields draft={edit @draft}/>
-      <Field label="Reason" name="reason" required autocomplete="off"/>
-      <footer>
-        <button type="button" on.click={on.close()}>"Cancel"</button>
-        <button class="primary">"Save correction"</button>
-      </footer>
-    </form>
-  </AlertDialog>
+  <FormDialog
+    label="Correct a load"
+    heading="Correct load {number}"
+    accept="Save correction"
+    edits={edit @draft}
+    key={number}
+    on.submit={
+      await Server.load_corrections.correct(number, form)
+      await on.close()
+    }
+    on.close={on.close()}
+  >
+    <DetailFields draft={edit @draft}/>
+    <Field label="Reason" name="reason" required autocomplete="off"/>
+  </FormDialog>
 }
 
 pub view MissedLoadButton() {
@@ -72,26 +68,23 @@ view MissedLoadDialog(opened: Moment, on.close) {
     new.linen.kind.set(:sheets)
   })
 
-  <AlertDialog aria-label="A missed load" on.close={on.close()}>
-    <form
-      edits={edit @draft}
-      key={1}
-      on.submit={
-        number = await Server.load_corrections.add_missed(form)
-        toasts.show("Load {number} is recorded.", kind: :success)
-        await on.close()
-      }
-    >
-      <h2>"A missed load"</h2>
-      <p>"It takes its place by its time, and pushes the earlier loads along."</p>
-      <label><input type="checkbox" checked={edit @draft.linen}/> "There was linen in it"</label>
-      <DetailFields draft={edit @draft}/>
-      <footer>
-        <button type="button" on.click={on.close()}>"Cancel"</button>
-        <button class="primary">"Add to the log"</button>
-      </footer>
-    </form>
-  </AlertDialog>
+  <FormDialog
+    label="A missed load"
+    heading="A missed load"
+    accept="Add to the log"
+    edits={edit @draft}
+    key={1}
+    on.submit={
+      number = await Server.load_corrections.add_missed(form)
+      toasts.show("Load {number} is recorded.", kind: :success)
+      await on.close()
+    }
+    on.close={on.close()}
+  >
+    <p>"It takes its place by its time, and pushes the earlier loads along."</p>
+    <label><input type="checkbox" checked={edit @draft.linen}/> "There was linen in it"</label>
+    <DetailFields draft={edit @draft}/>
+  </FormDialog>
 }
 
 view DetailFields(edit draft: Draft<Details>) {

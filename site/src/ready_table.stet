@@ -2,11 +2,11 @@
 import fields
 import icons { Icon }
 import extra/data_table { Query, column }
-import widgets/dialog { AlertDialog }
 import widgets/toasts
 import ../../share/linen { Amount, Kilos, Linen, customer_key }
 import ../../src/ready { ReadyLoad }
 import ../../src/sending { Tick }
+import ./dialogs { FormDialog }
 import ./layout { Field }
 import ./words
 
@@ -124,36 +124,33 @@ fn amount_of(ticks: [Tick]) -> Text { words.amount(Amount.of(ticks.map(tick => t
 view SendDialog(ticks: List<Tick>, on.untick: Int, on.send, on.close) {
   first = ticks.first() else return
 
-  <AlertDialog aria-label="A delivery" on.close={on.close()}>
-    <form
-      on.submit={
-        number = await Server.sending.send(ticks, form)
-        toasts.show("Delivery {number} is recorded.", kind: :success)
-        await on.send()
+  <FormDialog
+    label="A delivery"
+    heading="Send to {first.linen.customer}?"
+    accept="Send {words.loads(ticks.size)}"
+    on.submit={
+      number = await Server.sending.send(ticks, form)
+      toasts.show("Delivery {number} is recorded.", kind: :success)
+      await on.send()
+    }
+    on.close={on.close()}
+  >
+    <p>"{amount_of(ticks)}:"</p>
+    <ul class="list ticks">
+      for tick in ticks {
+        <li>
+          <div>"#{tick.number} {tick.linen.kind.label} · {words.kilos(tick.linen.weight)}"</div>
+          <button
+            type="button"
+            class="ghost"
+            aria-label="Untick load {tick.number}"
+            on.click={on.untick(tick.number)}
+          >
+            "Untick"
+          </button>
+        </li>
       }
-    >
-      <h2>"Send to {first.linen.customer}?"</h2>
-      <p>"{amount_of(ticks)}:"</p>
-      <ul class="list ticks">
-        for tick in ticks {
-          <li>
-            <div>"#{tick.number} {tick.linen.kind.label} · {words.kilos(tick.linen.weight)}"</div>
-            <button
-              type="button"
-              class="ghost"
-              aria-label="Untick load {tick.number}"
-              on.click={on.untick(tick.number)}
-            >
-              "Untick"
-            </button>
-          </li>
-        }
-      </ul>
-      <Field label="Note (optional)" name="note" autocomplete="off"/>
-      <footer>
-        <button type="button" on.click={on.close()}>"Cancel"</button>
-        <button class="primary">"Send {words.loads(ticks.size)}"</button>
-      </footer>
-    </form>
-  </AlertDialog>
+    </ul>
+    <Field label="Note (optional)" name="note" autocomplete="off"/>
+  </FormDialog>
 }

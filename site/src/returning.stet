@@ -1,5 +1,4 @@
 // A load's deliveries and returns, and the dialog that marks it returned.
-import widgets/dialog { AlertDialog }
 import widgets/toasts
 import ../../share/fault { Fault, Remark }
 import ../../share/load { Load }
@@ -8,6 +7,7 @@ import ../../src/deliveries { Outing, SignedReturn }
 import ../../src/holds
 import ../../src/sending
 import ./deciding { Reports }
+import ./dialogs { FormDialog }
 import ./history_list { Signed }
 import ./layout { Field }
 
@@ -72,31 +72,30 @@ pub view ReturnDialog(returning: Returning, on.close) {
     await on.close()
   }
 
-  <AlertDialog aria-label="A return" on.close={on.close()}>
-    <form on.submit={await save(form)}>
-      <h2>"Is load {returning.load} back from delivery {returning.delivery}?"</h2>
-      <p>
-        "Do this once it's here, or if it never left. "
-        if @wash_again {
-          "It will wait for a rewash, in place of any hold."
-        } else {
-          "Any hold or order to rewash still stands."
-        }
-      </p>
-      if not returning.faults.is_empty() {
-        <p>"It's held by:"</p>
-        <Reports faults={returning.faults}/>
-      }
-      <Field label="Reason" name="reason" required autocomplete="off"/>
-      if returning.may_decide {
-        <label><input type="checkbox" checked={edit @wash_again}/> "Wash it again"</label>
+  <FormDialog
+    label="A return"
+    heading="Is load {returning.load} back from delivery {returning.delivery}?"
+    accept="Mark it returned"
+    on.submit={await save(form)}
+    on.close={on.close()}
+  >
+    <p>
+      "Do this once it's here, or if it never left. "
+      if @wash_again {
+        "It will wait for a rewash, in place of any hold."
       } else {
-        <p class="muted">"If it needs washing again, ask the shift lead to order that first."</p>
+        "Any hold or order to rewash still stands."
       }
-      <footer>
-        <button type="button" on.click={on.close()}>"Cancel"</button>
-        <button class="primary">"Mark it returned"</button>
-      </footer>
-    </form>
-  </AlertDialog>
+    </p>
+    if not returning.faults.is_empty() {
+      <p>"It's held by:"</p>
+      <Reports faults={returning.faults}/>
+    }
+    <Field label="Reason" name="reason" required autocomplete="off"/>
+    if returning.may_decide {
+      <label><input type="checkbox" checked={edit @wash_again}/> "Wash it again"</label>
+    } else {
+      <p class="muted">"If it needs washing again, ask the shift lead to order that first."</p>
+    }
+  </FormDialog>
 }

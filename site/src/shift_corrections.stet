@@ -1,8 +1,8 @@
 // Where the lead corrects when a shift started.
 import editing { Draft }
 import icons { Icon }
-import widgets/dialog { AlertDialog }
 import ../../src/shifts { Start }
+import ./dialogs { FormDialog }
 import ./layout { Field }
 import ./repeated_hour { RepeatedHour }
 
@@ -18,24 +18,21 @@ pub view ShiftCorrectionButton(number: Int, start: Start) {
 view CorrectionDialog(number: Int, start: Start, on.close) {
   var draft = Draft.of(start)
 
-  <AlertDialog aria-label="Correct a shift" on.close={on.close()}>
-    <form
-      edits={edit @draft}
-      key={number}
-      on.submit={
-        await Server.shifts.correct_start(number, form)
-        await on.close()
-      }
-    >
-      <h2>"Correct shift {number}'s start"</h2>
-      <p>"Each shift's log and kilos will go by the new time. No hold changes."</p>
-      <Field label="Started at" type="datetime-local" value={edit @draft.at} required/>
-      <RepeatedHour field="Started at" at={@draft.at.value()} on.choose={@draft.at.set(value)}/>
-      <Field label="Reason" name="reason" required autocomplete="off"/>
-      <footer>
-        <button type="button" on.click={on.close()}>"Cancel"</button>
-        <button class="primary">"Save correction"</button>
-      </footer>
-    </form>
-  </AlertDialog>
+  <FormDialog
+    label="Correct a shift"
+    heading="Correct shift {number}'s start"
+    accept="Save correction"
+    edits={edit @draft}
+    key={number}
+    on.submit={
+      await Server.shifts.correct_start(number, form)
+      await on.close()
+    }
+    on.close={on.close()}
+  >
+    <p>"Each shift's log and kilos will go by the new time. No hold changes."</p>
+    <Field label="Started at" type="datetime-local" value={edit @draft.at} required/>
+    <RepeatedHour field="Started at" at={@draft.at.value()} on.choose={@draft.at.set(value)}/>
+    <Field label="Reason" name="reason" required autocomplete="off"/>
+  </FormDialog>
 }
