@@ -7,7 +7,7 @@ import ../../share/fault { Fault }
 import ../../share/load { Case, Load, faults_holding }
 import ../../src/holds { Choice, Review }
 import ../../src/rewashing
-import ./dialogs { FormDialog }
+import ./dialogs { FormDialog, ReasonField }
 import ./layout { Field }
 import ./words
 
@@ -114,6 +114,6 @@ view WashAgainDialog(load: Load, on.close) {
         " It's away on delivery {delivery}, so it will be to recall."
       }
     </p>
-    <Field label="Reason" name="reason" required autocomplete="off"/>
+    <ReasonField/>
   </FormDialog>
 }

@@ -27,7 +27,19 @@ pub view FormDialog(
   </AlertDialog>
 }
 
-pub view StrikeDialog(title: Str, effect: Str, on.strike: Remark, on.close) {
+pub view ReasonField() {
+  <Field label="Reason" name="reason" required autocomplete="off"/>
+}
+
+// The caller gives the draft that it `edits`, that draft's fields, and an `on.submit` that saves.
+pub view CorrectionDialog(label: Str, heading: Str, on.close, children: view(), ...FormDialog) {
+  <FormDialog label={label} heading={heading} accept="Save correction" on.close={on.close()} ...>
+    children()
+    <ReasonField/>
+  </FormDialog>
+}
+
+pub view StrikeDialog(heading: Str, effect: Str, on.strike: Remark, on.close) {
   fn strike(reason: Remark) {
     await on.strike(reason)
     await on.close()
@@ -35,13 +47,13 @@ pub view StrikeDialog(title: Str, effect: Str, on.strike: Remark, on.close) {
 
   <FormDialog
     label="Striking out"
-    heading={title}
+    heading={heading}
     accept="Strike it out"
     is_destructive
     on.submit={await strike(form)}
     on.close={on.close()}
   >
     <p>"{effect} It stays in the log, crossed through. This can't be undone."</p>
-    <Field label="Reason" name="reason" required autocomplete="off"/>
+    <ReasonField/>
   </FormDialog>
 }

@@ -4,9 +4,9 @@ import editing { Draft }
 import icons { Icon }
 import ../../share/fault { Fault }
 import ../../src/faults
-import ./dialogs { FormDialog, StrikeDialog }
+import ./dialogs { CorrectionDialog, StrikeDialog }
 import ./fault_form { FaultFields }
-import ./layout { Field }
+import ./layout
 
 pub view FaultCorrectionButtons(number: Int, report: Fault) {
   live decision = calls.deciding_on(report)
@@ -22,11 +22,11 @@ pub view FaultCorrectionButtons(number: Int, report: Fault) {
   <button on.click={@is_correcting = true}><Icon name={icons.pencil}/>"Correct"</button>
   <button class="ghost" on.click={@is_striking = true}>"Strike out"</button>
   if @is_correcting {
-    <CorrectionDialog number={number} report={report} on.close={@is_correcting = false}/>
+    <FaultCorrectionDialog number={number} report={report} on.close={@is_correcting = false}/>
   }
   if @is_striking {
     <StrikeDialog
-      title="Strike out fault {number}?"
+      heading="Strike out fault {number}?"
       effect="Do this if it never happened. It will no longer hold any load."
       on.strike={await Server.faults.strike_out(number, @decision.seen, value)}
       on.close={@is_striking = false}
@@ -34,13 +34,12 @@ pub view FaultCorrectionButtons(number: Int, report: Fault) {
   }
 }
 
-view CorrectionDialog(number: Int, report: Fault, on.close) {
+view FaultCorrectionDialog(number: Int, report: Fault, on.close) {
   var draft = Draft.of(report)
 
-  <FormDialog
+  <CorrectionDialog
     label="Correct a fault"
     heading="Correct fault {number}"
-    accept="Save correction"
     edits={edit @draft}
     key={number}
     on.submit={
@@ -50,6 +49,5 @@ view CorrectionDialog(number: Int, report: Fault, on.close) {
     on.close={on.close()}
   >
     <FaultFields draft={edit @draft} saved_end={report.during.end}/>
-    <Field label="Reason" name="reason" required autocomplete="off"/>
-  </FormDialog>
+  </CorrectionDialog>
 }

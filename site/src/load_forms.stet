@@ -5,7 +5,7 @@ import icons { Icon }
 import widgets/toasts
 import ../../src/load_corrections { Details }
 import ../../src/server_clock
-import ./dialogs { FormDialog, StrikeDialog }
+import ./dialogs { CorrectionDialog, FormDialog, StrikeDialog }
 import ./entry_form { LinenOptions }
 import ./layout { Field }
 import ./repeated_hour { RepeatedHour }
@@ -18,11 +18,11 @@ pub view LoadCorrectionButtons(number: Int, details: Details) {
   <button on.click={@is_correcting = true}><Icon name={icons.pencil}/>"Correct"</button>
   <button class="ghost" on.click={@is_striking = true}>"Strike out"</button>
   if @is_correcting {
-    <CorrectionDialog number={number} details={details} on.close={@is_correcting = false}/>
+    <LoadCorrectionDialog number={number} details={details} on.close={@is_correcting = false}/>
   }
   if @is_striking {
     <StrikeDialog
-      title="Strike out load {number}?"
+      heading="Strike out load {number}?"
       effect="Do this if it never went in, as when it was entered twice. Earlier loads move one compartment back."
       on.strike={await Server.load_corrections.strike_out(number, @decision.seen, value)}
       on.close={@is_striking = false}
@@ -30,13 +30,12 @@ pub view LoadCorrectionButtons(number: Int, details: Details) {
   }
 }
 
-view CorrectionDialog(number: Int, details: Details, on.close) {
+view LoadCorrectionDialog(number: Int, details: Details, on.close) {
   var draft = Draft.of(details)
 
-  <FormDialog
+  <CorrectionDialog
     label="Correct a load"
     heading="Correct load {number}"
-    accept="Save correction"
     edits={edit @draft}
     key={number}
     on.submit={
@@ -46,8 +45,7 @@ view CorrectionDialog(number: Int, details: Details, on.close) {
     on.close={on.close()}
   >
     <DetailFields draft={edit @draft}/>
-    <Field label="Reason" name="reason" required autocomplete="off"/>
-  </FormDialog>
+  </CorrectionDialog>
 }
 
 pub view MissedLoadButton() {

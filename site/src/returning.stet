@@ -7,9 +7,9 @@ import ../../src/deliveries { Outing, SignedReturn }
 import ../../src/holds
 import ../../src/sending
 import ./deciding { Reports }
-import ./dialogs { FormDialog }
+import ./dialogs { FormDialog, ReasonField }
 import ./history_list { Signed }
-import ./layout { Field }
+import ./layout
 
 // A return that has yet to be confirmed. `faults` held the load when the button was pressed. If
 // there's more to read by the time that a ticked return is confirmed, the server refuses it.
@@ -91,7 +91,7 @@ pub view ReturnDialog(returning: Returning, on.close) {
       <p>"It's held by:"</p>
       <Reports faults={returning.faults}/>
     }
-    <Field label="Reason" name="reason" required autocomplete="off"/>
+    <ReasonField/>
     if returning.may_decide {
       <label><input type="checkbox" checked={edit @wash_again}/> "Wash it again"</label>
     } else {

@@ -2,7 +2,7 @@
 import editing { Draft }
 import icons { Icon }
 import ../../src/shifts { Start }
-import ./dialogs { FormDialog }
+import ./dialogs { CorrectionDialog }
 import ./layout { Field }
 import ./repeated_hour { RepeatedHour }
 
@@ -11,17 +11,16 @@ pub view ShiftCorrectionButton(number: Int, start: Start) {
 
   <button on.click={@is_open = true}><Icon name={icons.pencil}/>"Correct its start"</button>
   if @is_open {
-    <CorrectionDialog number={number} start={start} on.close={@is_open = false}/>
+    <ShiftCorrectionDialog number={number} start={start} on.close={@is_open = false}/>
   }
 }
 
-view CorrectionDialog(number: Int, start: Start, on.close) {
+view ShiftCorrectionDialog(number: Int, start: Start, on.close) {
   var draft = Draft.of(start)
 
-  <FormDialog
+  <CorrectionDialog
     label="Correct a shift"
     heading="Correct shift {number}'s start"
-    accept="Save correction"
     edits={edit @draft}
     key={number}
     on.submit={
@@ -33,6 +32,5 @@ view CorrectionDialog(number: Int, start: Start, on.close) {
     <p>"Each shift's log and kilos will go by the new time. No hold changes."</p>
     <Field label="Started at" type="datetime-local" value={edit @draft.at} required/>
     <RepeatedHour field="Started at" at={@draft.at.value()} on.choose={@draft.at.set(value)}/>
-    <Field label="Reason" name="reason" required autocomplete="off"/>
-  </FormDialog>
+  </CorrectionDialog>
 }
