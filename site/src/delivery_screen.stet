@@ -8,7 +8,8 @@ import ../../src/deliveries { SentLoad }
 import ./history_list { Signed }
 import ./layout { Shell }
 import ./load_labels { Place, StatusBadge }
-import ./returning { ReturnDialog, Returned, Returning, begin_return }
+import ./outing_list { Returned }
+import ./returning { ReturnButton, ReturnDialog, return_desk }
 import ./words
 
 data Row { number: Int, kind: Text, weight: Kilos, status: Text, line: SentLoad }
@@ -45,7 +46,7 @@ view DeliveryScreen(number: Int) at "/deliveries/{number}" in Shell {
 }
 
 view SentTable(delivery: Int, loads: List<SentLoad>, duties: List<Duty>) {
-  var returning: Returning? = none
+  live desk = return_desk(duties)
   live columns = [
     column("number", "Load"),
     column("kind", "Linen sent"),
@@ -64,20 +65,18 @@ view SentTable(delivery: Int, loads: List<SentLoad>, duties: List<Duty>) {
         "place" => if row.line.load.status != :struck { <Place load={row.line.load}/> }
         "return" => if row.line.return_made is some(made) {
           <div class="returned"><Returned made={made}/></div>
-        } else if duties.has(:deliver) {
-          <button
+        } else if @desk.may_return {
+          <ReturnButton
+            desk={@desk}
+            load={row.number}
+            delivery={delivery}
             aria-label="Mark returned: load {row.number}"
-            on.click={@returning = await begin_return(row.number, delivery, duties)}
-          >
-            "Mark returned"
-          </button>
+          />
         }
         else => "{@table.cell_text(row, field)}"
       }
     }
   </data_table.Table>
   <data_table.Footer table={@table}/>
-  if @returning is some(returning) {
-    <ReturnDialog returning={returning} on.close={@returning = none}/>
-  }
+  <ReturnDialog desk={@desk}/>
 }

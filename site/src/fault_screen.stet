@@ -6,7 +6,7 @@ import ./history_list { HistoryList }
 import ./layout { Shell }
 import ./load_table { LoadTable }
 import ./recall_list { RecallList }
-import ./returning { ReturnDialog, Returning, begin_return }
+import ./returning { ReturnDialog, return_desk }
 import ./totals_table { TotalsTable }
 import ./words
 
@@ -14,7 +14,7 @@ view FaultScreen(number: Int) at "/faults/{number}" in Shell {
   live me = await Server.account.me()
   live file = await Server.tracing.fault_file(number)
   live report = @file.history.facts
-  var returning: Returning? = none
+  live desk = return_desk(@me.duties)
 
   <title>"Fault {number}"</title>
   <main class="flow">
@@ -34,11 +34,7 @@ view FaultScreen(number: Int) at "/faults/{number}" in Shell {
     if not @file.recalls.is_empty() {
       <section>
         <h2>"To recall"</h2>
-        <RecallList
-          recalls={@file.recalls}
-          may_deliver={@me.duties.has(:deliver)}
-          on.mark={@returning = await begin_return(value.load.number, value.delivery, @me.duties)}
-        />
+        <RecallList recalls={@file.recalls} desk={@desk}/>
       </section>
     }
     if not @file.tallies.is_empty() {
@@ -60,7 +56,5 @@ view FaultScreen(number: Int) at "/faults/{number}" in Shell {
       </HistoryList>
     </section>
   </main>
-  if @returning is some(returning) {
-    <ReturnDialog returning={returning} on.close={@returning = none}/>
-  }
+  <ReturnDialog desk={@desk}/>
 }

@@ -10,7 +10,7 @@ import ./history_list { HistoryList }
 import ./layout { Shell }
 import ./load_forms { LoadCorrectionButtons }
 import ./load_labels { FaultLinks, Place, StatusBadge }
-import ./returning { OutingList }
+import ./outing_list { OutingList }
 import ./words
 
 view LoadScreen(number: Int) at "/loads/{number}" in Shell {

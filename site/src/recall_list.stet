@@ -5,6 +5,7 @@ import ../../share/linen { Amount, Kilos, customer_key }
 import ../../src/recalls { Recall }
 import ./layout
 import ./load_labels { FaultLinks, StatusBadge }
+import ./returning { ReturnButton, return_desk }
 import ./time_order
 import ./words
 
@@ -18,12 +19,12 @@ fn by_customer(found: [Recall]) -> Map<Text, List<Recall>> {
   groups
 }
 
-// The screen draws the dialog for `on.mark`, since that has to outlast this list.
-pub view RecallList(recalls: List<Recall>, may_deliver: Bool, on.mark: Recall) {
+// The screen draws the desk's dialog, since that has to outlast this list.
+pub view RecallList(recalls: List<Recall>, desk: return_desk) {
   live groups = by_customer(recalls)
 
   for _, theirs in @groups {
-    <CustomerRecalls recalls={theirs} may_deliver={may_deliver} on.mark={await on.mark(value)}/>
+    <CustomerRecalls recalls={theirs} desk={desk}/>
   }
 }
 
@@ -51,7 +52,7 @@ fn Row.of(recall: Recall) -> Row {
   }
 }
 
-view CustomerRecalls(recalls: List<Recall>, may_deliver: Bool, on.mark: Recall) {
+view CustomerRecalls(recalls: List<Recall>, desk: return_desk) {
   var sort = ""
   live customer = recalls.first()?.customer else ""
   live amount = Amount.of(recalls.map(recall => recall.sent))
@@ -64,7 +65,7 @@ view CustomerRecalls(recalls: List<Recall>, may_deliver: Bool, on.mark: Recall) 
     column("status", "Status", cell_class: "card-top"),
     column("causes", "Touched by", cell_class: "wrap", has_data: false),
     column("return", "Return", has_data: false),
-  ].filter(it => may_deliver or it.field != "return")
+  ].filter(it => desk.may_return or it.field != "return")
   live rows = time_order.arrange(recalls.map(Row.of), @sort, row => (row.at, row.number))
   live table =
     data_table.table(@rows, row => "{row.number}", @columns, on.query: @sort = value.sort)
@@ -79,12 +80,12 @@ view CustomerRecalls(recalls: List<Recall>, may_deliver: Bool, on.mark: Recall) 
           "at" => "{words.day_and_time(row.at)}"
           "status" => <StatusBadge status={row.recall.load.status}/>
           "causes" => <FaultLinks causes={row.recall.load.causes}/>
-          "return" => <button
+          "return" => <ReturnButton
+            desk={desk}
+            load={row.number}
+            delivery={row.delivery}
             aria-label="Mark returned: load {row.number}"
-            on.click={await on.mark(row.recall)}
-          >
-            "Mark returned"
-          </button>
+          />
           else => "{@table.cell_text(row, field)}"
         }
       }

@@ -3,12 +3,12 @@ import ../../src/account
 import ../../src/recalls
 import ./layout { Shell }
 import ./recall_list { RecallList }
-import ./returning { ReturnDialog, Returning, begin_return }
+import ./returning { ReturnDialog, return_desk }
 
 view RecallsScreen() at "/recalls" in Shell {
   live me = await Server.account.me()
   live found = await Server.recalls.all()
-  var returning: Returning? = none
+  live desk = return_desk(@me.duties)
 
   <title>"To recall"</title>
   <main class="flow">
@@ -19,13 +19,7 @@ view RecallsScreen() at "/recalls" in Shell {
       </p>
     </hgroup>
     if @found.is_empty() { <p class="empty">"Nothing is to recall."</p> }
-    <RecallList
-      recalls={@found}
-      may_deliver={@me.duties.has(:deliver)}
-      on.mark={@returning = await begin_return(value.load.number, value.delivery, @me.duties)}
-    />
+    <RecallList recalls={@found} desk={@desk}/>
   </main>
-  if @returning is some(returning) {
-    <ReturnDialog returning={returning} on.close={@returning = none}/>
-  }
+  <ReturnDialog desk={@desk}/>
 }

@@ -1,62 +1,46 @@
-// A load's deliveries and returns, and the dialog that marks it returned.
+// Marking a load returned.
 import widgets/toasts
 import ../../share/fault { Fault, Remark }
-import ../../share/load { Load }
 import ../../src/access { Duty }
-import ../../src/deliveries { Outing, SignedReturn }
+import ../../src/deliveries
 import ../../src/holds
 import ../../src/sending
 import ./deciding { Reports }
 import ./dialogs { FormDialog, ReasonField }
-import ./history_list { Signed }
+import ./history_list
 import ./layout
 
 // A return that has yet to be confirmed. `faults` held the load when the button was pressed. If
 // there's more to read by the time that a ticked return is confirmed, the server refuses it.
-pub type Returning { load: Int, delivery: Int, may_decide: Bool, faults: Map<Int, Fault> }
+type Returning { load: Int, delivery: Int, may_decide: Bool, faults: Map<Int, Fault> }
 
-pub fn begin_return(load: Int, delivery: Int, duties: [Duty]) -> Returning {
-  may_decide = duties.has(:decide)
-  faults = if may_decide { await Server.holds.reports_holding(load) } else { Map() }
-  Returning { load, delivery, may_decide, faults }
+// The return that's under way on a screen. Any number of `ReturnButton`s can begin it, and one
+// `ReturnDialog` shows it.
+pub helper return_desk(duties: List<Duty>) {
+  pub var returning: Returning? = none
+  pub live may_return = duties.has(:deliver)
+
+  pub fn begin(load: Int, delivery: Int) {
+    may_decide = duties.has(:decide)
+    faults = if may_decide { await Server.holds.reports_holding(load) } else { Map() }
+    @returning = Returning { load, delivery, may_decide, faults }
+  }
+
+  pub fn close() { @returning = none }
 }
 
-// The oldest comes first.
-pub view OutingList(load: Load, outings: List<Outing>, duties: List<Duty>) {
-  var returning: Returning? = none
+pub view ReturnButton(desk: return_desk, load: Int, delivery: Int, ...button) {
+  <button on.click={await desk.begin(load, delivery)} ...>"Mark returned"</button>
+}
 
-  <h2>"Deliveries"</h2>
-  <ol class="history outings">
-    for outing in outings {
-      <li>
-        <Signed verb="Sent" signature={outing.signed}/>
-        <span>
-          <a href="/deliveries/{outing.delivery}">"Delivery {outing.delivery}"</a>
-          " to {outing.customer}"
-        </span>
-      </li>
-      if outing.return_made is some(made) { <li><Returned made={made}/></li> }
-    }
-  </ol>
-  if duties.has(:deliver) and load.away_on is some(delivery) {
-    <div>
-      <button on.click={@returning = await begin_return(load.number, delivery, duties)}>
-        "Mark returned"
-      </button>
-    </div>
-  }
-  if @returning is some(returning) {
-    <ReturnDialog returning={returning} on.close={@returning = none}/>
+// Draw this where it outlasts the button, so that someone who was overtaken is told so.
+pub view ReturnDialog(desk: return_desk) {
+  if desk.returning is some(returning) {
+    <ReturnForm returning={returning} on.close={desk.close()}/>
   }
 }
 
-pub view Returned(made: SignedReturn) {
-  <Signed verb="Returned" signature={made.signed}/>" "<q>{made.reason}</q>
-}
-
-// Keep this open even once the load is no longer away, so that someone who was overtaken is told
-// so.
-pub view ReturnDialog(returning: Returning, on.close) {
+view ReturnForm(returning: Returning, on.close) {
   var wash_again = false
 
   fn save(reason: Remark) {
