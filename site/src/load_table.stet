@@ -8,7 +8,7 @@ import ../../share/load { Load }
 import ./deciding { DecisionButtons }
 import ./layout
 import ./load_labels { FaultLinks, Place, StatusBadge }
-import ./time_order
+import ./time_order { table_by_time }
 import ./words
 
 data Row {
@@ -50,7 +50,6 @@ fn options_for(customers: Map<Text, Customer>) -> List<FilterOption> {
 pub view LoadTable(loads: List<Load>, label: Str, empty: Str, may_decide: Bool) {
   // A customer who is ticked in the filter keeps their name there, even once their loads have gone.
   var ticked: List<Customer> = []
-  var sort = ""
   live customers = distinct_customers(loads.filter_map(load => load.linen?.customer) + @ticked)
   live columns = [
     column("number", "Load"),
@@ -62,29 +61,29 @@ pub view LoadTable(loads: List<Load>, label: Str, empty: Str, may_decide: Bool) 
     column("status", "Status", cell_class: "card-top"),
     column("holds", "Held by", cell_class: "wrap", has_data: false),
   ]
-  live table = data_table.table(
-    time_order.arrange(loads.map(Row.of), @sort, row => (row.at, row.number)),
+  live by_time = table_by_time(
+    loads.map(Row.of),
     row => "{row.number}",
+    row => (row.at, row.number),
     @columns,
     selectable: may_decide,
-    on.query: {
-      @ticked = value.filter_values("customer").filter_map(key => @customers.get(key))
-      @sort = value.sort
-    },
+    on.query: @ticked = value.filter_values("customer").filter_map(key => @customers.get(key)),
   )
 
   <div class="row">
-    if not loads.is_empty() { <data_table.Filter table={@table} field="customer"/> }
+    if not loads.is_empty() {
+      <data_table.Filter table={@by_time.table} field="customer"/>
+    }
     if may_decide {
       <DecisionButtons
-        loads={@table.selected_rows().map(row => row.load)}
+        loads={@by_time.table.selected_rows().map(row => row.load)}
         is_shown={loads.any(load => load.status == :held)}
-        on.decide={@table.clear_selection()}
+        on.decide={@by_time.table.clear_selection()}
       />
     }
   </div>
   <data_table.Table
-    table={@table}
+    table={@by_time.table}
     label={label}
     empty={empty}
     cards={layout.needs_cards}
@@ -98,9 +97,9 @@ pub view LoadTable(loads: List<Load>, label: Str, empty: Str, may_decide: Bool) 
         "place" => <Place load={row.load}/>
         "status" => <StatusBadge status={row.load.status}/>
         "holds" => <FaultLinks causes={row.load.holds}/>
-        else => "{@table.cell_text(row, field)}"
+        else => "{@by_time.table.cell_text(row, field)}"
       }
     }
   </data_table.Table>
-  if not loads.is_empty() { <data_table.Footer table={@table}/> }
+  if not loads.is_empty() { <data_table.Footer table={@by_time.table}/> }
 }

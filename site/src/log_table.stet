@@ -7,7 +7,7 @@ import ../../share/linen { Kilos, tidy_name }
 import ../../src/load_corrections { Details }
 import ../../src/shifts { LoggedFault, LoggedLoad, ShiftLog }
 import ./load_labels { StatusBadge }
-import ./time_order
+import ./time_order { table_by_time }
 import ./words
 
 type Subject = load(LoggedLoad) | fault(LoggedFault)
@@ -67,10 +67,8 @@ fn place_of(row: Row) -> (Moment, Int, Int) {
 }
 
 pub view LogTable(log: ShiftLog) {
-  var sort = ""
   live newest_first =
     (log.loads.map(load_row) + log.faults.map(fault_row)).sorted_by(place_of).reversed()
-  live rows = time_order.arrange(@newest_first, @sort, place_of)
   live columns = [
     column("id", "Entry", sortable: false),
     column("at", "Time"),
@@ -80,17 +78,17 @@ pub view LogTable(log: ShiftLog) {
     column("status", "Status", filter: true, cell_class: "card-top"),
     column("by", "Logged by", cell_class: "wide-only"),
   ]
-  live table = data_table.table(@rows, row => row.id, @columns, on.query: @sort = value.sort)
+  live by_time = table_by_time(@newest_first, row => row.id, place_of, @columns)
 
   <div class="row">
     <h2>"Log"</h2>
     <div class="row end">
-      <data_table.Search table={@table} label="Search the log"/>
-      <data_table.Filter table={@table} field="status"/>
+      <data_table.Search table={@by_time.table} label="Search the log"/>
+      <data_table.Filter table={@by_time.table} field="status"/>
     </div>
   </div>
   <data_table.Table
-    table={@table}
+    table={@by_time.table}
     label="Log"
     empty="Nothing has been logged in this shift."
     class="log"
@@ -109,11 +107,11 @@ pub view LogTable(log: ShiftLog) {
         >
           {row.status}
         </span>
-        else => "{@table.cell_text(row, field)}"
+        else => "{@by_time.table.cell_text(row, field)}"
       }
     }
   </data_table.Table>
-  <data_table.Footer table={@table}/>
+  <data_table.Footer table={@by_time.table}/>
 }
 
 view LoadTitle(logged: LoggedLoad) {

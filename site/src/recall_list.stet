@@ -6,7 +6,7 @@ import ../../src/recalls { Recall }
 import ./layout
 import ./load_labels { FaultLinks, StatusBadge }
 import ./returning { ReturnButton, return_desk }
-import ./time_order
+import ./time_order { table_by_time }
 import ./words
 
 // This keeps the order of the list.
@@ -53,7 +53,6 @@ fn Row.of(recall: Recall) -> Row {
 }
 
 view CustomerRecalls(recalls: List<Recall>, desk: return_desk) {
-  var sort = ""
   live customer = recalls.first()?.customer else ""
   live amount = Amount.of(recalls.map(recall => recall.sent))
   live columns = [
@@ -66,13 +65,16 @@ view CustomerRecalls(recalls: List<Recall>, desk: return_desk) {
     column("causes", "Touched by", cell_class: "wrap", has_data: false),
     column("return", "Return", has_data: false),
   ].filter(it => desk.may_return or it.field != "return")
-  live rows = time_order.arrange(recalls.map(Row.of), @sort, row => (row.at, row.number))
-  live table =
-    data_table.table(@rows, row => "{row.number}", @columns, on.query: @sort = value.sort)
+  live by_time =
+    table_by_time(recalls.map(Row.of), row => "{row.number}", row => (row.at, row.number), @columns)
 
   <div class="stack recalls">
     <h3>"{@customer} " <small class="muted">{words.amount(@amount)}</small></h3>
-    <data_table.Table table={@table} label="To recall from {@customer}" cards={layout.needs_cards}>
+    <data_table.Table
+      table={@by_time.table}
+      label="To recall from {@customer}"
+      cards={layout.needs_cards}
+    >
       view cell(row, field) {
         match field {
           "number" => <a href="/loads/{row.number}">"#{row.number}"</a>
@@ -86,12 +88,12 @@ view CustomerRecalls(recalls: List<Recall>, desk: return_desk) {
             delivery={row.delivery}
             aria-label="Mark returned: load {row.number}"
           />
-          else => "{@table.cell_text(row, field)}"
+          else => "{@by_time.table.cell_text(row, field)}"
         }
       }
     </data_table.Table>
-    if @table.page_count > 1 {
-      <data_table.Footer table={@table} label="Pages for {@customer}"/>
+    if @by_time.table.page_count > 1 {
+      <data_table.Footer table={@by_time.table} label="Pages for {@customer}"/>
     }
   </div>
 }
