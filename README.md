@@ -1,14 +1,34 @@
 # Tunnel log
 
-A shared shift log for a laundry's tunnel washer. Operators record each load as it goes in, and engineers record faults, often afterward. From those two lists it works out what's in each of the 12 compartments, which loads a fault holds, and each customer's weight. The shift lead releases held loads or has them rewashed. NOTES.md has the rules.
+This is a web app in which a laundry's crew keeps the log of its tunnel washer. When a dosing pump turns out to have been dry since ten, it says whose linen went through without detergent, and which of it has already left.
 
-Operators send ready linen from the Deliveries screen, and mark a load returned from its own screen, its delivery's or any list of recalls. If a load that's away is held, or is ordered rewashed, the board warns everyone and links to the list of what to recall. A stained load can be washed again with no fault. The lead ticks "Wash it again" as they mark it returned, or presses that button on a Washed or Released load's screen.
+A tunnel washer is a row of compartments, and each load that goes in pushes the others one along. Operators record the loads, and engineers record faults, often afterward. From those two lists the app works out what's in each compartment, and *holds* every load that a fault touched. The shift lead then releases each held load, or has it rewashed. Operators also record deliveries, so linen that has to come back is listed *to recall*.
+
+## Try it
+You need Stet, and Node 22.15 or later. Start the app from this folder:
 
     ADMIN_NAME=Lena ADMIN_EMAIL=lena@example.com ADMIN_PASSWORD=choose-your-own stet run --watch
 
-Open http://127.0.0.1:8081, and sign in with those as the first shift lead. An empty log offers to load a sample shift. Invite the crew on the People screen: `stet run` prints the mail that it would send. It needs Node 22.15 or later. Before a change lands, run `stet prove --thorough` and `stet test --thorough --scripts`.
+Then trace a fault in the sample shift:
+1. Open http://127.0.0.1:8081, and sign in as lena@example.com with the password choose-your-own. Lena is the first shift lead.
+2. Press "Load a sample shift", and then "Load it". The first screen, which is called the board, now shows a full tunnel. It warns of "7 loads held" and "2 loads to recall".
+3. Choose "Faults", and then "Fault 2: Detergent pump ran dry". It touched loads 38 to 45. Load 38 is already waiting for a rewash, and the other seven are held.
+4. Look under "To recall" on that screen. Loads 39 and 40 left for Riverside Spa on delivery 3, before the fault was found, and weigh 100.0 kg together.
+5. Press "Mark returned" beside load 39, give a reason, tick "Wash it again", and press "Mark it returned". Only load 40 is now to recall, and load 39 is on the board's list to rewash.
+
+The log is kept in the folder data/, and nothing in it is ever erased. So stop the app and delete that folder before you start a real log.
+
+## Using it
+The lead invites the crew on the People screen. While you're trying the app, `stet run` prints the mail that it would send.
+- **An operator** records each load on the board as it goes in, and sends ready linen from the Deliveries screen. They mark a load returned from its own screen, its delivery's or any list of recalls.
+- **An engineer** presses "Record a fault", and gives its compartment and times. The loads that it touched are held at once.
+- **The shift lead** can do both jobs, decides on the loads on the Held screen, and hands over the shift. To have a stained load washed again with no fault, they press "Wash it again" on its screen, or tick that as they mark it returned.
+
+NOTES.md has the rules in full, and [Limits](#limits) says where they stop.
 
 ## What's proved, and what's only tested
+Stet's compiler proves some rules for every possible input. The others are tested on examples and on made-up shifts. In short, it's proved that the server holds just the loads that a fault touched and the lead hasn't cleared, sends only linen that's ready, recalls just what has to come back, and erases nothing.
+
 The proofs are about the server, and start from what was saved. These gaps go for every rule below:
 - **Everything on the page is only tested:** what a screen shows and in what order, who gets each button, and that a form sends what the person saw and chose.
 - **It's only tested that a load, a fault or a correction is saved as it was given,** and with the right time. A proved hold is only as right as the times in the log.
@@ -90,12 +110,15 @@ Speed:
 - With 20,000 loads ready or away, the Deliveries screen's queries took 40 to 80 ms. If a fault holds all 20,000, the recalls take about half a second, as they're sent whole, like the holds. slow/many_loads.py measures those.
 
 ## Finding your way
-- src/state.stet is what's saved, src/rules.stet says how it may change, and src/access.stet says who may do what. The whole crew may read every table, so none is private.
-- src/tunnel.stet says where each load was, src/standing.stet when one is held, and src/totals.stet adds up the weights. src/proofs/ has the lemmas.
-- src/rewashing.stet has the waiting list, and the order to wash a stained load again.
-- src/sending.stet sends loads and marks them returned. src/ready.stet, src/deliveries.stet and src/recalls.stet list what's ready, what has gone and what has to come back.
+The server is in src/, the page is in site/src/, and share/ has what both use. Before a change lands, run `stet prove --thorough` and then `stet test --thorough --scripts`. AGENTS.md has the conventions.
+- src/state.stet is what's saved, and src/access.stet says who may do what. The whole crew may read every table, so none is private.
+- src/rules.stet lists the rules that every change has to pass. Each is a function in src/rules/.
+- src/tunnel.stet says where each load was, src/standing.stet says when one is held, and src/totals.stet adds up the weights. src/proofs/ has the lemmas.
 - No position, hold or recall is saved. src/survey.stet works them out for each query, which is why a backdated fault takes effect at once.
-- site/src/ is the page, and share/ has the types that both sides use. A form gets the time from src/server_clock.stet, and a table that sorts by time passes its rows through site/src/time_order.stet.
+- src/holds.stet has the lead's decisions. src/rewashing.stet has the waiting list, and the orders to wash a stained load again.
+- src/ready.stet says what's ready, src/sending.stet sends it, and src/returns.stet marks it returned. src/deliveries.stet and src/recalls.stet list what has gone and what has to come back.
+- A form gets the time from src/server_clock.stet, and src/typed_times.stet checks one that's typed.
+- Tests are beside the code, in files that end in .tests. Their shared helpers are in src/helpers/.
 
 The page uses Stet's look, data table, dialogs, toasts, menus, combobox, avatars and icons. It leaves out tabs, since each screen has its own address, and tooltips and shortcuts, since they don't help on a touch screen by the washer. The ready loads have their own tick boxes, since the table's selection forgets a row that leaves the list, and the rest of a delivery would then go without it. The tables of ready, held, recalled and sent loads are told to use cards only below 768 pixels, so that an upright tablet gets rows. The strip is drawn by hand, as no part is like it.
 

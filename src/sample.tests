@@ -1,9 +1,10 @@
-import test_tabs { BrowserTab, css, open_blank_tab }
+import test_tabs { BrowserTab, css, open_blank_tab, open_tab }
 import server/scenarios { TestClient, wait }
 import ./helpers/actions { relabel }
 import ./helpers/crew { lead, operator }
 import ./helpers/facts { towels }
 import ./helpers/queries { held_numbers, recalled }
+import ./helpers/screens { sign_in_by_form }
 import ./main { play }
 import ./rewashing
 
@@ -28,6 +29,28 @@ test "the lead loads the sample shift, but only into an empty log" {
     expect tab.texts(css(".loads .badge")) == ["Released", "Rewashed", "Rewashed"]
     expect lena.send(Server.sample.load()) fails e
       and e.message == "The sample can only go into an empty log."
+  })
+}
+
+test "the README's example traces the dry pump to its held loads and recalls" {
+  play(() => {
+    tab = open_tab("/")
+    sign_in_by_form(tab, "lena", "a-password")
+    for button in ["Load a sample shift", "Load it"] { tab.click(button) }
+    expect tab.texts(css(".alert.danger b")) == ["2 loads to recall:", "7 loads held:"]
+
+    for link in ["Faults", "Fault 2: Detergent pump ran dry"] { tab.click(link) }
+    expect tab.texts(css(".loads a[href^='/loads/']")) == List.filled_by(8, i => "#{38 + i}")
+    expect tab.texts(css(".loads .badge")) == ["To rewash"] + List.filled(7, Text("Held"))
+    expect tab.texts(css(".recalls h3")) == ["Riverside Spa 2 loads, 100.0 kg"]
+    expect tab.texts(css(".recalls a[href^='/deliveries/']")) == ["Delivery 3"; 2]
+
+    tab.click("Mark returned: load 39")
+    tab.type("Reason", "Collected")
+    for target in ["Wash it again", "Mark it returned"] { tab.click(target) }
+    expect tab.texts(css(".recalls a[href^='/loads/']")) == ["#40"]
+    tab.click("Tunnel")
+    expect tab.is_visible("Feed load 39 back in")
   })
 }
 
