@@ -24,10 +24,10 @@ The lead invites the crew on the People screen. While you're trying the app, `st
 - **An engineer** presses "Record a fault", and gives its compartment and times. The loads that it touched are held at once.
 - **The shift lead** can do both jobs, decides on the loads on the Held screen, and hands over the shift. To have a stained load washed again with no fault, they press "Wash it again" on its screen, or tick that as they mark it returned.
 
-NOTES.md has the rules in full, and [Limits](#limits) says where they stop.
+If a load that's away is held, or is ordered rewashed, the board warns everyone and links to the list of what to recall. NOTES.md has the other rules, and [Limits](#limits) says where they stop.
 
 ## What's proved, and what's only tested
-Stet's compiler proves some rules for every possible input. The others are tested on examples and on made-up shifts. In short, it's proved that the server holds just the loads that a fault touched and the lead hasn't cleared, sends only linen that's ready, recalls just what has to come back, and erases nothing.
+Stet's compiler proves some rules for every possible input. The others are tested on examples and on made-up shifts. In short, it's proved that the server holds just the loads that a fault touched and the lead hasn't cleared, sends only linen that's ready, recalls just what has to come back, and erases nothing from the log.
 
 The proofs are about the server, and start from what was saved. These gaps go for every rule below:
 - **Everything on the page is only tested:** what a screen shows and in what order, who gets each button, and that a form sends what the person saw and chose.
@@ -68,7 +68,7 @@ The next rules are checked at every change, which isn't saved if it breaks one. 
 
 These are only tested:
 - Only a lead moves a rewash to before it was ordered, only a lead names people, and shifts stay in order. All three are checked at every change too.
-- Nobody joins by an invitation whose sender has since been disabled or demoted. It's also checked at every change that each open invitation's sender, if that's known, is still a lead.
+- Nobody joins by an invitation whose recorded sender has since been disabled or demoted. It's also checked at every change that each open invitation's sender, if that's known, is still a lead.
 - Simultaneous entries get one order, and a lost reply or a crash doesn't add or send a load twice.
 - When two people act on a load at once, it ends as if one had come first. The tests race decisions, new faults, rewashes, deliveries, returns and strikes.
 - A device's clock changes no time that a form fills in or chooses. The compiler also checks that the page's code never reads it.
